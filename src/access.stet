@@ -6,3 +6,7 @@ part of state
 
 // In the order that they were added, including those that are retired.
 pub fn State.all_topics(self, _user: User) -> List<Topic> { @topics.all().values() }
+
+pub fn State.topic(self, _user: User, id: Str) -> Topic {
+  @topics.get(id) else fail calls.not_found("There's no such topic.")
+}

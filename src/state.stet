@@ -1,7 +1,9 @@
 // What the server saves, and the rules that it follows. Rows are held in memory, and each change is
 // synced to a log on disk before the reply is sent.
 part access
+part rules
 
+import calls
 import server/backend { User }
 import server/members
 import server/saved_state
@@ -40,15 +42,25 @@ pub State is saved_state.Stored {
   staff_role = Role.coordinator.rank()  // The lowest rank for an export that takes `Staff`.
 
   // This runs after every change, whichever mutation, job or sign-up made it. If a rule is broken,
-  // nothing is saved. To add a rule, copy one of these, and test it in state.tests.
+  // nothing is saved. A `proved require` also proves that no mutation can break its rule.
   fn rules(before: State, after: State, edit tx: saved_state.Tx) {
     // A new table won't compile until it's listed here. Give it a rule, or write `name: _`.
     State { names, topics: _ } = after
 
     only_own_name = names.all_changes(before.names, (member_id, _, _) => member_id == tx.user_id)
     tx.guard_rule(
-      "only staff can set someone else's name",
-      only_own_name or tx.role >= Role.coordinator.rank(),
+      "only a coordinator can set someone else's name",
+      only_own_name or is_coordinator(tx.role),
     )
+
+    kept_topics = tx.keeps_rule(
+      "only a coordinator changes the list of topics",
+      is_coordinator(tx.role) or topics_are_unchanged(before, after),
+    )
+    proved require kept_topics
   }
 }
+
+// ## Changing rows
+
+pub fn State.save_topic(edit self, changed: Topic) { @topics.put(changed.id, changed) }

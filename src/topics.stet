@@ -1,10 +1,60 @@
-// The clinic's list of topics.
-import server/backend { User }
+// The clinic's list of topics, which its coordinators keep.
+import calls { Edit }
+import unicode
+import server/backend { Staff, Tx, User }
 import ./state { State }
-import ./topic { TopicId, TopicName }
+import ./topic { Topic, TopicId, TopicName }
 
 pub data ListedTopic { key id: TopicId, name: TopicName, is_retired: Bool }
 
 export query list(user: User, db: State) -> List<ListedTopic> {
   db.all_topics(user).map(it => ListedTopic { id: it.id, name: it.name, is_retired: it.is_retired })
+}
+
+export mutation add(staff: Staff, edit db: State, edit tx: Tx, name: TopicName) {
+  id = tx.new_id()
+  check_name_is_free(db.all_topics(User.of_staff(staff)), id, name)
+  db.save_topic(Topic { id, name })
+}
+
+const usual_names: List<TopicName> = [
+  "Wages", "Retirement", "Child credits", "Education", "Self-employment", "Investments",
+  "Marketplace insurance", "Health savings", "Military", "Foreign student",
+]
+
+// Gives a new clinic a list to start from.
+export mutation add_usual(staff: Staff, edit db: State, edit tx: Tx) {
+  existing = db.all_topics(User.of_staff(staff))
+  for name in usual_names {
+    if named(existing, name) is none { db.save_topic(Topic { id: tx.new_id(), name }) }
+  }
+}
+
+export mutation rename(
+  staff: Staff,
+  edit db: State,
+  id: TopicId,
+  name: Edit<TopicName>,
+) -> TopicName {
+  user = User.of_staff(staff)
+  saved = db.topic(user, id)
+  new_name = name.over(saved.name)
+  check_name_is_free(db.all_topics(user), id, new_name)
+  db.save_topic(Topic { ..saved, name: new_name })
+  new_name
+}
+
+export mutation set_retired(staff: Staff, edit db: State, id: TopicId, is_retired: Bool) {
+  saved = db.topic(User.of_staff(staff), id)
+  db.save_topic(Topic { ..saved, is_retired })
+}
+
+fn named(existing: [Topic], name: Str) -> Topic? {
+  existing.first_where(it => unicode.name_key(it.name) == unicode.name_key(name))
+}
+
+fn check_name_is_free(existing: [Topic], id: Str, name: Str) {
+  if named(existing, name) is some(other) and other.id != id {
+    fail calls.invalid("There's already a topic called {other.name}.")
+  }
 }
