@@ -2,11 +2,50 @@
 // these functions, and don't test the caller themselves.
 part of state
 
+// A caller who is signed in. Only this module can make one, so a query can't skip the check.
+pub check Viewer { pub readonly id: VolunteerId, pub readonly is_coordinator: Bool }
+
+pub fn State.viewer(self, user: User) -> Viewer { @viewer_for(user.id, user.role) }
+
+// A mutation's caller comes from its Tx, since that's who the rules are about.
+pub fn State.actor(self, tx: saved_state.Tx) -> Viewer { @viewer_for(tx.user_id, tx.role) }
+
+fn State.viewer_for(self, account: Str, role: Int) -> Viewer {
+  own = @volunteer_with_account(account) else fail calls.forbidden("You aren't on the roster.")
+  Viewer { id: own.id, is_coordinator: is_coordinator(role) }
+}
+
 // ## Topics
 
 // In the order that they were added, including those that are retired.
-pub fn State.all_topics(self, _user: User) -> List<Topic> { @topics.all().values() }
+pub fn State.all_topics(self, _viewer: Viewer) -> List<Topic> { @topics.all().values() }
 
-pub fn State.topic(self, _user: User, id: Str) -> Topic {
+pub fn State.topic(self, _viewer: Viewer, id: Str) -> Topic {
   @topics.get(id) else fail calls.not_found("There's no such topic.")
+}
+
+// Puts a caller's topics in the clinic's order, with each one once.
+pub fn State.known_topics(self, ids: [TopicId]) -> List<TopicId> {
+  if not ids.all(id => @topics.has(id)) { fail calls.invalid("There's no such topic.") }
+  @topics.all().keys().filter(id => ids.has(id))
+}
+
+// ## Volunteers
+
+pub fn State.roster(self, _viewer: Viewer) -> List<Volunteer> { @volunteers.all().values() }
+
+pub fn State.volunteer(self, _viewer: Viewer, id: Str) -> Volunteer {
+  found = @volunteers.get(id) else fail calls.not_found("There's no such volunteer.")
+  if found.id != id { panic("a volunteer is saved under their id") }
+  found
+}
+
+// These two take no Viewer, since they're also needed while an account is being made.
+pub fn State.volunteer_with_account(self, account: Str) -> Volunteer? {
+  (_, found) = try @volunteers.find(it => it.account, account)
+  found
+}
+
+pub fn State.volunteer_named(self, name: Str) -> Volunteer? {
+  @volunteers.all().values().first_where(it => unicode.name_key(it.name) == unicode.name_key(name))
 }

@@ -11,8 +11,8 @@ import ./people { invited }
 test "each route keeps users apart" with scenarios {
   set_time_limit(5m)
   access_test.run(play, set_up_users, [
-    :shared("/_calls/account/join"),
     :shared("/_calls/reset/*"),
+    :shared("/_calls/roster/list"),
     :shared("/_calls/topics/list"),
   ])
 }
@@ -49,7 +49,11 @@ fn set_up_users(name: Str) -> Customer {
   Customer {
     people: [user],
     staff: [copy admin, copy clerk],  // They may see every user's data.
-    staff_only: ["/_calls/people/*", "/_calls/topics/* except /_calls/topics/list"],
+    staff_only: [
+      "/_calls/people/*",
+      "/_calls/roster/* except /_calls/roster/list",
+      "/_calls/topics/* except /_calls/topics/list",
+    ],
     refused: [(signed_out, "/_calls/account/my_name"), (clerk, only_for_admins)],
     leavers: [(leaver, admin.new_call(Server.people.set_disabled(leaver_id, true)))],
   }

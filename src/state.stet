@@ -4,20 +4,26 @@ part access
 part rules
 
 import calls
+import unicode
 import server/backend { User }
 import server/members
 import server/saved_state
 import server/store
 import ./roles { Role }
 import ./topic { Topic, TopicId }
+import ./volunteer { Volunteer, VolunteerId }
 
-// A form shows the message that follows each `where`.
-pub type UserName = Text
-  where not it.is_blank() and it.char_count() <= 100, "Enter a name of up to 100 characters."
+pub data VolunteerIndexes { account: store.Index<Text> }
 
+pub VolunteerIndexes is store.Indexes<VolunteerId, Volunteer> {
+  fn add_keys(edit self, _id: VolunteerId, row: Volunteer) {
+    if row.account is some(account) { @account.add_unique(account) }
+  }
+}
+
+// The tables are private to this module, and access.stet gives out their rows.
 pub type State {
-  // By user id. Show these to others, and not email addresses.
-  pub names: store.Table<Text, UserName> = store.Table(),
+  volunteers: store.Table<VolunteerId, Volunteer, store.InMemory, VolunteerIndexes> = store.Table(),
   topics: store.Table<TopicId, Topic> = store.Table(),
 }
 
@@ -45,13 +51,13 @@ pub State is saved_state.Stored {
   // nothing is saved. A `proved require` also proves that no mutation can break its rule.
   fn rules(before: State, after: State, edit tx: saved_state.Tx) {
     // A new table won't compile until it's listed here. Give it a rule, or write `name: _`.
-    State { names, topics: _ } = after
+    State { volunteers: _, topics: _ } = after
 
-    only_own_name = names.all_changes(before.names, (member_id, _, _) => member_id == tx.user_id)
-    tx.guard_rule(
-      "only a coordinator can set someone else's name",
-      only_own_name or is_coordinator(tx.role),
+    kept_roster = tx.keeps_rule(
+      "only a coordinator records training, and who is on duty",
+      is_coordinator(tx.role) or only_joins_or_takes_a_break(before, after, tx.user_id),
     )
+    proved require kept_roster
 
     kept_topics = tx.keeps_rule(
       "only a coordinator changes the list of topics",
@@ -64,3 +70,5 @@ pub State is saved_state.Stored {
 // ## Changing rows
 
 pub fn State.save_topic(edit self, changed: Topic) { @topics.put(changed.id, changed) }
+
+pub fn State.save_volunteer(edit self, changed: Volunteer) { @volunteers.put(changed.id, changed) }

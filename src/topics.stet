@@ -8,12 +8,13 @@ import ./topic { Topic, TopicId, TopicName }
 pub data ListedTopic { key id: TopicId, name: TopicName, is_retired: Bool }
 
 export query list(user: User, db: State) -> List<ListedTopic> {
-  db.all_topics(user).map(it => ListedTopic { id: it.id, name: it.name, is_retired: it.is_retired })
+  db.all_topics(db.viewer(user))
+    .map(it => ListedTopic { id: it.id, name: it.name, is_retired: it.is_retired })
 }
 
-export mutation add(staff: Staff, edit db: State, edit tx: Tx, name: TopicName) {
+export mutation add(_: Staff, edit db: State, edit tx: Tx, name: TopicName) {
   id = tx.new_id()
-  check_name_is_free(db.all_topics(User.of_staff(staff)), id, name)
+  check_name_is_free(db.all_topics(db.actor(tx)), id, name)
   db.save_topic(Topic { id, name })
 }
 
@@ -23,29 +24,30 @@ const usual_names: List<TopicName> = [
 ]
 
 // Gives a new clinic a list to start from.
-export mutation add_usual(staff: Staff, edit db: State, edit tx: Tx) {
-  existing = db.all_topics(User.of_staff(staff))
+export mutation add_usual(_: Staff, edit db: State, edit tx: Tx) {
+  existing = db.all_topics(db.actor(tx))
   for name in usual_names {
     if named(existing, name) is none { db.save_topic(Topic { id: tx.new_id(), name }) }
   }
 }
 
 export mutation rename(
-  staff: Staff,
+  _: Staff,
   edit db: State,
+  edit tx: Tx,
   id: TopicId,
   name: Edit<TopicName>,
 ) -> TopicName {
-  user = User.of_staff(staff)
-  saved = db.topic(user, id)
+  actor = db.actor(tx)
+  saved = db.topic(actor, id)
   new_name = name.over(saved.name)
-  check_name_is_free(db.all_topics(user), id, new_name)
+  check_name_is_free(db.all_topics(actor), id, new_name)
   db.save_topic(Topic { ..saved, name: new_name })
   new_name
 }
 
-export mutation set_retired(staff: Staff, edit db: State, id: TopicId, is_retired: Bool) {
-  saved = db.topic(User.of_staff(staff), id)
+export mutation set_retired(_: Staff, edit db: State, edit tx: Tx, id: TopicId, is_retired: Bool) {
+  saved = db.topic(db.actor(tx), id)
   db.save_topic(Topic { ..saved, is_retired })
 }
 

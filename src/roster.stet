@@ -1,0 +1,49 @@
+// Who volunteers at the clinic, and what each is trained in.
+import calls { Edit }
+import server/backend { Staff, Tx, User }
+import ../share/duty { Duty }
+import ./enrolling
+import ./state { State }
+import ./topic { TopicId }
+import ./volunteer { Volunteer, VolunteerId, VolunteerName }
+
+pub data Profile { name: VolunteerName, training: List<TopicId> = [] }
+pub data RosterRow { key id: VolunteerId, profile: Profile, duty: Duty, has_account: Bool }
+
+fn Profile.new(saved: Volunteer) -> Profile {
+  Profile { name: saved.name, training: saved.training }
+}
+
+export query list(user: User, db: State) -> List<RosterRow> {
+  db.roster(db.viewer(user)).map(saved => RosterRow {
+    id: saved.id,
+    profile: Profile(saved),
+    duty: saved.duty,
+    has_account: saved.account is not none,
+  })
+}
+
+export mutation add(_: Staff, edit db: State, edit tx: Tx, profile: Profile) {
+  id = tx.new_id()
+  enrolling.check_name_is_free(db, id, profile.name)
+  db.save_volunteer(Volunteer {
+    id,
+    name: profile.name,
+    training: db.known_topics(profile.training),
+  })
+}
+
+export mutation update(
+  _: Staff,
+  edit db: State,
+  edit tx: Tx,
+  id: VolunteerId,
+  change: Edit<Profile>,
+) -> Profile {
+  saved = db.volunteer(db.actor(tx), id)
+  Profile { name, training } = change.over(Profile(saved))
+  if name != saved.name { enrolling.check_name_is_free(db, id, name) }
+  changed = Volunteer { ..saved, name, training: db.known_topics(training) }
+  db.save_volunteer(changed)
+  Profile(changed)
+}
