@@ -10,6 +10,7 @@ import server/members
 import server/saved_state
 import server/store
 import ./roles { Role }
+import ./tax_return { Return, ReturnId }
 import ./topic { Topic, TopicId }
 import ./volunteer { Volunteer, VolunteerId }
 
@@ -21,9 +22,25 @@ pub VolunteerIndexes is store.Indexes<VolunteerId, Volunteer> {
   }
 }
 
+// The unique keys keep two open returns from having the same ticket, or the same volunteer.
+pub data ReturnIndexes {
+  open_ticket: store.Index<Int>,
+  holder: store.Index<VolunteerId>,
+  done_at: store.Index<Moment>,
+}
+
+pub ReturnIndexes is store.Indexes<ReturnId, Return> {
+  fn add_keys(edit self, _id: ReturnId, row: Return) {
+    if row.stage.is_open() { @open_ticket.add_unique(row.ticket) }
+    if row.stage.holder() is some(id) { @holder.add_unique(id) }
+    if row.stage is :done(_) { @done_at.add(row.since) }
+  }
+}
+
 // The tables are private to this module, and access.stet gives out their rows.
 pub type State {
   volunteers: store.Table<VolunteerId, Volunteer, store.InMemory, VolunteerIndexes> = store.Table(),
+  returns: store.Table<ReturnId, Return, store.InMemory, ReturnIndexes> = store.Table(),
   topics: store.Table<TopicId, Topic> = store.Table(),
 }
 
@@ -51,7 +68,7 @@ pub State is saved_state.Stored {
   // nothing is saved. A `proved require` also proves that no mutation can break its rule.
   fn rules(before: State, after: State, edit tx: saved_state.Tx) {
     // A new table won't compile until it's listed here. Give it a rule, or write `name: _`.
-    State { volunteers: _, topics: _ } = after
+    State { volunteers: _, returns: _, topics: _ } = after
 
     kept_roster = tx.keeps_rule(
       "only a coordinator records training, and who is on duty",
@@ -64,6 +81,44 @@ pub State is saved_state.Stored {
       is_coordinator(tx.role) or topics_are_unchanged(before, after),
     )
     proved require kept_topics
+
+    kept_past = tx.keeps_rule("a return's past is never erased", past_is_kept(before, after))
+    proved require kept_past
+
+    kept_qualified = tx.keeps_rule(
+      "a return goes only to someone on duty who is trained in all of it",
+      goes_to_the_qualified(before, after),
+    )
+    proved require kept_qualified
+
+    kept_reviewer = tx.keeps_rule(
+      "a preparer gets a return only if someone else on duty could review it",
+      leaves_a_reviewer(before, after),
+    )
+    proved require kept_reviewer
+
+    kept_prepared = tx.keeps_rule(
+      "a return is reviewed only once a trained preparer has finished all of it",
+      is_prepared_first(before, after),
+    )
+    proved require kept_prepared
+
+    kept_approved = tx.keeps_rule(
+      "a return is done only when its trained reviewer approves it",
+      is_approved_last(before, after),
+    )
+    proved require kept_approved
+  }
+
+  // These hold of all the rows, so a release also tests them on those that it starts with.
+  fn invariants(before: State, after: State, edit checks: saved_state.Checks) {
+    kept_apart = checks.keeps_rule(
+      "nobody reviews a return they helped prepare",
+      nobody_reviews_their_own(before, after),
+    )
+    proved require kept_apart
+
+    checks.guard_rule("nobody off duty has a return", only_those_on_duty_hold(before, after))
   }
 }
 
@@ -72,3 +127,5 @@ pub State is saved_state.Stored {
 pub fn State.save_topic(edit self, changed: Topic) { @topics.put(changed.id, changed) }
 
 pub fn State.save_volunteer(edit self, changed: Volunteer) { @volunteers.put(changed.id, changed) }
+
+pub fn State.save_return(edit self, changed: Return) { @returns.put(changed.id, changed) }

@@ -1,5 +1,6 @@
 // These tests break each rule in `State.rules` on purpose. The mutations never do, so nothing else
 // would notice if a rule were weakened or removed.
+import ./tax_return { Event, Stage }
 
 fn volunteer(id: Str, training: List<Text>) -> Volunteer {
   Volunteer { id, name: "Someone", training, duty: :working, account: Text(id) }
@@ -8,6 +9,9 @@ fn volunteer(id: Str, training: List<Text>) -> Volunteer {
 fn sample_state() -> State {
   var sample = State {}
   sample.save_volunteer(volunteer("ann", ["wages"]))
+  sample.save_volunteer(volunteer("bo", ["wages", "farming"]))
+  sample.save_volunteer(volunteer("cy", []))
+  sample.save_volunteer(Volunteer { ..volunteer("di", ["wages", "farming"]), duty: :off })
   sample
 }
 
@@ -40,4 +44,90 @@ test "only a coordinator changes the list of topics" {
   farming = Topic { id: "farming", name: "Farming" }
   expect is_allowed("bo", Role.coordinator.rank(), db => db.save_topic(farming))
   expect not is_allowed("bo", db => db.save_topic(farming))
+}
+
+// ## Returns
+
+fn at(stage: Stage, preparers: List<Text> = [], topics: List<Text> = ["wages"]) -> Return {
+  Return {
+    id: "1",
+    ticket: 1,
+    topics,
+    stage,
+    preparers,
+    arrived: Moment.epoch(),
+    since: Moment.epoch(),
+  }
+}
+
+// Returns the name of the rule that this edit breaks, even if an admin makes it, or else "".
+fn broken_by_edit(was: Return, make_edit: fn(edit State)) -> Text {
+  var before = sample_state()
+  before.save_return(was)
+  var after = copy before, tx = saved_state.fake_tx("cy", Moment.epoch(), Role.admin.rank())
+  make_edit(edit after)
+  saved_state.run_rules(before, after, edit tx)
+  if tx.broken_rule is some(rule) { "{rule.text()}" } else { "" }
+}
+
+fn broken_by(was: Return, now: Return) -> Text { broken_by_edit(was, db => db.save_return(now)) }
+
+test "nobody reviews a return they helped prepare" {
+  expect broken_by(at(:prepared, ["ann"]), at(:reviewing("bo"), ["ann"])) == ""
+  expect broken_by(at(:prepared, ["ann", "bo"]), at(:reviewing(each("ann", "bo")), ["ann", "bo"]))
+    .contains("helped prepare")
+}
+
+test "a return's past is never erased" {
+  expect broken_by(at(:waiting, ["ann"]), at(:waiting)).contains("never erased")
+  expect broken_by_edit(at(:waiting), db => db.returns.remove("1")).contains("never erased")
+
+  event = Event { at: Moment.epoch(), recorded_by: "ann", what: :reopened }
+  was = Return { ..at(:waiting), history: [event] }
+  rewritten = Return { ..was, history: [Event { ..event, recorded_by: "bo" }] }
+  expect broken_by(was, each(rewritten, at(:waiting))).contains("never erased")
+}
+
+test "a return goes only to someone on duty who is trained in all of it" {
+  id: Text = each("cy", "di", "nobody")
+  expect broken_by(at(:waiting), at(:preparing(id), [id])).contains("goes only to")
+  expect broken_by(at(:prepared, ["ann"]), at(:reviewing(id), ["ann"])).contains("goes only to")
+}
+
+test "a preparer gets a return only if someone else on duty could review it" {
+  rule = "someone else on duty"
+  expect broken_by(at(:waiting), at(:preparing("bo"), ["bo"])) == ""
+  expect broken_by(at(:waiting), at(:preparing("bo"), [])).contains(rule)
+  expect broken_by(at(:waiting), at(:preparing("bo"), ["bo"], ["farming"])).contains(rule)
+  expect broken_by(at(:preparing("ann"), ["ann"]), at(:preparing("bo"), ["ann", "bo"]))
+    .contains(rule)
+}
+
+test "a return is reviewed only once a trained preparer has finished all of it" {
+  rule = "has finished all of it"
+  expect broken_by(at(:preparing("ann"), ["ann"]), at(:prepared, ["ann"])) == ""
+  was = at(each(Stage.waiting, Stage.preparing("ann"), Stage.prepared), ["ann"])
+  expect broken_by(was, at(:prepared, ["ann"], ["wages", "farming"])).contains(rule)
+}
+
+test "a return is done only when its trained reviewer approves it" {
+  rule = "reviewer approves"
+  expect broken_by(at(:reviewing("bo")), at(:done("bo"))) == ""
+  expect broken_by(at(each(Stage.prepared, Stage.reviewing("ann"))), at(:done("bo"))).contains(rule)
+  expect broken_by(at(:reviewing("cy")), at(:done("cy"))).contains(rule)
+}
+
+test "nobody off duty has a return" {
+  gone = Volunteer { ..volunteer("ann", ["wages"]), duty: :off }
+  expect broken_by_edit(at(:prepared, ["ann"]), db => db.save_volunteer(gone)) == ""
+  expect broken_by_edit(at(:preparing("ann"), ["ann"]), db => db.save_volunteer(gone))
+    .contains("nobody off duty")
+}
+
+test "two open returns can't share a ticket or a volunteer" {
+  var db = sample_state()
+  db.save_return(at(:preparing("ann"), ["ann"]))
+  expect db.returns.has_conflict("2", at(:waiting))
+  expect db.returns.has_conflict("2", Return { ..at(:reviewing("ann")), ticket: 2 })
+  expect not db.returns.has_conflict("2", at(:done("ann")))
 }

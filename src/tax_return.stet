@@ -1,0 +1,63 @@
+// A tax return, as the clinic tracks it. It has no text that anyone types, so it can't hold a
+// client's personal details.
+import ./topic { TopicId }
+import ./volunteer { VolunteerId }
+
+pub type ReturnId = Text
+pub type Ticket = Int where 1 <= it <= 9_999_999, "Enter a ticket number from 1 to 9,999,999."
+
+pub type Stage =
+  | waiting
+  | preparing(preparer: VolunteerId)
+  | prepared
+  | reviewing(reviewer: VolunteerId)
+  | done(reviewer: VolunteerId)
+  | withdrawn
+
+pub type Happening =
+  | checked_in(List<TopicId>)
+  | started(VolunteerId)
+  | finished(VolunteerId)
+  | review_started(VolunteerId)
+  | approved(VolunteerId)
+  | sent_back
+  | put_back(VolunteerId)
+  | topics_added(List<TopicId>)
+  | topics_removed(List<TopicId>)
+  | renumbered(from: Int)
+  | withdrawn
+  | reopened
+
+// `recorded_by` pressed the button, and may be a coordinator who did so for someone else.
+pub data Event { at: Moment, recorded_by: VolunteerId, what: Happening }
+
+// `preparers` is everyone who has helped prepare it, with the latest last. `since` is when it
+// reached its stage.
+pub data Return {
+  id: ReturnId,
+  ticket: Ticket,
+  topics: List<TopicId>,
+  stage: Stage = :waiting,
+  preparers: List<VolunteerId> = [],
+  arrived: Moment,
+  since: Moment,
+  history: List<Event> = [],
+}
+
+// Whoever is working on it now.
+pub fn Stage.holder(self) -> VolunteerId? {
+  match self {
+    :preparing(id) | :reviewing(id) => id
+    else => none
+  }
+}
+
+pub fn Stage.reviewer(self) -> VolunteerId? {
+  match self {
+    :reviewing(id) | :done(id) => id
+    else => none
+  }
+}
+
+pub fn Stage.is_open(self) -> Bool { self is not :done(_) | :withdrawn }
+pub fn Stage.is_prepared(self) -> Bool { self is :prepared | :reviewing(_) | :done(_) }
