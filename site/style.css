@@ -11,3 +11,5 @@
 .sign-in-again[open] { display: grid; gap: 1rem }
 .sign-in-again > .row { order: -1 }
 .sign-in-again::backdrop { background: var(--background) }
+
+.person { display: inline-flex; align-items: center; gap: .5rem }

@@ -40,6 +40,16 @@ pub fn State.volunteer(self, _viewer: Viewer, id: Str) -> Volunteer {
   found
 }
 
+pub fn State.volunteer_to_speak_for(self, viewer: Viewer, id: Str) -> Volunteer {
+  claim if succeeds { viewer.is_coordinator or result.id == viewer.id }
+
+  if id != viewer.id and not viewer.is_coordinator {
+    fail calls.forbidden("Only a coordinator can do that for someone else.")
+  }
+
+  @volunteer(viewer, id)
+}
+
 // These two take no Viewer, since they're also needed while an account is being made.
 pub fn State.volunteer_with_account(self, account: Str) -> Volunteer? {
   (_, found) = try @volunteers.find(it => it.account, account)

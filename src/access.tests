@@ -2,8 +2,11 @@ import server/access_test { Customer }
 import server/scenarios { anonymous }
 import server/two_worlds
 import ./account { joined, signed_in }
+import ./clinic { Clinic }
 import ./main { play }
 import ./people { invited }
+import ./roster { Profile }
+import ./topics
 
 // This fails if a user can see or change what's another's, or use what's only for staff. It finds
 // each export by itself, so keep it when you replace the example. If the app is meant to share
@@ -46,12 +49,23 @@ fn set_up_users(name: Str) -> Customer {
   expect signed_out.post("/_calls/sign_out", "").status() == 204
   ((clerk, _), (leaver, leaver_id)) =
     (invited("clerk-{name}", :coordinator), invited("left-{name}", :coordinator))
+  clinic = Clinic { admin }
+  admin.send(Server.topics.add(name))
+  clinic.train(name, [name])
+  clinic.set_duty(name, :working)
+  admin.send(Server.roster.add(Profile {
+    name: "helper-{name}",
+    training: clinic.topic_ids([name]),
+  }))
+
+  clinic.set_duty("helper-{name}", :working)
   Customer {
     people: [user],
     staff: [copy admin, copy clerk],  // They may see every user's data.
     staff_only: [
       "/_calls/people/*",
       "/_calls/roster/* except /_calls/roster/list",
+      "/_calls/shifts/* except /_calls/shifts/set_break",
       "/_calls/topics/* except /_calls/topics/list",
     ],
     refused: [(signed_out, "/_calls/account/my_name"), (clerk, only_for_admins)],

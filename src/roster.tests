@@ -1,5 +1,7 @@
+import test_tabs { css }
 import server/scenarios { TestClient }
-import ./account { signed_in }
+import ./account { joined, signed_in }
+import ./clinic { open_clinic }
 import ./main { play }
 import ./people { invited }
 import ./topics
@@ -55,5 +57,52 @@ test "training is in real topics, each counted once" {
       and e.message == "There's no such topic."
     admin.send(Server.roster.add(Profile { name: "Ann", training: [wages, wages] }))
     expect admin.send(Server.roster.list())[1].profile.training == [wages]
+  })
+}
+
+// ## Through the page
+
+test "a coordinator adds a volunteer, trains them and puts them on duty" with test_tabs {
+  play(() => {
+    tab = open_clinic().admin.open_tab("/volunteers")
+    expect tab.is_visible("3 of 5 on duty")
+    tab.click("Add a volunteer")
+    tab.type("Their name", "Ed")
+    tab.click("Military")
+    tab.click("Add to the roster")
+    for control in ["Change Ed", "Edit name and training", "Wages", "Save", "Ed is on duty"] {
+      tab.click(control)
+    }
+
+    expect tab.texts(css("td b")) == ["Admin", "Ann", "Bo", "Cy", "Di", "Ed"]
+    expect tab.texts(css("tbody tr:last-child .badge")) == ["Wages", "Military"]
+    expect tab.is_visible("4 of 6 on duty")
+    tab.click("Change Ed")
+    tab.click("Invite to sign in")
+    expect tab.value("Their name") == "Ed"
+  })
+}
+
+test "someone who has left is out of sight, and can come back" with test_tabs {
+  play(() => {
+    tab = open_clinic().admin.open_tab("/volunteers")
+    for control in ["Change Di", "Has left the clinic"] { tab.click(control) }
+    expect tab.is_visible("3 of 4 on duty") and not tab.is_visible("Di")
+    for control in ["Show those who have left", "Change Di", "Has come back"] { tab.click(control) }
+    expect tab.is_visible("3 of 5 on duty")
+  })
+}
+
+test "a volunteer sees the roster, but can't change even their own training" with test_tabs {
+  play(() => {
+    (clinic, ann) = (open_clinic(), joined("Ann"))
+    tab = ann.open_tab("/volunteers")
+    expect tab.is_visible("Di")
+      and not tab.is_visible("Change Ann")
+      and not tab.is_visible("Ann is on duty")
+    own = clinic.row("Ann")
+    promoted = Profile { name: "Ann", training: clinic.topic_ids(["Military"]) }
+    expect ann.send(Server.roster.update(own.id, Edit.of(own.profile, promoted))) fails e
+      and e.kind is :forbidden
   })
 }

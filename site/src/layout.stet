@@ -29,7 +29,6 @@ pub view Doorway(children: view()) in Layout { <main class="flow narrow">childre
 pub view Shell(children: view()) in Layout {
   live name = await Server.account.my_name()
   live is_coordinator = await Server.account.is_coordinator()
-  live section = router.segments().first() else ""
 
   task live { await Server.follow_changes() }
 
@@ -37,13 +36,10 @@ pub view Shell(children: view()) in Layout {
     <header>
       <a class="brand" href="/"><Icon name={icons.library_big}/>"Tax clinic"</a>
       <nav>
-        <a href="/" aria-current={if @section == "" { "page" }}>
-          <Icon name={icons.tags}/>"Topics"
-        </a>
+        <NavLink section="volunteers"><Icon name={icons.users}/>"Volunteers"</NavLink>
+        <NavLink section=""><Icon name={icons.tags}/>"Topics"</NavLink>
         if @is_coordinator {
-          <a href="/people" aria-current={if @section == "people" { "page" }}>
-            <Icon name={icons.key_round}/>"Accounts"
-          </a>
+          <NavLink section="people"><Icon name={icons.key_round}/>"Accounts"</NavLink>
         }
       </nav>
       <div class="row">
@@ -60,6 +56,24 @@ pub view Shell(children: view()) in Layout {
   </div>
 }
 
+view NavLink(section: Str, children: view()) {
+  live is_current = (router.segments().first() else "") == section
+
+  <a
+    href={if section.is_empty() { "/" } else { "/{section}" }}
+    aria-current={if @is_current { "page" }}
+  >
+    children()
+  </a>
+}
+
 // An input and its label. If what's typed is refused, Stet puts the reason after the label, inside
 // the div.
 pub view Field(label: Str, ...input) {<div><label>{label} <input .../></label></div>}
+
+pub view FormButtons(accept: Str, on.cancel) {
+  <footer>
+    <button type="button" on.click={on.cancel()}>"Cancel"</button>
+    <button class="primary">{accept}</button>
+  </footer>
+}

@@ -5,7 +5,7 @@ import ../../src/people { Person }
 import ../../src/roles { Role }
 import ./layout { Field, Shell }
 
-view PeopleScreen() at "/people" in Shell {
+view PeopleScreen(edit invite: Text = "") at "/people" in Shell {
   live everyone = await Server.people.list()
   live is_admin = await Server.account.is_admin()
 
@@ -20,11 +20,22 @@ view PeopleScreen() at "/people" in Shell {
       class="card"
       on.submit={
         await Server.people.invite(form)
+        @invite = ""
         form.reset()
       }
     >
-      <Field label="Their name" name="name" required autocomplete="off"/>
-      <Field label="Their email" name="email" type="email" required autocomplete="off"/>
+      <p class="muted">
+        "If they're already on the roster, use the same name, so that they keep their place."
+      </p>
+      <Field label="Their name" name="name" value={@invite} required autocomplete="off"/>
+      <Field
+        label="Their email"
+        name="email"
+        type="email"
+        required
+        autocomplete="off"
+        autofocus={not @invite.is_empty()}
+      />
       <label>
         "Their role"
         <select name="role">

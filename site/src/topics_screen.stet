@@ -5,7 +5,7 @@ import extra/data_table
 import widgets/dialog
 import ../../src/account
 import ../../src/topics { ListedTopic }
-import ./layout { Field, Shell }
+import ./layout { Field, FormButtons, Shell }
 
 data TopicRow { topic: ListedTopic }
 
@@ -108,10 +108,7 @@ view RenameDialog(topic: ListedTopic, on.close) {
     >
       <h2>"Rename {topic.name}"</h2>
       <Field label="Name" value={edit @draft} required/>
-      <footer>
-        <button type="button" on.click={on.close()}>"Cancel"</button>
-        <button class="primary">"Save"</button>
-      </footer>
+      <FormButtons accept="Save" on.cancel={on.close()}/>
     </form>
   </dialog.Dialog>
 }

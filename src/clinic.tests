@@ -1,0 +1,51 @@
+// The clinic that most scenes start from, and helpers that name its people and topics.
+import calls { Edit }
+import server/scenarios { TestClient }
+import ../share/duty { Duty }
+import ./account { signed_in }
+import ./roster { Profile, RosterRow }
+import ./shifts
+import ./topics
+
+pub data Clinic { admin: TestClient }
+
+// Each volunteer has one more topic than the last, and all but Di are on duty. They have no
+// accounts until a scene calls `joined`.
+pub fn open_clinic() -> Clinic {
+  clinic = Clinic { admin: signed_in("admin") }
+  names: List<Text> = ["Wages", "Pension", "Business", "Military"]
+  for name in names { clinic.admin.send(Server.topics.add(name)) }
+
+  // They're added out of order, so that taking the first on the roster gives the wrong answer.
+  for (name, breadth) in [("Cy", 3), ("Ann", 1), ("Di", 4), ("Bo", 2)] {
+    clinic.admin.send(Server.roster.add(Profile {
+      name,
+      training: clinic.topic_ids(names[..breadth]),
+    }))
+
+    if name != "Di" { clinic.set_duty(name, :working) }
+  }
+
+  clinic
+}
+
+pub fn Clinic.topic_ids(self, names: [Text]) -> List<Text> {
+  @admin.send(Server.topics.list()).filter(it => names.has(it.name)).map(it => copy it.id)
+}
+
+pub fn Clinic.row(self, name: Str) -> RosterRow {
+  everyone = @admin.send(Server.roster.list())
+  copy (everyone.first_where(it => it.profile.name == name) else panic("not on the roster"))
+}
+
+pub fn Clinic.id(self, name: Str) -> Text { @row(name).id }
+
+pub fn Clinic.set_duty(self, name: Str, duty: Duty) {
+  @admin.send(Server.shifts.set_duty(@id(name), duty))
+}
+
+pub fn Clinic.train(self, name: Str, topic_names: [Text]) {
+  row = @row(name)
+  trained = Profile { name, training: @topic_ids(topic_names) }
+  _ = @admin.send(Server.roster.update(row.id, Edit.of(row.profile, trained)))
+}
