@@ -59,3 +59,27 @@ pub fn State.volunteer_with_account(self, account: Str) -> Volunteer? {
 pub fn State.volunteer_named(self, name: Str) -> Volunteer? {
   @volunteers.all().values().first_where(it => unicode.name_key(it.name) == unicode.name_key(name))
 }
+
+// ## Returns
+
+pub fn State.floor(self, viewer: Viewer) -> Floor {
+  Floor {
+    volunteers: @roster(viewer),
+    returns: @returns
+      .all_by(it => it.open_ticket)
+      .values()
+      .sorted_by(it => (it.arrived, it.id[..])),
+    topics: @all_topics(viewer).filter(it => not it.is_retired).map(it => copy it.id),
+    last_worked: @last_worked.all().to_map(),
+  }
+}
+
+pub fn State.times_done(self, _viewer: Viewer, since: Moment) -> List<Moment> {
+  @returns.all_by(it => it.done_at).from(since).map(row => row.value().since)
+}
+
+pub fn State.check_ticket_is_free(self, id: Str, ticket: Int) {
+  if @returns.find(it => it.open_ticket, ticket) is some((other_id, _)) and other_id != id {
+    fail calls.invalid("Ticket {ticket} is already on the board.")
+  }
+}

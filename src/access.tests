@@ -14,6 +14,8 @@ import ./topics
 test "each route keeps users apart" with scenarios {
   set_time_limit(5m)
   access_test.run(play, set_up_users, [
+    :shared("/_calls/board/*"),
+    :shared("/_calls/intake/*"),
     :shared("/_calls/reset/*"),
     :shared("/_calls/roster/list"),
     :shared("/_calls/topics/list"),
@@ -59,6 +61,7 @@ fn set_up_users(name: Str) -> Customer {
   }))
 
   clinic.set_duty("helper-{name}", :working)
+  clinic.check_in(name.size, [name])
   Customer {
     people: [user],
     staff: [copy admin, copy clerk],  // They may see every user's data.

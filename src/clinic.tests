@@ -3,6 +3,9 @@ import calls { Edit }
 import server/scenarios { TestClient }
 import ../share/duty { Duty }
 import ./account { signed_in }
+import ./board
+import ./cards { Card }
+import ./intake { Slip }
 import ./roster { Profile, RosterRow }
 import ./shifts
 import ./topics
@@ -48,4 +51,13 @@ pub fn Clinic.train(self, name: Str, topic_names: [Text]) {
   row = @row(name)
   trained = Profile { name, training: @topic_ids(topic_names) }
   _ = @admin.send(Server.roster.update(row.id, Edit.of(row.profile, trained)))
+}
+
+pub fn Clinic.check_in(self, ticket: Int, topic_names: [Text]) {
+  _ = @admin.send(Server.intake.check_in(Slip { ticket, topics: @topic_ids(topic_names) }))
+}
+
+pub fn Clinic.card(self, ticket: Int) -> Card {
+  shown = @admin.send(Server.board.show())
+  copy (shown.cards.first_where(it => it.ticket == ticket) else panic("not on the board"))
 }

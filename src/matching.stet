@@ -11,6 +11,14 @@ pub data Floor {
   last_worked: Map<VolunteerId, Moment> = Map(),
 }
 
+pub fn Floor.name_of(self, id: Str) -> Text {
+  @volunteers.first_where(it => it.id == id)?.name else ""
+}
+
+pub fn Floor.names(self, is_wanted: fn(Volunteer) -> Bool) -> List<Text> {
+  @volunteers.filter(is_wanted).map(it => Text(it.name))
+}
+
 // Why someone can't take a return. The last two pass by themselves.
 pub type Obstacle = off_duty | untrained | helped_prepare | leaves_no_reviewer | busy | on_break
 

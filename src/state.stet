@@ -9,6 +9,7 @@ import server/backend { User }
 import server/members
 import server/saved_state
 import server/store
+import ./matching { Floor }
 import ./roles { Role }
 import ./tax_return { Return, ReturnId }
 import ./topic { Topic, TopicId }
@@ -42,6 +43,7 @@ pub type State {
   volunteers: store.Table<VolunteerId, Volunteer, store.InMemory, VolunteerIndexes> = store.Table(),
   returns: store.Table<ReturnId, Return, store.InMemory, ReturnIndexes> = store.Table(),
   topics: store.Table<TopicId, Topic> = store.Table(),
+  last_worked: store.Table<VolunteerId, Moment> = store.Table(),
 }
 
 pub State is store.Tables
@@ -68,7 +70,7 @@ pub State is saved_state.Stored {
   // nothing is saved. A `proved require` also proves that no mutation can break its rule.
   fn rules(before: State, after: State, edit tx: saved_state.Tx) {
     // A new table won't compile until it's listed here. Give it a rule, or write `name: _`.
-    State { volunteers: _, returns: _, topics: _ } = after
+    State { volunteers: _, returns: _, topics: _, last_worked: _ } = after
 
     kept_roster = tx.keeps_rule(
       "only a coordinator records training, and who is on duty",
@@ -128,4 +130,10 @@ pub fn State.save_topic(edit self, changed: Topic) { @topics.put(changed.id, cha
 
 pub fn State.save_volunteer(edit self, changed: Volunteer) { @volunteers.put(changed.id, changed) }
 
-pub fn State.save_return(edit self, changed: Return) { @returns.put(changed.id, changed) }
+pub fn State.save_return(edit self, changed: Return) {
+  if @returns.get(changed.id) is some(saved) and saved.stage.holder() is some(id) {
+    @last_worked.put(id, changed.since)
+  }
+
+  @returns.put(changed.id, changed)
+}

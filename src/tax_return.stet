@@ -61,3 +61,10 @@ pub fn Stage.reviewer(self) -> VolunteerId? {
 
 pub fn Stage.is_open(self) -> Bool { self is not :done(_) | :withdrawn }
 pub fn Stage.is_prepared(self) -> Bool { self is :prepared | :reviewing(_) | :done(_) }
+
+// When a change is recorded, and by whom.
+pub data Stamp { at: Moment, by: VolunteerId }
+
+pub fn Return.record(edit self, take what: Happening, stamp: Stamp) {
+  @history.push(Event { at: stamp.at, recorded_by: stamp.by, what })
+}

@@ -1,0 +1,38 @@
+// The work board: every open return, and everyone on duty.
+import server/backend { Now, User }
+import ../share/duty { Duty }
+import ./cards { Card, Desk }
+import ./state { State }
+import ./volunteer { VolunteerId }
+
+pub data OnDuty { key id: VolunteerId, name: Text, duty: Duty, since: Moment, breadth: Int }
+
+// The page counts today's returns from `lately_done`, since only it knows the time zone.
+pub data Board {
+  viewer_id: VolunteerId,
+  is_coordinator: Bool,
+  cards: List<Card>,
+  on_duty: List<OnDuty>,
+  lately_done: List<Moment>,
+}
+
+const longest_day = 25h
+
+export query show(user: User, db: State, now: Now) -> Board {
+  desk = Desk(db, db.viewer(user))
+  on_duty = desk.floor.volunteers.filter(it => it.duty.is_on).map(it => OnDuty {
+    id: it.id,
+    name: it.name,
+    duty: it.duty,
+    since: it.came_on_duty,
+    breadth: desk.floor.breadth(it),
+  })
+
+  Board {
+    viewer_id: desk.viewer.id,
+    is_coordinator: desk.viewer.is_coordinator,
+    cards: desk.cards(),
+    on_duty,
+    lately_done: db.times_done(desk.viewer, now - longest_day),
+  }
+}
