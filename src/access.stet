@@ -61,6 +61,44 @@ pub fn State.volunteer_named(self, name: Str) -> Volunteer? {
 }
 
 // ## Returns
+// Everyone on the roster may see every return.
+
+// The board asks this too, so that it offers only what the server would allow.
+pub fn Viewer.refusal(self, step: Step, work: Return) -> Str? {
+  // Not even a coordinator can sign off their own work in someone else's name.
+  claim if step is :judge and work.preparers.has(@id) { result is not none }
+
+  // No other volunteer can touch a return that someone is working on.
+  claim if not @is_coordinator and work.stage.holder() is some(id) and id != @id {
+    result is not none
+  }
+
+  holder = work.stage.holder()
+  standing: Standing = if @is_coordinator {
+    :coordinator
+  } else if holder == @id {
+    :holder
+  } else {
+    :bystander
+  }
+
+  permissions.refusal(
+    step,
+    standing,
+    is_held: holder is not none,
+    has_helped: work.preparers.has(@id),
+  )
+}
+
+pub fn Viewer.check_may(self, step: Step, work: Return) {
+  if @refusal(step, work) is some(reason) { fail calls.forbidden(reason) }
+}
+
+pub fn State.tax_return(self, _viewer: Viewer, id: Str) -> Return {
+  found = @returns.get(id) else fail calls.not_found("There's no such return.")
+  if found.id != id { panic("a return is saved under its id") }
+  found
+}
 
 pub fn State.floor(self, viewer: Viewer) -> Floor {
   Floor {

@@ -3,6 +3,7 @@ import server/scenarios { anonymous }
 import server/two_worlds
 import ./account { joined, signed_in }
 import ./clinic { Clinic }
+import ./intake { Slip }
 import ./main { play }
 import ./people { invited }
 import ./roster { Profile }
@@ -19,6 +20,7 @@ test "each route keeps users apart" with scenarios {
     :shared("/_calls/reset/*"),
     :shared("/_calls/roster/list"),
     :shared("/_calls/topics/list"),
+    :shared("/_calls/work/*"),
   ])
 }
 
@@ -29,12 +31,17 @@ test "only staff can tell what a member's email address is" with scenarios {
   set_time_limit(5m)
   two_worlds.run(play, worlds => {
     (admin, (bo, _)) = (signed_in("admin"), invited("bo"))
+    admin.send(Server.topics.add("Wages"))
     _ = worlds.secretly_either(
       owner: admin,
       outsiders: [bo, anonymous()],
       () => admin.post_call(Server.people.invite("Ann", "ann@example.com", :volunteer)),
       () => admin.post_call(Server.people.invite("Ann", "amy@example.com", :volunteer)),
     )
+    _ = bo.send(Server.intake.check_in(Slip {
+      ticket: 1,
+      topics: Clinic { admin }.topic_ids(["Wages"]),
+    }))
   })
 }
 

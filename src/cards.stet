@@ -2,6 +2,7 @@
 import ../share/phase { Phase }
 import ./hold_ups
 import ./matching { Floor, could_review }
+import ./permissions { Step }
 import ./state { State, Viewer }
 import ./tax_return { Return, ReturnId, Stage }
 import ./topic { Topic, TopicId }
@@ -27,6 +28,7 @@ pub data Card {
   waits_for: List<Text>,  // who could take it, if none of them can be suggested yet
   reviewers: List<Text>,  // who could review it, apart from the suggestion
   shortage: Text?,
+  may: List<Step>,
 }
 
 // What the board is drawn from.
@@ -57,6 +59,7 @@ fn Desk.card(self, work: Return, choice: Volunteer?) -> Card {
     waits_for: if is_passed_over { hold_ups.takers(@floor, work) } else { [] },
     reviewers: @floor.names(it => could_review(it, work) and choice?.id != it.id),
     shortage: if work.stage.is_open() { hold_ups.shortage(@floor, work) } else { none },
+    may: Step.all.filter(step => @viewer.refusal(step, work) is none),
   }
 }
 

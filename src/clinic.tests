@@ -1,14 +1,15 @@
 // The clinic that most scenes start from, and helpers that name its people and topics.
-import calls { Edit }
+import calls { Edit, ExportCall, Seen }
 import server/scenarios { TestClient }
 import ../share/duty { Duty }
 import ./account { signed_in }
 import ./board
-import ./cards { Card }
+import ./cards { Card, Version }
 import ./intake { Slip }
 import ./roster { Profile, RosterRow }
 import ./shifts
 import ./topics
+import ./work
 
 pub data Clinic { admin: TestClient }
 
@@ -60,4 +61,17 @@ pub fn Clinic.check_in(self, ticket: Int, topic_names: [Text]) {
 pub fn Clinic.card(self, ticket: Int) -> Card {
   shown = @admin.send(Server.board.show())
   copy (shown.cards.first_where(it => it.ticket == ticket) else panic("not on the board"))
+}
+
+pub fn Clinic.seen(self, ticket: Int) -> Seen<Version> { Seen.of(@card(ticket).version) }
+
+pub fn Clinic.giving(self, ticket: Int, name: Str) -> ExportCall<()> {
+  Server.work.give(@seen(ticket), @id(name))
+}
+
+pub fn Clinic.give(self, ticket: Int, name: Str) { @admin.send(@giving(ticket, name)) }
+
+pub fn Clinic.prepare(self, ticket: Int, name: Str) {
+  @give(ticket, name)
+  @admin.send(Server.work.finish(@seen(ticket)))
 }

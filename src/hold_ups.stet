@@ -1,6 +1,6 @@
 // Why a return can't move, in words for the board.
 import ../share/names { all_of, one_of }
-import ./matching { Floor, could_review }
+import ./matching { Floor, Obstacle, could_review }
 import ./tax_return { Return }
 
 // Returns why those on duty can't see this return through, however long it waits, or else none.
@@ -30,4 +30,13 @@ fn lack(floor: Floor, work: Return) -> Text? {
 // Those who could take this return, now or as soon as they're free.
 pub fn takers(floor: Floor, work: Return) -> List<Text> {
   floor.names(it => floor.obstacle(it, work) is none | some(:busy) | some(:on_break))
+}
+
+pub table reason(obstacle: Obstacle) -> Str {
+  :off_duty           => "They're off duty."
+  :untrained          => "They aren't trained in all of its topics."
+  :helped_prepare     => "They helped prepare it."
+  :leaves_no_reviewer => "That would leave nobody on duty to review it."
+  :busy               => "They already have a return."
+  :on_break           => "They're on a break."
 }

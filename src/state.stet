@@ -10,6 +10,7 @@ import server/members
 import server/saved_state
 import server/store
 import ./matching { Floor }
+import ./permissions { Standing, Step }
 import ./roles { Role }
 import ./tax_return { Return, ReturnId }
 import ./topic { Topic, TopicId }

@@ -68,3 +68,26 @@ pub data Stamp { at: Moment, by: VolunteerId }
 pub fn Return.record(edit self, take what: Happening, stamp: Stamp) {
   @history.push(Event { at: stamp.at, recorded_by: stamp.by, what })
 }
+
+pub fn Return.moved(self, stage: Stage, what: Happening, stamp: Stamp) -> Return {
+  var next = Return { ..self, stage, since: stamp.at }
+  next.record(what, stamp)
+  next
+}
+
+pub fn Return.given_to(self, id: VolunteerId, stamp: Stamp) -> Return {
+  if @stage.is_prepared() { return @moved(:reviewing(id), :review_started(id), stamp) }
+  var next = @moved(:preparing(id), :started(id), stamp)
+  next.preparers.retain(other => other != id)
+  next.preparers.push(id)
+  next
+}
+
+// It keeps its place in the queue, since that goes by when it arrived.
+pub fn Return.put_back(self, stamp: Stamp) -> Return {
+  match @stage {
+    :preparing(id) => @moved(:waiting, :put_back(id), stamp)
+    :reviewing(id) => @moved(:prepared, :put_back(id), stamp)
+    else => self
+  }
+}

@@ -1,0 +1,78 @@
+// Moving a return along: from the queue to a preparer, to a reviewer, and off the board.
+import calls { Seen }
+import server/backend { Tx }
+import ./cards { Version }
+import ./hold_ups
+import ./permissions { Step }
+import ./state { State, Viewer }
+import ./tax_return { Return, Stamp }
+import ./volunteer { VolunteerId }
+
+// Returns the return that the caller saw, if it's still as they saw it and they may take this step.
+pub fn begin(db: State, tx: Tx, seen: Seen<Version>, step: Step) -> (Return, Stamp) {
+  actor = db.actor(tx)
+  work = db.tax_return(actor, seen.value.id)
+  seen.check_unchanged(
+    Version(work),
+    message: "Someone has just changed ticket {work.ticket}. Take another look.",
+  )
+  actor.check_may(step, work)
+  (work, Stamp { at: tx.now, by: actor.id })
+}
+
+// Gives a return to someone to prepare or to review, whichever it needs.
+export mutation give(edit db: State, edit tx: Tx, seen: Seen<Version>, to: VolunteerId) {
+  actor = db.actor(tx)
+  (work, stamp) = begin(db, tx, seen, if to == actor.id { :pick_up } else { :hand_over })
+  check_is_open(work)
+  person = db.volunteer(actor, to)
+  if db.floor(actor).obstacle(person, work) is some(obstacle) {
+    fail calls.invalid("{person.name} can't take ticket {work.ticket}. {hold_ups.reason(obstacle)}")
+  }
+
+  db.save_return(work.given_to(to, stamp))
+}
+
+export mutation finish(edit db: State, edit tx: Tx, seen: Seen<Version>) {
+  (work, stamp) = begin(db, tx, seen, :move_on)
+  :preparing(id) = work.stage else fail calls.invalid("Nobody is preparing that return.")
+  check_is_trained(db, db.actor(tx), id, work)
+  db.save_return(work.moved(:prepared, :finished(id), stamp))
+}
+
+export mutation approve(edit db: State, edit tx: Tx, seen: Seen<Version>) {
+  (work, stamp) = begin(db, tx, seen, :judge)
+  :reviewing(id) = work.stage else fail calls.invalid("Nobody is reviewing that return.")
+  check_is_trained(db, db.actor(tx), id, work)
+  db.save_return(work.moved(:done(id), :approved(id), stamp))
+}
+
+export mutation send_back(edit db: State, edit tx: Tx, seen: Seen<Version>) {
+  (work, stamp) = begin(db, tx, seen, :judge)
+  if work.stage is not :reviewing(_) { fail calls.invalid("Nobody is reviewing that return.") }
+  db.save_return(db.floor(db.actor(tx)).sent_back(work, stamp))
+}
+
+export mutation put_back(edit db: State, edit tx: Tx, seen: Seen<Version>) {
+  (work, stamp) = begin(db, tx, seen, :move_on)
+  db.save_return(work.put_back(stamp))
+}
+
+export mutation withdraw(edit db: State, edit tx: Tx, seen: Seen<Version>) {
+  (work, stamp) = begin(db, tx, seen, :amend)
+  check_is_open(work)
+  db.save_return(work.moved(:withdrawn, :withdrawn, stamp))
+}
+
+pub fn check_is_open(work: Return) {
+  if not work.stage.is_open() { fail calls.invalid("That return is already closed.") }
+}
+
+fn check_is_trained(db: State, actor: Viewer, id: Str, work: Return) {
+  person = db.volunteer(actor, id)
+  if not person.is_trained_in(work.topics) {
+    fail calls.invalid(
+      "{person.name} isn't trained in every topic on ticket {work.ticket}, so it must change hands."
+    )
+  }
+}
