@@ -3,7 +3,7 @@
 part of state
 
 // A caller who is signed in. Only this module can make one, so a query can't skip the check.
-pub check Viewer { pub readonly id: VolunteerId, pub readonly is_coordinator: Bool }
+pub check Viewer { pub readonly id: VolunteerId, pub readonly is_coordinator: Bool, account: Text }
 
 pub fn State.viewer(self, user: User) -> Viewer { @viewer_for(user.id, user.role) }
 
@@ -12,7 +12,7 @@ pub fn State.actor(self, tx: saved_state.Tx) -> Viewer { @viewer_for(tx.user_id,
 
 fn State.viewer_for(self, account: Str, role: Int) -> Viewer {
   own = @volunteer_with_account(account) else fail calls.forbidden("You aren't on the roster.")
-  Viewer { id: own.id, is_coordinator: is_coordinator(role) }
+  Viewer { id: own.id, is_coordinator: is_coordinator(role), account }
 }
 
 // ## Topics
@@ -41,13 +41,14 @@ pub fn State.volunteer(self, _viewer: Viewer, id: Str) -> Volunteer {
 }
 
 pub fn State.volunteer_to_speak_for(self, viewer: Viewer, id: Str) -> Volunteer {
-  claim if succeeds { viewer.is_coordinator or result.id == viewer.id }
+  claim if succeeds { viewer.is_coordinator or result.account == viewer.account }
 
-  if id != viewer.id and not viewer.is_coordinator {
+  found = @volunteer(viewer, id)
+  if found.account != viewer.account and not viewer.is_coordinator {
     fail calls.forbidden("Only a coordinator can do that for someone else.")
   }
 
-  @volunteer(viewer, id)
+  found
 }
 
 // These two take no Viewer, since they're also needed while an account is being made.

@@ -12,7 +12,7 @@ export mutation check_in(edit db: State, edit tx: Tx, slip: Slip) -> ReturnId {
   Slip { ticket, topics } = checked(db, id, slip)
   var work = Return { id, ticket, topics, arrived: tx.now, since: tx.now }
   work.record(:checked_in(topics), Stamp { at: tx.now, by: actor.id })
-  db.save_return(work)
+  db.add_return(work)
   id
 }
 

@@ -1,5 +1,5 @@
 // Who may take a return, and who should take it next. Nothing here reads the store or the clock.
-import ./tax_return { Return, Stamp }
+import ./tax_return { Return }
 import ./topic { TopicId }
 import ./volunteer { Volunteer, VolunteerId }
 
@@ -97,14 +97,6 @@ fn Floor.suggest(self, work: Return, spoken_for: [Volunteer?]) -> Volunteer? {
   })
 
   candidates.min_by(person => @rank(person, work))
-}
-
-// A return that needs more work goes to its last preparer if they may take it, or else to the
-// queue.
-pub fn Floor.sent_back(self, work: Return, stamp: Stamp) -> Return {
-  queued = work.moved(:waiting, :sent_back, stamp)
-  last = @volunteers.first_where(it => work.preparers.last() == it.id) else return queued
-  if @obstacle(last, queued) is none { queued.given_to(last.id, stamp) } else { queued }
 }
 
 // ## What the claims mean

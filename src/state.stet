@@ -131,6 +131,8 @@ pub fn State.save_topic(edit self, changed: Topic) { @topics.put(changed.id, cha
 
 pub fn State.save_volunteer(edit self, changed: Volunteer) { @volunteers.put(changed.id, changed) }
 
+pub fn State.add_return(edit self, added: Return) { @returns.insert(added.id, added) }
+
 pub fn State.save_return(edit self, changed: Return) {
   if @returns.get(changed.id) is some(saved) and saved.stage.holder() is some(id) {
     @last_worked.put(id, changed.since)

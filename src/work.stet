@@ -50,7 +50,16 @@ export mutation approve(edit db: State, edit tx: Tx, seen: Seen<Version>) {
 export mutation send_back(edit db: State, edit tx: Tx, seen: Seen<Version>) {
   (work, stamp) = begin(db, tx, seen, :judge)
   if work.stage is not :reviewing(_) { fail calls.invalid("Nobody is reviewing that return.") }
-  db.save_return(db.floor(db.actor(tx)).sent_back(work, stamp))
+  db.save_return(sent_back(db, db.actor(tx), work, stamp))
+}
+
+// A return that needs more work goes to its last preparer if they may take it, or else to the
+// queue.
+pub fn sent_back(db: State, viewer: Viewer, work: Return, stamp: Stamp) -> Return {
+  queued = work.moved(:waiting, :sent_back, stamp)
+  last = work.preparers.last() else return queued
+  obstacle = db.floor(viewer).obstacle(db.volunteer(viewer, last), queued)
+  if obstacle is none { queued.given_to(last, stamp) } else { queued }
 }
 
 export mutation put_back(edit db: State, edit tx: Tx, seen: Seen<Version>) {

@@ -16,6 +16,7 @@ view PeopleScreen(edit invite: Text = "") at "/people" in Shell {
       for person in @everyone { <PersonRow person={person} is_admin={@is_admin}/> }
     </ul>
     <h2>"Invite someone"</h2>
+    // allow(unchecked-edit): The name is only a suggestion, from a link on the roster.
     <form
       class="card"
       on.submit={
