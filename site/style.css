@@ -13,3 +13,9 @@
 .sign-in-again::backdrop { background: var(--background) }
 
 .person { display: inline-flex; align-items: center; gap: .5rem }
+
+.phase-waiting { --phase: #b7791f }
+.phase-preparing { --phase: #2f74b5 }
+.phase-prepared { --phase: #8558b8 }
+.phase-reviewing { --phase: #23876a }
+.phase-done, .phase-withdrawn { --phase: #80796f }

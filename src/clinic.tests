@@ -75,3 +75,8 @@ pub fn Clinic.prepare(self, ticket: Int, name: Str) {
   @give(ticket, name)
   @admin.send(Server.work.finish(@seen(ticket)))
 }
+
+pub fn Clinic.review(self, ticket: Int, name: Str) {
+  @give(ticket, name)
+  @admin.send(Server.work.approve(@seen(ticket)))
+}

@@ -25,7 +25,7 @@ test "a new return gets a suggestion, or the reason why it has none" {
     clinic.check_in(5, ["Military"])
     expect clinic.card(1).suggestion?.name == "Bo" and clinic.card(1).reviewers == ["Cy"]
     expect clinic.card(2).suggestion?.name == "Cy" and clinic.card(2).reviewers == ["Bo"]
-    expect clinic.card(3).waits_for == ["Cy", "Bo"] and clinic.card(3).shortage is none
+    expect clinic.card(3).waits_for == ["Bo", "Cy"] and clinic.card(3).shortage is none
     expect clinic.card(4).shortage
       == "Cy could prepare it, but nobody else on duty could review it. Trained but off duty: Di."
     expect clinic.card(5).shortage

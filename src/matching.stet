@@ -16,7 +16,7 @@ pub fn Floor.name_of(self, id: Str) -> Text {
 }
 
 pub fn Floor.names(self, is_wanted: fn(Volunteer) -> Bool) -> List<Text> {
-  @volunteers.filter(is_wanted).map(it => Text(it.name))
+  @volunteers.filter(is_wanted).map(it => Text(it.name)).sorted()
 }
 
 // Why someone can't take a return. The last two pass by themselves.

@@ -7,14 +7,14 @@ with scenarios
 
 test "a new clinic has no topics, and a visitor can't ask for them" with test_tabs {
   play(() => {
-    expect joined("ann").open_tab("/").is_visible("There are no topics yet.")
+    expect joined("ann").open_tab("/topics").is_visible("There are no topics yet.")
     expect anonymous().send(Server.topics.list()) fails e and e.kind is :signed_out
   })
 }
 
 test "a coordinator adds, renames, retires and restores topics" with test_tabs {
   play(() => {
-    tab = signed_in("admin").open_tab("/")
+    tab = signed_in("admin").open_tab("/topics")
     for name in ["Wages", "Farms", "wages "] {
       tab.type("New topic", name)
       tab.click("Add topic")

@@ -36,8 +36,9 @@ pub view Shell(children: view()) in Layout {
     <header>
       <a class="brand" href="/"><Icon name={icons.library_big}/>"Tax clinic"</a>
       <nav>
+        <NavLink section=""><Icon name={icons.square_kanban}/>"Board"</NavLink>
         <NavLink section="volunteers"><Icon name={icons.users}/>"Volunteers"</NavLink>
-        <NavLink section=""><Icon name={icons.tags}/>"Topics"</NavLink>
+        <NavLink section="topics"><Icon name={icons.tags}/>"Topics"</NavLink>
         if @is_coordinator {
           <NavLink section="people"><Icon name={icons.key_round}/>"Accounts"</NavLink>
         }

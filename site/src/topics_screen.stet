@@ -11,7 +11,7 @@ data TopicRow { topic: ListedTopic }
 
 TopicRow is fields.Fields
 
-view TopicsScreen() at "/" in Shell {
+view TopicsScreen() at "/topics" in Shell {
   live all_topics = await Server.topics.list()
   live is_coordinator = await Server.account.is_coordinator()
   live retired = @all_topics.filter(topic => topic.is_retired)

@@ -1,0 +1,64 @@
+// The work board has a lane for each stage, and says who should take each return next.
+import icons { Icon }
+import locale
+import ../../share/phase { Phase }
+import ../../src/board { Board }
+import ./clock
+import ./duty_strip { DutyStrip }
+import ./layout { Shell }
+import ./return_card { ReturnCard }
+import ./slip_forms { CheckIn }
+
+view BoardScreen() at "/" in Shell {
+  live shown = await Server.board.show()
+  var is_checking_in = false
+
+  <title>"Board"</title>
+  <main class="board">
+    <header>
+      <h1>"Board"</h1>
+      <Figures shown={@shown}/>
+      <button class="primary" on.click={@is_checking_in = true}>
+        <Icon name={icons.ticket_plus}/>"Check in a ticket"
+      </button>
+    </header>
+    <DutyStrip shown={@shown}/>
+    <div class="lanes">
+      for phase in Phase.all if phase.is_open { <Lane phase={phase} shown={@shown}/> }
+    </div>
+    if @is_checking_in { <CheckIn on.close={@is_checking_in = false}/> }
+  </main>
+}
+
+view Figures(shown: Board) {
+  live today = locale.local_date(clock.now)
+  live queued = shown.cards.filter(card => card.holder is none)
+
+  <dl class="figures">
+    <div><dt>"Open"</dt><dd>"{shown.cards.size}"</dd></div>
+    <div>
+      <dt>"Longest wait"</dt>
+      <dd>
+        if @queued.min_by(card => card.since) is some(card) {
+          {clock.elapsed(card.since, clock.now)}
+        } else {
+          "None"
+        }
+      </dd>
+    </div>
+    <div>
+      <dt>"Done today"</dt>
+      <dd>"{shown.lately_done.count(at => locale.local_date(at) == @today)}"</dd>
+    </div>
+  </dl>
+}
+
+view Lane(phase: Phase, shown: Board) {
+  live cards = shown.cards.filter(card => card.phase == phase)
+
+  <section class="lane phase-{phase.name}" aria-label={phase.label} tabindex="-1">
+    <h2>"{phase.label} " <span class="count">"{@cards.size}"</span></h2>
+    for card in @cards key card.version.id { <ReturnCard card={card} viewer_id={shown.viewer_id}/> }
+    if @cards.is_empty() { <p class="nothing">"No returns"</p> }
+  </section>
+}

@@ -1,0 +1,57 @@
+// One return: what it's about, who has it, and who should have it next.
+import avatar { Avatar }
+import icons { Icon }
+import ../../share/names { all_of, one_of }
+import ../../src/cards { Card }
+import ./clock
+import ./topic_parts { TopicTags }
+
+pub view ReturnCard(card: Card, viewer_id: Str) {
+  live must_change_hands = not card.untrained_topics.is_empty()
+  live helpers = card.preparers.filter(name => card.holder?.name != name)
+
+  <article id="ticket-{card.ticket}" class="ticket" class.urgent={@must_change_hands}>
+    <header>
+      <h3><small>"Ticket "</small>"{card.ticket}"</h3>
+      <span class="age">{clock.elapsed(card.since, clock.now)}</span>
+    </header>
+    <TopicTags names={card.topics} flagged={card.untrained_topics}/>
+    if card.holder is some(holder) {
+      <p class="person holder"><Avatar name={holder.name}/><b>{holder.name}</b></p>
+      if @must_change_hands {
+        <p class="problem handover">
+          <b>"Must change hands. "</b>
+          "{holder.name} isn't trained in {all_of(card.untrained_topics)}."
+        </p>
+      }
+    }
+    <Outlook card={card} viewer_id={viewer_id}/>
+    if not @helpers.is_empty() {
+      <p class="note"><Icon name={icons.pencil}/>"{all_of(@helpers)} helped prepare"</p>
+    }
+  </article>
+}
+
+view Outlook(card: Card, viewer_id: Str) {
+  live job = if card.phase.is_prepared { "reviewer" } else { "preparer" }
+
+  if card.suggestion is some(next) {
+    <p class="person next">
+      <Avatar name={next.name}/>
+      <span>
+        <small>"Suggested {@job}"</small>
+        <b>
+          {next.name} if next.id == viewer_id { " (you)" }
+        </b>
+      </span>
+    </p>
+  } else if not card.waits_for.is_empty() {
+    <p class="note"><Icon name={icons.hourglass}/>"Waiting for {one_of(card.waits_for)}"</p>
+  }
+  if card.shortage is some(shortage) {
+    <p class="problem shortage">{shortage}</p>
+  } else if not card.phase.is_prepared
+      and (card.holder is not none or card.suggestion is not none) {
+    <p class="note"><Icon name={icons.shield_check}/>"{one_of(card.reviewers)} can review"</p>
+  }
+}
