@@ -91,12 +91,84 @@ test "today's count leaves out clients who left, and starts again at the reader'
     clinic.admin.send(Server.work.withdraw(clinic.seen(2)))
     wait(16h)  // It's now 01:00 in London, and still the evening before in Chicago.
 
-    for (zone, done) in [("America/Chicago", "1"), ("Europe/London", "0")] {
-      tab = open_blank_tab(browser: zone.replace("/", "-"))
-      tab.set_time_zone(zone)
-      tab.visit("/")
-      sign_in_by_form(tab, "admin", "a-password")
-      expect tab.texts(css(".figures dd"))[2] == done
+    (zone, done) = each(("America/Chicago", "1"), ("Europe/London", "0"))
+    tab = open_blank_tab()
+    tab.set_time_zone(zone)
+    tab.visit("/")
+    sign_in_by_form(tab, "admin", "a-password")
+    expect tab.texts(css(".figures dd"))[2] == done
+  })
+}
+
+// ## Its buttons
+
+pub fn headline(tab: BrowserTab) -> Text { tab.texts(css(".your-turn h2")).join("") }
+pub fn press_yours(tab: BrowserTab, label: Str) { tab.click(css(".your-turn button", text: label)) }
+
+test "each volunteer is told what to do next, until the return is done" with test_tabs {
+  play(() => {
+    open_clinic().check_in(7, ["Wages"])
+    (ann, bo) = (joined("Ann").open_tab("/"), joined("Bo").open_tab("/"))
+    expect headline(bo) == "You're free, and nothing needs you yet"
+      and not bo.is_visible("Give to Ann")
+    for (tab, told, button) in [
+      (ann, "You're next to prepare ticket 7", "Take ticket 7"),
+      (ann, "You're preparing ticket 7", "Send for review"),
+      (bo, "You're next to review ticket 7", "Take ticket 7"),
+      (bo, "You're reviewing ticket 7", "Send back"),
+      (ann, "You're preparing ticket 7", "Send for review"),
+      (bo, "You're next to review ticket 7", "Take ticket 7"),
+      (bo, "You're reviewing ticket 7", "Approve"),
+    ] {
+      expect becomes_true(15s, () => headline(tab) == told)
+      press_yours(tab, button)
     }
+
+    expect bo.is_visible("Ticket 7 is done.") and bo.texts(css(".figures dd")) == ["0", "None", "1"]
+  })
+}
+
+test "a volunteer who takes a break is passed over until they're back" with test_tabs {
+  play(() => {
+    open_clinic().check_in(7, ["Wages"])
+    tab = joined("Ann").open_tab("/")
+    tab.click("Take a break")
+    expect headline(tab) == "You're on a break" and on_card(tab, 7, ".next b") == ["Bo"]
+    tab.click("I'm back")
+    expect on_card(tab, 7, ".next b") == ["Ann (you)"]
+    expect headline(joined("Di").open_tab("/")) == "You're off duty"
+  })
+}
+
+test "a coordinator gives a return out, puts it back, and takes it off the board" with test_tabs {
+  play(() => {
+    clinic = open_clinic()
+    clinic.check_in(7, ["Wages"])
+    tab = clinic.admin.open_tab("/")
+    for control in ["Give to Ann", "More for ticket 7", "Put back in the queue"] {
+      tab.click(control)
+    }
+
+    expect lane(tab, "waiting") == ["Ticket 7"]
+    expect on_card(tab, 7, ".note") == ["Bo or Cy can review", "Ann helped prepare"]
+    for control in ["More for ticket 7", "The client has left", "Take it off"] {
+      tab.click(control)
+    }
+
+    expect tab.count(css(".ticket")) == 0
+  })
+}
+
+test "a suggestion is refused if its reviewer goes home while it's on its way" with test_tabs {
+  play(() => {
+    clinic = open_clinic()
+    clinic.check_in(7, ["Pension"])
+    tab = joined("Bo").open_tab("/")
+    tab.set_network(:late_request(2s))
+    press_yours(tab, "Take ticket 7")
+    clinic.set_duty("Cy", :off)
+    refusal = "Bo can't take ticket 7. That would leave nobody on duty to review it."
+    expect becomes_true(10s, () => tab.has_text(css("body"), refusal))
+    expect clinic.card(7).preparers.is_empty()
   })
 }

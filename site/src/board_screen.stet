@@ -8,6 +8,7 @@ import ./duty_strip { DutyStrip }
 import ./layout { Shell }
 import ./return_card { ReturnCard }
 import ./slip_forms { CheckIn }
+import ./your_turn { YourTurn }
 
 view BoardScreen() at "/" in Shell {
   live shown = await Server.board.show()
@@ -22,6 +23,7 @@ view BoardScreen() at "/" in Shell {
         <Icon name={icons.ticket_plus}/>"Check in a ticket"
       </button>
     </header>
+    <YourTurn shown={@shown}/>
     <DutyStrip shown={@shown}/>
     <div class="lanes">
       for phase in Phase.all if phase.is_open { <Lane phase={phase} shown={@shown}/> }

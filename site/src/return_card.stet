@@ -3,6 +3,7 @@ import avatar { Avatar }
 import icons { Icon }
 import ../../share/names { all_of, one_of }
 import ../../src/cards { Card }
+import ./card_buttons { CardButtons }
 import ./clock
 import ./topic_parts { TopicTags }
 
@@ -29,6 +30,7 @@ pub view ReturnCard(card: Card, viewer_id: Str) {
     if not @helpers.is_empty() {
       <p class="note"><Icon name={icons.pencil}/>"{all_of(@helpers)} helped prepare"</p>
     }
+    if card.phase.is_open { <CardButtons card={card} viewer_id={viewer_id}/> }
   </article>
 }
 

@@ -1,0 +1,65 @@
+// What the viewer can do with a return.
+import calls
+import icons { Icon }
+import widgets/dialog
+import widgets/menus
+import widgets/toasts
+import ../../src/cards { Card }
+import ../../src/work
+
+pub view CardButtons(card: Card, viewer_id: Str) {
+  live decision = calls.deciding_on(card.version)
+  live is_trained = card.untrained_topics.is_empty()
+
+  fn approve() {
+    ticket = card.ticket
+    await Server.work.approve(@decision.seen)
+    toasts.show("Ticket {ticket} is done.", kind: :success)
+  }
+
+  fn withdraw() {
+    detail = "If the client comes back, you can reopen it from the Returns screen."
+    if await dialog.confirm(
+      "Take ticket {card.ticket} off the board?",
+      detail: detail,
+      accept: "Take it off",
+    ) {
+      await Server.work.withdraw(@decision.seen)
+    }
+  }
+
+  <div class="buttons">
+    if card.suggestion is some(next) and may_give(card, next.id, viewer_id) {
+      label = if next.id == viewer_id { "Take ticket {card.ticket}" } else { "Give to {next.name}" }
+      <button class="small primary" on.click={await Server.work.give(@decision.seen, next.id)}>
+        {label}
+      </button>
+    }
+    if card.phase == :preparing and card.may.has(:move_on) and @is_trained {
+      <button class="small" on.click={await Server.work.finish(@decision.seen)}>
+        "Send for review"
+      </button>
+    }
+    if card.phase == :reviewing and card.may.has(:judge) and @is_trained {
+      <button class="small" on.click={await approve()}>"Approve"</button>
+      <button class="small" on.click={await Server.work.send_back(@decision.seen)}>
+        "Send back"
+      </button>
+    }
+    if card.may.has(:amend) {
+      <menus.Menu class="small ghost icon" aria-label="More for ticket {card.ticket}">
+        view label() { <Icon name={icons.ellipsis}/> }
+        if card.holder is not none {
+          <menus.MenuItem on.click={Server.work.put_back(@decision.seen)}>
+            "Put back in the queue"
+          </menus.MenuItem>
+        }
+        <menus.MenuItem on.click={await withdraw()}>"The client has left"</menus.MenuItem>
+      </menus.Menu>
+    }
+  </div>
+}
+
+pub fn may_give(card: Card, to: Str, viewer_id: Str) -> Bool {
+  card.may.has(if to == viewer_id { :pick_up } else { :hand_over })
+}
