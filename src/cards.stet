@@ -4,7 +4,7 @@ import ./hold_ups
 import ./matching { Floor, could_review }
 import ./permissions { Step }
 import ./state { State, Viewer }
-import ./tax_return { Return, ReturnId, Stage }
+import ./tax_return { Return, ReturnId, Stage, Ticket }
 import ./topic { Topic, TopicId }
 import ./volunteer { Volunteer, VolunteerId }
 
@@ -17,9 +17,10 @@ pub data Named { id: VolunteerId, name: Text }
 
 pub data Card {
   version: Version,
-  ticket: Int,
+  ticket: Ticket,
   phase: Phase,
   topics: List<Text>,
+  topic_ids: List<TopicId>,
   since: Moment,
   holder: Named?,
   preparers: List<Text>,
@@ -51,6 +52,7 @@ fn Desk.card(self, work: Return, choice: Volunteer?) -> Card {
     ticket: work.ticket,
     phase: phase_of(work.stage),
     topics: @topic_names(work.topics),
+    topic_ids: work.topics,
     since: work.since,
     holder: work.stage.holder().map(id => Named { id, name: @floor.name_of(id) }),
     preparers: work.preparers.map(id => @floor.name_of(id)),

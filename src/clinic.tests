@@ -69,6 +69,15 @@ pub fn Clinic.giving(self, ticket: Int, name: Str) -> ExportCall<()> {
   Server.work.give(@seen(ticket), @id(name))
 }
 
+pub fn Clinic.amending(self, ticket: Int, topic_names: [Text]) -> ExportCall<Slip> {
+  card = @card(ticket)
+  change = Edit.of(
+    Slip { ticket, topics: card.topic_ids },
+    Slip { ticket, topics: @topic_ids(topic_names) },
+  )
+  Server.intake.amend(card.version.id, change)
+}
+
 pub fn Clinic.give(self, ticket: Int, name: Str) { @admin.send(@giving(ticket, name)) }
 
 pub fn Clinic.prepare(self, ticket: Int, name: Str) {

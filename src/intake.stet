@@ -1,23 +1,88 @@
-// A return's ticket number and topics.
-import calls
-import server/backend { Tx }
-import ./state { State }
+// A return's ticket number and topics, as they're ticked at the desk and as they turn out later.
+import calls { Edit }
+import server/backend { Now, Tx, User }
+import ./cards { Card, Desk }
+import ./state { State, Viewer }
 import ./tax_return { Return, ReturnId, Stamp, Ticket }
 import ./topic { TopicId }
+import ./work { check_is_open, sent_back }
 
 pub data Slip { ticket: Ticket, topics: List<TopicId> = [] }
 
+fn Slip.new(saved: Return) -> Slip { Slip { ticket: saved.ticket, topics: saved.topics } }
+
 export mutation check_in(edit db: State, edit tx: Tx, slip: Slip) -> ReturnId {
   (actor, id) = (db.actor(tx), tx.new_id())
-  Slip { ticket, topics } = checked(db, id, slip)
-  var work = Return { id, ticket, topics, arrived: tx.now, since: tx.now }
-  work.record(:checked_in(topics), Stamp { at: tx.now, by: actor.id })
-  db.add_return(work)
+  db.check_ticket_is_free(id, slip.ticket)
+  topics = checked_topics(db, actor, slip.topics, [])
+  db.add_return(Return(id, slip.ticket, topics, Stamp { at: tx.now, by: actor.id }))
   id
 }
 
-fn checked(db: State, id: Str, slip: Slip) -> Slip {
+// A topic that's found midway is a fact, so it's saved even if nobody on duty is trained in it.
+export mutation amend(edit db: State, edit tx: Tx, id: ReturnId, change: Edit<Slip>) -> Slip {
+  actor = db.actor(tx)
+  saved = db.tax_return(actor, id)
+  actor.check_may(:amend, saved)
+  check_is_open(saved)
+  slip = change.over(Slip(saved))
   db.check_ticket_is_free(id, slip.ticket)
-  if slip.topics.is_empty() { fail calls.invalid("Tick at least one topic.") }
-  Slip { ticket: slip.ticket, topics: db.known_topics(slip.topics) }
+  topics = checked_topics(db, actor, slip.topics, saved.topics)
+
+  // Otherwise someone could keep a return by unticking the part that they aren't trained in.
+  if not saved.preparers.is_empty() and saved.topics.any(it => not topics.has(it)) {
+    actor.check_may(:overrule, saved)
+  }
+
+  stamp = Stamp { at: tx.now, by: actor.id }
+  changed = with_topics(db, actor, saved.renumbered(slip.ticket, stamp), topics, stamp)
+  db.save_return(changed)
+  Slip(changed)
+}
+
+// How the board would show a return with these topics. With no `id`, that's a new return.
+export query preview(
+  user: User,
+  db: State,
+  now: Now,
+  id: ReturnId?,
+  topics: List<TopicId>,
+) -> Card {
+  var desk = Desk(db, db.viewer(user))
+  (known, stamp) = (db.known_topics(topics), Stamp { at: now, by: desk.viewer.id })
+  if id is none { desk.floor.returns.push(Return("", 1, known, stamp)) }
+  position = desk.floor.returns.find_where(it => it.id == (id else ""))
+    else fail calls.not_found("That return is no longer on the board.")
+  desk.floor.returns[position] =
+    with_topics(db, desk.viewer, desk.floor.returns[position], known, stamp)
+  desk.cards()[position]
+}
+
+// A topic that's found after preparation hasn't been prepared, so the return goes back for that.
+fn with_topics(
+  db: State,
+  viewer: Viewer,
+  saved: Return,
+  topics: List<TopicId>,
+  stamp: Stamp,
+) -> Return {
+  var changed = Return { ..saved, topics }
+  removed = saved.topics.filter(it => not topics.has(it))
+  if not removed.is_empty() { changed.record(:topics_removed(removed), stamp) }
+  if topics.all(it => saved.topics.has(it)) { return changed }
+
+  changed.record(:topics_added(topics.filter(it => not saved.topics.has(it))), stamp)
+  if saved.stage.is_prepared() { sent_back(db, viewer, changed, stamp) } else { changed }
+}
+
+// A retired topic can stay on a return that has it, but can't be added.
+fn checked_topics(db: State, viewer: Viewer, ticked: [TopicId], saved: [TopicId]) -> List<TopicId> {
+  if ticked.is_empty() { fail calls.invalid("Tick at least one topic.") }
+  for topic in db.all_topics(viewer) {
+    if topic.is_retired and ticked.has(topic.id) and not saved.has(topic.id) {
+      fail calls.invalid("The topic {topic.name} has been retired.")
+    }
+  }
+
+  db.known_topics(ticked)
 }

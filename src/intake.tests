@@ -1,4 +1,7 @@
+import test_tabs { css }
 import server/scenarios
+import ./account { joined }
+import ./board { headline, on_card, press_yours }
 import ./clinic { open_clinic }
 import ./main { play }
 
@@ -30,5 +33,107 @@ test "a new return gets a suggestion, or the reason why it has none" {
       == "Cy could prepare it, but nobody else on duty could review it. Trained but off duty: Di."
     expect clinic.card(5).shortage
       == "Nobody on duty is trained in all of its topics. Trained but off duty: Di."
+  })
+}
+
+// ## Finding another topic
+
+test "a preparer finds a topic that's beyond them, and hands the return over" with test_tabs {
+  play(() => {
+    (clinic, ann) = (open_clinic(), joined("Ann"))
+    clinic.check_in(7, ["Wages"])
+    clinic.give(7, "Ann")
+    tab = ann.open_tab("/")
+    for control in ["I found another topic", "Pension"] { tab.click(control) }
+    warning = "Must change hands. Ann isn't trained in Pension."
+    expect tab.texts(css(".preview .handover")) == [warning] and clinic.card(7).topics == ["Wages"]
+
+    tab.click("Save")
+    expect on_card(tab, 7, ".handover") == [warning]
+      and on_card(tab, 7, ".badge.danger") == ["Pension"]
+    expect headline(tab) == "Your ticket, 7, must change hands"
+      and not tab.is_visible("Send for review")
+    expect ann.send(Server.work.finish(clinic.seen(7))) fails e
+      and e.message.ends_with("must change hands.")
+
+    press_yours(tab, "Give to Bo")
+    expect on_card(tab, 7, ".holder b") == ["Bo"]
+    expect on_card(tab, 7, ".note") == ["Cy can review", "Ann helped prepare"]
+  })
+}
+
+test "a preparer who knows the new topic keeps the return, and is told if it loses its reviewer"
+    with test_tabs {
+  play(() => {
+    clinic = open_clinic()
+    clinic.check_in(7, ["Wages"])
+    clinic.give(7, "Cy")
+    tab = joined("Cy").open_tab("/")
+    for control in ["I found another topic", "Pension"] { tab.click(control) }
+    expect tab.texts(css(".preview p"))
+      == ["Cy is trained in all of these, and can keep it.", "Bo can review"]
+    for control in ["Business", "Save"] { tab.click(control) }
+    expect on_card(tab, 7, ".problem")
+      == ["Nobody on duty can review it, since Cy helped prepare it. Trained but off duty: Di."]
+  })
+}
+
+test "a return isn't handed to the only person who could review it" {
+  play(() => {
+    clinic = open_clinic()
+    clinic.check_in(7, ["Wages"])
+    clinic.give(7, "Ann")
+    _ = clinic.admin.send(clinic.amending(7, ["Wages", "Business"]))
+    expect clinic.card(7).untrained_topics == ["Business"] and clinic.card(7).suggestion is none
+    clinic.set_duty("Di", :working)
+    expect clinic.card(7).suggestion?.name == "Cy" and clinic.card(7).reviewers == ["Di"]
+  })
+}
+
+test "a topic that's found in review sends the return back, and stops a late approval"
+    with test_tabs {
+  play(() => {
+    clinic = open_clinic()
+    clinic.check_in(7, ["Wages"])
+    clinic.prepare(7, "Bo")
+    clinic.give(7, "Cy")
+    late_approval = Server.work.approve(clinic.seen(7))
+
+    (found, place) = each(("Pension", "Bo"), ("Business", "the queue"))
+    tab = clinic.admin.open_tab("/")
+    for control in ["More for ticket 7", "Change its topics", found] { tab.click(control) }
+    expect tab.is_visible("It goes back to {place}, to have the new part prepared.")
+    tab.click("Save")
+    expect clinic.admin.send(late_approval) fails e and e.code == "changed_elsewhere"
+    expect not clinic.card(7).phase.is_prepared
+      and (clinic.card(7).holder?.name else "the queue") == place
+  })
+}
+
+test "only a coordinator can take a topic off a return that's been started" {
+  play(() => {
+    (clinic, ann, bo) = (open_clinic(), joined("Ann"), joined("Bo"))
+    clinic.check_in(7, ["Wages", "Pension", "Military"])
+    _ = ann.send(clinic.amending(7, ["Wages", "Pension"]))
+    clinic.give(7, "Bo")
+    expect bo.send(clinic.amending(7, ["Wages"])) fails e and e.kind is :forbidden
+    expect ann.send(clinic.amending(7, ["Wages", "Pension", "Military"])) fails e
+      and e.kind is :forbidden
+    _ = clinic.admin.send(clinic.amending(7, ["Wages"]))
+    expect clinic.card(7).topics == ["Wages"]
+  })
+}
+
+test "a reviewer whose training is corrected can't approve, and the review changes hands" {
+  play(() => {
+    clinic = open_clinic()
+    clinic.check_in(7, ["Wages"])
+    clinic.prepare(7, "Ann")
+    clinic.give(7, "Bo")
+    clinic.train("Bo", ["Pension"])
+    expect clinic.admin.send(Server.work.approve(clinic.seen(7))) fails e
+      and e.message.ends_with("must change hands.")
+    expect clinic.card(7).suggestion?.name == "Cy"
+    clinic.review(7, "Cy")
   })
 }

@@ -65,6 +65,12 @@ pub fn Stage.is_prepared(self) -> Bool { self is :prepared | :reviewing(_) | :do
 // When a change is recorded, and by whom.
 pub data Stamp { at: Moment, by: VolunteerId }
 
+pub fn Return.new(id: Str, ticket: Ticket, topics: List<TopicId>, stamp: Stamp) -> Return {
+  var added = Return { id, ticket, topics, arrived: stamp.at, since: stamp.at }
+  added.record(:checked_in(topics), stamp)
+  added
+}
+
 pub fn Return.record(edit self, take what: Happening, stamp: Stamp) {
   @history.push(Event { at: stamp.at, recorded_by: stamp.by, what })
 }
@@ -90,4 +96,10 @@ pub fn Return.put_back(self, stamp: Stamp) -> Return {
     :reviewing(id) => @moved(:prepared, :put_back(id), stamp)
     else => self
   }
+}
+
+pub fn Return.renumbered(self, ticket: Ticket, stamp: Stamp) -> Return {
+  var next = Return { ..self, ticket }
+  if ticket != @ticket { next.record(:renumbered(@ticket), stamp) }
+  next
 }

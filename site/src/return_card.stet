@@ -8,10 +8,13 @@ import ./clock
 import ./topic_parts { TopicTags }
 
 pub view ReturnCard(card: Card, viewer_id: Str) {
-  live must_change_hands = not card.untrained_topics.is_empty()
   live helpers = card.preparers.filter(name => card.holder?.name != name)
 
-  <article id="ticket-{card.ticket}" class="ticket" class.urgent={@must_change_hands}>
+  <article
+    id="ticket-{card.ticket}"
+    class="ticket"
+    class.urgent={not card.untrained_topics.is_empty()}
+  >
     <header>
       <h3><small>"Ticket "</small>"{card.ticket}"</h3>
       <span class="age">{clock.elapsed(card.since, clock.now)}</span>
@@ -19,12 +22,6 @@ pub view ReturnCard(card: Card, viewer_id: Str) {
     <TopicTags names={card.topics} flagged={card.untrained_topics}/>
     if card.holder is some(holder) {
       <p class="person holder"><Avatar name={holder.name}/><b>{holder.name}</b></p>
-      if @must_change_hands {
-        <p class="problem handover">
-          <b>"Must change hands. "</b>
-          "{holder.name} isn't trained in {all_of(card.untrained_topics)}."
-        </p>
-      }
     }
     <Outlook card={card} viewer_id={viewer_id}/>
     if not @helpers.is_empty() {
@@ -34,9 +31,14 @@ pub view ReturnCard(card: Card, viewer_id: Str) {
   </article>
 }
 
-view Outlook(card: Card, viewer_id: Str) {
+pub view Outlook(card: Card, viewer_id: Str = "") {
   live job = if card.phase.is_prepared { "reviewer" } else { "preparer" }
 
+  if card.holder is some(holder) and not card.untrained_topics.is_empty() {
+    <p class="problem handover">
+      <b>"Must change hands. "</b>"{holder.name} isn't trained in {all_of(card.untrained_topics)}."
+    </p>
+  }
   if card.suggestion is some(next) {
     <p class="person next">
       <Avatar name={next.name}/>

@@ -1,9 +1,12 @@
 // The dialogs for a return's ticket number and topics.
+import calls
 import editing { Draft }
 import widgets/dialog
+import ../../src/cards { Card }
 import ../../src/intake { Slip }
 import ../../src/topics
 import ./layout { Field, FormButtons }
+import ./return_card { Outlook }
 import ./topic_parts { TopicBoxes }
 
 pub view CheckIn(on.close) {
@@ -19,14 +22,37 @@ pub view CheckIn(on.close) {
       }
     >
       <h2>"New ticket"</h2>
-      <SlipFields slip={edit @draft}/>
+      <SlipFields slip={edit @draft} card={none}/>
       <FormButtons accept="Check in" on.cancel={on.close()}/>
     </form>
   </dialog.Dialog>
 }
 
-view SlipFields(edit slip: Draft<Slip>) {
+pub view ChangeTopics(card: Card, on.close) {
+  var draft = Draft.of(Slip { ticket: card.ticket, topics: card.topic_ids })
+
+  <dialog.Dialog aria-label="Change a return's topics" on.close={on.close()}>
+    <form
+      edits={edit @draft}
+      key={card.version.id}
+      on.submit={
+        await Server.intake.amend(card.version.id, form)
+        on.close()
+      }
+    >
+      <h2>"Topics on ticket {card.ticket}"</h2>
+      <SlipFields slip={edit @draft} card={card}/>
+      <FormButtons accept="Save" on.cancel={on.close()}/>
+    </form>
+  </dialog.Dialog>
+}
+
+// `card` is the return as it's saved, unless it's a new one.
+view SlipFields(edit slip: Draft<Slip>, card: Card?) {
   live all_topics = Server.topics.list()
+  live ticked = @slip.topics.value() else []
+  live latest = Server.intake.preview(card?.version.id, @ticked)
+  live preview = calls.keep_previous(@latest)
 
   <Field
     label="Ticket number"
@@ -35,11 +61,25 @@ view SlipFields(edit slip: Draft<Slip>) {
     required
     autocomplete="off"
   />
-  if @all_topics is some(choices) {
-    <TopicBoxes
-      legend="Topics on this return"
-      choices={choices.filter(it => not it.is_retired)}
-      ticked={edit @slip.topics}
-    />
+  if @all_topics is some(listed) {
+    choices =
+      listed.filter(it => not it.is_retired or (card is some(saved) and saved.topic_ids.has(it.id)))
+    <TopicBoxes legend="Topics on this return" choices={choices} ticked={edit @slip.topics}/>
   }
+  <div class="preview" role="status">
+    if @ticked.is_empty() {
+      <p class="muted">"Tick its topics to see who could take it."</p>
+    } else if @latest.failure is some(failure) {
+      <p class="muted">{failure.message}</p>
+    } else if @preview.value is some(after) {
+      if card?.phase.is_prepared == true and not after.phase.is_prepared {
+        <p class="verdict">
+          "It goes back to {after.holder?.name else "the queue"}, to have the new part prepared."
+        </p>
+      } else if after.holder is some(holder) and after.untrained_topics.is_empty() {
+        <p class="verdict">"{holder.name} is trained in all of these, and can keep it."</p>
+      }
+      <Outlook card={after}/>
+    }
+  </div>
 }

@@ -28,7 +28,12 @@ view OnDutyBanner(you: OnDuty, cards: [Card]) {
       }
     </div>
     if @yours is some(card) {
-      <CardButtons key={"{card.version.id} {card.phase.name}"} card={card} viewer_id={you.id}/>
+      <CardButtons
+        key={"{card.version.id} {card.phase.name}"}
+        card={card}
+        viewer_id={you.id}
+        is_roomy={true}
+      />
     }
     if @is_resting or @yours?.holder?.id != you.id {
       <button class="small" on.click={await Server.shifts.set_break(you.id, not @is_resting)}>

@@ -1,0 +1,4 @@
+/* Its least height keeps the dialog from jumping as boxes are ticked. */
+.preview { display: grid; align-content: start; gap: .5rem; min-height: 7.5rem; font-size: .875rem }
+.preview :global(p) { margin: 0 }
+.verdict { font-weight: 600 }
