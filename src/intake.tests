@@ -1,5 +1,5 @@
 import test_tabs { css }
-import server/scenarios
+import server/scenarios { wait }
 import ./account { joined }
 import ./board { headline, on_card, press_yours }
 import ./clinic { open_clinic }
@@ -135,5 +135,18 @@ test "a reviewer whose training is corrected can't approve, and the review chang
       and e.message.ends_with("must change hands.")
     expect clinic.card(7).suggestion?.name == "Cy"
     clinic.review(7, "Cy")
+  })
+}
+
+test "a topic that's being ticked isn't lost when someone else takes the return" with test_tabs {
+  play(() => {
+    clinic = open_clinic()
+    clinic.check_in(7, ["Wages"])
+    tab = clinic.admin.open_tab("/")
+    for control in ["More for ticket 7", "Change its topics", "Pension"] { tab.click(control) }
+    clinic.give(7, "Ann")
+    wait(15s)
+    tab.click("Save")
+    expect clinic.card(7).untrained_topics == ["Pension"]
   })
 }

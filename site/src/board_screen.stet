@@ -7,12 +7,13 @@ import ./clock
 import ./duty_strip { DutyStrip }
 import ./layout { Shell }
 import ./return_card { ReturnCard }
-import ./slip_forms { CheckIn }
+import ./slip_forms { ChangeTopics, CheckIn }
 import ./your_turn { YourTurn }
 
 view BoardScreen() at "/" in Shell {
   live shown = await Server.board.show()
   var is_checking_in = false
+  var amended_id: Text? = none
 
   <title>"Board"</title>
   <main class="board">
@@ -23,12 +24,19 @@ view BoardScreen() at "/" in Shell {
         <Icon name={icons.ticket_plus}/>"Check in a ticket"
       </button>
     </header>
-    <YourTurn shown={@shown}/>
+    <YourTurn shown={@shown} on.amend={@amended_id = value}/>
     <DutyStrip shown={@shown}/>
     <div class="lanes">
-      for phase in Phase.all if phase.is_open { <Lane phase={phase} shown={@shown}/> }
+      for phase in Phase.all if phase.is_open {
+        <Lane phase={phase} shown={@shown} on.amend={@amended_id = value}/>
+      }
     </div>
     if @is_checking_in { <CheckIn on.close={@is_checking_in = false}/> }
+
+    // This is drawn here, and not in its card, so that it stays open if the card changes lanes.
+    if @shown.cards.first_where(it => it.version.id == @amended_id) is some(card) {
+      <ChangeTopics card={card} on.close={@amended_id = none}/>
+    }
   </main>
 }
 
@@ -55,12 +63,14 @@ view Figures(shown: Board) {
   </dl>
 }
 
-view Lane(phase: Phase, shown: Board) {
+view Lane(phase: Phase, shown: Board, on.amend: Text) {
   live cards = shown.cards.filter(card => card.phase == phase)
 
   <section class="lane phase-{phase.name}" aria-label={phase.label} tabindex="-1">
     <h2>"{phase.label} " <span class="count">"{@cards.size}"</span></h2>
-    for card in @cards key card.version.id { <ReturnCard card={card} viewer_id={shown.viewer_id}/> }
+    for card in @cards key card.version.id {
+      <ReturnCard card={card} viewer_id={shown.viewer_id} on.amend={on.amend(card.version.id)}/>
+    }
     if @cards.is_empty() { <p class="nothing">"No returns"</p> }
   </section>
 }

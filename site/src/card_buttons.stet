@@ -6,13 +6,11 @@ import widgets/menus
 import widgets/toasts
 import ../../src/cards { Card }
 import ../../src/work
-import ./slip_forms { ChangeTopics }
 
 // With `is_roomy`, a topic that's found midway gets a button, as well as its place in the menu.
-pub view CardButtons(card: Card, viewer_id: Str, is_roomy: Bool = false) {
+pub view CardButtons(card: Card, viewer_id: Str, is_roomy: Bool = false, on.amend) {
   live decision = calls.deciding_on(card.version)
   live is_trained = card.untrained_topics.is_empty()
-  var is_amending = false
 
   fn approve() {
     ticket = card.ticket
@@ -50,12 +48,12 @@ pub view CardButtons(card: Card, viewer_id: Str, is_roomy: Bool = false) {
       </button>
     }
     if is_roomy and card.holder?.id == viewer_id {
-      <button class="small" on.click={@is_amending = true}>"I found another topic"</button>
+      <button class="small" on.click={on.amend()}>"I found another topic"</button>
     }
     if card.may.has(:amend) {
       <menus.Menu class="small ghost icon" aria-label="More for ticket {card.ticket}">
         view label() { <Icon name={icons.ellipsis}/> }
-        <menus.MenuItem on.click={@is_amending = true}>"Change its topics"</menus.MenuItem>
+        <menus.MenuItem on.click={on.amend()}>"Change its topics"</menus.MenuItem>
         if card.holder is not none {
           <menus.MenuItem on.click={Server.work.put_back(@decision.seen)}>
             "Put back in the queue"
@@ -65,9 +63,6 @@ pub view CardButtons(card: Card, viewer_id: Str, is_roomy: Bool = false) {
       </menus.Menu>
     }
   </div>
-  if @is_amending {
-    <ChangeTopics card={card} on.close={@is_amending = false}/>
-  }
 }
 
 pub fn may_give(card: Card, to: Str, viewer_id: Str) -> Bool {

@@ -7,7 +7,7 @@ import ./card_buttons { CardButtons }
 import ./clock
 import ./topic_parts { TopicTags }
 
-pub view ReturnCard(card: Card, viewer_id: Str) {
+pub view ReturnCard(card: Card, viewer_id: Str, on.amend) {
   live helpers = card.preparers.filter(name => card.holder?.name != name)
 
   <article
@@ -27,7 +27,9 @@ pub view ReturnCard(card: Card, viewer_id: Str) {
     if not @helpers.is_empty() {
       <p class="note"><Icon name={icons.pencil}/>"{all_of(@helpers)} helped prepare"</p>
     }
-    if card.phase.is_open { <CardButtons card={card} viewer_id={viewer_id}/> }
+    if card.phase.is_open {
+      <CardButtons card={card} viewer_id={viewer_id} on.amend={on.amend()}/>
+    }
   </article>
 }
 

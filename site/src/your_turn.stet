@@ -5,9 +5,9 @@ import ../../src/shifts
 import ./card_buttons { CardButtons }
 import ./topic_parts { TopicTags }
 
-pub view YourTurn(shown: Board) {
+pub view YourTurn(shown: Board, on.amend: Text) {
   if shown.on_duty.first_where(it => it.id == shown.viewer_id) is some(you) {
-    <OnDutyBanner you={you} cards={shown.cards}/>
+    <OnDutyBanner you={you} cards={shown.cards} on.amend={on.amend(value)}/>
   } else if not shown.is_coordinator {
     <section class="your-turn" aria-label="Your turn">
       <h2>"You're off duty"</h2>
@@ -16,7 +16,7 @@ pub view YourTurn(shown: Board) {
   }
 }
 
-view OnDutyBanner(you: OnDuty, cards: [Card]) {
+view OnDutyBanner(you: OnDuty, cards: [Card], on.amend: Text) {
   live yours = cards.first_where(card => card.holder?.id == you.id or card.suggestion?.id == you.id)
   live is_resting = you.duty == :on_break
 
@@ -33,6 +33,7 @@ view OnDutyBanner(you: OnDuty, cards: [Card]) {
         card={card}
         viewer_id={you.id}
         is_roomy={true}
+        on.amend={on.amend(card.version.id)}
       />
     }
     if @is_resting or @yours?.holder?.id != you.id {
