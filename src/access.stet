@@ -101,6 +101,11 @@ pub fn State.tax_return(self, _viewer: Viewer, id: Str) -> Return {
   found
 }
 
+pub fn State.return_held_by(self, viewer: Viewer, volunteer_id: Str) -> Return? {
+  (id, _) = try @returns.find(it => it.holder, volunteer_id)
+  @tax_return(viewer, id)
+}
+
 pub fn State.floor(self, viewer: Viewer) -> Floor {
   Floor {
     volunteers: @roster(viewer),

@@ -5,7 +5,7 @@ import ./cards { Card, Desk }
 import ./state { State }
 import ./volunteer { VolunteerId }
 
-pub data OnDuty { key id: VolunteerId, name: Text, duty: Duty, since: Moment, breadth: Int }
+pub data OnDuty { key id: VolunteerId, name: Text, duty: Duty, since: Moment }
 
 // The page counts today's returns from `lately_done`, since only it knows the time zone.
 pub data Board {
@@ -20,13 +20,9 @@ const longest_day = 25h
 
 export query show(user: User, db: State, now: Now) -> Board {
   desk = Desk(db, db.viewer(user))
-  on_duty = desk.floor.volunteers.filter(it => it.duty.is_on).map(it => OnDuty {
-    id: it.id,
-    name: it.name,
-    duty: it.duty,
-    since: it.came_on_duty,
-    breadth: desk.floor.breadth(it),
-  })
+  on_duty = desk.floor.volunteers
+    .filter(it => it.duty.is_on)
+    .map(it => OnDuty { id: it.id, name: it.name, duty: it.duty, since: it.came_on_duty })
 
   Board {
     viewer_id: desk.viewer.id,

@@ -12,6 +12,7 @@ import ./account_mail
 import ./enrolling
 import ./roles
 import ./roles { Role }
+import ./shifts
 import ./state { database, State }
 import ./volunteer { VolunteerName }
 
@@ -87,16 +88,19 @@ export mutation set_role(staff: Staff, edit _db: State, edit tx: Tx, id: Text, r
   members.set_role(edit tx, id, role.rank(), members.as_staff(staff), database)
 }
 
-// For someone who has left. They're signed out and can't sign in, and their rows stay.
+// For someone who has left. They go off duty, are signed out and can't sign in.
 export mutation set_disabled(
   staff: Staff,
-  edit _db: State,
+  edit db: State,
   edit tx: Tx,
   id: Text,
   is_disabled: Bool,
 ) {
   if is_disabled {
     members.disable(edit tx, id, members.as_staff(staff), database)
+    if db.volunteer_with_account(id) is some(person) and person.duty.is_on {
+      shifts.send_home(edit db, db.actor(tx), tx.now, person.id)
+    }
   } else {
     members.enable(edit tx, id, members.as_staff(staff), database)
   }

@@ -1,19 +1,66 @@
 // Coming on duty, taking a break and going home.
-import calls
-import server/backend { Staff, Tx }
+import calls { Seen }
+import server/backend { Staff, Tx, User }
 import ../share/duty { Duty }
-import ./state { State }
+import ../share/names { all_of }
+import ./hold_ups { shortage }
+import ./matching { Floor }
+import ./state { State, Viewer }
+import ./tax_return { Stamp }
 import ./volunteer { Volunteer, VolunteerId }
 
 export mutation set_duty(_: Staff, edit db: State, edit tx: Tx, id: VolunteerId, duty: Duty) {
-  var person = db.volunteer(db.actor(tx), id)
-  if duty.is_on and not person.duty.is_on { person.came_on_duty = tx.now }
-  person.duty = duty
-  db.save_volunteer(person)
+  if duty.is_on {
+    var person = db.volunteer(db.actor(tx), id)
+    if not person.duty.is_on { person.came_on_duty = tx.now }
+    person.duty = duty
+    db.save_volunteer(person)
+  } else {
+    send_home(edit db, db.actor(tx), tx.now, id, has_left: duty is :former)
+  }
 }
 
 export mutation set_break(edit db: State, edit tx: Tx, id: VolunteerId, is_on_break: Bool) {
   person = db.volunteer_to_speak_for(db.actor(tx), id)
   if not person.duty.is_on { fail calls.invalid("{person.name} isn't on duty.") }
   db.save_volunteer(Volunteer { ..person, duty: if is_on_break { :on_break } else { :working } })
+}
+
+// `on_duty` is who the coordinator saw there, so someone who has just arrived isn't sent home
+// unseen.
+export mutation end_day(_: Staff, edit db: State, edit tx: Tx, on_duty: Seen<List<VolunteerId>>) {
+  actor = db.actor(tx)
+  ids = db.roster(actor).filter(it => it.duty.is_on).map(it => copy it.id)
+  on_duty.check_unchanged(ids, message: "Someone has just come or gone. Take another look.")
+  for id in ids { send_home(edit db, actor, tx.now, id) }
+}
+
+// Any return that they have goes back in the queue.
+pub fn send_home(edit db: State, actor: Viewer, now: Moment, id: Str, has_left: Bool = false) {
+  person = db.volunteer(actor, id)
+  db.save_volunteer(Volunteer { ..person, duty: if has_left { :former } else { :off } })
+  if db.return_held_by(actor, id) is some(work) {
+    db.save_return(work.put_back(Stamp { at: now, by: actor.id }))
+  }
+}
+
+// What a coordinator should know before this volunteer goes home.
+export query warnings(staff: Staff, db: State, id: VolunteerId) -> List<Text> {
+  floor = db.floor(db.viewer(User.of_staff(staff)))
+  without = Floor { ..floor, volunteers: floor.volunteers.filter(it => it.id != id) }
+  stranded =
+    floor.returns.filter(it => shortage(floor, it) is none and shortage(without, it) is not none)
+
+  var found = List<Text>()
+  if floor.held_by(id) is some(work) {
+    found.push("Ticket {work.ticket} will go back in the queue.")
+  }
+
+  if not stranded.is_empty() {
+    noun = if stranded.size == 1 { "ticket" } else { "tickets" }
+    numbers = all_of(stranded.map(it => "{it.ticket}"))
+    found.push("Those who are left won't be able to finish {noun} {numbers}.")
+  }
+
+  found
 }

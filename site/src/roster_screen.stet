@@ -8,6 +8,7 @@ import ../../src/account
 import ../../src/roster { RosterRow }
 import ../../src/shifts
 import ../../src/topics { ListedTopic }
+import ./duty_strip { send_home }
 import ./layout { Shell }
 import ./topic_parts { TopicTags }
 import ./volunteer_forms { EditVolunteer, NewVolunteer }
@@ -35,7 +36,7 @@ view RosterScreen() at "/volunteers" in Shell {
     @everyone.filter(it => @shows_former or it.duty != :former).map(it => Line(it, @current))
   live columns = [
     data_table.column("person.profile.name", "Name"),
-    data_table.column("is_on_duty", "Duty"),
+    data_table.column("is_on_duty", "Duty", width: 160),
     data_table.column("training", "Trained in", sortable: false, cell_class: "wrap"),
     data_table.actions_column("Changes"),
   ]
@@ -101,7 +102,13 @@ view DutySwitch(person: RosterRow, may_change: Bool) {
         role="switch"
         aria-label="{person.profile.name} is on duty"
         checked={@duty.is_on}
-        on.change={Server.shifts.set_duty(person.id, if checked { :working } else { :off })}
+        on.change={
+          if checked {
+            Server.shifts.set_duty(person.id, :working)
+          } else {
+            await send_home(person.id, person.profile.name)
+          }
+        }
       />
       {@duty.label}
     </label>
