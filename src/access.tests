@@ -1,3 +1,4 @@
+import calls { Seen }
 import server/access_test { Customer }
 import server/scenarios { anonymous }
 import server/two_worlds
@@ -8,6 +9,8 @@ import ./main { play }
 import ./people { invited }
 import ./roster { Profile }
 import ./topics
+import ./board
+import ./shifts
 
 // This fails if a user can see or change what's another's, or use what's only for staff. It finds
 // each export by itself, so keep it when you replace the example. If the app is meant to share
@@ -69,6 +72,9 @@ fn set_up_users(name: Str) -> Customer {
 
   clinic.set_duty("helper-{name}", :working)
   clinic.check_in(name.size, [name])
+  user.send(Server.shifts.set_break(clinic.id(name), true))
+  on_duty = admin.send(Server.board.show()).on_duty.map(it => copy it.id)
+  admin.send(Server.shifts.end_day(Seen.of(on_duty)))
   Customer {
     people: [user],
     staff: [copy admin, copy clerk],  // They may see every user's data.

@@ -1,4 +1,5 @@
-// The rules of NOTES.md, as tests of a change from `before` to `after`. state.stet runs them all.
+// What the rules in state.stet test. `old_row` is none for a row that's being added, and `new_row`
+// is none for one that's being removed.
 part of state
 
 fn is_coordinator(role: Int) -> Bool { role >= Role.coordinator.rank() }
@@ -17,68 +18,50 @@ fn only_joins_or_takes_a_break(before: State, after: State, account: Str) -> Boo
   })
 }
 
-fn nobody_reviews_their_own(before: State, after: State) -> Bool {
-  after.returns.all_new_values(
-    before.returns,
-    row => (row.stage.reviewer(), row.preparers),
-    ((reviewer, preparers)) => not (reviewer is some(id) and preparers.has(id)),
-  )
-}
-
-// The rule above would mean little if a preparer could be forgotten.
-fn past_is_kept(before: State, after: State) -> Bool {
-  after.returns.all_changes(before.returns, (_, old_row, new_row) => {
-    was = old_row else return true
-    now = new_row else return false
-    was.preparers.all(id => now.preparers.has(id))
-      and was.history.size <= now.history.size
-      and now.history[..was.history.size] == was.history
-  })
+// If a preparer could be forgotten, they could review their own work.
+fn past_is_kept(old_row: Return?, new_row: Return?) -> Bool {
+  was = old_row else return true
+  now = new_row else return false
+  was.preparers.all(id => now.preparers.has(id))
+    and was.history.size <= now.history.size
+    and now.history[..was.history.size] == was.history
 }
 
 // A topic that's found later, or a correction to someone's training, can still leave a return with
 // someone who isn't trained in it. The board then says that it must change hands.
-fn goes_to_the_qualified(before: State, after: State) -> Bool {
-  after.returns.all_changes(before.returns, (_, old_row, new_row) => {
-    now = new_row else return true
-    id = now.stage.holder() else return true
-    old_row?.stage == now.stage
-      or (after.volunteers.get(id) is some(holder)
-        and holder.duty.is_on
-        and holder.is_trained_in(now.topics))
+fn goes_to_the_qualified(after: State, old_row: Return?, new_row: Return?) -> Bool {
+  now = new_row else return true
+  id = now.stage.holder() else return true
+  old_row?.stage == now.stage
+    or (after.volunteers.get(id) is some(holder)
+      and holder.duty.is_on
+      and holder.is_trained_in(now.topics))
+}
+
+fn leaves_a_reviewer(after: State, old_row: Return?, new_row: Return?) -> Bool {
+  now = new_row else return true
+  :preparing(id) = now.stage else return true
+  if old_row?.stage == now.stage { return true }
+  now.preparers.has(id) and after.volunteers.all().values().any(other => {
+    other.duty.is_on and other.is_trained_in(now.topics) and not now.preparers.has(other.id)
   })
 }
 
-fn leaves_a_reviewer(before: State, after: State) -> Bool {
-  after.returns.all_changes(before.returns, (_, old_row, new_row) => {
-    now = new_row else return true
-    :preparing(id) = now.stage else return true
-    if old_row?.stage == now.stage { return true }
-    now.preparers.has(id) and after.volunteers.all().values().any(other => {
-      other.duty.is_on and other.is_trained_in(now.topics) and not now.preparers.has(other.id)
-    })
-  })
+fn is_prepared_first(after: State, old_row: Return?, new_row: Return?) -> Bool {
+  now = new_row else return true
+  if not now.stage.is_prepared() { return true }
+  was = old_row else return false
+  match was.stage {
+    :preparing(id) => after.is_trained(id, now.topics)
+    else => was.stage.is_prepared() and now.topics.all(id => was.topics.has(id))
+  }
 }
 
-fn is_prepared_first(before: State, after: State) -> Bool {
-  after.returns.all_changes(before.returns, (_, old_row, new_row) => {
-    now = new_row else return true
-    if not now.stage.is_prepared() { return true }
-    was = old_row else return false
-    match was.stage {
-      :preparing(id) => after.is_trained(id, now.topics)
-      else => was.stage.is_prepared() and now.topics.all(id => was.topics.has(id))
-    }
-  })
-}
-
-fn is_approved_last(before: State, after: State) -> Bool {
-  after.returns.all_changes(before.returns, (_, old_row, new_row) => {
-    now = new_row else return true
-    :done(id) = now.stage else return true
-    was = old_row else return false
-    was.stage == now.stage or (was.stage == :reviewing(id) and after.is_trained(id, now.topics))
-  })
+fn is_approved_last(after: State, old_row: Return?, new_row: Return?) -> Bool {
+  now = new_row else return true
+  :done(id) = now.stage else return true
+  was = old_row else return false
+  was.stage == now.stage or (was.stage == :reviewing(id) and after.is_trained(id, now.topics))
 }
 
 fn only_those_on_duty_hold(before: State, after: State) -> Bool {

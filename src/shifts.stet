@@ -32,7 +32,8 @@ export mutation end_day(_: Staff, edit db: State, edit tx: Tx, on_duty: Seen<Lis
   actor = db.actor(tx)
   ids = db.roster(actor).filter(it => it.duty.is_on).map(it => copy it.id)
   on_duty.check_unchanged(ids, message: "Someone has just come or gone. Take another look.")
-  for id in ids { send_home(edit db, actor, tx.now, id) }
+
+  db.send_everyone_home(Stamp { at: tx.now, by: actor.id })
 }
 
 // Any return that they have goes back in the queue.

@@ -12,7 +12,7 @@ import server/store
 import ./matching { Floor }
 import ./permissions { Standing, Step }
 import ./roles { Role }
-import ./tax_return { Return, ReturnId }
+import ./tax_return { Return, ReturnId, Stamp }
 import ./topic { Topic, TopicId }
 import ./volunteer { Volunteer, VolunteerId }
 
@@ -71,7 +71,7 @@ pub State is saved_state.Stored {
   // nothing is saved. A `proved require` also proves that no mutation can break its rule.
   fn rules(before: State, after: State, edit tx: saved_state.Tx) {
     // A new table won't compile until it's listed here. Give it a rule, or write `name: _`.
-    State { volunteers: _, returns: _, topics: _, last_worked: _ } = after
+    State { volunteers: _, returns, topics: _, last_worked: _ } = after
 
     kept_roster = tx.keeps_rule(
       "only a coordinator records training, and who is on duty",
@@ -85,30 +85,33 @@ pub State is saved_state.Stored {
     )
     proved require kept_topics
 
-    kept_past = tx.keeps_rule("a return's past is never erased", past_is_kept(before, after))
+    kept_past = tx.keeps_rule(
+      "a return's past is never erased",
+      returns.all_changes(before.returns, (_, was, now) => past_is_kept(was, now)),
+    )
     proved require kept_past
 
     kept_qualified = tx.keeps_rule(
       "a return goes only to someone on duty who is trained in all of it",
-      goes_to_the_qualified(before, after),
+      returns.all_changes(before.returns, (_, was, now) => goes_to_the_qualified(after, was, now)),
     )
     proved require kept_qualified
 
     kept_reviewer = tx.keeps_rule(
       "a preparer gets a return only if someone else on duty could review it",
-      leaves_a_reviewer(before, after),
+      returns.all_changes(before.returns, (_, was, now) => leaves_a_reviewer(after, was, now)),
     )
     proved require kept_reviewer
 
     kept_prepared = tx.keeps_rule(
       "a return is reviewed only once a trained preparer has finished all of it",
-      is_prepared_first(before, after),
+      returns.all_changes(before.returns, (_, was, now) => is_prepared_first(after, was, now)),
     )
     proved require kept_prepared
 
     kept_approved = tx.keeps_rule(
       "a return is done only when its trained reviewer approves it",
-      is_approved_last(before, after),
+      returns.all_changes(before.returns, (_, was, now) => is_approved_last(after, was, now)),
     )
     proved require kept_approved
   }
@@ -117,7 +120,11 @@ pub State is saved_state.Stored {
   fn invariants(before: State, after: State, edit checks: saved_state.Checks) {
     kept_apart = checks.keeps_rule(
       "nobody reviews a return they helped prepare",
-      nobody_reviews_their_own(before, after),
+      after.returns.all_new_values(
+        before.returns,
+        row => (row.stage.reviewer(), row.preparers),
+        ((reviewer, preparers)) => not (reviewer is some(id) and preparers.has(id)),
+      ),
     )
     proved require kept_apart
 
@@ -139,4 +146,16 @@ pub fn State.save_return(edit self, changed: Return) {
   }
 
   @returns.put(changed.id, changed)
+}
+
+pub fn State.send_everyone_home(edit self, stamp: Stamp) {
+  for id in @volunteers.all().keys() {
+    saved = @volunteers.get(id) else continue
+    if saved.duty.is_on { @volunteers.put(id, Volunteer { ..saved, duty: :off }) }
+  }
+
+  for id in @returns.all().keys() {
+    saved = @returns.get(id) else continue
+    if saved.stage.holder() is not none { @returns.put(id, saved.put_back(stamp)) }
+  }
 }

@@ -47,11 +47,12 @@ pub view DutyStrip(shown: Board) {
 }
 
 view EndDay(on_duty: List<Text>) {
+  live decision = calls.deciding_on(on_duty)
+
   fn end_day() {
-    seen = calls.Seen.of(on_duty)
     detail = "Everyone goes off duty. Unfinished returns wait in the queue for next time."
     if await dialog.confirm("End the day?", detail: detail, accept: "Send everyone home") {
-      await Server.shifts.end_day(seen)
+      await Server.shifts.end_day(@decision.seen)
     }
   }
 

@@ -41,7 +41,7 @@ pub view ChangeTopics(card: Card, on.close) {
       }
     >
       <h2>"Topics on ticket {card.ticket}"</h2>
-      <SlipFields slip={edit @draft} card={card}/>
+      <SlipFields slip={edit @draft} card={copy card}/>
       <FormButtons accept="Save" on.cancel={on.close()}/>
     </form>
   </dialog.Dialog>
