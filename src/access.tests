@@ -19,6 +19,7 @@ test "each route keeps users apart" with scenarios {
   set_time_limit(5m)
   access_test.run(play, set_up_users, [
     :shared("/_calls/board/*"),
+    :shared("/_calls/details/show"),
     :shared("/_calls/intake/*"),
     :shared("/_calls/reset/*"),
     :shared("/_calls/roster/list"),

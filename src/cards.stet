@@ -45,6 +45,11 @@ pub fn Desk.cards(self) -> List<Card> {
   cards
 }
 
+pub fn Desk.card_for(self, work: Return) -> Card {
+  position = @floor.returns.find_where(it => it.id == work.id) else return @card(work, none)
+  @card(work, @floor.suggestions()[position])
+}
+
 fn Desk.card(self, work: Return, choice: Volunteer?) -> Card {
   is_passed_over = choice is none and @floor.needs_someone(work)
   Card {

@@ -55,7 +55,7 @@ export query preview(
     else fail calls.not_found("That return is no longer on the board.")
   desk.floor.returns[position] =
     with_topics(db, desk.viewer, desk.floor.returns[position], known, stamp)
-  desk.cards()[position]
+  desk.card_for(desk.floor.returns[position])
 }
 
 // A topic that's found after preparation hasn't been prepared, so the return goes back for that.

@@ -5,11 +5,11 @@ import ./cards { Version }
 import ./hold_ups
 import ./permissions { Step }
 import ./state { State, Viewer }
-import ./tax_return { Return, Stamp }
+import ./tax_return { Return, Stamp, Ticket }
 import ./volunteer { VolunteerId }
 
 // Returns the return that the caller saw, if it's still as they saw it and they may take this step.
-pub fn begin(db: State, tx: Tx, seen: Seen<Version>, step: Step) -> (Return, Stamp) {
+fn begin(db: State, tx: Tx, seen: Seen<Version>, step: Step) -> (Return, Stamp) {
   actor = db.actor(tx)
   work = db.tax_return(actor, seen.value.id)
   seen.check_unchanged(
@@ -71,6 +71,16 @@ export mutation withdraw(edit db: State, edit tx: Tx, seen: Seen<Version>) {
   (work, stamp) = begin(db, tx, seen, :amend)
   check_is_open(work)
   db.save_return(work.moved(:withdrawn, :withdrawn, stamp))
+}
+
+// It goes to the back of the queue, under the ticket that its client has now.
+export mutation reopen(edit db: State, edit tx: Tx, seen: Seen<Version>, ticket: Ticket) {
+  (work, stamp) = begin(db, tx, seen, :amend)
+  if work.stage.is_open() { fail calls.invalid("That return is still on the board.") }
+  if work.stage is :done(_) { db.actor(tx).check_may(:overrule, work) }
+  db.check_ticket_is_free(work.id, ticket)
+  reopened = work.moved(:waiting, :reopened, stamp).renumbered(ticket, stamp)
+  db.save_return(Return { ..reopened, arrived: stamp.at })
 }
 
 pub fn check_is_open(work: Return) {

@@ -7,6 +7,7 @@ import ./account_screen
 import ./board_screen
 import ./people_screen
 import ./reset_screens
+import ./return_screen
 import ./roster_screen
 import ./sign_in { SignInForm }
 import ./topics_screen

@@ -54,6 +54,7 @@ pub view CardButtons(card: Card, viewer_id: Str, is_roomy: Bool = false, on.amen
       <menus.Menu class="small ghost icon" aria-label="More for ticket {card.ticket}">
         view label() { <Icon name={icons.ellipsis}/> }
         <menus.MenuItem on.click={on.amend()}>"Change its topics"</menus.MenuItem>
+        <menus.MenuLink href="/returns/{card.version.id}">"Choose who takes it"</menus.MenuLink>
         if card.holder is not none {
           <menus.MenuItem on.click={Server.work.put_back(@decision.seen)}>
             "Put back in the queue"

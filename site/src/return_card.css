@@ -5,6 +5,8 @@
 
 header { display: flex; align-items: baseline; justify-content: space-between; padding-bottom: .4rem; border-bottom: 1px dashed var(--border) }
 h3 { margin: 0; font: 700 1.4rem/1.1 var(--font-sans); font-variant-numeric: tabular-nums }
+h3 a { color: inherit; text-decoration: none }
+h3 a:hover { text-decoration: underline }
 h3 small, .age { font-size: .78rem; font-weight: 400; color: var(--muted-foreground) }
 
 .next { padding: .4rem .5rem; border-radius: var(--radius); background: color-mix(in oklab, var(--primary) 10%, transparent); line-height: 1.25 }

@@ -16,8 +16,10 @@ pub view ReturnCard(card: Card, viewer_id: Str, on.amend) {
     class.urgent={not card.untrained_topics.is_empty()}
   >
     <header>
-      <h3><small>"Ticket "</small>"{card.ticket}"</h3>
-      <span class="age">{clock.elapsed(card.since, clock.now)}</span>
+      <h3><a href="/returns/{card.version.id}"><small>"Ticket "</small>"{card.ticket}"</a></h3>
+      if card.phase.is_open {
+        <span class="age">{clock.elapsed(card.since, clock.now)}</span>
+      }
     </header>
     <TopicTags names={card.topics} flagged={card.untrained_topics}/>
     if card.holder is some(holder) {

@@ -1,0 +1,105 @@
+// One return, with its history and everyone who could take it.
+import avatar { Avatar }
+import calls
+import locale
+import ../../src/cards { Card }
+import ../../src/details { Details, Entry }
+import ../../src/work
+import ./card_buttons { may_give }
+import ./layout { Field, Shell }
+import ./return_card { ReturnCard }
+import ./slip_forms { ChangeTopics }
+
+view ReturnScreen(id: Text) at "/returns/{id}" in Shell {
+  live shown = await Server.details.show(id)
+  live card = @shown.card
+  var is_amending = false
+
+  <title>"Ticket {@card.ticket}"</title>
+  <main class="flow">
+    <header>
+      <hgroup><h1>"Ticket {@card.ticket}"</h1><p>{@card.phase.label}</p></hgroup>
+      <a class="button" href="/">"Back to the board"</a>
+    </header>
+    <div class="columns">
+      <div class="stack">
+        <ReturnCard card={@card} viewer_id={@shown.viewer_id} on.amend={@is_amending = true}/>
+        if @card.phase.is_open {
+          <Candidates shown={@shown}/>
+        } else if @card.may.has(if @card.phase == :done { :overrule } else { :amend }) {
+          <ReopenForm card={@card}/>
+        }
+      </div>
+      <History entries={@shown.history}/>
+    </div>
+    if @is_amending {
+      <ChangeTopics card={@card} on.close={@is_amending = false}/>
+    }
+  </main>
+}
+
+view Candidates(shown: Details) {
+  live decision = calls.deciding_on(shown.card.version)
+  live job = if shown.card.phase.is_prepared { "review" } else { "prepare" }
+
+  <h2>"Who could {@job} it"</h2>
+  <ul class="list candidates">
+    for person in shown.candidates {
+      <li>
+        <Avatar name={person.name}/>
+        <div>
+          <b>{person.name}</b>
+          <small>
+            if person.obstacle is some(reason) {
+              {reason}
+            } else {
+              "Free, and trained in {person.breadth.with_noun("topic", "topics")}"
+            }
+          </small>
+        </div>
+        if person.obstacle is none and may_give(shown.card, person.id, shown.viewer_id) {
+          <button
+            class="small"
+            aria-label="Choose {person.name}"
+            on.click={await Server.work.give(@decision.seen, person.id)}
+          >
+            "Choose"
+          </button>
+        }
+      </li>
+    }
+  </ul>
+  if shown.candidates.is_empty() { <p class="muted">"Nobody else is on duty."</p> }
+}
+
+view ReopenForm(card: Card) {
+  live decision = calls.deciding_on(card.version)
+
+  <form class="card" on.submit={await Server.work.reopen(@decision.seen, form)}>
+    <p>
+      "If this client is back, reopen their return here. The board then remembers who mustn't review it."
+    </p>
+    <Field
+      label="Today's ticket number"
+      name="ticket"
+      inputmode="numeric"
+      required
+      autocomplete="off"
+    />
+    <button class="primary">"Reopen"</button>
+  </form>
+}
+
+view History(entries: [Entry]) {
+  <div class="stack">
+    <h2>"History"</h2>
+    <ol class="history">
+      for i, entry in entries key i {
+        <li>
+          <p>{entry.text}</p>
+          <small>"{locale.date_time(entry.at)} · recorded by {entry.recorded_by}"</small>
+        </li>
+      }
+    </ol>
+  </div>
+}

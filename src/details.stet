@@ -1,0 +1,64 @@
+// One return in full: who could take it, why the others can't, and all that has happened to it.
+import server/backend { User }
+import ../share/names { all_of }
+import ./cards { Card, Desk }
+import ./hold_ups
+import ./state { State }
+import ./tax_return { Happening, Return, ReturnId }
+import ./volunteer { VolunteerId }
+
+pub data Candidate { key id: VolunteerId, name: Text, breadth: Int, obstacle: Text? }
+pub data Entry { at: Moment, text: Text, recorded_by: Text }
+
+pub data Details {
+  viewer_id: VolunteerId,
+  card: Card,
+  candidates: List<Candidate>,
+  history: List<Entry>,
+}
+
+export query show(user: User, db: State, id: ReturnId) -> Details {
+  desk = Desk(db, db.viewer(user))
+  work = db.tax_return(desk.viewer, id)
+  Details {
+    viewer_id: desk.viewer.id,
+    card: desk.card_for(work),
+    candidates: if work.stage.is_open() { candidates(desk, work) } else { [] },
+    history: work.history.map(event => Entry {
+      at: event.at,
+      text: describe(desk, event.what),
+      recorded_by: desk.floor.name_of(event.recorded_by),
+    }),
+  }
+}
+
+// Everyone else on duty, with the best choice first.
+fn candidates(desk: Desk, work: Return) -> List<Candidate> {
+  floor = desk.floor
+  floor.volunteers
+    .filter(it => it.duty.is_on and work.stage.holder() != it.id)
+    .sorted_by(it => (floor.obstacle(it, work) is not none, floor.rank(it, work)))
+    .map(it => Candidate {
+      id: it.id,
+      name: it.name,
+      breadth: floor.breadth(it),
+      obstacle: floor.obstacle(it, work).map(obstacle => Text(hold_ups.reason(obstacle))),
+    })
+}
+
+fn describe(desk: Desk, what: Happening) -> Text {
+  match what {
+    :checked_in(ids) => "Checked in with {all_of(desk.topic_names(ids))}"
+    :started(id) => "{desk.floor.name_of(id)} began preparing"
+    :finished(id) => "{desk.floor.name_of(id)} sent it for review"
+    :review_started(id) => "{desk.floor.name_of(id)} began reviewing"
+    :approved(id) => "{desk.floor.name_of(id)} approved it"
+    :sent_back => "Sent back for more work"
+    :put_back(id) => "Went from {desk.floor.name_of(id)} back to the queue"
+    :topics_added(ids) => "Added {all_of(desk.topic_names(ids))}"
+    :topics_removed(ids) => "Took off {all_of(desk.topic_names(ids))}"
+    :renumbered(from) => "Renumbered from ticket {from}"
+    :withdrawn => "The client left"
+    :reopened => "Reopened"
+  }
+}
