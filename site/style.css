@@ -19,3 +19,4 @@
 .phase-prepared { --phase: #8558b8 }
 .phase-reviewing { --phase: #23876a }
 .phase-done, .phase-withdrawn { --phase: #80796f }
+.phase-badge { background: color-mix(in oklab, var(--phase) 20%, transparent) }

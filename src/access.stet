@@ -118,6 +118,8 @@ pub fn State.floor(self, viewer: Viewer) -> Floor {
   }
 }
 
+pub fn State.all_returns(self, _viewer: Viewer) -> List<Return> { @returns.all().values() }
+
 pub fn State.times_done(self, _viewer: Viewer, since: Moment) -> List<Moment> {
   @returns.all_by(it => it.done_at).from(since).map(row => row.value().since)
 }

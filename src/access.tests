@@ -3,6 +3,7 @@ import server/access_test { Customer }
 import server/scenarios { anonymous }
 import server/two_worlds
 import ./account { joined, signed_in }
+import ./cards { Version }
 import ./clinic { Clinic }
 import ./intake { Slip }
 import ./main { play }
@@ -11,6 +12,7 @@ import ./roster { Profile }
 import ./topics
 import ./board
 import ./shifts
+import ./work
 
 // This fails if a user can see or change what's another's, or use what's only for staff. It finds
 // each export by itself, so keep it when you replace the example. If the app is meant to share
@@ -21,6 +23,7 @@ test "each route keeps users apart" with scenarios {
     :shared("/_calls/board/*"),
     :shared("/_calls/details/show"),
     :shared("/_calls/intake/*"),
+    :shared("/_calls/logbook/list"),
     :shared("/_calls/reset/*"),
     :shared("/_calls/roster/list"),
     :shared("/_calls/topics/list"),
@@ -42,10 +45,12 @@ test "only staff can tell what a member's email address is" with scenarios {
       () => admin.post_call(Server.people.invite("Ann", "ann@example.com", :volunteer)),
       () => admin.post_call(Server.people.invite("Ann", "amy@example.com", :volunteer)),
     )
-    _ = bo.send(Server.intake.check_in(Slip {
-      ticket: 1,
-      topics: Clinic { admin }.topic_ids(["Wages"]),
-    }))
+
+    // The test can't work out the arguments for these writes by itself.
+    clinic = Clinic { admin }
+    id = bo.send(Server.intake.check_in(Slip { ticket: 1, topics: clinic.topic_ids(["Wages"]) }))
+    bo.send(Server.work.withdraw(Seen.of(Version { id, revision: 1 })))
+    bo.send(Server.work.reopen(Seen.of(Version { id, revision: 2 }), 1))
   })
 }
 

@@ -6,6 +6,7 @@ import ./account_mail
 import ./board
 import ./details
 import ./intake
+import ./logbook
 import ./people
 import ./reset
 import ./roster
@@ -27,6 +28,7 @@ pub fn add(edit router: backend.Router) {
   board.add_routes(edit router)
   details.add_routes(edit router)
   intake.add_routes(edit router)
+  logbook.add_routes(edit router)
   people.add_routes(edit router)
   reset.add_routes(edit router)
   roster.add_routes(edit router)

@@ -37,6 +37,7 @@ pub view Shell(children: view()) in Layout {
       <a class="brand" href="/"><Icon name={icons.library_big}/>"Tax clinic"</a>
       <nav>
         <NavLink section=""><Icon name={icons.square_kanban}/>"Board"</NavLink>
+        <NavLink section="returns"><Icon name={icons.tickets}/>"Returns"</NavLink>
         <NavLink section="volunteers"><Icon name={icons.users}/>"Volunteers"</NavLink>
         <NavLink section="topics"><Icon name={icons.tags}/>"Topics"</NavLink>
         if @is_coordinator {
