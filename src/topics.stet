@@ -1,15 +1,36 @@
 // The clinic's list of topics, which its coordinators keep.
 import calls { Edit }
+import fields
 import unicode
 import server/backend { Staff, Tx, User }
+import ./cards { Desk }
 import ./state { State }
 import ./topic { Topic, TopicId, TopicName }
 
-pub data ListedTopic { key id: TopicId, name: TopicName, is_retired: Bool }
+pub data ListedTopic {
+  key id: TopicId,
+  name: TopicName,
+  is_retired: Bool,
+  trained_on_duty: Int,
+  trained_in_all: Int,
+  open_returns: Int,
+}
+
+pub ListedTopic is fields.Fields
 
 export query list(user: User, db: State) -> List<ListedTopic> {
-  db.all_topics(db.viewer(user))
-    .map(it => ListedTopic { id: it.id, name: it.name, is_retired: it.is_retired })
+  Desk { floor, topics, .. } = Desk(db, db.viewer(user))
+  topics.map(topic => {
+    trained = floor.volunteers.filter(it => it.duty != :former and it.training.has(topic.id))
+    ListedTopic {
+      id: topic.id,
+      name: topic.name,
+      is_retired: topic.is_retired,
+      trained_on_duty: trained.count(it => it.duty.is_on),
+      trained_in_all: trained.size,
+      open_returns: floor.returns.count(it => it.topics.has(topic.id)),
+    }
+  })
 }
 
 export mutation add(_: Staff, edit db: State, edit tx: Tx, name: TopicName) {
@@ -47,7 +68,12 @@ export mutation rename(
 }
 
 export mutation set_retired(_: Staff, edit db: State, edit tx: Tx, id: TopicId, is_retired: Bool) {
-  saved = db.topic(db.actor(tx), id)
+  actor = db.actor(tx)
+  saved = db.topic(actor, id)
+  if is_retired and db.floor(actor).returns.first_where(it => it.topics.has(id)) is some(work) {
+    fail calls.invalid("{saved.name} can't be retired while it's on ticket {work.ticket}.")
+  }
+
   db.save_topic(Topic { ..saved, is_retired })
 }
 

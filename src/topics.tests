@@ -1,6 +1,7 @@
 import test_tabs { css }
 import server/scenarios { anonymous }
 import ./account { joined, signed_in }
+import ./clinic { open_clinic }
 import ./main { play }
 
 with scenarios
@@ -39,5 +40,37 @@ test "the usual topics are added once, and only by a coordinator" {
     admin.send(Server.topics.add("wages"))
     for _ in 0..2 { admin.send(Server.topics.add_usual()) }
     expect ann.send(Server.topics.list()).size == 10
+  })
+}
+
+test "each topic shows whether those on duty can cover it" with test_tabs {
+  play(() => {
+    clinic = open_clinic()
+    clinic.train("Admin", ["Military"])
+    clinic.set_duty("Admin", :former)
+    clinic.check_in(1, ["Wages", "Business"])
+    for ticket in [2, 3] { clinic.check_in(ticket, ["Wages"]) }
+    clinic.prepare(3, "Ann")
+    clinic.review(3, "Bo")
+
+    tab = joined("Ann").open_tab("/topics")
+    expect tab.texts(css("td .status")) == ["Covered", "Covered", "No reviewer", "Not covered"]
+    expect tab.texts(css("td:nth-child(3)")) == ["3", "2", "1", "0"]
+    expect tab.texts(css("td:nth-child(4)")) == ["4", "3", "2", "1"]
+    expect tab.texts(css("td:nth-child(5)")) == ["2", "0", "1", "0"]
+    expect not tab.is_visible("Retire Wages")
+  })
+}
+
+test "a topic isn't retired while it's on the board, or ticked once it's retired" {
+  play(() => {
+    clinic = open_clinic()
+    clinic.check_in(1, ["Wages"])
+    ids = clinic.topic_ids(["Wages", "Military"])
+    expect clinic.admin.send(Server.topics.set_retired(ids[0], true)) fails e
+      and e.message == "Wages can't be retired while it's on ticket 1."
+    clinic.admin.send(Server.topics.set_retired(ids[1], true))
+    expect clinic.check_in(2, ["Military"]) fails e
+      and e.message == "The topic Military has been retired."
   })
 }

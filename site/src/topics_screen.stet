@@ -1,15 +1,10 @@
 // The topics that can be ticked on a return.
 import editing { Draft }
-import fields
 import extra/data_table
 import widgets/dialog
 import ../../src/account
 import ../../src/topics { ListedTopic }
 import ./layout { Field, FormButtons, Shell }
-
-data TopicRow { topic: ListedTopic }
-
-TopicRow is fields.Fields
 
 view TopicsScreen() at "/topics" in Shell {
   live all_topics = await Server.topics.list()
@@ -58,16 +53,20 @@ view NewTopicForm() {
 view TopicTable(current: List<ListedTopic>, may_change: Bool) {
   var renaming: Text? = none
   live columns = [
-    data_table.column("topic.name", "Topic"),
+    data_table.column("name", "Topic"),
+    data_table.column("cover", "Right now", has_data: false),
+    data_table.column("trained_on_duty", "Trained, on duty"),
+    data_table.column("trained_in_all", "Trained, in all"),
+    data_table.column("open_returns", "Open returns"),
     data_table.actions_column("Changes", width: 190),
   ]
-  live rows = current.map(topic => TopicRow { topic })
-  live table = data_table.table(@rows, row => row.topic.id, @columns)
+  live table = data_table.table(current, topic => topic.id, @columns)
 
   <data_table.Table table={@table} label="Topics" empty="Every topic is retired.">
-    view cell(row, field) {
-      topic = row.topic
+    view cell(topic, field) {
       match field {
+        "name" => <b>{topic.name}</b>
+        "cover" => <Cover trained={topic.trained_on_duty}/>
         "actions" => if may_change {
           <button
             class="ghost small"
@@ -84,13 +83,21 @@ view TopicTable(current: List<ListedTopic>, may_change: Bool) {
             "Retire"
           </button>
         }
-        else => "{@table.cell_text(row, field)}"
+        else => "{@table.cell_text(topic, field)}"
       }
     }
   </data_table.Table>
   if @table.page_count > 1 { <data_table.Footer table={@table}/> }
   if current.first_where(topic => topic.id == @renaming) is some(topic) {
     <RenameDialog topic={topic} on.close={@renaming = none}/>
+  }
+}
+
+view Cover(trained: Int) {
+  match trained {
+    0 => <span class="status danger">"Not covered"</span>
+    1 => <span class="status warning">"No reviewer"</span>
+    else => <span class="status success">"Covered"</span>
   }
 }
 
