@@ -109,13 +109,14 @@ pub fn State.return_held_by(self, viewer: Viewer, volunteer_id: Str) -> Return? 
 pub fn State.floor(self, viewer: Viewer) -> Floor {
   Floor {
     volunteers: @roster(viewer),
-    returns: @returns
-      .all_by(it => it.open_ticket)
-      .values()
-      .sorted_by(it => (it.arrived, it.id[..])),
+    returns: @open_returns(),
     topics: @all_topics(viewer).filter(it => not it.is_retired).map(it => copy it.id),
     last_worked: @last_worked.all().to_map(),
   }
+}
+
+fn State.open_returns(self) -> List<Return> {
+  @returns.all_by(it => it.open_ticket).values().sorted_by(it => (it.arrived, it.id[..]))
 }
 
 pub fn State.all_returns(self, _viewer: Viewer) -> List<Return> { @returns.all().values() }
@@ -128,4 +129,11 @@ pub fn State.check_ticket_is_free(self, id: Str, ticket: Int) {
   if @returns.find(it => it.open_ticket, ticket) is some((other_id, _)) and other_id != id {
     fail calls.invalid("Ticket {ticket} is already on the board.")
   }
+}
+
+// ## Visitors
+
+// This is all that someone who isn't signed in may see.
+pub fn State.public_tickets(self) -> List<(Int, Phase)> {
+  @open_returns().map(it => (Int(it.ticket), it.stage.phase()))
 }

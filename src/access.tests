@@ -4,7 +4,7 @@ import server/scenarios { anonymous }
 import server/two_worlds
 import ./account { joined, signed_in }
 import ./cards { Version }
-import ./clinic { Clinic }
+import ./clinic { Clinic, open_clinic }
 import ./intake { Slip }
 import ./main { play }
 import ./people { invited }
@@ -14,9 +14,8 @@ import ./board
 import ./shifts
 import ./work
 
-// This fails if a user can see or change what's another's, or use what's only for staff. It finds
-// each export by itself, so keep it when you replace the example. If the app is meant to share
-// something, list that here.
+// This fails if a volunteer can use what's only for coordinators. It finds each export by itself.
+// The whole clinic works on the same returns, so those routes are listed as shared.
 test "each route keeps users apart" with scenarios {
   set_time_limit(5m)
   access_test.run(play, set_up_users, [
@@ -27,18 +26,18 @@ test "each route keeps users apart" with scenarios {
     :shared("/_calls/reset/*"),
     :shared("/_calls/roster/list"),
     :shared("/_calls/topics/list"),
+    :shared("/_calls/waiting_room/tickets"),
     :shared("/_calls/work/*"),
   ])
 }
 
 // The test above lets a `:shared` route send anything. This one plays a scene twice, changing only
-// a secret, and fails if any route then sends an outsider something different. Copy it for each
-// thing that your app hides, such as a private title or a bid.
-test "only staff can tell what a member's email address is" with scenarios {
+// a secret, and fails if any route then sends an outsider something different.
+test "only a coordinator can tell what a volunteer's email address is" with scenarios {
   set_time_limit(5m)
   two_worlds.run(play, worlds => {
-    (admin, (bo, _)) = (signed_in("admin"), invited("bo"))
-    admin.send(Server.topics.add("Wages"))
+    (clinic, bo) = (open_clinic(), joined("Bo"))
+    admin = clinic.admin
     _ = worlds.secretly_either(
       owner: admin,
       outsiders: [bo, anonymous()],
@@ -47,10 +46,18 @@ test "only staff can tell what a member's email address is" with scenarios {
     )
 
     // The test can't work out the arguments for these writes by itself.
-    clinic = Clinic { admin }
     id = bo.send(Server.intake.check_in(Slip { ticket: 1, topics: clinic.topic_ids(["Wages"]) }))
     bo.send(Server.work.withdraw(Seen.of(Version { id, revision: 1 })))
     bo.send(Server.work.reopen(Seen.of(Version { id, revision: 2 }), 1))
+    clinic.give(1, "Bo")
+    bo.send(Server.work.finish(clinic.seen(1)))
+    clinic.check_in(2, ["Wages"])
+    clinic.prepare(2, "Ann")
+    clinic.give(2, "Bo")
+    bo.send(Server.work.send_back(clinic.seen(2)))
+    admin.send(Server.work.finish(clinic.seen(2)))
+    clinic.give(2, "Bo")
+    bo.send(Server.work.approve(clinic.seen(2)))
   })
 }
 

@@ -55,7 +55,7 @@ fn Desk.card(self, work: Return, choice: Volunteer?) -> Card {
   Card {
     version: Version(work),
     ticket: work.ticket,
-    phase: phase_of(work.stage),
+    phase: work.stage.phase(),
     topics: @topic_names(work.topics),
     topic_ids: work.topics,
     since: work.since,
@@ -77,13 +77,4 @@ fn Desk.untrained_topics(self, work: Return) -> List<Text> {
 
 pub fn Desk.topic_names(self, ids: [TopicId]) -> List<Text> {
   @topics.filter(it => ids.has(it.id)).map(it => Text(it.name))
-}
-
-pub table phase_of(stage: Stage) -> Phase {
-  :waiting      => :waiting
-  :preparing(_) => :preparing
-  :prepared     => :prepared
-  :reviewing(_) => :reviewing
-  :done(_)      => :done
-  :withdrawn    => :withdrawn
 }

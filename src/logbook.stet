@@ -4,7 +4,7 @@ import text_search
 import extra/data_table { Query, ServerPage }
 import server/backend { User }
 import ../share/phase { Phase }
-import ./cards { Desk, phase_of }
+import ./cards { Desk }
 import ./state { State }
 import ./tax_return { Return, ReturnId }
 
@@ -25,7 +25,7 @@ fn Logged.new(desk: Desk, work: Return) -> Logged {
     id: work.id,
     ticket: work.ticket,
     arrived: work.arrived,
-    phase: phase_of(work.stage),
+    phase: work.stage.phase(),
     topics: desk.topic_names(work.topics),
     preparers: work.preparers.map(id => desk.floor.name_of(id)).join(", "),
     reviewer: work.stage.reviewer().map(id => desk.floor.name_of(id)) else "",

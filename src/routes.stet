@@ -13,6 +13,7 @@ import ./roster
 import ./shifts
 import ./state { database }
 import ./topics
+import ./waiting_room
 import ./work
 
 // To keep one user from filling the server, add `calls_per_tenant` (`stet doc OVERLOAD`).
@@ -34,6 +35,7 @@ pub fn add(edit router: backend.Router) {
   roster.add_routes(edit router)
   shifts.add_routes(edit router)
   topics.add_routes(edit router)
+  waiting_room.add_routes(edit router)
   work.add_routes(edit router)
   backend.add_sign_out(edit router, database)
   router.background(() => account_mail.send_links(database))

@@ -9,6 +9,7 @@ import server/backend { User }
 import server/members
 import server/saved_state
 import server/store
+import ../share/phase { Phase }
 import ./matching { Floor }
 import ./permissions { Standing, Step }
 import ./roles { Role }

@@ -1,5 +1,6 @@
 // A tax return, as the clinic tracks it. It has no text that anyone types, so it can't hold a
 // client's personal details.
+import ../share/phase { Phase }
 import ./topic { TopicId }
 import ./volunteer { VolunteerId }
 
@@ -44,6 +45,15 @@ pub data Return {
   history: List<Event> = [],
 }
 
+pub table Stage.phase(self) -> Phase {
+  :waiting      => :waiting
+  :preparing(_) => :preparing
+  :prepared     => :prepared
+  :reviewing(_) => :reviewing
+  :done(_)      => :done
+  :withdrawn    => :withdrawn
+}
+
 // Whoever is working on it now.
 pub fn Stage.holder(self) -> VolunteerId? {
   match self {
@@ -59,8 +69,8 @@ pub fn Stage.reviewer(self) -> VolunteerId? {
   }
 }
 
-pub fn Stage.is_open(self) -> Bool { self is not :done(_) | :withdrawn }
-pub fn Stage.is_prepared(self) -> Bool { self is :prepared | :reviewing(_) | :done(_) }
+pub fn Stage.is_open(self) -> Bool { @phase().is_open }
+pub fn Stage.is_prepared(self) -> Bool { @phase().is_prepared }
 
 // When a change is recorded, and by whom.
 pub data Stamp { at: Moment, by: VolunteerId }

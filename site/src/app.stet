@@ -12,6 +12,7 @@ import ./return_screen
 import ./roster_screen
 import ./sign_in { SignInForm }
 import ./topics_screen
+import ./waiting_room_screen
 
 // The page's settings, which an ordinary app leaves as they are.
 const config = site.Config {}

@@ -49,6 +49,7 @@ pub view Shell(children: view()) in Layout {
           view label() {
             <Avatar name={@name}/><span class="wide-only">{@name}</span>
           }
+          <menus.MenuLink href="/waiting-room">"Waiting room display"</menus.MenuLink>
           <menus.MenuLink href="/account">"Your account"</menus.MenuLink>
           <menus.MenuItem on.click={Server.sign_out("/")}>"Sign out"</menus.MenuItem>
         </menus.Menu>

@@ -1,0 +1,13 @@
+/* Everything is sized by the window's width, to be read from across a room. */
+.room { display: grid; grid-template: auto 1fr / repeat(3, minmax(0, 1fr)); gap: 1em; min-height: 100dvh; padding: 1.5em; font-size: max(1rem, 1.6vw) }
+header { grid-column: 1 / -1 }
+h1 { margin: 0 0 .2em; font-size: 2.2em }
+h2 { margin: 0 0 .6em; font-size: 1.3em }
+p { margin: 0; color: var(--muted-foreground) }
+section { padding: .9em; border-top: .25em solid var(--phase); border-radius: .4em; background: color-mix(in oklab, var(--phase) 10%, var(--background)) }
+ul { display: flex; flex-wrap: wrap; gap: .5em; margin: 0; padding: 0; list-style: none }
+li { min-width: 1.8em; margin: 0; padding: .1em .3em; border-radius: .15em; background: var(--card); box-shadow: 0 1px 3px #0002; font-size: 2.6em; font-weight: 700; line-height: 1.3; text-align: center; font-variant-numeric: tabular-nums }
+
+@media (max-width: 40rem) {
+  .room { grid-template: none / minmax(0, 1fr); align-content: start }
+}
