@@ -10,7 +10,6 @@ import ./main { play }
 import ./people { invited }
 import ./roster { Profile }
 import ./topics
-import ./board
 import ./shifts
 import ./work
 
@@ -49,6 +48,7 @@ test "only a coordinator can tell what a volunteer's email address is" with scen
     id = bo.send(Server.intake.check_in(Slip { ticket: 1, topics: clinic.topic_ids(["Wages"]) }))
     bo.send(Server.work.withdraw(Seen.of(Version { id, revision: 1 })))
     bo.send(Server.work.reopen(Seen.of(Version { id, revision: 2 }), 1))
+    _ = bo.send(clinic.amending(1, ["Pension"]))
     clinic.give(1, "Bo")
     bo.send(Server.work.finish(clinic.seen(1)))
     clinic.check_in(2, ["Wages"])
@@ -58,6 +58,7 @@ test "only a coordinator can tell what a volunteer's email address is" with scen
     admin.send(Server.work.finish(clinic.seen(2)))
     clinic.give(2, "Bo")
     bo.send(Server.work.approve(clinic.seen(2)))
+    clinic.end_day()
   })
 }
 
@@ -86,8 +87,7 @@ fn set_up_users(name: Str) -> Customer {
   clinic.set_duty("helper-{name}", :working)
   clinic.check_in(name.size, [name])
   user.send(Server.shifts.set_break(clinic.id(name), true))
-  on_duty = admin.send(Server.board.show()).on_duty.map(it => copy it.id)
-  admin.send(Server.shifts.end_day(Seen.of(on_duty)))
+  clinic.end_day()
   Customer {
     people: [user],
     staff: [copy admin, copy clerk],  // They may see every user's data.

@@ -89,3 +89,8 @@ pub fn Clinic.review(self, ticket: Int, name: Str) {
   @give(ticket, name)
   @admin.send(Server.work.approve(@seen(ticket)))
 }
+
+pub fn Clinic.end_day(self) {
+  on_duty = @admin.send(Server.board.show()).on_duty.map(it => copy it.id)
+  @admin.send(Server.shifts.end_day(Seen.of(on_duty)))
+}
