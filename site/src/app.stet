@@ -24,6 +24,7 @@ view ErrorPage(error: CallError) at else in Layout {
     // If a session has just ended, the layout is already offering a sign-in.
     if error.kind is :signed_out and not Server.session_ended {
       <SignInForm/>
+      <a class="for-clients" href="/waiting-room">"Holding a ticket? See where your return is."</a>
     } else {
       <h1>{error.message}</h1>
       <a href="/">"Go to the board"</a>

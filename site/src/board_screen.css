@@ -1,4 +1,4 @@
-.board { display: grid; grid-template-columns: minmax(0, 1fr); align-content: start; gap: 1.25rem; width: 100%; max-width: 100rem; margin-inline: auto; padding: 1.25rem clamp(1rem, 2.5vw, 2rem) 3rem }
+.board { display: grid; grid-template-columns: minmax(0, 1fr); align-content: start; gap: 1.25rem; padding: 1.25rem var(--edge) 3rem }
 .board > header { display: flex; flex-wrap: wrap; align-items: center; gap: .75rem 2rem }
 h1 { margin: 0; margin-inline-end: auto }
 
@@ -18,6 +18,7 @@ h1 { margin: 0; margin-inline-end: auto }
 
 @media (max-width: 40rem) {
   .lanes { grid-template-columns: minmax(0, 1fr) }
+  .board > header { column-gap: .5rem }
   .figures { order: 1; width: 100% }
   .nothing { display: none }
 }

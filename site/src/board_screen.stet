@@ -4,7 +4,7 @@ import locale
 import ../../share/phase { Phase }
 import ../../src/board { Board }
 import ./clock
-import ./duty_strip { DutyStrip }
+import ./duty_strip { DutyStrip, EndDay }
 import ./layout { Shell }
 import ./return_card { ReturnCard }
 import ./slip_forms { ChangeTopics, CheckIn }
@@ -20,9 +20,14 @@ view BoardScreen() at "/" in Shell {
     <header>
       <h1>"Board"</h1>
       <Figures shown={@shown}/>
-      <button class="primary" on.click={@is_checking_in = true}>
-        <Icon name={icons.ticket_plus}/>"Check in a ticket"
-      </button>
+      <div class="row">
+        if @shown.is_coordinator and not @shown.on_duty.is_empty() {
+          <EndDay on_duty={@shown.on_duty.map(it => copy it.id)}/>
+        }
+        <button class="primary" on.click={@is_checking_in = true}>
+          <Icon name={icons.ticket_plus}/>"Check in a ticket"
+        </button>
+      </div>
     </header>
     <YourTurn shown={@shown} on.amend={@amended_id = value}/>
     <DutyStrip shown={@shown}/>

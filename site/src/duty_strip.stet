@@ -40,13 +40,11 @@ pub view DutyStrip(shown: Board) {
           <a href="/volunteers">"put volunteers on duty"</a> "."
         }
       </p>
-    } else if shown.is_coordinator {
-      <EndDay on_duty={shown.on_duty.map(it => copy it.id)}/>
     }
   </section>
 }
 
-view EndDay(on_duty: List<Text>) {
+pub view EndDay(on_duty: List<Text>) {
   live decision = calls.deciding_on(on_duty)
 
   fn end_day() {
@@ -56,7 +54,7 @@ view EndDay(on_duty: List<Text>) {
     }
   }
 
-  <button class="ghost small" on.click={await end_day()}>"End the day"</button>
+  <button class="ghost" on.click={await end_day()}>"End the day"</button>
 }
 
 // This asks first only if a return would suffer.

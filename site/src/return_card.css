@@ -1,9 +1,12 @@
-.ticket { display: grid; grid-template-columns: minmax(0, 1fr); gap: .5rem; padding: .75rem; border: 1px solid var(--border); border-radius: var(--radius); background: var(--card); box-shadow: 0 1px 2px #0000000d; font-size: .875rem; overflow-wrap: anywhere }
+.ticket { position: relative; display: grid; grid-template-columns: minmax(0, 1fr); gap: .5rem; padding: .75rem; border: 1px solid var(--border); border-radius: var(--radius); background: var(--card); box-shadow: 0 1px 2px #0000000d; font-size: .875rem; overflow-wrap: anywhere }
 .ticket.urgent { border-color: var(--destructive) }
 .ticket p { margin: 0 }
 .ticket b { font-weight: 600 }
 
-header { display: flex; align-items: baseline; justify-content: space-between; padding-bottom: .4rem; border-bottom: 1px dashed var(--border) }
+/* The menu goes in the corner. */
+.ticket :global(button.icon) { position: absolute; top: .6rem; inset-inline-end: .4rem }
+
+header { margin: 0; display: flex; align-items: baseline; justify-content: space-between; padding-bottom: .4rem; padding-inline-end: 2rem; border-bottom: 1px dashed var(--border) }
 h3 { margin: 0; font: 700 1.4rem/1.1 var(--font-sans); font-variant-numeric: tabular-nums }
 h3 a { color: inherit; text-decoration: none }
 h3 a:hover { text-decoration: underline }

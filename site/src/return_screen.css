@@ -4,3 +4,6 @@
 .history li::before { content: ""; position: absolute; inset-inline-start: -6px; width: 10px; height: 10px; border-radius: 50%; background: var(--primary) }
 .history p { position: relative; top: -.3rem; margin: 0 0 -.3rem }
 .history small { color: var(--muted-foreground) }
+
+.columns { column-gap: 2.5rem }
+.candidates li { align-items: center; gap: .75rem }

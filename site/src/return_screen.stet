@@ -24,13 +24,15 @@ view ReturnScreen(id: Text) at "/returns/{id}" in Shell {
     <div class="columns">
       <div class="stack">
         <ReturnCard card={@card} viewer_id={@shown.viewer_id} on.amend={@is_amending = true}/>
+        <History entries={@shown.history}/>
+      </div>
+      <div class="stack">
         if @card.phase.is_open {
           <Candidates shown={@shown}/>
         } else if @card.may.has(if @card.phase == :done { :overrule } else { :amend }) {
           <ReopenForm card={@card}/>
         }
       </div>
-      <History entries={@shown.history}/>
     </div>
     if @is_amending {
       <ChangeTopics card={@card} on.close={@is_amending = false}/>
