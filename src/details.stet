@@ -7,7 +7,14 @@ import ./state { State }
 import ./tax_return { Happening, Return, ReturnId }
 import ./volunteer { VolunteerId }
 
-pub data Candidate { key id: VolunteerId, name: Text, breadth: Int, obstacle: Text? }
+pub data Candidate {
+  key id: VolunteerId,
+  name: Text,
+  breadth: Int,
+  obstacle: Text?,
+  suggested_for: Int?,
+}
+
 pub data Entry { at: Moment, text: Text, recorded_by: Text }
 
 pub data Details {
@@ -35,6 +42,7 @@ export query show(user: User, db: State, id: ReturnId) -> Details {
 // Everyone else on duty, with the best choice first.
 fn candidates(desk: Desk, work: Return) -> List<Candidate> {
   floor = desk.floor
+  cards = desk.cards()
   floor.volunteers
     .filter(it => it.duty.is_on and work.stage.holder() != it.id)
     .sorted_by(it => (floor.obstacle(it, work) is not none, floor.rank(it, work)))
@@ -42,6 +50,7 @@ fn candidates(desk: Desk, work: Return) -> List<Candidate> {
       id: it.id,
       name: it.name,
       breadth: floor.breadth(it),
+      suggested_for: cards.first_where(card => card.suggestion?.id == it.id)?.ticket,
       obstacle: floor.obstacle(it, work).map(obstacle => Text(hold_ups.reason(obstacle))),
     })
 }

@@ -16,7 +16,7 @@ test "a coordinator sees why each person can or can't take a return, and picks o
     for control in ["More for ticket 7", "Choose who takes it"] { tab.click(control) }
     expect tab.texts(css(".candidates b")) == ["Bo", "Cy", "Ann"]
     expect tab.texts(css(".candidates small")) == [
-      "Free, and trained in 2 topics",
+      "Free, and trained in 2 topics · suggested for ticket 7",
       "Free, and trained in 3 topics",
       "They aren't trained in all of its topics.",
     ]

@@ -56,6 +56,7 @@ test "a preparer finds a topic that's beyond them, and hands the return over" wi
     expect ann.send(Server.work.finish(clinic.seen(7))) fails e
       and e.message.ends_with("must change hands.")
 
+    expect headline(joined("Bo").open_tab("/")) == "Ann needs to hand you ticket 7"
     press_yours(tab, "Give to Bo")
     expect on_card(tab, 7, ".holder b") == ["Bo"]
     expect on_card(tab, 7, ".note") == ["Cy can review", "Ann helped prepare"]

@@ -56,6 +56,7 @@ view Candidates(shown: Details) {
               {reason}
             } else {
               "Free, and trained in {person.breadth.with_noun("topic", "topics")}"
+              if person.suggested_for is some(ticket) { " · suggested for ticket {ticket}" }
             }
           </small>
         </div>

@@ -54,6 +54,10 @@ fn headline(you: OnDuty, yours: Card?) -> Text {
   }
 
   if card.holder?.id != you.id {
+    if card.holder is some(holder) {
+      return "{holder.name} needs to hand you ticket {card.ticket}"
+    }
+
     job = if card.phase.is_prepared { "review" } else { "prepare" }
     return "You're next to {job} ticket {card.ticket}"
   }
