@@ -124,6 +124,7 @@ test "each volunteer is told what to do next, until the return is done" with tes
       press_yours(tab, button)
     }
 
+    bo.click("Yes, it's done")
     expect bo.is_visible("Ticket 7 is done.") and bo.texts(css(".figures dd")) == ["0", "None", "1"]
   })
 }
@@ -170,5 +171,20 @@ test "a suggestion is refused if its reviewer goes home while it's on its way" w
     refusal = "Bo can't take ticket 7. That would leave nobody on duty to review it."
     expect becomes_true(10s, () => tab.has_text(css("body"), refusal))
     expect clinic.card(7).preparers.is_empty()
+  })
+}
+
+test "an approval is stopped if a topic is added while the reviewer is confirming it"
+    with test_tabs {
+  play(() => {
+    clinic = open_clinic()
+    clinic.check_in(7, ["Wages"])
+    clinic.prepare(7, "Ann")
+    clinic.give(7, "Bo")
+    tab = joined("Bo").open_tab("/")
+    press_yours(tab, "Approve")
+    _ = clinic.admin.send(clinic.amending(7, ["Wages", "Pension"]))
+    wait(15s)
+    expect not tab.is_visible("Yes, it's done") and lane(tab, "waiting") == ["Ticket 7"]
   })
 }

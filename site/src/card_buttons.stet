@@ -12,10 +12,18 @@ pub view CardButtons(card: Card, viewer_id: Str, is_roomy: Bool = false, on.amen
   live decision = calls.deciding_on(card.version)
   live is_trained = card.untrained_topics.is_empty()
 
+  // This asks first, since its button appears just where Take was, and a double tap could hit it.
   fn approve() {
     ticket = card.ticket
-    await Server.work.approve(@decision.seen)
-    toasts.show("Ticket {ticket} is done.", kind: :success)
+    detail = "It leaves the board, and only a coordinator can reopen it."
+    if await dialog.confirm(
+      "Has ticket {ticket} passed its review?",
+      detail: detail,
+      accept: "Yes, it's done",
+    ) {
+      await Server.work.approve(@decision.seen)
+      toasts.show("Ticket {ticket} is done.", kind: :success)
+    }
   }
 
   fn withdraw() {
