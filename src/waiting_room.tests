@@ -1,6 +1,7 @@
 import test_tabs { css, open_tab }
 import server/scenarios { anonymous, becomes_true }
 import server/two_worlds
+import ./account { joined }
 import ./clinic { open_clinic }
 import ./main { play }
 
@@ -37,5 +38,8 @@ test "a visitor can't tell what a return is about, or who has it" {
         clinic.admin.post_call(clinic.giving(1, "Bo"))
       },
     )
+
+    // A visitor can also accept an invitation, which the test can't do by itself.
+    _ = joined("Cy")
   })
 }
