@@ -5,6 +5,7 @@
 - **May a coordinator start a return that nobody on duty could review?** We say no. The brief's rule is about suggestions, and we hold every assignment to it.
 - **What is the "narrowest" training?** We say the fewest topics, with each topic counting the same.
 - **May one volunteer be suggested for two returns at once?** We say no. The return that arrived first gets them, and a later one gets the narrowest of those who are left.
+- **May the waiting room's display be public?** We say yes, so that no signed-in screen is left in the library. Anyone who can reach the server sees the open ticket numbers and their stages.
 
 ## Rules that always hold
 1. Nobody reviews a return they helped prepare, even after it changes hands or is reopened.
@@ -20,7 +21,24 @@
 11. No return is deleted, and its history is only added to.
 
 ### Who may see and do what
-- **A visitor** can change nothing, and sees no topics and no names. Nobody joins without an invitation.
+- **A visitor** can change nothing, and sees only the waiting room's display, with no topics or names. Nobody joins without an invitation.
 - **A volunteer** sees the board, the roster and every return. They check tickets in, take work for themselves, move on the return that they have, and take breaks.
 - **A coordinator** can also do those things for anyone. Only a coordinator records training, says who is on duty, changes the list of topics, invites volunteers and sees email addresses.
 - **An admin** is a coordinator who also gives out roles.
+
+## Other rules that you'd notice
+- Between equally narrow volunteers, one who has already worked on the return goes first, and then whoever has gone longest without a return.
+- Reviewers are suggested in the same way as preparers. A suggestion isn't binding: anyone who passes the rules can be chosen.
+- Whoever has a return can hand it to someone else, or put it back in the queue, where it keeps its place.
+- A coordinator who helped prepare a return can't approve it or send it back, even in its reviewer's name.
+- A topic that's found midway is always saved, even if nobody on duty is trained in it. A preparer who knows it keeps the return, with a warning if no reviewer is left.
+- A return that's sent back, or gains a topic after preparation, goes to its last preparer if they may take it, or else to the queue.
+- Any volunteer can change the topics of a return that nobody has, or say that its client has left. Once work has begun, only a coordinator can take a topic off.
+- Any volunteer can reopen a return whose client left, but only a coordinator can reopen one that's done. It joins the back of the queue, to be prepared and reviewed again.
+- A ticket number has up to seven digits, so that a Social Security or full phone number doesn't fit. It can be used again once its return is closed.
+- Someone on a break isn't suggested, but still counts as a possible reviewer.
+- Going off duty, having one's account disabled and ending the day all put unfinished returns back in the queue.
+- Nobody goes off duty by the clock. The board points out anyone who came on duty over 12 hours ago.
+- A volunteer needs no account. An invitation in a name that's on the roster goes to that volunteer's place, and otherwise a name that's already there is refused.
+- Saying that someone has left the clinic hides them on the roster, and doesn't disable their account.
+- A topic can't be retired while an open return has it. A retired one can't be ticked, and doesn't count toward how broad someone's training is.
