@@ -81,6 +81,20 @@ test "the board shows each return in its lane, in the order that they arrived" w
   })
 }
 
+test "the longest wait counts a wait for review, but not time spent with a volunteer"
+    with test_tabs {
+  play(() => {
+    clinic = open_clinic()
+    for ticket in [1, 2] { clinic.check_in(ticket, ["Wages"]) }
+    clinic.give(1, "Ann")
+    tab = clinic.admin.open_tab("/")
+    wait(5m)
+    clinic.prepare(2, "Bo")
+    wait(210s)
+    expect tab.texts(css(".figures dd"))[1] == "3 min" and on_card(tab, 1, ".age") == ["8 min"]
+  })
+}
+
 test "today's count leaves out clients who left, and starts again at the reader's midnight"
     with test_tabs {
   play(() => {

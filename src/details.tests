@@ -5,6 +5,7 @@ import ./account { joined }
 import ./clinic { open_clinic }
 import ./main { play }
 import ./work
+import ./board
 
 with scenarios
 
@@ -45,6 +46,7 @@ test "a client who comes back keeps their history, and their preparer still can'
     tab.type("Today's ticket number", "9")
     tab.click("Reopen")
 
+    expect clinic.admin.send(Server.board.show()).cards.map(it => Int(it.ticket)) == [8, 9]
     clinic.set_duty("Di", :working)
     clinic.prepare(9, "Cy")
     expect clinic.give(9, "Bo") fails e and e.message.ends_with("They helped prepare it.")

@@ -36,6 +36,37 @@ test "a new return gets a suggestion, or the reason why it has none" {
   })
 }
 
+test "the desk sees who would take a new ticket, and each form starts blank" with test_tabs {
+  play(() => {
+    clinic = open_clinic()
+    clinic.check_in(1, ["Wages"])
+    tab = clinic.admin.open_tab("/")
+    tab.click("Check in a ticket")
+    tab.type("Ticket number", "2")
+    tab.click("Wages")
+    expect tab.texts(css(".preview .next b")) == ["Bo"]
+
+    tab.click(each("Check in", "Cancel"))
+    tab.click("Check in a ticket")
+    expect tab.value("Ticket number") == "" and not tab.is_checked("Wages")
+  })
+}
+
+test "a mistyped number can be corrected, but not to one that's in use" with test_tabs {
+  play(() => {
+    clinic = open_clinic()
+    for ticket in [1, 22] { clinic.check_in(ticket, ["Wages"]) }
+    tab = clinic.admin.open_tab("/")
+    for control in ["More for ticket 22", "Change its topics"] { tab.click(control) }
+    tab.type("Ticket number", "1")
+    tab.click("Save")
+    expect tab.is_visible("Ticket 1 is already on the board.")
+    tab.type("Ticket number", "2")
+    tab.click("Save")
+    expect tab.texts(css(".ticket h3")) == ["Ticket 1", "Ticket 2"]
+  })
+}
+
 // ## Finding another topic
 
 test "a preparer finds a topic that's beyond them, and hands the return over" with test_tabs {

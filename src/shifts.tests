@@ -43,6 +43,11 @@ test "a coordinator is warned before a volunteer who is needed goes home" with t
     expect not tab.is_checked("Cy is on duty")
     expect clinic.card(1).phase is :waiting and clinic.card(1).preparers == ["Cy"]
     expect clinic.card(2).shortage is not none
+
+    // Cy helped prepare ticket 1, so the board doesn't offer them as its reviewer.
+    clinic.set_duty("Bo", :off)
+    expect clinic.card(1).shortage
+      == "Ann could prepare it, but nobody else on duty could review it. Trained but off duty: Bo, Di."
   })
 }
 
@@ -67,6 +72,7 @@ test "a day that nobody ended is pointed out, and ending it queues the unfinishe
     clinic.give(1, "Bo")
     clinic.give(2, "Ann")
     wait(13h)
+    clinic.set_duty("Cy", :on_break)
     clinic.set_duty("Di", :working)
 
     tab = clinic.admin.open_tab("/")
