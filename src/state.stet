@@ -141,6 +141,7 @@ pub fn State.save_volunteer(edit self, changed: Volunteer) { @volunteers.put(cha
 
 pub fn State.add_return(edit self, added: Return) { @returns.insert(added.id, added) }
 
+// Every change to a return has to come through here, so that its holder's rest is counted.
 pub fn State.save_return(edit self, changed: Return) {
   if @returns.get(changed.id) is some(saved) and saved.stage.holder() is some(id) {
     @last_worked.put(id, changed.since)
@@ -157,6 +158,7 @@ pub fn State.send_everyone_home(edit self, stamp: Stamp) {
 
   for id in @returns.all().keys() {
     saved = @returns.get(id) else continue
-    if saved.stage.holder() is not none { @returns.put(id, saved.put_back(stamp)) }
+    if saved.id != id { panic("a return is saved under its id") }
+    if saved.stage.holder() is not none { @save_return(saved.put_back(stamp)) }
   }
 }

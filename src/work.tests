@@ -7,6 +7,7 @@ import ./cards { Card }
 import ./clinic { Clinic, open_clinic }
 import ./main { play }
 import ./board
+import ./people { invited }
 
 with scenarios
 
@@ -117,6 +118,58 @@ test "of two equals, the one who has rested longer is next" {
       expect clinic.card(9).suggestion?.name == next
     }
   })
+}
+
+type Parting =
+  | moves_on
+  | is_put_back
+  | is_handed_over
+  | client_leaves
+  | goes_home
+  | is_disabled
+  | day_ends
+  | is_sent_back
+  | gains_a_topic
+
+// Ann is before Bo on the roster, and took her return before he finished his. So she'd be next,
+// unless her rest is counted from when she parts with it.
+test "a rest begins when a return leaves someone's hands, whichever way it leaves" {
+  set_time_limit(2m)
+  play(() => {
+    (clinic, parting) = (open_clinic(), Parting.all[each(0..Parting.all.size)])
+    is_review = parting is :is_sent_back | :gains_a_topic or each(false, true)
+    clinic.train("Bo", ["Wages"])
+    for ticket in [9, 1, 2] { clinic.check_in(ticket, ["Wages"]) }
+    if is_review { clinic.prepare(1, "Cy") }
+    clinic.give(1, "Ann")
+    wait(1s)
+    clinic.prepare(2, "Bo")
+    wait(1s)
+
+    part_ann_from_ticket_1(clinic, parting, is_review)
+    for name in ["Ann", "Bo"] { clinic.set_duty(name, :working) }
+    expect clinic.card(9).suggestion?.name == "Bo"
+    clinic.give(9, "Ann")  // She wasn't passed over for being busy.
+  })
+}
+
+fn part_ann_from_ticket_1(clinic: Clinic, parting: Parting, is_review: Bool) {
+  (admin, seen) = (clinic.admin, clinic.seen(1))
+  match parting {
+    :moves_on if is_review => admin.send(Server.work.approve(seen))
+    :moves_on => admin.send(Server.work.finish(seen))
+    :is_put_back => admin.send(Server.work.put_back(seen))
+    :is_handed_over => {
+      clinic.set_duty("Di", :working)
+      clinic.give(1, "Di")
+    }
+    :client_leaves => admin.send(Server.work.withdraw(seen))
+    :goes_home => clinic.set_duty("Ann", :off)
+    :is_disabled => admin.send(Server.people.set_disabled(invited("Ann").1, true))
+    :day_ends => clinic.end_day()
+    :is_sent_back => admin.send(Server.work.send_back(seen))
+    :gains_a_topic => _ = admin.send(clinic.amending(1, ["Wages", "Pension"]))
+  }
 }
 
 test "no step can be skipped, and a closed return can't be given out" {
