@@ -64,6 +64,12 @@ fn is_approved_last(after: State, old_row: Return?, new_row: Return?) -> Bool {
   was.stage == now.stage or (was.stage == :reviewing(id) and after.is_trained(id, now.topics))
 }
 
+fn starts_a_rest(after: State, time: Moment, old_row: Return?, new_row: Return?) -> Bool {
+  (some(was), some(now)) = (old_row, new_row) else return true
+  id = was.stage.holder() else return true
+  now.stage.holder() == id or after.last_worked.get(id) == time
+}
+
 fn only_those_on_duty_hold(before: State, after: State) -> Bool {
   after.volunteers.all_changes(before.volunteers, (id, _, new_row) => {
     (new_row is some(now) and now.duty.is_on) or after.returns.count_by(it => it.holder, id) == 0

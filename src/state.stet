@@ -115,6 +115,12 @@ pub State is saved_state.Stored {
       returns.all_changes(before.returns, (_, was, now) => is_approved_last(after, was, now)),
     )
     proved require kept_approved
+
+    kept_rest = tx.keeps_rule(
+      "a rest begins when a return leaves someone's hands",
+      returns.all_changes(before.returns, (_, was, now) => starts_a_rest(after, tx.now, was, now)),
+    )
+    proved require kept_rest
   }
 
   // These hold of all the rows, so a release also tests them on those that it starts with.

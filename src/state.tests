@@ -117,6 +117,16 @@ test "a return is done only when its trained reviewer approves it" {
   expect broken_by(at(:reviewing("cy")), at(:done("cy"))).contains(rule)
 }
 
+test "a rest begins when a return leaves someone's hands" {
+  (was, now) = each(
+    (at(:preparing("ann"), ["ann"]), at(:waiting, ["ann"])),
+    (at(:reviewing("ann")), at(:reviewing("bo"))),
+  )
+  expect broken_by(was, now) == ""
+  expect broken_by_edit(was, db => db.returns.put("1", now)).contains("a rest begins")
+  expect broken_by(was, Return { ..now, since: now.since - 1h }).contains("a rest begins")
+}
+
 test "nobody off duty has a return" {
   gone = Volunteer { ..volunteer("ann", ["wages"]), duty: :off }
   expect broken_by_edit(at(:prepared, ["ann"]), db => db.save_volunteer(gone)) == ""
