@@ -53,7 +53,8 @@ pub fn State.volunteer_to_speak_for(self, viewer: Viewer, id: Str) -> Volunteer 
 
 // These two take no Viewer, since they're also needed while an account is being made.
 pub fn State.volunteer_with_account(self, account: Str) -> Volunteer? {
-  (_, found) = try @volunteers.find(it => it.account, account)
+  (id, found) = try @volunteers.find(it => it.account, account)
+  if found.id != id { panic("a volunteer is saved under their id") }
   found
 }
 

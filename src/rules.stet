@@ -70,6 +70,36 @@ fn starts_a_rest(after: State, time: Moment, old_row: Return?, new_row: Return?)
   now.stage.holder() == id or after.last_worked.get(id) == time
 }
 
+// A topic that's found in review also sends a return back, but that's a fact and not a verdict.
+fn judges_own_work(before: State, account: Str, old_row: Return?, new_row: Return?) -> Bool {
+  (some(was), some(now)) = (old_row, new_row) else return false
+  is_verdict = match (was.stage, now.stage) {
+    (:prepared | :reviewing(_), :done(_)) => true
+    (:prepared | :reviewing(_), :waiting | :preparing(_)) => not gains_a_topic(was, now)
+    else => false
+  }
+
+  is_verdict and was.preparers.any(id => before.signs_in_as(id, account))
+}
+
+fn keeps_started_topics(old_row: Return?, new_row: Return?) -> Bool {
+  (some(was), some(now)) = (old_row, new_row) else return true
+  was.preparers.is_empty() or was.topics.all(id => now.topics.has(id))
+}
+
+fn acts_for_themselves(before: State, account: Str, old_row: Return?, new_row: Return?) -> Bool {
+  now = new_row else return true
+  was = old_row else return now.stage.holder() is none
+  if was.stage.holder() is some(id) { return before.signs_in_as(id, account) }
+  taker = now.stage.holder() else return true
+
+  // Anyone may find a topic on a return that awaits review, and it then goes back by itself.
+  goes_back = was.stage is :prepared and gains_a_topic(was, now) and was.preparers.last() == taker
+  goes_back or before.signs_in_as(taker, account)
+}
+
+fn gains_a_topic(was: Return, now: Return) -> Bool { now.topics.any(id => not was.topics.has(id)) }
+
 fn only_those_on_duty_hold(before: State, after: State) -> Bool {
   after.volunteers.all_changes(before.volunteers, (id, _, new_row) => {
     (new_row is some(now) and now.duty.is_on) or after.returns.count_by(it => it.holder, id) == 0
@@ -78,4 +108,9 @@ fn only_those_on_duty_hold(before: State, after: State) -> Bool {
 
 fn State.is_trained(self, id: Str, topics: [TopicId]) -> Bool {
   @volunteers.get(id) is some(found) and found.is_trained_in(topics)
+}
+
+// This doesn't ask access.stet who the caller is, so that a slip there can't also be in the rules.
+fn State.signs_in_as(self, id: Str, account: Str) -> Bool {
+  @volunteers.get(id) is some(found) and found.account == account
 }

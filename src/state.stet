@@ -121,6 +121,36 @@ pub State is saved_state.Stored {
       returns.all_changes(before.returns, (_, was, now) => starts_a_rest(after, tx.now, was, now)),
     )
     proved require kept_rest
+
+    kept_verdict = tx.keeps_rule(
+      "nobody records the review of their own work",
+      returns.all_changes(before.returns, (_, was, now) => {
+        not judges_own_work(before, tx.user_id, was, now)
+      }),
+    )
+    proved require kept_verdict
+
+    kept_started = tx.keeps_rule(
+      "only a coordinator takes a topic off a return that's been started",
+      is_coordinator(tx.role)
+        or returns.all_changes(before.returns, (_, was, now) => keeps_started_topics(was, now)),
+    )
+    proved require kept_started
+
+    kept_done = tx.keeps_rule(
+      "only a coordinator reopens or changes a return that's done",
+      is_coordinator(tx.role)
+        or returns.all_old_rows(before.returns, was => was.stage is not :done(_)),
+    )
+    proved require kept_done
+
+    kept_hands_off = tx.keeps_rule(
+      "only a coordinator changes someone else's return, or gives one out from the queue",
+      is_coordinator(tx.role) or returns.all_changes(before.returns, (_, was, now) => {
+        acts_for_themselves(before, tx.user_id, was, now)
+      }),
+    )
+    proved require kept_hands_off
   }
 
   // These hold of all the rows, so a release also tests them on those that it starts with.

@@ -60,17 +60,24 @@ fn at(stage: Stage, preparers: List<Text> = [], topics: List<Text> = ["wages"]) 
   }
 }
 
-// Returns the name of the rule that this edit breaks, even if an admin makes it, or else "".
-fn broken_by_edit(was: Return, make_edit: fn(edit State)) -> Text {
+// Returns the name of the rule that this edit breaks, or else "". By default an admin makes it.
+fn broken_by_edit(
+  was: Return,
+  by: Str = "cy",
+  role: Role = :admin,
+  make_edit: fn(edit State),
+) -> Text {
   var before = sample_state()
   before.save_return(was)
-  var after = copy before, tx = saved_state.fake_tx("cy", Moment.epoch(), Role.admin.rank())
+  var after = copy before, tx = saved_state.fake_tx(by, Moment.epoch(), role.rank())
   make_edit(edit after)
   saved_state.run_rules(before, after, edit tx)
   if tx.broken_rule is some(rule) { "{rule.text()}" } else { "" }
 }
 
-fn broken_by(was: Return, now: Return) -> Text { broken_by_edit(was, db => db.save_return(now)) }
+fn broken_by(was: Return, now: Return, by: Str = "cy", role: Role = :admin) -> Text {
+  broken_by_edit(was, by, role, db => db.save_return(now))
+}
 
 test "nobody reviews a return they helped prepare" {
   expect broken_by(at(:prepared, ["ann"]), at(:reviewing("bo"), ["ann"])) == ""
@@ -140,4 +147,56 @@ test "two open returns can't share a ticket or a volunteer" {
   expect db.returns.has_conflict("2", at(:waiting))
   expect db.returns.has_conflict("2", Return { ..at(:reviewing("ann")), ticket: 2 })
   expect not db.returns.has_conflict("2", at(:done("ann")))
+}
+
+// ## Who may change a return
+
+test "nobody records the review of their own work" {
+  was = at(:reviewing("bo"), ["ann", "di"])
+  judged = Return { ..was, stage: each(Stage.done("bo"), Stage.waiting, Stage.preparing("ann")) }
+  expect broken_by(was, judged, by: "cy") == ""
+  expect broken_by(was, judged, by: each("ann", "di")).contains("their own work")
+
+  for no_verdict in [
+    Return { ..was, stage: :waiting, topics: ["wages", "farming"] },
+    Return { ..was, stage: :prepared },
+    Return { ..was, stage: :withdrawn },
+  ] {
+    expect broken_by(was, no_verdict, by: "ann") == ""
+  }
+}
+
+test "only a coordinator takes a topic off a return that's been started" {
+  (was, now) = (at(:waiting, ["ann"]), at(:waiting, ["ann"], ["farming"]))
+  expect broken_by(was, now, role: :coordinator) == ""
+  expect broken_by(was, now, role: :volunteer).contains("takes a topic off")
+  expect broken_by(was, at(:waiting, ["ann"], ["wages", "farming"]), role: :volunteer) == ""
+  expect broken_by(at(:waiting), at(:waiting, [], ["farming"]), role: :volunteer) == ""
+}
+
+test "only a coordinator reopens or changes a return that's done" {
+  now = at(each(Stage.waiting, Stage.withdrawn))  // Anyone could reopen it once it's withdrawn.
+  expect broken_by(at(:done("bo")), now, role: :coordinator) == ""
+  expect broken_by(at(:done("bo")), now, by: "bo", role: :volunteer).contains("that's done")
+  expect broken_by(at(:withdrawn), at(:waiting), role: :volunteer) == ""
+}
+
+test "only a coordinator changes someone else's return, or gives one out from the queue" {
+  (was, now) = each(
+    (at(:preparing("ann"), ["ann"]), at(:preparing("ann"), ["ann"], ["wages", "farming"])),
+    (at(:reviewing("ann")), at(:reviewing("bo"))),
+    (at(:waiting, ["ann"]), at(:preparing("ann"), ["ann"])),
+    (at(:prepared, ["ann"]), at(:preparing("ann"), ["ann"])),
+  )
+  expect broken_by(was, now, role: :coordinator) == ""
+  expect broken_by(was, now, by: "bo", role: :volunteer).contains("someone else's return")
+}
+
+test "a volunteer takes a return, hands theirs over, or finds a topic that sends one back" {
+  (was, now) = each(
+    (at(:waiting), at(:preparing("bo"), ["bo"])),
+    (at(:reviewing("bo")), at(:reviewing("ann"))),
+    (at(:prepared, ["ann"], []), at(:preparing("ann"), ["ann"])),
+  )
+  expect broken_by(was, now, by: "bo", role: :volunteer) == ""
 }
