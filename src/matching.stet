@@ -1,4 +1,7 @@
 // Who may take a return, and who should take it next. Nothing here reads the store or the clock.
+import ./meanings {
+  is_beyond_its_holder, is_right, is_unattended, knows_more, may_take, topics_known,
+}
 import ./tax_return { Return }
 import ./topic { TopicId }
 import ./volunteer { Volunteer, VolunteerId }
@@ -49,9 +52,7 @@ pub fn Floor.held_by(self, id: Str) -> Return? {
 }
 
 pub fn Floor.must_change_hands(self, work: Return) -> Bool {
-  claim result == (any person in @volunteers {
-    work.stage.holder() == person.id and not knows_all(person, work)
-  })
+  claim result == is_beyond_its_holder(self, work)
 
   @volunteers.any(
     person => work.stage.holder() == person.id and not person.is_trained_in(work.topics)
@@ -59,20 +60,24 @@ pub fn Floor.must_change_hands(self, work: Return) -> Bool {
 }
 
 pub fn Floor.needs_someone(self, work: Return) -> Bool {
+  claim result == is_unattended(self, work)
+
   work.stage is :waiting | :prepared or @must_change_hands(work)
 }
 
 // How many topics someone is trained in.
 pub fn Floor.breadth(self, person: Volunteer) -> Int {
+  claim result == topics_known(self, person)
+
   @topics.count(topic => person.training.has(topic))
 }
 
 // The least of these goes first. Narrow training comes before all else, which saves the experts for
 // the returns that need them. Then comes whoever knows the return, and then whoever has had the
 // longest rest.
-pub fn Floor.rank(self, person: Volunteer, work: Return) -> (Int, Bool, Int) {
+pub fn Floor.rank(self, person: Volunteer, work: Return) -> (Int, Bool, Moment) {
   rested_since = @last_worked.get(person.id) else Moment.epoch()
-  (@breadth(person), not work.preparers.has(person.id), rested_since.ms())
+  (@breadth(person), not work.preparers.has(person.id), rested_since)
 }
 
 // Who should take each of `returns`. The one that arrived first has the first choice.
@@ -91,56 +96,17 @@ pub fn Floor.suggestions(self) -> List<Volunteer?> {
 fn Floor.suggest(self, work: Return, spoken_for: [Volunteer?]) -> Volunteer? {
   claim is_right(self, work, spoken_for, result)
 
+  // An expert isn't used up while someone who knows only some of their topics could go instead.
+  claim every other in @volunteers {
+    if result is some(person) and may_take(self, other, work) and not spoken_for.has(some(other)) {
+      not knows_more(self, person, other)
+    }
+  }
+
   if not @needs_someone(work) { return none }
   candidates = @volunteers.filter(person => {
     @obstacle(person, work) is none and not spoken_for.has(some(person))
   })
 
   candidates.min_by(person => @rank(person, work))
-}
-
-// ## What the claims mean
-
-spec fn knows_all(person: Volunteer, work: Return) -> Bool {
-  every topic in work.topics { person.training.has(topic) }
-}
-
-spec fn is_qualified_reviewer(person: Volunteer, work: Return) -> Bool {
-  person.duty is :working | :on_break
-    and knows_all(person, work)
-    and not work.preparers.has(person.id)
-}
-
-spec fn is_free(floor: Floor, person: Volunteer) -> Bool {
-  person.duty is :working and every work in floor.returns {
-    work.stage != :preparing(person.id) and work.stage != :reviewing(person.id)
-  }
-}
-
-spec fn may_take(floor: Floor, person: Volunteer, work: Return) -> Bool {
-  if not is_free(floor, person) { return false }
-  if work.stage is :prepared | :reviewing(_) | :done(_) {
-    return is_qualified_reviewer(person, work)
-  }
-
-  knows_all(person, work) and any other in floor.volunteers {
-    other.id != person.id and is_qualified_reviewer(other, work)
-  }
-}
-
-// A return that needs someone gets the narrowest of those who may take it and aren't spoken for.
-// It goes without only if there are none.
-spec fn is_right(floor: Floor, work: Return, spoken_for: [Volunteer?], choice: Volunteer?) -> Bool {
-  if not floor.needs_someone(work) { return choice is none }
-  is_allowed = if choice is some(person) {
-    floor.volunteers.has(person) and may_take(floor, person, work) and not spoken_for.has(choice)
-  } else {
-    true
-  }
-
-  is_allowed and every other in floor.volunteers {
-    if may_take(floor, other, work) and not spoken_for.has(some(other)) {
-      choice is some(person) and floor.breadth(person) <= floor.breadth(other)
-    }
-  }
 }

@@ -1,0 +1,99 @@
+// What the claims about the board mean, worded from SPEC.md and NOTES.md. These read only the rows'
+// fields. If one called the code that it judges, a slip there would change the claim with it.
+import ./matching { Floor }
+import ./tax_return { Return }
+import ./volunteer { Volunteer }
+
+// ## Who may take a return
+
+pub spec fn has_it(person: Volunteer, work: Return) -> Bool {
+  work.stage == :preparing(person.id) or work.stage == :reviewing(person.id)
+}
+
+pub spec fn knows_all(person: Volunteer, work: Return) -> Bool {
+  every topic in work.topics { person.training.has(topic) }
+}
+
+pub spec fn is_qualified_reviewer(person: Volunteer, work: Return) -> Bool {
+  person.duty is :working | :on_break
+    and knows_all(person, work)
+    and not work.preparers.has(person.id)
+}
+
+spec fn is_free(floor: Floor, person: Volunteer) -> Bool {
+  person.duty is :working and every work in floor.returns { not has_it(person, work) }
+}
+
+pub spec fn may_take(floor: Floor, person: Volunteer, work: Return) -> Bool {
+  if not is_free(floor, person) { return false }
+  if work.stage is :prepared | :reviewing(_) | :done(_) {
+    return is_qualified_reviewer(person, work)
+  }
+
+  knows_all(person, work) and any other in floor.volunteers {
+    other.id != person.id and is_qualified_reviewer(other, work)
+  }
+}
+
+// ## Which returns need someone
+
+pub spec fn is_beyond_its_holder(floor: Floor, work: Return) -> Bool {
+  any person in floor.volunteers { has_it(person, work) and not knows_all(person, work) }
+}
+
+pub spec fn is_unattended(floor: Floor, work: Return) -> Bool {
+  match work.stage {
+    :waiting | :prepared => true
+    :preparing(_) | :reviewing(_) => is_beyond_its_holder(floor, work)
+    :done(_) | :withdrawn => false
+  }
+}
+
+// ## Who goes first
+
+pub spec fn topics_known(floor: Floor, person: Volunteer) -> Int {
+  floor.topics.filter(topic => person.training.has(topic)).size
+}
+
+pub spec fn knows_more(floor: Floor, expert: Volunteer, other: Volunteer) -> Bool {
+  (every topic in floor.topics { expert.training.has(topic) or not other.training.has(topic) })
+    and any topic in floor.topics { expert.training.has(topic) and not other.training.has(topic) }
+}
+
+spec fn goes_before(floor: Floor, work: Return, first: Volunteer, second: Volunteer) -> Bool {
+  if topics_known(floor, first) != topics_known(floor, second) {
+    return topics_known(floor, first) < topics_known(floor, second)
+  }
+
+  if work.preparers.has(first.id) != work.preparers.has(second.id) {
+    return work.preparers.has(first.id)
+  }
+
+  match (floor.last_worked.get(first.id), floor.last_worked.get(second.id)) {
+    (some(first_worked), some(second_worked)) => first_worked < second_worked
+    (none, some(second_worked)) => Moment.epoch() < second_worked
+    (_, none) => false
+  }
+}
+
+// A return that needs someone gets whoever goes first, of those who may take it and aren't spoken
+// for. It goes without only if there are none.
+pub spec fn is_right(
+  floor: Floor,
+  work: Return,
+  spoken_for: [Volunteer?],
+  choice: Volunteer?,
+) -> Bool {
+  if not is_unattended(floor, work) { return choice is none }
+  is_allowed = if choice is some(person) {
+    floor.volunteers.has(person) and may_take(floor, person, work) and not spoken_for.has(choice)
+  } else {
+    true
+  }
+
+  is_allowed and every other in floor.volunteers {
+    if may_take(floor, other, work) and not spoken_for.has(some(other)) {
+      choice is some(person) and not goes_before(floor, work, other, person)
+    }
+  }
+}
