@@ -1,10 +1,13 @@
 // Why a return can't move, in words for the board.
 import ../share/names { all_of, one_of }
 import ./matching { Floor, Obstacle, could_review }
+import ./meanings { is_stuck, may_take_once_free }
 import ./tax_return { Return }
 
 // Returns why those on duty can't see this return through, however long it waits, or else none.
 pub fn shortage(floor: Floor, work: Return) -> Text? {
+  claim (result is not none) == is_stuck(floor, work)
+
   problem = try lack(floor, work)
   helpers = floor.names(it => {
     it.duty is :off and it.is_trained_in(work.topics) and not work.preparers.has(it.id)
@@ -14,14 +17,15 @@ pub fn shortage(floor: Floor, work: Return) -> Text? {
 }
 
 fn lack(floor: Floor, work: Return) -> Text? {
-  trained = floor.names(it => it.duty.is_on and it.is_trained_in(work.topics))
+  trained = floor.volunteers.filter(it => it.duty.is_on and it.is_trained_in(work.topics))
   if trained.is_empty() { return "Nobody on duty is trained in all of its topics." }
-  if not floor.volunteers.any(it => could_review(it, work)) {
-    return "Nobody on duty can review it, since {all_of(trained)} helped prepare it."
+  reviewer = trained.first_where(it => could_review(it, work)) else {
+    names = trained.map(it => Text(it.name)).sorted()
+    return "Nobody on duty can review it, since {all_of(names)} helped prepare it."
   }
 
-  if trained.size == 1 and not work.stage.is_prepared() {
-    return "{trained[0]} could prepare it, but nobody else on duty could review it."
+  if trained.all(it => it.id == reviewer.id) and not work.stage.is_prepared() {
+    return "{reviewer.name} could prepare it, but nobody else on duty could review it."
   }
 
   none
@@ -29,6 +33,16 @@ fn lack(floor: Floor, work: Return) -> Text? {
 
 // Those who could take this return, now or as soon as they're free.
 pub fn takers(floor: Floor, work: Return) -> List<Text> {
+  claim every person in floor.volunteers {
+    if may_take_once_free(floor, person, work) { result.has(person.name) }
+  }
+
+  claim every name in result {
+    any person in floor.volunteers {
+      person.name == name and may_take_once_free(floor, person, work)
+    }
+  }
+
   floor.names(it => floor.obstacle(it, work) is none | some(:busy) | some(:on_break))
 }
 

@@ -25,7 +25,11 @@ spec fn is_free(floor: Floor, person: Volunteer) -> Bool {
 }
 
 pub spec fn may_take(floor: Floor, person: Volunteer, work: Return) -> Bool {
-  if not is_free(floor, person) { return false }
+  is_free(floor, person) and may_take_once_free(floor, person, work)
+}
+
+pub spec fn may_take_once_free(floor: Floor, person: Volunteer, work: Return) -> Bool {
+  if person.duty is :off | :former { return false }
   if work.stage is :prepared | :reviewing(_) | :done(_) {
     return is_qualified_reviewer(person, work)
   }
@@ -47,6 +51,11 @@ pub spec fn is_unattended(floor: Floor, work: Return) -> Bool {
     :preparing(_) | :reviewing(_) => is_beyond_its_holder(floor, work)
     :done(_) | :withdrawn => false
   }
+}
+
+// No amount of waiting will help.
+pub spec fn is_stuck(floor: Floor, work: Return) -> Bool {
+  every person in floor.volunteers { not may_take_once_free(floor, person, work) }
 }
 
 // ## Who goes first
