@@ -2,6 +2,9 @@
 import ../share/phase { Phase }
 import ./hold_ups
 import ./matching { Floor, could_review }
+import ./meanings {
+  is_beyond_its_holder, is_new_to_its_holder, is_qualified_reviewer, is_stuck, is_unattended,
+}
 import ./permissions { Step }
 import ./state { State, Viewer }
 import ./tax_return { Return, ReturnId, Stage, Ticket }
@@ -24,7 +27,8 @@ pub data Card {
   since: Moment,
   holder: Named?,
   preparers: List<Text>,
-  untrained_topics: List<Text>,  // If its holder has any of these, it must change hands.
+  must_change_hands: Bool,
+  untrained_topics: List<Text>,  // those that its holder isn't trained in
   suggestion: Named?,
   waits_for: List<Text>,  // who could take it, if none of them can be suggested yet
   reviewers: List<Text>,  // who could review it, apart from the suggestion
@@ -40,12 +44,24 @@ pub fn Desk.new(db: State, take viewer: Viewer) -> Desk {
 }
 
 pub fn Desk.cards(self) -> List<Card> {
+  claim result.size == @floor.returns.size
+  claim every i, card in result { is_truthful(@floor, @floor.returns[i], card) }
+  claim every i, card in result { card.suggestion?.id == @floor.suggestions()[i]?.id }
+
+  // A return that needs someone says just one thing: who is next, whom it waits for, or that it's
+  // stuck. So no client waits unexplained, and nobody is sent to start what can't be finished.
+  claim every i, card in result {
+    if is_unattended(@floor, @floor.returns[i]) { gives_one_answer(card) }
+  }
+
   var cards = List<Card>()
   for i, choice in @floor.suggestions() { cards.push(@card(@floor.returns[i], choice)) }
   cards
 }
 
 pub fn Desk.card_for(self, work: Return) -> Card {
+  claim is_truthful(@floor, work, result)
+
   position = @floor.returns.find_where(it => it.id == work.id) else return @card(work, none)
   @card(work, @floor.suggestions()[position])
 }
@@ -61,6 +77,7 @@ fn Desk.card(self, work: Return, choice: Volunteer?) -> Card {
     since: work.since,
     holder: work.stage.holder().map(id => Named { id, name: @floor.name_of(id) }),
     preparers: work.preparers.map(id => @floor.name_of(id)),
+    must_change_hands: @floor.must_change_hands(work),
     untrained_topics: @untrained_topics(work),
     suggestion: choice.map(person => Named { id: person.id, name: person.name }),
     waits_for: if is_passed_over { hold_ups.takers(@floor, work) } else { [] },
@@ -71,10 +88,40 @@ fn Desk.card(self, work: Return, choice: Volunteer?) -> Card {
 }
 
 fn Desk.untrained_topics(self, work: Return) -> List<Text> {
-  holder = @floor.volunteers.first_where(it => work.stage.holder() == it.id) else return []
-  @topic_names(work.topics.filter(id => not holder.training.has(id)))
+  claim every topic in @topics {
+    if is_new_to_its_holder(@floor, work, topic.id) { result.has(topic.name) }
+  }
+
+  claim every name in result {
+    any topic in @topics {
+      topic.name == name and is_new_to_its_holder(@floor, work, topic.id)
+    }
+  }
+
+  holders = @floor.volunteers.filter(it => work.stage.holder() == it.id)
+  @topic_names(work.topics.filter(id => holders.any(holder => not holder.training.has(id))))
 }
 
 pub fn Desk.topic_names(self, ids: [TopicId]) -> List<Text> {
   @topics.filter(it => ids.has(it.id)).map(it => Text(it.name))
+}
+
+// ## What the claims mean
+
+spec fn is_truthful(floor: Floor, work: Return, card: Card) -> Bool {
+  card.version.id == work.id
+    and card.ticket == work.ticket
+    and card.must_change_hands == is_beyond_its_holder(floor, work)
+    and (card.shortage is not none)
+      == (work.stage is not :done(_) | :withdrawn and is_stuck(floor, work))
+    and every name in card.reviewers {
+      any person in floor.volunteers { person.name == name and is_qualified_reviewer(person, work) }
+    }
+}
+
+spec fn gives_one_answer(card: Card) -> Bool {
+  Int(card.suggestion is not none)
+      + Int(not card.waits_for.is_empty())
+      + Int(card.shortage is not none)
+    == 1
 }

@@ -2,15 +2,16 @@
 // fields. If one called the code that it judges, a slip there would change the claim with it.
 import ./matching { Floor }
 import ./tax_return { Return }
+import ./topic { TopicId }
 import ./volunteer { Volunteer }
 
 // ## Who may take a return
 
-pub spec fn has_it(person: Volunteer, work: Return) -> Bool {
+spec fn has_it(person: Volunteer, work: Return) -> Bool {
   work.stage == :preparing(person.id) or work.stage == :reviewing(person.id)
 }
 
-pub spec fn knows_all(person: Volunteer, work: Return) -> Bool {
+spec fn knows_all(person: Volunteer, work: Return) -> Bool {
   every topic in work.topics { person.training.has(topic) }
 }
 
@@ -43,6 +44,11 @@ pub spec fn may_take_once_free(floor: Floor, person: Volunteer, work: Return) ->
 
 pub spec fn is_beyond_its_holder(floor: Floor, work: Return) -> Bool {
   any person in floor.volunteers { has_it(person, work) and not knows_all(person, work) }
+}
+
+pub spec fn is_new_to_its_holder(floor: Floor, work: Return, topic: TopicId) -> Bool {
+  work.topics.has(topic)
+    and any person in floor.volunteers { has_it(person, work) and not person.training.has(topic) }
 }
 
 pub spec fn is_unattended(floor: Floor, work: Return) -> Bool {

@@ -10,7 +10,6 @@ import ../../src/work
 // With `is_roomy`, a topic that's found midway gets a button, as well as its place in the menu.
 pub view CardButtons(card: Card, viewer_id: Str, is_roomy: Bool = false, on.amend) {
   live decision = calls.deciding_on(card.version)
-  live is_trained = card.untrained_topics.is_empty()
 
   // This asks first, since its button appears just where Take was, and a double tap could hit it.
   fn approve() {
@@ -44,12 +43,12 @@ pub view CardButtons(card: Card, viewer_id: Str, is_roomy: Bool = false, on.amen
         {label}
       </button>
     }
-    if card.phase == :preparing and card.may.has(:move_on) and @is_trained {
+    if card.phase == :preparing and card.may.has(:move_on) and not card.must_change_hands {
       <button class="small" on.click={await Server.work.finish(@decision.seen)}>
         "Send for review"
       </button>
     }
-    if card.phase == :reviewing and card.may.has(:judge) and @is_trained {
+    if card.phase == :reviewing and card.may.has(:judge) and not card.must_change_hands {
       <button class="small" on.click={await approve()}>"Approve"</button>
       <button class="small" on.click={await Server.work.send_back(@decision.seen)}>
         "Send back"

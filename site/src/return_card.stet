@@ -10,11 +10,7 @@ import ./topic_parts { TopicTags }
 pub view ReturnCard(card: Card, viewer_id: Str, on.amend) {
   live helpers = card.preparers.filter(name => card.holder?.name != name)
 
-  <article
-    id="ticket-{card.ticket}"
-    class="ticket"
-    class.urgent={not card.untrained_topics.is_empty()}
-  >
+  <article id="ticket-{card.ticket}" class="ticket" class.urgent={card.must_change_hands}>
     <header>
       <h3><a href="/returns/{card.version.id}"><small>"Ticket "</small>"{card.ticket}"</a></h3>
       if card.phase.is_open {
@@ -38,7 +34,7 @@ pub view ReturnCard(card: Card, viewer_id: Str, on.amend) {
 pub view Outlook(card: Card, viewer_id: Str = "") {
   live job = if card.phase.is_prepared { "reviewer" } else { "preparer" }
 
-  if card.holder is some(holder) and not card.untrained_topics.is_empty() {
+  if card.holder is some(holder) and card.must_change_hands {
     <p class="problem handover">
       <b>"Must change hands. "</b>"{holder.name} isn't trained in {all_of(card.untrained_topics)}."
     </p>

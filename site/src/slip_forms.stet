@@ -76,7 +76,7 @@ view SlipFields(edit slip: Draft<Slip>, card: Card?) {
         <p class="verdict">
           "It goes back to {after.holder?.name else "the queue"}, to have the new part prepared."
         </p>
-      } else if after.holder is some(holder) and after.untrained_topics.is_empty() {
+      } else if after.holder is some(holder) and not after.must_change_hands {
         <p class="verdict">"{holder.name} is trained in all of these, and can keep it."</p>
       }
       <Outlook card={after}/>

@@ -62,6 +62,6 @@ fn headline(you: OnDuty, yours: Card?) -> Text {
     return "You're next to {job} ticket {card.ticket}"
   }
 
-  if not card.untrained_topics.is_empty() { return "Your ticket, {card.ticket}, must change hands" }
+  if card.must_change_hands { return "Your ticket, {card.ticket}, must change hands" }
   "You're {card.phase.name} ticket {card.ticket}"
 }
