@@ -107,7 +107,16 @@ pub fn State.return_held_by(self, viewer: Viewer, volunteer_id: Str) -> Return? 
   @tax_return(viewer, id)
 }
 
+// The claims about the board take a Floor's word, so it has to say just what's saved.
 pub fn State.floor(self, viewer: Viewer) -> Floor {
+  claim result.volunteers == @volunteers.entries().map(entry => entry.1)
+  claim @is_the_queue(result.returns)
+  claim every id: VolunteerId { result.last_worked.get(id) == @last_worked.row(id) }
+  claim every id: TopicId {
+    result.topics.has(id)
+      == (any entry in @topics.entries() { entry.1.id == id and not entry.1.is_retired })
+  }
+
   Floor {
     volunteers: @roster(viewer),
     returns: @open_returns(),
@@ -116,7 +125,22 @@ pub fn State.floor(self, viewer: Viewer) -> Floor {
   }
 }
 
+// Every open return and no other, in the order that they arrived.
+spec fn State.is_the_queue(self, queue: [Return]) -> Bool {
+  has_all = every id: ReturnId {
+    if @returns.row(id) is some(work) { queue.has(work) or work.stage is :done(_) | :withdrawn }
+  }
+
+  has_no_other = every work in queue {
+    work.stage is not :done(_) | :withdrawn and any id: ReturnId { @returns.row(id) == work }
+  }
+
+  has_all and has_no_other and every i in 1..queue.size { queue[i - 1].arrived <= queue[i].arrived }
+}
+
 fn State.open_returns(self) -> List<Return> {
+  claim @is_the_queue(result)
+
   @returns.all_by(it => it.open_ticket).values().sorted_by(it => (it.arrived, it.id[..]))
 }
 
