@@ -27,6 +27,12 @@ fn past_is_kept(old_row: Return?, new_row: Return?) -> Bool {
     and now.history[..was.history.size] == was.history
 }
 
+// A topic's id is text from the caller, so an unlisted one could hold a client's name.
+fn gains_listed_topics(after: State, old_row: Return?, new_row: Return?) -> Bool {
+  now = new_row else return true
+  now.topics.all(id => after.topics.has(id) or (old_row is some(was) and was.topics.has(id)))
+}
+
 // A topic that's found later, or a correction to someone's training, can still leave a return with
 // someone who isn't trained in it. The board then says that it must change hands.
 fn goes_to_the_qualified(after: State, old_row: Return?, new_row: Return?) -> Bool {

@@ -92,6 +92,12 @@ pub State is saved_state.Stored {
     )
     proved require kept_past
 
+    kept_listed = tx.keeps_rule(
+      "a return gains only topics from the clinic's list",
+      returns.all_changes(before.returns, (_, was, now) => gains_listed_topics(after, was, now)),
+    )
+    proved require kept_listed
+
     kept_qualified = tx.keeps_rule(
       "a return goes only to someone on duty who is trained in all of it",
       returns.all_changes(before.returns, (_, was, now) => goes_to_the_qualified(after, was, now)),

@@ -8,6 +8,8 @@ fn volunteer(id: Str, training: List<Text>) -> Volunteer {
 
 fn sample_state() -> State {
   var sample = State {}
+  sample.save_topic(Topic { id: "wages", name: "Wages" })
+  sample.save_topic(Topic { id: "farming", name: "Farming" })
   sample.save_volunteer(volunteer("ann", ["wages"]))
   sample.save_volunteer(volunteer("bo", ["wages", "farming"]))
   sample.save_volunteer(volunteer("cy", []))
@@ -41,9 +43,9 @@ test "only a coordinator records training, and who is on duty" {
 }
 
 test "only a coordinator changes the list of topics" {
-  farming = Topic { id: "farming", name: "Farming" }
-  expect is_allowed("bo", Role.coordinator.rank(), db => db.save_topic(farming))
-  expect not is_allowed("bo", db => db.save_topic(farming))
+  rentals = Topic { id: each("rentals", "farming"), name: "Rentals" }
+  expect is_allowed("bo", Role.coordinator.rank(), db => db.save_topic(rentals))
+  expect not is_allowed("bo", db => db.save_topic(rentals))
 }
 
 // ## Returns
@@ -93,6 +95,13 @@ test "a return's past is never erased" {
   was = Return { ..at(:waiting), history: [event] }
   rewritten = Return { ..was, history: [Event { ..event, recorded_by: "bo" }] }
   expect broken_by(was, each(rewritten, at(:waiting))).contains("never erased")
+}
+
+test "a return gains only topics from the clinic's list" {
+  personal = at(:waiting, [], ["wages", "Jane Doe"])
+  expect broken_by(at(:waiting), each(personal, Return { ..personal, id: "2", ticket: 2 }))
+    .contains("the clinic's list")
+  expect broken_by(at(:waiting), at(:waiting, [], ["wages", "farming"])) == ""
 }
 
 test "a return goes only to someone on duty who is trained in all of it" {
