@@ -1,0 +1,199 @@
+// These scenes do the same things on the server and in notepad.tests, and compare the two each
+// time.
+import calls { Edit, Seen }
+import server/scenarios { TestClient, anonymous, wait }
+import ./account { signed_in }
+import ./board
+import ./cards { Card }
+import ./clinic { Clinic }
+import ./details
+import ./intake { Slip }
+import ./main { play }
+import ./notepad { Action, Line, Move, Notepad, Person, Refusal, all_topics }
+import ./people { invited }
+import ./roster { Profile }
+import ./shifts
+import ./topics
+import ./waiting_room
+import ./work
+
+with scenarios
+
+// Some have the same training, some have as much in other topics, and the coordinators work too.
+const cast: List<Person> = [
+  Person { name: "Admin", training: ["Wages", "Pension"], is_coordinator: true },
+  Person { name: "Fay", training: ["Wages", "Business"], is_coordinator: true },
+  Person { name: "Di", training: ["Wages", "Pension", "Business", "Military"] },
+  Person { name: "Bo", training: ["Wages", "Pension"] },
+  Person { name: "Ed", training: ["Pension", "Business"] },
+  Person { name: "Ann", training: ["Wages", "Military"] },
+  Person { name: "Cy", training: ["Wages", "Business"] },
+]
+
+data Day {
+  notepad: Notepad,
+  clinic: Clinic,
+  clients: List<TestClient>,    // in the order of the notepad's people
+  return_ids: List<Text> = [],  // in the order of its jobs
+}
+
+fn open_day() -> Day {
+  clinic = Clinic { admin: signed_in("admin") }
+  for name in all_topics { clinic.admin.send(Server.topics.add(name)) }
+  var clients: List<TestClient> = [copy clinic.admin]
+  for person in cast[1..] {
+    clients.push(
+      invited(person.name, if person.is_coordinator { :coordinator } else { :volunteer }).0
+    )
+  }
+
+  for person in cast {
+    clinic.train(person.name, person.training)
+    clinic.set_duty(person.name, :working)
+  }
+
+  Day { notepad: Notepad { people: cast }, clinic, clients }
+}
+
+// The server has to accept or refuse this as the notepad does, and then show what the notepad says.
+fn Day.act(edit self, actor: Str, action: Action) -> Refusal? {
+  wait(1s)
+  @notepad.turn += 1
+  var expected: Refusal? = none, refusal: Refusal? = none
+  @notepad.apply(@notepad.person(actor), action) catch e { expected = e }
+  @send(copy @clients[@notepad.place(actor)], action) catch e {
+    refusal = match e.kind {
+      :forbidden => :forbidden
+      :invalid => :invalid
+      else => fail e
+    }
+  }
+
+  // The turn and the action are here to be printed if this fails.
+  expect (@notepad.turn, action, refusal) == (@notepad.turn, action, expected)
+  @compare_screens(actor)
+  refusal
+}
+
+fn Day.send(edit self, client: TestClient, action: Action) {
+  match action {
+    :check_in(ticket, names) => @return_ids.push(client.send(Server.intake.check_in(Slip {
+      ticket,
+      topics: @clinic.topic_ids(names),
+    })))
+    :work_on(index, move) => @send_move(client, @return_ids[index], move)
+    :set_duty(name, duty) => client.send(Server.shifts.set_duty(@clinic.id(name), duty))
+    :set_break(name, is_on) => client.send(Server.shifts.set_break(@clinic.id(name), is_on))
+    :disable(name) => {
+      // They're let in again at once, so that they can go on acting.
+      member =
+        @clinic.admin.send(Server.people.list()).first_where(it => it.name == name) else never
+      for is_disabled in [true, false] {
+        client.send(Server.people.set_disabled(member.id, is_disabled))
+      }
+
+      @clients[@notepad.place(name)] = signed_in(name)
+    }
+    :train(name, names) => {
+      (row, trained) = (@clinic.row(name), Profile { name, training: @clinic.topic_ids(names) })
+      _ = client.send(Server.roster.update(row.id, Edit.of(row.profile, trained)))
+    }
+    :set_retired(name, is_retired) =>
+      client.send(Server.topics.set_retired(@clinic.topic_ids([name])[0], is_retired))
+    :end_day => {
+      on_duty = client.send(Server.board.show()).on_duty.map(it => copy it.id)
+      client.send(Server.shifts.end_day(Seen.of(on_duty)))
+    }
+  }
+}
+
+fn Day.send_move(self, client: TestClient, id: Text, move: Move) {
+  card = client.send(Server.details.show(id)).card
+  seen = Seen.of(card.version)
+  match move {
+    :give(to) => client.send(Server.work.give(seen, @clinic.id(to)))
+    :finish => client.send(Server.work.finish(seen))
+    :approve => client.send(Server.work.approve(seen))
+    :send_back => client.send(Server.work.send_back(seen))
+    :put_back => client.send(Server.work.put_back(seen))
+    :withdraw => client.send(Server.work.withdraw(seen))
+    :reopen(ticket) => client.send(Server.work.reopen(seen, ticket))
+    :amend(ticket, names) => {
+      was = Slip { ticket: card.ticket, topics: card.topic_ids }
+      slip = Slip { ticket, topics: @clinic.topic_ids(names) }
+      preview = if card.phase.is_open {
+        client.send(Server.intake.preview(id, slip.topics))
+      } else {
+        card
+      }
+
+      _ = client.send(Server.intake.amend(id, Edit.of(was, slip)))
+      expect line_of(client.send(Server.details.show(id)).card)
+        == Line { ..line_of(preview), ticket }
+    }
+  }
+}
+
+fn Day.compare_screens(self, viewer: Str) {
+  (client, lines) = (@clients[@notepad.place(viewer)], @notepad.board(viewer))
+  expect client.send(Server.board.show()).cards.map(line_of) == lines
+  expect client.send(Server.roster.list()).map(it => it.duty) == @notepad.people.map(it => it.duty)
+  expect anonymous().send(Server.waiting_room.tickets()).map(it => (it.ticket, it.phase))
+    == lines.map(it => (it.ticket, it.phase))
+
+  // A return's own screen ranks everyone, so it shows a wrong order that the board might not.
+  for index, job in @notepad.jobs {
+    if not job.is_open() { continue }
+    candidates = client.send(Server.details.show(@return_ids[index])).candidates
+    expect candidates.filter(it => it.obstacle is none).map(it => copy it.name)
+      == @notepad.takers(job)
+  }
+}
+
+fn line_of(card: Card) -> Line {
+  Line {
+    ticket: card.ticket,
+    phase: card.phase,
+    topics: card.topics,
+    holder: card.holder?.name,
+    helpers: card.preparers,
+    must_change_hands: card.must_change_hands,
+    untrained: card.untrained_topics,
+    next: card.suggestion?.name,
+    waits_for: card.waits_for,
+    reviewers: card.reviewers,
+    is_stuck: card.shortage is not none,
+    may: card.may,
+  }
+}
+
+// This also holds the notepad to answers that were worked out by hand.
+test "one return passes through many hands, over two days" {
+  play(() => {
+    var day = open_day()
+    steps: List<(Text, Action, Refusal?, Text)> = [
+      ("Ann", :check_in(7, ["Wages"]), none, "Admin"),  // All else being equal, the roster decides.
+      ("Fay", :work_on(0, :give("Fay")), none, ""),
+      ("Fay", :work_on(0, :amend(7, ["Wages", "Pension"])), none, "Admin"),
+      ("Fay", :work_on(0, :give("Bo")), none, ""),
+      ("Bo", :work_on(0, :amend(7, ["Wages"])), :forbidden, ""),
+      ("Bo", :work_on(0, :finish), none, "Admin"),
+      ("Di", :work_on(0, :give("Di")), none, ""),
+      ("Fay", :work_on(0, :approve), :forbidden, ""),
+      ("Di", :work_on(0, :approve), none, ""),
+      ("Fay", :set_retired("Pension", true), none, ""),
+      ("Fay", :end_day, none, ""),
+      ("Di", :work_on(0, :reopen(8)), :forbidden, ""),
+      ("Fay", :work_on(0, :reopen(8)), none, ""),
+      ("Fay", :set_duty("Cy", :working), none, ""),
+      ("Fay", :set_duty("Admin", :working), none, ""),  // It still has Pension, which Cy lacks.
+      ("Fay", :set_duty("Bo", :working), none, "Bo"),
+      ("Admin", :work_on(0, :give("Admin")), :invalid, "Bo"),  // Bo helped yesterday.
+    ]
+
+    for (actor, action, refusal, next) in steps {
+      expect day.act(actor, action) == refusal
+      expect day.notepad.board(actor).filter_map(line => line.next).join("") == next
+    }
+  })
+}

@@ -1,0 +1,283 @@
+// The clinic as a coordinator would run it on paper, written from SPEC.md and NOTES.md. day.tests
+// compares the server with this, so it borrows the server's words but calls none of its code.
+import ../share/duty { Duty }
+import ../share/phase { Phase }
+import ./permissions { Step }
+
+pub const all_topics: List<Text> = ["Wages", "Pension", "Business", "Military"]
+
+// Times are the numbers of turns, and 0 is never.
+pub data Person {
+  name: Text,
+  training: List<Text>,
+  is_coordinator: Bool = false,
+  duty: Duty = :working,
+  rested_since: Int = 0,
+}
+
+pub data Job {
+  ticket: Int,
+  topics: List<Text>,
+  arrived: Int,
+  phase: Phase = :waiting,
+  holder: Text? = none,
+  helpers: List<Text> = [],
+}
+
+pub data Notepad {
+  people: List<Person>,
+  jobs: List<Job> = [],
+  retired: List<Text> = [],
+  turn: Int = 0,
+}
+
+pub fn Person.is_here(self) -> Bool { @duty is :working | :on_break }
+fn Person.knows(self, job: Job) -> Bool { job.topics.all(topic => @training.has(topic)) }
+
+fn Person.could_review(self, job: Job) -> Bool {
+  @is_here() and @knows(job) and not job.helpers.has(@name)
+}
+
+fn Person.may(self, step: Step, job: Job) -> Bool {
+  is_in_charge = @is_coordinator or job.holder == @name
+  match step {
+    :pick_up | :amend => is_in_charge or job.holder is none
+    :hand_over | :move_on => is_in_charge
+    :judge => is_in_charge and not job.helpers.has(@name)
+    :overrule => @is_coordinator
+  }
+}
+
+pub fn Job.is_open(self) -> Bool { @phase is not :done | :withdrawn }
+fn Job.is_for_review(self) -> Bool { @phase is :prepared | :reviewing }
+
+// ## Reading it
+
+pub fn Notepad.place(self, name: Str) -> Int {
+  @people.find_where(it => it.name == name) else panic("not on the roster")
+}
+
+pub fn Notepad.person(self, name: Str) -> Person { @people[@place(name)] }
+
+fn Notepad.queue(self) -> List<Job> { @jobs.filter(it => it.is_open()).sorted_by(it => it.arrived) }
+
+fn Notepad.fits(self, person: Person, job: Job) -> Bool {
+  if job.is_for_review() { return person.could_review(job) }
+  person.is_here()
+    and person.knows(job)
+    and @people.any(other => other.name != person.name and other.could_review(job))
+}
+
+pub fn Notepad.breadth(self, person: Person) -> Int {
+  person.training.count(topic => not @retired.has(topic))
+}
+
+// Those who may take it now, with the best first. Each sort keeps the last one's order among equals.
+pub fn Notepad.takers(self, job: Job) -> List<Text> {
+  @people
+    .filter(it => @fits(it, job) and it.duty is :working)
+    .filter(it => @jobs.all(other => other.holder != it.name))
+    .sorted_by(it => it.rested_since)
+    .sorted_by(it => not job.helpers.has(it.name))
+    .sorted_by(it => @breadth(it))
+    .map(it => copy it.name)
+}
+
+// What a card says, with names in place of ids.
+pub data Line {
+  ticket: Int,
+  phase: Phase,
+  topics: List<Text>,
+  holder: Text?,
+  helpers: List<Text>,
+  must_change_hands: Bool,
+  untrained: List<Text>,
+  next: Text?,
+  waits_for: List<Text>,
+  reviewers: List<Text>,
+  is_stuck: Bool,
+  may: List<Step>,
+}
+
+pub fn Notepad.board(self, viewer: Str) -> List<Line> {
+  var lines = List<Line>()
+  for job in @queue() {
+    untrained = job.topics.filter(it => job.holder is some(name) and not @person(name).training.has(it))
+    is_wanting = job.holder is none or not untrained.is_empty()
+    next = @takers(job).first_where(name => is_wanting and lines.all(line => line.next != name))
+    able = @names(it => @fits(it, job))
+    lines.push(Line {
+      ticket: job.ticket,
+      phase: job.phase,
+      topics: job.topics,
+      holder: job.holder,
+      helpers: job.helpers,
+      must_change_hands: not untrained.is_empty(),
+      untrained,
+      next,
+      waits_for: if is_wanting and next is none { able } else { [] },
+      reviewers: @names(it => it.could_review(job) and next != it.name),
+      is_stuck: able.is_empty(),
+      may: Step.all.filter(step => @person(viewer).may(step, job)),
+    })
+  }
+
+  lines
+}
+
+fn Notepad.names(self, is_wanted: fn(Person) -> Bool) -> List<Text> {
+  @people.filter(is_wanted).map(it => copy it.name).sorted()
+}
+
+// ## Writing in it
+
+pub type Move =
+  | give(to: Text)
+  | finish
+  | approve
+  | send_back
+  | put_back
+  | withdraw
+  | reopen(ticket: Int)
+  | amend(ticket: Int, topics: List<Text>)
+
+pub type Action =
+  | check_in(ticket: Int, topics: List<Text>)
+  | work_on(job: Int, move: Move)
+  | set_duty(name: Text, duty: Duty)
+  | set_break(name: Text, is_on_break: Bool)
+  | disable(name: Text)
+  | train(name: Text, topics: List<Text>)
+  | set_retired(topic: Text, is_retired: Bool)
+  | end_day
+
+pub type Refusal = forbidden | invalid
+
+fn allowed_if(condition: Bool) { if not condition { fail Refusal.forbidden } }
+fn valid_if(condition: Bool) { if not condition { fail Refusal.invalid } }
+
+// If this fails, it has changed nothing.
+pub fn Notepad.apply(edit self, actor: Person, action: Action) {
+  if action is not :check_in(_, _) | :work_on(_, _) | :set_break(_, _) { allowed_if(actor.is_coordinator) }
+  match action {
+    :check_in(ticket, topics) => {
+      valid_if(@is_unused(ticket) and @may_tick(topics, []))
+      @jobs.push(Job { ticket, topics, arrived: @turn })
+    }
+    :work_on(index, move) => {
+      var job = copy @jobs[index]
+      @work_on(edit job, actor, move)
+      @write(index, job)
+    }
+    :set_duty(name, duty) => @set_duty(name, duty)
+    :set_break(name, is_on_break) => {
+      allowed_if(actor.is_coordinator or actor.name == name)
+      valid_if(@person(name).is_here())
+      @set_duty(name, if is_on_break { :on_break } else { :working })
+    }
+    :disable(name) => if @person(name).is_here() { @set_duty(name, :off) }
+    :train(name, topics) => @people[@place(name)].training = topics
+    :set_retired(topic, is_retired) => {
+      valid_if(not is_retired or @queue().all(job => not job.topics.has(topic)))
+      @retired.retain(it => it != topic)
+      if is_retired { @retired.push(topic) }
+    }
+    :end_day => for name in @names(it => it.is_here()) { @set_duty(name, :off) }
+  }
+}
+
+fn Notepad.work_on(self, edit job: Job, actor: Person, move: Move) {
+  is_in_good_hands = job.holder is some(name) and @person(name).knows(job)
+  match move {
+    :give(to) => {
+      allowed_if(actor.may(if to == actor.name { :pick_up } else { :hand_over }, job))
+      valid_if(job.is_open() and @takers(job).has(to))
+      job.hand_to(to)
+    }
+    :finish => {
+      allowed_if(actor.may(:move_on, job))
+      valid_if(job.phase is :preparing and is_in_good_hands)
+      job.set_down(:prepared)
+    }
+    :approve => {
+      allowed_if(actor.may(:judge, job))
+      valid_if(job.phase is :reviewing and is_in_good_hands)
+      job.set_down(:done)
+    }
+    :send_back => {
+      allowed_if(actor.may(:judge, job))
+      valid_if(job.phase is :reviewing)
+      @send_back(edit job)
+    }
+    :put_back => {
+      allowed_if(actor.may(:move_on, job))
+      job.put_back()
+    }
+    :withdraw => {
+      allowed_if(actor.may(:amend, job))
+      valid_if(job.is_open())
+      job.set_down(:withdrawn)
+    }
+    :reopen(ticket) => {
+      allowed_if(actor.may(if job.phase is :done { :overrule } else { :amend }, job))
+      valid_if(not job.is_open() and @is_unused(ticket))
+      job = Job { ..job, ticket, phase: :waiting, arrived: @turn }
+    }
+    :amend(ticket, topics) => {
+      allowed_if(actor.may(:amend, job))
+      valid_if(job.is_open() and @may_tick(topics, job.topics))
+      valid_if(ticket == job.ticket or @is_unused(ticket))
+      allowed_if(actor.is_coordinator or job.helpers.is_empty() or job.topics.all(it => topics.has(it)))
+      needs_more_work = job.is_for_review() and topics.any(it => not job.topics.has(it))
+      job = Job { ..job, ticket, topics }
+      if needs_more_work { @send_back(edit job) }
+    }
+  }
+}
+
+fn Notepad.is_unused(self, ticket: Int) -> Bool { @queue().all(job => job.ticket != ticket) }
+
+fn Notepad.may_tick(self, topics: [Text], already: [Text]) -> Bool {
+  not topics.is_empty() and topics.all(it => already.has(it) or not @retired.has(it))
+}
+
+fn Notepad.write(edit self, index: Int, job: Job) {
+  if @jobs[index].holder is some(name) and job.holder != name {
+    @people[@place(name)].rested_since = @turn
+  }
+
+  @jobs[index] = job
+}
+
+fn Notepad.set_duty(edit self, name: Str, duty: Duty) {
+  @people[@place(name)].duty = duty
+  if duty is :off | :former and @jobs.find_where(it => it.holder == name) is some(index) {
+    var job = copy @jobs[index]
+    job.put_back()
+    @write(index, job)
+  }
+}
+
+fn Notepad.send_back(self, edit job: Job) {
+  job.set_down(:waiting)
+  if job.helpers.last() is some(last) and @takers(job).has(last) { job.hand_to(last) }
+}
+
+fn Job.hand_to(edit self, name: Text) {
+  @holder = name
+  if @is_for_review() {
+    @phase = :reviewing
+  } else {
+    @phase = :preparing
+    @helpers = @helpers.filter(it => it != name) + [name]
+  }
+}
+
+fn Job.put_back(edit self) {
+  if @holder is not none { @set_down(if @is_for_review() { :prepared } else { :waiting }) }
+}
+
+fn Job.set_down(edit self, phase: Phase) {
+  @phase = phase
+  @holder = none
+}
