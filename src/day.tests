@@ -30,14 +30,14 @@ const cast: List<Person> = [
   Person { name: "Cy", training: ["Wages", "Business"] },
 ]
 
-data Day {
+pub data Day {
   notepad: Notepad,
   clinic: Clinic,
   clients: List<TestClient>,    // in the order of the notepad's people
   return_ids: List<Text> = [],  // in the order of its jobs
 }
 
-fn open_day() -> Day {
+pub fn open_day() -> Day {
   clinic = Clinic { admin: signed_in("admin") }
   for name in all_topics { clinic.admin.send(Server.topics.add(name)) }
   var clients: List<TestClient> = [copy clinic.admin]
@@ -56,7 +56,7 @@ fn open_day() -> Day {
 }
 
 // The server has to accept or refuse this as the notepad does, and then show what the notepad says.
-fn Day.act(edit self, actor: Str, action: Action) -> Refusal? {
+pub fn Day.act(edit self, actor: Str, action: Action) -> Refusal? {
   wait(1s)
   @notepad.turn += 1
   var expected: Refusal? = none, refusal: Refusal? = none

@@ -1,9 +1,6 @@
-import random
 import tasks
 import server/scenarios { anonymous, kill, start, wait }
-import ../share/duty { Duty }
 import ./account { joined }
-import ./cards { Card }
 import ./clinic { Clinic, open_clinic }
 import ./main { play }
 import ./board
@@ -251,77 +248,4 @@ test "a return is given once, even if the server crashes and the call is sent ag
     same_caller.send(call)
     expect clinic.card(1).holder?.name == "Ann" and clinic.card(1).version.revision == 2
   })
-}
-
-// ## A whole day
-
-// In `open_clinic`, each of these volunteers knows the topics up to the one in the same position.
-const narrowest_first: List<Text> = ["Ann", "Bo", "Cy", "Di"]
-const easiest_first: List<Text> = ["Wages", "Pension", "Business", "Military"]
-
-test "through a day of surprises, the board suggests whom a coordinator with a notepad would" {
-  set_time_limit(2m)
-  play(() => {
-    clinic = open_clinic()
-    var dice = random.new(each(1, 2, 3, 4)), helped = Set<(Int, Text)>()
-    for turn in 1..=120 {
-      cards = copy clinic.admin.send(Server.board.show()).cards
-      expect cards.map(card => Text(card.suggestion?.name else ""))
-        == by_hand(clinic, cards, helped)
-
-      if cards.size < 3 {
-        clinic.check_in(turn, [copy easiest_first[dice.below(3)]])
-      } else if dice.below(5) == 0 {
-        duty = [Duty.working, Duty.working, Duty.working, Duty.on_break, Duty.off][dice.below(5)]
-        clinic.set_duty(narrowest_first[dice.below(4)], duty)
-      } else {
-        card = cards[dice.below(cards.size)]
-        if card.suggestion is some(next) and not card.phase.is_prepared {
-          helped.add((card.ticket, next.name))
-        }
-
-        move_along(clinic, card, dice.below(6))
-      }
-    }
-
-    expect not clinic.admin.send(Server.board.show()).lately_done.is_empty()
-  })
-}
-
-// The server has to accept each of these, including every suggestion that it has made.
-fn move_along(clinic: Clinic, card: Card, roll: Int) {
-  seen = Seen.of(card.version)
-  if card.suggestion is some(next) { return clinic.give(card.ticket, next.name) }
-  if roll == 0 {
-    _ = clinic.admin.send(clinic.amending(card.ticket, ["Wages", "Pension"]))
-  } else if card.holder is none or not card.untrained_topics.is_empty() {
-    if roll == 1 { clinic.admin.send(Server.work.withdraw(seen)) }
-  } else {
-    clinic.admin.send(match (card.phase, roll) {
-      (_, 1) => Server.work.put_back(seen)
-      (:preparing, _) => Server.work.finish(seen)
-      (_, 2) => Server.work.send_back(seen)
-      else => Server.work.approve(seen)
-    })
-  }
-}
-
-fn by_hand(clinic: Clinic, cards: [Card], helped: Set<(Int, Text)>) -> List<Text> {
-  present = Map.of(clinic.admin.send(Server.board.show()).on_duty, it => (it.name, it.duty))
-  var picks = List<Text>()
-  for card in cards {
-    hardest = easiest_first.find_last_where(topic => card.topics.has(topic)) else never
-    trained = narrowest_first[hardest..].filter(name => present.has(name))
-    fresh = trained.filter(name => not helped.has((card.ticket, name)))
-    pick = trained.first_where(name => {
-      is_free = present.get(name) == :working and cards.all(it => it.holder?.name != name)
-      is_fit = if card.phase.is_prepared { fresh.has(name) } else { fresh.any(it => it != name) }
-      is_free and is_fit and not picks.has(name)
-    })
-
-    is_in_good_hands = card.holder is some(holder) and trained.has(holder.name)
-    picks.push(if is_in_good_hands { "" } else { pick else "" })
-  }
-
-  picks
 }

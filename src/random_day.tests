@@ -1,0 +1,186 @@
+// Random days at the clinic, in which everyone acts, and not always as they should.
+import random { Rng }
+import server/scenarios { kill, start }
+import ../share/duty { Duty }
+import ./day { open_day }
+import ./main { play }
+import ./notepad { Action, Job, Move, Notepad, Person, Refusal, all_topics }
+
+with scenarios
+
+test "through days of surprises, the server does what a coordinator with a notepad would" {
+  set_time_limit(5m)
+  play(() => {
+    met = live_through(each(1, 2, 3), turns: 800)
+    expect Sight.all.filter(sight => not met.has(sight)) == []
+  })
+}
+
+// `stet test --for 5m` goes on to other seeds.
+test "the server agrees with the notepad on any day" (seed: u32) {
+  set_time_limit(5m)
+  play(() => { _ = live_through(seed, turns: 80) })
+}
+
+fn live_through(seed: Int, turns: Int) -> Set<Sight> {
+  var day = open_day(), dice = random.new(seed), met = Set<Sight>()
+  for turn in 0..turns {
+    if turn == turns / 2 {
+      kill()
+      start([])
+    }
+
+    before = copy day.notepad
+    (actor, action) = next_turn(edit dice, before)
+    refusal = day.act(actor.name, action)
+    for sight in Sight.all {
+      if is_seen(sight, before, actor, action, refusal) { met.add(sight) }
+    }
+  }
+
+  met
+}
+
+// ## What happens next
+
+fn one<T: Copy>(edit dice: Rng, choices: [T]) -> T { dice.choice(choices) else never }
+
+fn some_topics(edit dice: Rng, chance: F64) -> List<Text> {
+  all_topics.filter(_ => dice.chance(chance))
+}
+
+// With so few, they often clash.
+fn some_ticket(edit dice: Rng) -> Int { 1 + dice.below(12) }
+
+// It's usually done by someone who may do it, so that returns get all the way through.
+fn next_turn(edit dice: Rng, notepad: Notepad) -> (Person, Action) {
+  action = next_action(edit dice, notepad)
+  concerned: Text? = match action {
+    :work_on(index, :give(to)) => notepad.jobs[index].holder else to
+    :work_on(index, _) => notepad.jobs[index].holder else one(edit dice, notepad.people).name
+    :set_break(name, _) => name
+    else => none
+  }
+
+  actors = match dice.below(6) {
+    0 => notepad.people
+    1..=3 if concerned is some(name) => [notepad.person(name)]
+    else => notepad.people.filter(it => it.is_coordinator)
+  }
+
+  (one(edit dice, actors), action)
+}
+
+fn next_action(edit dice: Rng, notepad: Notepad) -> Action {
+  (open, closed) =
+    (jobs_where(notepad, it => it.is_open()), jobs_where(notepad, it => not it.is_open()))
+  person = one(edit dice, notepad.people)
+  if person.duty is not :working and dice.chance(0.7) { return :set_duty(person.name, :working) }
+  if dice.choice(notepad.retired) is some(topic) and dice.chance(0.05) {
+    return :set_retired(topic, false)
+  }
+
+  if open.is_empty() or (open.size < 4 and dice.chance(0.15)) {
+    return :check_in(some_ticket(edit dice), some_topics(edit dice, 0.3))
+  }
+
+  match dice.below(50) {
+    0 => :end_day
+    1..=2 => :set_duty(person.name, one(edit dice, Duty.all))
+    3..=4 => :set_break(person.name, dice.chance(0.7))
+    5 => :disable(one(edit dice, notepad.people.filter(it => not it.is_coordinator)).name)
+    6..=7 => :train(person.name, some_topics(edit dice, 0.7))
+    8 => :set_retired(one(edit dice, all_topics), true)
+    9 => {
+      rarest = all_topics.min_by(topic => open.count(i => notepad.jobs[i].topics.has(topic)))
+      :set_retired(rarest else never, true)
+    }
+    10..=12 if dice.choice(closed) is some(index) =>
+      :work_on(index, :reopen(some_ticket(edit dice)))
+    13..=14 if dice.choice(closed) is some(index) =>
+      :work_on(index, any_move(edit dice, notepad, notepad.jobs[index]))
+    else => {
+      index = one(edit dice, open)
+      :work_on(index, likely_move(edit dice, notepad, notepad.jobs[index]))
+    }
+  }
+}
+
+fn jobs_where(notepad: Notepad, is_wanted: fn(Job) -> Bool) -> List<Int> {
+  List.filled_by(notepad.jobs.size, i => i).filter(i => is_wanted(notepad.jobs[i]))
+}
+
+fn likely_move(edit dice: Rng, notepad: Notepad, job: Job) -> Move {
+  line = notepad.board("Admin").first_where(it => it.ticket == job.ticket) else never
+  if dice.chance(0.7) {
+    if line.next is some(name) { return :give(name) }
+    if job.phase is :preparing { return :finish }
+    if job.phase is :reviewing { return one(edit dice, [Move.approve, :approve, :send_back]) }
+  }
+
+  any_move(edit dice, notepad, job)
+}
+
+fn any_move(edit dice: Rng, notepad: Notepad, job: Job) -> Move {
+  (toggled, anyone) = (one(edit dice, all_topics), one(edit dice, notepad.people).name)
+  moves: List<Move> = [
+    :give(anyone),
+    :give(dice.choice(notepad.takers(job)) else anyone),
+    :finish,
+    :approve,
+    :send_back,
+    :put_back,
+    :withdraw,
+    :reopen(some_ticket(edit dice)),
+    :amend(job.ticket, all_topics.filter(it => job.topics.has(it) != (it == toggled))),
+    :amend(some_ticket(edit dice), some_topics(edit dice, 0.4)),
+  ]
+  one(edit dice, moves)
+}
+
+// ## What a long day has to meet
+// Otherwise a change to the dice could quietly leave these untested.
+
+type Sight =
+  | rest_breaks_a_tie
+  | a_return_must_change_hands
+  | a_return_is_stuck
+  | a_return_is_approved
+  | a_helper_may_not_judge
+  | a_topic_may_not_come_off
+  | a_done_return_may_not_reopen
+  | a_done_return_reopens
+  | a_holder_is_retrained
+  | a_topic_is_retired
+  | the_day_ends_midway
+
+fn is_seen(
+  sight: Sight,
+  before: Notepad,
+  actor: Person,
+  action: Action,
+  refusal: Refusal?,
+) -> Bool {
+  match (sight, action, refusal) {
+    (:rest_breaks_a_tie, :work_on(i, :give(_)), none) => {
+      [first, second, ..] = before.takers(before.jobs[i]) else return false
+      before.breadth(before.person(first)) == before.breadth(before.person(second))
+        and not before.jobs[i].helpers.has(first)
+        and before.place(first) > before.place(second)
+    }
+    (:a_return_must_change_hands, _, _) => before.board("Admin").any(it => it.must_change_hands)
+    (:a_return_is_stuck, _, _) => before.board("Admin").any(it => it.is_stuck)
+    (:a_return_is_approved, :work_on(_, :approve), none) => true
+    (:a_helper_may_not_judge, :work_on(_, :approve | :send_back), some(:forbidden)) =>
+      actor.is_coordinator
+    (:a_topic_may_not_come_off, :work_on(i, :amend(_, _)), some(:forbidden)) =>
+      (before.jobs[i].holder else actor.name) == actor.name
+    (:a_done_return_may_not_reopen, :work_on(i, :reopen(_)), some(:forbidden)) =>
+      before.jobs[i].phase is :done
+    (:a_done_return_reopens, :work_on(i, :reopen(_)), none) => before.jobs[i].phase is :done
+    (:a_holder_is_retrained, :train(name, _), none) => before.jobs.any(it => it.holder == name)
+    (:a_topic_is_retired, :set_retired(_, true), none) => true
+    (:the_day_ends_midway, :end_day, none) => before.jobs.any(it => it.holder is not none)
+    else => false
+  }
+}
