@@ -45,7 +45,7 @@ pub fn Desk.new(db: State, take viewer: Viewer) -> Desk {
 
 pub fn Desk.cards(self) -> List<Card> {
   claim result.size == @floor.returns.size
-  claim every i, card in result { is_truthful(@floor, @floor.returns[i], card) }
+  claim every i, card in result { @is_truthful(@floor.returns[i], card) }
   claim every i, card in result { card.suggestion?.id == @floor.suggestions()[i]?.id }
 
   // A return that needs someone says just one thing: who is next, whom it waits for, or that it's
@@ -60,13 +60,25 @@ pub fn Desk.cards(self) -> List<Card> {
 }
 
 pub fn Desk.card_for(self, work: Return) -> Card {
-  claim is_truthful(@floor, work, result)
+  claim @is_truthful(work, result)
+
+  // A return's own screen suggests whom the board does.
+  claim match @floor.returns.find_where(it => it.id == work.id) {
+    some(i) => result.suggestion?.id == @floor.suggestions()[i]?.id
+    none => result.suggestion is none
+  }
 
   position = @floor.returns.find_where(it => it.id == work.id) else return @card(work, none)
   @card(work, @floor.suggestions()[position])
 }
 
 fn Desk.card(self, work: Return, choice: Volunteer?) -> Card {
+  claim @is_truthful(work, result)
+  claim result.suggestion?.id == choice?.id
+  claim if is_unattended(@floor, work) {
+    gives_one_answer(result) or (choice is not none and is_stuck(@floor, work))
+  }
+
   is_passed_over = choice is none and @floor.needs_someone(work)
   Card {
     version: Version(work),
@@ -88,15 +100,7 @@ fn Desk.card(self, work: Return, choice: Volunteer?) -> Card {
 }
 
 fn Desk.untrained_topics(self, work: Return) -> List<Text> {
-  claim every topic in @topics {
-    if is_new_to_its_holder(@floor, work, topic.id) { result.has(topic.name) }
-  }
-
-  claim every name in result {
-    any topic in @topics {
-      topic.name == name and is_new_to_its_holder(@floor, work, topic.id)
-    }
-  }
+  claim @are_its_untrained_topics(work, result)
 
   holders = @floor.volunteers.filter(it => work.stage.holder() == it.id)
   @topic_names(work.topics.filter(id => holders.any(holder => not holder.training.has(id))))
@@ -108,15 +112,30 @@ pub fn Desk.topic_names(self, ids: [TopicId]) -> List<Text> {
 
 // ## What the claims mean
 
-spec fn is_truthful(floor: Floor, work: Return, card: Card) -> Bool {
+spec fn Desk.is_truthful(self, work: Return, card: Card) -> Bool {
+  is_open = work.stage is not :done(_) | :withdrawn
   card.version.id == work.id
     and card.ticket == work.ticket
-    and card.must_change_hands == is_beyond_its_holder(floor, work)
-    and (card.shortage is not none)
-      == (work.stage is not :done(_) | :withdrawn and is_stuck(floor, work))
+    and card.must_change_hands == is_beyond_its_holder(@floor, work)
+    and @are_its_untrained_topics(work, card.untrained_topics)
+    and (card.shortage is not none) == (is_open and is_stuck(@floor, work))
     and every name in card.reviewers {
-      any person in floor.volunteers { person.name == name and is_qualified_reviewer(person, work) }
+      any person in @floor.volunteers {
+        person.name == name and is_qualified_reviewer(person, work)
+      }
     }
+}
+
+spec fn Desk.are_its_untrained_topics(self, work: Return, names: [Text]) -> Bool {
+  has_all = every topic in @topics {
+    if is_new_to_its_holder(@floor, work, topic.id) { names.has(topic.name) }
+  }
+
+  has_all and every name in names {
+    any topic in @topics {
+      topic.name == name and is_new_to_its_holder(@floor, work, topic.id)
+    }
+  }
 }
 
 spec fn gives_one_answer(card: Card) -> Bool {

@@ -72,7 +72,8 @@ pub fn Notepad.breadth(self, person: Person) -> Int {
   person.training.count(topic => not @retired.has(topic))
 }
 
-// Those who may take it now, with the best first. Each sort keeps the last one's order among equals.
+// Those who may take it now, with the best first. Each sort keeps the last one's order among
+// equals.
 pub fn Notepad.takers(self, job: Job) -> List<Text> {
   @people
     .filter(it => @fits(it, job) and it.duty is :working)
@@ -102,7 +103,8 @@ pub data Line {
 pub fn Notepad.board(self, viewer: Str) -> List<Line> {
   var lines = List<Line>()
   for job in @queue() {
-    untrained = job.topics.filter(it => job.holder is some(name) and not @person(name).training.has(it))
+    untrained =
+      job.topics.filter(it => job.holder is some(name) and not @person(name).training.has(it))
     is_wanting = job.holder is none or not untrained.is_empty()
     next = @takers(job).first_where(name => is_wanting and lines.all(line => line.next != name))
     able = @names(it => @fits(it, job))
@@ -153,12 +155,20 @@ pub type Action =
 
 pub type Refusal = forbidden | invalid
 
-fn allowed_if(condition: Bool) { if not condition { fail Refusal.forbidden } }
-fn valid_if(condition: Bool) { if not condition { fail Refusal.invalid } }
+fn allowed_if(condition: Bool) {
+  if not condition { fail Refusal.forbidden }
+}
+
+fn valid_if(condition: Bool) {
+  if not condition { fail Refusal.invalid }
+}
 
 // If this fails, it has changed nothing.
 pub fn Notepad.apply(edit self, actor: Person, action: Action) {
-  if action is not :check_in(_, _) | :work_on(_, _) | :set_break(_, _) { allowed_if(actor.is_coordinator) }
+  if action is not :check_in(_, _) | :work_on(_, _) | :set_break(_, _) {
+    allowed_if(actor.is_coordinator)
+  }
+
   match action {
     :check_in(ticket, topics) => {
       valid_if(@is_unused(ticket) and @may_tick(topics, []))
@@ -227,7 +237,9 @@ fn Notepad.work_on(self, edit job: Job, actor: Person, move: Move) {
       allowed_if(actor.may(:amend, job))
       valid_if(job.is_open() and @may_tick(topics, job.topics))
       valid_if(ticket == job.ticket or @is_unused(ticket))
-      allowed_if(actor.is_coordinator or job.helpers.is_empty() or job.topics.all(it => topics.has(it)))
+      allowed_if(
+        actor.is_coordinator or job.helpers.is_empty() or job.topics.all(it => topics.has(it))
+      )
       needs_more_work = job.is_for_review() and topics.any(it => not job.topics.has(it))
       job = Job { ..job, ticket, topics }
       if needs_more_work { @send_back(edit job) }
@@ -274,7 +286,9 @@ fn Job.hand_to(edit self, name: Text) {
 }
 
 fn Job.put_back(edit self) {
-  if @holder is not none { @set_down(if @is_for_review() { :prepared } else { :waiting }) }
+  if @holder is not none {
+    @set_down(if @is_for_review() { :prepared } else { :waiting })
+  }
 }
 
 fn Job.set_down(edit self, phase: Phase) {

@@ -27,6 +27,16 @@ fn past_is_kept(old_row: Return?, new_row: Return?) -> Bool {
     and now.history[..was.history.size] == was.history
 }
 
+// The history's length is also how a button tells that its screen is out of date.
+fn is_logged(before: State, account: Str, old_row: Return?, new_row: Return?) -> Bool {
+  (some(was), some(now)) = (old_row, new_row) else return true
+  has_same_topics = not gains_a_topic(was, now) and not gains_a_topic(now, was)
+  if now.stage == was.stage and now.ticket == was.ticket and has_same_topics { return true }
+  now.history.size > was.history.size
+    and now.history.last() is some(event)
+    and before.signs_in_as(event.recorded_by, account)
+}
+
 // A topic's id is text from the caller, so an unlisted one could hold a client's name.
 fn gains_listed_topics(after: State, old_row: Return?, new_row: Return?) -> Bool {
   now = new_row else return true

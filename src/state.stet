@@ -92,6 +92,12 @@ pub State is saved_state.Stored {
     )
     proved require kept_past
 
+    kept_logged = tx.keeps_rule(
+      "each change to a return goes in its history, in the caller's name",
+      returns.all_changes(before.returns, (_, was, now) => is_logged(before, tx.user_id, was, now)),
+    )
+    proved require kept_logged
+
     kept_listed = tx.keeps_rule(
       "a return gains only topics from the clinic's list",
       returns.all_changes(before.returns, (_, was, now) => gains_listed_topics(after, was, now)),

@@ -77,8 +77,14 @@ fn broken_by_edit(
   if tx.broken_rule is some(rule) { "{rule.text()}" } else { "" }
 }
 
+// This adds to the history, as a mutation would.
 fn broken_by(was: Return, now: Return, by: Str = "cy", role: Role = :admin) -> Text {
-  broken_by_edit(was, by, role, db => db.save_return(now))
+  broken_by_edit(was, by, role, db => db.save_return(logged(now, by)))
+}
+
+fn logged(take work: Return, by: Str) -> Return {
+  work.record(:sent_back, Stamp { at: Moment.epoch(), by })
+  work
 }
 
 test "nobody reviews a return they helped prepare" {
@@ -94,7 +100,22 @@ test "a return's past is never erased" {
   event = Event { at: Moment.epoch(), recorded_by: "ann", what: :reopened }
   was = Return { ..at(:waiting), history: [event] }
   rewritten = Return { ..was, history: [Event { ..event, recorded_by: "bo" }] }
-  expect broken_by(was, each(rewritten, at(:waiting))).contains("never erased")
+  now = each(rewritten, at(:waiting))
+  expect broken_by_edit(was, db => db.save_return(now)).contains("never erased")
+}
+
+test "each change to a return goes in its history, in the caller's name" {
+  was = logged(at(:waiting), "cy")
+  now = each(
+    Return { ..was, stage: :withdrawn },
+    Return { ..was, ticket: 2 },
+    Return { ..was, topics: [] },
+    Return { ..was, topics: ["wages", "farming"] },
+  )
+  expect broken_by(was, now) == ""
+  for saved in [now, logged(now, "ann")] {
+    expect broken_by_edit(was, db => db.save_return(saved)).contains("goes in its history")
+  }
 }
 
 test "a return gains only topics from the clinic's list" {
@@ -139,7 +160,7 @@ test "a rest begins when a return leaves someone's hands" {
     (at(:reviewing("ann")), at(:reviewing("bo"))),
   )
   expect broken_by(was, now) == ""
-  expect broken_by_edit(was, db => db.returns.put("1", now)).contains("a rest begins")
+  expect broken_by_edit(was, db => db.returns.put("1", logged(now, "cy"))).contains("a rest begins")
   expect broken_by(was, Return { ..now, since: now.since - 1h }).contains("a rest begins")
 }
 
