@@ -202,3 +202,26 @@ test "an approval is stopped if a topic is added while the reviewer is confirmin
     expect not tab.is_visible("Yes, it's done") and lane(tab, "waiting") == ["Ticket 7"]
   })
 }
+
+test "a review can't be recorded from a card that must change hands, or by its own preparer"
+    with test_tabs {
+  play(() => {
+    clinic = open_clinic()
+    clinic.train("Admin", ["Wages"])
+    clinic.set_duty("Admin", :working)
+    for (ticket, preparer) in [(1, "Ann"), (2, "Admin"), (3, "Ann")] {
+      clinic.check_in(ticket, ["Wages"])
+      clinic.prepare(ticket, preparer)
+    }
+
+    for (ticket, reviewer) in [(1, "Cy"), (2, "Ann"), (3, "Bo")] { clinic.give(ticket, reviewer) }
+    clinic.train("Bo", ["Pension"])
+
+    tab = clinic.admin.open_tab("/")
+    for label in ["Approve", "Send back"] {
+      expect [1, 2, 3].filter(ticket => on_card(tab, ticket, "button").has(label)) == [1]
+    }
+
+    expect tab.texts(css(".urgent h3")) == ["Ticket 3"]
+  })
+}

@@ -85,3 +85,27 @@ test "only a closed return can be reopened, and a finished one only by a coordin
     expect clinic.card(7).phase is :waiting
   })
 }
+
+test "the history says who had a return, even if a coordinator pressed the buttons" {
+  play(() => {
+    clinic = open_clinic()
+    clinic.check_in(7, ["Wages"])
+    clinic.prepare(7, "Ann")
+    clinic.give(7, "Bo")
+    clinic.admin.send(Server.work.put_back(clinic.seen(7)))
+    clinic.give(7, "Cy")
+    clinic.admin.send(Server.work.send_back(clinic.seen(7)))
+    clinic.end_day()
+
+    history = copy clinic.admin.send(Server.details.show(clinic.card(7).version.id)).history
+    expect history.all(entry => entry.recorded_by == "Admin")
+    expect history[3..].map(entry => copy entry.text) == [
+      "Bo began reviewing",
+      "Went from Bo back to the queue",
+      "Cy began reviewing",
+      "Sent back for more work",
+      "Ann began preparing",
+      "Went from Ann back to the queue",
+    ]
+  })
+}

@@ -33,6 +33,8 @@ test "a new return gets a suggestion, or the reason why it has none" {
       == "Cy could prepare it, but nobody else on duty could review it. Trained but off duty: Di."
     expect clinic.card(5).shortage
       == "Nobody on duty is trained in all of its topics. Trained but off duty: Di."
+    clinic.set_duty("Di", :former)
+    expect clinic.card(5).shortage == "Nobody on duty is trained in all of its topics."
   })
 }
 

@@ -1,5 +1,5 @@
 import test_tabs { css }
-import server/scenarios { TestClient }
+import server/scenarios { TestClient, wait }
 import ./account { joined, signed_in }
 import ./clinic { open_clinic }
 import ./main { play }
@@ -44,6 +44,14 @@ test "an invitation to the wrong address can be withdrawn and sent again" {
     admin.send(Server.people.invite("ann", "typo@example.com", :volunteer))
     mistake = admin.send(Server.people.list()).first_where(it => it.is_invited) else never
     admin.send(Server.people.withdraw(mistake.id))
+    expect names(invited("ann").0) == ["Admin", "ann"]
+  })
+}
+
+test "someone who is invited a second time still has one place" {
+  play(() => {
+    signed_in("admin").send(Server.people.invite("ann", "ann@example.com", :volunteer))
+    wait(1h)
     expect names(invited("ann").0) == ["Admin", "ann"]
   })
 }

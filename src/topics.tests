@@ -33,6 +33,16 @@ test "a coordinator adds, renames, retires and restores topics" with test_tabs {
   })
 }
 
+test "a topic can't be renamed to another's name" {
+  play(() => {
+    clinic = open_clinic()
+    id = copy clinic.topic_ids(["Pension"])[0]
+    expect clinic.admin.send(Server.topics.rename(id, Edit.of("Pension", "wages"))) fails e
+      and e.message == "There's already a topic called Wages."
+    expect clinic.admin.send(Server.topics.rename(id, Edit.of("Pension", "PENSION"))) == "PENSION"
+  })
+}
+
 test "the usual topics are added once, and only by a coordinator" {
   play(() => {
     (admin, ann) = (signed_in("admin"), joined("ann"))
