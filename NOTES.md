@@ -6,6 +6,7 @@
 - **What is the "narrowest" training?** We say the fewest topics, with each topic counting the same.
 - **May one volunteer be suggested for two returns at once?** We say no. The return that arrived first gets them, and a later one gets the narrowest of those who are left.
 - **May the waiting room's display be public?** We say yes, so that no signed-in screen is left in the library. Anyone who can reach the server sees the open ticket numbers and their stages.
+- **May a return be reopened if one of its topics has since been retired?** We say yes. It keeps the topic, so it still needs two people who are trained in it, unless a coordinator takes it off.
 
 ## Rules that always hold
 1. Nobody reviews a return they helped prepare, even after it changes hands or is reopened.
@@ -18,7 +19,9 @@
 8. Nobody has two returns at once, and nobody off duty has one.
 9. No two open returns have the same ticket number.
 10. A return has no personal details: there's nowhere to type any.
-11. No return is deleted, and its history is only added to.
+11. No return is deleted, and its history is only added to. Each change to it goes there, with who recorded it.
+12. A coordinator who helped prepare a return can't approve it or send it back, even in its reviewer's name. They can still add a topic, which sends it back.
+13. Only a coordinator takes a topic off a return once work has begun, or reopens one that's done.
 
 ### Who may see and do what
 - **A visitor** can change nothing, and sees only the waiting room's display, with no topics or names. Nobody joins without an invitation.
@@ -27,14 +30,14 @@
 - **An admin** is a coordinator who also gives out roles.
 
 ## Other rules that you'd notice
-- Between equally narrow volunteers, one who has already worked on the return goes first, and then whoever has gone longest without a return.
+- Between equally narrow volunteers, one who has already worked on the return goes first, and then whoever has gone longest without a return, and then whoever was added to the roster first.
+- Time without a return counts from when the last one left their hands, for any reason, and carries over from day to day. Someone who has never had one has gone longest.
 - Reviewers are suggested in the same way as preparers. A suggestion isn't binding: anyone who passes the rules can be chosen.
 - Whoever has a return can hand it to someone else, or put it back in the queue, where it keeps its place.
-- A coordinator who helped prepare a return can't approve it or send it back, even in its reviewer's name.
 - A topic that's found midway is always saved, even if nobody on duty is trained in it. A preparer who knows it keeps the return, with a warning if no reviewer is left.
 - A return that's sent back, or gains a topic after preparation, goes to its last preparer if they may take it, or else to the queue.
-- Any volunteer can change the topics of a return that nobody has, or say that its client has left. Once work has begun, only a coordinator can take a topic off.
-- Any volunteer can reopen a return whose client left, but only a coordinator can reopen one that's done. It joins the back of the queue, to be prepared and reviewed again.
+- Any volunteer can change the topics of a return that nobody has, or say that its client has left.
+- Any volunteer can reopen a return whose client left. A reopened return joins the back of the queue, to be prepared and reviewed again.
 - A ticket number has up to seven digits, so that a Social Security or full phone number doesn't fit. It can be used again once its return is closed.
 - Someone on a break isn't suggested, but still counts as a possible reviewer.
 - Going off duty, having one's account disabled and ending the day all put unfinished returns back in the queue.

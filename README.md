@@ -16,20 +16,39 @@ Open http://127.0.0.1:8081 and sign in with those. Then:
 **Returns** lists every return with its history. Clients can follow their numbers at /waiting-room, without an account.
 
 ## What's proved and what's tested
-`stet prove --thorough` proves these of every mutation, and each is also checked as a change is saved (src/state.stet):
-- Nobody is the reviewer of a return that they were ever given to prepare.
+### Proved of every mutation
+`stet prove --thorough` proves these, and each is also checked as a change is saved (src/state.stet):
+- Nobody is the reviewer of a return that they were ever given to prepare. Nor can they approve it or send it back in its reviewer's name, even as a coordinator. They can still add a topic, which sends it back.
 - A return is given only to someone on duty who is trained in all its topics. It's given to a preparer only if someone else on duty, who hasn't helped prepare it, is trained in them too.
 - A return reaches review only from a preparer who is trained in all of it, and leaves review if a topic is added. It's done only after review by someone who is trained in all of it.
-- No return is deleted, and its history and its preparers are only added to.
+- No return is deleted, and its history and its preparers are only added to. Each change to its stage, holder, number or topics adds to its history, with a last entry in the caller's name. What the entries say is only tested.
+- A return gains only topics from the clinic's list.
+- Whenever a return leaves someone's hands, their rest is counted from that moment.
 - Only a coordinator or an admin changes training, the list of topics, or who is on duty.
+- Only a coordinator or an admin takes a topic off a return that's been started, reopens one that's done, changes one that someone else has, or gives one from the queue to someone else. The exception is a return awaiting review, which can go back to its last preparer when anyone adds a topic.
 
-It also proves these of single functions:
-- Given the roster and the open returns, each suggestion is someone free and qualified, and a suggested preparer leaves a reviewer. Nobody is suggested twice. Of those who aren't suggested for an earlier return, nobody narrower is passed over, and a return that needs someone goes without only if none of them may take it (src/matching.stet). Reading and ordering those rows, deciding which returns need someone, counting someone's topics and breaking ties are only tested.
-- The permission check refuses a volunteer any step on a return that someone else has, and refuses anyone the recording of a review of their own work (src/access.stet). That each mutation asks it is only tested.
+These say what can't be saved. That a fair request is accepted, and that an unfair one is told why, is only tested.
 
-Three rules aren't proved, but are checked as changes are saved: no two open returns share a ticket, nobody has two returns, and nobody goes off duty with one.
+### Proved of the board
+These are claims on the functions that work out the cards, in the words of src/meanings.stet, which calls none of that code:
+- The board starts from the saved roster, rests and unretired topics, and from every open return, in order of arrival (src/access.stet). That none of those returns or topics is listed twice is only tested.
+- A return gets a suggestion only if it's in a queue or must change hands. Whoever is suggested is free and qualified, and a suggested preparer leaves a reviewer. Nobody is suggested twice (src/matching.stet).
+- Of those who may take it and aren't suggested for an earlier return, it gets whoever knows the fewest topics, then someone who has worked on it, and then whoever has rested longest. It goes without only if there's nobody. That the roster's order settles what's left is only tested.
+- A card says "must change hands" exactly when its holder isn't trained in one of its topics, and names just those topics (src/cards.stet).
+- An open return's card says that it's stuck exactly when nobody on duty may take it, even once they're free. The reason that it gives, and the warning before someone goes home, are only tested.
+- A card that needs someone says exactly one of who is next, whom it waits for, and that it's stuck. Anyone whom a card names as a reviewer is qualified, but that it names them all is only tested.
 
-The rest is only tested, by `stet test --thorough --scripts`. That includes all that the page shows, what's kept from visitors and volunteers, and races, lost replies and crashes. The app can't know that two names on the roster are one person, or that a new ticket is an old return, so reopen a returning client's return.
+The proofs stop at the cards. The queries that call those functions, the preview's trial change and all that the page draws are only tested. So is which buttons a card offers, though it's proved that the permission check refuses a volunteer every step on someone else's return, and refuses anyone the review of their own work. The proofs take Stet's word for how its store works and who is signed in.
+
+### Checked as changes are saved
+These aren't proved: no two open returns share a ticket, nobody has two returns, and nobody goes off duty with one. Nor is it proved that each row is saved under its own id, which is checked when a volunteer or a return is looked up.
+
+### Only tested
+`stet test --thorough --scripts` tests the rest, including the rules on retired topics, what's kept from visitors and volunteers, and races, lost replies and crashes.
+
+In src/random_day.tests, seven people with overlapping training work, and try what they shouldn't, for thousands of turns. After each, the server's answer, the board and the ranking of volunteers have to match src/notepad.tests, a plain model of NOTES.md. To try more days, run `stet test src/random_day.tests --for 5m`.
+
+The app can't know that two names on the roster are one person, or that a new ticket is an old return, so reopen a returning client's return.
 
 ## The code
 - src/tax_return.stet, volunteer.stet and topic.stet are the saved rows, and state.stet and rules.stet have the rules for changing them.
