@@ -53,9 +53,16 @@ export query preview(
   if id is none { desk.floor.returns.push(Return("", 1, known, stamp)) }
   position = desk.floor.returns.find_where(it => it.id == (id else ""))
     else fail calls.not_found("That return is no longer on the board.")
-  desk.floor.returns[position] =
-    with_topics(db, desk.viewer, desk.floor.returns[position], known, stamp)
-  desk.card_for(desk.floor.returns[position])
+  changed = with_topics(db, desk.viewer, desk.floor.returns[position], known, stamp)
+
+  // A reviewer who would lose the return would then be the last to have worked.
+  if desk.floor.returns[position].stage.holder() is some(holder)
+      and changed.stage.holder() != holder {
+    desk.floor.last_worked[holder] = stamp.at
+  }
+
+  desk.floor.returns[position] = changed
+  desk.card_for(changed)
 }
 
 // A topic that's found after preparation hasn't been prepared, so the return goes back for that.

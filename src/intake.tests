@@ -144,6 +144,21 @@ test "a topic that's found in review sends the return back, and stops a late app
   })
 }
 
+test "the preview of a topic that's found in review suggests whom the board then will" {
+  play(() => {
+    clinic = open_clinic()
+    clinic.train("Cy", ["Wages", "Pension"])  // Cy now equals Bo, and is first on the roster.
+    clinic.check_in(7, ["Wages"])
+    clinic.prepare(7, "Ann")
+    clinic.give(7, "Cy")
+
+    (id, topics) = (clinic.card(7).version.id, clinic.topic_ids(["Wages", "Pension"]))
+    expect clinic.admin.send(Server.intake.preview(id, topics)).suggestion?.name == "Bo"
+    _ = clinic.admin.send(clinic.amending(7, ["Wages", "Pension"]))
+    expect clinic.card(7).suggestion?.name == "Bo"
+  })
+}
+
 test "only a coordinator can take a topic off a return that's been started" {
   play(() => {
     (clinic, ann, bo) = (open_clinic(), joined("Ann"), joined("Bo"))

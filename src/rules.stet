@@ -5,7 +5,9 @@ part of state
 fn is_coordinator(role: Int) -> Bool { role >= Role.coordinator.rank() }
 
 // access.stet uses that too, so a slip in it would otherwise pass the rules.
-claim every role: Role { is_coordinator(role.rank()) == (role is :coordinator | :admin) }
+claim every role: Role {
+  is_coordinator(role.rank()) == (role is :coordinator | :admin)
+}
 
 fn topics_are_unchanged(before: State, after: State) -> Bool {
   after.topics.all_changes(before.topics, (_, _, _) => false)
