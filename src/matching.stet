@@ -108,5 +108,10 @@ fn Floor.suggest(self, work: Return, spoken_for: [Volunteer?]) -> Volunteer? {
     @obstacle(person, work) is none and not spoken_for.has(some(person))
   })
 
-  candidates.min_by(person => @rank(person, work))
+  best = try candidates.min_by(person => @rank(person, work))
+  prove every other in candidates { not knows_more(self, best, other) } by {
+    meanings.an_expert_is_broader(self, best, other)
+  }
+
+  best
 }

@@ -75,6 +75,12 @@ pub spec fn knows_more(floor: Floor, expert: Volunteer, other: Volunteer) -> Boo
     and any topic in floor.topics { expert.training.has(topic) and not other.training.has(topic) }
 }
 
+pub proof fn an_expert_is_broader(floor: Floor, expert: Volunteer, other: Volunteer) {
+  claim if knows_more(floor, expert, other) {
+    topics_known(floor, expert) > topics_known(floor, other)
+  }
+}
+
 spec fn goes_before(floor: Floor, work: Return, first: Volunteer, second: Volunteer) -> Bool {
   if topics_known(floor, first) != topics_known(floor, second) {
     return topics_known(floor, first) < topics_known(floor, second)
