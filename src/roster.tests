@@ -56,6 +56,28 @@ test "someone who is invited a second time still has one place" {
   })
 }
 
+test "inviting an address again in another name doesn't hand over the first name's place" {
+  play(() => {
+    clinic = open_clinic()
+    clinic.check_in(1, ["Business"])
+    clinic.set_duty("Di", :working)
+    clinic.prepare(1, "Cy")
+    clinic.admin.send(Server.people.invite("Cy", "ed@example.com", :volunteer))
+
+    correction = Server.people.invite("Ed", "ed@example.com", :volunteer)
+    reply = clinic.admin.post_call(correction)
+    expect clinic.card(1).preparers == ["Cy"]
+    expect reply.contains(
+      "That address was invited as Cy. Use that name, or delete the invitation first."
+    )
+
+    mistake = clinic.admin.send(Server.people.list()).first_where(it => it.is_invited) else never
+    clinic.admin.send(Server.people.withdraw(mistake.id))
+    clinic.admin.send(correction)
+    expect clinic.row("Ed").profile.training.is_empty() and not clinic.row("Cy").has_account
+  })
+}
+
 test "training is in real topics, each counted once" {
   play(() => {
     admin = signed_in("admin")
