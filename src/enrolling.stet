@@ -20,8 +20,14 @@ pub fn add_admin(edit db: State, edit tx: Tx, account: Str) {
 
 // Someone who is on the roster under this name keeps their place, with its training and its past.
 pub fn add_invited(edit db: State, edit tx: Tx, account: Str, name: VolunteerName) {
-  known = db.volunteer_with_account(account) else db.volunteer_named(name)
-  place = match known {
+  named = db.volunteer_named(name)
+  if db.volunteer_with_account(account) is some(invited) and named?.id != invited.id {
+    fail calls.invalid(
+      "That address was invited as {invited.name}. Use that name, or delete the invitation first."
+    )
+  }
+
+  place = match named {
     some(saved) if saved.account is none or saved.account == account => saved
     else => Volunteer { id: tx.new_id(), name }
   }
