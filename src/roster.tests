@@ -38,6 +38,25 @@ test "nobody is on the roster twice, or is given someone else's place" {
   })
 }
 
+test "a stray space in an invitation doesn't let someone review their own work" {
+  play(() => {
+    clinic = open_clinic()
+    clinic.admin.send(Server.roster.add(Profile {
+      name: "Ed Lee",
+      training: clinic.topic_ids(["Wages"]),
+    }))
+
+    clinic.set_duty("Ed Lee", :working)
+    clinic.check_in(1, ["Wages"])
+    clinic.prepare(1, "Ed Lee")
+    place = clinic.id("Ed Lee")
+
+    clinic.admin.send(Server.people.invite("Ed  Lee", "ed@example.com", :volunteer))
+    expect clinic.id("Ed  Lee") == place
+    expect clinic.give(1, "Ed  Lee") fails e and e.message.ends_with("They helped prepare it.")
+  })
+}
+
 test "an invitation to the wrong address can be withdrawn and sent again" {
   play(() => {
     admin = signed_in("admin")
