@@ -43,6 +43,7 @@
 - Going off duty, having one's account disabled and ending the day all put unfinished returns back in the queue.
 - Nobody goes off duty by the clock. The board points out anyone who came on duty over 12 hours ago.
 - A volunteer needs no account. An invitation in a name that's on the roster goes to that volunteer's place, and otherwise a name that's already there is refused.
+- Names that differ only in case, spacing or invisible characters are the same name, for volunteers and for topics.
 - An address can be invited again only in the same name. To give it to someone else, delete its invitation first.
 - Saying that someone has left the clinic hides them on the roster, and doesn't disable their account.
 - A topic can't be retired while an open return has it. A retired one can't be ticked, and doesn't count toward how broad someone's training is.

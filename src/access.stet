@@ -59,7 +59,7 @@ pub fn State.volunteer_with_account(self, account: Str) -> Volunteer? {
 }
 
 pub fn State.volunteer_named(self, name: Str) -> Volunteer? {
-  @volunteers.all().values().first_where(it => unicode.name_key(it.name) == unicode.name_key(name))
+  @volunteers.all().values().first_where(it => spelling.key(it.name) == spelling.key(name))
 }
 
 // ## Returns

@@ -4,7 +4,6 @@ part access
 part rules
 
 import calls
-import unicode
 import server/backend { User }
 import server/members
 import server/saved_state
@@ -13,6 +12,7 @@ import ../share/phase { Phase }
 import ./matching { Floor }
 import ./permissions { Standing, Step }
 import ./roles { Role }
+import ./spelling
 import ./tax_return { Return, ReturnId, Stamp }
 import ./topic { Topic, TopicId }
 import ./volunteer { Volunteer, VolunteerId }

@@ -1,9 +1,9 @@
 // The clinic's list of topics, which its coordinators keep.
 import calls { Edit }
 import fields
-import unicode
 import server/backend { Staff, Tx, User }
 import ./cards { Desk }
+import ./spelling
 import ./state { State }
 import ./topic { Topic, TopicId, TopicName }
 
@@ -78,7 +78,7 @@ export mutation set_retired(_: Staff, edit db: State, edit tx: Tx, id: TopicId, 
 }
 
 fn named(existing: [Topic], name: Str) -> Topic? {
-  existing.first_where(it => unicode.name_key(it.name) == unicode.name_key(name))
+  existing.first_where(it => spelling.key(it.name) == spelling.key(name))
 }
 
 fn check_name_is_free(existing: [Topic], id: Str, name: Str) {
