@@ -1,5 +1,5 @@
 import test_tabs { css }
-import server/scenarios { TestClient, wait }
+import server/scenarios { TestClient, kill, start, wait }
 import ./account { joined, signed_in }
 import ./clinic { open_clinic }
 import ./main { play }
@@ -35,6 +35,17 @@ test "nobody is on the roster twice, or is given someone else's place" {
     own = copy admin.send(Server.roster.list())[0]
     renaming = Server.roster.update(own.id, Edit.of(own.profile, Profile { name: "Ann" }))
     expect admin.send(renaming) fails e and e.message == refusal
+  })
+}
+
+test "each admin who is added by the server's settings has a name of their own" {
+  play(() => {
+    for address in ["second", "third"] {
+      kill()
+      start(["ADMIN_EMAIL={address}@example.com"])
+    }
+
+    expect names(signed_in("third")) == ["Admin", "Admin 2", "Admin 3"]
   })
 }
 
