@@ -23,6 +23,15 @@ fn only_joins_or_takes_a_break(before: State, after: State, account: Str) -> Boo
   })
 }
 
+// The board and the history tell people apart only by name.
+fn names_are_new(before: State, after: State) -> Bool {
+  after.volunteers.all_new_values(
+    before.volunteers,
+    row => spelling.key(row.name),
+    key => after.volunteers.all().values().count(it => spelling.key(it.name) == key) == 1,
+  )
+}
+
 // If a preparer could be forgotten, they could review their own work.
 fn past_is_kept(old_row: Return?, new_row: Return?) -> Bool {
   was = old_row else return true

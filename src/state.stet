@@ -80,6 +80,11 @@ pub State is saved_state.Stored {
     )
     proved require kept_roster
 
+    tx.guard_rule(
+      "nobody is given a name that's already on the roster",
+      names_are_new(before, after),
+    )
+
     kept_topics = tx.keeps_rule(
       "only a coordinator changes the list of topics",
       is_coordinator(tx.role) or topics_are_unchanged(before, after),

@@ -42,6 +42,17 @@ test "only a coordinator records training, and who is on duty" {
   expect not is_allowed("bo", db => db.save_volunteer(resting))
 }
 
+test "nobody is given a name that's already on the roster" {
+  newcomer = Volunteer { id: "ed", name: "Ed" }
+  expect broken_by_edit(at(:waiting), db => db.save_volunteer(newcomer)) == ""
+  namesake = Volunteer { ..newcomer, name: each("Someone", " SOMEONE") }
+  expect broken_by_edit(at(:waiting), db => db.save_volunteer(namesake))
+    .contains("already on the roster")
+
+  // Namesakes that are already saved, as the sample's are, can still be changed.
+  expect broken_by_edit(at(:waiting), db => db.save_volunteer(volunteer("ann", []))) == ""
+}
+
 test "only a coordinator changes the list of topics" {
   rentals = Topic { id: each("rentals", "farming"), name: "Rentals" }
   expect is_allowed("bo", Role.coordinator.rank(), db => db.save_topic(rentals))
