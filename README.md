@@ -41,7 +41,7 @@ These are claims on the functions that work out the cards, in the words of src/m
 The proofs stop at the cards. The queries that call those functions, looking up the names of topics and people, the preview's trial change and all that the page draws are only tested. So is which buttons a card offers, though it's proved that the permission check refuses a volunteer every step on someone else's return, and refuses anyone the review of their own work. The proofs take Stet's word for how its store works and who is signed in.
 
 ### Checked as changes are saved
-These aren't proved: no two open returns share a ticket, nobody has two returns, and nobody goes off duty with one. Nor is it proved that each row is saved under its own id, which is checked when a volunteer or a return is looked up.
+These aren't proved: no two open returns share a ticket, nobody has two returns, nobody goes off duty with one, and nobody is given a name that's already on the roster. Nor is it proved that each row is saved under its own id, which is checked when a volunteer or a return is looked up.
 
 ### Only tested
 `stet test --thorough --scripts` tests the rest, including the rules on retired topics, what's kept from visitors and volunteers, and races, lost replies and crashes.
@@ -68,5 +68,5 @@ For a hosting service, run `stet release --verify --target x86_64-linux-gnu` and
 - HOST=0.0.0.0 serves other machines, and PORT is 8080 by default. HOSTS lists the names that people call it by, separated by commas, such as notes.example.com or a router's nas.lan or nas.fritz.box. The server refuses any other, apart from an address or a local name such as localhost.
 - STET_BEHIND_PROXY=https says that a proxy in front of it handles TLS. With no proxy, as on a local network, set it to `none`. Passwords and cookies then travel unencrypted.
 - DATA is the folder that it saves in, which has to be on a disk that lasts. After the first start, set DATA_THERE=1, so that it won't start empty if that disk is missing. Back it up with `out/backup --from FOLDER --to NEW_FOLDER`, and never with cp.
-- ADMIN_EMAIL and ADMIN_PASSWORD add an admin. Use an address that's yours, since its mail can reset the password. If no admin can sign in, a new address adds another.
+- ADMIN_EMAIL and ADMIN_PASSWORD add an admin. Use an address that's yours, since its mail can reset the password. If no admin can sign in, a new address adds another, who is on the roster as "Admin 2" if "Admin" is taken.
 - SMTP is the mail relay's HOST:PORT, and SMTP_LOGIN is user:password@HOST if it needs a login. MAIL_FROM is the sender's address, and SITE_URL is where a mail's links lead.

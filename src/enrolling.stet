@@ -15,7 +15,13 @@ pub fn check_name_is_free(db: State, id: Str, name: Str) {
 
 // An admin from the server's settings has no name, until they change this one on the roster.
 pub fn add_admin(edit db: State, edit tx: Tx, account: Str) {
-  db.save_volunteer(Volunteer { id: tx.new_id(), name: "Admin", account: Text(account) })
+  var name: VolunteerName = "Admin", number = 1
+  while db.volunteer_named(name) is not none {
+    number += 1
+    name = "Admin {number}"
+  }
+
+  db.save_volunteer(Volunteer { id: tx.new_id(), name, account: Text(account) })
 }
 
 // Someone who is on the roster under this name keeps their place, with its training and its past.
