@@ -199,3 +199,18 @@ test "a topic that's being ticked isn't lost when someone else takes the return"
     expect clinic.card(7).untrained_topics == ["Pension"]
   })
 }
+
+test "someone who is ticking a topic is told if the return is approved meanwhile" with test_tabs {
+  play(() => {
+    clinic = open_clinic()
+    clinic.check_in(7, ["Wages"])
+    clinic.prepare(7, "Ann")
+    tab = clinic.admin.open_tab("/")
+    for control in ["More for ticket 7", "Change its topics", "Pension"] { tab.click(control) }
+    clinic.review(7, "Bo")
+    wait(15s)
+    expect tab.is_visible("Topics on ticket 7") and tab.is_checked("Pension")
+    tab.click("Save")
+    expect tab.has_text(css("dialog"), "That return is already closed.")
+  })
+}
