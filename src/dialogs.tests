@@ -1,0 +1,74 @@
+// Several people work on the same rows at once, so any dialog may be open when its row changes.
+// Add each new dialog to `Form`.
+import test_tabs { BrowserTab, css }
+import server/scenarios { wait }
+import ./clinic { Clinic, open_clinic }
+import ./main { play }
+import ./topics
+import ./work
+
+with scenarios
+
+table Form     | field: Str {
+  check_in     | "Ticket number"
+  amend_card   | "Ticket number"
+  amend_screen | "Ticket number"
+  add_person   | "Their name"
+  edit_person  | "Their name"
+  rename_topic | "Name"
+}
+
+type Interruption =
+  | review_begins
+  | return_is_approved
+  | client_leaves
+  | day_ends
+  | volunteer_leaves
+  | topic_is_retired
+
+test "a dialog keeps what was entered in it, whatever someone else does meanwhile" with test_tabs {
+  set_time_limit(3m)
+  play(() => {
+    (clinic, form) = (open_clinic(), Form.all[each(0..Form.all.size)])
+    clinic.check_in(7, ["Wages"])
+    clinic.prepare(7, "Ann")
+    tab = open_form(clinic, form)
+    tab.type(form.field, "12")
+
+    interrupt(clinic, Interruption.all[each(0..Interruption.all.size)])
+    wait(15s)
+    expect tab.count(css("dialog")) == 1
+    expect tab.value(form.field) == "12"
+
+    tab.click("Cancel")
+    expect tab.count(css("dialog")) == 0
+  })
+}
+
+fn open_form(clinic: Clinic, form: Form) -> BrowserTab {
+  (address, controls): (Text, List<Text>) = match form {
+    :check_in => ("/", ["Check in a ticket"])
+    :amend_card => ("/", ["More for ticket 7", "Change its topics"])
+    :amend_screen =>
+      ("/returns/{clinic.card(7).version.id}", ["More for ticket 7", "Change its topics"])
+    :add_person => ("/volunteers", ["Add a volunteer"])
+    :edit_person => ("/volunteers", ["Change Ann", "Edit name and training"])
+    :rename_topic => ("/topics", ["Rename Military"])
+  }
+
+  tab = clinic.admin.open_tab(address)
+  for control in controls { tab.click(control) }
+  tab
+}
+
+fn interrupt(clinic: Clinic, interruption: Interruption) {
+  match interruption {
+    :review_begins => clinic.give(7, "Bo")
+    :return_is_approved => clinic.review(7, "Bo")
+    :client_leaves => clinic.admin.send(Server.work.withdraw(clinic.seen(7)))
+    :day_ends => clinic.end_day()
+    :volunteer_leaves => clinic.set_duty("Ann", :former)
+    :topic_is_retired =>
+      clinic.admin.send(Server.topics.set_retired(clinic.topic_ids(["Military"])[0], true))
+  }
+}
