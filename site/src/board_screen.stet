@@ -3,6 +3,7 @@ import icons { Icon }
 import locale
 import ../../share/phase { Phase }
 import ../../src/board { Board }
+import ../../src/cards { Card }
 import ./clock
 import ./duty_strip { DutyStrip, EndDay }
 import ./layout { Shell }
@@ -13,7 +14,7 @@ import ./your_turn { YourTurn }
 view BoardScreen() at "/" in Shell {
   live shown = await Server.board.show()
   var is_checking_in = false
-  var amended_id: Text? = none
+  var amended: Card? = none  // as it was when its dialog opened
 
   <title>"Board"</title>
   <main class="board">
@@ -29,18 +30,20 @@ view BoardScreen() at "/" in Shell {
         </button>
       </div>
     </header>
-    <YourTurn shown={@shown} on.amend={@amended_id = value}/>
+    <YourTurn shown={@shown} on.amend={@amended = value}/>
     <DutyStrip shown={@shown}/>
     <div class="lanes">
       for phase in Phase.all if phase.is_open {
-        <Lane phase={phase} shown={@shown} on.amend={@amended_id = value}/>
+        <Lane phase={phase} shown={@shown} on.amend={@amended = value}/>
       }
     </div>
     if @is_checking_in { <CheckIn on.close={@is_checking_in = false}/> }
 
-    // This is drawn here, and not in its card, so that it stays open if the card changes lanes.
-    if @shown.cards.first_where(it => it.version.id == @amended_id) is some(card) {
-      <ChangeTopics card={card} on.close={@amended_id = none}/>
+    // This is drawn here, and not in its card, so that it stays open if the card changes lanes or
+    // leaves the board.
+    if @amended is some(opened) {
+      card = @shown.cards.first_where(it => it.version.id == opened.version.id) else opened
+      <ChangeTopics card={card} on.close={@amended = none}/>
     }
   </main>
 }
@@ -68,13 +71,13 @@ view Figures(shown: Board) {
   </dl>
 }
 
-view Lane(phase: Phase, shown: Board, on.amend: Text) {
+view Lane(phase: Phase, shown: Board, on.amend: Card) {
   live cards = shown.cards.filter(card => card.phase == phase)
 
   <section class="lane phase-{phase.name}" aria-label={phase.label} tabindex="-1">
     <h2>"{phase.label} " <span class="count">"{@cards.size}"</span></h2>
     for card in @cards key card.version.id {
-      <ReturnCard card={card} viewer_id={shown.viewer_id} on.amend={on.amend(card.version.id)}/>
+      <ReturnCard card={card} viewer_id={shown.viewer_id} on.amend={on.amend(card)}/>
     }
     if @cards.is_empty() { <p class="nothing">"No returns"</p> }
   </section>

@@ -28,10 +28,7 @@ view TopicsScreen() at "/topics" in Shell {
         }
       </div>
     } else {
-      <TopicTable
-        current={@all_topics.filter(it => not it.is_retired)}
-        may_change={@is_coordinator}
-      />
+      <TopicTable all_topics={@all_topics} may_change={@is_coordinator}/>
     }
     if @is_coordinator and not @retired.is_empty() { <RetiredTopics retired={@retired}/> }
   </main>
@@ -50,8 +47,9 @@ view NewTopicForm() {
   </form>
 }
 
-view TopicTable(current: List<ListedTopic>, may_change: Bool) {
+view TopicTable(all_topics: List<ListedTopic>, may_change: Bool) {
   var renaming: Text? = none
+  live current = all_topics.filter(topic => not topic.is_retired)
   live columns = [
     data_table.column("name", "Topic"),
     data_table.column("cover", "Right now", has_data: false),
@@ -60,7 +58,7 @@ view TopicTable(current: List<ListedTopic>, may_change: Bool) {
     data_table.column("open_returns", "Open returns"),
     data_table.actions_column("Changes", width: 190),
   ]
-  live table = data_table.table(current, topic => topic.id, @columns)
+  live table = data_table.table(@current, topic => topic.id, @columns)
 
   <data_table.Table table={@table} label="Topics" empty="Every topic is retired.">
     view cell(topic, field) {
@@ -88,7 +86,7 @@ view TopicTable(current: List<ListedTopic>, may_change: Bool) {
     }
   </data_table.Table>
   if @table.page_count > 1 { <data_table.Footer table={@table}/> }
-  if current.first_where(topic => topic.id == @renaming) is some(topic) {
+  if all_topics.first_where(topic => topic.id == @renaming) is some(topic) {
     <RenameDialog topic={topic} on.close={@renaming = none}/>
   }
 }

@@ -5,7 +5,7 @@ import ../../src/shifts
 import ./card_buttons { CardButtons }
 import ./topic_parts { TopicTags }
 
-pub view YourTurn(shown: Board, on.amend: Text) {
+pub view YourTurn(shown: Board, on.amend: Card) {
   if shown.on_duty.first_where(it => it.id == shown.viewer_id) is some(you) {
     <OnDutyBanner you={you} cards={shown.cards} on.amend={on.amend(value)}/>
   } else if not shown.is_coordinator {
@@ -16,7 +16,7 @@ pub view YourTurn(shown: Board, on.amend: Text) {
   }
 }
 
-view OnDutyBanner(you: OnDuty, cards: [Card], on.amend: Text) {
+view OnDutyBanner(you: OnDuty, cards: [Card], on.amend: Card) {
   live yours = cards.first_where(card => card.holder?.id == you.id or card.suggestion?.id == you.id)
   live is_resting = you.duty == :on_break
 
@@ -33,7 +33,7 @@ view OnDutyBanner(you: OnDuty, cards: [Card], on.amend: Text) {
         card={card}
         viewer_id={you.id}
         is_roomy={true}
-        on.amend={on.amend(card.version.id)}
+        on.amend={on.amend(card)}
       />
     }
     if @is_resting or @yours?.holder?.id != you.id {
