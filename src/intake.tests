@@ -4,6 +4,7 @@ import ./account { joined }
 import ./board { headline, on_card, press_yours }
 import ./clinic { open_clinic }
 import ./main { play }
+import ./topics
 
 with scenarios
 
@@ -51,6 +52,23 @@ test "the desk sees who would take a new ticket, and each form starts blank" wit
     tab.click(each("Check in", "Cancel"))
     tab.click("Check in a ticket")
     expect tab.value("Ticket number") == "" and not tab.is_checked("Wages")
+  })
+}
+
+test "a topic that's retired during a check-in can be unticked" with test_tabs {
+  play(() => {
+    clinic = open_clinic()
+    tab = clinic.admin.open_tab("/")
+    tab.click("Check in a ticket")
+    tab.type("Ticket number", "2")
+    for topic in ["Wages", "Military"] { tab.click(topic) }
+    clinic.admin.send(Server.topics.set_retired(clinic.topic_ids(["Military"])[0], true))
+    wait(15s)
+
+    tab.click("Check in")
+    expect tab.has_text(css("dialog"), "The topic Military has been retired.")
+    for control in ["Military", "Check in"] { tab.click(control) }
+    expect clinic.card(2).topics == ["Wages"]
   })
 }
 
