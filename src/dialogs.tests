@@ -34,11 +34,13 @@ test "a dialog keeps what was entered in it, whatever someone else does meanwhil
     clinic.prepare(7, "Ann")
     tab = open_form(clinic, form)
     tab.type(form.field, "12")
+    if form is not :rename_topic { tab.click("Military") }
+    ticks = tab.count(css("dialog input:checked"))
 
     interrupt(clinic, Interruption.all[each(0..Interruption.all.size)])
     wait(15s)
     expect tab.count(css("dialog")) == 1
-    expect tab.value(form.field) == "12"
+    expect tab.value(form.field) == "12" and tab.count(css("dialog input:checked")) == ticks
 
     tab.click("Cancel")
     expect tab.count(css("dialog")) == 0
