@@ -46,4 +46,4 @@
 - Names that differ only in case, spacing or invisible characters are the same name, for volunteers and for topics.
 - An address can be invited again only in the same name. To give it to someone else, delete its invitation first.
 - Saying that someone has left the clinic hides them on the roster, and doesn't disable their account.
-- A topic can't be retired while an open return has it. A retired one can't be ticked, and doesn't count toward how broad someone's training is.
+- A topic can't be retired while an open return has it. A retired one can't be ticked, and doesn't count toward how broad someone's training is. It keeps its box in a form that already has it, including a volunteer's training.

@@ -83,10 +83,10 @@ view RosterScreen() at "/volunteers" in Shell {
       }
     </DataTable>
     if @is_adding {
-      <NewVolunteer choices={@current} on.close={@is_adding = false}/>
+      <NewVolunteer all_topics={@all_topics} on.close={@is_adding = false}/>
     }
     if @everyone.first_where(it => it.id == @edited_id) is some(person) {
-      <EditVolunteer person={person} choices={@current} on.close={@edited_id = none}/>
+      <EditVolunteer person={person} all_topics={@all_topics} on.close={@edited_id = none}/>
     }
   </main>
 }

@@ -62,9 +62,12 @@ view SlipFields(edit slip: Draft<Slip>, card: Card?) {
     autocomplete="off"
   />
   if @all_topics is some(listed) {
-    choices =
-      listed.filter(it => not it.is_retired or (card is some(saved) and saved.topic_ids.has(it.id)))
-    <TopicBoxes legend="Topics on this return" choices={choices} ticked={edit @slip.topics}/>
+    <TopicBoxes
+      legend="Topics on this return"
+      all_topics={listed}
+      saved={card?.topic_ids else []}
+      ticked={edit @slip.topics}
+    />
   }
   <div class="preview" role="status">
     if @ticked.is_empty() {

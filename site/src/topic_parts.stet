@@ -11,13 +11,22 @@ pub view TopicTags(names: [Text], flagged: [Text] = []) {
   </ul>
 }
 
-pub view TopicBoxes(legend: Str, choices: [ListedTopic], edit ticked: Draft<List<Text>>) {
+// A retired topic has a box only if it's `saved` or ticked, so that nothing is sent unseen.
+pub view TopicBoxes(
+  legend: Str,
+  all_topics: [ListedTopic],
+  saved: [Text] = [],
+  edit ticked: Draft<List<Text>>,
+) {
+  live in_use = (@ticked.value() else []) + saved
+  live choices = all_topics.filter(it => not it.is_retired or @in_use.has(it.id))
+
   <fieldset class="topic-boxes">
     <legend>{legend}</legend>
-    for topic in choices {
+    for topic in @choices {
       <label><input type="checkbox" value={topic.id} checked={edit @ticked}/>{topic.name}</label>
     }
-    if choices.is_empty() {
+    if @choices.is_empty() {
       <p class="muted">"A coordinator has to add some topics first."</p>
     }
   </fieldset>

@@ -6,7 +6,7 @@ import ../../src/topics { ListedTopic }
 import ./layout { Field, FormButtons }
 import ./topic_parts { TopicBoxes }
 
-pub view NewVolunteer(choices: [ListedTopic], on.close) {
+pub view NewVolunteer(all_topics: [ListedTopic], on.close) {
   var draft = Draft<Profile>.blank()
 
   <dialog.Dialog aria-label="New volunteer" on.close={on.close()}>
@@ -20,13 +20,13 @@ pub view NewVolunteer(choices: [ListedTopic], on.close) {
     >
       <h2>"New volunteer"</h2>
       <Field label="Their name" value={edit @draft.name} required autocomplete="off"/>
-      <TopicBoxes legend="Trained in" choices={choices} ticked={edit @draft.training}/>
+      <TopicBoxes legend="Trained in" all_topics={all_topics} ticked={edit @draft.training}/>
       <FormButtons accept="Add to the roster" on.cancel={on.close()}/>
     </form>
   </dialog.Dialog>
 }
 
-pub view EditVolunteer(person: RosterRow, choices: [ListedTopic], on.close) {
+pub view EditVolunteer(person: RosterRow, all_topics: [ListedTopic], on.close) {
   var draft = Draft.of(person.profile)
 
   <dialog.Dialog aria-label="Edit a volunteer" on.close={on.close()}>
@@ -40,7 +40,12 @@ pub view EditVolunteer(person: RosterRow, choices: [ListedTopic], on.close) {
     >
       <h2>{person.profile.name}</h2>
       <Field label="Their name" value={edit @draft.name} required autocomplete="off"/>
-      <TopicBoxes legend="Trained in" choices={choices} ticked={edit @draft.training}/>
+      <TopicBoxes
+        legend="Trained in"
+        all_topics={all_topics}
+        saved={person.profile.training}
+        ticked={edit @draft.training}
+      />
       <FormButtons accept="Save" on.cancel={on.close()}/>
     </form>
   </dialog.Dialog>
