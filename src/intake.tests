@@ -191,6 +191,20 @@ test "only a coordinator can take a topic off a return that's been started" {
   })
 }
 
+test "a preparer isn't told that they can keep a return by unticking a topic" with test_tabs {
+  play(() => {
+    clinic = open_clinic()
+    clinic.check_in(7, ["Wages"])
+    clinic.give(7, "Ann")
+    _ = clinic.admin.send(clinic.amending(7, ["Wages", "Pension"]))
+    tab = joined("Ann").open_tab("/")
+    for control in ["I found another topic", "Pension"] { tab.click(control) }
+    expect tab.texts(css(".preview p")) == [
+      "Only a coordinator can take a topic off a return that's been started, or reopen one that's done.",
+    ]
+  })
+}
+
 test "a reviewer whose training is corrected can't approve, and the review changes hands" {
   play(() => {
     clinic = open_clinic()
