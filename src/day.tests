@@ -1,6 +1,6 @@
 // These scenes do the same things on the server and in notepad.tests, and compare the two each
 // time.
-import calls { Edit, Seen }
+import calls { CallError, Edit, Seen }
 import server/scenarios { TestClient, anonymous, wait }
 import ./account { signed_in }
 import ./board
@@ -77,10 +77,12 @@ pub fn Day.act(edit self, actor: Str, action: Action) -> Refusal? {
 
 fn Day.send(edit self, client: TestClient, action: Action) {
   match action {
-    :check_in(ticket, names) => @return_ids.push(client.send(Server.intake.check_in(Slip {
-      ticket,
-      topics: @clinic.topic_ids(names),
-    })))
+    :check_in(ticket, names) => {
+      slip = Slip { ticket, topics: @clinic.topic_ids(names) }
+      @return_ids.push(save_as_previewed(client, none, slip, () => {
+        client.send(Server.intake.check_in(slip))
+      }))
+    }
     :work_on(index, move) => @send_move(client, @return_ids[index], move)
     :set_duty(name, duty) => client.send(Server.shifts.set_duty(@clinic.id(name), duty))
     :set_break(name, is_on) => client.send(Server.shifts.set_break(@clinic.id(name), is_on))
@@ -121,17 +123,30 @@ fn Day.send_move(self, client: TestClient, id: Text, move: Move) {
     :amend(ticket, names) => {
       was = Slip { ticket: card.ticket, topics: card.topic_ids }
       slip = Slip { ticket, topics: @clinic.topic_ids(names) }
-      preview = if card.phase.is_open {
-        client.send(Server.intake.preview(id, slip.topics))
-      } else {
-        card
-      }
-
-      _ = client.send(Server.intake.amend(id, Edit.of(was, slip)))
-      expect line_of(client.send(Server.details.show(id)).card)
-        == Line { ..line_of(preview), ticket }
+      _ = save_as_previewed(client, id, slip, () => {
+        _ = client.send(Server.intake.amend(id, Edit.of(was, slip)))
+        copy id
+      })
     }
   }
+}
+
+// The preview has to show the card that `save` leads to, or else refuse as it does. It isn't told
+// the ticket's number, so it can't foresee a clash.
+fn save_as_previewed(client: TestClient, id: Text?, slip: Slip, save: fn() -> Text fails CallError) -> Text {
+  var foreseen: Line? = none, warning: Text? = none
+  { foreseen = line_of(client.send(Server.intake.preview(id, slip.topics))) } catch e {
+    warning = e.message
+  }
+
+  saved_id = save() catch e {
+    expect warning == e.message or e.message == "Ticket {slip.ticket} is already on the board."
+    fail e
+  }
+
+  expect foreseen.map(line => Line { ..line, ticket: slip.ticket })
+    == line_of(client.send(Server.details.show(saved_id)).card)
+  saved_id
 }
 
 fn Day.compare_screens(self, viewer: Str) {
