@@ -133,9 +133,16 @@ fn Day.send_move(self, client: TestClient, id: Text, move: Move) {
 
 // The preview has to show the card that `save` leads to, or else refuse as it does. It isn't told
 // the ticket's number, so it can't foresee a clash.
-fn save_as_previewed(client: TestClient, id: Text?, slip: Slip, save: fn() -> Text fails CallError) -> Text {
+fn save_as_previewed(
+  client: TestClient,
+  id: Text?,
+  slip: Slip,
+  save: fn() -> Text fails CallError,
+) -> Text {
   var foreseen: Line? = none, warning: Text? = none
-  { foreseen = line_of(client.send(Server.intake.preview(id, slip.topics))) } catch e {
+  {
+    foreseen = line_of(client.send(Server.intake.preview(id, slip.topics)))
+  } catch e {
     warning = e.message
   }
 

@@ -22,25 +22,17 @@ export mutation check_in(edit db: State, edit tx: Tx, slip: Slip) -> ReturnId {
 // A topic that's found midway is a fact, so it's saved even if nobody on duty is trained in it.
 export mutation amend(edit db: State, edit tx: Tx, id: ReturnId, change: Edit<Slip>) -> Slip {
   actor = db.actor(tx)
-  saved = db.tax_return(actor, id)
-  actor.check_may(:amend, saved)
-  check_is_open(saved)
+  saved = return_to_amend(db, actor, id)
   slip = change.over(Slip(saved))
   db.check_ticket_is_free(id, slip.ticket)
-  topics = checked_topics(db, actor, slip.topics, saved.topics)
-
-  // Otherwise someone could keep a return by unticking the part that they aren't trained in.
-  if not saved.preparers.is_empty() and saved.topics.any(it => not topics.has(it)) {
-    actor.check_may(:overrule, saved)
-  }
-
   stamp = Stamp { at: tx.now, by: actor.id }
-  changed = with_topics(db, actor, saved.renumbered(slip.ticket, stamp), topics, stamp)
+  changed = with_topics(db, actor, saved.renumbered(slip.ticket, stamp), slip.topics, stamp)
   db.save_return(changed)
   Slip(changed)
 }
 
-// How the board would show a return with these topics. With no `id`, that's a new return.
+// How the board would show a return with these topics. With no `id`, that's a new return. If the
+// caller couldn't save them, this refuses in the same way.
 export query preview(
   user: User,
   db: State,
@@ -49,20 +41,32 @@ export query preview(
   topics: List<TopicId>,
 ) -> Card {
   var desk = Desk(db, db.viewer(user))
-  (known, stamp) = (db.known_topics(topics), Stamp { at: now, by: desk.viewer.id })
-  if id is none { desk.floor.returns.push(Return("", 1, known, stamp)) }
-  position = desk.floor.returns.find_where(it => it.id == (id else ""))
-    else fail calls.not_found("That return is no longer on the board.")
-  changed = with_topics(db, desk.viewer, desk.floor.returns[position], known, stamp)
+  stamp = Stamp { at: now, by: desk.viewer.id }
+  saved_id = id else {
+    added = Return("", 1, checked_topics(db, desk.viewer, topics, []), stamp)
+    desk.floor.returns.push(added)
+    return desk.card_for(added)
+  }
+
+  saved = return_to_amend(db, desk.viewer, saved_id)
+  changed = with_topics(db, desk.viewer, saved, topics, stamp)
 
   // A reviewer who would lose the return would then be the last to have worked.
-  if desk.floor.returns[position].stage.holder() is some(holder)
-      and changed.stage.holder() != holder {
+  if saved.stage.holder() is some(holder) and changed.stage.holder() != holder {
     desk.floor.last_worked[holder] = stamp.at
   }
 
+  position = desk.floor.returns.find_where(it => it.id == saved_id)
+    else panic("every open return is on the floor")
   desk.floor.returns[position] = changed
   desk.card_for(changed)
+}
+
+fn return_to_amend(db: State, viewer: Viewer, id: Str) -> Return {
+  saved = db.tax_return(viewer, id)
+  viewer.check_may(:amend, saved)
+  check_is_open(saved)
+  saved
 }
 
 // A topic that's found after preparation hasn't been prepared, so the return goes back for that.
@@ -70,9 +74,16 @@ fn with_topics(
   db: State,
   viewer: Viewer,
   saved: Return,
-  topics: List<TopicId>,
+  ticked: [TopicId],
   stamp: Stamp,
 ) -> Return {
+  topics = checked_topics(db, viewer, ticked, saved.topics)
+
+  // Otherwise someone could keep a return by unticking the part that they aren't trained in.
+  if not saved.preparers.is_empty() and saved.topics.any(it => not topics.has(it)) {
+    viewer.check_may(:overrule, saved)
+  }
+
   var changed = Return { ..saved, topics }
   removed = saved.topics.filter(it => not topics.has(it))
   if not removed.is_empty() { changed.record(:topics_removed(removed), stamp) }
