@@ -41,12 +41,39 @@ def fill_the_clinic():
         call("roster/add", profile={"name": f"V{number}", "training": topics[: 1 + number % 9]})
     for volunteer in call("roster/list"):
         call("shifts/set_duty", id=volunteer["id"], duty="working")
+
+    # Nobody is trained in the last topic, so the queue begins with returns that use nobody up.
     for ticket in range(1, TICKETS + 1):
-        call("intake/check_in", slip={"ticket": ticket, "topics": topics[:1]})
+        ticked = topics[-1:] if ticket <= TICKETS // 4 else topics[:1]
+        last_id = call("intake/check_in", slip={"ticket": ticket, "topics": ticked})
+    return topics, last_id
 
 
-def use_the_clinic():
+# This makes each call that reads the queue. Add any new one.
+def use_the_clinic(topics, id):
+    def seen():
+        return call("details/show", id=id)["card"]["version"]
+
+    volunteers = [volunteer["id"] for volunteer in call("roster/list")]
+    preparer, reviewer = volunteers[2:4]
+    for previewed in [None, id]:
+        call("intake/preview", id=previewed, topics=topics[:2])
     assert len(call("board/show")["cards"]) == TICKETS
+    assert len(call("waiting_room/tickets")) == TICKETS
+    search = {"search": "wages", "filter": "", "sort": "ticket", "page": 1, "page_size": 25}
+    assert call("logbook/list", query=search)["total"] == TICKETS * 3 // 4
+    call("topics/list")
+    call("topics/set_retired", id=topics[5], is_retired=True)
+
+    call("work/give", seen=seen(), to=preparer)
+    call("work/finish", seen=seen())
+    call("work/give", seen=seen(), to=reviewer)
+    call("work/send_back", seen=seen())
+    slip = {"ticket": TICKETS, "topics": topics[:1]}
+    call("intake/amend", id=id, change={"was": slip, "now": slip | {"topics": topics[:2]}})
+    assert call("shifts/warnings", id=preparer) == [f"Ticket {TICKETS} will go back in the queue."]
+    call("shifts/end_day", on_duty=volunteers)
+    call("work/withdraw", seen=seen())
 
 
 settings = {"DATA": "data", "ADMIN_EMAIL": ADMIN["email"], "ADMIN_PASSWORD": ADMIN["password"]}
@@ -54,8 +81,7 @@ with open("server.log", "w") as log:
     server = subprocess.Popen([os.environ["PROGRAM"]], env=os.environ | settings, stderr=log)
 try:
     sign_in_once_started()
-    fill_the_clinic()
-    use_the_clinic()
+    use_the_clinic(*fill_the_clinic())
 finally:
     server.terminate()
     server.wait()
