@@ -43,7 +43,7 @@ pub fn takers(floor: Floor, work: Return) -> List<Text> {
     }
   }
 
-  floor.names(it => floor.obstacle(it, work) is none | some(:busy) | some(:on_break))
+  floor.names(it => floor.lasting_obstacle(it, work) is none)
 }
 
 pub table reason(obstacle: Obstacle) -> Str {

@@ -1,6 +1,7 @@
 // Who may take a return, and who should take it next. Nothing here reads the store or the clock.
 import ./meanings {
-  is_beyond_its_holder, is_right, is_unattended, knows_more, may_take, topics_known,
+  is_beyond_its_holder, is_right, is_unattended, knows_more, may_take, may_take_once_free,
+  topics_known,
 }
 import ./tax_return { Return }
 import ./topic { TopicId }
@@ -25,9 +26,15 @@ pub fn Floor.names(self, is_wanted: fn(Volunteer) -> Bool) -> List<Text> {
 // Why someone can't take a return. The last two pass by themselves.
 pub type Obstacle = off_duty | untrained | helped_prepare | leaves_no_reviewer | busy | on_break
 
-// A return that has been prepared is taken to review, and any other is taken to prepare.
 pub fn Floor.obstacle(self, person: Volunteer, work: Return) -> Obstacle? {
   claim (result is none) == may_take(self, person, work)
+
+  @lasting_obstacle(person, work) else @passing_obstacle(person)
+}
+
+// A return that has been prepared is taken to review, and any other is taken to prepare.
+pub fn Floor.lasting_obstacle(self, person: Volunteer, work: Return) -> Obstacle? {
+  claim (result is none) == may_take_once_free(self, person, work)
 
   if not person.duty.is_on { return :off_duty }
   if not person.is_trained_in(work.topics) { return :untrained }
@@ -37,6 +44,11 @@ pub fn Floor.obstacle(self, person: Volunteer, work: Return) -> Obstacle? {
     return :leaves_no_reviewer
   }
 
+  none
+}
+
+// This searches all the returns, so don't call it for each of them.
+fn Floor.passing_obstacle(self, person: Volunteer) -> Obstacle? {
   if @held_by(person.id) is not none { return :busy }
   if person.duty is :on_break { return :on_break }
   none
@@ -89,11 +101,33 @@ pub fn Floor.suggestions(self) -> List<Volunteer?> {
   claim every i in 0..result.size { result[i] is none or not result[..i].has(result[i]) }
 
   var chosen = List<Volunteer?>()
-  for work in @returns { chosen.push(@suggest(work, chosen)) }
+  var available = @volunteers.filter(person => @passing_obstacle(person) is none)
+  for work in @returns {
+    choice = @suggest(work, available, chosen)
+    available.retain(person => some(person) != choice)
+    chosen.push(choice)
+  }
+
   chosen
 }
 
-fn Floor.suggest(self, work: Return, spoken_for: [Volunteer?]) -> Volunteer? {
+spec fn Floor.are_available(self, available: [Volunteer], spoken_for: [Volunteer?]) -> Bool {
+  every person: Volunteer {
+    available.has(person)
+      == (@volunteers.has(person)
+        and @passing_obstacle(person) is none
+        and not spoken_for.has(some(person)))
+  }
+}
+
+// Only the claims read `spoken_for`, since searching it for each return would be slow.
+fn Floor.suggest(
+  self,
+  work: Return,
+  available: [Volunteer],
+  spoken_for: [Volunteer?],
+) -> Volunteer? {
+  proved require @are_available(available, spoken_for)
   claim is_right(self, work, spoken_for, result)
 
   // An expert isn't used up while someone who knows only some of their topics could go instead.
@@ -104,10 +138,7 @@ fn Floor.suggest(self, work: Return, spoken_for: [Volunteer?]) -> Volunteer? {
   }
 
   if not @needs_someone(work) { return none }
-  candidates = @volunteers.filter(person => {
-    @obstacle(person, work) is none and not spoken_for.has(some(person))
-  })
-
+  candidates = available.filter(person => @lasting_obstacle(person, work) is none)
   best = try candidates.min_by(person => @rank(person, work))
   prove every other in candidates { not knows_more(self, best, other) } by {
     meanings.an_expert_is_broader(self, best, other)
