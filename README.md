@@ -23,6 +23,7 @@ Open http://127.0.0.1:8081 and sign in with those. Then:
 - A return reaches review only from a preparer who is trained in all of it, and leaves review if a topic is added. It's done only after review by someone who is trained in all of it.
 - No return is deleted, and its history and its preparers are only added to. Each change to its stage, holder, number or topics adds to its history, with a last entry in the caller's name. What the entries say is only tested.
 - A return gains only topics from the clinic's list.
+- Nobody is removed from the roster, and no single change moves an account from one place on it to another. That an invitation goes to the right place is only tested.
 - Whenever a return leaves someone's hands, their rest is counted from that moment.
 - Only a coordinator or an admin changes training, the list of topics, or who is on duty.
 - Only a coordinator or an admin takes a topic off a return that's been started, reopens one that's done, changes one that someone else has, or gives one from the queue to someone else. The exception is a return awaiting review, which can go back to its last preparer when anyone adds a topic.

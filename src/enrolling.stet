@@ -15,6 +15,7 @@ pub fn check_name_is_free(db: State, id: Str, name: Str) {
 
 // An admin from the server's settings has no name, until they change this one on the roster.
 pub fn add_admin(edit db: State, edit tx: Tx, account: Str) {
+  if db.volunteer_with_account(account) is not none { panic("a new account has no place yet") }
   var name: VolunteerName = "Admin", number = 1
   while db.volunteer_named(name) is not none {
     number += 1

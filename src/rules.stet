@@ -23,6 +23,14 @@ fn only_joins_or_takes_a_break(before: State, after: State, account: Str) -> Boo
   })
 }
 
+// A return remembers its preparers by their places, so someone who moved could review their own
+// work.
+fn keeps_place(before: State, old_row: Volunteer?, new_row: Volunteer?) -> Bool {
+  now = new_row else return false
+  account = now.account else return true
+  old_row?.account == account or before.volunteers.find(it => it.account, account) is none
+}
+
 // The board and the history tell people apart only by name.
 fn names_are_new(before: State, after: State) -> Bool {
   after.volunteers.all_new_values(

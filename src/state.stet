@@ -80,6 +80,15 @@ pub State is saved_state.Stored {
     )
     proved require kept_roster
 
+    kept_places = tx.keeps_rule(
+      "nobody is removed from the roster, and no account moves to another place on it",
+      after.volunteers.all_changes(
+        before.volunteers,
+        (_, was, now) => keeps_place(before, was, now),
+      ),
+    )
+    proved require kept_places
+
     tx.guard_rule(
       "nobody is given a name that's already on the roster",
       names_are_new(before, after),

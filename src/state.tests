@@ -42,6 +42,21 @@ test "only a coordinator records training, and who is on duty" {
   expect not is_allowed("bo", db => db.save_volunteer(resting))
 }
 
+test "nobody is removed from the roster, and no account moves to another place on it" {
+  rule = "no account moves"
+  expect broken_by_edit(at(:waiting), db => db.volunteers.remove("ann")).contains(rule)
+
+  unlinked = Volunteer { ..volunteer("ann", ["wages"]), account: none }
+  for (account, is_fair) in [("ann", false), ("ed", true)] {
+    broken = broken_by_edit(at(:waiting), db => {
+      db.save_volunteer(unlinked)
+      db.save_volunteer(Volunteer { id: "ed", name: "Ed", account: Text(account) })
+    })
+
+    expect if is_fair { broken == "" } else { broken.contains(rule) }
+  }
+}
+
 test "nobody is given a name that's already on the roster" {
   newcomer = Volunteer { id: "ed", name: "Ed" }
   expect broken_by_edit(at(:waiting), db => db.save_volunteer(newcomer)) == ""
