@@ -69,6 +69,14 @@ pub fn Stage.reviewer(self) -> VolunteerId? {
   }
 }
 
+// The rules in state.stet ask those two, so a stage that either left out would escape them.
+claim every id: VolunteerId {
+  Stage.preparing(id).holder() == id
+    and Stage.reviewing(id).holder() == id
+    and Stage.reviewing(id).reviewer() == id
+    and Stage.done(id).reviewer() == id
+}
+
 pub fn Stage.is_open(self) -> Bool { @phase().is_open }
 pub fn Stage.is_prepared(self) -> Bool { @phase().is_prepared }
 
