@@ -2,6 +2,7 @@
 // Add each new dialog to `Form`.
 import test_tabs { BrowserTab, css }
 import server/scenarios { wait }
+import ./account { joined }
 import ./clinic { Clinic, open_clinic }
 import ./main { play }
 import ./topics
@@ -44,6 +45,26 @@ test "a dialog keeps what was entered in it, whatever someone else does meanwhil
 
     tab.click("Cancel")
     expect tab.count(css("dialog")) == 0
+  })
+}
+
+test "an open dialog's preview says so as soon as its topics can't be saved" with test_tabs {
+  play(() => {
+    clinic = open_clinic()
+    clinic.check_in(7, ["Wages"])
+    clinic.prepare(7, "Ann")
+    tab = joined("Cy").open_tab("/")
+    for control in ["More for ticket 7", "Change its topics", "Military"] { tab.click(control) }
+
+    (interruption, reason) = each(
+      (Interruption.review_begins, "Only a coordinator, or whoever has this return, can do that."),
+      (Interruption.return_is_approved, "That return is already closed."),
+      (Interruption.client_leaves, "That return is already closed."),
+      (Interruption.topic_is_retired, "The topic Military has been retired."),
+    )
+    interrupt(clinic, interruption)
+    wait(15s)
+    expect tab.texts(css(".preview p")) == [reason]
   })
 }
 
