@@ -139,20 +139,16 @@ fn save_as_previewed(
   slip: Slip,
   save: fn() -> Text fails CallError,
 ) -> Text {
-  var foreseen: Line? = none, warning: Text? = none
-  {
-    foreseen = line_of(client.send(Server.intake.preview(id, slip.topics)))
-  } catch e {
-    warning = e.message
-  }
-
+  preview = client.send(Server.intake.preview(id, slip.topics))
   saved_id = save() catch e {
-    expect warning == e.message or e.message == "Ticket {slip.ticket} is already on the board."
+    expect preview == :refused(e.message)
+      or e.message == "Ticket {slip.ticket} is already on the board."
     fail e
   }
 
-  expect foreseen.map(line => Line { ..line, ticket: slip.ticket })
-    == line_of(client.send(Server.details.show(saved_id)).card)
+  expect preview is :saved_as(card)
+    and Line { ..line_of(card), ticket: slip.ticket }
+      == line_of(client.send(Server.details.show(saved_id)).card)
   saved_id
 }
 

@@ -31,16 +31,23 @@ export mutation amend(edit db: State, edit tx: Tx, id: ReturnId, change: Edit<Sl
   Slip(changed)
 }
 
-// How the board would show a return with these topics. With no `id`, that's a new return. If the
-// caller couldn't save them, this refuses in the same way.
+// A refusal is an answer and not a failure, since a page would keep showing the answer before it.
+pub type Preview = saved_as(Card) | refused(reason: Text)
+
+// What would come of saving these topics. With no `id`, that's for a new return.
 export query preview(
   user: User,
   db: State,
   now: Now,
   id: ReturnId?,
   topics: List<TopicId>,
-) -> Card {
-  var desk = Desk(db, db.viewer(user))
+) -> Preview {
+  desk = Desk(db, db.viewer(user))
+  card = card_after(db, desk, now, id, topics) catch e { return :refused(e.message) }
+  :saved_as(card)
+}
+
+fn card_after(db: State, take desk: Desk, now: Moment, id: ReturnId?, topics: [TopicId]) -> Card {
   stamp = Stamp { at: now, by: desk.viewer.id }
   saved_id = id else {
     added = Return("", 1, checked_topics(db, desk.viewer, topics, []), stamp)

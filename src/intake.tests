@@ -171,7 +171,8 @@ test "the preview of a topic that's found in review suggests whom the board then
     clinic.give(7, "Cy")
 
     (id, topics) = (clinic.card(7).version.id, clinic.topic_ids(["Wages", "Pension"]))
-    expect clinic.admin.send(Server.intake.preview(id, topics)).suggestion?.name == "Bo"
+    expect clinic.admin.send(Server.intake.preview(id, topics)) is :saved_as(card)
+      and card.suggestion?.name == "Bo"
     _ = clinic.admin.send(clinic.amending(7, ["Wages", "Pension"]))
     expect clinic.card(7).suggestion?.name == "Bo"
   })

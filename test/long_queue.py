@@ -57,7 +57,7 @@ def use_the_clinic(topics, id):
     volunteers = [volunteer["id"] for volunteer in call("roster/list")]
     preparer, reviewer = volunteers[2:4]
     for previewed in [None, id]:
-        call("intake/preview", id=previewed, topics=topics[:2])
+        assert "saved_as" in call("intake/preview", id=previewed, topics=topics[:2])
     assert len(call("board/show")["cards"]) == TICKETS
     assert len(call("waiting_room/tickets")) == TICKETS
     search = {"search": "wages", "filter": "", "sort": "ticket", "page": 1, "page_size": 25}

@@ -74,7 +74,9 @@ view SlipFields(edit slip: Draft<Slip>, card: Card?) {
       <p class="muted">"Tick its topics to see who could take it."</p>
     } else if @latest.failure is some(failure) {
       <p class="muted">{failure.message}</p>
-    } else if @preview.value is some(after) {
+    } else if @preview.value is some(:refused(reason)) {
+      <p class="muted">{reason}</p>
+    } else if @preview.value is some(:saved_as(after)) {
       if card?.phase.is_prepared == true and not after.phase.is_prepared {
         <p class="verdict">
           "It goes back to {after.holder?.name else "the queue"}, to have the new part prepared."
