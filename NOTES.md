@@ -1,6 +1,13 @@
 # Notes
 
 ## Open questions
+- **Should a check-in warn that its number belongs to a client who left today?** It doesn't. If the desk checks a returning client in afresh, and doesn't reopen their return, the board may suggest its first preparer as its reviewer. The desk could be offered the old return.
+- **How does a volunteer change their email address?** They can't. A new address needs a new name on the roster, and from that second place they may review what they prepared in the first. The same goes for an admin who is let back in by a new ADMIN_EMAIL. An admin could be allowed to give a place a new account.
+- **Is someone free while their return must change hands?** We say no, until it's handed over or put back in the queue. So two such volunteers can each be shown as waiting for the other, until one of them puts theirs back. The board could prompt that, or do it by itself.
+- **Should a coordinator who helped prepare a return keep their other powers over it?** We say yes, since a clinic may have only one. They can take a topic off it, which lets someone with less training review it, or undo its review by adding a topic or by withdrawing and reopening it. Each is in the history. A second coordinator could be required.
+- **Should saying that someone has left the clinic disable their account?** We say no, and only hide them on the roster. Until it's disabled under Accounts, they still see the board, and can change or withdraw any return that nobody has.
+- **Is an invitation in the name of someone who has left meant for them?** We say yes, so a newcomer with that name gets their training and their past. It could be refused until they're marked as having come back.
+- **Should there be a limit on open tickets?** There's none. The server copes with 20,000, but a volunteer's script could add more, and they'd have to be taken off one at a time.
 - **Does a reviewer have to be free to count as "available"?** We say no. They have to be on duty, and may be busy or on a break, since the review comes later. Otherwise half the clinic would sit idle.
 - **May a coordinator start a return that nobody on duty could review?** We say no. The brief's rule is about suggestions, and we hold every assignment to it.
 - **What is the "narrowest" training?** We say the fewest topics, with each topic counting the same.
@@ -45,5 +52,4 @@
 - A volunteer needs no account. An invitation in a name that's on the roster goes to that volunteer's place, and otherwise a name that's already there is refused.
 - Names that differ only in case, spacing or invisible characters are the same name, for volunteers and for topics.
 - An address can be invited again only in the same name. To give it to someone else, delete its invitation first.
-- Saying that someone has left the clinic hides them on the roster, and doesn't disable their account.
 - A topic can't be retired while an open return has it. A retired one can't be ticked, and doesn't count toward how broad someone's training is. It keeps its box in a form that already has it, including a volunteer's training.

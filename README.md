@@ -28,7 +28,7 @@ Open http://127.0.0.1:8081 and sign in with those. Then:
 - Only a coordinator or an admin changes training, the list of topics, or who is on duty.
 - Only a coordinator or an admin takes a topic off a return that's been started, reopens one that's done, changes one that someone else has, or gives one from the queue to someone else. The exception is a return awaiting review, which can go back to its last preparer when anyone adds a topic.
 
-These say what can't be saved. That a fair request is accepted, and that an unfair one is told why, is only tested.
+These say what can't be saved. That a fair request is accepted, and that an unfair one is told why, is only tested. So is that a return has at least one topic, that it keeps its place in the queue, and that it isn't given to someone on a break.
 
 ### Proved of the board
 These are claims on the functions that work out the cards, in the words of src/meanings.stet, which calls none of that code:
@@ -36,7 +36,7 @@ These are claims on the functions that work out the cards, in the words of src/m
 - A return gets a suggestion only if it's in a queue or must change hands. Whoever is suggested is free and qualified, and a suggested preparer leaves a reviewer. Nobody is suggested twice (src/matching.stet).
 - Of those who may take it and aren't suggested for an earlier return, it gets whoever knows the fewest topics, then someone who has worked on it, and then whoever has rested longest. It goes without only if there's nobody. That the roster's order settles what's left is only tested.
 - A card says "must change hands" exactly when its holder isn't trained in one of its topics, and names just those topics (src/cards.stet).
-- An open return's card says that it's stuck exactly when nobody on duty may take it, even once they're free. The reason that it gives, and the warning before someone goes home, are only tested.
+- An open return's card says that it's stuck exactly when nobody on duty may take it, even once they're free. The reason that it gives, and the warning before someone goes home, are only tested. A card that isn't stuck may still wait for someone who is held up too, as NOTES.md's open questions describe.
 - On the board, a card that needs someone says exactly one of who is next, whom it waits for, and that it's stuck. Anyone whom a card names as a reviewer is qualified, but that it names them all is only tested.
 
 The proofs stop at the cards. The queries that call those functions, looking up the names of topics and people, the preview's trial change and all that the page draws are only tested. So is which buttons a card offers, though it's proved that the permission check refuses a volunteer every step on someone else's return, and refuses anyone the review of their own work. The proofs take Stet's word for how its store works and who is signed in.
@@ -48,6 +48,8 @@ These aren't proved: no two open returns share a ticket, nobody has two returns,
 `stet test --thorough --scripts` tests the rest, including the rules on retired topics, what's kept from visitors and volunteers, and races, lost replies and crashes.
 
 In src/random_day.tests, seven people with overlapping training work, and try what they shouldn't, for thousands of turns. After each, the server's answer, the board and the ranking of volunteers have to match src/notepad.tests, a plain model of NOTES.md. To try more days, run `stet test src/random_day.tests --for 5m`.
+
+test/long_queue.py, which needs Python 3.9 or later, runs the built server with 20,000 open returns and 40 volunteers on duty. Each call has to answer within 10 seconds.
 
 The app can't know that two names on the roster are one person, or that a new ticket is an old return, so reopen a returning client's return.
 

@@ -49,7 +49,7 @@ def fill_the_clinic():
     return topics, last_id
 
 
-# This makes each call that reads the queue. Add any new one.
+# Add any new call that reads the queue.
 def use_the_clinic(topics, id):
     def seen():
         return call("details/show", id=id)["card"]["version"]
