@@ -4,22 +4,14 @@
 - **Should a check-in warn that its number belongs to a client who left today?** It doesn't. If the desk checks a returning client in afresh, and doesn't reopen their return, the board may suggest its first preparer as its reviewer. The desk could be offered the old return.
 - **How does a volunteer change their email address?** They can't. A new address needs a new name on the roster, and from that second place they may review what they prepared in the first. The same goes for an admin who is let back in by a new ADMIN_EMAIL. An admin could be allowed to give a place a new account.
 - **Is someone free while their return must change hands?** We say no, until it's handed over or put back in the queue. So two such volunteers can each be shown as waiting for the other, until one of them puts theirs back. The board could prompt that, or do it by itself.
-- **Should a coordinator who helped prepare a return keep their other powers over it?** We say yes, since a clinic may have only one. They can take a topic off it, which lets someone with less training review it, or undo its review by adding a topic or by withdrawing and reopening it. Each is in the history. A second coordinator could be required.
 - **Should saying that someone has left the clinic disable their account?** We say no, and only hide them on the roster. Until it's disabled under Accounts, they still see the board, and can change or withdraw any return that nobody has.
 - **Is an invitation in the name of someone who has left meant for them?** We say yes, so a newcomer with that name gets their training and their past. It could be refused until they're marked as having come back.
-- **Should there be a limit on open tickets?** There's none. The server copes with 20,000, but a volunteer's script could add more, and they'd have to be taken off one at a time.
-- **Does a reviewer have to be free to count as "available"?** We say no. They have to be on duty, and may be busy or on a break, since the review comes later. Otherwise half the clinic would sit idle.
-- **May a coordinator start a return that nobody on duty could review?** We say no. The brief's rule is about suggestions, and we hold every assignment to it.
-- **What is the "narrowest" training?** We say the fewest topics, with each topic counting the same.
-- **May one volunteer be suggested for two returns at once?** We say no. The return that arrived first gets them, and a later one gets the narrowest of those who are left.
-- **May the waiting room's display be public?** We say yes, so that no signed-in screen is left in the library. Anyone who can reach the server sees the open ticket numbers and their stages.
-- **May a return be reopened if one of its topics has since been retired?** We say yes. It keeps the topic, so it still needs two people who are trained in it, unless a coordinator takes it off.
 
 ## Rules that always hold
 1. Nobody reviews a return they helped prepare, even after it changes hands or is reopened.
 2. Anyone who was ever given a return to prepare counts as having helped, for good.
-3. A preparer is suggested, or given a return, only if both they and a different volunteer on duty are trained in every topic on it. That other volunteer hasn't helped prepare it.
-4. The suggested preparer is free, and has the narrowest training that's enough.
+3. A preparer is suggested, or given a return, only if both they and a different volunteer on duty are trained in every topic on it. That other volunteer hasn't helped prepare it, and may be busy or on a break. Not even a coordinator can start a return without one.
+4. The suggested preparer is free, and has the narrowest training that's enough. That's the fewest topics, with each counting the same.
 5. A review goes only to someone on duty who is trained in every topic on the return.
 6. Nobody finishes preparing a return, or approves one, that has a topic they aren't trained in.
 7. A return is done only when it has been prepared and then approved, with no topic added in between.
@@ -31,7 +23,7 @@
 13. Only a coordinator takes a topic off a return once work has begun, or reopens one that's done.
 
 ### Who may see and do what
-- **A visitor** can change nothing, and sees only the waiting room's display, with no topics or names. Nobody joins without an invitation.
+- **A visitor** can change nothing, and sees only the waiting room's display. That's public, and has the open ticket numbers and their stages, with no topics or names. Nobody joins without an invitation.
 - **A volunteer** sees the board, the roster and every return. They check tickets in, take work for themselves, move on the return that they have, and take breaks.
 - **A coordinator** can also do those things for anyone. Only a coordinator records training, says who is on duty, changes the list of topics, invites volunteers and sees email addresses.
 - **An admin** is a coordinator who also gives out roles.
@@ -39,12 +31,16 @@
 ## Other rules that you'd notice
 - Between equally narrow volunteers, one who has already worked on the return goes first, and then whoever has gone longest without a return, and then whoever was added to the roster first.
 - Time without a return counts from when the last one left their hands, for any reason, and carries over from day to day. Someone who has never had one has gone longest.
+- Nobody is suggested for two returns at once. The one that arrived first gets them, and a later one gets the narrowest of those who are left.
 - Reviewers are suggested in the same way as preparers. A suggestion isn't binding: anyone who passes the rules can be chosen.
 - Whoever has a return can hand it to someone else, or put it back in the queue, where it keeps its place.
 - A topic that's found midway is always saved, even if nobody on duty is trained in it. A preparer who knows it keeps the return, with a warning if no reviewer is left.
 - A return that's sent back, or gains a topic after preparation, goes to its last preparer if they may take it, or else to the queue.
 - Any volunteer can change the topics of a return that nobody has, or say that its client has left.
 - Any volunteer can reopen a return whose client left. A reopened return joins the back of the queue, to be prepared and reviewed again.
+- A return can be reopened with a topic that has since been retired. It keeps the topic, so it still needs two people who are trained in it, unless a coordinator takes it off.
+- A coordinator who helped prepare a return keeps their other powers over it. They can take a topic off it, or undo its review by adding a topic or by withdrawing and reopening it. Each is in the history.
+- There's no limit on open tickets.
 - A ticket number has up to seven digits, so that a Social Security or full phone number doesn't fit. It can be used again once its return is closed.
 - Someone on a break isn't suggested, but still counts as a possible reviewer.
 - Going off duty, having one's account disabled and ending the day all put unfinished returns back in the queue.
