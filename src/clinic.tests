@@ -33,6 +33,20 @@ pub fn open_clinic() -> Clinic {
   clinic
 }
 
+// Ann and Bo are equals, Cy is trained in everything, and all three are on duty.
+pub fn open_small_clinic() -> Clinic {
+  clinic = Clinic { admin: signed_in("admin") }
+  names: List<Text> = ["Wages", "Pension", "Rental"]
+  for name in names { clinic.admin.send(Server.topics.add(name)) }
+  for (name, breadth) in [("Ann", 1), ("Bo", 1), ("Cy", 3)] {
+    training = clinic.topic_ids(names[..breadth])
+    clinic.admin.send(Server.roster.add(Profile { name, training }))
+    clinic.set_duty(name, :working)
+  }
+
+  clinic
+}
+
 pub fn Clinic.topic_ids(self, names: [Text]) -> List<Text> {
   @admin.send(Server.topics.list()).filter(it => names.has(it.name)).map(it => copy it.id)
 }
@@ -89,6 +103,8 @@ pub fn Clinic.review(self, ticket: Int, name: Str) {
   @give(ticket, name)
   @admin.send(Server.work.approve(@seen(ticket)))
 }
+
+pub fn Clinic.withdraw(self, ticket: Int) { @admin.send(Server.work.withdraw(@seen(ticket))) }
 
 pub fn Clinic.end_day(self) {
   on_duty = @admin.send(Server.board.show()).on_duty.map(it => copy it.id)
