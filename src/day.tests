@@ -1,7 +1,7 @@
 // These scenes do the same things on the server and in notepad.tests, and compare the two each
 // time.
 import calls { CallError, Edit, Seen }
-import server/scenarios { TestClient, anonymous, wait }
+import server/scenarios { TestClient, anonymous, move_clock, wait }
 import ./account { signed_in }
 import ./board
 import ./cards { Card }
@@ -106,6 +106,7 @@ fn Day.send(edit self, client: TestClient, action: Action) {
       on_duty = client.send(Server.board.show()).on_duty.map(it => copy it.id)
       client.send(Server.shifts.end_day(Seen.of(on_duty)))
     }
+    :pass_hours(hours) => move_clock(1h * hours)
   }
 }
 

@@ -22,6 +22,8 @@ pub data Job {
   phase: Phase = :waiting,
   holder: Text? = none,
   helpers: List<Text> = [],
+  closed: Int = 0,
+  closed_in_hour: Int = 0,
 }
 
 pub data Notepad {
@@ -29,6 +31,7 @@ pub data Notepad {
   jobs: List<Job> = [],
   retired: List<Text> = [],
   turn: Int = 0,
+  hour: Int = 0,  // All the turns together take less than one.
 }
 
 pub fn Person.is_here(self) -> Bool { @duty is :working | :on_break }
@@ -60,6 +63,18 @@ pub fn Notepad.place(self, name: Str) -> Int {
 pub fn Notepad.person(self, name: Str) -> Person { @people[@place(name)] }
 
 fn Notepad.queue(self) -> List<Job> { @jobs.filter(it => it.is_open()).sorted_by(it => it.arrived) }
+
+// Which of the jobs was the last to be closed with this number.
+pub fn Notepad.last_closed(self, ticket: Int) -> Int? {
+  List.filled_by(@jobs.size, i => i)
+    .filter(i => @jobs[i].ticket == ticket and not @jobs[i].is_open())
+    .max_by(i => @jobs[i].closed)
+}
+
+pub fn Notepad.has_to_ask_about(self, ticket: Int) -> Bool {
+  job = @jobs[@last_closed(ticket) else return false]
+  job.phase is :withdrawn and not job.helpers.is_empty() and @hour < job.closed_in_hour + 12
+}
 
 fn Notepad.fits(self, person: Person, job: Job) -> Bool {
   if job.is_for_review() { return person.could_review(job) }
@@ -152,6 +167,7 @@ pub type Action =
   | train(name: Text, topics: List<Text>)
   | set_retired(topic: Text, is_retired: Bool)
   | end_day
+  | pass_hours(Int)
 
 pub type Refusal = forbidden | invalid
 
@@ -165,18 +181,19 @@ fn valid_if(condition: Bool) {
 
 // If this fails, it has changed nothing.
 pub fn Notepad.apply(edit self, actor: Person, action: Action) {
-  if action is not :check_in(_, _) | :work_on(_, _) | :set_break(_, _) {
+  if action is not :check_in(_, _) | :work_on(_, _) | :set_break(_, _) | :pass_hours(_) {
     allowed_if(actor.is_coordinator)
   }
 
   match action {
     :check_in(ticket, topics) => {
-      valid_if(@is_unused(ticket) and @may_tick(topics, []))
+      valid_if(@is_unused(ticket) and @may_tick(topics, []) and not @has_to_ask_about(ticket))
       @jobs.push(Job { ticket, topics, arrived: @turn })
     }
     :work_on(index, move) => {
       var job = copy @jobs[index]
       @work_on(edit job, actor, move)
+      if move is :approve | :withdraw { job = Job { ..job, closed: @turn, closed_in_hour: @hour } }
       @write(index, job)
     }
     :set_duty(name, duty) => @set_duty(name, duty)
@@ -193,6 +210,7 @@ pub fn Notepad.apply(edit self, actor: Person, action: Action) {
       if is_retired { @retired.push(topic) }
     }
     :end_day => for name in @names(it => it.is_here()) { @set_duty(name, :off) }
+    :pass_hours(hours) => @hour += hours
   }
 }
 

@@ -81,10 +81,10 @@ fn next_action(edit dice: Rng, notepad: Notepad) -> Action {
   }
 
   if open.is_empty() or (open.size < 4 and dice.chance(0.15)) {
-    return :check_in(some_ticket(edit dice), some_topics(edit dice, 0.3))
+    return check_in(edit dice, notepad)
   }
 
-  match dice.below(50) {
+  match dice.below(56) {
     0 => :end_day
     1..=2 => :set_duty(person.name, one(edit dice, Duty.all))
     3..=4 => :set_break(person.name, dice.chance(0.7))
@@ -99,11 +99,21 @@ fn next_action(edit dice: Rng, notepad: Notepad) -> Action {
       :work_on(index, :reopen(some_ticket(edit dice)))
     13..=14 if dice.choice(closed) is some(index) =>
       :work_on(index, any_move(edit dice, notepad, notepad.jobs[index]))
+    15 => :pass_hours(one(edit dice, [1, 5, 6, 11, 12]))
+    16..=17 => :work_on(one(edit dice, open), :withdraw)
+    18..=20 => check_in(edit dice, notepad)
     else => {
       index = one(edit dice, open)
       :work_on(index, likely_move(edit dice, notepad, notepad.jobs[index]))
     }
   }
+}
+
+// Half the time, the number is one whose client has left.
+fn check_in(edit dice: Rng, notepad: Notepad) -> Action {
+  left = notepad.jobs.filter(it => it.phase is :withdrawn).map(it => it.ticket)
+  ticket = one(edit dice, [some_ticket(edit dice), dice.choice(left) else 1])
+  :check_in(ticket, some_topics(edit dice, 0.3))
 }
 
 fn jobs_where(notepad: Notepad, is_wanted: fn(Job) -> Bool) -> List<Int> {
@@ -153,6 +163,8 @@ type Sight =
   | a_holder_is_retrained
   | a_topic_is_retired
   | the_day_ends_midway
+  | the_desk_has_to_ask
+  | a_client_left_too_long_ago
 
 fn is_seen(
   sight: Sight,
@@ -181,6 +193,11 @@ fn is_seen(
     (:a_holder_is_retrained, :train(name, _), none) => before.jobs.any(it => it.holder == name)
     (:a_topic_is_retired, :set_retired(_, true), none) => true
     (:the_day_ends_midway, :end_day, none) => before.jobs.any(it => it.holder is not none)
+    (:the_desk_has_to_ask, :check_in(ticket, [_, ..]), some(:invalid)) => before.has_to_ask_about(
+      ticket
+    ) and before.jobs.all(it => it.ticket != ticket or not it.is_open())
+    (:a_client_left_too_long_ago, :check_in(ticket, _), none) =>
+      Notepad { ..before, hour: 0 }.has_to_ask_about(ticket)
     else => false
   }
 }
