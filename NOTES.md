@@ -1,7 +1,6 @@
 # Notes
 
 ## Open questions
-- **Should a check-in warn that its number belongs to a client who left today?** It doesn't. If the desk checks a returning client in afresh, and doesn't reopen their return, the board may suggest its first preparer as its reviewer. The desk could be offered the old return.
 - **How does a volunteer change their email address?** They can't. A new address needs a new name on the roster, and from that second place they may review what they prepared in the first. The same goes for an admin who is let back in by a new ADMIN_EMAIL. An admin could be allowed to give a place a new account.
 - **Is someone free while their return must change hands?** We say no, until it's handed over or put back in the queue. So two such volunteers can each be shown as waiting for the other, until one of them puts theirs back. The board could prompt that, or do it by itself.
 - **Should saying that someone has left the clinic disable their account?** We say no, and only hide them on the roster. Until it's disabled under Accounts, they still see the board, and can change or withdraw any return that nobody has.
@@ -38,6 +37,8 @@
 - A return that's sent back, or gains a topic after preparation, goes to its last preparer if they may take it, or else to the queue.
 - Any volunteer can change the topics of a return that nobody has, or say that its client has left.
 - Any volunteer can reopen a return whose client left. A reopened return joins the back of the queue, to be prepared and reviewed again.
+- A check-in looks at the most recently closed return with its number. If that had been started, and its client left less than 12 hours ago, the desk sees its topics and when it was taken off, and nothing is saved until it chooses. "Same client" reopens it, with any further topics that were ticked, and "Different client" makes a new return.
+- The desk's choice is refused if that return has changed since it was shown, or another has been closed with its number. It isn't refused because the 12 hours have run out meanwhile.
 - A return can be reopened with a topic that has since been retired. It keeps the topic, so it still needs two people who are trained in it, unless a coordinator takes it off.
 - A coordinator who helped prepare a return keeps their other powers over it. They can take a topic off it, or undo its review by adding a topic or by withdrawing and reopening it. Each is in the history.
 - There's no limit on open tickets.

@@ -51,7 +51,9 @@ In src/random_day.tests, seven people with overlapping training work, and try wh
 
 test/long_queue.py, which needs Python 3.9 or later, runs the built server with 20,000 open returns and 40 volunteers on duty. Each call has to answer within 10 seconds.
 
-The app can't know that two names on the roster are one person, or that a new ticket is an old return, so reopen a returning client's return.
+### What it can't know
+- Check-in asks about a client who comes back with the same number in less than 12 hours. A client with another number, or who comes back later, isn't recognized, so reopen their return under **Returns**. Correcting a ticket's number doesn't ask either.
+- It can't know that two names on the roster are one person.
 
 ## The code
 - src/tax_return.stet, volunteer.stet and topic.stet are the saved rows, and state.stet and rules.stet have the rules for changing them.

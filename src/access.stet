@@ -150,6 +150,25 @@ pub fn State.times_done(self, _viewer: Viewer, since: Moment) -> List<Moment> {
   @returns.all_by(it => it.done_at).from(since).map(row => row.value().since)
 }
 
+// Of the returns that had this number when they were closed, the one that was closed last.
+pub fn State.last_closed(self, _viewer: Viewer, ticket: Int) -> Return? {
+  claim if result is some(last) { @was_closed_as(ticket, last) }
+  claim every work: Return {
+    if @was_closed_as(ticket, work) { result is some(last) and work.since <= last.since }
+  }
+
+  @returns
+    .all_with_key(it => it.closed_ticket, ticket)
+    .values()
+    .max_by(it => (it.since, it.arrived))
+}
+
+pub spec fn State.was_closed_as(self, ticket: Int, work: Return) -> Bool {
+  work.ticket == ticket
+    and work.stage is :done(_) | :withdrawn
+    and any id: ReturnId { @returns.row(id) == work }
+}
+
 pub fn State.check_ticket_is_free(self, id: Str, ticket: Int) {
   if @returns.find(it => it.open_ticket, ticket) is some((other_id, _)) and other_id != id {
     fail calls.invalid("Ticket {ticket} is already on the board.")

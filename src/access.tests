@@ -58,6 +58,10 @@ test "only a coordinator can tell what a volunteer's email address is" with scen
     admin.send(Server.work.finish(clinic.seen(2)))
     clinic.give(2, "Bo")
     bo.send(Server.work.approve(clinic.seen(2)))
+    clinic.give(1, "Cy")
+    clinic.withdraw(1)
+    earlier = bo.send(Server.intake.earlier(1)) else never
+    _ = bo.send(Server.intake.check_in_again(Seen.of(earlier.version), :same, Slip { ticket: 1 }))
     clinic.end_day()
   })
 }

@@ -83,6 +83,14 @@ fn Day.send(edit self, client: TestClient, action: Action) {
         client.send(Server.intake.check_in(slip))
       }))
     }
+    :check_in_again(ticket, names, is_same) => {
+      asked = client.send(Server.intake.earlier(ticket)) else panic("the desk isn't asked")
+      (seen, slip) = (Seen.of(asked.version), Slip { ticket, topics: @clinic.topic_ids(names) })
+      id = client.send(
+        Server.intake.check_in_again(seen, if is_same { :same } else { :different }, slip)
+      )
+      if not is_same { @return_ids.push(id) }
+    }
     :work_on(index, move) => @send_move(client, @return_ids[index], move)
     :set_duty(name, duty) => client.send(Server.shifts.set_duty(@clinic.id(name), duty))
     :set_break(name, is_on) => client.send(Server.shifts.set_break(@clinic.id(name), is_on))
@@ -133,7 +141,7 @@ fn Day.send_move(self, client: TestClient, id: Text, move: Move) {
 }
 
 // The preview has to show the card that `save` leads to, or else refuse as it does. It isn't told
-// the ticket's number, so it can't foresee a clash.
+// the ticket's number, so it can't foresee a clash or a client who may be back.
 fn save_as_previewed(
   client: TestClient,
   id: Text?,
@@ -144,6 +152,7 @@ fn save_as_previewed(
   saved_id = save() catch e {
     expect preview == :refused(e.message)
       or e.message == "Ticket {slip.ticket} is already on the board."
+      or e.code == "may_be_back"
     fail e
   }
 

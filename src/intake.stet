@@ -1,23 +1,107 @@
 // A return's ticket number and topics, as they're ticked at the desk and as they turn out later.
-import calls { Edit }
+import calls { Edit, Seen }
 import server/backend { Now, Tx, User }
-import ./cards { Card, Desk }
+import ./cards { Card, Desk, Version }
 import ./state { State, Viewer }
 import ./tax_return { Return, ReturnId, Stamp, Ticket }
 import ./topic { TopicId }
-import ./work { check_is_open, sent_back }
+import ./work { check_is_open, reopened, sent_back }
 
 pub data Slip { ticket: Ticket, topics: List<TopicId> = [] }
 
 fn Slip.new(saved: Return) -> Slip { Slip { ticket: saved.ticket, topics: saved.topics } }
 
+// ## Checking in
+
 export mutation check_in(edit db: State, edit tx: Tx, slip: Slip) -> ReturnId {
+  claim if succeeds { not may_be_back(old db, slip.ticket, old tx.now) }
+
   (actor, id) = (db.actor(tx), tx.new_id())
-  db.check_ticket_is_free(id, slip.ticket)
-  topics = checked_topics(db, actor, slip.topics, [])
-  db.add_return(Return(id, slip.ticket, topics, Stamp { at: tx.now, by: actor.id }))
+  added = new_return(db, actor, id, slip, Stamp { at: tx.now, by: actor.id })
+  if return_to_ask_about(db, actor, slip.ticket, tx.now) is not none {
+    fail calls.invalid("Say whether this is the same client.").with_code("may_be_back")
+  }
+
+  db.add_return(added)
   id
 }
+
+// The last return that was closed with this number had been started, and its client has just left.
+spec fn may_be_back(db: State, ticket: Int, now: Moment) -> Bool {
+  any left: Return {
+    db.was_closed_as(ticket, left)
+      and left.stage is :withdrawn
+      and left.preparers.size > 0
+      and now - left.since < 12h
+      and every other: Return {
+        if db.was_closed_as(ticket, other) { other == left or other.since < left.since }
+      }
+  }
+}
+
+fn new_return(db: State, viewer: Viewer, id: Str, slip: Slip, stamp: Stamp) -> Return {
+  db.check_ticket_is_free(id, slip.ticket)
+  Return(id, slip.ticket, checked_topics(db, viewer, slip.topics, []), stamp)
+}
+
+const time_to_come_back = 12h
+
+// If its client is back, a new return would forget who mustn't review it.
+fn return_to_ask_about(db: State, viewer: Viewer, ticket: Int, now: Moment) -> Return? {
+  last = try db.last_closed(viewer, ticket)
+  if last.stage is not :withdrawn or last.preparers.is_empty() { return none }
+  if now - last.since < time_to_come_back { last } else { none }
+}
+
+// What the desk is shown of that return.
+pub data Earlier { version: Version, ticket: Ticket, topics: List<Text>, taken_off: Moment }
+
+export query earlier(user: User, db: State, now: Now, ticket: Ticket) -> Earlier? {
+  desk = Desk(db, db.viewer(user))
+  last = try return_to_ask_about(db, desk.viewer, ticket, now)
+  topics = desk.topic_names(last.topics)
+  Earlier { version: Version(last), ticket, topics, taken_off: last.since }
+}
+
+pub type Client = same | different
+
+// A check-in with the desk's answer about the earlier return that it has `seen`.
+export mutation check_in_again(
+  edit db: State,
+  edit tx: Tx,
+  seen: Seen<Version>,
+  client: Client,
+  slip: Slip,
+) -> ReturnId {
+  actor = db.actor(tx)
+  saved = db.tax_return(actor, seen.value.id)
+  message: Text = if saved.stage.is_open() {
+    "That return is already back on the board, as ticket {saved.ticket}."
+  } else {
+    "Someone has just changed that return. Press Check in to take another look."
+  }
+
+  seen.check_unchanged(Version(saved), message: message)
+  if db.last_closed(actor, slip.ticket)?.id != saved.id {
+    fail calls.invalid("There's a later ticket {slip.ticket}. Press Check in to take another look.")
+  }
+
+  stamp = Stamp { at: tx.now, by: actor.id }
+  match client {
+    :same => {
+      queued = reopened(db, actor, saved, slip.ticket, stamp)
+      db.save_return(with_topics(db, actor, queued, saved.topics + slip.topics, stamp))
+      saved.id
+    }
+    :different => {
+      id = tx.new_id()
+      db.add_return(new_return(db, actor, id, slip, stamp))
+      id
+    }
+  }
+}
+
+// ## Changing a slip
 
 // A topic that's found midway is a fact, so it's saved even if nobody on duty is trained in it.
 export mutation amend(edit db: State, edit tx: Tx, id: ReturnId, change: Edit<Slip>) -> Slip {

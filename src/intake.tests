@@ -1,9 +1,11 @@
 import test_tabs { css }
+import server/saved_state
 import server/scenarios { wait }
 import ./account { joined }
 import ./board { headline, on_card, press_yours }
 import ./clinic { open_clinic }
 import ./main { play }
+import ./state
 import ./topics
 
 with scenarios
@@ -85,6 +87,18 @@ test "a mistyped number can be corrected, but not to one that's in use" with tes
     tab.click("Save")
     expect tab.texts(css(".ticket h3")) == ["Ticket 1", "Ticket 2"]
   })
+}
+
+// A scene's requests take time, so it can't hit the very moment.
+test "a client who left exactly 12 hours ago isn't asked about" {
+  var db = state.sample_state()
+  stamp = Stamp { at: Moment.epoch(), by: "ann" }
+  started = Return("1", 7, ["wages"], stamp).given_to("ann", stamp)
+  db.save_return(started.moved(:withdrawn, :withdrawn, stamp))
+
+  viewer = db.actor(saved_state.fake_tx("ann", stamp.at))
+  expect return_to_ask_about(db, viewer, 7, stamp.at + 12h - 1ms) is not none
+  expect return_to_ask_about(db, viewer, 7, stamp.at + 12h) is none
 }
 
 // ## Finding another topic

@@ -66,7 +66,8 @@ fn Notepad.queue(self) -> List<Job> { @jobs.filter(it => it.is_open()).sorted_by
 
 // Which of the jobs was the last to be closed with this number.
 pub fn Notepad.last_closed(self, ticket: Int) -> Int? {
-  List.filled_by(@jobs.size, i => i)
+  List
+    .filled_by(@jobs.size, i => i)
     .filter(i => @jobs[i].ticket == ticket and not @jobs[i].is_open())
     .max_by(i => @jobs[i].closed)
 }
@@ -160,6 +161,7 @@ pub type Move =
 
 pub type Action =
   | check_in(ticket: Int, topics: List<Text>)
+  | check_in_again(ticket: Int, topics: List<Text>, is_same_client: Bool)
   | work_on(job: Int, move: Move)
   | set_duty(name: Text, duty: Duty)
   | set_break(name: Text, is_on_break: Bool)
@@ -181,14 +183,29 @@ fn valid_if(condition: Bool) {
 
 // If this fails, it has changed nothing.
 pub fn Notepad.apply(edit self, actor: Person, action: Action) {
-  if action is not :check_in(_, _) | :work_on(_, _) | :set_break(_, _) | :pass_hours(_) {
-    allowed_if(actor.is_coordinator)
-  }
+  is_for_anyone = action is :check_in(_, _)
+    | :check_in_again(_, _, _)
+    | :work_on(_, _)
+    | :set_break(_, _)
+    | :pass_hours(_)
+  allowed_if(is_for_anyone or actor.is_coordinator)
 
   match action {
     :check_in(ticket, topics) => {
       valid_if(@is_unused(ticket) and @may_tick(topics, []) and not @has_to_ask_about(ticket))
       @jobs.push(Job { ticket, topics, arrived: @turn })
+    }
+    :check_in_again(ticket, topics, false) => {
+      valid_if(@is_unused(ticket) and @may_tick(topics, []))
+      @jobs.push(Job { ticket, topics, arrived: @turn })
+    }
+    :check_in_again(ticket, ticked, true) => {
+      index = @last_closed(ticket) else panic("the desk wasn't asked")
+      var job = copy @jobs[index]
+      topics = all_topics.filter(it => job.topics.has(it) or ticked.has(it))
+      @work_on(edit job, actor, :reopen(ticket))
+      @work_on(edit job, actor, :amend(ticket, topics))
+      @write(index, job)
     }
     :work_on(index, move) => {
       var job = copy @jobs[index]

@@ -113,7 +113,12 @@ fn next_action(edit dice: Rng, notepad: Notepad) -> Action {
 fn check_in(edit dice: Rng, notepad: Notepad) -> Action {
   left = notepad.jobs.filter(it => it.phase is :withdrawn).map(it => it.ticket)
   ticket = one(edit dice, [some_ticket(edit dice), dice.choice(left) else 1])
-  :check_in(ticket, some_topics(edit dice, 0.3))
+  topics = some_topics(edit dice, 0.3)
+  if notepad.has_to_ask_about(ticket) and dice.chance(0.7) {
+    return :check_in_again(ticket, topics, dice.chance(0.6))
+  }
+
+  :check_in(ticket, topics)
 }
 
 fn jobs_where(notepad: Notepad, is_wanted: fn(Job) -> Bool) -> List<Int> {
@@ -164,6 +169,8 @@ type Sight =
   | a_topic_is_retired
   | the_day_ends_midway
   | the_desk_has_to_ask
+  | a_client_is_back
+  | a_number_has_a_new_client
   | a_client_left_too_long_ago
 
 fn is_seen(
@@ -196,6 +203,8 @@ fn is_seen(
     (:the_desk_has_to_ask, :check_in(ticket, [_, ..]), some(:invalid)) => before.has_to_ask_about(
       ticket
     ) and before.jobs.all(it => it.ticket != ticket or not it.is_open())
+    (:a_client_is_back, :check_in_again(_, _, true), none) => true
+    (:a_number_has_a_new_client, :check_in_again(_, _, false), none) => true
     (:a_client_left_too_long_ago, :check_in(ticket, _), none) =>
       Notepad { ..before, hour: 0 }.has_to_ask_about(ticket)
     else => false

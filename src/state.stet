@@ -30,11 +30,13 @@ pub data ReturnIndexes {
   open_ticket: store.Index<Int>,
   holder: store.Index<VolunteerId>,
   done_at: store.Index<Moment>,
+  closed_ticket: store.Index<Int>,
 }
 
 pub ReturnIndexes is store.Indexes<ReturnId, Return> {
   fn add_keys(edit self, _id: ReturnId, row: Return) {
     if row.stage.is_open() { @open_ticket.add_unique(row.ticket) }
+    if not row.stage.is_open() { @closed_ticket.add(row.ticket) }
     if row.stage.holder() is some(id) { @holder.add_unique(id) }
     if row.stage is :done(_) { @done_at.add(row.since) }
   }

@@ -6,7 +6,7 @@ fn volunteer(id: Str, training: List<Text>) -> Volunteer {
   Volunteer { id, name: "Someone", training, duty: :working, account: Text(id) }
 }
 
-fn sample_state() -> State {
+pub fn sample_state() -> State {
   var sample = State {}
   sample.save_topic(Topic { id: "wages", name: "Wages" })
   sample.save_topic(Topic { id: "farming", name: "Farming" })

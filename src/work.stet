@@ -73,14 +73,18 @@ export mutation withdraw(edit db: State, edit tx: Tx, seen: Seen<Version>) {
   db.save_return(work.moved(:withdrawn, :withdrawn, stamp))
 }
 
-// It goes to the back of the queue, under the ticket that its client has now.
 export mutation reopen(edit db: State, edit tx: Tx, seen: Seen<Version>, ticket: Ticket) {
   (work, stamp) = begin(db, tx, seen, :amend)
+  db.save_return(reopened(db, db.actor(tx), work, ticket, stamp))
+}
+
+// It goes to the back of the queue, under the ticket that its client has now.
+pub fn reopened(db: State, viewer: Viewer, work: Return, ticket: Ticket, stamp: Stamp) -> Return {
   if work.stage.is_open() { fail calls.invalid("That return is still on the board.") }
-  if work.stage is :done(_) { db.actor(tx).check_may(:overrule, work) }
+  if work.stage is :done(_) { viewer.check_may(:overrule, work) }
   db.check_ticket_is_free(work.id, ticket)
-  reopened = work.moved(:waiting, :reopened, stamp).renumbered(ticket, stamp)
-  db.save_return(Return { ..reopened, arrived: stamp.at })
+  queued = work.moved(:waiting, :reopened, stamp).renumbered(ticket, stamp)
+  Return { ..queued, arrived: stamp.at }
 }
 
 pub fn check_is_open(work: Return) {

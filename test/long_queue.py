@@ -74,6 +74,8 @@ def use_the_clinic(topics, id):
     assert call("shifts/warnings", id=preparer) == [f"Ticket {TICKETS} will go back in the queue."]
     call("shifts/end_day", on_duty=volunteers)
     call("work/withdraw", seen=seen())
+    earlier = call("intake/earlier", ticket=TICKETS)
+    assert call("intake/check_in_again", seen=earlier["version"], client="same", slip=slip) == id
 
 
 settings = {"DATA": "data", "ADMIN_EMAIL": ADMIN["email"], "ADMIN_PASSWORD": ADMIN["password"]}

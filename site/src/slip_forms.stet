@@ -1,31 +1,63 @@
 // The dialogs for a return's ticket number and topics.
-import calls
+import calls { Seen }
 import editing { Draft }
+import locale
 import widgets/dialog
 import ../../src/cards { Card }
-import ../../src/intake { Slip }
+import ../../src/intake { Client, Earlier, Slip }
 import ../../src/topics
 import ./layout { Field, FormButtons }
 import ./return_card { Outlook }
-import ./topic_parts { TopicBoxes }
+import ./topic_parts { TopicBoxes, TopicTags }
 
 pub view CheckIn(on.close) {
   var draft = Draft<Slip>.blank()
 
+  // This doesn't follow the server, so that an answer is about the return as the desk saw it.
+  var earlier: Earlier? = none
+
+  fn check_in(slip: Slip) {
+    _ = await Server.intake.check_in(slip) catch e {
+      if e.code == "may_be_back" { @earlier = await Server.intake.earlier(slip.ticket) }
+      fail e
+    }
+
+    await on.close()
+  }
+
+  fn answer(asked: Earlier, client: Client) {
+    slip = Slip { ticket: asked.ticket, topics: @draft.topics.value() else [] }
+
+    // allow(unchecked-edit): No refresh changes `earlier`.
+    _ = await Server.intake.check_in_again(Seen.of(asked.version), client, slip)
+    await on.close()
+  }
+
   <dialog.Dialog aria-label="New ticket" on.close={on.close()}>
-    <form
-      edits={edit @draft}
-      key={1}
-      on.submit={
-        _ = await Server.intake.check_in(form)
-        on.close()
-      }
-    >
+    <form edits={edit @draft} key={1} on.submit={await check_in(form)}>
       <h2>"New ticket"</h2>
       <SlipFields slip={edit @draft} card={none}/>
+      if @earlier is some(asked) and @draft.ticket.value() == asked.ticket {
+        <Question earlier={asked} on.answer={await answer(asked, value)}/>
+      } else {
+        <Forecast ticked={@draft.topics.value() else []} card={none}/>
+      }
       <FormButtons accept="Check in" on.cancel={on.close()}/>
     </form>
   </dialog.Dialog>
+}
+
+// Neither button submits the form, since Enter would then choose for the desk.
+view Question(earlier: Earlier, on.answer: Client) {
+  <div class="preview question" role="alert">
+    <p class="verdict">"Is the client who had ticket {earlier.ticket} back?"</p>
+    <p>"Their return was taken off the board on {locale.date_time(earlier.taken_off)}."</p>
+    <TopicTags names={earlier.topics}/>
+    <div class="row">
+      <button type="button" on.click={await on.answer(:same)}>"Same client"</button>
+      <button type="button" on.click={await on.answer(:different)}>"Different client"</button>
+    </div>
+  </div>
 }
 
 pub view ChangeTopics(card: Card, on.close) {
@@ -42,6 +74,7 @@ pub view ChangeTopics(card: Card, on.close) {
     >
       <h2>"Topics on ticket {card.ticket}"</h2>
       <SlipFields slip={edit @draft} card={copy card}/>
+      <Forecast ticked={@draft.topics.value() else []} card={copy card}/>
       <FormButtons accept="Save" on.cancel={on.close()}/>
     </form>
   </dialog.Dialog>
@@ -50,9 +83,6 @@ pub view ChangeTopics(card: Card, on.close) {
 // `card` is the return as it's saved, unless it's a new one.
 view SlipFields(edit slip: Draft<Slip>, card: Card?) {
   live all_topics = Server.topics.list()
-  live ticked = @slip.topics.value() else []
-  live latest = Server.intake.preview(card?.version.id, @ticked)
-  live preview = calls.keep_previous(@latest)
 
   <Field
     label="Ticket number"
@@ -69,8 +99,14 @@ view SlipFields(edit slip: Draft<Slip>, card: Card?) {
       ticked={edit @slip.topics}
     />
   }
+}
+
+view Forecast(ticked: List<Text>, card: Card?) {
+  live latest = Server.intake.preview(card?.version.id, ticked)
+  live preview = calls.keep_previous(@latest)
+
   <div class="preview" role="status">
-    if @ticked.is_empty() {
+    if ticked.is_empty() {
       <p class="muted">"Tick its topics to see who could take it."</p>
     } else if @latest.failure is some(failure) {
       <p class="muted">{failure.message}</p>
