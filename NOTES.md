@@ -1,13 +1,12 @@
 # Notes
 
 ## Open questions
-- **How does a volunteer change their email address?** They can't. A new address needs a new name on the roster, and from that second place they may review what they prepared in the first. The same goes for an admin who is let back in by a new ADMIN_EMAIL. An admin could be allowed to give a place a new account.
 - **Is someone free while their return must change hands?** We say no, until it's handed over or put back in the queue. So two such volunteers can each be shown as waiting for the other, until one of them puts theirs back. The board could prompt that, or do it by itself.
 - **Should saying that someone has left the clinic disable their account?** We say no, and only hide them on the roster. Until it's disabled under Accounts, they still see the board, and can change or withdraw any return that nobody has.
 - **Is an invitation in the name of someone who has left meant for them?** We say yes, so a newcomer with that name gets their training and their past. It could be refused until they're marked as having come back.
 
 ## Rules that always hold
-1. Nobody reviews a return they helped prepare, even after it changes hands or is reopened.
+1. Nobody reviews a return they helped prepare, even after it changes hands, its client comes back or their own address changes.
 2. Anyone who was ever given a return to prepare counts as having helped, for good.
 3. A preparer is suggested, or given a return, only if both they and a different volunteer on duty are trained in every topic on it. That other volunteer hasn't helped prepare it, and may be busy or on a break. Not even a coordinator can start a return without one.
 4. The suggested preparer is free, and has the narrowest training that's enough. That's the fewest topics, with each counting the same.
@@ -20,12 +19,13 @@
 11. No return is deleted, and its history is only added to. Each change to it goes there, with who recorded it.
 12. A coordinator who helped prepare a return can't approve it or send it back, even in its reviewer's name. They can still add a topic, which sends it back.
 13. Only a coordinator takes a topic off a return once work has begun, or reopens one that's done.
+14. Every account that can sign in has exactly one place on the roster, and no place has two.
 
 ### Who may see and do what
 - **A visitor** can change nothing, and sees only the waiting room's display. That's public, and has the open ticket numbers and their stages, with no topics or names. Nobody joins without an invitation.
 - **A volunteer** sees the board, the roster and every return. They check tickets in, take work for themselves, move on the return that they have, and take breaks.
 - **A coordinator** can also do those things for anyone. Only a coordinator records training, says who is on duty, changes the list of topics, invites volunteers and sees email addresses.
-- **An admin** is a coordinator who also gives out roles.
+- **An admin** is a coordinator who also gives out roles and changes people's addresses.
 
 ## Other rules that you'd notice
 - Between equally narrow volunteers, one who has already worked on the return goes first, and then whoever has gone longest without a return, and then whoever was added to the roster first.
@@ -47,6 +47,9 @@
 - Going off duty, having one's account disabled and ending the day all put unfinished returns back in the queue.
 - Nobody goes off duty by the clock. The board points out anyone who came on duty over 12 hours ago.
 - A volunteer needs no account. An invitation in a name that's on the roster goes to that volunteer's place, and otherwise a name that's already there is refused.
+- To change someone's address, their account is disabled, and then an admin invites the new address in their name. It gets their place, with its training and its past, and the role that the invitation gives. Any other invitation for someone who has an account is refused, and says how to do this.
+- The old account stays disabled for good, and Accounts shows that it was replaced. Its address can't be invited again, unless it was only an invitation and is deleted.
+- If the invitation to a new address is deleted, it still takes an admin to send another.
 - Names that differ only in case, spacing or invisible characters are the same name, for volunteers and for topics.
 - An address can be invited again only in the same name. To give it to someone else, delete its invitation first.
 - A topic can't be retired while an open return has it. A retired one can't be ticked, and doesn't count toward how broad someone's training is. It keeps its box in a form that already has it, including a volunteer's training.

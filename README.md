@@ -11,7 +11,7 @@ Open http://127.0.0.1:8081 and sign in with those. Then:
 1. Under **Topics**, start with the usual ten, or add your own.
 2. Under **Volunteers**, change "Admin" to your name, add the others with their training, and put them on duty.
 3. On the **Board**, check in a ticket.
-4. Under **Accounts**, invite whoever wants to work from their own screen. `stet run` prints the mail that it would send. Any admin can demote or disable the others.
+4. Under **Accounts**, invite whoever wants to work from their own screen. `stet run` prints the mail that it would send. Any admin can demote or disable the others. To change someone's address, disable their account, and as an admin invite the new address in the same name.
 
 **Returns** lists every return with its history. Clients can follow their numbers at /waiting-room, without an account.
 
@@ -53,7 +53,7 @@ test/long_queue.py, which needs Python 3.9 or later, runs the built server with 
 
 ### What it can't know
 - Check-in asks about a client who comes back with the same number in less than 12 hours. A client with another number, or who comes back later, isn't recognized, so reopen their return under **Returns**. Correcting a ticket's number doesn't ask either.
-- It can't know that two names on the roster are one person.
+- It can't know that two names on the roster are one person. That includes an admin who is let back in by a new ADMIN_EMAIL, whose new place knows nothing of what they prepared. To work on returns, they should get their old place back by a change of address.
 
 ## The code
 - src/tax_return.stet, volunteer.stet and topic.stet are the saved rows, and state.stet and rules.stet have the rules for changing them.

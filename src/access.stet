@@ -3,7 +3,12 @@
 part of state
 
 // A caller who is signed in. Only this module can make one, so a query can't skip the check.
-pub check Viewer { pub readonly id: VolunteerId, pub readonly is_coordinator: Bool, account: Text }
+pub check Viewer {
+  pub readonly id: VolunteerId,
+  pub readonly is_coordinator: Bool,
+  pub readonly is_admin: Bool,
+  account: Text,
+}
 
 pub fn State.viewer(self, user: User) -> Viewer { @viewer_for(user.id, user.role) }
 
@@ -12,7 +17,7 @@ pub fn State.actor(self, tx: saved_state.Tx) -> Viewer { @viewer_for(tx.user_id,
 
 fn State.viewer_for(self, account: Str, role: Int) -> Viewer {
   own = @volunteer_with_account(account) else fail calls.forbidden("You aren't on the roster.")
-  Viewer { id: own.id, is_coordinator: is_coordinator(role), account }
+  Viewer { id: own.id, is_coordinator: is_coordinator(role), is_admin: is_admin(role), account }
 }
 
 // ## Topics
@@ -51,11 +56,20 @@ pub fn State.volunteer_to_speak_for(self, viewer: Viewer, id: Str) -> Volunteer 
   found
 }
 
-// These two take no Viewer, since they're also needed while an account is being made.
+// These take no Viewer, since they're also needed while an account is being made or changed.
 pub fn State.volunteer_with_account(self, account: Str) -> Volunteer? {
   (id, found) = try @volunteers.find(it => it.account, account)
   if found.id != id { panic("a volunteer is saved under their id") }
   found
+}
+
+// Whoever had this account, until they changed their address.
+pub fn State.volunteer_who_replaced(self, account: Str) -> Volunteer? {
+  @volunteers.get(try @replaced_accounts.get(account))
+}
+
+pub fn State.has_changed_address(self, id: Str) -> Bool {
+  @replaced_accounts.all().values().any(place => place == id)
 }
 
 pub fn State.volunteer_named(self, name: Str) -> Volunteer? {

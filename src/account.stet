@@ -3,7 +3,10 @@ import server/backend { Password, Session, User }
 import ./roles { Role }
 import ./state { database, State }
 
-pub fn name_of(db: State, user_id: Str) -> Text { db.volunteer_with_account(user_id)?.name else "" }
+pub fn name_of(db: State, user_id: Str) -> Text {
+  person = db.volunteer_with_account(user_id) else db.volunteer_who_replaced(user_id)
+  person?.name else ""
+}
 
 export query my_name(user: User, db: State) -> Text { name_of(db, user.id) }
 

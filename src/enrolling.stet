@@ -7,10 +7,12 @@ import ./volunteer { Volunteer, VolunteerName }
 
 pub fn check_name_is_free(db: State, id: Str, name: Str) {
   if db.volunteer_named(name) is some(other) and other.id != id {
-    fail calls.invalid(
-      "{other.name} is already on the roster. If this is someone else, add an initial."
-    )
+    fail calls.invalid(name_is_taken(other))
   }
+}
+
+fn name_is_taken(by: Volunteer) -> Text {
+  "{by.name} is already on the roster. If this is someone else, add an initial."
 }
 
 // An admin from the server's settings has no name, until they change this one on the roster.
@@ -22,7 +24,7 @@ pub fn add_admin(edit db: State, edit tx: Tx, account: Str) {
     name = "Admin {number}"
   }
 
-  db.save_volunteer(Volunteer { id: tx.new_id(), name, account: Text(account) })
+  db.add_volunteer(Volunteer { id: tx.new_id(), name, account: Text(account) })
 }
 
 // Someone who is on the roster under this name keeps their place, with its training and its past.
@@ -34,13 +36,32 @@ pub fn add_invited(edit db: State, edit tx: Tx, account: Str, name: VolunteerNam
     )
   }
 
-  place = match named {
-    some(saved) if saved.account is none or saved.account == account => saved
-    else => Volunteer { id: tx.new_id(), name }
+  id = named?.id else {
+    db.add_volunteer(Volunteer { id: tx.new_id(), name, account: Text(account) })
+    return
   }
 
-  check_name_is_free(db, place.id, name)
+  place = db.volunteer(db.actor(tx), id)
+  if place.account != account { give_up_old_address(edit db, tx, place) }
   db.save_volunteer(Volunteer { ..place, name, account: Text(account) })
+}
+
+// Deleting the invitation to a new address doesn't leave the choice of another to a coordinator.
+fn give_up_old_address(edit db: State, tx: Tx, place: Volunteer) {
+  if place.account is none and not db.has_changed_address(place.id) { return }
+  is_in_use = place.account is some(account) and tx.members.get(account)?.disabled == false
+  if is_in_use or not db.actor(tx).is_admin {
+    how = "To change their address, disable their account, and have an admin invite the new one."
+    fail calls.invalid("{name_is_taken(place)} {how}")
+  }
+
+  if place.account is some(account) { db.mark_replaced(account, place.id) }
+}
+
+pub fn check_may_enable(db: State, account: Str) {
+  if db.volunteer_who_replaced(account) is some(person) {
+    fail calls.invalid("That account was replaced when {person.name} changed their address.")
+  }
 }
 
 pub fn remove_account(edit db: State, account: Str) {

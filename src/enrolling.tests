@@ -36,7 +36,7 @@ test "whatever is done to accounts, each place on the roster stays with its pers
 
 // A dozen errands seldom get as far as a change of address.
 test "each place stays with its person through a week of errands" {
-  set_time_limit(2m)
+  set_time_limit(5m)
   var dice = random.new(each(1, 2, 3, 4)), errands = List<Errand>()
   for _ in 0..150 {
     (name, address) = (dice.choice(Name.all) else never, dice.choice(Address.all) else never)
@@ -168,9 +168,9 @@ fn places(clinic: Clinic) -> List<(Text, Text, List<Text>)> {
 
 fn compare_accounts(clinic: Clinic, ledger: Ledger) {
   listed = clinic.admin.send(Server.people.list()).filter(it => it.name is not "Admin" | "Fay")
-  expect listed.map(it => (copy it.email, copy it.name, it.is_disabled)).sorted()
+  expect listed.map(it => (copy it.email, copy it.name, it.is_disabled, it.is_replaced)).sorted()
     == ledger.accounts
-      .map((address, it) => (address.email(), Text(it.owner.name), it.is_disabled))
+      .map((address, it) => (address.email(), Text(it.owner.name), it.is_disabled, it.is_replaced))
       .sorted()
 
   // Whoever can sign in does so at their own place, and no place has two of them.

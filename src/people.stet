@@ -37,6 +37,7 @@ pub data Person {
   role: Role,
   is_invited: Bool,
   is_disabled: Bool,
+  is_replaced: Bool,
   may_change: Bool,
 }
 
@@ -48,6 +49,7 @@ export query list(staff: Staff) -> List<Person> {
     role: roles.with_rank(member.role),
     is_invited: member.invited,
     is_disabled: member.disabled,
+    is_replaced: database.state().volunteer_who_replaced(member.id) is not none,
     may_change: member.role < staff.role
       or (member.role == staff.role and staff.role >= Role.admin.rank() and member.id != staff.id),
   })
@@ -88,7 +90,7 @@ export mutation set_role(staff: Staff, edit _db: State, edit tx: Tx, id: Text, r
   members.set_role(edit tx, id, role.rank(), members.as_staff(staff), database)
 }
 
-// For someone who has left. They go off duty, are signed out and can't sign in.
+// Someone who is disabled goes off duty, is signed out and can't sign in.
 export mutation set_disabled(
   staff: Staff,
   edit db: State,
@@ -102,6 +104,7 @@ export mutation set_disabled(
       shifts.send_home(edit db, db.actor(tx), tx.now, person.id)
     }
   } else {
+    enrolling.check_may_enable(db, id)
     members.enable(edit tx, id, members.as_staff(staff), database)
   }
 }

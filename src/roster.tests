@@ -30,7 +30,8 @@ test "nobody is on the roster twice, or is given someone else's place" {
     refusal = "ann is already on the roster. If this is someone else, add an initial."
     expect admin.send(Server.roster.add(Profile { name: " ANN" })) fails e and e.message == refusal
     expect admin.send(Server.people.invite("Ann", "other@example.com", :volunteer)) fails e
-      and e.message == refusal
+      and e.message
+        == "{refusal} To change their address, disable their account, and have an admin invite the new one."
 
     own = copy admin.send(Server.roster.list())[0]
     renaming = Server.roster.update(own.id, Edit.of(own.profile, Profile { name: "Ann" }))

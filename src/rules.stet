@@ -3,10 +3,12 @@
 part of state
 
 fn is_coordinator(role: Int) -> Bool { role >= Role.coordinator.rank() }
+fn is_admin(role: Int) -> Bool { role >= Role.admin.rank() }
 
-// access.stet uses that too, so a slip in it would otherwise pass the rules.
+// access.stet uses those too, so a slip in one would otherwise pass the rules.
 claim every role: Role {
   is_coordinator(role.rank()) == (role is :coordinator | :admin)
+    and is_admin(role.rank()) == (role is :admin)
 }
 
 fn topics_are_unchanged(before: State, after: State) -> Bool {
@@ -29,6 +31,18 @@ fn keeps_place(before: State, old_row: Volunteer?, new_row: Volunteer?) -> Bool 
   now = new_row else return false
   account = now.account else return true
   old_row?.account == account or before.volunteers.find(it => it.account, account) is none
+}
+
+fn is_replaced_fairly(after: State, role: Int, old_row: Volunteer?, new_row: Volunteer?) -> Bool {
+  (some(was), some(now)) = (old_row, new_row) else return true
+  account = was.account else return true
+  now.account is none
+    or now.account == account
+    or (is_admin(role) and after.replaced_accounts.get(account) == was.id)
+}
+
+fn is_enabled(tx: saved_state.Tx, account: Str) -> Bool {
+  tx.members.get(account) is some(member) and not member.disabled
 }
 
 // The board and the history tell people apart only by name.

@@ -48,6 +48,9 @@ pub type State {
   returns: store.Table<ReturnId, Return, store.InMemory, ReturnIndexes> = store.Table(),
   topics: store.Table<TopicId, Topic> = store.Table(),
   last_worked: store.Table<VolunteerId, Moment> = store.Table(),
+
+  // The place that each account had, until its volunteer changed their address.
+  replaced_accounts: store.Table<Text, VolunteerId> = store.Table(),
 }
 
 pub State is store.Tables
@@ -74,7 +77,7 @@ pub State is saved_state.Stored {
   // nothing is saved. A `proved require` also proves that no mutation can break its rule.
   fn rules(before: State, after: State, edit tx: saved_state.Tx) {
     // A new table won't compile until it's listed here. Give it a rule, or write `name: _`.
-    State { volunteers: _, returns, topics: _, last_worked: _ } = after
+    State { volunteers: _, returns, topics: _, last_worked: _, replaced_accounts } = after
 
     kept_roster = tx.keeps_rule(
       "only a coordinator records training, and who is on duty",
@@ -90,6 +93,20 @@ pub State is saved_state.Stored {
       ),
     )
     proved require kept_places
+
+    kept_addresses = tx.keeps_rule(
+      "only an admin replaces someone's account, and the old one is remembered",
+      replaced_accounts.all_old_rows(before.replaced_accounts, _ => false)
+        and after.volunteers.all_changes(before.volunteers, (_, was, now) => {
+          is_replaced_fairly(after, tx.role, was, now)
+        }),
+    )
+    proved require kept_addresses
+
+    tx.guard_rule(
+      "an account that's been replaced stays disabled",
+      replaced_accounts.all().keys().all(account => not is_enabled(tx, account)),
+    )
 
     tx.guard_rule(
       "nobody is given a name that's already on the roster",
@@ -201,7 +218,14 @@ pub State is saved_state.Stored {
 
 pub fn State.save_topic(edit self, changed: Topic) { @topics.put(changed.id, changed) }
 
+pub fn State.add_volunteer(edit self, added: Volunteer) { @volunteers.insert(added.id, added) }
+
 pub fn State.save_volunteer(edit self, changed: Volunteer) { @volunteers.put(changed.id, changed) }
+
+pub fn State.mark_replaced(edit self, account: Str, place: Str) {
+  if @replaced_accounts.has(account) { panic("an account is only replaced once") }
+  @replaced_accounts.put(account, place)
+}
 
 pub fn State.add_return(edit self, added: Return) { @returns.insert(added.id, added) }
 

@@ -57,6 +57,35 @@ test "nobody is removed from the roster, and no account moves to another place o
   }
 }
 
+test "only an admin replaces someone's account, and the old one is remembered" {
+  moved = Volunteer { ..volunteer("ann", ["wages"]), account: "new" }
+  for (role, marked, is_fair) in [
+    (Role.admin, "ann", true),
+    (Role.coordinator, "ann", false),
+    (Role.admin, "bo", false),
+  ] {
+    broken = broken_by_edit(at(:waiting), role: role, db => {
+      db.mark_replaced(marked, "ann")
+      db.save_volunteer(moved)
+    })
+
+    expect if is_fair { broken == "" } else { broken.contains("only an admin replaces") }
+  }
+
+  var before = sample_state(), tx = saved_state.fake_tx("cy", Moment.epoch(), Role.admin.rank())
+  before.mark_replaced("old", "ann")
+  saved_state.run_rules(before, sample_state(), edit tx)
+  expect tx.broken_rule is some(rule) and "{rule.text()}".contains("is remembered")
+}
+
+test "an account that's been replaced stays disabled" {
+  var db = sample_state(), tx = saved_state.fake_tx("cy", Moment.epoch(), Role.admin.rank())
+  member = members.add_account(edit tx, "ann@example.com", members.no_password(), database)
+  db.mark_replaced(member.id, "ann")
+  saved_state.run_rules(db, db, edit tx)
+  expect tx.broken_rule is some(rule) and "{rule.text()}".contains("stays disabled")
+}
+
 test "nobody is given a name that's already on the roster" {
   newcomer = Volunteer { id: "ed", name: "Ed" }
   expect broken_by_edit(at(:waiting), db => db.save_volunteer(newcomer)) == ""

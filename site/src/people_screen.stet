@@ -70,9 +70,10 @@ view PersonRow(person: Person, is_admin: Bool) {
         "{person.email} · {person.role.name}"
         if person.is_disabled { ", disabled" }
         if person.is_invited { ", invited" }
+        if person.is_replaced { ", replaced by a new address" }
       </small>
     </div>
-    if person.may_change {
+    if person.may_change and not person.is_replaced {
       for role in Role.all.filter(it => is_admin and it != person.role) key role {
         <button
           aria-label="Make {person.email} {role.name}"
@@ -88,14 +89,11 @@ view PersonRow(person: Person, is_admin: Bool) {
       >
         {verb}
       </button>
-      if person.is_invited {
-        <button
-          aria-label="Delete {person.email}"
-          on.click={await Server.people.withdraw(person.id)}
-        >
-          "Delete"
-        </button>
-      }
+    }
+    if person.may_change and person.is_invited {
+      <button aria-label="Delete {person.email}" on.click={await Server.people.withdraw(person.id)}>
+        "Delete"
+      </button>
     }
   </li>
 }
