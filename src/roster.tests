@@ -1,7 +1,7 @@
 import test_tabs { css }
-import server/scenarios { TestClient, kill, start, wait }
+import server/scenarios { TestClient, checkpoint, kill, start, wait }
 import ./account { joined, signed_in }
-import ./clinic { open_clinic }
+import ./clinic { open_clinic, open_small_clinic }
 import ./main { play }
 import ./people { invited }
 import ./topics
@@ -106,6 +106,30 @@ test "inviting an address again in another name doesn't hand over the first name
     clinic.admin.send(Server.people.withdraw(mistake.id))
     clinic.admin.send(correction)
     expect clinic.row("Ed").profile.training.is_empty() and not clinic.row("Cy").has_account
+  })
+}
+
+test "a newcomer isn't given the place of a namesake who has left" {
+  play(() => {
+    (clinic, since) = (open_small_clinic(), checkpoint())
+    first_bo = clinic.id("Bo")
+    clinic.set_duty("Bo", :former)
+    expect clinic.admin.send(Server.people.invite("bo", "bo@example.com", :volunteer)) fails e
+      and e.message
+        == "Bo has left the clinic. If this is the same person, first mark them as having come back. If it's someone else, add an initial."
+    wait(1m)
+    expect since.outgoing_calls("MAIL").is_empty()
+
+    clinic.admin.send(Server.people.invite("Bo K", "bok@example.com", :volunteer))
+    expect clinic.id("Bo K") != first_bo and clinic.row("Bo K").profile.training.is_empty()
+
+    clinic.set_duty("Bo", :off)
+    clinic.admin.send(Server.people.invite("Bo", "bo@example.com", :volunteer))
+    row = clinic.row("Bo")
+    expect row.id == first_bo and row.has_account
+    expect row.profile.training == clinic.topic_ids(["Wages"])
+    wait(1m)
+    expect since.outgoing_calls("MAIL").size == 2
   })
 }
 
