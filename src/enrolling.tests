@@ -8,6 +8,7 @@ import ./main { play }
 import ./people { invited }
 import ./reset
 import ./roster
+import ./shifts
 
 with scenarios
 
@@ -22,6 +23,8 @@ type Errand =
   | delete(Address)
   | disable(Address)
   | enable(Address)
+  | leave(Name)
+  | come_back(Name)
 
 type Errands = List<Errand> where it.size <= 12
 
@@ -40,13 +43,15 @@ test "each place stays with its person through a week of errands" {
   var dice = random.new(each(1, 2, 3, 4)), errands = List<Errand>()
   for _ in 0..150 {
     (name, address) = (dice.choice(Name.all) else never, dice.choice(Address.all) else never)
-    errands.push(match dice.below(12) {
+    errands.push(match dice.below(16) {
       0..=3 => :invite(:admin, name, address)
       4..=5 => :invite(:coordinator, name, address)
       6 => :accept(address)
       7 => :delete(address)
       8..=9 => :disable(address)
-      else => :enable(address)
+      10..=11 => :enable(address)
+      12 => :leave(name)
+      else => :come_back(name)
     })
   }
 
@@ -63,7 +68,12 @@ data Account {
   is_replaced: Bool = false,
 }
 
-data Ledger { accounts: Map<Address, Account> = Map(), moved: Set<Name> = Set() }
+data Ledger {
+  accounts: Map<Address, Account> = Map(),
+  roster: Set<Name> = Set.of([Name.ann, :bo]),
+  moved: Set<Name> = Set(),
+  left: Set<Name> = Set(),
+}
 
 fn Ledger.address_of(self, name: Name) -> Address? {
   Address.all.first_where(
@@ -74,6 +84,7 @@ fn Ledger.address_of(self, name: Name) -> Address? {
 fn Ledger.allows(self, errand: Errand) -> Bool {
   match errand {
     :invite(sender, name, address) => {
+      if @left.has(name) { return false }
       if @accounts.get(address) is some(taken) {
         return taken.owner == name and not taken.has_password and not taken.is_disabled
       }
@@ -85,6 +96,7 @@ fn Ledger.allows(self, errand: Errand) -> Bool {
     :delete(address) => @accounts.get(address)?.has_password == false
     :disable(address) => @accounts.has(address)
     :enable(address) => @accounts.get(address)?.is_replaced == false
+    :leave(name) | :come_back(name) => @roster.has(name)
   }
 }
 
@@ -97,6 +109,7 @@ fn Ledger.write(edit self, errand: Errand) {
       }
 
       @accounts[address] = Account { owner: name }
+      _ = @roster.add(name)
     }
     :accept(address) => @accounts[address] = Account {
       ..@accounts[address],
@@ -110,6 +123,8 @@ fn Ledger.write(edit self, errand: Errand) {
       has_link: false,
     }
     :enable(address) => @accounts[address].is_disabled = false
+    :leave(name) => _ = @left.add(name)
+    :come_back(name) => _ = @left.swap_remove(name)
   }
 }
 
@@ -146,6 +161,8 @@ fn Office.run(edit self, errand: Errand) -> Bool {
     :delete(address) => admin.post_call(Server.people.withdraw(@account_id(address)))
     :disable(address) => admin.post_call(Server.people.set_disabled(@account_id(address), true))
     :enable(address) => admin.post_call(Server.people.set_disabled(@account_id(address), false))
+    :leave(name) => admin.post_call(Server.shifts.set_duty(@place_id(name), :former))
+    :come_back(name) => admin.post_call(Server.shifts.set_duty(@place_id(name), :off))
   }
 
   expect reply.status() < 500
@@ -157,6 +174,10 @@ fn Office.run(edit self, errand: Errand) -> Bool {
 fn Office.account_id(self, address: Address) -> Text {
   listed = @clinic.admin.send(Server.people.list())
   listed.first_where(it => it.email == address.email())?.id else "nobody"
+}
+
+fn Office.place_id(self, name: Name) -> Text {
+  places(@clinic).first_where(it => it.1 == name.name).map(it => copy it.0) else "nobody"
 }
 
 // What a place on the roster says about its person.

@@ -103,6 +103,14 @@ pub State is saved_state.Stored {
     )
     proved require kept_addresses
 
+    kept_departed = tx.keeps_rule(
+      "the place of someone who has left is given no account",
+      after.volunteers.all_changes(before.volunteers, (_, was, now) => {
+        was?.duty != :former or now?.account is none or now?.account == was?.account
+      }),
+    )
+    proved require kept_departed
+
     tx.guard_rule(
       "an account that's been replaced stays disabled",
       replaced_accounts.all().keys().all(account => not is_enabled(tx, account)),

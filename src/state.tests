@@ -1,5 +1,6 @@
 // These tests break each rule in `State.rules` on purpose. The mutations never do, so nothing else
 // would notice if a rule were weakened or removed.
+import ../share/duty { Duty }
 import ./tax_return { Event, Stage }
 
 fn volunteer(id: Str, training: List<Text>) -> Volunteer {
@@ -76,6 +77,17 @@ test "only an admin replaces someone's account, and the old one is remembered" {
   before.mark_replaced("old", "ann")
   saved_state.run_rules(before, sample_state(), edit tx)
   expect tx.broken_rule is some(rule) and "{rule.text()}".contains("is remembered")
+}
+
+test "the place of someone who has left is given no account" {
+  (duty, is_fair) = each((Duty.off, true), (Duty.former, false))
+  var before = sample_state(), tx = saved_state.fake_tx("cy", Moment.epoch(), Role.admin.rank())
+  before.save_volunteer(Volunteer { id: "ed", name: "Ed", duty })
+  var after = copy before
+  after.save_volunteer(Volunteer { id: "ed", name: "Ed", duty: each(duty, :off), account: "ed" })
+  saved_state.run_rules(before, after, edit tx)
+  broken = tx.broken_rule.map(rule => "{rule.text()}") else ""
+  expect if is_fair { broken == "" } else { broken.contains("is given no account") }
 }
 
 test "an account that's been replaced stays disabled" {
