@@ -3,7 +3,6 @@
 ## Open questions
 - **Is someone free while their return must change hands?** We say no, until it's handed over or put back in the queue. So two such volunteers can each be shown as waiting for the other, until one of them puts theirs back. The board could prompt that, or do it by itself.
 - **Should saying that someone has left the clinic disable their account?** We say no, and only hide them on the roster. Until it's disabled under Accounts, they still see the board, and can change or withdraw any return that nobody has.
-- **Is an invitation in the name of someone who has left meant for them?** We say yes, so a newcomer with that name gets their training and their past. It could be refused until they're marked as having come back.
 
 ## Rules that always hold
 1. Nobody reviews a return they helped prepare, even after it changes hands, its client comes back or their own address changes.
@@ -47,6 +46,7 @@
 - Going off duty, having one's account disabled and ending the day all put unfinished returns back in the queue.
 - Nobody goes off duty by the clock. The board points out anyone who came on duty over 12 hours ago.
 - A volunteer needs no account. An invitation in a name that's on the roster goes to that volunteer's place, and otherwise a name that's already there is refused.
+- An invitation in the name of someone who has left is refused. It says to mark them as having come back if it's the same person, or else to add an initial.
 - To change someone's address, their account is disabled, and then an admin invites the new address in their name. It gets their place, with its training and its past, and the role that the invitation gives. Any other invitation for someone who has an account is refused, and says how to do this.
 - The old account stays disabled for good, and Accounts shows that it was replaced. Its address can't be invited again, unless it was only an invitation and is deleted.
 - If the invitation to a new address is deleted, it still takes an admin to send another.

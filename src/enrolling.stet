@@ -28,20 +28,36 @@ pub fn add_admin(edit db: State, edit tx: Tx, account: Str) {
 }
 
 // Someone who is on the roster under this name keeps their place, with its training and its past.
-pub fn add_invited(edit db: State, edit tx: Tx, account: Str, name: VolunteerName) {
-  named = db.volunteer_named(name)
+pub fn place_to_invite(db: State, tx: Tx, name: Str) -> Volunteer? {
+  place = db.volunteer(db.actor(tx), (try db.volunteer_named(name)).id)
+  if place.duty is :former {
+    advice = "If this is the same person, first mark them as having come back."
+    fail calls.invalid(
+      "{place.name} has left the clinic. {advice} If it's someone else, add an initial."
+    )
+  }
+
+  place
+}
+
+pub fn add_invited(
+  edit db: State,
+  edit tx: Tx,
+  account: Str,
+  name: VolunteerName,
+  named: Volunteer?,
+) {
   if db.volunteer_with_account(account) is some(invited) and named?.id != invited.id {
     fail calls.invalid(
       "That address was invited as {invited.name}. Use that name, or delete the invitation first."
     )
   }
 
-  id = named?.id else {
+  place = named else {
     db.add_volunteer(Volunteer { id: tx.new_id(), name, account: Text(account) })
     return
   }
 
-  place = db.volunteer(db.actor(tx), id)
   if place.account != account { give_up_old_address(edit db, tx, place) }
   db.save_volunteer(Volunteer { ..place, name, account: Text(account) })
 }

@@ -73,9 +73,10 @@ data Invitation { name: VolunteerName, email: Text, role: Role }
 Invitation is backend.Change {
   fn save(self, staff: Staff, edit db: State, edit tx: Tx) {
     if @role is not :volunteer { roles.check_at_least(staff.role, :admin) }
+    place = enrolling.place_to_invite(db, tx, @name)
     member = password_reset.invite(edit tx, @email, members.as_staff(staff), database)
     members.set_role(edit tx, member.id, @role.rank(), members.as_staff(staff), database)
-    enrolling.add_invited(edit db, edit tx, member.id, @name)
+    enrolling.add_invited(edit db, edit tx, member.id, @name, place)
   }
 }
 
