@@ -79,6 +79,7 @@ fn set_up_users(name: Str) -> Customer {
   expect signed_out.post("/_calls/sign_out", "").status() == 204
   ((clerk, _), (leaver, leaver_id)) =
     (invited("clerk-{name}", :coordinator), invited("left-{name}", :coordinator))
+  (former, _) = invited("former-{name}", :coordinator)
   clinic = Clinic { admin }
   admin.send(Server.topics.add(name))
   clinic.train(name, [name])
@@ -102,6 +103,9 @@ fn set_up_users(name: Str) -> Customer {
       "/_calls/topics/* except /_calls/topics/list",
     ],
     refused: [(signed_out, "/_calls/account/my_name"), (clerk, only_for_admins)],
-    leavers: [(leaver, admin.new_call(Server.people.set_disabled(leaver_id, true)))],
+    leavers: [
+      (leaver, admin.new_call(Server.people.set_disabled(leaver_id, true))),
+      (former, admin.new_call(Server.shifts.set_duty(clinic.id("former-{name}"), :former))),
+    ],
   }
 }

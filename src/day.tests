@@ -21,7 +21,7 @@ with scenarios
 
 // Some have the same training, some have as much in other topics, and the coordinators work too.
 const cast: List<Person> = [
-  Person { name: "Admin", training: ["Wages", "Pension"], is_coordinator: true },
+  Person { name: "Admin", training: ["Wages", "Pension"], is_coordinator: true, is_admin: true },
   Person { name: "Fay", training: ["Wages", "Business"], is_coordinator: true },
   Person { name: "Di", training: ["Wages", "Pension", "Business", "Military"] },
   Person { name: "Bo", training: ["Wages", "Pension"] },
@@ -63,6 +63,7 @@ pub fn Day.act(edit self, actor: Str, action: Action) -> Refusal? {
   @notepad.apply(@notepad.person(actor), action) catch e { expected = e }
   @send(copy @clients[@notepad.place(actor)], action) catch e {
     refusal = match e.kind {
+      :signed_out => :signed_out
       :forbidden => :forbidden
       :invalid => :invalid
       else => fail e
@@ -71,7 +72,7 @@ pub fn Day.act(edit self, actor: Str, action: Action) -> Refusal? {
 
   // The turn and the action are here to be printed if this fails.
   expect (@notepad.turn, action, refusal) == (@notepad.turn, action, expected)
-  @compare_screens(actor)
+  @compare_screens(if @notepad.person(actor).is_disabled { "Admin" } else { actor })
   refusal
 }
 
@@ -94,14 +95,9 @@ fn Day.send(edit self, client: TestClient, action: Action) {
     :work_on(index, move) => @send_move(client, @return_ids[index], move)
     :set_duty(name, duty) => client.send(Server.shifts.set_duty(@clinic.id(name), duty))
     :set_break(name, is_on) => client.send(Server.shifts.set_break(@clinic.id(name), is_on))
-    :disable(name) => {
-      // They're let in again at once, so that they can go on acting.
-      member =
-        @clinic.admin.send(Server.people.list()).first_where(it => it.name == name) else never
-      for is_disabled in [true, false] {
-        client.send(Server.people.set_disabled(member.id, is_disabled))
-      }
-
+    :disable(name) => client.send(Server.people.set_disabled(@account_id(name), true))
+    :enable(name) => {
+      client.send(Server.people.set_disabled(@account_id(name), false))
       @clients[@notepad.place(name)] = signed_in(name)
     }
     :train(name, names) => {
@@ -116,6 +112,10 @@ fn Day.send(edit self, client: TestClient, action: Action) {
     }
     :pass_hours(hours) => move_clock(1h * hours)
   }
+}
+
+fn Day.account_id(self, name: Str) -> Text {
+  @clinic.admin.send(Server.people.list()).first_where(it => it.name == name)?.id else never
 }
 
 fn Day.send_move(self, client: TestClient, id: Text, move: Move) {

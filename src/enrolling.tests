@@ -95,7 +95,8 @@ fn Ledger.allows(self, errand: Errand) -> Bool {
     :accept(address) => @accounts.get(address)?.has_link == true
     :delete(address) => @accounts.get(address)?.has_password == false
     :disable(address) => @accounts.has(address)
-    :enable(address) => @accounts.get(address)?.is_replaced == false
+    :enable(address) =>
+      @accounts.get(address) is some(had) and not had.is_replaced and not @left.has(had.owner)
     :leave(name) | :come_back(name) => @roster.has(name)
   }
 }
@@ -123,7 +124,10 @@ fn Ledger.write(edit self, errand: Errand) {
       has_link: false,
     }
     :enable(address) => @accounts[address].is_disabled = false
-    :leave(name) => _ = @left.add(name)
+    :leave(name) => {
+      _ = @left.add(name)
+      if @address_of(name) is some(address) { @write(:disable(address)) }
+    }
     :come_back(name) => _ = @left.swap_remove(name)
   }
 }

@@ -11,6 +11,8 @@ pub data Person {
   name: Text,
   training: List<Text>,
   is_coordinator: Bool = false,
+  is_admin: Bool = false,
+  is_disabled: Bool = false,
   duty: Duty = :working,
   rested_since: Int = 0,
 }
@@ -49,6 +51,10 @@ fn Person.may(self, step: Step, job: Job) -> Bool {
     :judge => is_in_charge and not job.helpers.has(@name)
     :overrule => @is_coordinator
   }
+}
+
+fn Person.may_disable(self, other: Person) -> Bool {
+  other.name != @name and (@is_admin or not other.is_coordinator)
 }
 
 pub fn Job.is_open(self) -> Bool { @phase is not :done | :withdrawn }
@@ -166,12 +172,13 @@ pub type Action =
   | set_duty(name: Text, duty: Duty)
   | set_break(name: Text, is_on_break: Bool)
   | disable(name: Text)
+  | enable(name: Text)
   | train(name: Text, topics: List<Text>)
   | set_retired(topic: Text, is_retired: Bool)
   | end_day
   | pass_hours(Int)
 
-pub type Refusal = forbidden | invalid
+pub type Refusal = signed_out | forbidden | invalid
 
 fn allowed_if(condition: Bool) {
   if not condition { fail Refusal.forbidden }
@@ -183,6 +190,7 @@ fn valid_if(condition: Bool) {
 
 // If this fails, it has changed nothing.
 pub fn Notepad.apply(edit self, actor: Person, action: Action) {
+  if actor.is_disabled and action is not :pass_hours(_) { fail Refusal.signed_out }
   is_for_anyone = action is :check_in(_, _)
     | :check_in_again(_, _, _)
     | :work_on(_, _)
@@ -213,13 +221,21 @@ pub fn Notepad.apply(edit self, actor: Person, action: Action) {
       if move is :approve | :withdraw { job = Job { ..job, closed: @turn, closed_in_hour: @hour } }
       @write(index, job)
     }
-    :set_duty(name, duty) => @set_duty(name, duty)
+    :set_duty(name, duty) => {
+      if duty is :former { @disable(actor, name) }
+      @set_duty(name, duty)
+    }
     :set_break(name, is_on_break) => {
       allowed_if(actor.is_coordinator or actor.name == name)
       valid_if(@person(name).is_here())
       @set_duty(name, if is_on_break { :on_break } else { :working })
     }
-    :disable(name) => if @person(name).is_here() { @set_duty(name, :off) }
+    :disable(name) => @disable(actor, name)
+    :enable(name) => {
+      valid_if(@person(name).duty is not :former)
+      allowed_if(actor.may_disable(@person(name)))
+      @people[@place(name)].is_disabled = false
+    }
     :train(name, topics) => @people[@place(name)].training = topics
     :set_retired(topic, is_retired) => {
       valid_if(not is_retired or @queue().all(job => not job.topics.has(topic)))
@@ -294,6 +310,12 @@ fn Notepad.write(edit self, index: Int, job: Job) {
   }
 
   @jobs[index] = job
+}
+
+fn Notepad.disable(edit self, actor: Person, name: Str) {
+  allowed_if(actor.may_disable(@person(name)))
+  @people[@place(name)].is_disabled = true
+  if @person(name).is_here() { @set_duty(name, :off) }
 }
 
 fn Notepad.set_duty(edit self, name: Str, duty: Duty) {

@@ -75,6 +75,7 @@ fn next_action(edit dice: Rng, notepad: Notepad) -> Action {
   (open, closed) =
     (jobs_where(notepad, it => it.is_open()), jobs_where(notepad, it => not it.is_open()))
   person = one(edit dice, notepad.people)
+  if person.is_disabled and dice.chance(0.6) { return :enable(person.name) }
   if person.duty is not :working and dice.chance(0.7) { return :set_duty(person.name, :working) }
   if dice.choice(notepad.retired) is some(topic) and dice.chance(0.05) {
     return :set_retired(topic, false)
@@ -84,7 +85,7 @@ fn next_action(edit dice: Rng, notepad: Notepad) -> Action {
     return check_in(edit dice, notepad)
   }
 
-  match dice.below(56) {
+  match dice.below(57) {
     0 => :end_day
     1..=2 => :set_duty(person.name, one(edit dice, Duty.all))
     3..=4 => :set_break(person.name, dice.chance(0.7))
@@ -102,6 +103,7 @@ fn next_action(edit dice: Rng, notepad: Notepad) -> Action {
     15 => :pass_hours(one(edit dice, [1, 5, 6, 11, 12]))
     16..=17 => :work_on(one(edit dice, open), :withdraw)
     18..=20 => check_in(edit dice, notepad)
+    21 => :set_duty(person.name, :former)
     else => {
       index = one(edit dice, open)
       :work_on(index, likely_move(edit dice, notepad, notepad.jobs[index]))
@@ -168,6 +170,9 @@ type Sight =
   | a_holder_is_retrained
   | a_topic_is_retired
   | the_day_ends_midway
+  | someone_who_left_is_shut_out
+  | someone_may_not_be_marked_as_left
+  | someone_who_left_may_not_be_enabled
   | the_desk_has_to_ask
   | a_client_is_back
   | a_number_has_a_new_client
@@ -200,6 +205,10 @@ fn is_seen(
     (:a_holder_is_retrained, :train(name, _), none) => before.jobs.any(it => it.holder == name)
     (:a_topic_is_retired, :set_retired(_, true), none) => true
     (:the_day_ends_midway, :end_day, none) => before.jobs.any(it => it.holder is not none)
+    (:someone_who_left_is_shut_out, _, some(:signed_out)) => actor.duty is :former
+    (:someone_may_not_be_marked_as_left, :set_duty(_, :former), some(:forbidden)) =>
+      actor.is_coordinator
+    (:someone_who_left_may_not_be_enabled, :enable(_), some(:invalid)) => true
     (:the_desk_has_to_ask, :check_in(ticket, [_, ..]), some(:invalid)) => before.has_to_ask_about(
       ticket
     ) and before.jobs.all(it => it.ticket != ticket or not it.is_open())

@@ -111,6 +111,16 @@ pub State is saved_state.Stored {
     )
     proved require kept_departed
 
+    // This isn't an invariant, since an earlier release left such accounts enabled.
+    tx.guard_rule(
+      "marking someone as having left disables their account",
+      after.volunteers.all_new_values(
+        before.volunteers,
+        row => (row.duty, row.account),
+        ((duty, account)) => not (duty is :former and account is some(id) and is_enabled(tx, id)),
+      ),
+    )
+
     tx.guard_rule(
       "an account that's been replaced stays disabled",
       replaced_accounts.all().keys().all(account => not is_enabled(tx, account)),

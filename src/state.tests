@@ -90,6 +90,21 @@ test "the place of someone who has left is given no account" {
   expect if is_fair { broken == "" } else { broken.contains("is given no account") }
 }
 
+test "marking someone as having left disables their account" {
+  var before = sample_state(), tx = saved_state.fake_tx("cy", Moment.epoch(), Role.admin.rank())
+  member = members.add_account(edit tx, "ed@example.com", members.no_password(), database)
+
+  // Someone who was saved as having left can still be changed.
+  (duty, is_fair) = each((Duty.former, true), (Duty.off, false))
+  ed = Volunteer { id: "ed", name: "Ed", duty, account: copy member.id }
+  before.save_volunteer(ed)
+  var after = copy before
+  after.save_volunteer(Volunteer { ..ed, name: "Ed K", duty: :former })
+  saved_state.run_rules(before, after, edit tx)
+  broken = tx.broken_rule.map(rule => "{rule.text()}") else ""
+  expect if is_fair { broken == "" } else { broken.contains("disables their account") }
+}
+
 test "an account that's been replaced stays disabled" {
   var db = sample_state(), tx = saved_state.fake_tx("cy", Moment.epoch(), Role.admin.rank())
   member = members.add_account(edit tx, "ann@example.com", members.no_password(), database)
