@@ -2,7 +2,6 @@
 
 ## Open questions
 - **Is someone free while their return must change hands?** We say no, until it's handed over or put back in the queue. So two such volunteers can each be shown as waiting for the other, until one of them puts theirs back. The board could prompt that, or do it by itself.
-- **Should saying that someone has left the clinic disable their account?** We say no, and only hide them on the roster. Until it's disabled under Accounts, they still see the board, and can change or withdraw any return that nobody has.
 
 ## Rules that always hold
 1. Nobody reviews a return they helped prepare, even after it changes hands, its client comes back or their own address changes.
@@ -19,6 +18,7 @@
 12. A coordinator who helped prepare a return can't approve it or send it back, even in its reviewer's name. They can still add a topic, which sends it back.
 13. Only a coordinator takes a topic off a return once work has begun, or reopens one that's done.
 14. Every account that can sign in has exactly one place on the roster, and no place has two.
+15. Marking someone as having left leaves them no more access than a visitor.
 
 ### Who may see and do what
 - **A visitor** can change nothing, and sees only the waiting room's display. That's public, and has the open ticket numbers and their stages, with no topics or names. Nobody joins without an invitation.
@@ -43,9 +43,12 @@
 - There's no limit on open tickets.
 - A ticket number has up to seven digits, so that a Social Security or full phone number doesn't fit. It can be used again once its return is closed.
 - Someone on a break isn't suggested, but still counts as a possible reviewer.
-- Going off duty, having one's account disabled and ending the day all put unfinished returns back in the queue.
+- Going off duty, leaving the clinic, having one's account disabled and ending the day all put unfinished returns back in the queue.
 - Nobody goes off duty by the clock. The board points out anyone who came on duty over 12 hours ago.
 - A volunteer needs no account. An invitation in a name that's on the roster goes to that volunteer's place, and otherwise a name that's already there is refused.
+- Marking someone as having left disables their account, or ends their invitation's link, and the screen says so first. They may be on duty at the time. It's refused, and nothing changes, if whoever does it may not disable that account, as with their own.
+- An account can't be enabled while its volunteer is marked as having left. "Has come back" doesn't enable it, which is done under Accounts. An invitation's link stays ended, so enable it and then invite them again.
+- Someone who was marked as having left by an earlier release keeps their account until it's disabled under Accounts.
 - An invitation in the name of someone who has left is refused. It says to mark them as having come back if it's the same person, or else to add an initial.
 - To change someone's address, their account is disabled, and then an admin invites the new address in their name. It gets their place, with its training and its past, and the role that the invitation gives. Any other invitation for someone who has an account is refused, and says how to do this.
 - The old account stays disabled for good, and Accounts shows that it was replaced. Its address can't be invited again, unless it was only an invitation and is deleted.

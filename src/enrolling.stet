@@ -78,6 +78,10 @@ pub fn check_may_enable(db: State, account: Str) {
   if db.volunteer_who_replaced(account) is some(person) {
     fail calls.invalid("That account was replaced when {person.name} changed their address.")
   }
+
+  if db.volunteer_with_account(account) is some(person) and person.duty is :former {
+    fail calls.invalid("{person.name} has left the clinic. First mark them as having come back.")
+  }
 }
 
 pub fn remove_account(edit db: State, account: Str) {

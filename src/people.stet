@@ -99,6 +99,10 @@ export mutation set_disabled(
   id: Text,
   is_disabled: Bool,
 ) {
+  claim before members.enable(_, enabled, _, _) {
+    last enrolling.check_may_enable(account: enabled) returned _
+  }
+
   if is_disabled {
     members.disable(edit tx, id, members.as_staff(staff), database)
     if db.volunteer_with_account(id) is some(person) and person.duty.is_on {

@@ -11,7 +11,7 @@ with scenarios
 test "through days of surprises, the server does what a coordinator with a notepad would" {
   set_time_limit(5m)
   play(() => {
-    met = live_through(each(1, 2, 3), turns: 800)
+    met = live_through(each(1, 2, 3), turns: 1000)
     expect Sight.all.filter(sight => not met.has(sight)) == []
   })
 }
@@ -90,7 +90,11 @@ fn next_action(edit dice: Rng, notepad: Notepad) -> Action {
     1..=2 => :set_duty(person.name, one(edit dice, Duty.all))
     3..=4 => :set_break(person.name, dice.chance(0.7))
     5 => :disable(one(edit dice, notepad.people.filter(it => not it.is_coordinator)).name)
-    6..=7 => :train(person.name, some_topics(edit dice, 0.7))
+    6 => :train(person.name, some_topics(edit dice, 0.7))
+    7 => {
+      holder = notepad.jobs[one(edit dice, open)].holder else person.name
+      :train(holder, some_topics(edit dice, 0.7))
+    }
     8 => :set_retired(one(edit dice, all_topics), true)
     9 => {
       rarest = all_topics.min_by(topic => open.count(i => notepad.jobs[i].topics.has(topic)))

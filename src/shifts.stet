@@ -1,17 +1,25 @@
 // Coming on duty, taking a break and going home.
 import calls { Seen }
 import server/backend { Staff, Tx, User }
+import server/members
 import ../share/duty { Duty }
 import ../share/names { all_of }
 import ./hold_ups { shortage }
 import ./matching { Floor }
-import ./state { State, Viewer }
+import ./state { State, Viewer, database }
 import ./tax_return { Stamp }
 import ./volunteer { Volunteer, VolunteerId }
 
-export mutation set_duty(_: Staff, edit db: State, edit tx: Tx, id: VolunteerId, duty: Duty) {
+export mutation set_duty(staff: Staff, edit db: State, edit tx: Tx, id: VolunteerId, duty: Duty) {
+  var person = db.volunteer(db.actor(tx), id)
+  if duty is :former and person.account is some(account) {
+    members.disable(edit tx, account, members.as_staff(staff), database) catch e {
+      if e.reason != "outranked" { fail e }
+      fail calls.forbidden("That would disable {person.name}'s account, which you may not do.")
+    }
+  }
+
   if duty.is_on {
-    var person = db.volunteer(db.actor(tx), id)
     if not person.duty.is_on { person.came_on_duty = tx.now }
     person.duty = duty
     db.save_volunteer(person)
@@ -45,7 +53,7 @@ pub fn send_home(edit db: State, actor: Viewer, now: Moment, id: Str, has_left: 
   }
 }
 
-// What a coordinator should know before this volunteer goes home.
+// What a coordinator should know before this volunteer goes home, or leaves the clinic.
 export query warnings(staff: Staff, db: State, id: VolunteerId) -> List<Text> {
   floor = db.floor(db.viewer(User.of_staff(staff)))
   without = Floor { ..floor, volunteers: floor.volunteers.filter(it => it.id != id) }
@@ -64,4 +72,13 @@ export query warnings(staff: Staff, db: State, id: VolunteerId) -> List<Text> {
   }
 
   found
+}
+
+// What marking this volunteer as having left would do to their account, if anything.
+export query account_warning(staff: Staff, id: VolunteerId) -> Text? {
+  viewer = database.state().viewer(User.of_staff(staff))
+  member = try database.members().get(try database.state().volunteer(viewer, id).account)
+  if member.disabled { return none }
+  if member.invited { return "The link in their invitation will stop working." }
+  "Their account will be disabled, and they'll be signed out."
 }

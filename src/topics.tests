@@ -56,8 +56,9 @@ test "the usual topics are added once, and only by a coordinator" {
 test "each topic shows whether those on duty can cover it" with test_tabs {
   play(() => {
     clinic = open_clinic()
-    clinic.train("Admin", ["Military"])
-    clinic.set_duty("Admin", :former)
+    _ = joined("Ed")
+    clinic.train("Ed", ["Military"])
+    clinic.set_duty("Ed", :former)
     clinic.check_in(1, ["Wages", "Business"])
     for ticket in [2, 3] { clinic.check_in(ticket, ["Wages"]) }
     clinic.prepare(3, "Ann")

@@ -72,7 +72,9 @@ def use_the_clinic(topics, id):
     slip = {"ticket": TICKETS, "topics": topics[:1]}
     call("intake/amend", id=id, change={"was": slip, "now": slip | {"topics": topics[:2]}})
     assert call("shifts/warnings", id=preparer) == [f"Ticket {TICKETS} will go back in the queue."]
-    call("shifts/end_day", on_duty=volunteers)
+    assert call("shifts/account_warning", id=preparer) is None
+    call("shifts/set_duty", id=preparer, duty="former")
+    call("shifts/end_day", on_duty=[each for each in volunteers if each != preparer])
     call("work/withdraw", seen=seen())
     earlier = call("intake/earlier", ticket=TICKETS)
     assert call("intake/check_in_again", seen=earlier["version"], client="same", slip=slip) == id

@@ -3,6 +3,7 @@ import avatar { Avatar }
 import fields
 import icons { Icon }
 import extra/data_table { DataTable }
+import widgets/dialog
 import widgets/menus
 import ../../src/account
 import ../../src/roster { RosterRow }
@@ -130,10 +131,25 @@ view RowMenu(person: RosterRow, on.edit) {
       <menus.MenuItem on.click={Server.shifts.set_duty(person.id, :off)}>
         "Has come back"
       </menus.MenuItem>
-    } else if person.duty == :off {
-      <menus.MenuItem on.click={Server.shifts.set_duty(person.id, :former)}>
+    } else {
+      <menus.MenuItem on.click={await mark_as_left(person.id, person.profile.name)}>
         "Has left the clinic"
       </menus.MenuItem>
     }
   </menus.Menu>
+}
+
+// This asks first only if an account or a return would suffer.
+fn mark_as_left(id: Str, name: Str) {
+  var warnings = await Server.shifts.warnings(id)
+  if await Server.shifts.account_warning(id) is some(warning) { warnings.insert(0, warning) }
+  if warnings.is_empty()
+      or await dialog.confirm(
+        "Has {name} left the clinic?",
+        detail: warnings.join(" "),
+        accept: "Yes, they've left",
+        is_destructive: true,
+      ) {
+    await Server.shifts.set_duty(id, :former)
+  }
 }
