@@ -1,7 +1,6 @@
 # Notes
 
 ## Open questions
-- **Is someone free while their return must change hands?** We say no, until it's handed over or put back in the queue. So two such volunteers can each be shown as waiting for the other, until one of them puts theirs back. The board could prompt that, or do it by itself.
 
 ## Rules that always hold
 1. Nobody reviews a return they helped prepare, even after it changes hands, its client comes back or their own address changes.
@@ -32,6 +31,7 @@
 - Nobody is suggested for two returns at once. The one that arrived first gets them, and a later one gets the narrowest of those who are left.
 - Reviewers are suggested in the same way as preparers. A suggestion isn't binding: anyone who passes the rules can be chosen.
 - Whoever has a return can hand it to someone else, or put it back in the queue, where it keeps its place.
+- Someone isn't free while their return must change hands. If nobody is suggested for it, its card and their banner say that putting it back frees them and keeps its place, and whoever may do that gets a button there. Nothing is put back by itself.
 - A topic that's found midway is always saved, even if nobody on duty is trained in it. A preparer who knows it keeps the return, with a warning if no reviewer is left.
 - A return that's sent back, or gains a topic after preparation, goes to its last preparer if they may take it, or else to the queue.
 - Any volunteer can change the topics of a return that nobody has, or say that its client has left.

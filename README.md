@@ -36,7 +36,7 @@ These are claims on the functions that work out the cards, in the words of src/m
 - A return gets a suggestion only if it's in a queue or must change hands. Whoever is suggested is free and qualified, and a suggested preparer leaves a reviewer. Nobody is suggested twice (src/matching.stet).
 - Of those who may take it and aren't suggested for an earlier return, it gets whoever knows the fewest topics, then someone who has worked on it, and then whoever has rested longest. It goes without only if there's nobody. That the roster's order settles what's left is only tested.
 - A card says "must change hands" exactly when its holder isn't trained in one of its topics, and names just those topics (src/cards.stet).
-- An open return's card says that it's stuck exactly when nobody on duty may take it, even once they're free. The reason that it gives, and the warning before someone goes home, are only tested. A card that isn't stuck may still wait for someone who is held up too, as NOTES.md's open questions describe.
+- An open return's card says that it's stuck exactly when nobody on duty may take it, even once they're free. The reason that it gives, and the warning before someone goes home, are only tested. A card that isn't stuck may still wait for someone who is held up too. That it then offers to be put back is only tested.
 - On the board, a card that needs someone says exactly one of who is next, whom it waits for, and that it's stuck. Anyone whom a card names as a reviewer is qualified, but that it names them all is only tested.
 
 The proofs stop at the cards. The queries that call those functions, looking up the names of topics and people, the preview's trial change and all that the page draws are only tested. So is which buttons a card offers, though it's proved that the permission check refuses a volunteer every step on someone else's return, and refuses anyone the review of their own work. The proofs take Stet's word for how its store works and who is signed in.

@@ -54,6 +54,11 @@ pub view CardButtons(card: Card, viewer_id: Str, is_roomy: Bool = false, on.amen
         "Send back"
       </button>
     }
+    if is_held_up(card) and card.may.has(:move_on) {
+      <button class="small" on.click={await Server.work.put_back(@decision.seen)}>
+        "Put it back"
+      </button>
+    }
     if is_roomy and card.holder?.id == viewer_id {
       <button class="small" on.click={on.amend()}>"I found another topic"</button>
     }
@@ -71,6 +76,13 @@ pub view CardButtons(card: Card, viewer_id: Str, is_roomy: Bool = false, on.amen
       </menus.Menu>
     }
   </div>
+}
+
+// Its holder can't go on, and isn't free. Whoever could take it may be waiting for them in turn.
+pub fn is_held_up(card: Card) -> Bool { card.must_change_hands and card.suggestion is none }
+
+pub view WayOut(holder: Str) {
+  <p class="way-out">"Putting it back frees {holder}, and it keeps its place in the queue."</p>
 }
 
 pub fn may_give(card: Card, to: Str, viewer_id: Str) -> Bool {

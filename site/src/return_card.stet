@@ -3,7 +3,7 @@ import avatar { Avatar }
 import icons { Icon }
 import ../../share/names { all_of, one_of }
 import ../../src/cards { Card }
-import ./card_buttons { CardButtons }
+import ./card_buttons { CardButtons, WayOut, is_held_up }
 import ./clock
 import ./topic_parts { TopicTags }
 
@@ -25,6 +25,7 @@ pub view ReturnCard(card: Card, viewer_id: Str, on.amend) {
     if not @helpers.is_empty() {
       <p class="note"><Icon name={icons.pencil}/>"{all_of(@helpers)} helped prepare"</p>
     }
+    if card.holder is some(holder) and is_held_up(card) { <WayOut holder={holder.name}/> }
     if card.phase.is_open {
       <CardButtons card={card} viewer_id={viewer_id} on.amend={on.amend()}/>
     }

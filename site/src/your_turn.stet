@@ -2,7 +2,7 @@
 import ../../src/board { Board, OnDuty }
 import ../../src/cards { Card }
 import ../../src/shifts
-import ./card_buttons { CardButtons }
+import ./card_buttons { CardButtons, WayOut, is_held_up }
 import ./topic_parts { TopicTags }
 
 pub view YourTurn(shown: Board, on.amend: Card) {
@@ -25,6 +25,7 @@ view OnDutyBanner(you: OnDuty, cards: [Card], on.amend: Card) {
       <h2 aria-live="polite">{headline(you, @yours)}</h2>
       if @yours is some(card) {
         <TopicTags names={card.topics} flagged={card.untrained_topics}/>
+        if is_held_up(card) { <WayOut holder="you"/> }
       }
     </div>
     if @yours is some(card) {
