@@ -1,9 +1,11 @@
 # Notes
 
 ## Open questions
+- **Should an admin who is let back in by a new ADMIN_EMAIL get their old place?** They don't, since the setting doesn't say who they are. They get a new place with no training, from which they could review their earlier work. To get the old one back, they disable its account and invite a further address in its name.
+- **Should correcting a ticket's number ask about a returning client too?** It doesn't, since the return already exists by then. So a client who is back with 7, and is checked in as 77 by mistake, isn't recognized when that's corrected.
 
 ## Rules that always hold
-1. Nobody reviews a return they helped prepare, even after it changes hands, its client comes back or their own address changes.
+1. Nobody reviews a return they helped prepare, even after it changes hands or is reopened, its client comes back or their own address changes.
 2. Anyone who was ever given a return to prepare counts as having helped, for good.
 3. A preparer is suggested, or given a return, only if both they and a different volunteer on duty are trained in every topic on it. That other volunteer hasn't helped prepare it, and may be busy or on a break. Not even a coordinator can start a return without one.
 4. The suggested preparer is free, and has the narrowest training that's enough. That's the fewest topics, with each counting the same.
@@ -48,9 +50,9 @@
 - A volunteer needs no account. An invitation in a name that's on the roster goes to that volunteer's place, and otherwise a name that's already there is refused.
 - Marking someone as having left disables their account, or ends their invitation's link, and the screen says so first. They may be on duty at the time. It's refused, and nothing changes, if whoever does it may not disable that account, as with their own.
 - An account can't be enabled while its volunteer is marked as having left. "Has come back" doesn't enable it, which is done under Accounts. An invitation's link stays ended, so enable it and then invite them again.
-- Someone who was marked as having left by an earlier release keeps their account until it's disabled under Accounts.
+- Someone who was saved as having left with their account still enabled keeps it until it's disabled under Accounts.
 - An invitation in the name of someone who has left is refused. It says to mark them as having come back if it's the same person, or else to add an initial.
-- To change someone's address, their account is disabled, and then an admin invites the new address in their name. It gets their place, with its training and its past, and the role that the invitation gives. Any other invitation for someone who has an account is refused, and says how to do this.
+- To change someone's address, their account is disabled, and then an admin invites the new address in their name. It gets their place, with its training and its past, and the role that the invitation gives. If their account isn't disabled, or a coordinator sends the invitation, it's refused, and says how this is done.
 - The old account stays disabled for good, and Accounts shows that it was replaced. Its address can't be invited again, unless it was only an invitation and is deleted.
 - If the invitation to a new address is deleted, it still takes an admin to send another.
 - Names that differ only in case, spacing or invisible characters are the same name, for volunteers and for topics.

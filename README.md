@@ -24,11 +24,17 @@ Open http://127.0.0.1:8081 and sign in with those. Then:
 - No return is deleted, and its history and its preparers are only added to. Each change to its stage, holder, number or topics adds to its history, with a last entry in the caller's name. What the entries say is only tested.
 - A return gains only topics from the clinic's list.
 - Nobody is removed from the roster, and no single change moves an account from one place on it to another. That an invitation goes to the right place is only tested.
+- Only an admin's change swaps the account at a place for another, and the old one is then recorded for good as replaced. That it had to be disabled first is only tested, and so is who may invite someone after their invitation has been deleted.
+- The place of someone who has left is given no account.
 - Whenever a return leaves someone's hands, their rest is counted from that moment.
 - Only a coordinator or an admin changes training, the list of topics, or who is on duty.
 - Only a coordinator or an admin takes a topic off a return that's been started, reopens one that's done, changes one that someone else has, or gives one from the queue to someone else. The exception is a return awaiting review, which can go back to its last preparer when anyone adds a topic.
 
 These say what can't be saved. That a fair request is accepted, and that an unfair one is told why, is only tested. So is that a return has at least one topic, that it keeps its place in the queue, and that it isn't given to someone on a break.
+
+### Proved of single calls
+- A check-in with no choice saves nothing if the last return to be closed with its number had been started, and lost its client less than 12 hours ago (src/intake.stet). That leaves out two returns that closed in the same millisecond. That no other check-in is asked about, and what each choice does, are only tested.
+- The app enables an account in just one place, and only after `check_may_enable` has passed it (src/people.stet). That this refuses someone who has left, and an account that was replaced, is only tested.
 
 ### Proved of the board
 These are claims on the functions that work out the cards, in the words of src/meanings.stet, which calls none of that code:
@@ -42,22 +48,25 @@ These are claims on the functions that work out the cards, in the words of src/m
 The proofs stop at the cards. The queries that call those functions, looking up the names of topics and people, the preview's trial change and all that the page draws are only tested. So is which buttons a card offers, though it's proved that the permission check refuses a volunteer every step on someone else's return, and refuses anyone the review of their own work. The proofs take Stet's word for how its store works and who is signed in.
 
 ### Checked as changes are saved
-These aren't proved: no two open returns share a ticket, nobody has two returns, nobody goes off duty with one, and nobody is given a name that's already on the roster. Nor is it proved that each row is saved under its own id, which is checked when a volunteer or a return is looked up.
+These aren't proved: no two open returns share a ticket, nobody has two returns, nobody goes off duty with one, nobody is given a name that's already on the roster, no account has two places, a replaced account stays disabled, and marking someone as having left disables their account. Nor is it proved that each row is saved under its own id, which is checked when a volunteer or a return is looked up.
 
 ### Only tested
 `stet test --thorough --scripts` tests the rest, including the rules on retired topics, what's kept from visitors and volunteers, and races, lost replies and crashes.
 
 In src/random_day.tests, seven people with overlapping training work, and try what they shouldn't, for thousands of turns. After each, the server's answer, the board and the ranking of volunteers have to match src/notepad.tests, a plain model of NOTES.md. To try more days, run `stet test src/random_day.tests --for 5m`.
 
+In src/enrolling.tests, people are invited, change address, leave and come back, in any order. After each step, the accounts have to match a plain ledger, and whoever can sign in has to arrive at a place of their own. src/access.tests tries the routes as someone who has just left.
+
 test/long_queue.py, which needs Python 3.9 or later, runs the built server with 20,000 open returns and 40 volunteers on duty. Each call has to answer within 10 seconds.
 
 ### What it can't know
 - Check-in asks about a client who comes back with the same number in less than 12 hours. A client with another number, or who comes back later, isn't recognized, so reopen their return under **Returns**. Correcting a ticket's number doesn't ask either.
-- It can't know that two names on the roster are one person. That includes an admin who is let back in by a new ADMIN_EMAIL, whose new place knows nothing of what they prepared. To work on returns, they should get their old place back by a change of address.
+- It can't know that two names on the roster are one person. That includes an admin who is let back in by a new ADMIN_EMAIL, whose new place knows nothing of what they prepared. To work on returns, they should get their old place back, as NOTES.md says.
 
 ## The code
 - src/tax_return.stet, volunteer.stet and topic.stet are the saved rows, and state.stet and rules.stet have the rules for changing them.
 - src/access.stet and permissions.stet say who may see and do what. The tables are private to the module that access.stet is part of.
+- src/enrolling.stet ties each account to its place on the roster.
 - src/matching.stet chooses the next volunteer, and hold_ups.stet says why there's none. The files that routes.stet lists export what the page calls.
 - site/src/ is the page, and share/ is for both sides. Most scenes start from the clinic in src/clinic.tests.
 
