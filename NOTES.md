@@ -1,14 +1,13 @@
 # Notes
 
 ## Open questions
-- **Should an admin who is let back in by a new ADMIN_EMAIL get their old place?** They don't, since the setting doesn't say who they are. They get a new place with no training, from which they could review their earlier work. To get the old one back, they disable its account and invite a further address in its name.
-- **Should correcting a ticket's number ask about a returning client too?** It doesn't, since the return already exists by then. So a client who is back with 7, and is checked in as 77 by mistake, isn't recognized when that's corrected.
+- **Should "can review" leave out those who leave too soon once a return is being prepared?** It doesn't, since the ticket asks that only for a suggested preparer. So such a card can name someone who will be gone, as long as one of those it names stays long enough.
 
 ## Rules that always hold
 1. Nobody reviews a return they helped prepare, even after it changes hands or is reopened, its client comes back or their own address changes.
 2. Anyone who was ever given a return to prepare counts as having helped, for good.
 3. A preparer is suggested, or given a return, only if both they and a different volunteer on duty are trained in every topic on it. That other volunteer hasn't helped prepare it, and may be busy or on a break. Not even a coordinator can start a return without one.
-4. The suggested preparer is free, and has the narrowest training that's enough. That's the fewest topics, with each counting the same.
+4. The suggested preparer is free, and of those who have time, has the narrowest training that's enough. That's the fewest topics, with each counting the same.
 5. A review goes only to someone on duty who is trained in every topic on the return.
 6. Nobody finishes preparing a return, or approves one, that has a topic they aren't trained in.
 7. A return is done only when it has been prepared and then approved, with no topic added in between.
@@ -20,11 +19,15 @@
 13. Only a coordinator takes a topic off a return once work has begun, or reopens one that's done.
 14. Every account that can sign in has exactly one place on the roster, and no place has two.
 15. Marking someone as having left leaves them no more access than a visitor.
+16. Nobody is suggested for work that they haven't time for, and a suggested preparer always leaves a qualified reviewer who stays long enough.
+17. The clock never takes anyone off duty, or a return out of their hands.
+18. Someone without a leaving time counts as staying, so with no leaving times, the clock and the lengths change no answer about who takes a return.
+19. Nobody off duty has a leaving time.
 
 ### Who may see and do what
-- **A visitor** can change nothing, and sees only the waiting room's display. That's public, and has the open ticket numbers and their stages, with no topics or names. Nobody joins without an invitation.
-- **A volunteer** sees the board, the roster and every return. They check tickets in, take work for themselves, move on the return that they have, and take breaks.
-- **A coordinator** can also do those things for anyone. Only a coordinator records training, says who is on duty, changes the list of topics, invites volunteers and sees email addresses.
+- **A visitor** can change nothing, and sees only the waiting room's display. That's public, and has the open ticket numbers and their stages, with no topics, names or leaving times. Nobody joins without an invitation.
+- **A volunteer** sees the board, the roster, the leaving times, the lengths and every return. They check tickets in, take work for themselves, move on the return that they have, and take breaks.
+- **A coordinator** can also do those things for anyone. Only a coordinator records training, says who is on duty and when they leave, sets the lengths, changes the list of topics, invites volunteers and sees email addresses.
 - **An admin** is a coordinator who also gives out roles and changes people's addresses.
 
 ## Other rules that you'd notice
@@ -35,10 +38,11 @@
 - Whoever has a return can hand it to someone else, or put it back in the queue, where it keeps its place.
 - Someone isn't free while their return must change hands. If nobody is suggested for it, its card and their banner say that putting it back frees them and keeps its place, and whoever may do that gets a button there. Nothing is put back by itself.
 - A topic that's found midway is always saved, even if nobody on duty is trained in it. A preparer who knows it keeps the return, with a warning if no reviewer is left.
-- A return that's sent back, or gains a topic after preparation, goes to its last preparer if they may take it, or else to the queue.
+- A return that's sent back, or gains a topic after preparation, goes to its last preparer if they may take it and their leaving time hasn't come, or else to the queue. They needn't have time, nobody is asked, and it isn't recorded as short of time.
 - Any volunteer can change the topics of a return that nobody has, or say that its client has left.
 - Any volunteer can reopen a return whose client left. A reopened return joins the back of the queue, to be prepared and reviewed again.
 - A check-in looks at the most recently closed return with its number. If that had been started, and its client left less than 12 hours ago, the desk sees its topics and when it was taken off, and nothing is saved until it chooses. "Same client" reopens it, with any further topics that were ticked, and "Different client" makes a new return.
+- Correcting a ticket's number doesn't ask about a returning client. So a client who is back with 7, and is checked in as 77 by mistake, isn't recognized when that's corrected.
 - The desk's choice is refused if that return has changed since it was shown, or another has been closed with its number. It isn't refused because the 12 hours have run out meanwhile.
 - A return can be reopened with a topic that has since been retired. It keeps the topic, so it still needs two people who are trained in it, unless a coordinator takes it off.
 - A coordinator who helped prepare a return keeps their other powers over it. They can take a topic off it, or undo its review by adding a topic or by withdrawing and reopening it. Each is in the history.
@@ -55,6 +59,21 @@
 - To change someone's address, their account is disabled, and then an admin invites the new address in their name. It gets their place, with its training and its past, and the role that the invitation gives. If their account isn't disabled, or a coordinator sends the invitation, it's refused, and says how this is done.
 - The old account stays disabled for good, and Accounts shows that it was replaced. Its address can't be invited again, unless it was only an invitation and is deleted.
 - If the invitation to a new address is deleted, it still takes an admin to send another.
+- An admin who is let back in by a new ADMIN_EMAIL gets a new place with no training, which knows nothing of what they prepared. To get the old one back, they disable its account and invite a further address in its name.
 - Names that differ only in case, spacing or invisible characters are the same name, for volunteers and for topics.
 - An address can be invited again only in the same name. To give it to someone else, delete its invitation first.
 - A topic can't be retired while an open return has it. A retired one can't be ticked, and doesn't count toward how broad someone's training is. It keeps its box in a form that already has it, including a volunteer's training.
+
+### Time
+- A leaving time is set, changed or cleared for someone on duty, from the Board or from Volunteers. It's entered as a time of day in the device's time zone, means the next such time, and is refused if that's over 12 hours away.
+- It lasts through breaks and restarts, and every way of going off duty clears it. Once it comes, they're shown as "Due to leave".
+- The clinic has two lengths, in whole minutes from 5 to 240, which are set under Volunteers. Preparing starts at 50, and reviewing at 15. A change applies to work under way too.
+- Someone has time to review if they stay for the reviewing length from now.
+- Someone has time to prepare if they stay for the preparing length from now, and someone else who could review that return stays for both lengths from now. That reviewer may be busy or on a break. The full lengths count even for a return that's been begun.
+- Leaving exactly on the mark is enough. Now isn't rounded, so someone who leaves at 10:50 has 50 minutes at 10:00, and not a second later.
+- "Waiting for" names only those who have time, and a suggested preparer's "can review" only those who stay for both lengths. An open board follows the clock within a minute.
+- If a return needs someone, and people on duty could take it now or once they're free but none has time, its card and its preview say "Short of time". They name whoever leaves too soon to take it or to review it, and when. That isn't being stuck, and the ticket can still be checked in.
+- Whoever may give or take a return can choose someone who hasn't time, on the return's own screen, which lists them after those who have. They're told who leaves too soon, and nothing is saved until they confirm with "Give anyway". That waives no other rule.
+- Time is judged as the return is given, and not as the screen was drawn. The history says "Given short of time" only if it's still short when that's confirmed.
+- Work under way is expected to end its stage's length after its holder was given it, or now if that's later. Its card and its holder's banner warn if the holder leaves before then.
+- While it's being prepared, they also warn if it has possible reviewers but none stays for the reviewing length beyond that end. That warning, or "Short of time", takes the place of "can review".
