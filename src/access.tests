@@ -49,6 +49,7 @@ test "only a coordinator can tell what a volunteer's email address is" with scen
     bo.send(Server.work.withdraw(Seen.of(Version { id, revision: 1 })))
     bo.send(Server.work.reopen(Seen.of(Version { id, revision: 2 }), 1))
     _ = bo.send(clinic.amending(1, ["Pension"]))
+    admin.send(clinic.leaving("Bo", none))
     clinic.give(1, "Bo")
     bo.send(Server.work.finish(clinic.seen(1)))
     clinic.check_in(2, ["Wages"])

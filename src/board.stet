@@ -3,9 +3,9 @@ import server/backend { Now, User }
 import ../share/duty { Duty }
 import ./cards { Card, Desk }
 import ./state { State }
-import ./volunteer { VolunteerId }
+import ./volunteer { Leaving, VolunteerId }
 
-pub data OnDuty { key id: VolunteerId, name: Text, duty: Duty, since: Moment }
+pub data OnDuty { key id: VolunteerId, name: Text, duty: Duty, since: Moment, leaving: Leaving? }
 
 // The page counts today's returns from `lately_done`, since only it knows the time zone.
 pub data Board {
@@ -20,9 +20,13 @@ const longest_day = 25h
 
 export query show(user: User, db: State, now: Now) -> Board {
   desk = Desk(db, db.viewer(user))
-  on_duty = desk.floor.volunteers
-    .filter(it => it.duty.is_on)
-    .map(it => OnDuty { id: it.id, name: it.name, duty: it.duty, since: it.came_on_duty })
+  on_duty = desk.floor.volunteers.filter(it => it.duty.is_on).map(it => OnDuty {
+    id: it.id,
+    name: it.name,
+    duty: it.duty,
+    since: it.came_on_duty,
+    leaving: it.leaving(now),
+  })
 
   Board {
     viewer_id: desk.viewer.id,

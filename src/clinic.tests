@@ -1,6 +1,8 @@
 // The clinic that most scenes start from, and helpers that name its people and topics.
 import calls { Edit, ExportCall, Seen }
-import server/scenarios { TestClient }
+import time
+import time { TimeOfDay }
+import server/scenarios { TestClient, checkpoint, main_host, move_clock }
 import ../share/duty { Duty }
 import ./account { signed_in }
 import ./board
@@ -47,6 +49,24 @@ pub fn open_small_clinic() -> Clinic {
   clinic
 }
 
+// Ann knows Wages, Bo also Pension, and Cy also Rental. All three are on duty, and the server's
+// clock stands still at 10:00 UTC until `set_clock` moves it.
+pub fn open_clinic_at_ten() -> Clinic {
+  clinic = open_small_clinic()
+  clinic.train("Bo", ["Wages", "Pension"])
+  main_host().set_clock_speed(0)
+  set_clock("10:00")
+  clinic
+}
+
+pub fn server_time() -> Moment { Moment.from_ms(checkpoint().at) }
+
+pub fn today_at(of_day: Str) -> Moment {
+  time.date(server_time()).at(TimeOfDay.parse(of_day) else panic("not a time of day"))
+}
+
+pub fn set_clock(of_day: Str) { move_clock(today_at(of_day) - server_time()) }
+
 pub fn Clinic.topic_ids(self, names: [Text]) -> List<Text> {
   @admin.send(Server.topics.list()).filter(it => names.has(it.name)).map(it => copy it.id)
 }
@@ -61,6 +81,13 @@ pub fn Clinic.id(self, name: Str) -> Text { @row(name).id }
 pub fn Clinic.set_duty(self, name: Str, duty: Duty) {
   @admin.send(Server.shifts.set_duty(@id(name), duty))
 }
+
+pub fn Clinic.leaving(self, name: Str, at: Moment?) -> ExportCall<()> {
+  row = @row(name)
+  Server.shifts.set_leaving(row.id, Seen.of(row.leaving?.at), at)
+}
+
+pub fn Clinic.leaves(self, name: Str, of_day: Str) { @admin.send(@leaving(name, today_at(of_day))) }
 
 pub fn Clinic.train(self, name: Str, topic_names: [Text]) {
   row = @row(name)

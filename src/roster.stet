@@ -1,24 +1,32 @@
 // Who volunteers at the clinic, and what each is trained in.
 import calls { Edit }
-import server/backend { Staff, Tx, User }
+import server/backend { Now, Staff, Tx, User }
 import ../share/duty { Duty }
 import ./enrolling
 import ./state { State }
 import ./topic { TopicId }
-import ./volunteer { Volunteer, VolunteerId, VolunteerName }
+import ./volunteer { Leaving, Volunteer, VolunteerId, VolunteerName }
 
 pub data Profile { name: VolunteerName, training: List<TopicId> = [] }
-pub data RosterRow { key id: VolunteerId, profile: Profile, duty: Duty, has_account: Bool }
+
+pub data RosterRow {
+  key id: VolunteerId,
+  profile: Profile,
+  duty: Duty,
+  leaving: Leaving?,
+  has_account: Bool,
+}
 
 fn Profile.new(saved: Volunteer) -> Profile {
   Profile { name: saved.name, training: saved.training }
 }
 
-export query list(user: User, db: State) -> List<RosterRow> {
+export query list(user: User, db: State, now: Now) -> List<RosterRow> {
   db.roster(db.viewer(user)).map(saved => RosterRow {
     id: saved.id,
     profile: Profile(saved),
     duty: saved.duty,
+    leaving: saved.leaving(now),
     has_account: saved.account is not none,
   })
 }

@@ -18,7 +18,8 @@ fn topics_are_unchanged(before: State, after: State) -> Bool {
 fn only_joins_or_takes_a_break(before: State, after: State, account: Str) -> Bool {
   after.volunteers.all_changes(before.volunteers, (_, old_row, new_row) => {
     now = new_row else return false
-    was = old_row else Volunteer { id: now.id, name: now.name, account: now.account }
+    was = old_row
+      else Volunteer { id: now.id, name: now.name, account: now.account, leaves_at: none }
     now.account == account
       and now.duty.is_on == was.duty.is_on
       and now == Volunteer { ..was, duty: now.duty }

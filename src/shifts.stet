@@ -34,6 +34,32 @@ export mutation set_break(edit db: State, edit tx: Tx, id: VolunteerId, is_on_br
   db.save_volunteer(Volunteer { ..person, duty: if is_on_break { :on_break } else { :working } })
 }
 
+const longest_stay = 12h
+
+// The page works out the moment from a time of day, since only it knows the time zone. If that has
+// just passed, the next such time is tomorrow, which is too far away as well.
+export mutation set_leaving(
+  _: Staff,
+  edit db: State,
+  edit tx: Tx,
+  id: VolunteerId,
+  seen: Seen<Moment?>,
+  leaves_at: Moment?,
+) {
+  person = db.volunteer(db.actor(tx), id)
+  if not person.duty.is_on { fail calls.invalid("{person.name} isn't on duty.") }
+  seen.check_unchanged(
+    person.leaves_at,
+    message: "Someone has just changed when {person.name} leaves. Take another look.",
+  )
+
+  if leaves_at is some(at) and not (tx.now <= at <= tx.now + longest_stay) {
+    fail calls.invalid("Enter a time in the next 12 hours.")
+  }
+
+  db.save_volunteer(Volunteer { ..person, leaves_at })
+}
+
 // `on_duty` is who the coordinator saw there, so someone who has just arrived isn't sent home
 // unseen.
 export mutation end_day(_: Staff, edit db: State, edit tx: Tx, on_duty: Seen<List<VolunteerId>>) {
@@ -47,7 +73,12 @@ export mutation end_day(_: Staff, edit db: State, edit tx: Tx, on_duty: Seen<Lis
 // Any return that they have goes back in the queue.
 pub fn send_home(edit db: State, actor: Viewer, now: Moment, id: Str, has_left: Bool = false) {
   person = db.volunteer(actor, id)
-  db.save_volunteer(Volunteer { ..person, duty: if has_left { :former } else { :off } })
+  db.save_volunteer(Volunteer {
+    ..person,
+    duty: if has_left { :former } else { :off },
+    leaves_at: none,
+  })
+
   if db.return_held_by(actor, id) is some(work) {
     db.save_return(work.put_back(Stamp { at: now, by: actor.id }))
   }

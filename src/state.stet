@@ -80,7 +80,7 @@ pub State is saved_state.Stored {
     State { volunteers: _, returns, topics: _, last_worked: _, replaced_accounts } = after
 
     kept_roster = tx.keeps_rule(
-      "only a coordinator records training, and who is on duty",
+      "only a coordinator records training, who is on duty and when they leave",
       is_coordinator(tx.role) or only_joins_or_takes_a_break(before, after, tx.user_id),
     )
     proved require kept_roster
@@ -228,6 +228,16 @@ pub State is saved_state.Stored {
     )
     proved require kept_apart
 
+    kept_cleared = checks.keeps_rule(
+      "nobody off duty has a leaving time",
+      after.volunteers.all_new_values(
+        before.volunteers,
+        row => (row.duty, row.leaves_at),
+        ((duty, leaves_at)) => duty is :working | :on_break or leaves_at is none,
+      ),
+    )
+    proved require kept_cleared
+
     checks.guard_rule("nobody off duty has a return", only_those_on_duty_hold(before, after))
   }
 }
@@ -259,7 +269,9 @@ pub fn State.save_return(edit self, changed: Return) {
 pub fn State.send_everyone_home(edit self, stamp: Stamp) {
   for id in @volunteers.all().keys() {
     saved = @volunteers.get(id) else continue
-    if saved.duty.is_on { @volunteers.put(id, Volunteer { ..saved, duty: :off }) }
+    if saved.duty.is_on {
+      @volunteers.put(id, Volunteer { ..saved, duty: :off, leaves_at: none })
+    }
   }
 
   for id in @returns.all().keys() {

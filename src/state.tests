@@ -27,12 +27,13 @@ fn is_allowed(user_id: Str, role: Int = 0, make_edit: fn(edit State)) -> Bool {
   tx.broken_rule is none  // It's an Error, whose text() is the rule's message, or else its name.
 }
 
-test "only a coordinator records training, and who is on duty" {
+test "only a coordinator records training, who is on duty and when they leave" {
   ann = volunteer("ann", ["wages"])
   changed = each(
     Volunteer { ..ann, training: ["wages", "farming"] },
     Volunteer { ..ann, duty: :off },
     Volunteer { ..ann, name: "Anne" },
+    Volunteer { ..ann, leaves_at: Moment.epoch() + 1h },
   )
   expect is_allowed("bo", Role.coordinator.rank(), db => db.save_volunteer(changed))
   expect not is_allowed(each("ann", "bo"), db => db.save_volunteer(changed))
@@ -122,6 +123,13 @@ test "nobody is given a name that's already on the roster" {
 
   // Namesakes that are already saved, as the sample's are, can still be changed.
   expect broken_by_edit(at(:waiting), db => db.save_volunteer(volunteer("ann", []))) == ""
+}
+
+test "nobody off duty has a leaving time" {
+  (duty, is_fair) = each((Duty.on_break, true), (Duty.off, false))
+  ann = Volunteer { ..volunteer("ann", ["wages"]), duty, leaves_at: Moment.epoch() + 1h }
+  broken = broken_by_edit(at(:waiting), db => db.save_volunteer(ann))
+  expect if is_fair { broken == "" } else { broken.contains("has a leaving time") }
 }
 
 test "only a coordinator changes the list of topics" {

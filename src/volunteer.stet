@@ -15,10 +15,21 @@ pub data Volunteer {
   duty: Duty = :off,
   came_on_duty: Moment = Moment.epoch(),
   account: Text? = none,
+  leaves_at: Moment? = none,  // Someone without a leaving time counts as staying.
 }
 
 pub fn Volunteer.is_trained_in(self, topics: [TopicId]) -> Bool {
   claim result == (every topic in topics { @training.has(topic) })
 
   topics.all(topic => @training.has(topic))
+}
+
+pub fn Volunteer.is_due_to_leave(self, now: Moment) -> Bool { @leaves_at is some(at) and at <= now }
+
+// A leaving time as it's shown beside a name. The server says when it has come, since a device's
+// clock may be wrong.
+pub data Leaving { at: Moment, is_due: Bool }
+
+pub fn Volunteer.leaving(self, now: Moment) -> Leaving? {
+  Leaving { at: try @leaves_at, is_due: @is_due_to_leave(now) }
 }
