@@ -10,13 +10,15 @@ import ./work
 
 with scenarios
 
-table Form     | field: Str {
-  check_in     | "Ticket number"
-  amend_card   | "Ticket number"
-  amend_screen | "Ticket number"
-  add_person   | "Their name"
-  edit_person  | "Their name"
-  rename_topic | "Name"
+table Form     | field: Str      | typed: Str | has_topics: Bool {
+  check_in     | "Ticket number" | "12"       | true
+  amend_card   | "Ticket number" | "12"       | true
+  amend_screen | "Ticket number" | "12"       | true
+  add_person   | "Their name"    | "12"       | true
+  edit_person  | "Their name"    | "12"       | true
+  rename_topic | "Name"          | "12"       | false
+  leave_board  | "Leaves at"     | "12:00"    | false
+  leave_roster | "Leaves at"     | "12:00"    | false
 }
 
 type Interruption =
@@ -34,14 +36,14 @@ test "a dialog keeps what was entered in it, whatever someone else does meanwhil
     clinic.check_in(7, ["Wages"])
     clinic.prepare(7, "Ann")
     tab = open_form(clinic, form)
-    tab.type(form.field, "12")
-    if form is not :rename_topic { tab.click("Military") }
+    tab.type(form.field, form.typed)
+    if form.has_topics { tab.click("Military") }
     ticks = tab.count(css("dialog input:checked"))
 
     interrupt(clinic, Interruption.all[each(0..Interruption.all.size)])
     wait(15s)
     expect tab.count(css("dialog")) == 1
-    expect tab.value(form.field) == "12" and tab.count(css("dialog input:checked")) == ticks
+    expect tab.value(form.field) == form.typed and tab.count(css("dialog input:checked")) == ticks
 
     tab.click("Cancel")
     expect tab.count(css("dialog")) == 0
@@ -77,6 +79,8 @@ fn open_form(clinic: Clinic, form: Form) -> BrowserTab {
     :add_person => ("/volunteers", ["Add a volunteer"])
     :edit_person => ("/volunteers", ["Change Ann", "Edit name and training"])
     :rename_topic => ("/topics", ["Rename Military"])
+    :leave_board => ("/", ["Ann's duty", "Set leaving time"])
+    :leave_roster => ("/volunteers", ["Change Ann", "Set leaving time"])
   }
 
   tab = clinic.admin.open_tab(address)

@@ -1,12 +1,15 @@
 // Setting when someone leaves, and who sees it.
 import tasks
-import server/scenarios { anonymous, kill, start }
+import test_tabs { BrowserTab, css, open_blank_tab }
+import time
+import server/scenarios { anonymous, becomes_true, kill, move_clock, start, wait }
 import server/two_worlds
-import ./account { joined }
+import ./account { joined, sign_in_by_form, signed_in }
 import ./board
-import ./clinic { open_clinic, open_clinic_at_ten, set_clock, today_at }
+import ./clinic { open_clinic, open_clinic_at_ten, server_time, set_clock, today_at }
 import ./main { play }
 import ./people { invited }
+import ./roster
 import ./shifts
 
 with scenarios
@@ -113,5 +116,78 @@ test "of two coordinators who set one leaving time at once, one is told to look 
       expect replies[1 - winner].contains("Someone has just changed when Ann leaves")
       expect clinic.row("Ann").leaving?.at == times[winner]
     })
+  })
+}
+
+// ## On the page
+
+fn enter_time(tab: BrowserTab, menu: Str, of_day: Str) {
+  for control in [menu, "Set leaving time"] { tab.click(control) }
+  tab.type("Leaves at", of_day)
+  tab.click("Save")
+}
+
+test "a coordinator sets, changes and clears a time, and a volunteer sees it" with test_tabs {
+  play(() => {
+    (address, menu) = each(("/", "Ann's duty"), ("/volunteers", "Change Ann"))
+    clinic = open_clinic_at_ten()
+    (desk, bo) = (clinic.admin.open_tab(address), joined("Bo").open_tab(address))
+    enter_time(desk, menu, "22:00")
+    expect becomes_true(15s, () => bo.texts(css(".leaving")) == ["Until 10:00 PM"])
+    expect not bo.is_visible(menu)
+
+    enter_time(desk, menu, "10:30")
+    set_clock("10:30")
+    expect becomes_true(1m, () => bo.texts(css(".leaving")) == ["Due to leave · 10:30 AM"])
+
+    for control in [menu, "Set leaving time"] { desk.click(control) }
+    expect desk.value("Leaves at") == "10:30"
+    desk.click("Clear the time")
+    expect desk.count(css("dialog")) == 0 and desk.count(css(".leaving")) == 0
+    expect clinic.row("Ann").leaving is none
+  })
+}
+
+test "a time that's typed is the next such time where the coordinator is" with test_tabs {
+  play(() => {
+    (zone, now, typed, meant): (Text, Text, Text, Text?) = each(
+      ("UTC", "2027-03-01T10:00:00Z", "22:00", some("2027-03-01T22:00:00Z")),
+      ("UTC", "2027-03-01T10:00:00Z", "22:01", none),
+      ("UTC", "2027-03-01T10:00:00Z", "09:59", none),
+      ("UTC", "2027-03-01T10:00:00Z", "03:00", none),
+      ("Asia/Kolkata", "2027-03-01T10:00:00Z", "16:00", some("2027-03-01T10:30:00Z")),
+      ("America/Chicago", "2027-03-02T05:00:00Z", "01:00", some("2027-03-02T07:00:00Z")),
+      ("America/Chicago", "2027-03-02T07:00:00Z", "12:00", some("2027-03-02T18:00:00Z")),
+
+      // The clocks go forward on the first of these nights, and back on the second.
+      ("America/Chicago", "2027-03-14T04:00:00Z", "11:00", some("2027-03-14T16:00:00Z")),
+      ("America/Chicago", "2027-11-07T06:45:00Z", "01:30", some("2027-11-07T07:30:00Z")),
+    )
+    _ = open_clinic_at_ten()
+    move_clock((time.parse(now) else never) - server_time())
+    tab = open_blank_tab()
+    tab.set_time_zone(zone)
+    tab.visit("/")
+    sign_in_by_form(tab, "admin", "a-password")
+    enter_time(tab, "Ann's duty", typed)
+    expect tab.is_visible("Enter a time in the next 12 hours.") == (meant is none)
+    row = signed_in("admin").send(Server.roster.list()).first_where(it => it.profile.name == "Ann")
+    expect row?.leaving?.at == meant.map(text => time.parse(text) else never)
+  })
+}
+
+test "a time isn't saved over one that was set while its dialog was open" with test_tabs {
+  play(() => {
+    clinic = open_clinic_at_ten()
+    tab = clinic.admin.open_tab("/")
+    for control in ["Ann's duty", "Set leaving time"] { tab.click(control) }
+    tab.type("Leaves at", "12:00")
+    clinic.leaves("Ann", "11:00")
+    wait(15s)
+    tab.click("Save")
+    expect clinic.row("Ann").leaving?.at == today_at("11:00")
+    wait(1s)
+    tab.click("Save")
+    expect clinic.row("Ann").leaving?.at == today_at("12:00")
   })
 }

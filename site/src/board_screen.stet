@@ -2,11 +2,12 @@
 import icons { Icon }
 import locale
 import ../../share/phase { Phase }
-import ../../src/board { Board }
+import ../../src/board { Board, OnDuty }
 import ../../src/cards { Card }
 import ./clock
 import ./duty_strip { DutyStrip, EndDay }
 import ./layout { Shell }
+import ./leaving_parts { LeavingForm }
 import ./return_card { ReturnCard }
 import ./slip_forms { ChangeTopics, CheckIn }
 import ./your_turn { YourTurn }
@@ -14,7 +15,8 @@ import ./your_turn { YourTurn }
 view BoardScreen() at "/" in Shell {
   live shown = await Server.board.show()
   var is_checking_in = false
-  var amended: Card? = none  // as it was when its dialog opened
+  var amended: Card? = none   // as it was when its dialog opened
+  var leaver: OnDuty? = none  // likewise
 
   <title>"Board"</title>
   <main class="board">
@@ -31,7 +33,7 @@ view BoardScreen() at "/" in Shell {
       </div>
     </header>
     <YourTurn shown={@shown} on.amend={@amended = value}/>
-    <DutyStrip shown={@shown}/>
+    <DutyStrip shown={@shown} on.set_leaving={@leaver = value}/>
     <div class="lanes">
       for phase in Phase.all if phase.is_open {
         <Lane phase={phase} shown={@shown} on.amend={@amended = value}/>
@@ -44,6 +46,15 @@ view BoardScreen() at "/" in Shell {
     if @amended is some(opened) {
       card = @shown.cards.first_where(it => it.version.id == opened.version.id) else opened
       <ChangeTopics card={card} on.close={@amended = none}/>
+    }
+    if @leaver is some(opened) {
+      person = @shown.on_duty.first_where(it => it.id == opened.id) else opened
+      <LeavingForm
+        id={person.id}
+        name={person.name}
+        leaves_at={person.leaving?.at}
+        on.close={@leaver = none}
+      />
     }
   </main>
 }

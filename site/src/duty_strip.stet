@@ -8,10 +8,11 @@ import ../../src/board { Board, OnDuty }
 import ../../src/cards { Card }
 import ../../src/shifts
 import ./clock
+import ./leaving_parts { LeavingTag }
 
 const longest_shift_hours = 12
 
-pub view DutyStrip(shown: Board) {
+pub view DutyStrip(shown: Board, on.set_leaving: OnDuty) {
   live overdue = shown.on_duty.filter(it => clock.now - it.since > 1h * longest_shift_hours)
 
   if not @overdue.is_empty() {
@@ -25,7 +26,7 @@ pub view DutyStrip(shown: Board) {
       for person in shown.on_duty.sorted_by(it => it.name[..]) {
         <li>
           if shown.is_coordinator {
-            <ChipMenu person={person} cards={shown.cards}/>
+            <ChipMenu person={person} cards={shown.cards} on.set_leaving={on.set_leaving(person)}/>
           } else {
             <Chip person={person} cards={shown.cards}/>
           }
@@ -70,7 +71,7 @@ pub fn send_home(id: Str, name: Str) {
   }
 }
 
-view ChipMenu(person: OnDuty, cards: [Card]) {
+view ChipMenu(person: OnDuty, cards: [Card], on.set_leaving) {
   live is_resting = person.duty == :on_break
 
   <menus.Menu class="plain" aria-label="{person.name}'s duty">
@@ -78,6 +79,7 @@ view ChipMenu(person: OnDuty, cards: [Card]) {
     <menus.MenuItem on.click={Server.shifts.set_break(person.id, not @is_resting)}>
       if @is_resting { "Is back from their break" } else { "Is taking a break" }
     </menus.MenuItem>
+    <menus.MenuItem on.click={on.set_leaving()}>"Set leaving time"</menus.MenuItem>
     <menus.MenuItem on.click={await send_home(person.id, person.name)}>
       "Is going home"
     </menus.MenuItem>
@@ -99,5 +101,6 @@ view Chip(person: OnDuty, cards: [Card]) {
         }
       </small>
     </span>
+    <LeavingTag leaving={person.leaving}/>
   </span>
 }

@@ -11,6 +11,7 @@ import ../../src/shifts
 import ../../src/topics { ListedTopic }
 import ./duty_strip { send_home }
 import ./layout { Shell }
+import ./leaving_parts { LeavingForm, LeavingTag }
 import ./topic_parts { TopicTags }
 import ./volunteer_forms { EditVolunteer, NewVolunteer }
 
@@ -30,6 +31,7 @@ view RosterScreen() at "/volunteers" in Shell {
   live is_coordinator = await Server.account.is_coordinator()
   var is_adding = false
   var edited_id: Text? = none
+  var leaver_id: Text? = none
   var shows_former = false
 
   live current = @all_topics.filter(topic => not topic.is_retired)
@@ -75,10 +77,15 @@ view RosterScreen() at "/volunteers" in Shell {
             <TopicTags names={line.topics}/>
           }
           "actions" => if @is_coordinator {
-            <RowMenu person={person} on.edit={@edited_id = person.id}/>
+            <RowMenu
+              person={person}
+              on.edit={@edited_id = person.id}
+              on.set_leaving={@leaver_id = person.id}
+            />
           }
           else => <span class="person">
             <Avatar name={person.profile.name}/><b>{person.profile.name}</b>
+            <LeavingTag leaving={person.leaving}/>
           </span>
         }
       }
@@ -88,6 +95,14 @@ view RosterScreen() at "/volunteers" in Shell {
     }
     if @everyone.first_where(it => it.id == @edited_id) is some(person) {
       <EditVolunteer person={person} all_topics={@all_topics} on.close={@edited_id = none}/>
+    }
+    if @everyone.first_where(it => it.id == @leaver_id) is some(person) {
+      <LeavingForm
+        id={person.id}
+        name={person.profile.name}
+        leaves_at={person.leaving?.at}
+        on.close={@leaver_id = none}
+      />
     }
   </main>
 }
@@ -118,10 +133,13 @@ view DutySwitch(person: RosterRow, may_change: Bool) {
   }
 }
 
-view RowMenu(person: RosterRow, on.edit) {
+view RowMenu(person: RosterRow, on.edit, on.set_leaving) {
   <menus.Menu class="ghost icon" aria-label="Change {person.profile.name}">
     view label() { <Icon name={icons.ellipsis}/> }
     <menus.MenuItem on.click={on.edit()}>"Edit name and training"</menus.MenuItem>
+    if person.duty.is_on {
+      <menus.MenuItem on.click={on.set_leaving()}>"Set leaving time"</menus.MenuItem>
+    }
     if not person.has_account {
       <menus.MenuLink href="/people?invite={person.profile.name}">
         "Invite to sign in"
