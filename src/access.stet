@@ -35,6 +35,10 @@ pub fn State.known_topics(self, ids: [TopicId]) -> List<TopicId> {
   @topics.all().keys().filter(id => ids.has(id))
 }
 
+// ## Lengths
+
+pub fn State.stage_lengths(self, _viewer: Viewer) -> Lengths { @lengths }
+
 // ## Volunteers
 
 pub fn State.roster(self, _viewer: Viewer) -> List<Volunteer> { @volunteers.all().values() }

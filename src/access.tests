@@ -24,6 +24,7 @@ test "each route keeps users apart" with scenarios {
     :shared("/_calls/logbook/list"),
     :shared("/_calls/reset/*"),
     :shared("/_calls/roster/list"),
+    :shared("/_calls/shifts/lengths"),
     :shared("/_calls/topics/list"),
     :shared("/_calls/waiting_room/tickets"),
     :shared("/_calls/work/*"),
@@ -100,7 +101,7 @@ fn set_up_users(name: Str) -> Customer {
     staff_only: [
       "/_calls/people/*",
       "/_calls/roster/* except /_calls/roster/list",
-      "/_calls/shifts/* except /_calls/shifts/set_break",
+      "/_calls/shifts/* except /_calls/shifts/set_break /_calls/shifts/lengths",
       "/_calls/topics/* except /_calls/topics/list",
     ],
     refused: [(signed_out, "/_calls/account/my_name"), (clerk, only_for_admins)],

@@ -8,6 +8,7 @@ import ./account { signed_in }
 import ./board
 import ./cards { Card, Version }
 import ./intake { Slip }
+import ./lengths { Lengths }
 import ./roster { Profile, RosterRow }
 import ./shifts
 import ./topics
@@ -88,6 +89,12 @@ pub fn Clinic.leaving(self, name: Str, at: Moment?) -> ExportCall<()> {
 }
 
 pub fn Clinic.leaves(self, name: Str, of_day: Str) { @admin.send(@leaving(name, today_at(of_day))) }
+
+pub fn Clinic.lengths(self) -> Lengths { @admin.send(Server.shifts.lengths()) }
+
+pub fn Clinic.allowing(self, lengths: Lengths) -> ExportCall<Lengths> {
+  Server.shifts.set_lengths(Edit.of(@lengths(), lengths))
+}
 
 pub fn Clinic.train(self, name: Str, topic_names: [Text]) {
   row = @row(name)

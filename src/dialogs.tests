@@ -10,15 +10,16 @@ import ./work
 
 with scenarios
 
-table Form     | field: Str      | typed: Str | has_topics: Bool {
-  check_in     | "Ticket number" | "12"       | true
-  amend_card   | "Ticket number" | "12"       | true
-  amend_screen | "Ticket number" | "12"       | true
-  add_person   | "Their name"    | "12"       | true
-  edit_person  | "Their name"    | "12"       | true
-  rename_topic | "Name"          | "12"       | false
-  leave_board  | "Leaves at"     | "12:00"    | false
-  leave_roster | "Leaves at"     | "12:00"    | false
+table Form     | field: Str           | typed: Str | has_topics: Bool {
+  check_in     | "Ticket number"      | "12"       | true
+  amend_card   | "Ticket number"      | "12"       | true
+  amend_screen | "Ticket number"      | "12"       | true
+  add_person   | "Their name"         | "12"       | true
+  edit_person  | "Their name"         | "12"       | true
+  rename_topic | "Name"               | "12"       | false
+  set_lengths  | "Minutes to prepare" | "12"       | false
+  leave_board  | "Leaves at"          | "12:00"    | false
+  leave_roster | "Leaves at"          | "12:00"    | false
 }
 
 type Interruption =
@@ -79,6 +80,7 @@ fn open_form(clinic: Clinic, form: Form) -> BrowserTab {
     :add_person => ("/volunteers", ["Add a volunteer"])
     :edit_person => ("/volunteers", ["Change Ann", "Edit name and training"])
     :rename_topic => ("/topics", ["Rename Military"])
+    :set_lengths => ("/volunteers", ["Change lengths"])
     :leave_board => ("/", ["Ann's duty", "Set leaving time"])
     :leave_roster => ("/volunteers", ["Change Ann", "Set leaving time"])
   }

@@ -1,10 +1,11 @@
-// Coming on duty, taking a break and going home.
-import calls { Seen }
+// Coming on duty, taking a break and going home, and how much of a shift a return takes.
+import calls { Edit, Seen }
 import server/backend { Staff, Tx, User }
 import server/members
 import ../share/duty { Duty }
 import ../share/names { all_of }
 import ./hold_ups { shortage }
+import ./lengths { Lengths }
 import ./matching { Floor }
 import ./state { State, Viewer, database }
 import ./tax_return { Stamp }
@@ -112,4 +113,18 @@ export query account_warning(staff: Staff, id: VolunteerId) -> Text? {
   if member.disabled { return none }
   if member.invited { return "The link in their invitation will stop working." }
   "Their account will be disabled, and they'll be signed out."
+}
+
+export query lengths(user: User, db: State) -> Lengths { db.stage_lengths(db.viewer(user)) }
+
+// allow(mass-assignment): A coordinator may set every length.
+export mutation set_lengths(
+  _: Staff,
+  edit db: State,
+  edit tx: Tx,
+  change: Edit<Lengths>,
+) -> Lengths {
+  changed = change.over(db.stage_lengths(db.actor(tx)))
+  db.save_lengths(changed)
+  changed
 }

@@ -9,6 +9,7 @@ import server/members
 import server/saved_state
 import server/store
 import ../share/phase { Phase }
+import ./lengths { Lengths }
 import ./matching { Floor }
 import ./permissions { Standing, Step }
 import ./roles { Role }
@@ -51,6 +52,7 @@ pub type State {
 
   // The place that each account had, until its volunteer changed their address.
   replaced_accounts: store.Table<Text, VolunteerId> = store.Table(),
+  lengths: Lengths = Lengths { preparing: 50, reviewing: 15 },
 }
 
 pub State is store.Tables
@@ -77,7 +79,7 @@ pub State is saved_state.Stored {
   // nothing is saved. A `proved require` also proves that no mutation can break its rule.
   fn rules(before: State, after: State, edit tx: saved_state.Tx) {
     // A new table won't compile until it's listed here. Give it a rule, or write `name: _`.
-    State { volunteers: _, returns, topics: _, last_worked: _, replaced_accounts } = after
+    State { volunteers: _, returns, topics: _, last_worked: _, replaced_accounts, lengths } = after
 
     kept_roster = tx.keeps_rule(
       "only a coordinator records training, who is on duty and when they leave",
@@ -136,6 +138,12 @@ pub State is saved_state.Stored {
       is_coordinator(tx.role) or topics_are_unchanged(before, after),
     )
     proved require kept_topics
+
+    kept_lengths = tx.keeps_rule(
+      "only a coordinator changes the lengths",
+      is_coordinator(tx.role) or lengths == before.lengths,
+    )
+    proved require kept_lengths
 
     kept_past = tx.keeps_rule(
       "a return's past is never erased",
@@ -245,6 +253,8 @@ pub State is saved_state.Stored {
 // ## Changing rows
 
 pub fn State.save_topic(edit self, changed: Topic) { @topics.put(changed.id, changed) }
+
+pub fn State.save_lengths(edit self, changed: Lengths) { @lengths = changed }
 
 pub fn State.add_volunteer(edit self, added: Volunteer) { @volunteers.insert(added.id, added) }
 

@@ -138,6 +138,12 @@ test "only a coordinator changes the list of topics" {
   expect not is_allowed("bo", db => db.save_topic(rentals))
 }
 
+test "only a coordinator changes the lengths" {
+  changed = each(Lengths { preparing: 45, reviewing: 15 }, Lengths { preparing: 50, reviewing: 20 })
+  expect is_allowed("bo", Role.coordinator.rank(), db => db.save_lengths(changed))
+  expect not is_allowed("bo", db => db.save_lengths(changed))
+}
+
 // ## Returns
 
 fn at(stage: Stage, preparers: List<Text> = [], topics: List<Text> = ["wages"]) -> Return {

@@ -12,6 +12,7 @@ import ../../src/topics { ListedTopic }
 import ./duty_strip { send_home }
 import ./layout { Shell }
 import ./leaving_parts { LeavingForm, LeavingTag }
+import ./length_parts { LengthsSection }
 import ./topic_parts { TopicTags }
 import ./volunteer_forms { EditVolunteer, NewVolunteer }
 
@@ -28,6 +29,7 @@ fn Line.new(person: RosterRow, current: [ListedTopic]) -> Line {
 view RosterScreen() at "/volunteers" in Shell {
   live everyone = await Server.roster.list()
   live all_topics = await Server.topics.list()
+  live lengths = await Server.shifts.lengths()
   live is_coordinator = await Server.account.is_coordinator()
   var is_adding = false
   var edited_id: Text? = none
@@ -90,6 +92,7 @@ view RosterScreen() at "/volunteers" in Shell {
         }
       }
     </DataTable>
+    <LengthsSection lengths={@lengths} may_change={@is_coordinator}/>
     if @is_adding {
       <NewVolunteer all_topics={@all_topics} on.close={@is_adding = false}/>
     }
