@@ -129,6 +129,7 @@ pub fn State.return_held_by(self, viewer: Viewer, volunteer_id: Str) -> Return? 
 pub fn State.floor(self, viewer: Viewer) -> Floor {
   claim result.volunteers == @volunteers.entries().map(entry => entry.1)
   claim @is_the_queue(result.returns)
+  claim result.lengths == @lengths
   claim every id: VolunteerId { result.last_worked.get(id) == @last_worked.row(id) }
   claim every id: TopicId {
     result.topics.has(id)
@@ -139,6 +140,7 @@ pub fn State.floor(self, viewer: Viewer) -> Floor {
     volunteers: @roster(viewer),
     returns: @open_returns(),
     topics: @all_topics(viewer).filter(it => not it.is_retired).map(it => copy it.id),
+    lengths: @lengths,
     last_worked: @last_worked.all().to_map(),
   }
 }

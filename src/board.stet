@@ -3,6 +3,7 @@ import server/backend { Now, User }
 import ../share/duty { Duty }
 import ./cards { Card, Desk }
 import ./state { State }
+import ./timing { to_the_ms }
 import ./volunteer { Leaving, VolunteerId }
 
 pub data OnDuty { key id: VolunteerId, name: Text, duty: Duty, since: Moment, leaving: Leaving? }
@@ -31,7 +32,7 @@ export query show(user: User, db: State, now: Now) -> Board {
   Board {
     viewer_id: desk.viewer.id,
     is_coordinator: desk.viewer.is_coordinator,
-    cards: desk.cards(),
+    cards: desk.cards(to_the_ms(now)),
     on_duty,
     lately_done: db.times_done(desk.viewer, now - longest_day),
   }

@@ -3,11 +3,14 @@ import ../share/phase { Phase }
 import ./hold_ups
 import ./matching { Floor, could_review }
 import ./meanings {
-  is_beyond_its_holder, is_new_to_its_holder, is_qualified_reviewer, is_stuck, is_unattended,
+  is_beyond_its_holder, is_new_to_its_holder, is_qualified_reviewer, is_short_of_time, is_stuck,
+  is_unattended,
 }
 import ./permissions { Step }
 import ./state { State, Viewer }
 import ./tax_return { Return, ReturnId, Stage, Ticket }
+import ./timing
+import ./timing { Leaver }
 import ./topic { Topic, TopicId }
 import ./volunteer { Volunteer, VolunteerId }
 
@@ -30,9 +33,10 @@ pub data Card {
   must_change_hands: Bool,
   untrained_topics: List<Text>,  // those that its holder isn't trained in
   suggestion: Named?,
-  waits_for: List<Text>,  // who could take it, if none of them can be suggested yet
+  waits_for: List<Text>,  // who has time to take it, if none of them can be suggested yet
   reviewers: List<Text>,  // who could review it, apart from the suggestion
   shortage: Text?,
+  too_soon: List<Leaver>,  // who leaves too soon, if it's short of time
   may: List<Step>,
 }
 
@@ -43,43 +47,47 @@ pub fn Desk.new(db: State, take viewer: Viewer) -> Desk {
   Desk { floor: db.floor(viewer), topics: db.all_topics(viewer), viewer }
 }
 
-pub fn Desk.cards(self) -> List<Card> {
+pub fn Desk.cards(self, now: Moment) -> List<Card> {
   claim result.size == @floor.returns.size
-  claim every i, card in result { @is_truthful(@floor.returns[i], card) }
-  claim every i, card in result { card.suggestion?.id == @floor.suggestions()[i]?.id }
+  claim every i, card in result { @is_truthful(@floor.returns[i], now, card) }
+  claim every i, card in result { card.suggestion?.id == @floor.suggestions(now)[i]?.id }
 
-  // A return that needs someone says just one thing: who is next, whom it waits for, or that it's
-  // stuck. So no client waits unexplained, and nobody is sent to start what can't be finished.
+  // A return that needs someone says just one thing: who is next, whom it waits for, that it's
+  // short of time, or that it's stuck. So no client waits unexplained, and nobody is sent to start
+  // what can't be finished.
   claim every i, card in result {
     if is_unattended(@floor, @floor.returns[i]) { gives_one_answer(card) }
   }
 
   var cards = List<Card>()
-  for i, choice in @floor.suggestions() { cards.push(@card(@floor.returns[i], choice)) }
+  for i, choice in @floor.suggestions(now) { cards.push(@card(@floor.returns[i], now, choice)) }
   cards
 }
 
-pub fn Desk.card_for(self, work: Return) -> Card {
-  claim @is_truthful(work, result)
+pub fn Desk.card_for(self, work: Return, now: Moment) -> Card {
+  claim @is_truthful(work, now, result)
 
   // A return's own screen suggests whom the board does.
   claim match @floor.returns.find_where(it => it.id == work.id) {
-    some(i) => result.suggestion?.id == @floor.suggestions()[i]?.id
+    some(i) => result.suggestion?.id == @floor.suggestions(now)[i]?.id
     none => result.suggestion is none
   }
 
-  position = @floor.returns.find_where(it => it.id == work.id) else return @card(work, none)
-  @card(work, @floor.suggestions()[position])
+  position = @floor.returns.find_where(it => it.id == work.id) else return @card(work, now, none)
+  @card(work, now, @floor.suggestions(now)[position])
 }
 
-fn Desk.card(self, work: Return, choice: Volunteer?) -> Card {
-  claim @is_truthful(work, result)
+fn Desk.card(self, work: Return, now: Moment, choice: Volunteer?) -> Card {
+  claim @is_truthful(work, now, result)
   claim result.suggestion?.id == choice?.id
   claim if is_unattended(@floor, work) {
     gives_one_answer(result) or (choice is not none and is_stuck(@floor, work))
   }
 
   is_passed_over = choice is none and @floor.needs_someone(work)
+  waits_for = if is_passed_over { hold_ups.takers(@floor, work, now) } else { [] }
+  shortage = if work.stage.is_open() { hold_ups.shortage(@floor, work) } else { none }
+  is_short = is_passed_over and waits_for.is_empty() and shortage is none
   Card {
     version: Version(work),
     ticket: work.ticket,
@@ -92,11 +100,21 @@ fn Desk.card(self, work: Return, choice: Volunteer?) -> Card {
     must_change_hands: @floor.must_change_hands(work),
     untrained_topics: @untrained_topics(work),
     suggestion: choice.map(person => Named { id: person.id, name: person.name }),
-    waits_for: if is_passed_over { hold_ups.takers(@floor, work) } else { [] },
-    reviewers: @floor.names(it => could_review(it, work) and choice?.id != it.id),
-    shortage: if work.stage.is_open() { hold_ups.shortage(@floor, work) } else { none },
+    waits_for,
+    reviewers: @reviewers(work, now, choice),
+    shortage,
+    too_soon: if is_short { timing.too_soon_for(@floor, work, now) } else { [] },
     may: Step.all.filter(step => @viewer.refusal(step, work) is none),
   }
+}
+
+fn Desk.reviewers(self, work: Return, now: Moment, choice: Volunteer?) -> List<Text> {
+  must_stay = choice is not none and not work.stage.is_prepared()
+  @floor.names(it => {
+    could_review(it, work)
+      and choice?.id != it.id
+      and (not must_stay or timing.stays_for_both(@floor, it, now))
+  })
 }
 
 fn Desk.untrained_topics(self, work: Return) -> List<Text> {
@@ -112,13 +130,15 @@ pub fn Desk.topic_names(self, ids: [TopicId]) -> List<Text> {
 
 // ## What the claims mean
 
-spec fn Desk.is_truthful(self, work: Return, card: Card) -> Bool {
+spec fn Desk.is_truthful(self, work: Return, now: Moment, card: Card) -> Bool {
   is_open = work.stage is not :done(_) | :withdrawn
   card.version.id == work.id
     and card.ticket == work.ticket
     and card.must_change_hands == is_beyond_its_holder(@floor, work)
     and @are_its_untrained_topics(work, card.untrained_topics)
     and (card.shortage is not none) == (is_open and is_stuck(@floor, work))
+    and (card.suggestion is not none
+      or card.too_soon.is_empty() != is_short_of_time(@floor, work, now))
     and every name in card.reviewers {
       any person in @floor.volunteers {
         person.name == name and is_qualified_reviewer(person, work)
@@ -141,6 +161,7 @@ spec fn Desk.are_its_untrained_topics(self, work: Return, names: [Text]) -> Bool
 spec fn gives_one_answer(card: Card) -> Bool {
   Int(card.suggestion is not none)
       + Int(not card.waits_for.is_empty())
+      + Int(not card.too_soon.is_empty())
       + Int(card.shortage is not none)
     == 1
 }

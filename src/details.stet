@@ -1,10 +1,11 @@
 // One return in full: who could take it, why the others can't, and all that has happened to it.
-import server/backend { User }
+import server/backend { Now, User }
 import ../share/names { all_of }
 import ./cards { Card, Desk }
 import ./hold_ups
 import ./state { State }
 import ./tax_return { Happening, Return, ReturnId }
+import ./timing { to_the_ms }
 import ./volunteer { VolunteerId }
 
 pub data Candidate {
@@ -24,13 +25,13 @@ pub data Details {
   history: List<Entry>,
 }
 
-export query show(user: User, db: State, id: ReturnId) -> Details {
+export query show(user: User, db: State, now: Now, id: ReturnId) -> Details {
   desk = Desk(db, db.viewer(user))
   work = db.tax_return(desk.viewer, id)
   Details {
     viewer_id: desk.viewer.id,
-    card: desk.card_for(work),
-    candidates: if work.stage.is_open() { candidates(desk, work) } else { [] },
+    card: desk.card_for(work, to_the_ms(now)),
+    candidates: if work.stage.is_open() { candidates(desk, work, to_the_ms(now)) } else { [] },
     history: work.history.map(event => Entry {
       at: event.at,
       text: describe(desk, event.what),
@@ -40,9 +41,9 @@ export query show(user: User, db: State, id: ReturnId) -> Details {
 }
 
 // Everyone else on duty, with the best choice first.
-fn candidates(desk: Desk, work: Return) -> List<Candidate> {
+fn candidates(desk: Desk, work: Return, now: Moment) -> List<Candidate> {
   floor = desk.floor
-  cards = desk.cards()
+  cards = desk.cards(now)
   floor.volunteers
     .filter(it => it.duty.is_on and work.stage.holder() != it.id)
     .sorted_by(it => (floor.obstacle(it, work) is not none, floor.rank(it, work)))

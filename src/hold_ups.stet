@@ -1,8 +1,9 @@
 // Why a return can't move, in words for the board.
 import ../share/names { all_of, one_of }
 import ./matching { Floor, Obstacle, could_review }
-import ./meanings { is_stuck, may_take_once_free }
+import ./meanings { is_stuck, is_worth_waiting_for }
 import ./tax_return { Return }
+import ./timing { has_time }
 
 // Returns why those on duty can't see this return through, however long it waits, or else none.
 pub fn shortage(floor: Floor, work: Return) -> Text? {
@@ -31,19 +32,19 @@ fn lack(floor: Floor, work: Return) -> Text? {
   none
 }
 
-// Those who could take this return, now or as soon as they're free.
-pub fn takers(floor: Floor, work: Return) -> List<Text> {
+// Those who have time for this return, and could take it now or as soon as they're free.
+pub fn takers(floor: Floor, work: Return, now: Moment) -> List<Text> {
   claim every person in floor.volunteers {
-    if may_take_once_free(floor, person, work) { result.has(person.name) }
+    if is_worth_waiting_for(floor, person, work, now) { result.has(person.name) }
   }
 
   claim every name in result {
     any person in floor.volunteers {
-      person.name == name and may_take_once_free(floor, person, work)
+      person.name == name and is_worth_waiting_for(floor, person, work, now)
     }
   }
 
-  floor.names(it => floor.lasting_obstacle(it, work) is none)
+  floor.names(it => floor.lasting_obstacle(it, work) is none and has_time(floor, it, work, now))
 }
 
 pub table reason(obstacle: Obstacle) -> Str {

@@ -4,6 +4,7 @@ import server/backend { Now, Tx, User }
 import ./cards { Card, Desk, Version }
 import ./state { State, Viewer }
 import ./tax_return { Return, ReturnId, Stamp, Ticket }
+import ./timing { to_the_ms }
 import ./topic { TopicId }
 import ./work { check_is_open, reopened, sent_back }
 
@@ -127,7 +128,7 @@ export query preview(
   topics: List<TopicId>,
 ) -> Preview {
   desk = Desk(db, db.viewer(user))
-  card = card_after(db, desk, now, id, topics) catch e { return :refused(e.message) }
+  card = card_after(db, desk, to_the_ms(now), id, topics) catch e { return :refused(e.message) }
   :saved_as(card)
 }
 
@@ -136,7 +137,7 @@ fn card_after(db: State, take desk: Desk, now: Moment, id: ReturnId?, topics: [T
   saved_id = id else {
     added = Return("", 1, checked_topics(db, desk.viewer, topics, []), stamp)
     desk.floor.returns.push(added)
-    return desk.card_for(added)
+    return desk.card_for(added, now)
   }
 
   saved = return_to_amend(db, desk.viewer, saved_id)
@@ -150,7 +151,7 @@ fn card_after(db: State, take desk: Desk, now: Moment, id: ReturnId?, topics: [T
   position = desk.floor.returns.find_where(it => it.id == saved_id)
     else panic("every open return is on the floor")
   desk.floor.returns[position] = changed
-  desk.card_for(changed)
+  desk.card_for(changed, now)
 }
 
 fn return_to_amend(db: State, viewer: Viewer, id: Str) -> Return {

@@ -1,9 +1,11 @@
 // Who may take a return, and who should take it next. Nothing here reads the store or the clock.
+import ./lengths { Lengths }
 import ./meanings {
-  is_beyond_its_holder, is_right, is_unattended, knows_more, may_take, may_take_once_free,
-  topics_known,
+  has_time_for, is_beyond_its_holder, is_right, is_unattended, knows_more, may_take,
+  may_take_once_free, topics_known,
 }
 import ./tax_return { Return }
+import ./timing { has_time }
 import ./topic { TopicId }
 import ./volunteer { Volunteer, VolunteerId }
 
@@ -12,6 +14,7 @@ pub data Floor {
   volunteers: List<Volunteer>,
   returns: List<Return>,  // the open ones, in the order that they arrived
   topics: List<TopicId>,  // those that aren't retired
+  lengths: Lengths,
   last_worked: Map<VolunteerId, Moment> = Map(),
 }
 
@@ -93,9 +96,9 @@ pub fn Floor.rank(self, person: Volunteer, work: Return) -> (Int, Bool, Moment) 
 }
 
 // Who should take each of `returns`. The one that arrived first has the first choice.
-pub fn Floor.suggestions(self) -> List<Volunteer?> {
+pub fn Floor.suggestions(self, now: Moment) -> List<Volunteer?> {
   claim result.size == @returns.size
-  claim every i in 0..result.size { is_right(self, @returns[i], result[..i], result[i]) }
+  claim every i in 0..result.size { is_right(self, @returns[i], now, result[..i], result[i]) }
 
   // Nobody is sent to two tables at once.
   claim every i in 0..result.size { result[i] is none or not result[..i].has(result[i]) }
@@ -103,7 +106,7 @@ pub fn Floor.suggestions(self) -> List<Volunteer?> {
   var chosen = List<Volunteer?>()
   var available = @volunteers.filter(person => @passing_obstacle(person) is none)
   for work in @returns {
-    choice = @suggest(work, available, chosen)
+    choice = @suggest(work, now, available, chosen)
     available.retain(person => some(person) != choice)
     chosen.push(choice)
   }
@@ -124,21 +127,25 @@ spec fn Floor.are_available(self, available: [Volunteer], spoken_for: [Volunteer
 fn Floor.suggest(
   self,
   work: Return,
+  now: Moment,
   available: [Volunteer],
   spoken_for: [Volunteer?],
 ) -> Volunteer? {
   proved require @are_available(available, spoken_for)
-  claim is_right(self, work, spoken_for, result)
+  claim is_right(self, work, now, spoken_for, result)
 
   // An expert isn't used up while someone who knows only some of their topics could go instead.
   claim every other in @volunteers {
     if result is some(person) and may_take(self, other, work) and not spoken_for.has(some(other)) {
-      not knows_more(self, person, other)
+      not (has_time_for(self, other, work, now) and knows_more(self, person, other))
     }
   }
 
   if not @needs_someone(work) { return none }
-  candidates = available.filter(person => @lasting_obstacle(person, work) is none)
+  candidates = available.filter(person => {
+    @lasting_obstacle(person, work) is none and has_time(self, person, work, now)
+  })
+
   best = try candidates.min_by(person => @rank(person, work))
   prove every other in candidates { not knows_more(self, best, other) } by {
     meanings.an_expert_is_broader(self, best, other)

@@ -26,11 +26,16 @@ fn about(topics: Str, stage: Stage = :waiting, preparers: List<Text> = []) -> Re
 }
 
 fn floor_of(volunteers: List<Volunteer>, returns: List<Return>) -> Floor {
-  Floor { volunteers, returns, topics: letters("abcd") }
+  Floor {
+    volunteers,
+    returns,
+    topics: letters("abcd"),
+    lengths: Lengths { preparing: 50, reviewing: 15 },
+  }
 }
 
 fn names(floor: Floor) -> Text {
-  floor.suggestions().map(it => Text(it?.id else "nobody")).join(" ")
+  floor.suggestions(Moment.epoch()).map(it => Text(it?.id else "nobody")).join(" ")
 }
 
 fn suggested(volunteers: List<Volunteer>, returns: List<Return>) -> Text {
@@ -92,4 +97,32 @@ test "a tie goes to whoever knows the return, and then to whoever has rested lon
 
 test "training in a retired topic doesn't make someone broader" {
   expect suggested([trained("ann", "ab"), trained("bo", "axyz")], [about("a")]) == "bo"
+}
+
+fn until(person: Volunteer, stay: Duration) -> Volunteer {
+  Volunteer { ..person, leaves_at: Moment.epoch() + stay }
+}
+
+test "leaving exactly on the mark is enough, and a moment sooner isn't" {
+  (ann, bo, cy) = (trained("ann", "a"), trained("bo", "ab", :on_break), trained("cy", "abc"))
+  (early, expected) = each((0s, "ann"), (1ms, "nobody"))
+  expect suggested([until(ann, 50m - early), bo], [about("a")]) == expected
+  expect suggested([ann, until(bo, 65m - early)], [about("a")]) == expected
+  expect suggested([until(ann, 15m - early), cy], [about("a", :prepared, ["cy"])]) == expected
+}
+
+test "someone who stays is no use as a reviewer if they're untrained, or helped prepare" {
+  team: List<Volunteer> = [trained("ann", "a"), until(trained("bo", "a", :on_break), 1h)]
+  expect suggested(team + [trained("cy", "b")], [about("a")]) == "nobody"
+  expect suggested(team + [trained("cy", "a", :on_break)], [about("a", :waiting, ["cy"])])
+    == "nobody"
+}
+
+test "someone who hasn't time to prepare one return is still suggested to review a later one" {
+  team: List<Volunteer> = [
+    until(trained("ann", "a"), 20m),
+    trained("bo", "ab"),
+    trained("cy", "abc"),
+  ]
+  expect suggested(team, [about("a"), about("a", :prepared, ["bo"])]) == "bo ann"
 }

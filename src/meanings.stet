@@ -40,6 +40,44 @@ pub spec fn may_take_once_free(floor: Floor, person: Volunteer, work: Return) ->
   }
 }
 
+// ## Who has time
+
+spec fn stays_for(person: Volunteer, minutes: Int, from: Moment) -> Bool {
+  match person.leaves_at {
+    some(leaves_at) => from + 1m * minutes <= leaves_at
+    none => true
+  }
+}
+
+pub spec fn is_lasting_reviewer(
+  floor: Floor,
+  person: Volunteer,
+  work: Return,
+  now: Moment,
+) -> Bool {
+  is_qualified_reviewer(person, work)
+    and stays_for(person, floor.lengths.preparing + floor.lengths.reviewing, now)
+}
+
+pub spec fn has_time_for(floor: Floor, person: Volunteer, work: Return, now: Moment) -> Bool {
+  if work.stage is :prepared | :reviewing(_) | :done(_) {
+    return stays_for(person, floor.lengths.reviewing, now)
+  }
+
+  stays_for(person, floor.lengths.preparing, now) and any other in floor.volunteers {
+    other.id != person.id and is_lasting_reviewer(floor, other, work, now)
+  }
+}
+
+pub spec fn is_worth_waiting_for(
+  floor: Floor,
+  person: Volunteer,
+  work: Return,
+  now: Moment,
+) -> Bool {
+  may_take_once_free(floor, person, work) and has_time_for(floor, person, work, now)
+}
+
 // ## Which returns need someone
 
 pub spec fn is_beyond_its_holder(floor: Floor, work: Return) -> Bool {
@@ -62,6 +100,12 @@ pub spec fn is_unattended(floor: Floor, work: Return) -> Bool {
 // No amount of waiting will help.
 pub spec fn is_stuck(floor: Floor, work: Return) -> Bool {
   every person in floor.volunteers { not may_take_once_free(floor, person, work) }
+}
+
+pub spec fn is_short_of_time(floor: Floor, work: Return, now: Moment) -> Bool {
+  is_unattended(floor, work)
+    and not is_stuck(floor, work)
+    and every person in floor.volunteers { not is_worth_waiting_for(floor, person, work, now) }
 }
 
 // ## Who goes first
@@ -97,23 +141,29 @@ spec fn goes_before(floor: Floor, work: Return, first: Volunteer, second: Volunt
   }
 }
 
-// A return that needs someone gets whoever goes first, of those who may take it and aren't spoken
-// for. It goes without only if there are none.
+// A return that needs someone gets whoever goes first, of those who may take it, have time and
+// aren't spoken for. It goes without only if there are none.
 pub spec fn is_right(
   floor: Floor,
   work: Return,
+  now: Moment,
   spoken_for: [Volunteer?],
   choice: Volunteer?,
 ) -> Bool {
   if not is_unattended(floor, work) { return choice is none }
   is_allowed = if choice is some(person) {
-    floor.volunteers.has(person) and may_take(floor, person, work) and not spoken_for.has(choice)
+    floor.volunteers.has(person)
+      and may_take(floor, person, work)
+      and has_time_for(floor, person, work, now)
+      and not spoken_for.has(choice)
   } else {
     true
   }
 
   is_allowed and every other in floor.volunteers {
-    if may_take(floor, other, work) and not spoken_for.has(some(other)) {
+    if may_take(floor, other, work)
+        and has_time_for(floor, other, work, now)
+        and not spoken_for.has(some(other)) {
       choice is some(person) and not goes_before(floor, work, other, person)
     }
   }

@@ -24,6 +24,8 @@ pub fn Volunteer.is_trained_in(self, topics: [TopicId]) -> Bool {
   topics.all(topic => @training.has(topic))
 }
 
+pub fn Volunteer.stays_until(self, end: Moment) -> Bool { (@leaves_at else end) >= end }
+
 pub fn Volunteer.is_due_to_leave(self, now: Moment) -> Bool { @leaves_at is some(at) and at <= now }
 
 // A leaving time as it's shown beside a name. The server says when it has come, since a device's

@@ -4,7 +4,9 @@ import locale
 import time
 import time { TimeOfDay }
 import widgets/dialog
+import ../../share/names { all_of }
 import ../../src/shifts
+import ../../src/timing { Leaver }
 import ../../src/volunteer { Leaving }
 import ./layout { Field, FormButtons }
 
@@ -15,6 +17,17 @@ pub view LeavingTag(leaving: Leaving?) {
       {locale.moment_time(shown.at)}
     </span>
   }
+}
+
+// Those who leave together share a sentence, as in "Bo and Cy leave at 11:04 AM."
+pub fn who_leaves(leavers: [Leaver]) -> Text {
+  var by_time = Map<Moment, List<Text>>()
+  for leaver in leavers { by_time.get_or_insert(leaver.at, []).push(leaver.name) }
+  by_time
+    .map((at, names) => {
+      "{all_of(names)} {if names.size == 1 { "leaves" } else { "leave" }} at {locale.moment_time(at)}."
+    })
+    .join(" ")
 }
 
 pub view LeavingForm(id: Str, name: Str, leaves_at: Moment?, on.close) {

@@ -5,6 +5,7 @@ import ../../share/names { all_of, one_of }
 import ../../src/cards { Card }
 import ./card_buttons { CardButtons, WayOut, is_held_up }
 import ./clock
+import ./leaving_parts { who_leaves }
 import ./topic_parts { TopicTags }
 
 pub view ReturnCard(card: Card, viewer_id: Str, on.amend) {
@@ -55,6 +56,8 @@ pub view Outlook(card: Card, viewer_id: Str = "") {
   }
   if card.shortage is some(shortage) {
     <p class="problem shortage">{shortage}</p>
+  } else if not card.too_soon.is_empty() {
+    <p class="problem short-of-time"><b>"Short of time. "</b>{who_leaves(card.too_soon)}</p>
   } else if not card.phase.is_prepared
       and (card.holder is not none or card.suggestion is not none) {
     <p class="note"><Icon name={icons.shield_check}/>"{one_of(card.reviewers)} can review"</p>

@@ -1,0 +1,55 @@
+// Who stays long enough for a return, and who leaves too soon.
+import ./matching { Floor, could_review }
+import ./meanings { has_time_for }
+import ./tax_return { Return }
+import ./volunteer { Volunteer }
+
+// A query's time has microseconds, and a mutation's hasn't. On the mark, the two have to agree.
+pub fn to_the_ms(now: Moment) -> Moment { now.round_down(1ms) }
+
+// The full lengths count, even for a return that's been begun.
+pub fn has_time(floor: Floor, person: Volunteer, work: Return, now: Moment) -> Bool {
+  claim result == has_time_for(floor, person, work, now)
+
+  stays_for_stage(floor, person, work, now)
+    and (work.stage.is_prepared() or keeps_a_reviewer(floor, person, work, now))
+}
+
+fn stays_for_stage(floor: Floor, person: Volunteer, work: Return, now: Moment) -> Bool {
+  person.stays_until(now + stage_length(floor, work))
+}
+
+fn stage_length(floor: Floor, work: Return) -> Duration {
+  1m * if work.stage.is_prepared() { floor.lengths.reviewing } else { floor.lengths.preparing }
+}
+
+fn keeps_a_reviewer(floor: Floor, preparer: Volunteer, work: Return, now: Moment) -> Bool {
+  floor.volunteers.any(other => {
+    stays_for_both(floor, other, now) and other.id != preparer.id and could_review(other, work)
+  })
+}
+
+// Whether they'd be there to review a return whose preparation began now.
+pub fn stays_for_both(floor: Floor, person: Volunteer, now: Moment) -> Bool {
+  person.stays_until(now + 1m * (floor.lengths.preparing + floor.lengths.reviewing))
+}
+
+// Who leaves too soon to take this return, or to review it afterward.
+pub fn too_soon_for(floor: Floor, work: Return, now: Moment) -> List<Leaver> {
+  leavers(floor, it => {
+    if not work.stage.is_prepared() and could_review(it, work) {
+      return not stays_for_both(floor, it, now)
+    }
+
+    not stays_for_stage(floor, it, work, now) and floor.lasting_obstacle(it, work) is none
+  })
+}
+
+pub data Leaver { at: Moment, name: Text }
+
+// The first to leave comes first.
+fn leavers(floor: Floor, is_wanted: fn(Volunteer) -> Bool) -> List<Leaver> {
+  floor.volunteers.filter(is_wanted)
+    .filter_map(it => Leaver { at: try it.leaves_at, name: it.name })
+    .sorted_by(it => (it.at, it.name[..]))
+}

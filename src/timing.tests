@@ -1,0 +1,98 @@
+// What the board says once people have leaving times.
+import test_tabs { css }
+import server/scenarios { becomes_true, main_host, wait }
+import ./board { on_card }
+import ./clinic { open_clinic_at_ten }
+import ./lengths { Lengths }
+import ./main { play }
+
+with scenarios, test_tabs
+
+test "a board that's left open passes someone over once their time runs out" {
+  play(() => {
+    clinic = open_clinic_at_ten()
+    clinic.check_in(1, ["Wages"])
+    clinic.leaves("Ann", "10:50")
+    tab = clinic.admin.open_tab("/")
+    expect on_card(tab, 1, ".next b") == ["Ann"]
+    expect on_card(tab, 1, ".note") == ["Bo or Cy can review"]
+
+    main_host().set_clock_speed(100)
+    wait(1m)
+    expect on_card(tab, 1, ".next b") == ["Bo"] and on_card(tab, 1, ".note") == ["Cy can review"]
+    clinic.admin.send(clinic.leaving("Ann", none))
+    expect becomes_true(15s, () => on_card(tab, 1, ".next b") == ["Ann"])
+  })
+}
+
+test "a preparer needs a reviewer who stays for both lengths" {
+  play(() => {
+    clinic = open_clinic_at_ten()
+    clinic.check_in(2, ["Pension"])
+    clinic.leaves("Cy", "11:05")
+    expect clinic.card(2).suggestion?.name == "Bo" and clinic.card(2).reviewers == ["Cy"]
+    clinic.leaves("Cy", "11:04")
+    expect clinic.card(2).suggestion?.name == "Cy" and clinic.card(2).reviewers == ["Bo"]
+
+    clinic.leaves("Bo", "11:04")
+    tab = clinic.admin.open_tab("/")
+    short: List<Text> = ["Short of time. Bo and Cy leave at 11:04 AM."]
+    expect on_card(tab, 2, "p") == short and clinic.card(2).shortage is none
+
+    tab.click("Check in a ticket")
+    tab.type("Ticket number", "3")
+    tab.click("Pension")
+    expect tab.texts(css(".preview p")) == short
+    tab.click("Check in")
+    expect on_card(tab, 3, "p") == short
+
+    _ = clinic.admin.send(clinic.allowing(Lengths { preparing: 45, reviewing: 15 }))
+    expect clinic.card(2).suggestion?.name == "Bo" and clinic.card(3).suggestion?.name == "Cy"
+  })
+}
+
+test "a review waits only for those who have time" {
+  play(() => {
+    clinic = open_clinic_at_ten()
+    clinic.check_in(1, ["Wages"])
+    clinic.prepare(1, "Cy")
+    clinic.leaves("Ann", "10:14")
+    clinic.leaves("Bo", "10:15")
+    expect clinic.card(1).suggestion?.name == "Bo"
+
+    clinic.set_duty("Bo", :on_break)
+    expect clinic.card(1).waits_for == ["Bo"] and clinic.card(1).too_soon.is_empty()
+    clinic.set_duty("Bo", :off)
+    expect on_card(clinic.admin.open_tab("/"), 1, "p")
+      == ["Short of time. Ann leaves at 10:14 AM.", "Cy helped prepare"]
+  })
+}
+
+test "a return that must change hands is offered only to someone who has time" {
+  play(() => {
+    clinic = open_clinic_at_ten()
+    clinic.check_in(1, ["Wages"])
+    clinic.give(1, "Ann")
+    clinic.leaves("Bo", "10:30")
+    _ = clinic.admin.send(clinic.amending(1, ["Wages", "Pension"]))
+
+    tab = clinic.admin.open_tab("/")
+    expect on_card(tab, 1, ".problem") == [
+      "Must change hands. Ann isn't trained in Pension.",
+      "Short of time. Bo leaves at 10:30 AM.",
+    ]
+    expect on_card(tab, 1, ".next").is_empty() and on_card(tab, 1, "button").has("Put it back")
+    clinic.leaves("Bo", "11:05")
+    expect becomes_true(15s, () => on_card(tab, 1, ".next b") == ["Bo"])
+  })
+}
+
+test "a return that's stuck isn't called short of time, whoever is leaving" {
+  play(() => {
+    clinic = open_clinic_at_ten()
+    clinic.check_in(1, ["Rental"])
+    clinic.leaves("Cy", "10:05")
+    expect on_card(clinic.admin.open_tab("/"), 1, ".problem")
+      == ["Cy could prepare it, but nobody else on duty could review it."]
+  })
+}
