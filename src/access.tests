@@ -58,7 +58,7 @@ test "only a coordinator can tell what a volunteer's email address is" with scen
     clinic.give(2, "Bo")
     bo.send(Server.work.send_back(clinic.seen(2)))
     admin.send(Server.work.finish(clinic.seen(2)))
-    clinic.give(2, "Bo")
+    bo.send(clinic.giving_anyway(2, "Bo"))
     bo.send(Server.work.approve(clinic.seen(2)))
     clinic.give(1, "Cy")
     clinic.withdraw(1)

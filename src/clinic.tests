@@ -7,6 +7,7 @@ import ../share/duty { Duty }
 import ./account { signed_in }
 import ./board
 import ./cards { Card, Version }
+import ./details
 import ./intake { Slip }
 import ./lengths { Lengths }
 import ./roster { Profile, RosterRow }
@@ -115,6 +116,14 @@ pub fn Clinic.seen(self, ticket: Int) -> Seen<Version> { Seen.of(@card(ticket).v
 
 pub fn Clinic.giving(self, ticket: Int, name: Str) -> ExportCall<()> {
   Server.work.give(@seen(ticket), @id(name))
+}
+
+pub fn Clinic.giving_anyway(self, ticket: Int, name: Str) -> ExportCall<()> {
+  Server.work.give_anyway(@seen(ticket), @id(name))
+}
+
+pub fn Clinic.history(self, ticket: Int) -> List<Text> {
+  @admin.send(Server.details.show(@card(ticket).version.id)).history.map(it => copy it.text)
 }
 
 pub fn Clinic.amending(self, ticket: Int, topic_names: [Text]) -> ExportCall<Slip> {

@@ -5,14 +5,16 @@ import ./cards { Card, Desk }
 import ./hold_ups
 import ./state { State }
 import ./tax_return { Happening, Return, ReturnId }
-import ./timing { to_the_ms }
-import ./volunteer { VolunteerId }
+import ./timing { Leaver, has_time, to_the_ms, too_soon_with }
+import ./volunteer { Leaving, VolunteerId }
 
 pub data Candidate {
   key id: VolunteerId,
   name: Text,
   breadth: Int,
+  leaving: Leaving?,
   obstacle: Text?,
+  too_soon: List<Leaver>,  // who leaves too soon, if this person is chosen
   suggested_for: Int?,
 }
 
@@ -46,11 +48,19 @@ fn candidates(desk: Desk, work: Return, now: Moment) -> List<Candidate> {
   cards = desk.cards(now)
   floor.volunteers
     .filter(it => it.duty.is_on and work.stage.holder() != it.id)
-    .sorted_by(it => (floor.obstacle(it, work) is not none, floor.rank(it, work)))
+    .sorted_by(it => {
+      (
+        floor.obstacle(it, work) is not none,
+        not has_time(floor, it, work, now),
+        floor.rank(it, work),
+      )
+    })
     .map(it => Candidate {
       id: it.id,
       name: it.name,
       breadth: floor.breadth(it),
+      leaving: it.leaving(now),
+      too_soon: too_soon_with(floor, it, work, now),
       suggested_for: cards.first_where(card => card.suggestion?.id == it.id)?.ticket,
       obstacle: floor.obstacle(it, work).map(obstacle => Text(hold_ups.reason(obstacle))),
     })
@@ -70,5 +80,6 @@ fn describe(desk: Desk, what: Happening) -> Text {
     :renumbered(from) => "Renumbered from ticket {from}"
     :withdrawn => "The client left"
     :reopened => "Reopened"
+    :given_short_of_time => "Given short of time"
   }
 }

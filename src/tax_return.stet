@@ -28,6 +28,7 @@ pub type Happening =
   | renumbered(from: Int)
   | withdrawn
   | reopened
+  | given_short_of_time
 
 // `recorded_by` pressed the button, and may be a coordinator who did so for someone else.
 pub data Event { at: Moment, recorded_by: VolunteerId, what: Happening }

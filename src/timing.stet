@@ -34,6 +34,15 @@ pub fn stays_for_both(floor: Floor, person: Volunteer, now: Moment) -> Bool {
   person.stays_until(now + 1m * (floor.lengths.preparing + floor.lengths.reviewing))
 }
 
+// Who leaves too soon if this return is given to `taker`: they, its possible reviewers, or both.
+pub fn too_soon_with(floor: Floor, taker: Volunteer, work: Return, now: Moment) -> List<Leaver> {
+  lacks_reviewer = not work.stage.is_prepared() and not keeps_a_reviewer(floor, taker, work, now)
+  leavers(floor, it => {
+    if it.id == taker.id { return not stays_for_stage(floor, it, work, now) }
+    lacks_reviewer and could_review(it, work)
+  })
+}
+
 // Who leaves too soon to take this return, or to review it afterward.
 pub fn too_soon_for(floor: Floor, work: Return, now: Moment) -> List<Leaver> {
   leavers(floor, it => {

@@ -1,11 +1,13 @@
 // Moving a return along: from the queue to a preparer, to a reviewer, and off the board.
 import calls { Seen }
 import server/backend { Tx }
+import ../share/names { all_of }
 import ./cards { Version }
 import ./hold_ups
 import ./permissions { Step }
 import ./state { State, Viewer }
 import ./tax_return { Return, Stamp, Ticket }
+import ./timing
 import ./volunteer { VolunteerId }
 
 // Returns the return that the caller saw, if it's still as they saw it and they may take this step.
@@ -22,15 +24,34 @@ fn begin(db: State, tx: Tx, seen: Seen<Version>, step: Step) -> (Return, Stamp) 
 
 // Gives a return to someone to prepare or to review, whichever it needs.
 export mutation give(edit db: State, edit tx: Tx, seen: Seen<Version>, to: VolunteerId) {
+  hand_out(edit db, tx, seen, to, is_confirmed: false)
+}
+
+// The same, once the caller has been told who leaves too soon.
+export mutation give_anyway(edit db: State, edit tx: Tx, seen: Seen<Version>, to: VolunteerId) {
+  hand_out(edit db, tx, seen, to, is_confirmed: true)
+}
+
+fn hand_out(edit db: State, tx: Tx, seen: Seen<Version>, to: VolunteerId, is_confirmed: Bool) {
   actor = db.actor(tx)
   (work, stamp) = begin(db, tx, seen, if to == actor.id { :pick_up } else { :hand_over })
   check_is_open(work)
-  person = db.volunteer(actor, to)
-  if db.floor(actor).obstacle(person, work) is some(obstacle) {
+  (floor, person) = (db.floor(actor), db.volunteer(actor, to))
+  if floor.obstacle(person, work) is some(obstacle) {
     fail calls.invalid("{person.name} can't take ticket {work.ticket}. {hold_ups.reason(obstacle)}")
   }
 
-  db.save_return(work.given_to(to, stamp))
+  is_short = not timing.has_time(floor, person, work, tx.now)
+  if is_short and not is_confirmed {
+    names = timing.too_soon_with(floor, person, work, tx.now).map(it => copy it.name)
+    verb = if names.size == 1 { "leaves" } else { "leave" }
+    fail calls.invalid("{all_of(names)} {verb} too soon for ticket {work.ticket}.")
+      .with_code("short_of_time")
+  }
+
+  var given = work.given_to(to, stamp)
+  if is_short { given.record(:given_short_of_time, stamp) }
+  db.save_return(given)
 }
 
 export mutation finish(edit db: State, edit tx: Tx, seen: Seen<Version>) {

@@ -7,6 +7,7 @@ import ../../src/details { Details, Entry }
 import ../../src/work
 import ./card_buttons { may_give }
 import ./layout { Field, Shell }
+import ./leaving_parts { LeavingTag, who_leaves }
 import ./return_card { ReturnCard }
 import ./slip_forms { ChangeTopics }
 
@@ -51,12 +52,16 @@ view Candidates(shown: Details) {
         <Avatar name={person.name}/>
         <div>
           <b>{person.name}</b>
+          if person.leaving is not none { " " <LeavingTag leaving={person.leaving}/> }
           <small>
             if person.obstacle is some(reason) {
               {reason}
             } else {
               "Free, and trained in {person.breadth.with_noun("topic", "topics")}"
               if person.suggested_for is some(ticket) { " · suggested for ticket {ticket}" }
+              if not person.too_soon.is_empty() {
+                " · Short of time. {who_leaves(person.too_soon)}"
+              }
             }
           </small>
         </div>
@@ -64,7 +69,7 @@ view Candidates(shown: Details) {
           <button
             class="small"
             aria-label="Choose {person.name}"
-            on.click={await Server.work.give(@decision.seen, person.id)}
+            on.click={card_buttons.give(@decision.seen, person.id)}
           >
             "Choose"
           </button>
