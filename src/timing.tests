@@ -2,9 +2,10 @@
 import test_tabs { css }
 import server/scenarios { becomes_true, main_host, wait }
 import ./board { on_card }
-import ./clinic { open_clinic_at_ten }
+import ./clinic { open_clinic_at_ten, set_clock }
 import ./lengths { Lengths }
 import ./main { play }
+import ./work
 
 with scenarios, test_tabs
 
@@ -94,5 +95,31 @@ test "a return that's stuck isn't called short of time, whoever is leaving" {
     clinic.leaves("Cy", "10:05")
     expect on_card(clinic.admin.open_tab("/"), 1, ".problem")
       == ["Cy could prepare it, but nobody else on duty could review it."]
+  })
+}
+
+test "a return goes back to its last preparer with no question, until their leaving time has come" {
+  play(() => {
+    clinic = open_clinic_at_ten()
+    clinic.check_in(1, ["Wages"])
+    clinic.train("Ann", ["Wages", "Pension"])
+    clinic.prepare(1, "Ann")
+    clinic.give(1, "Bo")
+    clinic.leaves("Ann", "10:30")
+
+    (of_day, is_due) = each(("10:20", false), ("10:29:59", false), ("10:30", true))
+    set_clock(of_day)
+    if each(false, true) {
+      _ = clinic.admin.send(clinic.amending(1, ["Wages", "Pension"]))
+    } else {
+      clinic.admin.send(Server.work.send_back(clinic.seen(1)))
+    }
+
+    card = clinic.card(1)
+    if is_due {
+      expect card.phase is :waiting and card.suggestion?.name == "Bo"
+    } else {
+      expect card.holder?.name == "Ann" and clinic.history(1).last() == "Ann began preparing"
+    }
   })
 }

@@ -75,11 +75,13 @@ export mutation send_back(edit db: State, edit tx: Tx, seen: Seen<Version>) {
 }
 
 // A return that needs more work goes to its last preparer if they may take it, or else to the
-// queue.
+// queue. Most fixes are short, so they needn't have time, unless their leaving time has come.
 pub fn sent_back(db: State, viewer: Viewer, work: Return, stamp: Stamp) -> Return {
   queued = work.moved(:waiting, :sent_back, stamp)
   last = work.preparers.last() else return queued
-  obstacle = db.floor(viewer).obstacle(db.volunteer(viewer, last), queued)
+  preparer = db.volunteer(viewer, last)
+  if preparer.is_due_to_leave(stamp.at) { return queued }
+  obstacle = db.floor(viewer).obstacle(preparer, queued)
   if obstacle is none { queued.given_to(last, stamp) } else { queued }
 }
 
