@@ -36,7 +36,9 @@ pub data Card {
   waits_for: List<Text>,  // who has time to take it, if none of them can be suggested yet
   reviewers: List<Text>,  // who could review it, apart from the suggestion
   shortage: Text?,
-  too_soon: List<Leaver>,  // who leaves too soon, if it's short of time
+  too_soon: List<Leaver>,        // who leaves too soon, if it's short of time
+  cut_off_at: Moment?,           // when its holder leaves, if that's before it's expected to end
+  lost_reviewers: List<Leaver>,  // who could review it, if none of them stays long enough
   may: List<Step>,
 }
 
@@ -104,6 +106,8 @@ fn Desk.card(self, work: Return, now: Moment, choice: Volunteer?) -> Card {
     reviewers: @reviewers(work, now, choice),
     shortage,
     too_soon: if is_short { timing.too_soon_for(@floor, work, now) } else { [] },
+    cut_off_at: timing.cut_off_at(@floor, work, now),
+    lost_reviewers: timing.lost_reviewers(@floor, work, now),
     may: Step.all.filter(step => @viewer.refusal(step, work) is none),
   }
 }

@@ -54,6 +54,29 @@ pub fn too_soon_for(floor: Floor, work: Return, now: Moment) -> List<Leaver> {
   })
 }
 
+// ## Work under way
+
+fn expected_end(floor: Floor, work: Return, now: Moment) -> Moment {
+  max(work.since + stage_length(floor, work), now)
+}
+
+// When its holder leaves, if that's before it's expected to end.
+pub fn cut_off_at(floor: Floor, work: Return, now: Moment) -> Moment? {
+  id = try work.stage.holder()
+  end = expected_end(floor, work, now)
+  floor.volunteers.first_where(it => it.id == id and not it.stays_until(end))?.leaves_at
+}
+
+// Its possible reviewers, if it's being prepared and none of them stays to review it.
+pub fn lost_reviewers(floor: Floor, work: Return, now: Moment) -> List<Leaver> {
+  if work.stage is not :preparing(_) { return [] }
+  reviewed = expected_end(floor, work, now) + 1m * floor.lengths.reviewing
+  if floor.volunteers.any(it => could_review(it, work) and it.stays_until(reviewed)) { return [] }
+  leavers(floor, it => could_review(it, work))
+}
+
+// ## Naming them
+
 pub data Leaver { at: Moment, name: Text }
 
 // The first to leave comes first.

@@ -1,8 +1,9 @@
 // What the board says once people have leaving times.
-import test_tabs { css }
+import test_tabs { BrowserTab, css }
 import server/scenarios { becomes_true, main_host, wait }
-import ./board { on_card }
-import ./clinic { open_clinic_at_ten, set_clock }
+import ./account { joined }
+import ./board { on_card, press_yours }
+import ./clinic { open_clinic_at_ten, set_clock, today_at }
 import ./lengths { Lengths }
 import ./main { play }
 import ./work
@@ -121,5 +122,73 @@ test "a return goes back to its last preparer with no question, until their leav
     } else {
       expect card.holder?.name == "Ann" and clinic.history(1).last() == "Ann began preparing"
     }
+  })
+}
+
+// ## Work under way
+
+fn in_banner(tab: BrowserTab) -> List<Text> { tab.texts(css(".your-turn .time-warning")) }
+
+test "a holder who leaves too soon is warned, and can still finish once they're due to leave" {
+  play(() => {
+    (clinic, ann) = (open_clinic_at_ten(), joined("Ann"))
+    clinic.check_in(1, ["Wages"])
+    clinic.leaves("Ann", "10:30")
+    ann.send(clinic.giving_anyway(1, "Ann"))
+    tab = ann.open_tab("/")
+    expect on_card(tab, 1, ".time-warning")
+      == ["Ann leaves at 10:30 AM, before this is expected to end."]
+    expect in_banner(tab) == ["You leave at 10:30 AM, before this is expected to end."]
+
+    set_clock("10:31")
+    wait(1m)
+    expect tab.texts(css(".duty .leaving")) == ["Due to leave · 10:30 AM"]
+    expect clinic.row("Ann").duty is :working and clinic.card(1).holder?.name == "Ann"
+    press_yours(tab, "Send for review")
+    expect clinic.card(1).phase is :prepared and tab.count(css(".time-warning")) == 0
+  })
+}
+
+test "the warning that no reviewer stays comes and goes with their time, and with the clock" {
+  play(() => {
+    clinic = open_clinic_at_ten()
+    clinic.check_in(2, ["Pension"])
+    clinic.give(2, "Bo")
+    tab = joined("Bo").open_tab("/")
+    for (now, leaves, is_warned) in [
+      ("10:00", "11:00", true),
+      ("10:00", "11:10", false),
+      ("10:55", "11:10", false),
+      ("10:56", "11:10", true),
+    ] {
+      if clinic.row("Cy").leaving?.at != today_at(leaves) { clinic.leaves("Cy", leaves) }
+      set_clock(now)
+      wait(1m)
+      warning: Text = "No reviewer stays long enough. Cy leaves at {leaves} AM."
+      warnings: List<Text> = if is_warned { [warning] } else { [] }
+      expect on_card(tab, 2, ".time-warning") == warnings and in_banner(tab) == warnings
+      expect on_card(tab, 2, ".note").has("Cy can review") != is_warned
+      expect clinic.card(2).holder?.name == "Bo" and clinic.card(2).too_soon.is_empty()
+    }
+  })
+}
+
+test "a review is expected to end its own length after its present holder was given it" {
+  play(() => {
+    clinic = open_clinic_at_ten()
+    clinic.check_in(1, ["Wages"])
+    clinic.prepare(1, "Ann")
+    clinic.give(1, "Cy")
+    set_clock("10:10")
+    clinic.give(1, "Bo")
+    set_clock("10:20")
+    for (leaves, is_warned) in [("10:24", true), ("10:25", false)] {
+      for name in ["Bo", "Cy"] { clinic.leaves(name, leaves) }
+      expect (clinic.card(1).cut_off_at is not none) == is_warned
+      expect clinic.card(1).lost_reviewers.is_empty()
+    }
+
+    set_clock("10:26")
+    expect clinic.card(1).cut_off_at == today_at("10:25")
   })
 }

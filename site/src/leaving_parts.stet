@@ -5,6 +5,7 @@ import time
 import time { TimeOfDay }
 import widgets/dialog
 import ../../share/names { all_of }
+import ../../src/cards { Card }
 import ../../src/shifts
 import ../../src/timing { Leaver }
 import ../../src/volunteer { Leaving }
@@ -28,6 +29,19 @@ pub fn who_leaves(leavers: [Leaver]) -> Text {
       "{all_of(names)} {if names.size == 1 { "leaves" } else { "leave" }} at {locale.moment_time(at)}."
     })
     .join(" ")
+}
+
+// `is_yours` is for the holder's own banner.
+pub view TimeWarnings(card: Card, is_yours: Bool = false) {
+  if card.holder is some(holder) and card.cut_off_at is some(at) {
+    <p class="time-warning">
+      if is_yours { "You leave" } else { "{holder.name} leaves" }
+      " at {locale.moment_time(at)}, before this is expected to end."
+    </p>
+  }
+  if not card.lost_reviewers.is_empty() {
+    <p class="time-warning">"No reviewer stays long enough. {who_leaves(card.lost_reviewers)}"</p>
+  }
 }
 
 pub view LeavingForm(id: Str, name: Str, leaves_at: Moment?, on.close) {

@@ -5,7 +5,7 @@ import ../../share/names { all_of, one_of }
 import ../../src/cards { Card }
 import ./card_buttons { CardButtons, WayOut, is_held_up }
 import ./clock
-import ./leaving_parts { who_leaves }
+import ./leaving_parts { TimeWarnings, who_leaves }
 import ./topic_parts { TopicTags }
 
 pub view ReturnCard(card: Card, viewer_id: Str, on.amend) {
@@ -54,11 +54,13 @@ pub view Outlook(card: Card, viewer_id: Str = "") {
   } else if not card.waits_for.is_empty() {
     <p class="note"><Icon name={icons.hourglass}/>"Waiting for {one_of(card.waits_for)}"</p>
   }
+  <TimeWarnings card={card}/>
   if card.shortage is some(shortage) {
     <p class="problem shortage">{shortage}</p>
   } else if not card.too_soon.is_empty() {
     <p class="problem short-of-time"><b>"Short of time. "</b>{who_leaves(card.too_soon)}</p>
   } else if not card.phase.is_prepared
+      and card.lost_reviewers.is_empty()
       and (card.holder is not none or card.suggestion is not none) {
     <p class="note"><Icon name={icons.shield_check}/>"{one_of(card.reviewers)} can review"</p>
   }

@@ -3,6 +3,7 @@ import ../../src/board { Board, OnDuty }
 import ../../src/cards { Card }
 import ../../src/shifts
 import ./card_buttons { CardButtons, WayOut, is_held_up }
+import ./leaving_parts { TimeWarnings }
 import ./topic_parts { TopicTags }
 
 pub view YourTurn(shown: Board, on.amend: Card) {
@@ -25,6 +26,7 @@ view OnDutyBanner(you: OnDuty, cards: [Card], on.amend: Card) {
       <h2 aria-live="polite">{headline(you, @yours)}</h2>
       if @yours is some(card) {
         <TopicTags names={card.topics} flagged={card.untrained_topics}/>
+        if card.holder?.id == you.id { <TimeWarnings card={card} is_yours={true}/> }
         if is_held_up(card) { <WayOut holder="you"/> }
       }
     </div>
