@@ -1,18 +1,20 @@
 // These scenes do the same things on the server and in notepad.tests, and compare the two each
 // time.
 import calls { CallError, Edit, Seen }
-import server/scenarios { TestClient, anonymous, move_clock, wait }
+import server/scenarios { TestClient, anonymous, main_host, move_clock, wait }
 import ./account { signed_in }
 import ./board
 import ./cards { Card }
-import ./clinic { Clinic }
+import ./clinic { Clinic, server_time }
 import ./details
 import ./intake { Slip }
+import ./lengths { Lengths }
 import ./main { play }
 import ./notepad { Action, Line, Move, Notepad, Person, Refusal, all_topics }
 import ./people { invited }
 import ./roster { Profile }
 import ./shifts
+import ./timing { Leaver }
 import ./topics
 import ./waiting_room
 import ./work
@@ -33,6 +35,7 @@ const cast: List<Person> = [
 pub data Day {
   notepad: Notepad,
   clinic: Clinic,
+  opened: Moment,
   clients: List<TestClient>,    // in the order of the notepad's people
   return_ids: List<Text> = [],  // in the order of its jobs
 }
@@ -52,29 +55,40 @@ pub fn open_day() -> Day {
     clinic.set_duty(person.name, :working)
   }
 
-  Day { notepad: Notepad { people: cast }, clinic, clients }
+  Day { notepad: Notepad { people: cast }, clinic, opened: server_time(), clients }
 }
 
 // The server has to accept or refuse this as the notepad does, and then show what the notepad says.
 pub fn Day.act(edit self, actor: Str, action: Action) -> Refusal? {
-  wait(1s)
-  @notepad.turn += 1
+  @let_a_second_pass()
   var expected: Refusal? = none, refusal: Refusal? = none
   @notepad.apply(@notepad.person(actor), action) catch e { expected = e }
   @send(copy @clients[@notepad.place(actor)], action) catch e {
     refusal = match e.kind {
       :signed_out => :signed_out
       :forbidden => :forbidden
+      :invalid if e.code == "short_of_time" => :short_of_time
       :invalid => :invalid
       else => fail e
     }
   }
 
-  // The turn and the action are here to be printed if this fails.
-  expect (@notepad.turn, action, refusal) == (@notepad.turn, action, expected)
+  // The time and the action are here to be printed if this fails.
+  expect (@notepad.now, action, refusal) == (@notepad.now, action, expected)
   @compare_screens(if @notepad.person(actor).is_disabled { "Admin" } else { actor })
   refusal
 }
+
+// The server's clock then stands still, so that it and the notepad agree even on the mark.
+fn Day.let_a_second_pass(edit self) {
+  main_host().set_clock_speed(100)
+  wait(1s)
+  main_host().set_clock_speed(0)
+  @notepad.now += 1
+  move_clock(@moment(@notepad.now) - server_time())
+}
+
+fn Day.moment(self, seconds: Int) -> Moment { @opened + 1s * seconds }
 
 fn Day.send(edit self, client: TestClient, action: Action) {
   match action {
@@ -110,7 +124,10 @@ fn Day.send(edit self, client: TestClient, action: Action) {
       on_duty = client.send(Server.board.show()).on_duty.map(it => copy it.id)
       client.send(Server.shifts.end_day(Seen.of(on_duty)))
     }
-    :pass_hours(hours) => move_clock(1h * hours)
+    :set_leaving(name, leaves) => client.send(@clinic.leaving(name, leaves.map(at => @moment(at))))
+    :set_lengths(preparing, reviewing) =>
+      _ = client.send(@clinic.allowing(Lengths { preparing, reviewing }))
+    :pass_minutes(minutes) => move_clock(1m * minutes)
   }
 }
 
@@ -123,6 +140,7 @@ fn Day.send_move(self, client: TestClient, id: Text, move: Move) {
   seen = Seen.of(card.version)
   match move {
     :give(to) => client.send(Server.work.give(seen, @clinic.id(to)))
+    :give_anyway(to) => client.send(Server.work.give_anyway(seen, @clinic.id(to)))
     :finish => client.send(Server.work.finish(seen))
     :approve => client.send(Server.work.approve(seen))
     :send_back => client.send(Server.work.send_back(seen))
@@ -165,18 +183,23 @@ fn save_as_previewed(
 fn Day.compare_screens(self, viewer: Str) {
   (client, lines) = (@clients[@notepad.place(viewer)], @notepad.board(viewer))
   expect client.send(Server.board.show()).cards.map(line_of) == lines
-  expect client.send(Server.roster.list()).map(it => it.duty) == @notepad.people.map(it => it.duty)
+  expect client.send(Server.roster.list()).map(it => (it.duty, it.leaving?.at))
+    == @notepad.people.map(it => (it.duty, it.leaves.map(at => @moment(at))))
   expect anonymous().send(Server.waiting_room.tickets()).map(it => (it.ticket, it.phase))
     == lines.map(it => (it.ticket, it.phase))
 
   // A return's own screen ranks everyone, so it shows a wrong order that the board might not.
   for index, job in @notepad.jobs {
     if not job.is_open() { continue }
-    candidates = client.send(Server.details.show(@return_ids[index])).candidates
-    expect candidates.filter(it => it.obstacle is none).map(it => copy it.name)
-      == @notepad.takers(job)
+    shown = client.send(Server.details.show(@return_ids[index]))
+    takers = shown.candidates.filter(it => it.obstacle is none)
+    expect takers.map(it => copy it.name) == @notepad.takers(job)
+    expect takers.all(it => names_of(it.too_soon) == @notepad.too_soon(it.name, job))
+    expect shown.history.count(it => it.text == "Given short of time") == job.times_given_short
   }
 }
+
+fn names_of(leavers: [Leaver]) -> List<Text> { leavers.map(it => copy it.name).sorted() }
 
 fn line_of(card: Card) -> Line {
   Line {
@@ -191,6 +214,9 @@ fn line_of(card: Card) -> Line {
     waits_for: card.waits_for,
     reviewers: card.reviewers,
     is_stuck: card.shortage is not none,
+    too_soon: names_of(card.too_soon),
+    is_cut_off: card.cut_off_at is not none,
+    lost_reviewers: names_of(card.lost_reviewers),
     may: card.may,
   }
 }

@@ -6,7 +6,7 @@ import ./permissions { Step }
 
 pub const all_topics: List<Text> = ["Wages", "Pension", "Business", "Military"]
 
-// Times are the numbers of turns, and 0 is never.
+// Times are in seconds since the clinic opened, and 0 is never.
 pub data Person {
   name: Text,
   training: List<Text>,
@@ -15,6 +15,7 @@ pub data Person {
   is_disabled: Bool = false,
   duty: Duty = :working,
   rested_since: Int = 0,
+  leaves: Int? = none,
 }
 
 pub data Job {
@@ -25,19 +26,23 @@ pub data Job {
   holder: Text? = none,
   helpers: List<Text> = [],
   closed: Int = 0,
-  closed_in_hour: Int = 0,
+  given: Int = 0,
+  times_given_short: Int = 0,
 }
 
 pub data Notepad {
   people: List<Person>,
   jobs: List<Job> = [],
   retired: List<Text> = [],
-  turn: Int = 0,
-  hour: Int = 0,  // All the turns together take less than one.
+  now: Int = 0,
+  to_prepare: Int = 50 * 60,
+  to_review: Int = 15 * 60,
 }
 
 pub fn Person.is_here(self) -> Bool { @duty is :working | :on_break }
 fn Person.knows(self, job: Job) -> Bool { job.topics.all(topic => @training.has(topic)) }
+
+fn Person.is_gone_before(self, time: Int) -> Bool { @leaves is some(leaves) and leaves < time }
 
 fn Person.could_review(self, job: Job) -> Bool {
   @is_here() and @knows(job) and not job.helpers.has(@name)
@@ -80,7 +85,7 @@ pub fn Notepad.last_closed(self, ticket: Int) -> Int? {
 
 pub fn Notepad.has_to_ask_about(self, ticket: Int) -> Bool {
   job = @jobs[@last_closed(ticket) else return false]
-  job.phase is :withdrawn and not job.helpers.is_empty() and @hour < job.closed_in_hour + 12
+  job.phase is :withdrawn and not job.helpers.is_empty() and @now < job.closed + 12 * 3600
 }
 
 fn Notepad.fits(self, person: Person, job: Job) -> Bool {
@@ -90,12 +95,26 @@ fn Notepad.fits(self, person: Person, job: Job) -> Bool {
     and @people.any(other => other.name != person.name and other.could_review(job))
 }
 
+fn Notepad.length(self, job: Job) -> Int { if job.is_for_review() { @to_review } else { @to_prepare } }
+
+// Who would leave too soon if they took it. They have time if that's nobody.
+pub fn Notepad.too_soon(self, name: Str, job: Job) -> List<Text> {
+  reviewers = @people.filter(it => it.name != name and it.could_review(job))
+  var early = List<Text>()
+  if not job.is_for_review() and reviewers.all(it => it.is_gone_before(@now + @to_prepare + @to_review)) {
+    early = reviewers.map(it => copy it.name)
+  }
+
+  if @person(name).is_gone_before(@now + @length(job)) { early.push(name) }
+  early.sorted()
+}
+
 pub fn Notepad.breadth(self, person: Person) -> Int {
   person.training.count(topic => not @retired.has(topic))
 }
 
-// Those who may take it now, with the best first. Each sort keeps the last one's order among
-// equals.
+// Those who may take it now, even if only by confirming, with the best first. Each sort keeps the
+// last one's order among equals.
 pub fn Notepad.takers(self, job: Job) -> List<Text> {
   @people
     .filter(it => @fits(it, job) and it.duty is :working)
@@ -103,6 +122,7 @@ pub fn Notepad.takers(self, job: Job) -> List<Text> {
     .sorted_by(it => it.rested_since)
     .sorted_by(it => not job.helpers.has(it.name))
     .sorted_by(it => @breadth(it))
+    .sorted_by(it => not @too_soon(it.name, job).is_empty())
     .map(it => copy it.name)
 }
 
@@ -119,6 +139,9 @@ pub data Line {
   waits_for: List<Text>,
   reviewers: List<Text>,
   is_stuck: Bool,
+  too_soon: List<Text>,
+  is_cut_off: Bool,
+  lost_reviewers: List<Text>,
   may: List<Step>,
 }
 
@@ -128,8 +151,16 @@ pub fn Notepad.board(self, viewer: Str) -> List<Line> {
     untrained =
       job.topics.filter(it => job.holder is some(name) and not @person(name).training.has(it))
     is_wanting = job.holder is none or not untrained.is_empty()
-    next = @takers(job).first_where(name => is_wanting and lines.all(line => line.next != name))
     able = @names(it => @fits(it, job))
+    in_time = able.filter(name => @too_soon(name, job).is_empty())
+    next = @takers(job).first_where(name => {
+      is_wanting and in_time.has(name) and lines.all(line => line.next != name)
+    })
+
+    needed_until = if next is none or job.is_for_review() { 0 } else { @now + @to_prepare + @to_review }
+    end = max(job.given + @length(job), @now)
+    reviewers = @names(it => it.could_review(job))
+    loses_reviewers = job.phase is :preparing and reviewers.all(name => @person(name).is_gone_before(end + @to_review))
     lines.push(Line {
       ticket: job.ticket,
       phase: job.phase,
@@ -139,9 +170,14 @@ pub fn Notepad.board(self, viewer: Str) -> List<Line> {
       must_change_hands: not untrained.is_empty(),
       untrained,
       next,
-      waits_for: if is_wanting and next is none { able } else { [] },
-      reviewers: @names(it => it.could_review(job) and next != it.name),
+      waits_for: if is_wanting and next is none { in_time } else { [] },
+      reviewers: reviewers.filter(name => next != name and not @person(name).is_gone_before(needed_until)),
       is_stuck: able.is_empty(),
+      too_soon: @names(it => {
+        is_wanting and in_time.is_empty() and able.any(name => @too_soon(name, job).has(it.name))
+      }),
+      is_cut_off: job.holder is some(name) and @person(name).is_gone_before(end),
+      lost_reviewers: if loses_reviewers { reviewers } else { [] },
       may: Step.all.filter(step => @person(viewer).may(step, job)),
     })
   }
@@ -157,6 +193,7 @@ fn Notepad.names(self, is_wanted: fn(Person) -> Bool) -> List<Text> {
 
 pub type Move =
   | give(to: Text)
+  | give_anyway(to: Text)
   | finish
   | approve
   | send_back
@@ -176,9 +213,11 @@ pub type Action =
   | train(name: Text, topics: List<Text>)
   | set_retired(topic: Text, is_retired: Bool)
   | end_day
-  | pass_hours(Int)
+  | set_leaving(name: Text, leaves: Int?)
+  | set_lengths(preparing: Int, reviewing: Int)  // in minutes
+  | pass_minutes(Int)
 
-pub type Refusal = signed_out | forbidden | invalid
+pub type Refusal = signed_out | forbidden | invalid | short_of_time
 
 fn allowed_if(condition: Bool) {
   if not condition { fail Refusal.forbidden }
@@ -190,22 +229,22 @@ fn valid_if(condition: Bool) {
 
 // If this fails, it has changed nothing.
 pub fn Notepad.apply(edit self, actor: Person, action: Action) {
-  if actor.is_disabled and action is not :pass_hours(_) { fail Refusal.signed_out }
+  if actor.is_disabled and action is not :pass_minutes(_) { fail Refusal.signed_out }
   is_for_anyone = action is :check_in(_, _)
     | :check_in_again(_, _, _)
     | :work_on(_, _)
     | :set_break(_, _)
-    | :pass_hours(_)
+    | :pass_minutes(_)
   allowed_if(is_for_anyone or actor.is_coordinator)
 
   match action {
     :check_in(ticket, topics) => {
       valid_if(@is_unused(ticket) and @may_tick(topics, []) and not @has_to_ask_about(ticket))
-      @jobs.push(Job { ticket, topics, arrived: @turn })
+      @jobs.push(Job { ticket, topics, arrived: @now })
     }
     :check_in_again(ticket, topics, false) => {
       valid_if(@is_unused(ticket) and @may_tick(topics, []))
-      @jobs.push(Job { ticket, topics, arrived: @turn })
+      @jobs.push(Job { ticket, topics, arrived: @now })
     }
     :check_in_again(ticket, ticked, true) => {
       index = @last_closed(ticket) else panic("the desk wasn't asked")
@@ -218,7 +257,7 @@ pub fn Notepad.apply(edit self, actor: Person, action: Action) {
     :work_on(index, move) => {
       var job = copy @jobs[index]
       @work_on(edit job, actor, move)
-      if move is :approve | :withdraw { job = Job { ..job, closed: @turn, closed_in_hour: @hour } }
+      if move is :approve | :withdraw { job = Job { ..job, closed: @now } }
       @write(index, job)
     }
     :set_duty(name, duty) => {
@@ -243,17 +282,30 @@ pub fn Notepad.apply(edit self, actor: Person, action: Action) {
       if is_retired { @retired.push(topic) }
     }
     :end_day => for name in @names(it => it.is_here()) { @set_duty(name, :off) }
-    :pass_hours(hours) => @hour += hours
+    :set_leaving(name, leaves) => {
+      valid_if(@person(name).is_here() and 0 <= (leaves else @now) - @now <= 12 * 3600)
+      @people[@place(name)].leaves = leaves
+    }
+    :set_lengths(preparing, reviewing) => {
+      @to_prepare = preparing * 60
+      @to_review = reviewing * 60
+    }
+    :pass_minutes(minutes) => @now += minutes * 60
   }
 }
 
 fn Notepad.work_on(self, edit job: Job, actor: Person, move: Move) {
   is_in_good_hands = job.holder is some(name) and @person(name).knows(job)
   match move {
-    :give(to) => {
+    :give(to) | :give_anyway(to) => {
       allowed_if(actor.may(if to == actor.name { :pick_up } else { :hand_over }, job))
       valid_if(job.is_open() and @takers(job).has(to))
-      job.hand_to(to)
+      if not @too_soon(to, job).is_empty() {
+        if move is :give(_) { fail Refusal.short_of_time }
+        job.times_given_short += 1
+      }
+
+      job.hand_to(to, @now)
     }
     :finish => {
       allowed_if(actor.may(:move_on, job))
@@ -282,7 +334,7 @@ fn Notepad.work_on(self, edit job: Job, actor: Person, move: Move) {
     :reopen(ticket) => {
       allowed_if(actor.may(if job.phase is :done { :overrule } else { :amend }, job))
       valid_if(not job.is_open() and @is_unused(ticket))
-      job = Job { ..job, ticket, phase: :waiting, arrived: @turn }
+      job = Job { ..job, ticket, phase: :waiting, arrived: @now }
     }
     :amend(ticket, topics) => {
       allowed_if(actor.may(:amend, job))
@@ -306,7 +358,7 @@ fn Notepad.may_tick(self, topics: [Text], already: [Text]) -> Bool {
 
 fn Notepad.write(edit self, index: Int, job: Job) {
   if @jobs[index].holder is some(name) and job.holder != name {
-    @people[@place(name)].rested_since = @turn
+    @people[@place(name)].rested_since = @now
   }
 
   @jobs[index] = job
@@ -320,6 +372,7 @@ fn Notepad.disable(edit self, actor: Person, name: Str) {
 
 fn Notepad.set_duty(edit self, name: Str, duty: Duty) {
   @people[@place(name)].duty = duty
+  if duty is :off | :former { @people[@place(name)].leaves = none }
   if duty is :off | :former and @jobs.find_where(it => it.holder == name) is some(index) {
     var job = copy @jobs[index]
     job.put_back()
@@ -329,11 +382,14 @@ fn Notepad.set_duty(edit self, name: Str, duty: Duty) {
 
 fn Notepad.send_back(self, edit job: Job) {
   job.set_down(:waiting)
-  if job.helpers.last() is some(last) and @takers(job).has(last) { job.hand_to(last) }
+  last = job.helpers.last() else return
+  is_due = @person(last).leaves is some(leaves) and leaves <= @now
+  if @takers(job).has(last) and not is_due { job.hand_to(last, @now) }
 }
 
-fn Job.hand_to(edit self, name: Text) {
+fn Job.hand_to(edit self, name: Text, now: Int) {
   @holder = name
+  @given = now
   if @is_for_review() {
     @phase = :reviewing
   } else {

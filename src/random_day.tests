@@ -11,7 +11,7 @@ with scenarios
 test "through days of surprises, the server does what a coordinator with a notepad would" {
   set_time_limit(5m)
   play(() => {
-    met = live_through(each(1, 2, 3), turns: 1000)
+    met = live_through(each(1, 2, 3), turns: 1300)
     expect Sight.all.filter(sight => not met.has(sight)) == []
   })
 }
@@ -19,7 +19,7 @@ test "through days of surprises, the server does what a coordinator with a notep
 // `stet test --for 5m` goes on to other seeds.
 test "the server agrees with the notepad on any day" (seed: u32) {
   set_time_limit(5m)
-  play(() => { _ = live_through(seed, turns: 80) })
+  play(() => { _ = live_through(seed, turns: 100) })
 }
 
 fn live_through(seed: Int, turns: Int) -> Set<Sight> {
@@ -30,7 +30,7 @@ fn live_through(seed: Int, turns: Int) -> Set<Sight> {
       start([])
     }
 
-    before = copy day.notepad
+    before = Notepad { ..day.notepad, now: day.notepad.now + 1 }  // A turn begins a second later.
     (actor, action) = next_turn(edit dice, before)
     refusal = day.act(actor.name, action)
     for sight in Sight.all {
@@ -56,7 +56,7 @@ fn some_ticket(edit dice: Rng) -> Int { 1 + dice.below(12) }
 fn next_turn(edit dice: Rng, notepad: Notepad) -> (Person, Action) {
   action = next_action(edit dice, notepad)
   concerned: Text? = match action {
-    :work_on(index, :give(to)) => notepad.jobs[index].holder else to
+    :work_on(index, :give(to) | :give_anyway(to)) => notepad.jobs[index].holder else to
     :work_on(index, _) => notepad.jobs[index].holder else one(edit dice, notepad.people).name
     :set_break(name, _) => name
     else => none
@@ -85,7 +85,7 @@ fn next_action(edit dice: Rng, notepad: Notepad) -> Action {
     return check_in(edit dice, notepad)
   }
 
-  match dice.below(57) {
+  match dice.below(74) {
     0 => :end_day
     1..=2 => :set_duty(person.name, one(edit dice, Duty.all))
     3..=4 => :set_break(person.name, dice.chance(0.7))
@@ -104,15 +104,32 @@ fn next_action(edit dice: Rng, notepad: Notepad) -> Action {
       :work_on(index, :reopen(some_ticket(edit dice)))
     13..=14 if dice.choice(closed) is some(index) =>
       :work_on(index, any_move(edit dice, notepad, notepad.jobs[index]))
-    15 => :pass_hours(one(edit dice, [1, 5, 6, 11, 12]))
+    15 => :pass_minutes(60 * one(edit dice, [1, 5, 6, 11, 12]))
     16..=17 => :work_on(one(edit dice, open), :withdraw)
     18..=20 => check_in(edit dice, notepad)
     21 => :set_duty(person.name, :former)
+    22..=23 => :pass_minutes(one(edit dice, [1, 5, 15, 50]))
+    24..=31 => :set_leaving(person.name, some_leaving_time(edit dice, notepad))
+    32..=33 => {
+      last = notepad.jobs[one(edit dice, open)].helpers.last() else person.name
+      :set_leaving(last, notepad.now + dice.below(3))
+    }
+    34 => :set_lengths(one(edit dice, [5, 45, 50, 240]), one(edit dice, [5, 15, 60]))
     else => {
       index = one(edit dice, open)
       :work_on(index, likely_move(edit dice, notepad, notepad.jobs[index]))
     }
   }
+}
+
+// It's often on a mark, or a few turns either side of one.
+fn some_leaving_time(edit dice: Rng, notepad: Notepad) -> Int? {
+  if dice.chance(0.15) { return none }
+  (preparing, reviewing) = (notepad.to_prepare, notepad.to_review)
+  notepad.now
+    + one(edit dice, [0, reviewing, preparing, preparing + reviewing, 12 * 3600])
+    + dice.below(6)
+    - 1
 }
 
 // Half the time, the number is one whose client has left.
@@ -135,6 +152,10 @@ fn likely_move(edit dice: Rng, notepad: Notepad, job: Job) -> Move {
   line = notepad.board("Admin").first_where(it => it.ticket == job.ticket) else never
   if dice.chance(0.7) {
     if line.next is some(name) { return :give(name) }
+    if not line.too_soon.is_empty() and dice.choice(notepad.takers(job)) is some(name) {
+      return one(edit dice, [Move.give(name), :give_anyway(name), :give_anyway(name)])
+    }
+
     if job.phase is :preparing { return :finish }
     if job.phase is :reviewing { return one(edit dice, [Move.approve, :approve, :send_back]) }
   }
@@ -146,6 +167,7 @@ fn any_move(edit dice: Rng, notepad: Notepad, job: Job) -> Move {
   (toggled, anyone) = (one(edit dice, all_topics), one(edit dice, notepad.people).name)
   moves: List<Move> = [
     :give(anyone),
+    :give_anyway(anyone),
     :give(dice.choice(notepad.takers(job)) else anyone),
     :finish,
     :approve,
@@ -181,6 +203,13 @@ type Sight =
   | a_client_is_back
   | a_number_has_a_new_client
   | a_client_left_too_long_ago
+  | a_return_is_short_of_time
+  | a_giver_is_asked
+  | a_return_is_given_short
+  | a_holder_is_cut_off
+  | no_reviewer_stays
+  | a_last_preparer_is_due
+  | a_leaving_time_is_refused
 
 fn is_seen(
   sight: Sight,
@@ -219,7 +248,19 @@ fn is_seen(
     (:a_client_is_back, :check_in_again(_, _, true), none) => true
     (:a_number_has_a_new_client, :check_in_again(_, _, false), none) => true
     (:a_client_left_too_long_ago, :check_in(ticket, _), none) =>
-      Notepad { ..before, hour: 0 }.has_to_ask_about(ticket)
+      Notepad { ..before, now: 0 }.has_to_ask_about(ticket)
+    (:a_return_is_short_of_time, _, _) => before.board("Admin").any(it => it.too_soon.size > 0)
+    (:a_giver_is_asked, _, some(:short_of_time)) => true
+    (:a_return_is_given_short, :work_on(i, :give_anyway(to)), none) =>
+      before.too_soon(to, before.jobs[i]).size > 0
+    (:a_holder_is_cut_off, _, _) => before.board("Admin").any(it => it.is_cut_off)
+    (:no_reviewer_stays, _, _) => before.board("Admin").any(it => it.lost_reviewers.size > 0)
+    (:a_last_preparer_is_due, :work_on(i, :send_back), none) => before.jobs[i].helpers.last()
+        is some(last)
+      and before.person(last).leaves is some(leaves)
+      and leaves <= before.now
+    (:a_leaving_time_is_refused, :set_leaving(name, _), some(:invalid)) =>
+      before.person(name).is_here()
     else => false
   }
 }
