@@ -2,6 +2,7 @@
 # Any volunteer can check in thousands of tickets in a few seconds, and the clinic has to be able to
 # go on. Each call here takes under a second, unless its work grows with the square of the queue.
 import http.client, json, os, subprocess, sys, time
+from datetime import datetime, timedelta, timezone
 
 TICKETS, VOLUNTEERS, PATIENCE_SECONDS = 20_000, 40, 10
 ADMIN = {"email": "admin@example.com", "password": "a-password"}
@@ -64,6 +65,17 @@ def use_the_clinic(topics, id):
     assert call("logbook/list", query=search)["total"] == TICKETS * 3 // 4
     call("topics/list")
     call("topics/set_retired", id=topics[5], is_retired=True)
+
+    # Everyone has time to prepare and nobody stays to review, so each card names them all.
+    longer = {"preparing": 5, "reviewing": 240}
+    call("shifts/set_lengths", change={"was": call("shifts/lengths"), "now": longer})
+    leaves_at = (datetime.now(timezone.utc) + timedelta(hours=1)).isoformat(timespec="seconds")
+    for volunteer in volunteers:
+        call("shifts/set_leaving", id=volunteer, seen=None, leaves_at=leaves_at)
+    assert len(call("board/show")["cards"][-1]["too_soon"]) == VOLUNTEERS
+    assert call("intake/preview", id=None, topics=topics[:1])["saved_as"]["too_soon"]
+    call("work/give_anyway", seen=seen(), to=volunteers[4])
+    call("shifts/set_lengths", change={"was": longer, "now": longer | {"reviewing": 15}})
 
     call("work/give", seen=seen(), to=preparer)
     call("work/finish", seen=seen())
