@@ -95,13 +95,16 @@ fn Notepad.fits(self, person: Person, job: Job) -> Bool {
     and @people.any(other => other.name != person.name and other.could_review(job))
 }
 
-fn Notepad.length(self, job: Job) -> Int { if job.is_for_review() { @to_review } else { @to_prepare } }
+fn Notepad.length(self, job: Job) -> Int {
+  if job.is_for_review() { @to_review } else { @to_prepare }
+}
 
 // Who would leave too soon if they took it. They have time if that's nobody.
 pub fn Notepad.too_soon(self, name: Str, job: Job) -> List<Text> {
   reviewers = @people.filter(it => it.name != name and it.could_review(job))
   var early = List<Text>()
-  if not job.is_for_review() and reviewers.all(it => it.is_gone_before(@now + @to_prepare + @to_review)) {
+  if not job.is_for_review()
+      and reviewers.all(it => it.is_gone_before(@now + @to_prepare + @to_review)) {
     early = reviewers.map(it => copy it.name)
   }
 
@@ -157,10 +160,16 @@ pub fn Notepad.board(self, viewer: Str) -> List<Line> {
       is_wanting and in_time.has(name) and lines.all(line => line.next != name)
     })
 
-    needed_until = if next is none or job.is_for_review() { 0 } else { @now + @to_prepare + @to_review }
+    needed_until = if next is none or job.is_for_review() {
+      0
+    } else {
+      @now + @to_prepare + @to_review
+    }
+
     end = max(job.given + @length(job), @now)
     reviewers = @names(it => it.could_review(job))
-    loses_reviewers = job.phase is :preparing and reviewers.all(name => @person(name).is_gone_before(end + @to_review))
+    loses_reviewers = job.phase is :preparing
+      and reviewers.all(name => @person(name).is_gone_before(end + @to_review))
     lines.push(Line {
       ticket: job.ticket,
       phase: job.phase,
@@ -171,7 +180,9 @@ pub fn Notepad.board(self, viewer: Str) -> List<Line> {
       untrained,
       next,
       waits_for: if is_wanting and next is none { in_time } else { [] },
-      reviewers: reviewers.filter(name => next != name and not @person(name).is_gone_before(needed_until)),
+      reviewers: reviewers.filter(
+        name => next != name and not @person(name).is_gone_before(needed_until)
+      ),
       is_stuck: able.is_empty(),
       too_soon: @names(it => {
         is_wanting and in_time.is_empty() and able.any(name => @too_soon(name, job).has(it.name))

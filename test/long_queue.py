@@ -1,38 +1,10 @@
 #!/usr/bin/env python3
 # Any volunteer can check in thousands of tickets in a few seconds, and the clinic has to be able to
 # go on. Each call here takes under a second, unless its work grows with the square of the queue.
-import http.client, json, os, subprocess, sys, time
 from datetime import datetime, timedelta, timezone
+from built_server import call, running
 
-TICKETS, VOLUNTEERS, PATIENCE_SECONDS = 20_000, 40, 10
-ADMIN = {"email": "admin@example.com", "password": "a-password"}
-
-connection = http.client.HTTPConnection("127.0.0.1", int(os.environ["PORT"]), timeout=120)
-headers = {"content-type": "application/json", "origin": os.environ["URL"]}
-
-
-def call(route, **arguments):
-    began = time.monotonic()
-    connection.request("POST", f"/_calls/{route}", json.dumps(arguments), headers)
-    reply = connection.getresponse()
-    body = reply.read()
-    if reply.status != 200:
-        sys.exit(f"{route} got {reply.status}: {body.decode()}")
-    if (seconds := time.monotonic() - began) > PATIENCE_SECONDS:
-        sys.exit(f"{route} took {seconds:.0f} s")
-    if cookie := reply.getheader("set-cookie"):
-        headers["cookie"] = cookie.split(";")[0]
-    return json.loads(body)
-
-
-def sign_in_once_started():
-    for _ in range(300):
-        try:
-            return call("account/sign_in", **ADMIN)
-        except ConnectionRefusedError:
-            connection.close()
-            time.sleep(0.1)
-    sys.exit("the server didn't start")
+TICKETS, VOLUNTEERS = 20_000, 40
 
 
 def fill_the_clinic():
@@ -92,12 +64,5 @@ def use_the_clinic(topics, id):
     assert call("intake/check_in_again", seen=earlier["version"], client="same", slip=slip) == id
 
 
-settings = {"DATA": "data", "ADMIN_EMAIL": ADMIN["email"], "ADMIN_PASSWORD": ADMIN["password"]}
-with open("server.log", "w") as log:
-    server = subprocess.Popen([os.environ["PROGRAM"]], env=os.environ | settings, stderr=log)
-try:
-    sign_in_once_started()
+with running():
     use_the_clinic(*fill_the_clinic())
-finally:
-    server.terminate()
-    server.wait()
