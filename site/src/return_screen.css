@@ -7,3 +7,4 @@
 
 .columns { column-gap: 2.5rem }
 .candidates li { align-items: center; gap: .75rem }
+.candidates small { white-space: normal }
