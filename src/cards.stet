@@ -3,8 +3,9 @@ import ../share/phase { Phase }
 import ./hold_ups
 import ./matching { Floor, could_review }
 import ./meanings {
-  is_beyond_its_holder, is_new_to_its_holder, is_qualified_reviewer, is_short_of_time, is_stuck,
-  is_unattended,
+  has_time_for, is_beyond_its_holder, is_lasting_reviewer, is_new_to_its_holder,
+  is_qualified_reviewer, is_short_of_time, is_stuck, is_unattended, is_worth_waiting_for,
+  loses_its_holder, loses_its_reviewers,
 }
 import ./permissions { Step }
 import ./state { State, Viewer }
@@ -61,6 +62,13 @@ pub fn Desk.cards(self, now: Moment) -> List<Card> {
     if is_unattended(@floor, @floor.returns[i]) { gives_one_answer(card) }
   }
 
+  // Nobody is sent to prepare a return that nobody will be left to review.
+  claim every i, card in result {
+    if card.suggestion is not none and @floor.returns[i].stage is :waiting | :preparing(_) {
+      not card.reviewers.is_empty() and @names_lasting_reviewers(@floor.returns[i], now, card)
+    }
+  }
+
   var cards = List<Card>()
   for i, choice in @floor.suggestions(now) { cards.push(@card(@floor.returns[i], now, choice)) }
   cards
@@ -82,6 +90,11 @@ pub fn Desk.card_for(self, work: Return, now: Moment) -> Card {
 fn Desk.card(self, work: Return, now: Moment, choice: Volunteer?) -> Card {
   claim @is_truthful(work, now, result)
   claim result.suggestion?.id == choice?.id
+  claim if choice is some(person) and work.stage is :waiting | :preparing(_) {
+    @names_lasting_reviewers(work, now, result)
+      and (not result.reviewers.is_empty() or not has_time_for(@floor, person, work, now))
+  }
+
   claim if is_unattended(@floor, work) {
     gives_one_answer(result) or (choice is not none and is_stuck(@floor, work))
   }
@@ -143,11 +156,26 @@ spec fn Desk.is_truthful(self, work: Return, now: Moment, card: Card) -> Bool {
     and (card.shortage is not none) == (is_open and is_stuck(@floor, work))
     and (card.suggestion is not none
       or card.too_soon.is_empty() != is_short_of_time(@floor, work, now))
+    and card.waits_for.all(name => any person in @floor.volunteers {
+      person.name == name and is_worth_waiting_for(@floor, person, work, now)
+    })
+    and (card.cut_off_at is not none) == loses_its_holder(@floor, work, now)
+    and card.lost_reviewers.is_empty() != loses_its_reviewers(@floor, work, now)
     and every name in card.reviewers {
       any person in @floor.volunteers {
         person.name == name and is_qualified_reviewer(person, work)
       }
     }
+}
+
+spec fn Desk.names_lasting_reviewers(self, work: Return, now: Moment, card: Card) -> Bool {
+  every name in card.reviewers {
+    any person in @floor.volunteers {
+      person.name == name
+        and card.suggestion?.id != person.id
+        and is_lasting_reviewer(@floor, person, work, now)
+    }
+  }
 }
 
 spec fn Desk.are_its_untrained_topics(self, work: Return, names: [Text]) -> Bool {

@@ -108,6 +108,47 @@ pub spec fn is_short_of_time(floor: Floor, work: Return, now: Moment) -> Bool {
     and every person in floor.volunteers { not is_worth_waiting_for(floor, person, work, now) }
 }
 
+// ## Work under way
+
+// Whether they stay until `minutes` after it's expected to end.
+spec fn outlasts(floor: Floor, person: Volunteer, work: Return, minutes: Int, now: Moment) -> Bool {
+  length = if work.stage is :preparing(_) {
+    floor.lengths.preparing
+  } else {
+    floor.lengths.reviewing
+  }
+
+  stays_for(person, minutes, work.since + 1m * length) and stays_for(person, minutes, now)
+}
+
+pub spec fn loses_its_holder(floor: Floor, work: Return, now: Moment) -> Bool {
+  any person in floor.volunteers {
+    has_it(person, work) and not outlasts(floor, person, work, 0, now)
+  }
+}
+
+pub spec fn loses_its_reviewers(floor: Floor, work: Return, now: Moment) -> Bool {
+  work.stage is :preparing(_)
+    and (any person in floor.volunteers { is_qualified_reviewer(person, work) })
+    and every person in floor.volunteers {
+      if is_qualified_reviewer(person, work) {
+        not outlasts(floor, person, work, floor.lengths.reviewing, now)
+      }
+    }
+}
+
+// With no leaving times, whoever may take a return has time for it, and there's nothing to warn of.
+pub proof fn time_changes_nothing(floor: Floor, work: Return, now: Moment) {
+  require every person in floor.volunteers { person.leaves_at is none }
+  claim every person in floor.volunteers {
+    is_worth_waiting_for(floor, person, work, now) == may_take_once_free(floor, person, work)
+      and is_lasting_reviewer(floor, person, work, now) == is_qualified_reviewer(person, work)
+  }
+
+  claim not is_short_of_time(floor, work, now)
+  claim not loses_its_holder(floor, work, now) and not loses_its_reviewers(floor, work, now)
+}
+
 // ## Who goes first
 
 pub spec fn topics_known(floor: Floor, person: Volunteer) -> Int {

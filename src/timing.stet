@@ -1,6 +1,6 @@
 // Who stays long enough for a return, and who leaves too soon.
 import ./matching { Floor, could_review }
-import ./meanings { has_time_for }
+import ./meanings { has_time_for, is_short_of_time, loses_its_holder, loses_its_reviewers }
 import ./tax_return { Return }
 import ./volunteer { Volunteer }
 
@@ -45,6 +45,8 @@ pub fn too_soon_with(floor: Floor, taker: Volunteer, work: Return, now: Moment) 
 
 // Who leaves too soon to take this return, or to review it afterward.
 pub fn too_soon_for(floor: Floor, work: Return, now: Moment) -> List<Leaver> {
+  claim if is_short_of_time(floor, work, now) { not result.is_empty() }
+
   leavers(floor, it => {
     if not work.stage.is_prepared() and could_review(it, work) {
       return not stays_for_both(floor, it, now)
@@ -62,6 +64,8 @@ fn expected_end(floor: Floor, work: Return, now: Moment) -> Moment {
 
 // When its holder leaves, if that's before it's expected to end.
 pub fn cut_off_at(floor: Floor, work: Return, now: Moment) -> Moment? {
+  claim (result is not none) == loses_its_holder(floor, work, now)
+
   id = try work.stage.holder()
   end = expected_end(floor, work, now)
   floor.volunteers.first_where(it => it.id == id and not it.stays_until(end))?.leaves_at
@@ -69,6 +73,8 @@ pub fn cut_off_at(floor: Floor, work: Return, now: Moment) -> Moment? {
 
 // Its possible reviewers, if it's being prepared and none of them stays to review it.
 pub fn lost_reviewers(floor: Floor, work: Return, now: Moment) -> List<Leaver> {
+  claim result.is_empty() != loses_its_reviewers(floor, work, now)
+
   if work.stage is not :preparing(_) { return [] }
   reviewed = expected_end(floor, work, now) + 1m * floor.lengths.reviewing
   if floor.volunteers.any(it => could_review(it, work) and it.stays_until(reviewed)) { return [] }

@@ -24,6 +24,14 @@ fn begin(db: State, tx: Tx, seen: Seen<Version>, step: Step) -> (Return, Stamp) 
 
 // Gives a return to someone to prepare or to review, whichever it needs.
 export mutation give(edit db: State, edit tx: Tx, seen: Seen<Version>, to: VolunteerId) {
+  // Nothing is saved unless they have time for it now, whatever the caller's screen said.
+  claim before State.save_return(_, saved) {
+    last timing.has_time(_, taker, judged, at) returned true
+      and taker.id == to
+      and judged.id == saved.id
+      and at == old tx.now
+  }
+
   hand_out(edit db, tx, seen, to, is_confirmed: false)
 }
 
