@@ -1,17 +1,24 @@
 # Starts the built server and calls it as its admin, for the scripts beside this file.
-import contextlib, http.client, json, os, subprocess, sys, time
+import contextlib, http.client, json, os, subprocess, sys, threading, time
 
 PATIENCE_SECONDS = 10
 ADMIN = {"email": "admin@example.com", "password": "a-password"}
 
-connection = http.client.HTTPConnection("127.0.0.1", int(os.environ["PORT"]), timeout=120)
+this_thread = threading.local()
 headers = {"content-type": "application/json", "origin": os.environ["URL"]}
+
+
+def connection():
+    if not hasattr(this_thread, "connection"):
+        port = int(os.environ["PORT"])
+        this_thread.connection = http.client.HTTPConnection("127.0.0.1", port, timeout=120)
+    return this_thread.connection
 
 
 def call(route, **arguments):
     began = time.monotonic()
-    connection.request("POST", f"/_calls/{route}", json.dumps(arguments), headers)
-    reply = connection.getresponse()
+    connection().request("POST", f"/_calls/{route}", json.dumps(arguments), headers)
+    reply = connection().getresponse()
     body = reply.read()
     if reply.status != 200:
         sys.exit(f"{route} got {reply.status}: {body.decode()}")
@@ -27,7 +34,7 @@ def sign_in_once_started():
         try:
             return call("account/sign_in", **ADMIN)
         except ConnectionRefusedError:
-            connection.close()
+            connection().close()
             time.sleep(0.1)
     sys.exit("the server didn't start")
 

@@ -1,6 +1,7 @@
 #!/usr/bin/env python3
 # Any volunteer can check in thousands of tickets in a few seconds, and the clinic has to be able to
 # go on. Each call here takes under a second, unless its work grows with the square of the queue.
+from concurrent.futures import ThreadPoolExecutor
 from datetime import datetime, timedelta, timezone
 from built_server import call, running
 
@@ -16,10 +17,15 @@ def fill_the_clinic():
         call("shifts/set_duty", id=volunteer["id"], duty="working")
 
     # Nobody is trained in the last topic, so the queue begins with returns that use nobody up.
-    for ticket in range(1, TICKETS + 1):
+    def check_in(ticket):
         ticked = topics[-1:] if ticket <= TICKETS // 4 else topics[:1]
-        last_id = call("intake/check_in", slip={"ticket": ticket, "topics": ticked})
-    return topics, last_id
+        return call("intake/check_in", slip={"ticket": ticket, "topics": ticked})
+
+    # Each check-in waits for the disk, so one at a time they'd take a minute.
+    with ThreadPoolExecutor(16) as desks:
+        list(desks.map(check_in, range(1, TICKETS // 4 + 1)))
+        list(desks.map(check_in, range(TICKETS // 4 + 1, TICKETS)))
+    return topics, check_in(TICKETS)
 
 
 # Add any new call that reads the queue.
