@@ -1,11 +1,11 @@
 # Notes
 
 ## Open questions
-- **Should "can review" leave out those who leave too soon once a return is being prepared?** It doesn't, since the ticket asks that only for a suggested preparer. So such a card can name someone who will be gone, as long as one of those it names stays long enough.
+- **May a coordinator who helped prepare a return send it back by combining, when it gains no topic?** The ticket says that a kept return goes back even then, but rule 12 lets them send their own work back only by adding a topic. The rule is kept, so just that combining is refused, and they're told to keep the other ticket or ask another coordinator.
 
 ## Rules that always hold
-1. Nobody reviews a return they helped prepare, even after it changes hands or is reopened, its client comes back or their own address changes.
-2. Anyone who was ever given a return to prepare counts as having helped, for good.
+1. Nobody reviews a return they helped prepare, even after it changes hands, is reopened or is combined, its client comes back or their own address changes.
+2. Anyone who was ever given a return to prepare counts as having helped, for good. They also count as having helped with any return that it's combined into.
 3. A preparer is suggested, or given a return, only if both they and a different volunteer on duty are trained in every topic on it. That other volunteer hasn't helped prepare it, and may be busy or on a break. Not even a coordinator can start a return without one.
 4. The suggested preparer is free, and of those who have time, has the narrowest training that's enough. That's the fewest topics, with each counting the same.
 5. A review goes only to someone on duty who is trained in every topic on the return.
@@ -23,11 +23,14 @@
 17. The clock never takes anyone off duty, or a return out of their hands.
 18. Someone without a leaving time counts as staying, so with no leaving times, the clock and the lengths change no answer about who takes a return.
 19. Nobody off duty has a leaving time.
+20. Only a coordinator combines tickets, and either both returns change or neither does.
+21. Combining loses no topic, and puts neither client further back in the queue.
+22. A return that's been combined into another is closed for good, and doesn't count as done.
 
 ### Who may see and do what
 - **A visitor** can change nothing, and sees only the waiting room's display. That's public, and has the open ticket numbers and their stages, with no topics, names or leaving times. Nobody joins without an invitation.
 - **A volunteer** sees the board, the roster, the leaving times, the lengths and every return. They check tickets in, take work for themselves, move on the return that they have, and take breaks.
-- **A coordinator** can also do those things for anyone. Only a coordinator records training, says who is on duty and when they leave, sets the lengths, changes the list of topics, invites volunteers and sees email addresses.
+- **A coordinator** can also do those things for anyone. Only a coordinator records training, says who is on duty and when they leave, sets the lengths, combines tickets, changes the list of topics, invites volunteers and sees email addresses.
 - **An admin** is a coordinator who also gives out roles and changes people's addresses.
 
 ## Other rules that you'd notice
@@ -64,6 +67,16 @@
 - An address can be invited again only in the same name. To give it to someone else, delete its invitation first.
 - A topic can't be retired while an open return has it. A retired one can't be ticked, and doesn't count toward how broad someone's training is. It keeps its box in a form that already has it, including a volunteer's training.
 
+### Combining tickets
+- "Combine with another ticket" is in the menu of any open return, and that return is kept. The coordinator picks another open one, at any stage, and confirms after seeing both numbers and the topics that will result.
+- The kept return keeps its number, gains the other's topics, even retired ones, and takes the earlier of their two places in the queue. Returns then shows that place's time as when it arrived.
+- If it's waiting or being prepared, it stays so, with its clock still running. It may then have to change hands, or be left with no reviewer.
+- If it's awaiting review or in review, it's sent back, even if it gains no topic. Its last preparer is the last of its own, and they count as free if they had the other return.
+- The other leaves the board and the waiting room, and whoever had it is free. Its number can be used again, with no question at check-in.
+- Returns and its own screen show it as "Combined into ticket 3", with a link to the kept return. That's the number that the kept return had then, even if it's since been renumbered or combined in turn.
+- Each history records the combining, with the other's number. The kept one's also says which topics it gained.
+- It's refused if the two are the same return, if either is closed, or if either has changed since the coordinator was shown it.
+
 ### Time
 - A leaving time is set, changed or cleared for someone on duty, from the Board or from Volunteers. It's entered as a time of day in the device's time zone, means the next such time, and is refused if that's over 12 hours away.
 - It lasts through breaks and restarts, and every way of going off duty clears it. Once it comes, they're shown as "Due to leave".
@@ -72,6 +85,7 @@
 - Someone has time to prepare if they stay for the preparing length from now, and someone else who could review that return stays for both lengths from now. That reviewer may be busy or on a break. The full lengths count even for a return that's been begun.
 - Leaving exactly on the mark is enough. Now isn't rounded, so someone who leaves at 10:50 has 50 minutes at 10:00, and not a second later.
 - "Waiting for" names only those who have time, and a suggested preparer's "can review" only those who stay for both lengths. An open board follows the clock within a minute.
+- While a return is being prepared, and needn't change hands, "can review" names only those who stay for the reviewing length beyond its expected end.
 - If a return needs someone, and people on duty could take it now or once they're free but none has time, its card and its preview say "Short of time". They name whoever leaves too soon to take it or to review it, and when. That isn't being stuck, and the ticket can still be checked in.
 - Whoever may give or take a return can choose someone who hasn't time, on the return's own screen, which lists them after those who have. They're told who leaves too soon, and nothing is saved until they confirm with "Give anyway". That waives no other rule.
 - Time is judged as the return is given, and not as the screen was drawn. The history says "Given short of time" only if it's still short when that's confirmed.
