@@ -127,10 +127,12 @@ fn Desk.card(self, work: Return, now: Moment, choice: Volunteer?) -> Card {
 
 fn Desk.reviewers(self, work: Return, now: Moment, choice: Volunteer?) -> List<Text> {
   must_stay = choice is not none and not work.stage.is_prepared()
+  is_under_way = work.stage is :preparing(_) and not @floor.must_change_hands(work)
   @floor.names(it => {
     could_review(it, work)
       and choice?.id != it.id
       and (not must_stay or timing.stays_for_both(@floor, it, now))
+      and (not is_under_way or timing.stays_to_review(@floor, it, work, now))
   })
 }
 

@@ -160,13 +160,15 @@ pub fn Notepad.board(self, viewer: Str) -> List<Line> {
       is_wanting and in_time.has(name) and lines.all(line => line.next != name)
     })
 
-    needed_until = if next is none or job.is_for_review() {
+    end = max(job.given + @length(job), @now)
+    needed_until = if job.phase is :preparing and untrained.is_empty() {
+      end + @to_review
+    } else if next is none or job.is_for_review() {
       0
     } else {
       @now + @to_prepare + @to_review
     }
 
-    end = max(job.given + @length(job), @now)
     reviewers = @names(it => it.could_review(job))
     loses_reviewers = job.phase is :preparing
       and reviewers.all(name => @person(name).is_gone_before(end + @to_review))

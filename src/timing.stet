@@ -71,13 +71,20 @@ pub fn cut_off_at(floor: Floor, work: Return, now: Moment) -> Moment? {
   floor.volunteers.first_where(it => it.id == id and not it.stays_until(end))?.leaves_at
 }
 
+// Whether they'd be there to review a return that's being prepared.
+pub fn stays_to_review(floor: Floor, person: Volunteer, work: Return, now: Moment) -> Bool {
+  person.stays_until(expected_end(floor, work, now) + 1m * floor.lengths.reviewing)
+}
+
 // Its possible reviewers, if it's being prepared and none of them stays to review it.
 pub fn lost_reviewers(floor: Floor, work: Return, now: Moment) -> List<Leaver> {
   claim result.is_empty() != loses_its_reviewers(floor, work, now)
 
   if work.stage is not :preparing(_) { return [] }
-  reviewed = expected_end(floor, work, now) + 1m * floor.lengths.reviewing
-  if floor.volunteers.any(it => could_review(it, work) and it.stays_until(reviewed)) { return [] }
+  if floor.volunteers.any(it => could_review(it, work) and stays_to_review(floor, it, work, now)) {
+    return []
+  }
+
   leavers(floor, it => could_review(it, work))
 }
 

@@ -173,6 +173,26 @@ test "the warning that no reviewer stays comes and goes with their time, and wit
   })
 }
 
+test "while a return is being prepared, only those who stay for its review can review it" {
+  play(() => {
+    clinic = open_clinic_at_ten()
+    clinic.check_in(1, ["Wages"])
+    clinic.give(1, "Ann")
+    tab = clinic.admin.open_tab("/")
+    for (now, leaves, note) in [
+      ("10:00", "11:04", "Cy can review"),
+      ("10:00", "11:05", "Bo or Cy can review"),
+      ("10:50", "11:05", "Bo or Cy can review"),
+      ("10:51", "11:05", "Cy can review"),
+    ] {
+      if clinic.row("Bo").leaving?.at != today_at(leaves) { clinic.leaves("Bo", leaves) }
+      set_clock(now)
+      wait(1m)
+      expect on_card(tab, 1, ".note") == [note]
+    }
+  })
+}
+
 test "a review is expected to end its own length after its present holder was given it" {
   play(() => {
     clinic = open_clinic_at_ten()
