@@ -6,4 +6,5 @@ pub table Phase | label: Str         | is_open: Bool | is_prepared: Bool {
   reviewing     | "In review"        | true          | true
   done          | "Done"             | false         | true
   withdrawn     | "Client left"      | false         | false
+  combined      | "Combined"         | false         | false
 }

@@ -148,11 +148,14 @@ pub fn State.floor(self, viewer: Viewer) -> Floor {
 // Every open return and no other, in the order that they arrived.
 spec fn State.is_the_queue(self, queue: [Return]) -> Bool {
   has_all = every id: ReturnId {
-    if @returns.row(id) is some(work) { queue.has(work) or work.stage is :done(_) | :withdrawn }
+    if @returns.row(id) is some(work) {
+      queue.has(work) or work.stage is :done(_) | :withdrawn | :combined(_, _)
+    }
   }
 
   has_no_other = every work in queue {
-    work.stage is not :done(_) | :withdrawn and any id: ReturnId { @returns.row(id) == work }
+    work.stage is not :done(_) | :withdrawn | :combined(_, _)
+      and any id: ReturnId { @returns.row(id) == work }
   }
 
   has_all and has_no_other and every i in 1..queue.size { queue[i - 1].arrived <= queue[i].arrived }
@@ -161,7 +164,7 @@ spec fn State.is_the_queue(self, queue: [Return]) -> Bool {
 fn State.open_returns(self) -> List<Return> {
   claim @is_the_queue(result)
 
-  @returns.all_by(it => it.open_ticket).values().sorted_by(it => (it.arrived, it.id[..]))
+  @returns.all_by(it => it.open_ticket).values().sorted_by(it => it.place())
 }
 
 pub fn State.all_returns(self, _viewer: Viewer) -> List<Return> { @returns.all().values() }
@@ -180,12 +183,12 @@ pub fn State.last_closed(self, _viewer: Viewer, ticket: Int) -> Return? {
   @returns
     .all_with_key(it => it.closed_ticket, ticket)
     .values()
-    .max_by(it => (it.since, it.arrived))
+    .max_by(it => (it.since, it.arrived, it.id[..]))
 }
 
 pub spec fn State.was_closed_as(self, ticket: Int, work: Return) -> Bool {
   work.ticket == ticket
-    and work.stage is :done(_) | :withdrawn
+    and work.stage is :done(_) | :withdrawn | :combined(_, _)
     and any id: ReturnId { @returns.row(id) == work }
 }
 

@@ -64,6 +64,8 @@ test "only a coordinator can tell what a volunteer's email address is" with scen
     clinic.withdraw(1)
     earlier = bo.send(Server.intake.earlier(1)) else never
     _ = bo.send(Server.intake.check_in_again(Seen.of(earlier.version), :same, Slip { ticket: 1 }))
+    clinic.check_in(3, ["Wages"])
+    clinic.combine(1, 3)
     clinic.end_day()
   })
 }
@@ -99,6 +101,7 @@ fn set_up_users(name: Str) -> Customer {
     people: [user],
     staff: [copy admin, copy clerk],  // They may see every user's data.
     staff_only: [
+      "/_calls/combining/*",
       "/_calls/people/*",
       "/_calls/roster/* except /_calls/roster/list",
       "/_calls/shifts/* except /_calls/shifts/set_break /_calls/shifts/lengths",

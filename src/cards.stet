@@ -150,7 +150,7 @@ pub fn Desk.topic_names(self, ids: [TopicId]) -> List<Text> {
 // ## What the claims mean
 
 spec fn Desk.is_truthful(self, work: Return, now: Moment, card: Card) -> Bool {
-  is_open = work.stage is not :done(_) | :withdrawn
+  is_open = work.stage is not :done(_) | :withdrawn | :combined(_, _)
   card.version.id == work.id
     and card.ticket == work.ticket
     and card.must_change_hands == is_beyond_its_holder(@floor, work)

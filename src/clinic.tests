@@ -7,6 +7,7 @@ import ../share/duty { Duty }
 import ./account { signed_in }
 import ./board
 import ./cards { Card, Version }
+import ./combining
 import ./details
 import ./intake { Slip }
 import ./lengths { Lengths }
@@ -148,6 +149,12 @@ pub fn Clinic.review(self, ticket: Int, name: Str) {
 }
 
 pub fn Clinic.withdraw(self, ticket: Int) { @admin.send(Server.work.withdraw(@seen(ticket))) }
+
+pub fn Clinic.combining(self, kept: Int, other: Int) -> ExportCall<()> {
+  Server.combining.combine(@seen(kept), @seen(other))
+}
+
+pub fn Clinic.combine(self, kept: Int, other: Int) { @admin.send(@combining(kept, other)) }
 
 pub fn Clinic.end_day(self) {
   on_duty = @admin.send(Server.board.show()).on_duty.map(it => copy it.id)

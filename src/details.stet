@@ -81,5 +81,7 @@ fn describe(desk: Desk, what: Happening) -> Text {
     :withdrawn => "The client left"
     :reopened => "Reopened"
     :given_short_of_time => "Given short of time"
+    :combined_with(ticket) => "Combined with ticket {ticket}"
+    :combined_into(ticket) => "Combined into ticket {ticket}"
   }
 }

@@ -93,7 +93,7 @@ pub spec fn is_unattended(floor: Floor, work: Return) -> Bool {
   match work.stage {
     :waiting | :prepared => true
     :preparing(_) | :reviewing(_) => is_beyond_its_holder(floor, work)
-    :done(_) | :withdrawn => false
+    :done(_) | :withdrawn | :combined(_, _) => false
   }
 }
 

@@ -54,7 +54,7 @@ fn Person.may(self, step: Step, job: Job) -> Bool {
     :pick_up | :amend => is_in_charge or job.holder is none
     :hand_over | :move_on => is_in_charge
     :judge => is_in_charge and not job.helpers.has(@name)
-    :overrule => @is_coordinator
+    :overrule | :combine => @is_coordinator
   }
 }
 

@@ -7,6 +7,7 @@ pub type Step =
   | judge      // Approve it, or send it back.
   | amend      // Add a topic, correct its number, or say that its client has left or come back.
   | overrule   // Take a topic off once work has begun, or reopen it once it's done.
+  | combine    // Make one return of it and another.
 
 pub type Standing = coordinator | holder | bystander
 
@@ -15,6 +16,7 @@ pub table refusal(step: Step, standing: Standing, is_held: Bool, has_helped: Boo
   :judge             | _            | _     | true => "You helped prepare this return, so you can't record its review."
   _                  | :coordinator | _     | _    => none
   :overrule          | _            | _     | _    => "Only a coordinator can take a topic off a return that's been started, or reopen one that's done."
+  :combine           | _            | _     | _    => "Only a coordinator can combine tickets."
   _                  | :holder      | _     | _    => none
   :pick_up or :amend | _            | false | _    => none
   _                  | _            | _     | _    => "Only a coordinator, or whoever has this return, can do that."

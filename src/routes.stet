@@ -4,6 +4,7 @@ import server/http
 import ./account
 import ./account_mail
 import ./board
+import ./combining
 import ./details
 import ./intake
 import ./logbook
@@ -27,6 +28,7 @@ pub fn config() -> http.Config {
 pub fn add(edit router: backend.Router) {
   account.add_routes(edit router)
   board.add_routes(edit router)
+  combining.add_routes(edit router)
   details.add_routes(edit router)
   intake.add_routes(edit router)
   logbook.add_routes(edit router)

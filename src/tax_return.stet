@@ -14,6 +14,7 @@ pub type Stage =
   | reviewing(reviewer: VolunteerId)
   | done(reviewer: VolunteerId)
   | withdrawn
+  | combined(into: ReturnId, ticket: Int)  // `ticket` is the number that the kept return had then.
 
 pub type Happening =
   | checked_in(List<TopicId>)
@@ -29,6 +30,8 @@ pub type Happening =
   | withdrawn
   | reopened
   | given_short_of_time
+  | combined_with(ticket: Int)
+  | combined_into(ticket: Int)
 
 // `recorded_by` pressed the button, and may be a coordinator who did so for someone else.
 pub data Event { at: Moment, recorded_by: VolunteerId, what: Happening }
@@ -44,7 +47,11 @@ pub data Return {
   arrived: Moment,
   since: Moment,
   history: List<Event> = [],
+  place_of: ReturnId? = none,  // whose place in the queue it has, once it's been kept in a combining
 }
+
+// The queue is in this order. Ids settle it between those that arrived in the same millisecond.
+pub fn Return.place(self) -> (Moment, Text) { (@arrived, @place_of else @id) }
 
 pub table Stage.phase(self) -> Phase {
   :waiting      => :waiting
@@ -53,6 +60,7 @@ pub table Stage.phase(self) -> Phase {
   :reviewing(_) => :reviewing
   :done(_)      => :done
   :withdrawn    => :withdrawn
+  :combined(_, _) => :combined
 }
 
 // Whoever is working on it now.

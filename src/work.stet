@@ -11,7 +11,7 @@ import ./timing
 import ./volunteer { VolunteerId }
 
 // Returns the return that the caller saw, if it's still as they saw it and they may take this step.
-fn begin(db: State, tx: Tx, seen: Seen<Version>, step: Step) -> (Return, Stamp) {
+pub fn begin(db: State, tx: Tx, seen: Seen<Version>, step: Step) -> (Return, Stamp) {
   actor = db.actor(tx)
   work = db.tax_return(actor, seen.value.id)
   seen.check_unchanged(
@@ -112,10 +112,14 @@ export mutation reopen(edit db: State, edit tx: Tx, seen: Seen<Version>, ticket:
 // It goes to the back of the queue, under the ticket that its client has now.
 pub fn reopened(db: State, viewer: Viewer, work: Return, ticket: Ticket, stamp: Stamp) -> Return {
   if work.stage.is_open() { fail calls.invalid("That return is still on the board.") }
+  if work.stage is :combined(_, kept) {
+    fail calls.invalid("That return was combined into ticket {kept}.")
+  }
+
   if work.stage is :done(_) { viewer.check_may(:overrule, work) }
   db.check_ticket_is_free(work.id, ticket)
   queued = work.moved(:waiting, :reopened, stamp).renumbered(ticket, stamp)
-  Return { ..queued, arrived: stamp.at }
+  Return { ..queued, arrived: stamp.at, place_of: none }
 }
 
 pub fn check_is_open(work: Return) {
