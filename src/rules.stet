@@ -151,6 +151,27 @@ fn acts_for_themselves(before: State, account: Str, old_row: Return?, new_row: R
   goes_back or before.signs_in_as(taker, account)
 }
 
+fn is_carried_over(before: State, after: State, old_row: Return?, new_row: Return?) -> Bool {
+  now = new_row else return true
+  :combined(id, ticket) = now.stage else return true
+  was = old_row else return false
+  if was.stage == now.stage { return true }
+  (some(was_kept), some(kept)) = (before.returns.get(id), after.returns.get(id)) else return false
+  kept.ticket == ticket
+    and was_kept.ticket == ticket
+    and kept.stage is :waiting | :preparing(_)
+    and kept.history.size > was_kept.history.size
+    and carries_on(was, kept)
+    and carries_on(was_kept, kept)
+}
+
+fn carries_on(part: Return, whole: Return) -> Bool {
+  part.stage.is_open()
+    and not gains_a_topic(whole, part)
+    and part.preparers.all(id => whole.preparers.has(id))
+    and whole.place() <= part.place()
+}
+
 fn gains_a_topic(was: Return, now: Return) -> Bool { now.topics.any(id => not was.topics.has(id)) }
 
 fn only_those_on_duty_hold(before: State, after: State) -> Bool {

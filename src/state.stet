@@ -222,6 +222,34 @@ pub State is saved_state.Stored {
       }),
     )
     proved require kept_hands_off
+
+    kept_separate = tx.keeps_rule(
+      "only a coordinator combines tickets",
+      is_coordinator(tx.role)
+        or returns.all_new_values(
+          before.returns,
+          row => row.stage,
+          it => it is not :combined(_, _),
+        ),
+    )
+    proved require kept_separate
+
+    kept_whole = tx.keeps_rule(
+      "combining changes both returns, and loses no topic, preparer or place in the queue",
+      returns.all_changes(
+        before.returns,
+        (_, was, now) => is_carried_over(before, after, was, now),
+      ),
+    )
+    proved require kept_whole
+
+    kept_closed = tx.keeps_rule(
+      "a return that's been combined is closed for good",
+      returns.all_changes(before.returns, (_, was, now) => {
+        was?.stage is not some(:combined(_, _)) or now?.stage == was?.stage
+      }),
+    )
+    proved require kept_closed
   }
 
   // These hold of all the rows, so a release also tests them on those that it starts with.

@@ -326,3 +326,60 @@ test "a volunteer takes a return, hands theirs over, or finds a topic that sends
   )
   expect broken_by(was, now, by: "bo", role: :volunteer) == ""
 }
+
+// ## Combining
+
+// Bo has had ticket 2, which is about farming.
+fn second(stage: Stage = :waiting, arrived: Moment = Moment.epoch()) -> Return {
+  Return { ..at(stage, ["bo"], ["farming"]), id: "2", ticket: 2, arrived }
+}
+
+fn joint() -> Return { logged(at(:waiting, ["bo"], ["wages", "farming"]), "cy") }
+
+// Returns the rule that's broken by combining `other` into ticket 1, which then becomes `kept`.
+fn broken_by_combining(
+  other: Return,
+  kept: Return,
+  was_kept: Return = at(:waiting),
+  role: Role = :coordinator,
+) -> Text {
+  var before = sample_state()
+  for row in [was_kept, other] { before.save_return(row) }
+  var after = copy before, tx = saved_state.fake_tx("cy", Moment.epoch(), role.rank())
+  after.save_return(logged(Return { ..other, stage: :combined("1", 1) }, "cy"))
+  after.save_return(kept)
+  saved_state.run_rules(before, after, edit tx)
+  if tx.broken_rule is some(rule) { "{rule.text()}" } else { "" }
+}
+
+test "only a coordinator combines tickets" {
+  expect broken_by_combining(second(), joint()) == ""
+  expect broken_by_combining(second(), joint(), role: :volunteer).contains("combines tickets")
+}
+
+test "combining changes both returns, and loses no topic, preparer or place in the queue" {
+  (rule, earlier) = ("combining changes both", Moment.epoch() - 1h)
+  for (other, kept) in [
+    (second(), at(:waiting)),
+    (second(), Return { ..joint(), topics: ["wages"] }),
+    (second(), Return { ..joint(), topics: ["farming"] }),
+    (second(), Return { ..joint(), preparers: [] }),
+    (second(), Return { ..joint(), ticket: 2 }),
+    (second(), Return { ..joint(), stage: :withdrawn }),
+    (second(), Return { ..joint(), place_of: "2" }),
+    (second(arrived: earlier), joint()),
+    (second(:withdrawn), joint()),
+  ] {
+    expect broken_by_combining(other, kept).contains(rule)
+  }
+
+  expect broken_by_combining(second(arrived: earlier), Return { ..joint(), arrived: earlier }) == ""
+  expect broken_by_combining(second(), joint(), was_kept: at(:withdrawn)).contains(rule)
+  expect broken_by_combining(second(), joint(), was_kept: joint()).contains(rule)
+  expect broken_by(at(:waiting), at(:combined(each("1", "missing"), 1))).contains(rule)
+}
+
+test "a return that's been combined is closed for good" {
+  was = at(:combined("2", 2))
+  expect broken_by(was, at(each(Stage.waiting, Stage.withdrawn))).contains("closed for good")
+}
