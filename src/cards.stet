@@ -22,6 +22,14 @@ pub fn Version.new(work: Return) -> Version { Version { id: work.id, revision: w
 
 pub data Named { id: VolunteerId, name: Text }
 
+// The return that another was combined into, with the number that it had then.
+pub data Kept { id: ReturnId, ticket: Int }
+
+pub fn combined_into(work: Return) -> Kept? {
+  :combined(id, ticket) = work.stage else return none
+  Kept { id, ticket }
+}
+
 pub data Card {
   version: Version,
   ticket: Ticket,

@@ -1,7 +1,7 @@
 // One return in full: who could take it, why the others can't, and all that has happened to it.
 import server/backend { Now, User }
 import ../share/names { all_of }
-import ./cards { Card, Desk }
+import ./cards { Card, Desk, Kept, combined_into }
 import ./hold_ups
 import ./state { State }
 import ./tax_return { Happening, Return, ReturnId }
@@ -23,6 +23,7 @@ pub data Entry { at: Moment, text: Text, recorded_by: Text }
 pub data Details {
   viewer_id: VolunteerId,
   card: Card,
+  combined_into: Kept?,
   candidates: List<Candidate>,
   history: List<Entry>,
 }
@@ -33,6 +34,7 @@ export query show(user: User, db: State, now: Now, id: ReturnId) -> Details {
   Details {
     viewer_id: desk.viewer.id,
     card: desk.card_for(work, to_the_ms(now)),
+    combined_into: combined_into(work),
     candidates: if work.stage.is_open() { candidates(desk, work, to_the_ms(now)) } else { [] },
     history: work.history.map(event => Entry {
       at: event.at,

@@ -4,7 +4,7 @@ import text_search
 import extra/data_table { Query, ServerPage }
 import server/backend { User }
 import ../share/phase { Phase }
-import ./cards { Desk }
+import ./cards { Desk, Kept, combined_into }
 import ./state { State }
 import ./tax_return { Return, ReturnId }
 
@@ -13,6 +13,7 @@ pub data Logged {
   ticket: Int,
   arrived: Moment,
   phase: Phase,
+  combined_into: Kept?,
   topics: List<Text>,
   preparers: Text,
   reviewer: Text,
@@ -26,6 +27,7 @@ fn Logged.new(desk: Desk, work: Return) -> Logged {
     ticket: work.ticket,
     arrived: work.arrived,
     phase: work.stage.phase(),
+    combined_into: combined_into(work),
     topics: desk.topic_names(work.topics),
     preparers: work.preparers.map(id => desk.floor.name_of(id)).join(", "),
     reviewer: work.stage.reviewer().map(id => desk.floor.name_of(id)) else "",

@@ -3,6 +3,7 @@ import locale
 import extra/data_table { DataTable, FilterOption, Query }
 import ../../share/phase { Phase }
 import ../../src/logbook
+import ./combining_parts { CombinedInto }
 import ./layout { Shell }
 import ./topic_parts { TopicTags }
 
@@ -61,6 +62,7 @@ view LogbookScreen(
       view cell(row, field) {
         match field {
           "ticket" => <a class="row-link" href="/returns/{row.id}"><b>"Ticket {row.ticket}"</b></a>
+          "phase" if row.combined_into is some(kept) => <CombinedInto kept={kept}/>
           "phase" => <span class="badge phase-badge phase-{row.phase.name}">{row.phase.label}</span>
           "arrived" => "{locale.date_time(row.arrived)}"
           "topics" => <TopicTags names={row.topics}/>

@@ -6,6 +6,7 @@ import ../../src/cards { Card }
 import ../../src/details { Details, Entry }
 import ../../src/work
 import ./card_buttons { may_give }
+import ./combining_parts { CombinedInto }
 import ./layout { Field, Shell }
 import ./leaving_parts { LeavingTag, who_leaves }
 import ./return_card { ReturnCard }
@@ -19,7 +20,14 @@ view ReturnScreen(id: Text) at "/returns/{id}" in Shell {
   <title>"Ticket {@card.ticket}"</title>
   <main class="flow">
     <header>
-      <hgroup><h1>"Ticket {@card.ticket}"</h1><p>{@card.phase.label}</p></hgroup>
+      <hgroup>
+        <h1>"Ticket {@card.ticket}"</h1>
+        if @shown.combined_into is some(kept) {
+          <p><CombinedInto kept={kept}/></p>
+        } else {
+          <p>{@card.phase.label}</p>
+        }
+      </hgroup>
       <a class="button" href="/">"Back to the board"</a>
     </header>
     <div class="columns">
@@ -30,7 +38,7 @@ view ReturnScreen(id: Text) at "/returns/{id}" in Shell {
       <div class="stack">
         if @card.phase.is_open {
           <Candidates shown={@shown}/>
-        } else if @card.may.has(if @card.phase == :done { :overrule } else { :amend }) {
+        } else if may_reopen(@card) {
           <ReopenForm card={@card}/>
         }
       </div>
@@ -39,6 +47,10 @@ view ReturnScreen(id: Text) at "/returns/{id}" in Shell {
       <ChangeTopics card={@card} on.close={@is_amending = false}/>
     }
   </main>
+}
+
+fn may_reopen(card: Card) -> Bool {
+  card.phase != :combined and card.may.has(if card.phase == :done { :overrule } else { :amend })
 }
 
 view Candidates(shown: Details) {
