@@ -1,11 +1,44 @@
 // Making one return of two, for a couple who took a ticket each and are filing jointly.
 import calls { Seen }
-import server/backend { Staff, Tx }
-import ./cards { Version }
+import server/backend { Staff, Tx, User }
+import ../share/phase { Phase }
+import ./cards { Desk, Version }
 import ./state { State, Viewer }
-import ./tax_return { Return, Stamp }
+import ./tax_return { Return, ReturnId, Stamp }
 import ./topic { TopicId }
 import ./work { begin, check_is_open, sent_back }
+
+pub data Half { version: Version, ticket: Int, phase: Phase, topics: List<Text> }
+
+// What a coordinator is asked to confirm. `topics` are those that will result.
+pub data Pairing { kept: Half, other: Half, topics: List<Text> }
+
+// The page draws all that it's sent. Any other is found by typing more of its number.
+const most_offered = 100
+
+// The open returns that this one could be combined with, whose numbers begin with `typed`.
+export query pairings(staff: Staff, db: State, id: ReturnId, typed: Text) -> List<Pairing> {
+  desk = Desk(db, db.viewer(User.of_staff(staff)))
+  kept = db.tax_return(desk.viewer, id)
+  var others =
+    desk.floor.returns.filter(it => it.id != id and "{it.ticket}".starts_with(typed.trim()))
+  others.sort_by(it => it.ticket)
+  others.truncate(most_offered)
+  others.map(other => Pairing {
+    kept: Half(desk, kept),
+    other: Half(desk, other),
+    topics: desk.topic_names(joint_topics(db, kept, other)),
+  })
+}
+
+fn Half.new(desk: Desk, work: Return) -> Half {
+  Half {
+    version: Version(work),
+    ticket: work.ticket,
+    phase: work.stage.phase(),
+    topics: desk.topic_names(work.topics),
+  }
+}
 
 export mutation combine(
   _: Staff,

@@ -10,22 +10,25 @@ import ./work
 
 with scenarios
 
-table Form     | field: Str           | typed: Str | has_topics: Bool {
-  check_in     | "Ticket number"      | "12"       | true
-  amend_card   | "Ticket number"      | "12"       | true
-  amend_screen | "Ticket number"      | "12"       | true
-  add_person   | "Their name"         | "12"       | true
-  edit_person  | "Their name"         | "12"       | true
-  rename_topic | "Name"               | "12"       | false
-  set_lengths  | "Minutes to prepare" | "12"       | false
-  leave_board  | "Leaves at"          | "12:00"    | false
-  leave_roster | "Leaves at"          | "12:00"    | false
+table Form       | field: Str                  | typed: Str | has_topics: Bool {
+  check_in       | "Ticket number"             | "12"       | true
+  amend_card     | "Ticket number"             | "12"       | true
+  amend_screen   | "Ticket number"             | "12"       | true
+  add_person     | "Their name"                | "12"       | true
+  edit_person    | "Their name"                | "12"       | true
+  rename_topic   | "Name"                      | "12"       | false
+  set_lengths    | "Minutes to prepare"        | "12"       | false
+  leave_board    | "Leaves at"                 | "12:00"    | false
+  leave_roster   | "Leaves at"                 | "12:00"    | false
+  combine_card   | "The other ticket's number" | "12"       | false
+  combine_screen | "The other ticket's number" | "12"       | false
 }
 
 type Interruption =
   | review_begins
   | return_is_approved
   | client_leaves
+  | return_is_combined
   | day_ends
   | volunteer_leaves
   | topic_is_retired
@@ -77,6 +80,9 @@ fn open_form(clinic: Clinic, form: Form) -> BrowserTab {
     :amend_card => ("/", ["More for ticket 7", "Change its topics"])
     :amend_screen =>
       ("/returns/{clinic.card(7).version.id}", ["More for ticket 7", "Change its topics"])
+    :combine_card => ("/", ["More for ticket 7", "Combine with another ticket"])
+    :combine_screen =>
+      ("/returns/{clinic.card(7).version.id}", ["More for ticket 7", "Combine with another ticket"])
     :add_person => ("/volunteers", ["Add a volunteer"])
     :edit_person => ("/volunteers", ["Change Ann", "Edit name and training"])
     :rename_topic => ("/topics", ["Rename Military"])
@@ -95,6 +101,10 @@ fn interrupt(clinic: Clinic, interruption: Interruption) {
     :review_begins => clinic.give(7, "Bo")
     :return_is_approved => clinic.review(7, "Bo")
     :client_leaves => clinic.admin.send(Server.work.withdraw(clinic.seen(7)))
+    :return_is_combined => {
+      clinic.check_in(8, ["Wages"])
+      clinic.combine(8, 7)
+    }
     :day_ends => clinic.end_day()
     :volunteer_leaves => clinic.set_duty("Ann", :former)
     :topic_is_retired =>

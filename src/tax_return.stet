@@ -47,19 +47,20 @@ pub data Return {
   arrived: Moment,
   since: Moment,
   history: List<Event> = [],
-  place_of: ReturnId? = none,  // whose place in the queue it has, once it's been kept in a combining
+  // whose place in the queue it has, once it's been kept in a combining
+  place_of: ReturnId? = none,
 }
 
 // The queue is in this order. Ids settle it between those that arrived in the same millisecond.
 pub fn Return.place(self) -> (Moment, Text) { (@arrived, @place_of else @id) }
 
 pub table Stage.phase(self) -> Phase {
-  :waiting      => :waiting
-  :preparing(_) => :preparing
-  :prepared     => :prepared
-  :reviewing(_) => :reviewing
-  :done(_)      => :done
-  :withdrawn    => :withdrawn
+  :waiting        => :waiting
+  :preparing(_)   => :preparing
+  :prepared       => :prepared
+  :reviewing(_)   => :reviewing
+  :done(_)        => :done
+  :withdrawn      => :withdrawn
   :combined(_, _) => :combined
 }
 

@@ -5,6 +5,7 @@ import ../../share/phase { Phase }
 import ../../src/board { Board, OnDuty }
 import ../../src/cards { Card }
 import ./clock
+import ./combining_parts { CombineTickets }
 import ./duty_strip { DutyStrip, EndDay }
 import ./layout { Shell }
 import ./leaving_parts { LeavingForm }
@@ -16,6 +17,7 @@ view BoardScreen() at "/" in Shell {
   live shown = await Server.board.show()
   var is_checking_in = false
   var amended: Card? = none   // as it was when its dialog opened
+  var kept: Card? = none      // likewise
   var leaver: OnDuty? = none  // likewise
 
   <title>"Board"</title>
@@ -32,11 +34,11 @@ view BoardScreen() at "/" in Shell {
         </button>
       </div>
     </header>
-    <YourTurn shown={@shown} on.amend={@amended = value}/>
+    <YourTurn shown={@shown} on.amend={@amended = value} on.combine={@kept = value}/>
     <DutyStrip shown={@shown} on.set_leaving={@leaver = value}/>
     <div class="lanes">
       for phase in Phase.all if phase.is_open {
-        <Lane phase={phase} shown={@shown} on.amend={@amended = value}/>
+        <Lane phase={phase} shown={@shown} on.amend={@amended = value} on.combine={@kept = value}/>
       }
     </div>
     if @is_checking_in { <CheckIn on.close={@is_checking_in = false}/> }
@@ -46,6 +48,10 @@ view BoardScreen() at "/" in Shell {
     if @amended is some(opened) {
       card = @shown.cards.first_where(it => it.version.id == opened.version.id) else opened
       <ChangeTopics card={card} on.close={@amended = none}/>
+    }
+    if @kept is some(opened) {
+      card = @shown.cards.first_where(it => it.version.id == opened.version.id) else opened
+      <CombineTickets card={card} on.close={@kept = none}/>
     }
     if @leaver is some(opened) {
       person = @shown.on_duty.first_where(it => it.id == opened.id) else opened
@@ -82,13 +88,18 @@ view Figures(shown: Board) {
   </dl>
 }
 
-view Lane(phase: Phase, shown: Board, on.amend: Card) {
+view Lane(phase: Phase, shown: Board, on.amend: Card, on.combine: Card) {
   live cards = shown.cards.filter(card => card.phase == phase)
 
   <section class="lane phase-{phase.name}" aria-label={phase.label} tabindex="-1">
     <h2>"{phase.label} " <span class="count">"{@cards.size}"</span></h2>
     for card in @cards key card.version.id {
-      <ReturnCard card={card} viewer_id={shown.viewer_id} on.amend={on.amend(card)}/>
+      <ReturnCard
+        card={card}
+        viewer_id={shown.viewer_id}
+        on.amend={on.amend(card)}
+        on.combine={on.combine(card)}
+      />
     }
     if @cards.is_empty() { <p class="nothing">"No returns"</p> }
   </section>

@@ -11,7 +11,7 @@ import ../../src/work
 import ./leaving_parts { who_leaves }
 
 // With `is_roomy`, a topic that's found midway gets a button, as well as its place in the menu.
-pub view CardButtons(card: Card, viewer_id: Str, is_roomy: Bool = false, on.amend) {
+pub view CardButtons(card: Card, viewer_id: Str, is_roomy: Bool = false, on.amend, on.combine) {
   live decision = calls.deciding_on(card.version)
 
   // This asks first, since its button appears just where Take was, and a double tap could hit it.
@@ -68,6 +68,9 @@ pub view CardButtons(card: Card, viewer_id: Str, is_roomy: Bool = false, on.amen
         view label() { <Icon name={icons.ellipsis}/> }
         <menus.MenuItem on.click={on.amend()}>"Change its topics"</menus.MenuItem>
         <menus.MenuLink href="/returns/{card.version.id}">"Choose who takes it"</menus.MenuLink>
+        if card.may.has(:combine) {
+          <menus.MenuItem on.click={on.combine()}>"Combine with another ticket"</menus.MenuItem>
+        }
         if card.holder is not none {
           <menus.MenuItem on.click={Server.work.put_back(@decision.seen)}>
             "Put back in the queue"

@@ -8,7 +8,7 @@ import ./clock
 import ./leaving_parts { TimeWarnings, who_leaves }
 import ./topic_parts { TopicTags }
 
-pub view ReturnCard(card: Card, viewer_id: Str, on.amend) {
+pub view ReturnCard(card: Card, viewer_id: Str, on.amend, on.combine) {
   live helpers = card.preparers.filter(name => card.holder?.name != name)
 
   <article id="ticket-{card.ticket}" class="ticket" class.urgent={card.must_change_hands}>
@@ -28,7 +28,12 @@ pub view ReturnCard(card: Card, viewer_id: Str, on.amend) {
     }
     if card.holder is some(holder) and is_held_up(card) { <WayOut holder={holder.name}/> }
     if card.phase.is_open {
-      <CardButtons card={card} viewer_id={viewer_id} on.amend={on.amend()}/>
+      <CardButtons
+        card={card}
+        viewer_id={viewer_id}
+        on.amend={on.amend()}
+        on.combine={on.combine()}
+      />
     }
   </article>
 }

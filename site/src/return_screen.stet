@@ -6,7 +6,7 @@ import ../../src/cards { Card }
 import ../../src/details { Details, Entry }
 import ../../src/work
 import ./card_buttons { may_give }
-import ./combining_parts { CombinedInto }
+import ./combining_parts { CombineTickets, CombinedInto }
 import ./layout { Field, Shell }
 import ./leaving_parts { LeavingTag, who_leaves }
 import ./return_card { ReturnCard }
@@ -16,6 +16,7 @@ view ReturnScreen(id: Text) at "/returns/{id}" in Shell {
   live shown = await Server.details.show(id)
   live card = @shown.card
   var is_amending = false
+  var is_combining = false
 
   <title>"Ticket {@card.ticket}"</title>
   <main class="flow">
@@ -32,7 +33,12 @@ view ReturnScreen(id: Text) at "/returns/{id}" in Shell {
     </header>
     <div class="columns">
       <div class="stack">
-        <ReturnCard card={@card} viewer_id={@shown.viewer_id} on.amend={@is_amending = true}/>
+        <ReturnCard
+          card={@card}
+          viewer_id={@shown.viewer_id}
+          on.amend={@is_amending = true}
+          on.combine={@is_combining = true}
+        />
         <History entries={@shown.history}/>
       </div>
       <div class="stack">
@@ -45,6 +51,9 @@ view ReturnScreen(id: Text) at "/returns/{id}" in Shell {
     </div>
     if @is_amending {
       <ChangeTopics card={@card} on.close={@is_amending = false}/>
+    }
+    if @is_combining {
+      <CombineTickets card={@card} on.close={@is_combining = false}/>
     }
   </main>
 }

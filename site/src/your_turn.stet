@@ -6,9 +6,14 @@ import ./card_buttons { CardButtons, WayOut, is_held_up }
 import ./leaving_parts { TimeWarnings }
 import ./topic_parts { TopicTags }
 
-pub view YourTurn(shown: Board, on.amend: Card) {
+pub view YourTurn(shown: Board, on.amend: Card, on.combine: Card) {
   if shown.on_duty.first_where(it => it.id == shown.viewer_id) is some(you) {
-    <OnDutyBanner you={you} cards={shown.cards} on.amend={on.amend(value)}/>
+    <OnDutyBanner
+      you={you}
+      cards={shown.cards}
+      on.amend={on.amend(value)}
+      on.combine={on.combine(value)}
+    />
   } else if not shown.is_coordinator {
     <section class="your-turn" aria-label="Your turn">
       <h2>"You're off duty"</h2>
@@ -17,7 +22,7 @@ pub view YourTurn(shown: Board, on.amend: Card) {
   }
 }
 
-view OnDutyBanner(you: OnDuty, cards: [Card], on.amend: Card) {
+view OnDutyBanner(you: OnDuty, cards: [Card], on.amend: Card, on.combine: Card) {
   live yours = cards.first_where(card => card.holder?.id == you.id or card.suggestion?.id == you.id)
   live is_resting = you.duty == :on_break
 
@@ -37,6 +42,7 @@ view OnDutyBanner(you: OnDuty, cards: [Card], on.amend: Card) {
         viewer_id={you.id}
         is_roomy={true}
         on.amend={on.amend(card)}
+        on.combine={on.combine(card)}
       />
     }
     if @is_resting or @yours?.holder?.id != you.id {
