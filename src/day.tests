@@ -6,6 +6,7 @@ import ./account { signed_in }
 import ./board
 import ./cards { Card }
 import ./clinic { Clinic, server_time }
+import ./combining
 import ./details
 import ./intake { Slip }
 import ./lengths { Lengths }
@@ -107,6 +108,7 @@ fn Day.send(edit self, client: TestClient, action: Action) {
       if not is_same { @return_ids.push(id) }
     }
     :work_on(index, move) => @send_move(client, @return_ids[index], move)
+    :combine(kept, other) => combine_as_shown(client, @return_ids[kept], @return_ids[other])
     :set_duty(name, duty) => client.send(Server.shifts.set_duty(@clinic.id(name), duty))
     :set_break(name, is_on) => client.send(Server.shifts.set_break(@clinic.id(name), is_on))
     :disable(name) => client.send(Server.people.set_disabled(@account_id(name), true))
@@ -178,6 +180,15 @@ fn save_as_previewed(
     and Line { ..line_of(card), ticket: slip.ticket }
       == line_of(client.send(Server.details.show(saved_id)).card)
   saved_id
+}
+
+// The kept return has to get the topics that the coordinator was shown.
+fn combine_as_shown(client: TestClient, kept: Text, other: Text) {
+  offered = client.send(Server.combining.pairings(kept, ""))
+  seen = [kept, other].map(id => Seen.of(client.send(Server.details.show(id)).card.version))
+  client.send(Server.combining.combine(seen[0], seen[1]))
+  expect offered.first_where(it => it.other.version.id == other)?.topics
+    == client.send(Server.details.show(kept)).card.topics
 }
 
 fn Day.compare_screens(self, viewer: Str) {

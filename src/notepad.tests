@@ -62,7 +62,7 @@ fn Person.may_disable(self, other: Person) -> Bool {
   other.name != @name and (@is_admin or not other.is_coordinator)
 }
 
-pub fn Job.is_open(self) -> Bool { @phase is not :done | :withdrawn }
+pub fn Job.is_open(self) -> Bool { @phase is not :done | :withdrawn | :combined }
 fn Job.is_for_review(self) -> Bool { @phase is :prepared | :reviewing }
 
 // ## Reading it
@@ -219,6 +219,7 @@ pub type Action =
   | check_in(ticket: Int, topics: List<Text>)
   | check_in_again(ticket: Int, topics: List<Text>, is_same_client: Bool)
   | work_on(job: Int, move: Move)
+  | combine(kept: Int, other: Int)
   | set_duty(name: Text, duty: Duty)
   | set_break(name: Text, is_on_break: Bool)
   | disable(name: Text)
@@ -273,6 +274,7 @@ pub fn Notepad.apply(edit self, actor: Person, action: Action) {
       if move is :approve | :withdraw { job = Job { ..job, closed: @now } }
       @write(index, job)
     }
+    :combine(kept, other) => @combine(actor, kept, other)
     :set_duty(name, duty) => {
       if duty is :former { @disable(actor, name) }
       @set_duty(name, duty)
@@ -346,7 +348,7 @@ fn Notepad.work_on(self, edit job: Job, actor: Person, move: Move) {
     }
     :reopen(ticket) => {
       allowed_if(actor.may(if job.phase is :done { :overrule } else { :amend }, job))
-      valid_if(not job.is_open() and @is_unused(ticket))
+      valid_if(job.phase is :done | :withdrawn and @is_unused(ticket))
       job = Job { ..job, ticket, phase: :waiting, arrived: @now }
     }
     :amend(ticket, topics) => {
@@ -361,6 +363,21 @@ fn Notepad.work_on(self, edit job: Job, actor: Person, move: Move) {
       if needs_more_work { @send_back(edit job) }
     }
   }
+}
+
+fn Notepad.combine(edit self, actor: Person, kept: Int, other: Int) {
+  var job = copy @jobs[kept]
+  spouse = copy @jobs[other]
+  valid_if(kept != other and job.is_open() and spouse.is_open())
+  topics = all_topics.filter(it => job.topics.has(it) or spouse.topics.has(it))
+  allowed_if(not (job.is_for_review() and job.helpers.has(actor.name) and topics == job.topics))
+
+  @write(other, Job { ..spouse, phase: :combined, holder: none, closed: @now })
+  job.topics = topics
+  job.arrived = min(job.arrived, spouse.arrived)
+  job.helpers = spouse.helpers.filter(it => not job.helpers.has(it)) + job.helpers
+  if job.is_for_review() { @send_back(edit job) }
+  @write(kept, job)
 }
 
 fn Notepad.is_unused(self, ticket: Int) -> Bool { @queue().all(job => job.ticket != ticket) }

@@ -85,7 +85,7 @@ fn next_action(edit dice: Rng, notepad: Notepad) -> Action {
     return check_in(edit dice, notepad)
   }
 
-  match dice.below(74) {
+  match dice.below(77) {
     0 => :end_day
     1..=2 => :set_duty(person.name, one(edit dice, Duty.all))
     3..=4 => :set_break(person.name, dice.chance(0.7))
@@ -115,6 +115,10 @@ fn next_action(edit dice: Rng, notepad: Notepad) -> Action {
       :set_leaving(last, notepad.now + dice.below(3))
     }
     34 => :set_lengths(one(edit dice, [5, 45, 50, 240]), one(edit dice, [5, 15, 60]))
+    35..=37 => {
+      pool = if dice.chance(0.85) { open } else { open + closed }
+      :combine(one(edit dice, pool), one(edit dice, pool))
+    }
     else => {
       index = one(edit dice, open)
       :work_on(index, likely_move(edit dice, notepad, notepad.jobs[index]))
@@ -210,6 +214,11 @@ type Sight =
   | no_reviewer_stays
   | a_last_preparer_is_due
   | a_leaving_time_is_refused
+  | a_combining_brings_a_helper
+  | a_combining_sends_work_back
+  | a_combining_moves_a_return_up
+  | a_combining_is_refused
+  | a_combined_return_may_not_reopen
 
 fn is_seen(
   sight: Sight,
@@ -261,6 +270,16 @@ fn is_seen(
       and leaves <= before.now
     (:a_leaving_time_is_refused, :set_leaving(name, _), some(:invalid)) =>
       before.person(name).is_here()
+    (:a_combining_brings_a_helper, :combine(kept, other), none) =>
+      before.jobs[other].helpers.any(it => not before.jobs[kept].helpers.has(it))
+    (:a_combining_sends_work_back, :combine(kept, _), none) =>
+      before.jobs[kept].phase is :prepared | :reviewing
+    (:a_combining_moves_a_return_up, :combine(kept, other), none) => before.jobs.any(it => {
+      it.is_open() and before.jobs[other].arrived < it.arrived < before.jobs[kept].arrived
+    })
+    (:a_combining_is_refused, :combine(kept, other), some(:invalid)) => kept != other
+    (:a_combined_return_may_not_reopen, :work_on(i, :reopen(_)), some(:invalid)) =>
+      before.jobs[i].phase is :combined
     else => false
   }
 }
