@@ -59,6 +59,14 @@ def use_the_clinic(topics, id):
     call("work/finish", seen=seen())
     call("work/give", seen=seen(), to=reviewer)
     call("work/send_back", seen=seen())
+
+    # The last in the queue is kept as it awaits review, and goes back to its preparer.
+    call("work/finish", seen=seen())
+    assert len(call("combining/pairings", id=id, typed="")) == 100
+    other = call("combining/pairings", id=id, typed=str(TICKETS // 4 + 1))[0]["other"]
+    call("combining/combine", seen_kept=seen(), seen_other=other["version"])
+    assert len(call("waiting_room/tickets")) == TICKETS - 1
+
     slip = {"ticket": TICKETS, "topics": topics[:1]}
     call("intake/amend", id=id, change={"was": slip, "now": slip | {"topics": topics[:2]}})
     assert call("shifts/warnings", id=preparer) == [f"Ticket {TICKETS} will go back in the queue."]

@@ -14,3 +14,10 @@ with running():
     held, waiting = board["cards"]
     assert held["holder"]["name"] == "Ann" and waiting["suggestion"]["name"] == "Bo"
     call("work/give", seen=waiting["version"], to=waiting["suggestion"]["id"])
+
+    # These two were saved before a return could take another's place.
+    first, second = call("board/show")["cards"]
+    call("intake/check_in", slip={"ticket": 3, "topics": first["topic_ids"]})
+    call("combining/combine", seen_kept=second["version"], seen_other=first["version"])
+    cards = [(card["ticket"], card["preparers"]) for card in call("board/show")["cards"]]
+    assert cards == [(2, ["Ann", "Bo"]), (3, [])]
