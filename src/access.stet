@@ -31,6 +31,10 @@ pub fn State.topic(self, _viewer: Viewer, id: Str) -> Topic {
 
 // Puts a caller's topics in the clinic's order, with each one once.
 pub fn State.known_topics(self, ids: [TopicId]) -> List<TopicId> {
+  claim if succeeds {
+    every id in ids { result.has(id) }
+  }
+
   if not ids.all(id => @topics.has(id)) { fail calls.invalid("There's no such topic.") }
   @topics.all().keys().filter(id => ids.has(id))
 }
@@ -120,6 +124,8 @@ pub fn State.tax_return(self, _viewer: Viewer, id: Str) -> Return {
   found
 }
 
+pub spec fn State.saved_return(self, id: ReturnId) -> Return? { @returns.row(id) }
+
 pub fn State.return_held_by(self, viewer: Viewer, volunteer_id: Str) -> Return? {
   (id, _) = try @returns.find(it => it.holder, volunteer_id)
   @tax_return(viewer, id)
@@ -158,7 +164,9 @@ spec fn State.is_the_queue(self, queue: [Return]) -> Bool {
       and any id: ReturnId { @returns.row(id) == work }
   }
 
-  has_all and has_no_other and every i in 1..queue.size { queue[i - 1].arrived <= queue[i].arrived }
+  has_all and has_no_other and every i in 1..queue.size {
+    queue[i - 1].arrived <= queue[i].arrived and queue[i - 1].place() <= queue[i].place()
+  }
 }
 
 fn State.open_returns(self) -> List<Return> {

@@ -3,9 +3,9 @@ import ../share/phase { Phase }
 import ./hold_ups
 import ./matching { Floor, could_review }
 import ./meanings {
-  has_time_for, is_beyond_its_holder, is_lasting_reviewer, is_new_to_its_holder,
+  has_time_for, is_beyond_its_holder, is_in_good_hands, is_lasting_reviewer, is_new_to_its_holder,
   is_qualified_reviewer, is_short_of_time, is_stuck, is_unattended, is_worth_waiting_for,
-  loses_its_holder, loses_its_reviewers,
+  loses_its_holder, loses_its_reviewers, will_be_there_to_review,
 }
 import ./permissions { Step }
 import ./state { State, Viewer }
@@ -77,6 +77,13 @@ pub fn Desk.cards(self, now: Moment) -> List<Card> {
     }
   }
 
+  // Nobody who is preparing a return is told to count on a reviewer who will be gone.
+  claim every i, card in result {
+    if is_in_good_hands(@floor, @floor.returns[i]) {
+      @will_all_be_there(@floor.returns[i], now, card.reviewers)
+    }
+  }
+
   var cards = List<Card>()
   for i, choice in @floor.suggestions(now) { cards.push(@card(@floor.returns[i], now, choice)) }
   cards
@@ -135,7 +142,8 @@ fn Desk.card(self, work: Return, now: Moment, choice: Volunteer?) -> Card {
 
 fn Desk.reviewers(self, work: Return, now: Moment, choice: Volunteer?) -> List<Text> {
   must_stay = choice is not none and not work.stage.is_prepared()
-  is_under_way = work.stage is :preparing(_) and not @floor.must_change_hands(work)
+  is_under_way =
+    choice is none and work.stage is :preparing(_) and not @floor.must_change_hands(work)
   @floor.names(it => {
     could_review(it, work)
       and choice?.id != it.id
@@ -171,11 +179,22 @@ spec fn Desk.is_truthful(self, work: Return, now: Moment, card: Card) -> Bool {
     })
     and (card.cut_off_at is not none) == loses_its_holder(@floor, work, now)
     and card.lost_reviewers.is_empty() != loses_its_reviewers(@floor, work, now)
+    and (card.suggestion is not none
+      or not is_in_good_hands(@floor, work)
+      or @will_all_be_there(work, now, card.reviewers))
     and every name in card.reviewers {
       any person in @floor.volunteers {
         person.name == name and is_qualified_reviewer(person, work)
       }
     }
+}
+
+spec fn Desk.will_all_be_there(self, work: Return, now: Moment, names: [Text]) -> Bool {
+  every name in names {
+    any person in @floor.volunteers {
+      person.name == name and will_be_there_to_review(@floor, person, work, now)
+    }
+  }
 }
 
 spec fn Desk.names_lasting_reviewers(self, work: Return, now: Moment, card: Card) -> Bool {

@@ -47,6 +47,16 @@ export mutation combine(
   seen_kept: Seen<Version>,
   seen_other: Seen<Version>,
 ) {
+  // Both were as the coordinator saw them. The rules in state.stet say what the kept one then has.
+  claim if succeeds {
+    is_current(old db, seen_kept.value) and is_current(old db, seen_other.value)
+  }
+
+  claim if succeeds {
+    db.saved_return(seen_other.value.id)?.stage is some(:combined(into, _))
+      and into == seen_kept.value.id
+  }
+
   actor = db.actor(tx)
   (kept, stamp) = begin(db, tx, seen_kept, :combine)
   (other, _) = begin(db, tx, seen_other, :combine)
@@ -57,11 +67,18 @@ export mutation combine(
   check_is_open(kept)
   check_is_open(other)
   check_is_no_verdict(actor, kept, other)
+  if kept.stage.holder() is some(id) and other.stage.holder() == id {
+    panic("nobody has two returns")
+  }
 
   // The other is saved first, since it may free the preparer whom the kept one goes back to.
   db.save_return(other.moved(:combined(kept.id, kept.ticket), :combined_into(kept.ticket), stamp))
   joint = joint_return(db, kept, other, stamp)
   db.save_return(if kept.stage.is_prepared() { sent_back(db, actor, joint, stamp) } else { joint })
+}
+
+spec fn is_current(db: State, version: Version) -> Bool {
+  db.saved_return(version.id)?.history.size == version.revision
 }
 
 // Someone who helped prepare a return can send it back only by adding a topic.
@@ -76,6 +93,14 @@ fn check_is_no_verdict(actor: Viewer, kept: Return, other: Return) {
 }
 
 fn joint_return(db: State, kept: Return, other: Return, stamp: Stamp) -> Return {
+  claim if succeeds {
+    every part in [kept, other] {
+      part.topics.all(id => result.topics.has(id))
+        and part.preparers.all(id => result.preparers.has(id))
+        and result.place() <= part.place()
+    }
+  }
+
   (arrived, place_of) = if other.place() < kept.place() { other.place() } else { kept.place() }
   var joint = Return {
     ..kept,

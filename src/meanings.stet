@@ -127,6 +127,20 @@ pub spec fn loses_its_holder(floor: Floor, work: Return, now: Moment) -> Bool {
   }
 }
 
+pub spec fn is_in_good_hands(floor: Floor, work: Return) -> Bool {
+  work.stage is :preparing(_) and not is_beyond_its_holder(floor, work)
+}
+
+pub spec fn will_be_there_to_review(
+  floor: Floor,
+  person: Volunteer,
+  work: Return,
+  now: Moment,
+) -> Bool {
+  is_qualified_reviewer(person, work)
+    and outlasts(floor, person, work, floor.lengths.reviewing, now)
+}
+
 pub spec fn loses_its_reviewers(floor: Floor, work: Return, now: Moment) -> Bool {
   work.stage is :preparing(_)
     and (any person in floor.volunteers { is_qualified_reviewer(person, work) })

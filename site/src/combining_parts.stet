@@ -59,7 +59,9 @@ pub view CombineTickets(card: Card, on.close) {
       } else if @typed.is_empty() and @offered.value?.is_empty() == true {
         <p class="muted">"No other ticket is open."</p>
       }
-      <footer class="row"><button type="button" class="end" on.click={on.close()}>"Cancel"</button></footer>
+      <footer class="row">
+        <button type="button" class="end" on.click={on.close()}>"Cancel"</button>
+      </footer>
     </div>
   </dialog.Dialog>
 }
