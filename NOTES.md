@@ -68,7 +68,7 @@
 - A topic can't be retired while an open return has it. A retired one can't be ticked, and doesn't count toward how broad someone's training is. It keeps its box in a form that already has it, including a volunteer's training.
 
 ### Combining tickets
-- "Combine with another ticket" is in the menu of any open return, and that return is kept. The coordinator picks another open one, at any stage, and confirms after seeing both numbers and the topics that will result.
+- "Combine with another ticket" is in the menu of any open return, and that return is kept. The coordinator picks another open one, at any stage, and confirms after seeing both numbers and the topics that will result. The list has the 100 lowest numbers that begin with what's typed.
 - The kept return keeps its number, gains the other's topics, even retired ones, and takes the earlier of their two places in the queue. Returns then shows that place's time as when it arrived.
 - If it's waiting or being prepared, it stays so, with its clock still running. It may then have to change hands, or be left with no reviewer.
 - If it's awaiting review or in review, it's sent back, even if it gains no topic. Its last preparer is the last of its own, and they count as free if they had the other return.

@@ -13,6 +13,8 @@ Open http://127.0.0.1:8081 and sign in with those. Then:
 3. On the **Board**, check in a ticket.
 4. Under **Accounts**, invite whoever wants to work from their own screen. `stet run` prints the mail that it would send. Any admin can demote or disable the others. To change someone's address, disable their account, and as an admin invite the new address in the same name.
 
+If a couple took a ticket each and are filing jointly, a coordinator chooses **Combine with another ticket** in the menu of the one to keep.
+
 **Returns** lists every return with its history. Clients can follow their numbers at /waiting-room, without an account.
 
 ## What's proved and what's tested
@@ -30,23 +32,26 @@ Open http://127.0.0.1:8081 and sign in with those. Then:
 - Only a coordinator or an admin changes training, the list of topics, the lengths, who is on duty, or when they leave.
 - Nobody off duty has a leaving time. That a break keeps it, and that it's within 12 hours, are only tested.
 - Only a coordinator or an admin takes a topic off a return that's been started, reopens one that's done, changes one that someone else has, or gives one from the queue to someone else. The exception is a return awaiting review, which can go back to its last preparer when anyone adds a topic.
+- Only a coordinator or an admin closes a return as combined, and it then stays so.
+- A return is closed as combined only in a change that also adds to the kept return's history. Both were open, and the kept one keeps its number and is then waiting or being prepared. It has every topic and every preparer of both, and a place in the queue that's no later than either's. That it gains nothing more, who then has it, and how places that share a millisecond are ordered, are only tested.
 
-These say what can't be saved. That a fair request is accepted, and that an unfair one is told why, is only tested. So is that a return has at least one topic, that it keeps its place in the queue, and that it isn't given to someone on a break.
+These say what can't be saved. That a fair request is accepted, and that an unfair one is told why, is only tested. So is that a return has at least one topic, that it keeps its place in the queue through other changes, and that it isn't given to someone on a break.
 
 ### Proved of single calls
 - A check-in with no choice saves nothing if the last return to be closed with its number had been started, and lost its client less than 12 hours ago (src/intake.stet). That leaves out two returns that closed in the same millisecond. That no other check-in is asked about, and what each choice does, are only tested.
 - A return isn't given without "Give anyway" unless its taker has time for it at that moment (src/work.stet). That leaves out one that's sent back to its last preparer. Where that one goes, who is named as leaving too soon, and what the history says, are only tested.
+- A combining is saved only if both returns are at the revisions that its caller sent, and it then closes the other as combined into the kept one (src/combining.stet). That the page sends the revisions that it asked about, and shows the topics that will result, is only tested.
 - The app enables an account in just one place, and only after `check_may_enable` has passed it (src/people.stet). That this refuses someone who has left, and an account that was replaced, is only tested.
 
 ### Proved of the board
 These are claims on the functions that work out the cards, in the words of src/meanings.stet, which calls none of that code:
-- The board starts from the saved roster, rests, lengths and unretired topics, and from every open return, in order of arrival (src/access.stet). That none of those returns or topics is listed twice is only tested.
+- The board starts from the saved roster, rests, lengths and unretired topics, and from every open return, in order of their places in the queue (src/access.stet). That none of those returns or topics is listed twice is only tested.
 - A return gets a suggestion only if it's in a queue or must change hands. Whoever is suggested is free and qualified, and has time for it, and a suggested preparer leaves a reviewer who stays for both lengths. Nobody is suggested twice (src/matching.stet).
 - Of those who may take it, have time and aren't suggested for an earlier return, it gets whoever knows the fewest topics, then someone who has worked on it, and then whoever has rested longest. It goes without only if there's nobody. That the roster's order settles what's left is only tested.
 - A card says "must change hands" exactly when its holder isn't trained in one of its topics, and names just those topics (src/cards.stet).
 - An open return's card says that it's stuck exactly when nobody on duty may take it, even once they're free. The reason that it gives, and the warning before someone goes home, are only tested. A card that isn't stuck may still wait for someone who is held up too. That it then offers to be put back is only tested.
 - On the board, a card that needs someone says exactly one of who is next, whom it waits for, that it's short of time, and that it's stuck. It's short of time exactly when someone on duty could take it, now or once they're free, but none has time. Whom it then names, and their times, are only tested.
-- Anyone whom a card waits for has time, and anyone whom it names as a reviewer is qualified. On the board, a suggested preparer's card names at least one reviewer, and only those who stay for both lengths. That either list names them all is only tested.
+- Anyone whom a card waits for has time, and anyone whom it names as a reviewer is qualified. On the board, a suggested preparer's card names at least one reviewer, and only those who stay for both lengths. The card of a return that's being prepared, and needn't change hands, names only those who stay for the reviewing length beyond its expected end. That any of these lists names them all is only tested.
 - A card warns exactly when its holder leaves before it's expected to end, and exactly when it's being prepared and has possible reviewers, none of whom stays to review it (src/timing.stet). That the end counts from when its holder was given it, and the names and times in a warning, are only tested.
 - With no leaving times, whoever may take a return has time for it, every qualified reviewer stays long enough, and no card is short of time or has either warning (src/meanings.stet).
 
@@ -58,25 +63,26 @@ These aren't proved: no two open returns share a ticket, nobody has two returns,
 ### Only tested
 `stet test --thorough --scripts` tests the rest, including the rules on retired topics, what's kept from visitors and volunteers, turning a time of day into a moment, that an open board follows the clock, that the clock takes nobody off duty and no return from them, and races, lost replies and crashes.
 
-In src/random_day.tests, seven people with overlapping training work, and try what they shouldn't, for thousands of turns, while leaving times and lengths change and the clock moves on. After each, the server's answer, the board and the ranking of volunteers have to match src/notepad.tests, a plain model of NOTES.md. To try more days, run `stet test src/random_day.tests --for 5m`.
+In src/random_day.tests, seven people with overlapping training work, and try what they shouldn't, for thousands of turns, while tickets are combined, leaving times and lengths change, and the clock moves on. After each, the server's answer, the board and the ranking of volunteers have to match src/notepad.tests, a plain model of NOTES.md. To try more days, run `stet test src/random_day.tests --for 5m`.
 
 In src/enrolling.tests, people are invited, change address, leave and come back, in any order. After each step, the accounts have to match a plain ledger, and whoever can sign in has to arrive at a place of their own. src/access.tests tries the routes as someone who has just left.
 
-test/long_queue.py, which needs Python 3.9 or later, runs the built server with 20,000 open returns and 40 volunteers on duty. Each call has to answer within 10 seconds, even with everyone short of time. test/old_data.py starts it on data that was saved before there were leaving times.
+test/long_queue.py, which needs Python 3.9 or later, runs the built server with 20,000 open returns and 40 volunteers on duty. Each call has to answer within 10 seconds, even with everyone short of time. test/old_data.py starts it on data that was saved before there were leaving times, and combines two of its returns.
 
 ### What it can't know
-- Check-in asks about a client who comes back with the same number in less than 12 hours. A client with another number, or who comes back later, isn't recognized, so reopen their return under **Returns**. Correcting a ticket's number doesn't ask either.
+- Check-in asks about a client who comes back with the same number in less than 12 hours. A client with another number, or who comes back later, isn't recognized, and nor is one who has the number of a ticket that was combined into theirs. So reopen their return under **Returns**. Correcting a ticket's number doesn't ask either.
 - The clinic has no time zone of its own. A leaving time is entered and shown in each device's, and judged by the server's clock.
 - It can't know that two names on the roster are one person. That includes an admin who is let back in by a new ADMIN_EMAIL, whose new place knows nothing of what they prepared. To work on returns, they should get their old place back, as NOTES.md says.
 
 ## The code
 - src/tax_return.stet, volunteer.stet and topic.stet are the saved rows, and state.stet and rules.stet have the rules for changing them.
 - src/access.stet and permissions.stet say who may see and do what. The tables are private to the module that access.stet is part of.
+- src/combining.stet makes one return of two.
 - src/enrolling.stet ties each account to its place on the roster.
 - src/matching.stet chooses the next volunteer, timing.stet says who has time, and hold_ups.stet says why there's none. The files that routes.stet lists export what the page calls.
 - site/src/ is the page, and share/ is for both sides. Most scenes start from the clinic in src/clinic.tests.
 
-The page uses Stet's look, data_table, dialog, menus, toasts, avatar and icons. It leaves out these parts:
+The page uses Stet's look, data_table, combobox, dialog, menus, toasts, avatar and icons. It leaves out these parts:
 - **sortable,** since the order of the cards is the order of arrival, and a move between lanes has to name a volunteer.
 - **combobox's MultiSelect,** since intake means going down the whole list of topics, which checkboxes keep in view.
 - **relative_time,** since the board shows how long something has taken, as in "1 h 20 min", and not when it was.
