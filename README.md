@@ -18,44 +18,67 @@ If a couple took a ticket each and are filing jointly, a coordinator chooses **C
 **Returns** lists every return with its history. Clients can follow their numbers at /waiting-room, without an account.
 
 ## What's proved and what's tested
-### Proved of every mutation
-`stet prove --thorough` proves these, and each is also checked as a change is saved (src/state.stet):
-- Nobody is the reviewer of a return that they were ever given to prepare. Nor can they approve it or send it back in its reviewer's name, even as a coordinator. They can still add a topic, which sends it back.
-- A return is given only to someone on duty who is trained in all its topics. It's given to a preparer only if someone else on duty, who hasn't helped prepare it, is trained in them too.
+The proofs are about the server, and take Stet's word for how its store works and who is signed in. They know a person only by their place on the roster, and a client only by their return, so see "What it can't know" too. Below, a coordinator includes an admin.
+
+### Proved of every change that anyone makes
+`stet prove --thorough` proves these, and each is also checked as a change is saved (src/state.stet). They say what can't be saved. That a fair request is accepted, and that an unfair one is told why, is only tested.
+
+**Preparing and reviewing**
+- Nobody is the reviewer of a return that they were ever given to prepare.
+- Nor can they approve it or send it back in its reviewer's name, even as a coordinator. They can still undo its review, by adding a topic, by withdrawing and reopening it, or by combining it into another ticket.
+- A return is given only to someone on duty who is trained in all its topics. That they aren't on a break is only tested.
+- It's given to a preparer only if someone else on duty, who hasn't helped prepare it, is trained in them too.
 - A return reaches review only from a preparer who is trained in all of it, and leaves review if a topic is added. It's done only after review by someone who is trained in all of it.
-- No return is deleted, and its history and its preparers are only added to. Each change to its stage, holder, number or topics adds to its history, with a last entry in the caller's name. What the entries say is only tested.
-- A return gains only topics from the clinic's list.
+- Someone's time without a return counts from when the last one left their hands.
+
+**A return's record**
+- No return is deleted, and its history and its preparers are only added to.
+- Each change to its stage, holder, number or topics adds to its history, ending with an entry in the name of whoever made it. What the entries say is only tested.
+- A return gains only topics from the clinic's list. That it always has at least one is only tested.
+
+**What only a coordinator does**
+- They alone change training, the list of topics, the lengths, who is on duty, and when they leave.
+- They alone take a topic off a return that's been started, reopen one that's done, or change one that someone else has.
+- They alone give a return from the queue to someone else. But if anyone adds a topic to one that awaits review, it can go back to its last preparer.
+- They alone combine tickets.
+
+**Combining**
+- Both returns were open. One is closed for good, and in the same change the other, which is kept, gets an entry in its history.
+- The kept one keeps its number, and is then waiting or being prepared. Who has it is only tested.
+- It has every topic and every preparer of both. That it gains nothing more is only tested.
+- Its place in the queue is no later than either's. The order of returns that arrived in the same millisecond is only tested, and so is keeping a place through other changes.
+
+**The roster**
 - Nobody is removed from the roster, and no single change moves an account from one place on it to another. That an invitation goes to the right place is only tested.
-- Only an admin's change swaps the account at a place for another, and the old one is then recorded for good as replaced. That it had to be disabled first is only tested, and so is who may invite someone after their invitation has been deleted.
-- The place of someone who has left is given no account.
-- Whenever a return leaves someone's hands, their rest is counted from that moment.
-- Only a coordinator or an admin changes training, the list of topics, the lengths, who is on duty, or when they leave.
+- Only an admin swaps someone's account for another, and the old one is recorded for good as replaced. That it has to be disabled first is only tested, and so is who may invite someone whose invitation was deleted.
+- Someone who has left is given no account.
 - Nobody off duty has a leaving time. That a break keeps it, and that it's within 12 hours, are only tested.
-- Only a coordinator or an admin takes a topic off a return that's been started, reopens one that's done, changes one that someone else has, or gives one from the queue to someone else. The exception is a return awaiting review, which can go back to its last preparer when anyone adds a topic.
-- Only a coordinator or an admin closes a return as combined, and it then stays so.
-- A return is closed as combined only in a change that also adds to the kept return's history. Both were open, and the kept one keeps its number and is then waiting or being prepared. It has every topic and every preparer of both, and a place in the queue that's no later than either's. That it gains nothing more, who then has it, and how places that share a millisecond are ordered, are only tested.
 
-These say what can't be saved. That a fair request is accepted, and that an unfair one is told why, is only tested. So is that a return has at least one topic, that it keeps its place in the queue through other changes, and that it isn't given to someone on a break.
-
-### Proved of single calls
-- A check-in with no choice saves nothing if the last return to be closed with its number had been started, and lost its client less than 12 hours ago (src/intake.stet). That leaves out two returns that closed in the same millisecond. That no other check-in is asked about, and what each choice does, are only tested.
-- A return isn't given without "Give anyway" unless its taker has time for it at that moment (src/work.stet). That leaves out one that's sent back to its last preparer. Where that one goes, who is named as leaving too soon, and what the history says, are only tested.
-- A combining is saved only if both returns are at the revisions that its caller sent, and it then closes the other as combined into the kept one (src/combining.stet). That the page sends the revisions that it asked about, and shows the topics that will result, is only tested.
-- The app enables an account in just one place, and only after `check_may_enable` has passed it (src/people.stet). That this refuses someone who has left, and an account that was replaced, is only tested.
+### Proved of particular steps
+What the page asks at each of these, and that it sends the answer that was given, is only tested.
+- **Checking in** (src/intake.stet). If the last return to be closed with that number had been started, and its client left less than 12 hours ago, an ordinary check-in is refused, so the desk has to say whether they're back. The proof leaves out two returns that closed in the same millisecond. That no other check-in is asked about, and what each answer does, are only tested.
+- **Giving a return** (src/work.stet). Without "Give anyway", it's saved only after a check that the person who was chosen has time at that moment. The check is proved too, but that it's handed the saved leaving times and lengths is only tested. So are who is named as leaving too soon, and where a return goes when it's sent back, which skips the check.
+- **Combining** (src/combining.stet). It's refused if either return has changed since the page read it. If it's accepted, the one that was picked is closed as combined into the kept one.
+- **Enabling an account** (src/people.stet). No account is enabled without a check. That the check refuses someone who has left, and an account that was replaced, is only tested.
 
 ### Proved of the board
-These are claims on the functions that work out the cards, in the words of src/meanings.stet, which calls none of that code:
-- The board starts from the saved roster, rests, lengths and unretired topics, and from every open return, in order of their places in the queue (src/access.stet). That none of those returns or topics is listed twice is only tested.
-- A return gets a suggestion only if it's in a queue or must change hands. Whoever is suggested is free and qualified, and has time for it, and a suggested preparer leaves a reviewer who stays for both lengths. Nobody is suggested twice (src/matching.stet).
-- Of those who may take it, have time and aren't suggested for an earlier return, it gets whoever knows the fewest topics, then someone who has worked on it, and then whoever has rested longest. It goes without only if there's nobody. That the roster's order settles what's left is only tested.
-- A card says "must change hands" exactly when its holder isn't trained in one of its topics, and names just those topics (src/cards.stet).
-- An open return's card says that it's stuck exactly when nobody on duty may take it, even once they're free. The reason that it gives, and the warning before someone goes home, are only tested. A card that isn't stuck may still wait for someone who is held up too. That it then offers to be put back is only tested.
-- On the board, a card that needs someone says exactly one of who is next, whom it waits for, that it's short of time, and that it's stuck. It's short of time exactly when someone on duty could take it, now or once they're free, but none has time. Whom it then names, and their times, are only tested.
-- Anyone whom a card waits for has time, and anyone whom it names as a reviewer is qualified. On the board, a suggested preparer's card names at least one reviewer, and only those who stay for both lengths. The card of a return that's being prepared, and needn't change hands, names only those who stay for the reviewing length beyond its expected end. That any of these lists names them all is only tested.
-- A card warns exactly when its holder leaves before it's expected to end, and exactly when it's being prepared and has possible reviewers, none of whom stays to review it (src/timing.stet). That the end counts from when its holder was given it, and the names and times in a warning, are only tested.
-- With no leaving times, whoever may take a return has time for it, every qualified reviewer stays long enough, and no card is short of time or has either warning (src/meanings.stet).
+These are about working out the cards (src/matching.stet, timing.stet and cards.stet). They're worded in src/meanings.stet, which calls none of that code.
+- The board starts from what's saved: the roster, when each person last had a return, the lengths, the unretired topics, and every open return in queue order. That no return or topic is listed twice is only tested.
+- A return gets a suggestion only if it's in a queue or must change hands. Whoever is suggested is free and qualified, has time, and isn't suggested for another. A suggested preparer leaves a reviewer who stays for both lengths.
+- Of those who qualify and aren't suggested for an earlier return, it gets whoever knows the fewest topics, then someone who has worked on it, and then whoever has gone longest without a return. It goes without only if there's nobody. That the roster's order settles a full tie is only tested.
+- A card says "must change hands" exactly when its holder isn't trained in one of its topics, and names just those topics.
+- A card that needs someone says exactly one of four things: who is next, whom it waits for, that it's short of time, or that it's stuck.
+- It's stuck exactly when nobody on duty may take it, even once they're free. It's short of time exactly when someone could, but none of them has time.
+- Anyone whom a card waits for has time, though they may be held up by a return of their own.
+- Anyone whom a card says "can review" is qualified. With a suggested preparer, it names at least one, and each stays for both lengths. While a return is being prepared, each stays long enough to review it after its expected end. But if it must change hands and nobody is suggested, the card may name someone who leaves too soon.
+- A card warns exactly when its holder leaves before it's expected to end. It also warns exactly when it's being prepared and has possible reviewers, but none stays to review it. That the expected end counts from when its holder was given it is only tested.
+- With no leaving times, everyone has time, and no card is short of time or has either warning.
 
-The proofs stop at the cards. The queries that call those functions, looking up the names of topics and people, the preview's trial change and all that the page draws are only tested. So is which buttons a card offers, though it's proved that the permission check refuses a volunteer every step on someone else's return, and refuses anyone the review of their own work. The proofs take Stet's word for how its store works and who is signed in.
+The proofs stop at the cards. These are only tested:
+- that a card's lists leave nobody out, why it says it's stuck, and the names and times in "Short of time" and in a warning
+- looking up the names of topics and people, sending the cards to the page, and all that the page draws
+- the preview in a dialog, and the warning before someone goes home
+- which buttons a card offers, such as "Put it back". It's proved that the permission check behind them refuses a volunteer every step on someone else's return, and refuses anyone the review of their own work.
 
 ### Checked as changes are saved
 These aren't proved: no two open returns share a ticket, nobody has two returns, nobody goes off duty with one, nobody is given a name that's already on the roster, no account has two places, a replaced account stays disabled, and marking someone as having left disables their account. Nor is it proved that each row is saved under its own id, which is checked when a volunteer or a return is looked up.
@@ -67,7 +90,7 @@ In src/random_day.tests, seven people with overlapping training work, and try wh
 
 In src/enrolling.tests, people are invited, change address, leave and come back, in any order. After each step, the accounts have to match a plain ledger, and whoever can sign in has to arrive at a place of their own. src/access.tests tries the routes as someone who has just left.
 
-test/long_queue.py, which needs Python 3.9 or later, runs the built server with 20,000 open returns and 40 volunteers on duty. Each call has to answer within 10 seconds, even with everyone short of time. test/old_data.py starts it on data that was saved before there were leaving times, and combines two of its returns.
+test/long_queue.py, which needs Python 3.9 or later, runs the built server with 20,000 open returns and 40 volunteers on duty. Each call has to answer within 10 seconds, even with everyone short of time. It doesn't time the page. test/old_data.py starts it on data that was saved before there were leaving times, and combines two of its returns.
 
 ### What it can't know
 - Check-in asks about a client who comes back with the same number in less than 12 hours. A client with another number, or who comes back later, isn't recognized, and nor is one who has the number of a ticket that was combined into theirs. So reopen their return under **Returns**. Correcting a ticket's number doesn't ask either.
