@@ -27,17 +27,29 @@ export mutation check_in(edit db: State, edit tx: Tx, slip: Slip) -> ReturnId {
   id
 }
 
-// The last return that was closed with this number had been started, and its client has just left.
+// The last return that was closed with this number, or one that it went into by any number of
+// combinings, had been started, and its client has just left.
 spec fn may_be_back(db: State, ticket: Int, now: Moment) -> Bool {
-  any left: Return {
-    db.was_closed_as(ticket, left)
-      and left.stage is :withdrawn
-      and left.preparers.size > 0
-      and now - left.since < 12h
-      and every other: Return {
-        if db.was_closed_as(ticket, other) { other == left or other.since < left.since }
-      }
+  any last: Return {
+    is_last_closed(db, ticket, last) and any combinings: Int {
+      after_combinings(db, last, combinings) is some(left)
+        and left.stage is :withdrawn
+        and left.preparers.size > 0
+        and now - left.since < 12h
+    }
   }
+}
+
+spec fn is_last_closed(db: State, ticket: Int, work: Return) -> Bool {
+  db.was_closed_as(ticket, work) and every other: Return {
+    if db.was_closed_as(ticket, other) { other == work or other.since < work.since }
+  }
+}
+
+spec fn after_combinings(db: State, work: Return, count: Int) -> Return? {
+  if count <= 0 { return work }
+  :combined(into, _) = work.stage else return none
+  after_combinings(db, try db.saved_return(into), count - 1)
 }
 
 fn new_return(db: State, viewer: Viewer, id: Str, slip: Slip, stamp: Stamp) -> Return {

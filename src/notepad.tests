@@ -26,6 +26,7 @@ pub data Job {
   holder: Text? = none,
   helpers: List<Text> = [],
   closed: Int = 0,
+  ended_up_in: Int? = none,  // which of the jobs has its work now, once it's been combined
   given: Int = 0,
   times_given_short: Int = 0,
 }
@@ -83,8 +84,14 @@ pub fn Notepad.last_closed(self, ticket: Int) -> Int? {
     .max_by(i => @jobs[i].closed)
 }
 
+// Which of the jobs a client with this number would be coming back to.
+pub fn Notepad.left_behind(self, ticket: Int) -> Int? {
+  last = try @last_closed(ticket)
+  @jobs[last].ended_up_in else last
+}
+
 pub fn Notepad.has_to_ask_about(self, ticket: Int) -> Bool {
-  job = @jobs[@last_closed(ticket) else return false]
+  job = @jobs[@left_behind(ticket) else return false]
   job.phase is :withdrawn and not job.helpers.is_empty() and @now < job.closed + 12 * 3600
 }
 
@@ -261,11 +268,12 @@ pub fn Notepad.apply(edit self, actor: Person, action: Action) {
       @jobs.push(Job { ticket, topics, arrived: @now })
     }
     :check_in_again(ticket, ticked, true) => {
-      index = @last_closed(ticket) else panic("the desk wasn't asked")
+      index = @left_behind(ticket) else panic("the desk wasn't asked")
       var job = copy @jobs[index]
       topics = all_topics.filter(it => job.topics.has(it) or ticked.has(it))
-      @work_on(edit job, actor, :reopen(ticket))
-      @work_on(edit job, actor, :amend(ticket, topics))
+      number = if @is_unused(job.ticket) { job.ticket } else { ticket }
+      @work_on(edit job, actor, :reopen(number))
+      @work_on(edit job, actor, :amend(number, topics))
       @write(index, job)
     }
     :work_on(index, move) => {
@@ -373,6 +381,10 @@ fn Notepad.combine(edit self, actor: Person, kept: Int, other: Int) {
   allowed_if(not (job.is_for_review() and job.helpers.has(actor.name) and topics == job.topics))
 
   @write(other, Job { ..spouse, phase: :combined, holder: none, closed: @now })
+  for index in 0..@jobs.size {
+    if index == other or @jobs[index].ended_up_in == other { @jobs[index].ended_up_in = kept }
+  }
+
   job.topics = topics
   job.arrived = min(job.arrived, spouse.arrived)
   job.helpers = spouse.helpers.filter(it => not job.helpers.has(it)) + job.helpers

@@ -136,9 +136,13 @@ fn some_leaving_time(edit dice: Rng, notepad: Notepad) -> Int? {
     - 1
 }
 
-// Half the time, the number is one whose client has left.
+// Half the time, the number is one whose client has left, or one that was combined into theirs.
 fn check_in(edit dice: Rng, notepad: Notepad) -> Action {
-  left = notepad.jobs.filter(it => it.phase is :withdrawn).map(it => it.ticket)
+  left = notepad.jobs
+    .filter(
+      it => notepad.jobs[it.ended_up_in else return it.phase is :withdrawn].phase is :withdrawn
+    )
+    .map(it => it.ticket)
   ticket = one(edit dice, [some_ticket(edit dice), dice.choice(left) else 1])
   topics = some_topics(edit dice, 0.3)
   if notepad.has_to_ask_about(ticket) and dice.chance(0.7) {
@@ -219,6 +223,7 @@ type Sight =
   | a_combining_moves_a_return_up
   | a_combining_is_refused
   | a_combined_return_may_not_reopen
+  | a_couple_is_back_with_the_other_number
 
 fn is_seen(
   sight: Sight,
@@ -280,6 +285,8 @@ fn is_seen(
     (:a_combining_is_refused, :combine(kept, other), some(:invalid)) => kept != other
     (:a_combined_return_may_not_reopen, :work_on(i, :reopen(_)), some(:invalid)) =>
       before.jobs[i].phase is :combined
+    (:a_couple_is_back_with_the_other_number, :check_in_again(ticket, _, true), none) =>
+      before.left_behind(ticket) != before.last_closed(ticket)
     else => false
   }
 }
