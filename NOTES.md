@@ -4,7 +4,7 @@
 - **May a coordinator who helped prepare a return send it back by combining, when it gains no topic?** The ticket says that a kept return goes back even then, but rule 12 lets them send their own work back only by adding a topic. The rule is kept, so just that combining is refused, and they're told to keep the other ticket or ask another coordinator.
 
 ## Rules that always hold
-1. Nobody reviews a return they helped prepare, even after it changes hands, is reopened or is combined, its client comes back or their own address changes.
+1. Nobody reviews a return they helped prepare, even after it changes hands, is reopened or is combined, its client comes back with any of its combined tickets, or their own address changes.
 2. Anyone who was ever given a return to prepare counts as having helped, for good. They also count as having helped with any return that it's combined into.
 3. A preparer is suggested, or given a return, only if both they and a different volunteer on duty are trained in every topic on it. That other volunteer hasn't helped prepare it, and may be busy or on a break. Not even a coordinator can start a return without one.
 4. The suggested preparer is free, and of those who have time, has the narrowest training that's enough. That's the fewest topics, with each counting the same.
@@ -44,9 +44,10 @@
 - A return that's sent back, or gains a topic after preparation, goes to its last preparer if they may take it and their leaving time hasn't come, or else to the queue. They needn't have time, nobody is asked, and it isn't recorded as short of time.
 - Any volunteer can change the topics of a return that nobody has, or say that its client has left.
 - Any volunteer can reopen a return whose client left. A reopened return joins the back of the queue, to be prepared and reviewed again.
-- A check-in looks at the most recently closed return with its number. If that had been started, and its client left less than 12 hours ago, the desk sees its topics and when it was taken off, and nothing is saved until it chooses. "Same client" reopens it, with any further topics that were ticked, and "Different client" makes a new return.
+- A check-in looks at the most recently closed return with its number. If that was combined, it looks at the return that it ended up in, through any further combinings. If that had been started, and its client left less than 12 hours ago, the desk sees its topics, when it was taken off and both numbers, and nothing is saved until it chooses. "Different client" makes a new return.
+- "Same client" reopens it, with any further topics that were ticked. It has its own number, or the typed one if another open ticket has that.
 - Correcting a ticket's number doesn't ask about a returning client. So a client who is back with 7, and is checked in as 77 by mistake, isn't recognized when that's corrected.
-- The desk's choice is refused if that return has changed since it was shown, or another has been closed with its number. It isn't refused because the 12 hours have run out meanwhile.
+- The desk's choice is refused if that return has changed since it was shown, or another has been closed with the typed number. It isn't refused because the 12 hours have run out meanwhile.
 - A return can be reopened with a topic that has since been retired. It keeps the topic, so it still needs two people who are trained in it, unless a coordinator takes it off.
 - A coordinator who helped prepare a return keeps their other powers over it. They can take a topic off it, or undo its review by adding a topic or by withdrawing and reopening it. Each is in the history.
 - There's no limit on open tickets.
@@ -72,7 +73,7 @@
 - The kept return keeps its number, gains the other's topics, even retired ones, and takes the earlier of their two places in the queue. Returns then shows that place's time as when it arrived.
 - If it's waiting or being prepared, it stays so, with its clock still running. It may then have to change hands, or be left with no reviewer.
 - If it's awaiting review or in review, it's sent back, even if it gains no topic. Its last preparer is the last of its own, and they count as free if they had the other return.
-- The other leaves the board and the waiting room, and whoever had it is free. Its number can be used again, with no question at check-in.
+- The other leaves the board and the waiting room, and whoever had it is free. Its number can be used again, and check-in asks about it only if the kept return's client has left.
 - Returns and its own screen show it as "Combined into ticket 3", with a link to the kept return. That's the number that the kept return had then, even if it's since been renumbered or combined in turn.
 - Each history records the combining, with the other's number. The kept one's also says which topics it gained.
 - It's refused if the two are the same return, if either is closed, or if either has changed since the coordinator was shown it.

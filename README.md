@@ -56,7 +56,7 @@ The proofs are about the server, and take Stet's word for how its store works an
 
 ### Proved of particular steps
 What the page asks at each of these, and that it sends the answer that was given, is only tested.
-- **Checking in** (src/intake.stet). If the last return to be closed with that number had been started, and its client left less than 12 hours ago, an ordinary check-in is refused, so the desk has to say whether they're back. The proof leaves out two returns that closed in the same millisecond. That no other check-in is asked about, and what each answer does, are only tested.
+- **Checking in** (src/intake.stet). Take the last return to be closed with that number, or if it was combined, the one that it ended up in. If that had been started, and its client left less than 12 hours ago, an ordinary check-in is refused, so the desk has to say whether they're back. The proof leaves out two returns that closed in the same millisecond. That no other check-in is asked about, and what each answer does, are only tested.
 - **Giving a return** (src/work.stet). Without "Give anyway", it's saved only after a check that the person who was chosen has time at that moment. The check is proved too, but that it's handed the saved leaving times and lengths is only tested. So are who is named as leaving too soon, and where a return goes when it's sent back, which skips the check.
 - **Combining** (src/combining.stet). It's refused if either return has changed since the page read it. If it's accepted, the one that was picked is closed as combined into the kept one.
 - **Enabling an account** (src/people.stet). No account is enabled without a check. That the check refuses someone who has left, and an account that was replaced, is only tested.
@@ -93,7 +93,7 @@ In src/enrolling.tests, people are invited, change address, leave and come back,
 test/long_queue.py, which needs Python 3.9 or later, runs the built server with 20,000 open returns and 40 volunteers on duty. Each call has to answer within 10 seconds, even with everyone short of time. It doesn't time the page. test/old_data.py starts it on data that was saved before there were leaving times, and combines two of its returns.
 
 ### What it can't know
-- Check-in asks about a client who comes back with the same number in less than 12 hours. A client with another number, or who comes back later, isn't recognized, and nor is one who has the number of a ticket that was combined into theirs. So reopen their return under **Returns**. Correcting a ticket's number doesn't ask either.
+- Check-in asks about a client who comes back in less than 12 hours with their return's number, or that of a ticket that was combined into it. A client with another number, or who comes back later, isn't recognized, and nor is one whose number has since been closed by someone else. So reopen their return under **Returns**. Correcting a ticket's number doesn't ask either.
 - The clinic has no time zone of its own. A leaving time is entered and shown in each device's, and judged by the server's clock.
 - It can't know that two names on the roster are one person. That includes an admin who is let back in by a new ADMIN_EMAIL, whose new place knows nothing of what they prepared. To work on returns, they should get their old place back, as NOTES.md says.
 

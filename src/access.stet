@@ -200,8 +200,14 @@ pub spec fn State.was_closed_as(self, ticket: Int, work: Return) -> Bool {
     and any id: ReturnId { @returns.row(id) == work }
 }
 
+// Whether no open return has this number, apart from the one with this id.
+pub fn State.is_ticket_free(self, id: Str, ticket: Int) -> Bool {
+  (found_id, _) = @returns.find(it => it.open_ticket, ticket) else return true
+  found_id == id
+}
+
 pub fn State.check_ticket_is_free(self, id: Str, ticket: Int) {
-  if @returns.find(it => it.open_ticket, ticket) is some((other_id, _)) and other_id != id {
+  if not @is_ticket_free(id, ticket) {
     fail calls.invalid("Ticket {ticket} is already on the board.")
   }
 }

@@ -61,19 +61,37 @@ const time_to_come_back = 12h
 
 // If its client is back, a new return would forget who mustn't review it.
 fn return_to_ask_about(db: State, viewer: Viewer, ticket: Int, now: Moment) -> Return? {
-  last = try db.last_closed(viewer, ticket)
-  if last.stage is not :withdrawn or last.preparers.is_empty() { return none }
-  if now - last.since < time_to_come_back { last } else { none }
+  left = try return_left_behind(db, viewer, ticket)
+  if left.stage is not :withdrawn or left.preparers.is_empty() { return none }
+  if now - left.since < time_to_come_back { left } else { none }
 }
 
-// What the desk is shown of that return.
-pub data Earlier { version: Version, ticket: Ticket, topics: List<Text>, taken_off: Moment }
+// The last return that was closed with this number, or the one that it ended up in. The loop ends,
+// since a return is only combined into an open one, and is then closed for good.
+fn return_left_behind(db: State, viewer: Viewer, ticket: Int) -> Return? {
+  last = try db.last_closed(viewer, ticket)
+  var found = copy last
+  while found.stage is :combined(into, _) {
+    invariant every count: Int {
+      if after_combinings(db, last, count) is some(end) and end.stage is not :combined(_, _) {
+        any rest: Int { after_combinings(db, found, rest) == end }
+      }
+    }
+
+    found = db.tax_return(viewer, copy into)
+  }
+
+  found
+}
+
+// What the desk is shown of that return. After a combining, its `ticket` may not be the typed one.
+pub data Earlier { version: Version, typed: Ticket, ticket: Ticket, topics: List<Text>, taken_off: Moment }
 
 export query earlier(user: User, db: State, now: Now, ticket: Ticket) -> Earlier? {
   desk = Desk(db, db.viewer(user))
-  last = try return_to_ask_about(db, desk.viewer, ticket, now)
-  topics = desk.topic_names(last.topics)
-  Earlier { version: Version(last), ticket, topics, taken_off: last.since }
+  left = try return_to_ask_about(db, desk.viewer, ticket, now)
+  topics = desk.topic_names(left.topics)
+  Earlier { version: Version(left), typed: ticket, ticket: left.ticket, topics, taken_off: left.since }
 }
 
 pub type Client = same | different
@@ -95,14 +113,15 @@ export mutation check_in_again(
   }
 
   seen.check_unchanged(Version(saved), message: message)
-  if db.last_closed(actor, slip.ticket)?.id != saved.id {
+  if return_left_behind(db, actor, slip.ticket)?.id != saved.id {
     fail calls.invalid("There's a later ticket {slip.ticket}. Press Check in to take another look.")
   }
 
   stamp = Stamp { at: tx.now, by: actor.id }
   match client {
     :same => {
-      queued = reopened(db, actor, saved, slip.ticket, stamp)
+      ticket = if db.is_ticket_free(saved.id, saved.ticket) { saved.ticket } else { slip.ticket }
+      queued = reopened(db, actor, saved, ticket, stamp)
       db.save_return(with_topics(db, actor, queued, saved.topics + slip.topics, stamp))
       saved.id
     }

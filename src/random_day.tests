@@ -165,7 +165,12 @@ fn likely_move(edit dice: Rng, notepad: Notepad, job: Job) -> Move {
     }
 
     if job.phase is :preparing { return :finish }
-    if job.phase is :reviewing { return one(edit dice, [Move.approve, :approve, :send_back]) }
+    if job.phase is :reviewing {
+      is_due = job.helpers.last() is some(last)
+        and notepad.person(last).leaves is some(leaves)
+        and leaves <= notepad.now
+      return if is_due { :send_back } else { one(edit dice, [Move.approve, :approve, :send_back]) }
+    }
   }
 
   any_move(edit dice, notepad, job)

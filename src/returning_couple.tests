@@ -1,10 +1,10 @@
 // A couple whose tickets were combined leave, and come back with any one of their numbers.
 import calls { Seen }
 import test_tabs { css }
-import server/scenarios
+import server/scenarios { kill, start }
 import ./board
-import ./clinic { open_clinic_at_ten }
-import ./intake { Slip }
+import ./clinic { Clinic, open_clinic_at_ten, set_clock }
+import ./intake { Client, Earlier, Slip }
 import ./main { play }
 
 with scenarios
@@ -36,6 +36,85 @@ test "a couple who come back with the other ticket aren't reviewed by their firs
       tab.click("Different client")
       expect tab.texts(css(".ticket h3")) == ["Ticket 2"] and clinic.card(2).preparers.is_empty()
     }
+  })
+}
+
+// Ticket 3 is combined into 2, and 2 into 1.
+fn after_two_combinings(is_started: Bool = true) -> Clinic {
+  clinic = open_clinic_at_ten()
+  for ticket in [1, 2, 3] { clinic.check_in(ticket, ["Wages"]) }
+  if is_started { clinic.give(3, "Ann") }
+  clinic.combine(2, 3)
+  clinic.combine(1, 2)
+  clinic
+}
+
+fn Clinic.question(self, ticket: Int) -> Earlier {
+  expect @check_in(ticket, ["Wages"]) fails e and e.code == "may_be_back"
+  @admin.send(Server.intake.earlier(ticket)) else panic("not asked")
+}
+
+fn Clinic.answer(self, asked: Earlier, client: Client) {
+  slip = Slip { ticket: asked.typed, topics: @topic_ids(["Wages"]) }
+  _ = @admin.send(Server.intake.check_in_again(Seen.of(asked.version), client, slip))
+}
+
+test "a return is found through further combinings, and takes the typed number if its own is in use" {
+  play(() => {
+    clinic = after_two_combinings()
+    id = copy clinic.card(1).version.id
+    clinic.withdraw(1)
+    if each(false, true) {
+      kill()
+      start([])
+    }
+
+    is_in_use = each(false, true)
+    if is_in_use { clinic.answer(clinic.question(1), :different) }
+    asked = clinic.question(3)
+    expect asked.typed == 3 and asked.ticket == 1
+
+    clinic.answer(asked, :same)
+    card = clinic.card(if is_in_use { 3 } else { 1 })
+    expect card.version.id == id and card.preparers == ["Ann"]
+    expect clinic.admin.send(Server.board.show()).cards.size == (if is_in_use { 2 } else { 1 })
+  })
+}
+
+type Unasked = left_long_ago | has_not_left | was_not_started | was_approved
+
+test "a combined ticket isn't asked about unless its return was started, and has just been left" {
+  play(() => {
+    reason = Unasked.all[each(0..Unasked.all.size)]
+    clinic = after_two_combinings(is_started: reason is not :was_not_started)
+    match reason {
+      :left_long_ago => {
+        clinic.withdraw(1)
+        set_clock("21:59")
+        expect clinic.question(3).ticket == 1
+        set_clock("22:00")
+      }
+      :has_not_left => {}
+      :was_not_started => clinic.withdraw(1)
+      :was_approved => {
+        clinic.prepare(1, "Bo")
+        clinic.review(1, "Cy")
+      }
+    }
+
+    clinic.check_in(3, ["Wages"])
+    expect clinic.card(3).preparers.is_empty()
+  })
+}
+
+test "a couple who are asked about at two desks get their return back once" {
+  play(() => {
+    clinic = after_two_combinings()
+    clinic.withdraw(1)
+    (first, second) = (clinic.question(2), clinic.question(3))
+    clinic.answer(first, :same)
+    expect clinic.answer(second, each(Client.same, :different)) fails e
+      and e.message == "That return is already back on the board, as ticket 1."
   })
 }
 

@@ -74,6 +74,7 @@ def use_the_clinic(topics, id):
     call("shifts/set_duty", id=preparer, duty="former")
     call("shifts/end_day", on_duty=[each for each in volunteers if each != preparer])
     call("work/withdraw", seen=seen())
+    assert call("intake/earlier", ticket=other["ticket"])["ticket"] == TICKETS
     earlier = call("intake/earlier", ticket=TICKETS)
     assert call("intake/check_in_again", seen=earlier["version"], client="same", slip=slip) == id
 

@@ -26,7 +26,7 @@ pub view CheckIn(on.close) {
   }
 
   fn answer(asked: Earlier, client: Client) {
-    slip = Slip { ticket: asked.ticket, topics: @draft.topics.value() else [] }
+    slip = Slip { ticket: asked.typed, topics: @draft.topics.value() else [] }
 
     // allow(unchecked-edit): No refresh changes `earlier`.
     _ = await Server.intake.check_in_again(Seen.of(asked.version), client, slip)
@@ -37,7 +37,7 @@ pub view CheckIn(on.close) {
     <form edits={edit @draft} key={1} on.submit={await check_in(form)}>
       <h2>"New ticket"</h2>
       <SlipFields slip={edit @draft} card={none}/>
-      if @earlier is some(asked) and @draft.ticket.value() == asked.ticket {
+      if @earlier is some(asked) and @draft.ticket.value() == asked.typed {
         <Question earlier={asked} on.answer={await answer(asked, value)}/>
       } else {
         <Forecast ticked={@draft.topics.value() else []} card={none}/>
@@ -50,7 +50,12 @@ pub view CheckIn(on.close) {
 // Neither button submits the form, since Enter would then choose for the desk.
 view Question(earlier: Earlier, on.answer: Client) {
   <div class="preview question" role="alert">
-    <p class="verdict">"Is the client who had ticket {earlier.ticket} back?"</p>
+    <p class="verdict">"Is the client who had ticket {earlier.typed} back?"</p>
+    if earlier.ticket != earlier.typed {
+      <p>
+        "It was combined into ticket {earlier.ticket}. They'll have that number again, if it's free."
+      </p>
+    }
     <p>"Their return was taken off the board on {locale.date_time(earlier.taken_off)}."</p>
     <TopicTags names={earlier.topics}/>
     <div class="row">
