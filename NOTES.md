@@ -1,7 +1,7 @@
 # Notes
 
 ## Open questions
-- **May a coordinator who helped prepare a return send it back by combining, when it gains no topic?** The ticket says that a kept return goes back even then, but rule 12 lets them send their own work back only by adding a topic. The rule is kept, so just that combining is refused, and they're told to keep the other ticket or ask another coordinator.
+There are none.
 
 ## Rules that always hold
 1. Nobody reviews a return they helped prepare, even after it changes hands, is reopened or is combined, its client comes back with any of its combined tickets, or their own address changes.
@@ -73,6 +73,7 @@
 - The kept return keeps its number, gains the other's topics, even retired ones, and takes the earlier of their two places in the queue. Returns then shows that place's time as when it arrived.
 - If it's waiting or being prepared, it stays so, with its clock still running. It may then have to change hands, or be left with no reviewer.
 - If it's awaiting review or in review, it's sent back, even if it gains no topic. Its last preparer is the last of its own, and they count as free if they had the other return.
+- A coordinator who helped prepare it can't send it back by combining, unless it gains a topic (rule 12). They're told to keep the other ticket, or to ask another coordinator.
 - The other leaves the board and the waiting room, and whoever had it is free. Its number can be used again, and check-in asks about it only if the kept return's client has left.
 - Returns and its own screen show it as "Combined into ticket 3", with a link to the kept return. That's the number that the kept return had then, even if it's since been renumbered or combined in turn.
 - Each history records the combining, with the other's number. The kept one's also says which topics it gained.
