@@ -1,9 +1,10 @@
 // Someone ticks boxes in a dialog, while someone else changes the same return or volunteer.
-import test_tabs { css }
+import test_tabs { BrowserTab, css }
 import server/scenarios { wait }
 import ./account { joined }
-import ./clinic { open_clinic_at_ten }
+import ./clinic { Clinic, open_clinic, open_clinic_at_ten }
 import ./main { play }
+import ./topics
 
 with scenarios
 
@@ -43,4 +44,86 @@ test "adding training doesn't give back any that has just been taken away" with 
     expect tab.count(css("dialog")) == 0
     expect clinic.row("Bo").profile.training == clinic.topic_ids(["Wages", "Rental"])
   })
+}
+
+// ## Any boxes, at any time
+
+// Add any new dialog whose boxes stand for something that's saved.
+type Form = topics | training
+
+// What happens to one topic. Someone else may switch it before the person clicks its box, after
+// they have, and while their save is on its way.
+data Fate { is_there: Bool, before: Bool, clicks: Clicks, after: Bool, during_save: Bool }
+
+type Clicks = not_at_all | once | twice
+
+const drawn_topics: List<Text> = ["Pension", "Business", "Military"]
+
+test "a box that was changed is saved as it was left, and any other stays as it's saved" (
+  fates: [Fate; 3],
+) with test_tabs {
+  set_time_limit(3m)
+  play(() => {
+    (clinic, form) = (open_clinic(), each(Form.topics, :training))
+    clinic.check_in(1, ["Wages"])
+    clinic.train("Bo", ["Wages"])
+    clinic.switch(form, those(fates, it => it.is_there))
+    tab = clinic.open_dialog(form)
+    clinic.switch(form, those(fates, it => it.before))
+    wait(3s)
+
+    for topic in those(fates, it => it.clicks is not :not_at_all) { tab.click(topic) }
+    for topic in those(fates, it => it.clicks is :twice) { tab.click(topic) }
+    changed = those(fates, it => it.clicks is :once)
+    wanted = changed.filter(topic => tab.is_checked(topic))
+    clinic.switch(form, those(fates, it => it.after))
+    wait(3s)
+    expect ticked(tab) == merged(clinic.saved(form), changed, wanted)
+
+    tab.set_network(:late_request(5s))
+    tab.click("Save")
+    clinic.switch(form, those(fates, it => it.during_save))
+    expected = merged(clinic.saved(form), changed, wanted)
+    wait(10s)
+    expect clinic.saved(form) == expected and tab.count(css("dialog")) == 0
+  })
+}
+
+fn those(fates: [Fate; 3], is_wanted: fn(Fate) -> Bool) -> List<Text> {
+  [0, 1, 2].filter(i => is_wanted(fates[i])).map(i => copy drawn_topics[i])
+}
+
+fn merged(saved: [Text], changed: [Text], wanted: [Text]) -> List<Text> {
+  ["Wages"]
+    + drawn_topics.filter(it => if changed.has(it) { wanted.has(it) } else { saved.has(it) })
+}
+
+fn ticked(tab: BrowserTab) -> List<Text> {
+  (["Wages"] + drawn_topics).filter(it => tab.is_checked(it))
+}
+
+fn Clinic.open_dialog(self, form: Form) -> BrowserTab {
+  (address, menu, item) = match form {
+    :topics => ("/", "More for ticket 1", "Change its topics")
+    :training => ("/volunteers", "Change Bo", "Edit name and training")
+  }
+
+  tab = @admin.open_tab(address)
+  for control in [menu, item] { tab.click(control) }
+  tab
+}
+
+fn Clinic.saved(self, form: Form) -> List<Text> {
+  ids = if form is :topics { @card(1).topic_ids } else { @row("Bo").profile.training }
+  @admin.send(Server.topics.list()).filter(it => ids.has(it.id)).map(it => Text(it.name))
+}
+
+// Someone else adds those of these that are missing, and takes off the rest.
+fn Clinic.switch(self, form: Form, names: [Text]) {
+  saved = @saved(form)
+  switched = saved.filter(it => not names.has(it)) + names.filter(it => not saved.has(it))
+  match form {
+    :topics => _ = @admin.send(@amending(1, switched))
+    :training => @train("Bo", switched)
+  }
 }
