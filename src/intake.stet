@@ -6,7 +6,7 @@ import ./state { State, Viewer }
 import ./tax_return { Return, ReturnId, Stamp, Ticket }
 import ./timing { to_the_ms }
 import ./topic { TopicId }
-import ./work { check_is_open, reopened, sent_back }
+import ./work { check_is_not_combined, check_is_open, reopened, sent_back }
 
 pub data Slip { ticket: Ticket, topics: List<TopicId> = [] }
 
@@ -113,6 +113,7 @@ export mutation check_in_again(
   }
 
   seen.check_unchanged(Version(saved), message: message)
+  check_is_not_combined(saved)
   if return_left_behind(db, actor, slip.ticket)?.id != saved.id {
     fail calls.invalid("There's a later ticket {slip.ticket}. Press Check in to take another look.")
   }

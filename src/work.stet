@@ -112,10 +112,7 @@ export mutation reopen(edit db: State, edit tx: Tx, seen: Seen<Version>, ticket:
 // It goes to the back of the queue, under the ticket that its client has now.
 pub fn reopened(db: State, viewer: Viewer, work: Return, ticket: Ticket, stamp: Stamp) -> Return {
   if work.stage.is_open() { fail calls.invalid("That return is still on the board.") }
-  if work.stage is :combined(_, kept) {
-    fail calls.invalid("That return was combined into ticket {kept}.")
-  }
-
+  check_is_not_combined(work)
   if work.stage is :done(_) { viewer.check_may(:overrule, work) }
   db.check_ticket_is_free(work.id, ticket)
   queued = work.moved(:waiting, :reopened, stamp).renumbered(ticket, stamp)
@@ -124,6 +121,12 @@ pub fn reopened(db: State, viewer: Viewer, work: Return, ticket: Ticket, stamp: 
 
 pub fn check_is_open(work: Return) {
   if not work.stage.is_open() { fail calls.invalid("That return is already closed.") }
+}
+
+pub fn check_is_not_combined(work: Return) {
+  if work.stage is :combined(_, kept) {
+    fail calls.invalid("That return was combined into ticket {kept}.")
+  }
 }
 
 fn check_is_trained(db: State, actor: Viewer, id: Str, work: Return) {
