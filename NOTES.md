@@ -26,6 +26,7 @@ There are none.
 20. Only a coordinator combines tickets, and either both returns change or neither does.
 21. Combining loses no topic, and puts neither client further back in the queue.
 22. A return that's been combined into another is closed for good, and doesn't count as done.
+23. Saving a dialog never adds or removes a topic or training whose box that person left alone.
 
 ### Who may see and do what
 - **A visitor** can change nothing, and sees only the waiting room's display. That's public, and has the open ticket numbers and their stages, with no topics, names or leaving times. Nobody joins without an invitation.
@@ -43,6 +44,8 @@ There are none.
 - A topic that's found midway is always saved, even if nobody on duty is trained in it. A preparer who knows it keeps the return, with a warning if no reviewer is left.
 - A return that's sent back, or gains a topic after preparation, goes to its last preparer if they may take it and their leaving time hasn't come, or else to the queue. They needn't have time, nobody is asked, and it isn't recorded as short of time.
 - Any volunteer can change the topics of a return that nobody has, or say that its client has left.
+- "Change its topics" and "Edit name and training" apply the boxes that were changed to what's saved at that moment, without asking. The preview and the refusals are about that result. The other boxes follow other people's changes, and so does one that's been put back as it's saved.
+- If two people change a ticket's number, or a volunteer's name, at once, the second is asked whose to keep.
 - Any volunteer can reopen a return whose client left. A reopened return joins the back of the queue, to be prepared and reviewed again.
 - A check-in looks at the most recently closed return with its number. If that was combined, it looks at the return that it ended up in, through any further combinings. If that had been started, and its client left less than 12 hours ago, the desk sees its topics, when it was taken off and both numbers, and nothing is saved until it chooses. "Different client" makes a new return.
 - "Same client" reopens it, with any further topics that were ticked. It has its own number, or the typed one if another open ticket has that.

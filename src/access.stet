@@ -32,7 +32,7 @@ pub fn State.topic(self, _viewer: Viewer, id: Str) -> Topic {
 // Puts a caller's topics in the clinic's order, with each one once.
 pub fn State.known_topics(self, ids: [TopicId]) -> List<TopicId> {
   claim if succeeds {
-    every id in ids { result.has(id) }
+    every id: TopicId { result.has(id) == ids.has(id) }
   }
 
   if not ids.all(id => @topics.has(id)) { fail calls.invalid("There's no such topic.") }
@@ -52,6 +52,8 @@ pub fn State.volunteer(self, _viewer: Viewer, id: Str) -> Volunteer {
   if found.id != id { panic("a volunteer is saved under their id") }
   found
 }
+
+pub spec fn State.saved_volunteer(self, id: VolunteerId) -> Volunteer? { @volunteers.row(id) }
 
 pub fn State.volunteer_to_speak_for(self, viewer: Viewer, id: Str) -> Volunteer {
   claim if succeeds { viewer.is_coordinator or result.account == viewer.account }

@@ -4,6 +4,7 @@ import time
 import time { TimeOfDay }
 import server/scenarios { TestClient, checkpoint, main_host, move_clock }
 import ../share/duty { Duty }
+import ../share/ticks { Ticks }
 import ./account { signed_in }
 import ./board
 import ./cards { Card, Version }
@@ -13,7 +14,9 @@ import ./intake { Slip }
 import ./lengths { Lengths }
 import ./roster { Profile, RosterRow }
 import ./shifts
+import ./tax_return { Ticket }
 import ./topics
+import ./volunteer { VolunteerName }
 import ./work
 
 pub data Clinic { admin: TestClient }
@@ -98,10 +101,23 @@ pub fn Clinic.allowing(self, lengths: Lengths) -> ExportCall<Lengths> {
   Server.shifts.set_lengths(Edit.of(@lengths(), lengths))
 }
 
+// The boxes to change, to get from one list of topics to the other.
+pub fn ticks_between(was: [Text], now: [Text]) -> Ticks {
+  Ticks { ticked: now.filter(id => not was.has(id)), unticked: was.filter(id => not now.has(id)) }
+}
+
+pub fn Clinic.training(self, name: Str, topic_names: [Text]) -> ExportCall<VolunteerName> {
+  RosterRow { id, profile, .. } = @row(name)
+  ticks = ticks_between(profile.training, @topic_ids(topic_names))
+  Server.roster.update(id, ticks, Edit.of(profile.name, profile.name))
+}
+
 pub fn Clinic.train(self, name: Str, topic_names: [Text]) {
-  row = @row(name)
-  trained = Profile { name, training: @topic_ids(topic_names) }
-  _ = @admin.send(Server.roster.update(row.id, Edit.of(row.profile, trained)))
+  _ = @admin.send(@training(name, topic_names))
+}
+
+pub fn renaming(row: RosterRow, name: VolunteerName) -> ExportCall<VolunteerName> {
+  Server.roster.update(row.id, Ticks {}, Edit.of(row.profile.name, name))
 }
 
 pub fn Clinic.check_in(self, ticket: Int, topic_names: [Text]) {
@@ -127,13 +143,10 @@ pub fn Clinic.history(self, ticket: Int) -> List<Text> {
   @admin.send(Server.details.show(@card(ticket).version.id)).history.map(it => copy it.text)
 }
 
-pub fn Clinic.amending(self, ticket: Int, topic_names: [Text]) -> ExportCall<Slip> {
+pub fn Clinic.amending(self, ticket: Int, topic_names: [Text]) -> ExportCall<Ticket> {
   card = @card(ticket)
-  change = Edit.of(
-    Slip { ticket, topics: card.topic_ids },
-    Slip { ticket, topics: @topic_ids(topic_names) },
-  )
-  Server.intake.amend(card.version.id, change)
+  ticks = ticks_between(card.topic_ids, @topic_ids(topic_names))
+  Server.intake.amend(card.version.id, ticks, Edit.of(card.ticket, card.ticket))
 }
 
 pub fn Clinic.give(self, ticket: Int, name: Str) { @admin.send(@giving(ticket, name)) }

@@ -2,10 +2,11 @@
 // time.
 import calls { CallError, Edit, Seen }
 import server/scenarios { TestClient, anonymous, main_host, move_clock, wait }
+import ../share/ticks { Ticks }
 import ./account { signed_in }
 import ./board
 import ./cards { Card }
-import ./clinic { Clinic, server_time }
+import ./clinic { Clinic, server_time, ticks_between }
 import ./combining
 import ./details
 import ./intake { Slip }
@@ -13,7 +14,7 @@ import ./lengths { Lengths }
 import ./main { play }
 import ./notepad { Action, Line, Move, Notepad, Person, Refusal, all_topics }
 import ./people { invited }
-import ./roster { Profile }
+import ./roster
 import ./shifts
 import ./timing { Leaver }
 import ./topics
@@ -95,9 +96,11 @@ fn Day.send(edit self, client: TestClient, action: Action) {
   match action {
     :check_in(ticket, names) => {
       slip = Slip { ticket, topics: @clinic.topic_ids(names) }
-      @return_ids.push(save_as_previewed(client, none, slip, () => {
-        client.send(Server.intake.check_in(slip))
-      }))
+      @return_ids.push(
+        save_as_previewed(client, none, ticket, Ticks { ticked: slip.topics }, () => {
+          client.send(Server.intake.check_in(slip))
+        })
+      )
     }
     :check_in_again(ticket, names, is_same) => {
       asked = client.send(Server.intake.earlier(ticket)) else panic("the desk isn't asked")
@@ -116,10 +119,7 @@ fn Day.send(edit self, client: TestClient, action: Action) {
       client.send(Server.people.set_disabled(@account_id(name), false))
       @clients[@notepad.place(name)] = signed_in(name)
     }
-    :train(name, names) => {
-      (row, trained) = (@clinic.row(name), Profile { name, training: @clinic.topic_ids(names) })
-      _ = client.send(Server.roster.update(row.id, Edit.of(row.profile, trained)))
-    }
+    :train(name, names) => _ = client.send(@clinic.training(name, names))
     :set_retired(name, is_retired) =>
       client.send(Server.topics.set_retired(@clinic.topic_ids([name])[0], is_retired))
     :end_day => {
@@ -150,10 +150,9 @@ fn Day.send_move(self, client: TestClient, id: Text, move: Move) {
     :withdraw => client.send(Server.work.withdraw(seen))
     :reopen(ticket) => client.send(Server.work.reopen(seen, ticket))
     :amend(ticket, names) => {
-      was = Slip { ticket: card.ticket, topics: card.topic_ids }
-      slip = Slip { ticket, topics: @clinic.topic_ids(names) }
-      _ = save_as_previewed(client, id, slip, () => {
-        _ = client.send(Server.intake.amend(id, Edit.of(was, slip)))
+      ticks = ticks_between(card.topic_ids, @clinic.topic_ids(names))
+      _ = save_as_previewed(client, id, ticket, ticks, () => {
+        _ = client.send(Server.intake.amend(id, ticks, Edit.of(card.ticket, ticket)))
         copy id
       })
     }
@@ -165,20 +164,20 @@ fn Day.send_move(self, client: TestClient, id: Text, move: Move) {
 fn save_as_previewed(
   client: TestClient,
   id: Text?,
-  slip: Slip,
+  ticket: Int,
+  ticks: Ticks,
   save: fn() -> Text fails CallError,
 ) -> Text {
-  preview = client.send(Server.intake.preview(id, slip.topics))
+  preview = client.send(Server.intake.preview(id, ticks))
   saved_id = save() catch e {
     expect preview == :refused(e.message)
-      or e.message == "Ticket {slip.ticket} is already on the board."
+      or e.message == "Ticket {ticket} is already on the board."
       or e.code == "may_be_back"
     fail e
   }
 
   expect preview is :saved_as(card)
-    and Line { ..line_of(card), ticket: slip.ticket }
-      == line_of(client.send(Server.details.show(saved_id)).card)
+    and Line { ..line_of(card), ticket } == line_of(client.send(Server.details.show(saved_id)).card)
   saved_id
 }
 

@@ -1,7 +1,9 @@
 // A return's ticket number and topics, as they're ticked at the desk and as they turn out later.
 import calls { Edit, Seen }
 import server/backend { Now, Tx, User }
+import ../share/ticks { Ticks }
 import ./cards { Card, Desk, Version }
+import ./meanings { changes_just }
 import ./state { State, Viewer }
 import ./tax_return { Return, ReturnId, Stamp, Ticket }
 import ./timing { to_the_ms }
@@ -9,8 +11,6 @@ import ./topic { TopicId }
 import ./work { check_is_not_combined, check_is_open, reopened, sent_back }
 
 pub data Slip { ticket: Ticket, topics: List<TopicId> = [] }
-
-fn Slip.new(saved: Return) -> Slip { Slip { ticket: saved.ticket, topics: saved.topics } }
 
 // ## Checking in
 
@@ -85,13 +85,25 @@ fn return_left_behind(db: State, viewer: Viewer, ticket: Int) -> Return? {
 }
 
 // What the desk is shown of that return. After a combining, its `ticket` may not be the typed one.
-pub data Earlier { version: Version, typed: Ticket, ticket: Ticket, topics: List<Text>, taken_off: Moment }
+pub data Earlier {
+  version: Version,
+  typed: Ticket,
+  ticket: Ticket,
+  topics: List<Text>,
+  taken_off: Moment,
+}
 
 export query earlier(user: User, db: State, now: Now, ticket: Ticket) -> Earlier? {
   desk = Desk(db, db.viewer(user))
   left = try return_to_ask_about(db, desk.viewer, ticket, now)
   topics = desk.topic_names(left.topics)
-  Earlier { version: Version(left), typed: ticket, ticket: left.ticket, topics, taken_off: left.since }
+  Earlier {
+    version: Version(left),
+    typed: ticket,
+    ticket: left.ticket,
+    topics,
+    taken_off: left.since,
+  }
 }
 
 pub type Client = same | different
@@ -137,43 +149,49 @@ export mutation check_in_again(
 // ## Changing a slip
 
 // A topic that's found midway is a fact, so it's saved even if nobody on duty is trained in it.
-export mutation amend(edit db: State, edit tx: Tx, id: ReturnId, change: Edit<Slip>) -> Slip {
+export mutation amend(
+  edit db: State,
+  edit tx: Tx,
+  id: ReturnId,
+  ticks: Ticks,
+  number: Edit<Ticket>,
+) -> Ticket {
+  claim if succeeds {
+    (old db).saved_return(id) is some(was)
+      and db.saved_return(id) is some(now)
+      and changes_just(ticks, was.topics, now.topics)
+  }
+
   actor = db.actor(tx)
   saved = return_to_amend(db, actor, id)
-  slip = change.over(Slip(saved))
-  db.check_ticket_is_free(id, slip.ticket)
+  ticket = number.over(saved.ticket)
+  db.check_ticket_is_free(id, ticket)
   stamp = Stamp { at: tx.now, by: actor.id }
-  changed = with_topics(db, actor, saved.renumbered(slip.ticket, stamp), slip.topics, stamp)
-  db.save_return(changed)
-  Slip(changed)
+  topics = ticks.over(saved.topics)
+  db.save_return(with_topics(db, actor, saved.renumbered(ticket, stamp), topics, stamp))
+  ticket
 }
 
 // A refusal is an answer and not a failure, since a page would keep showing the answer before it.
 pub type Preview = saved_as(Card) | refused(reason: Text)
 
-// What would come of saving these topics. With no `id`, that's for a new return.
-export query preview(
-  user: User,
-  db: State,
-  now: Now,
-  id: ReturnId?,
-  topics: List<TopicId>,
-) -> Preview {
+// What would come of saving these ticks. With no `id`, that's for a new return.
+export query preview(user: User, db: State, now: Now, id: ReturnId?, ticks: Ticks) -> Preview {
   desk = Desk(db, db.viewer(user))
-  card = card_after(db, desk, to_the_ms(now), id, topics) catch e { return :refused(e.message) }
+  card = card_after(db, desk, to_the_ms(now), id, ticks) catch e { return :refused(e.message) }
   :saved_as(card)
 }
 
-fn card_after(db: State, take desk: Desk, now: Moment, id: ReturnId?, topics: [TopicId]) -> Card {
+fn card_after(db: State, take desk: Desk, now: Moment, id: ReturnId?, ticks: Ticks) -> Card {
   stamp = Stamp { at: now, by: desk.viewer.id }
   saved_id = id else {
-    added = Return("", 1, checked_topics(db, desk.viewer, topics, []), stamp)
+    added = Return("", 1, checked_topics(db, desk.viewer, ticks.ticked, []), stamp)
     desk.floor.returns.push(added)
     return desk.card_for(added, now)
   }
 
   saved = return_to_amend(db, desk.viewer, saved_id)
-  changed = with_topics(db, desk.viewer, saved, topics, stamp)
+  changed = with_topics(db, desk.viewer, saved, ticks.over(saved.topics), stamp)
 
   // A reviewer who would lose the return would then be the last to have worked.
   if saved.stage.holder() is some(holder) and changed.stage.holder() != holder {

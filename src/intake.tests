@@ -184,8 +184,8 @@ test "the preview of a topic that's found in review suggests whom the board then
     clinic.prepare(7, "Ann")
     clinic.give(7, "Cy")
 
-    (id, topics) = (clinic.card(7).version.id, clinic.topic_ids(["Wages", "Pension"]))
-    expect clinic.admin.send(Server.intake.preview(id, topics)) is :saved_as(card)
+    (id, ticks) = (clinic.card(7).version.id, Ticks { ticked: clinic.topic_ids(["Pension"]) })
+    expect clinic.admin.send(Server.intake.preview(id, ticks)) is :saved_as(card)
       and card.suggestion?.name == "Bo"
     _ = clinic.admin.send(clinic.amending(7, ["Wages", "Pension"]))
     expect clinic.card(7).suggestion?.name == "Bo"

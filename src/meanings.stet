@@ -1,9 +1,11 @@
-// What the claims about the board mean, worded from SPEC.md and NOTES.md. These read only the rows'
-// fields. If one called the code that it judges, a slip there would change the claim with it.
+// What the claims about the board and the dialogs mean, worded from SPEC.md and NOTES.md. These
+// read only fields. If one called the code that it judges, a slip there would change the claim with
+// it.
 import ./matching { Floor }
 import ./tax_return { Return }
 import ./topic { TopicId }
 import ./volunteer { Volunteer }
+import ../share/ticks { Ticks }
 
 // ## Who may take a return
 
@@ -220,6 +222,21 @@ pub spec fn is_right(
         and has_time_for(floor, other, work, now)
         and not spoken_for.has(some(other)) {
       choice is some(person) and not goes_before(floor, work, other, person)
+    }
+  }
+}
+
+// ## Saving a dialog
+
+// Each box that was changed is as it was left, and no other topic has come or gone.
+pub spec fn changes_just(ticks: Ticks, was: [TopicId], now: [TopicId]) -> Bool {
+  every id: TopicId {
+    if ticks.ticked.has(id) {
+      now.has(id)
+    } else if ticks.unticked.has(id) {
+      not now.has(id)
+    } else {
+      now.has(id) == was.has(id)
     }
   }
 }

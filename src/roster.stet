@@ -2,7 +2,9 @@
 import calls { Edit }
 import server/backend { Now, Staff, Tx, User }
 import ../share/duty { Duty }
+import ../share/ticks { Ticks }
 import ./enrolling
+import ./meanings { changes_just }
 import ./state { State }
 import ./topic { TopicId }
 import ./volunteer { Leaving, Volunteer, VolunteerId, VolunteerName }
@@ -46,12 +48,19 @@ export mutation update(
   edit db: State,
   edit tx: Tx,
   id: VolunteerId,
-  change: Edit<Profile>,
-) -> Profile {
+  ticks: Ticks,
+  renaming: Edit<VolunteerName>,
+) -> VolunteerName {
+  claim if succeeds {
+    (old db).saved_volunteer(id) is some(was)
+      and db.saved_volunteer(id) is some(now)
+      and changes_just(ticks, was.training, now.training)
+  }
+
   saved = db.volunteer(db.actor(tx), id)
-  Profile { name, training } = change.over(Profile(saved))
+  name = renaming.over(saved.name)
   if name != saved.name { enrolling.check_name_is_free(db, id, name) }
-  changed = Volunteer { ..saved, name, training: db.known_topics(training) }
-  db.save_volunteer(changed)
-  Profile(changed)
+  training = db.known_topics(ticks.over(saved.training))
+  db.save_volunteer(Volunteer { ..saved, name, training })
+  name
 }

@@ -1,7 +1,7 @@
 import test_tabs { css }
 import server/scenarios { TestClient, checkpoint, kill, start, wait }
 import ./account { joined, signed_in }
-import ./clinic { open_clinic, open_small_clinic }
+import ./clinic { open_clinic, open_small_clinic, renaming }
 import ./main { play }
 import ./people { invited }
 import ./topics
@@ -34,8 +34,7 @@ test "nobody is on the roster twice, or is given someone else's place" {
         == "{refusal} To change their address, disable their account, and have an admin invite the new one."
 
     own = copy admin.send(Server.roster.list())[0]
-    renaming = Server.roster.update(own.id, Edit.of(own.profile, Profile { name: "Ann" }))
-    expect admin.send(renaming) fails e and e.message == refusal
+    expect admin.send(renaming(own, "Ann")) fails e and e.message == refusal
   })
 }
 
@@ -185,9 +184,6 @@ test "a volunteer sees the roster, but can't change even their own training" wit
     expect tab.is_visible("Di")
       and not tab.is_visible("Change Ann")
       and not tab.is_visible("Ann is on duty")
-    own = clinic.row("Ann")
-    promoted = Profile { name: "Ann", training: clinic.topic_ids(["Military"]) }
-    expect ann.send(Server.roster.update(own.id, Edit.of(own.profile, promoted))) fails e
-      and e.kind is :forbidden
+    expect ann.send(clinic.training("Ann", ["Military"])) fails e and e.kind is :forbidden
   })
 }

@@ -1,6 +1,7 @@
 import calls { Edit }
 import server/scenarios
 import ./account { signed_in }
+import ./clinic { renaming }
 import ./main { play }
 import ./people
 import ./roster { Profile }
@@ -32,9 +33,8 @@ test "names that look the same are one volunteer, however they're entered" {
     admin.send(Server.roster.add(Profile { name: "Zoë Lee" }))
     own = copy admin.send(Server.roster.list())[0]
     for name in lookalikes() {
-      renaming = Server.roster.update(own.id, Edit.of(own.profile, Profile { name }))
       expect admin.send(Server.roster.add(Profile { name })) fails e and e.kind is :invalid
-      expect admin.send(renaming) fails e and e.kind is :invalid
+      expect admin.send(renaming(own, name)) fails e and e.kind is :invalid
       admin.send(Server.people.invite(name, "zoe@example.com", :volunteer))
       expect admin.send(Server.roster.list()).map(it => it.has_account) == [true, true]
     }

@@ -1,8 +1,11 @@
 // Someone ticks boxes in a dialog, while someone else changes the same return or volunteer.
+import calls { Edit }
 import test_tabs { BrowserTab, css }
 import server/scenarios { wait }
+import ../share/ticks { Ticks }
 import ./account { joined }
-import ./clinic { Clinic, open_clinic, open_clinic_at_ten }
+import ./clinic { Clinic, open_clinic, open_clinic_at_ten, renaming }
+import ./intake
 import ./main { play }
 import ./topics
 
@@ -43,6 +46,84 @@ test "adding training doesn't give back any that has just been taken away" with 
     tab.click("Save")
     expect tab.count(css("dialog")) == 0
     expect clinic.row("Bo").profile.training == clinic.topic_ids(["Wages", "Rental"])
+  })
+}
+
+test "the preview and the refusals are about what would be saved" with test_tabs {
+  play(() => {
+    clinic = open_clinic_at_ten()
+    clinic.check_in(1, ["Wages", "Pension"])
+    tab = clinic.open_dialog(:topics)
+    tab.click("Pension")
+    expect tab.texts(css(".preview .next b")) == ["Ann"]
+
+    _ = clinic.admin.send(clinic.amending(1, ["Wages", "Pension", "Rental"]))
+    wait(3s)
+    expect tab.has_text(css(".preview"), "Cy could prepare it, but nobody else")
+
+    _ = clinic.admin.send(clinic.amending(1, ["Pension"]))
+    wait(3s)
+    tab.click("Save")
+    expect tab.is_visible("Tick at least one topic.") and clinic.card(1).topics == ["Pension"]
+  })
+}
+
+test "a volunteer can add a topic to work that's begun, and has just gained another"
+    with test_tabs {
+  play(() => {
+    clinic = open_clinic_at_ten()
+    clinic.check_in(1, ["Wages"])
+    clinic.give(1, "Bo")
+    tab = joined("Bo").open_tab("/")
+    for control in ["I found another topic", "Rental"] { tab.click(control) }
+    tab.set_network(:late_request(5s))
+    tab.click("Save")
+    clinic.switch(:topics, ["Pension"])
+    wait(10s)
+    expect clinic.card(1).topics == ["Wages", "Pension", "Rental"]
+  })
+}
+
+test "a box that someone else has ticked can be unticked" with test_tabs {
+  play(() => {
+    (clinic, form) = (open_clinic_at_ten(), each(Form.topics, :training))
+    clinic.check_in(1, ["Wages", "Pension"])
+    tab = clinic.open_dialog(form)
+    if each(false, true) { tab.click("Rental") }
+    clinic.switch(form, ["Rental"])
+    wait(3s)
+    for control in ["Rental", "Save"] { tab.click(control) }
+    expect clinic.saved(form) == ["Wages", "Pension"] and tab.count(css("dialog")) == 0
+  })
+}
+
+test "someone else's new name or number stops a save only if the person typed one too"
+    with test_tabs {
+  play(() => {
+    (clinic, form) = (open_clinic_at_ten(), each(Form.topics, :training))
+    clinic.check_in(1, ["Wages", "Pension"])
+    (tab, has_typed) = (clinic.open_dialog(form), each(false, true))
+    field = if form is :topics { "Ticket number" } else { "Their name" }
+    tab.click("Rental")
+    if has_typed { tab.type(field, "8") }
+    _ = clinic.admin.send(Server.intake.amend(clinic.card(1).version.id, Ticks {}, Edit.of(1, 7)))
+    _ = clinic.admin.send(renaming(clinic.row("Bo"), "7"))
+    wait(3s)
+
+    tab.click("Save")
+    expect tab.is_visible("Keep mine") == has_typed
+    if has_typed {
+      for control in ["Keep mine", "Save"] { tab.click(control) }
+    }
+
+    kept = if has_typed { 8 } else { 7 }
+    saved = if form is :topics {
+      clinic.card(kept).topic_ids
+    } else {
+      clinic.row("{kept}").profile.training
+    }
+
+    expect saved == clinic.topic_ids(["Wages", "Pension", "Rental"])
   })
 }
 

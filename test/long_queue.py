@@ -36,7 +36,7 @@ def use_the_clinic(topics, id):
     volunteers = [volunteer["id"] for volunteer in call("roster/list")]
     preparer, reviewer = volunteers[2:4]
     for previewed in [None, id]:
-        assert "saved_as" in call("intake/preview", id=previewed, topics=topics[:2])
+        assert "saved_as" in call("intake/preview", id=previewed, ticks={"ticked": topics[:2]})
     assert len(call("board/show")["cards"]) == TICKETS
     assert len(call("waiting_room/tickets")) == TICKETS
     search = {"search": "wages", "filter": "", "sort": "ticket", "page": 1, "page_size": 25}
@@ -51,7 +51,7 @@ def use_the_clinic(topics, id):
     for volunteer in volunteers:
         call("shifts/set_leaving", id=volunteer, seen=None, leaves_at=leaves_at)
     assert len(call("board/show")["cards"][-1]["too_soon"]) == VOLUNTEERS
-    assert call("intake/preview", id=None, topics=topics[:1])["saved_as"]["too_soon"]
+    assert call("intake/preview", id=None, ticks={"ticked": topics[:1]})["saved_as"]["too_soon"]
     call("work/give_anyway", seen=seen(), to=volunteers[4])
     call("shifts/set_lengths", change={"was": longer, "now": longer | {"reviewing": 15}})
 
@@ -67,8 +67,8 @@ def use_the_clinic(topics, id):
     call("combining/combine", seen_kept=seen(), seen_other=other["version"])
     assert len(call("waiting_room/tickets")) == TICKETS - 1
 
-    slip = {"ticket": TICKETS, "topics": topics[:1]}
-    call("intake/amend", id=id, change={"was": slip, "now": slip | {"topics": topics[:2]}})
+    number = {"was": TICKETS, "now": TICKETS}
+    call("intake/amend", id=id, ticks={"ticked": topics[1:2]}, number=number)
     assert call("shifts/warnings", id=preparer) == [f"Ticket {TICKETS} will go back in the queue."]
     assert call("shifts/account_warning", id=preparer) is None
     call("shifts/set_duty", id=preparer, duty="former")
@@ -76,6 +76,7 @@ def use_the_clinic(topics, id):
     call("work/withdraw", seen=seen())
     assert call("intake/earlier", ticket=other["ticket"])["ticket"] == TICKETS
     earlier = call("intake/earlier", ticket=TICKETS)
+    slip = {"ticket": TICKETS, "topics": topics[:1]}
     assert call("intake/check_in_again", seen=earlier["version"], client="same", slip=slip) == id
 
 

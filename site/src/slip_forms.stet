@@ -1,24 +1,27 @@
 // The dialogs for a return's ticket number and topics.
-import calls { Seen }
+import calls { Edit, Seen }
 import editing { Draft }
 import locale
 import widgets/dialog
+import ../../share/ticks { Ticks }
 import ../../src/cards { Card }
 import ../../src/intake { Client, Earlier, Slip }
+import ../../src/tax_return { Ticket }
 import ../../src/topics
 import ./layout { Field, FormButtons }
 import ./return_card { Outlook }
 import ./topic_parts { TopicBoxes, TopicTags }
 
 pub view CheckIn(on.close) {
-  var draft = Draft<Slip>.blank()
+  var draft = Draft<Ticket>.blank()
+  var ticks = Ticks {}
 
   // This doesn't follow the server, so that an answer is about the return as the desk saw it.
   var earlier: Earlier? = none
 
-  fn check_in(slip: Slip) {
-    _ = await Server.intake.check_in(slip) catch e {
-      if e.code == "may_be_back" { @earlier = await Server.intake.earlier(slip.ticket) }
+  fn check_in(ticket: Ticket) {
+    _ = await Server.intake.check_in(Slip { ticket, topics: @ticks.ticked }) catch e {
+      if e.code == "may_be_back" { @earlier = await Server.intake.earlier(ticket) }
       fail e
     }
 
@@ -26,7 +29,7 @@ pub view CheckIn(on.close) {
   }
 
   fn answer(asked: Earlier, client: Client) {
-    slip = Slip { ticket: asked.typed, topics: @draft.topics.value() else [] }
+    slip = Slip { ticket: asked.typed, topics: @ticks.ticked }
 
     // allow(unchecked-edit): No refresh changes `earlier`.
     _ = await Server.intake.check_in_again(Seen.of(asked.version), client, slip)
@@ -36,11 +39,11 @@ pub view CheckIn(on.close) {
   <dialog.Dialog aria-label="New ticket" on.close={on.close()}>
     <form edits={edit @draft} key={1} on.submit={await check_in(form)}>
       <h2>"New ticket"</h2>
-      <SlipFields slip={edit @draft} card={none}/>
-      if @earlier is some(asked) and @draft.ticket.value() == asked.typed {
+      <SlipFields ticket={edit @draft} ticks={edit @ticks} card={none}/>
+      if @earlier is some(asked) and @draft.value() == asked.typed {
         <Question earlier={asked} on.answer={await answer(asked, value)}/>
       } else {
-        <Forecast ticked={@draft.topics.value() else []} card={none}/>
+        <Forecast ticks={@ticks} card={none}/>
       }
       <FormButtons accept="Check in" on.cancel={on.close()}/>
     </form>
@@ -66,33 +69,39 @@ view Question(earlier: Earlier, on.answer: Client) {
 }
 
 pub view ChangeTopics(card: Card, on.close) {
-  var draft = Draft.of(Slip { ticket: card.ticket, topics: card.topic_ids })
+  var draft = Draft.of(card.ticket)
+  var ticks = Ticks {}
 
   <dialog.Dialog aria-label="Change a return's topics" on.close={on.close()}>
     <form
       edits={edit @draft}
       key={card.version.id}
       on.submit={
-        await Server.intake.amend(card.version.id, form)
+        // A number that's left alone isn't read from the form, which would stop at a renumbering.
+        if @draft.value() == card.ticket {
+          _ = await Server.intake.amend(card.version.id, @ticks, Edit.of(card.ticket, card.ticket))
+        } else {
+          await Server.intake.amend(card.version.id, @ticks, form)
+        }
         on.close()
       }
     >
       <h2>"Topics on ticket {card.ticket}"</h2>
-      <SlipFields slip={edit @draft} card={copy card}/>
-      <Forecast ticked={@draft.topics.value() else []} card={copy card}/>
+      <SlipFields ticket={edit @draft} ticks={edit @ticks} card={copy card}/>
+      <Forecast ticks={@ticks} card={copy card}/>
       <FormButtons accept="Save" on.cancel={on.close()}/>
     </form>
   </dialog.Dialog>
 }
 
 // `card` is the return as it's saved, unless it's a new one.
-view SlipFields(edit slip: Draft<Slip>, card: Card?) {
+view SlipFields(edit ticket: Draft<Ticket>, edit ticks: Ticks, card: Card?) {
   live all_topics = Server.topics.list()
 
   <Field
     label="Ticket number"
     inputmode="numeric"
-    value={edit @slip.ticket}
+    value={edit @ticket}
     required
     autocomplete="off"
   />
@@ -101,17 +110,17 @@ view SlipFields(edit slip: Draft<Slip>, card: Card?) {
       legend="Topics on this return"
       all_topics={listed}
       saved={card?.topic_ids else []}
-      ticked={edit @slip.topics}
+      ticks={edit @ticks}
     />
   }
 }
 
-view Forecast(ticked: List<Text>, card: Card?) {
-  live latest = Server.intake.preview(card?.version.id, ticked)
+view Forecast(ticks: Ticks, card: Card?) {
+  live latest = Server.intake.preview(card?.version.id, ticks)
   live preview = calls.keep_previous(@latest)
 
   <div class="preview" role="status">
-    if ticked.is_empty() {
+    if ticks.over(card?.topic_ids else []).is_empty() {
       <p class="muted">"Tick its topics to see who could take it."</p>
     } else if @latest.failure is some(failure) {
       <p class="muted">{failure.message}</p>

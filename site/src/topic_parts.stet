@@ -1,5 +1,5 @@
 // Showing topics, and ticking them.
-import editing { Draft }
+import ../../share/ticks { Ticks }
 import ../../src/topics { ListedTopic }
 
 // Those that are `flagged` stand out.
@@ -11,20 +11,24 @@ pub view TopicTags(names: [Text], flagged: [Text] = []) {
   </ul>
 }
 
-// A retired topic has a box only if it's `saved` or ticked, so that nothing is sent unseen.
-pub view TopicBoxes(
-  legend: Str,
-  all_topics: [ListedTopic],
-  saved: [Text] = [],
-  edit ticked: Draft<List<Text>>,
-) {
-  live in_use = (@ticked.value() else []) + saved
-  live choices = all_topics.filter(it => not it.is_retired or @in_use.has(it.id))
+// A box follows what's `saved`, until the person changes it. A retired topic has one only if it's
+// saved or ticked, so that nothing is sent unseen.
+pub view TopicBoxes(legend: Str, all_topics: [ListedTopic], saved: [Text] = [], edit ticks: Ticks) {
+  live ticked = @ticks.over(saved)
+  live choices =
+    all_topics.filter(it => not it.is_retired or @ticked.has(it.id) or saved.has(it.id))
 
   <fieldset class="topic-boxes">
     <legend>{legend}</legend>
     for topic in @choices {
-      <label><input type="checkbox" value={topic.id} checked={edit @ticked}/>{topic.name}</label>
+      <label>
+        <input
+          type="checkbox"
+          checked={@ticked.has(topic.id)}
+          on.change={@ticks.set(topic.id, checked, saved)}
+        />
+        {topic.name}
+      </label>
     }
     if @choices.is_empty() {
       <p class="muted">"A coordinator has to add some topics first."</p>
