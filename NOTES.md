@@ -27,6 +27,7 @@ There are none.
 21. Combining loses no topic, and puts neither client further back in the queue.
 22. A return that's been combined into another is closed for good, and doesn't count as done.
 23. Saving a dialog never adds or removes a topic or training whose box that person left alone.
+24. A return is never given to someone whom the person pressing didn't choose. One that's sent back goes to its last preparer by rule, as below.
 
 ### Who may see and do what
 - **A visitor** can change nothing, and sees only the waiting room's display. That's public, and has the open ticket numbers and their stages, with no topics, names or leaving times. Nobody joins without an invitation.
@@ -39,6 +40,7 @@ There are none.
 - Time without a return counts from when the last one left their hands, for any reason, and carries over from day to day. Someone who has never had one has gone longest.
 - Nobody is suggested for two returns at once. The one that arrived first gets them, and a later one gets the narrowest of those who are left.
 - Reviewers are suggested in the same way as preparers. A suggestion isn't binding: anyone who passes the rules can be chosen.
+- If a button that gives or takes a return changes whom it's for during a press, or in the quarter of a second before, nothing is saved, and the page says so. That includes one that takes the place of a button for someone else, in a lane or in the list of who could take it.
 - Whoever has a return can hand it to someone else, or put it back in the queue, where it keeps its place.
 - Someone isn't free while their return must change hands. If nobody is suggested for it, its card and their banner say that putting it back frees them and keeps its place, and whoever may do that gets a button there. Nothing is put back by itself.
 - A topic that's found midway is always saved, even if nobody on duty is trained in it. A preparer who knows it keeps the return, with a warning if no reviewer is left.

@@ -58,7 +58,7 @@ The proofs are about the server, and take Stet's word for how its store works an
 What the page asks at each of these, and that it sends the answer that was given, is only tested.
 - **Checking in** (src/intake.stet). Take the last return to be closed with that number, or if it was combined, the one that it ended up in. If that had been started, and its client left less than 12 hours ago, an ordinary check-in is refused, so the desk has to say whether they're back. The proof leaves out two returns that closed in the same millisecond. That no other check-in is asked about, and what each answer does, are only tested.
 - **Changing topics or training** (src/intake.stet and roster.stet). If a save is accepted, the boxes that it lists as ticked or unticked are saved so, and every other topic stays as it was just before. That the dialog lists just the boxes that were changed is only tested.
-- **Giving a return** (src/work.stet). Without "Give anyway", it's saved only after a check that the person who was chosen has time at that moment. The check is proved too, but that it's handed the saved leaving times and lengths is only tested. So are who is named as leaving too soon, and where a return goes when it's sent back, which skips the check.
+- **Giving a return** (src/work.stet). Without "Give anyway", it's saved only after a check that the person who was chosen has time at that moment. The check is proved too, but that it's handed the saved leaving times and lengths is only tested. So are who is named as leaving too soon, and where a return goes when it's sent back, which skips the check. The compiler checks that the page gives returns out by just one kind of button (site/src/give_button.stet). That this ignores a press as it changes whom it's for is only tested.
 - **Combining** (src/combining.stet). It's refused if either return has changed since the page read it. If it's accepted, the one that was picked is closed as combined into the kept one.
 - **Enabling an account** (src/people.stet). No account is enabled without a check. That the check refuses someone who has left, and an account that was replaced, is only tested.
 

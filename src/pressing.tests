@@ -108,7 +108,10 @@ test "a press that began before its button changed gives the return to nobody" w
     if way is :mouse { tab.point_at(css(button.for_bo), 10.0, 10.0) }  // It's now in that spot.
     let_go(tab, way)
     wait(100ms)
-    expect clinic.card(1).version == before and tab.is_visible(nothing_was_done)
+    expect clinic.card(1).version == before
+
+    // A key goes with the focus, which was on a button that has gone and not on one that's changed.
+    expect tab.is_visible(nothing_was_done) or (button is :choose and way is :space)
   })
 }
 

@@ -2,9 +2,11 @@
 // import that file here.
 import calls { CallError }
 import site
+import ../../src/work
 import ./layout { Layout }
 import ./account_screen
 import ./board_screen
+import ./give_button
 import ./logbook_screen
 import ./people_screen
 import ./reset_screens
@@ -13,6 +15,10 @@ import ./roster_screen
 import ./sign_in { SignInForm }
 import ./topics_screen
 import ./waiting_room_screen
+
+// Any other button could give a return to someone whom nobody chose.
+claim never uses work.give except [give_button.GiveButton]
+claim never uses work.give_anyway except [give_button.GiveButton]
 
 // The page's settings, which an ordinary app leaves as they are.
 const config = site.Config {}

@@ -93,10 +93,11 @@ view Lane(phase: Phase, shown: Board, on.amend: Card, on.combine: Card) {
 
   <section class="lane phase-{phase.name}" aria-label={phase.label} tabindex="-1">
     <h2>"{phase.label} " <span class="count">"{@cards.size}"</span></h2>
-    for card in @cards key card.version.id {
+    for i, card in @cards key card.version.id {
       <ReturnCard
         card={card}
         viewer_id={shown.viewer_id}
+        spot="{phase.name} {i}"
         on.amend={on.amend(card)}
         on.combine={on.combine(card)}
       />

@@ -1,17 +1,22 @@
 // What the viewer can do with a return.
 import calls
-import calls { Seen }
 import icons { Icon }
 import widgets/dialog
 import widgets/menus
 import widgets/toasts
-import ../../src/cards { Card, Version }
-import ../../src/details
+import ../../src/cards { Card }
 import ../../src/work
-import ./leaving_parts { who_leaves }
+import ./give_button { GiveButton }
 
 // With `is_roomy`, a topic that's found midway gets a button, as well as its place in the menu.
-pub view CardButtons(card: Card, viewer_id: Str, is_roomy: Bool = false, on.amend, on.combine) {
+pub view CardButtons(
+  card: Card,
+  viewer_id: Str,
+  spot: Str,
+  is_roomy: Bool = false,
+  on.amend,
+  on.combine,
+) {
   live decision = calls.deciding_on(card.version)
 
   // This asks first, since its button appears just where Take was, and a double tap could hit it.
@@ -42,7 +47,9 @@ pub view CardButtons(card: Card, viewer_id: Str, is_roomy: Bool = false, on.amen
   <div class="buttons">
     if card.suggestion is some(next) and may_give(card, next.id, viewer_id) {
       label = if next.id == viewer_id { "Take ticket {card.ticket}" } else { "Give to {next.name}" }
-      <button class="small primary" on.click={give(@decision.seen, next.id)}>{label}</button>
+      <GiveButton class="small primary" seen={@decision.seen} to={next.id} spot={spot}>
+        {label}
+      </GiveButton>
     }
     if card.phase == :preparing and card.may.has(:move_on) and not card.must_change_hands {
       <button class="small" on.click={await Server.work.finish(@decision.seen)}>
@@ -80,21 +87,6 @@ pub view CardButtons(card: Card, viewer_id: Str, is_roomy: Bool = false, on.amen
       </menus.Menu>
     }
   </div>
-}
-
-// This belongs to no view. When time runs out, the button that was pressed goes with its
-// suggestion, and the question has to outlast it.
-pub action give(seen: Seen<Version>, to: Text) {
-  skip if running for to
-
-  await Server.work.give(seen, to) catch e {
-    if e.code != "short_of_time" { fail e }
-    shown = await Server.details.show(seen.value.id)
-    too_soon = shown.candidates.first_where(it => it.id == to)?.too_soon else []
-    if await dialog.confirm(e.message, detail: who_leaves(too_soon), accept: "Give anyway") {
-      await Server.work.give_anyway(seen, to)
-    }
-  }
 }
 
 // Its holder can't go on, and isn't free. Whoever could take it may be waiting for them in turn.

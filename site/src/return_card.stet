@@ -8,7 +8,7 @@ import ./clock
 import ./leaving_parts { TimeWarnings, who_leaves }
 import ./topic_parts { TopicTags }
 
-pub view ReturnCard(card: Card, viewer_id: Str, on.amend, on.combine) {
+pub view ReturnCard(card: Card, viewer_id: Str, spot: Str, on.amend, on.combine) {
   live helpers = card.preparers.filter(name => card.holder?.name != name)
 
   <article id="ticket-{card.ticket}" class="ticket" class.urgent={card.must_change_hands}>
@@ -31,6 +31,7 @@ pub view ReturnCard(card: Card, viewer_id: Str, on.amend, on.combine) {
       <CardButtons
         card={card}
         viewer_id={viewer_id}
+        spot={spot}
         on.amend={on.amend()}
         on.combine={on.combine()}
       />

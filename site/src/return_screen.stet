@@ -7,6 +7,7 @@ import ../../src/details { Details, Entry }
 import ../../src/work
 import ./card_buttons { may_give }
 import ./combining_parts { CombineTickets, CombinedInto }
+import ./give_button { GiveButton }
 import ./layout { Field, Shell }
 import ./leaving_parts { LeavingTag, who_leaves }
 import ./return_card { ReturnCard }
@@ -36,6 +37,7 @@ view ReturnScreen(id: Text) at "/returns/{id}" in Shell {
         <ReturnCard
           card={@card}
           viewer_id={@shown.viewer_id}
+          spot={id}
           on.amend={@is_amending = true}
           on.combine={@is_combining = true}
         />
@@ -68,7 +70,7 @@ view Candidates(shown: Details) {
 
   <h2>"Who could {@job} it"</h2>
   <ul class="list candidates">
-    for person in shown.candidates {
+    for i, person in shown.candidates {
       <li>
         <Avatar name={person.name}/>
         <div>
@@ -87,13 +89,15 @@ view Candidates(shown: Details) {
           </small>
         </div>
         if person.obstacle is none and may_give(shown.card, person.id, shown.viewer_id) {
-          <button
+          <GiveButton
             class="small"
             aria-label="Choose {person.name}"
-            on.click={card_buttons.give(@decision.seen, person.id)}
+            seen={@decision.seen}
+            to={person.id}
+            spot="{shown.card.version.id} {i}"
           >
             "Choose"
-          </button>
+          </GiveButton>
         }
       </li>
     }
