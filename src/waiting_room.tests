@@ -1,4 +1,4 @@
-import test_tabs { css, open_tab }
+import test_tabs { BoundingBox, css, open_tab }
 import server/scenarios { anonymous, becomes_true }
 import server/two_worlds
 import ./account { joined }
@@ -19,6 +19,26 @@ test "a visitor follows their ticket without signing in" with test_tabs {
     expect becomes_true(15s, () => tab.texts(css(".phase-preparing li")) == ["4"])
     expect tab.texts(css(".phase-waiting li")) == ["9", "5"]
     expect tab.texts(css(".phase-reviewing li")) == ["2", "3"]
+  })
+}
+
+fn is_inside(box: BoundingBox, width: Int, height: Int) -> Bool {
+  box.x >= 0.0
+    and box.y >= 0.0
+    and box.x + box.width <= F64(width)
+    and box.y + box.height <= F64(height)
+}
+
+test "thirty long tickets are all in sight on a wall screen" with test_tabs {
+  play(() => {
+    clinic = open_clinic()
+    for ticket in 4820101..=4820130 { clinic.check_in(ticket, ["Wages"]) }
+    tab = open_tab("/waiting-room")
+    for (width, height) in [(1920, 1080), (1280, 720)] {
+      tab.resize(width, height)
+      expect tab.bounding_boxes(css("li")).count(it => is_inside(it, width, height)) == 30
+      expect is_inside(tab.bounding_box(css(".room")), width, height)
+    }
   })
 }
 
