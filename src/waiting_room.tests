@@ -1,9 +1,11 @@
-import test_tabs { BoundingBox, css, open_tab }
+import test_tabs { BoundingBox, BrowserTab, css, open_tab }
 import server/scenarios { anonymous, becomes_true }
 import server/two_worlds
 import ./account { joined }
 import ./clinic { open_clinic }
+import ./intake { Slip }
 import ./main { play }
+import ./roster { Profile }
 
 with scenarios
 
@@ -22,11 +24,17 @@ test "a visitor follows their ticket without signing in" with test_tabs {
   })
 }
 
-fn is_inside(box: BoundingBox, width: Int, height: Int) -> Bool {
-  box.x >= 0.0
-    and box.y >= 0.0
-    and box.x + box.width <= F64(width)
-    and box.y + box.height <= F64(height)
+// ## On the wall
+
+fn is_inside(box: BoundingBox, frame: BoundingBox) -> Bool {
+  box.x >= frame.x
+    and box.y >= frame.y
+    and box.x + box.width <= frame.x + frame.width
+    and box.y + box.height <= frame.y + frame.height
+}
+
+fn window(width: Int, height: Int) -> BoundingBox {
+  BoundingBox { x: 0.0, y: 0.0, width: F64(width), height: F64(height) }
 }
 
 test "thirty long tickets are all in sight on a wall screen" with test_tabs {
@@ -36,11 +44,102 @@ test "thirty long tickets are all in sight on a wall screen" with test_tabs {
     tab = open_tab("/waiting-room")
     for (width, height) in [(1920, 1080), (1280, 720)] {
       tab.resize(width, height)
-      expect tab.bounding_boxes(css("li")).count(it => is_inside(it, width, height)) == 30
-      expect is_inside(tab.bounding_box(css(".room")), width, height)
+      expect tab.bounding_boxes(css("li")).count(it => is_inside(it, window(width, height))) == 30
+      expect is_inside(tab.bounding_box(css(".room")), window(width, height))
     }
   })
 }
+
+// Each of these tickets is whole and in sight, or else is counted after all those that are.
+fn check_column(tab: BrowserTab, column: Str, tickets: [Int]) {
+  shown = tab.texts(css("{column} li"))
+  expect shown.size >= min(30, tickets.size) and shown == tickets[..shown.size].map(it => "{it}")
+  rest = tickets.size - shown.size
+  expect tab.texts(css("{column} .more")) == (if rest > 0 { ["and {rest} more"] } else { [] })
+
+  (frame, boxes) = (tab.bounding_box(css(column)), tab.bounding_boxes(css("{column} :is(li, p)")))
+  expect boxes.all(box => is_inside(box, frame) and boxes.count(it => it.overlaps(box)) == 1)
+}
+
+test "however many tickets there are, of whatever lengths, none runs off a wall screen"
+    with test_tabs {
+  set_time_limit(3m)
+  play(() => {
+    // The numbers are all short, all of middling length, all long, or suddenly get longer.
+    (first, jump) = each((1, 0), (1001, 0), (8888001, 0), (1, 8888000))
+    (clinic, tab) = (open_clinic(), open_tab("/waiting-room"))
+    (wages, admin) = (clinic.topic_ids(["Wages"]), copy clinic.admin)
+    var tickets = List<Int>()
+    for count in [1, 5, 6, 11, 16, 25, 30, 37, 60, 99, 500] {
+      while tickets.size < count {
+        ticket = first + tickets.size + (if tickets.size >= 28 { jump } else { 0 })
+        _ = admin.send(Server.intake.check_in(Slip { ticket, topics: wages }))
+        tickets.push(ticket)
+      }
+
+      tab.reload()
+      for (width, height) in [(1920, 1080), (1280, 720), (1920, 900), (1024, 768), (960, 540)] {
+        tab.resize(width, height)
+        check_column(tab, ".phase-waiting", tickets)
+        expect is_inside(tab.bounding_box(css(".room")), window(width, height))
+      }
+    }
+
+    // A phone lists them all, whichever way it's held.
+    for (width, height) in [(390, 844), (844, 390)] {
+      tab.resize(width, height)
+      expect tab.count(css("li")) == 500 and tab.texts(css(".more")) == []
+      tab.scroll_by(css("h1"), 0.0, 100000.0)
+      expect tab.bounding_box(css("li:last-child")).y < F64(height)
+      expect tab.bounding_boxes(css("li")).all(it => it.x + it.width <= F64(width))
+    }
+  })
+}
+
+test "all three columns can be full at once" with test_tabs {
+  set_time_limit(3m)
+  play(() => {
+    clinic = open_clinic()
+    for i in 0..40 {
+      clinic.admin.send(Server.roster.add(Profile {
+        name: "V{i}",
+        training: clinic.topic_ids(["Wages"]),
+      }))
+
+      clinic.set_duty("V{i}", :working)
+      for ticket in [1000000 + i, 2000000 + i, 3000000 + i] { clinic.check_in(ticket, ["Wages"]) }
+      clinic.prepare(3000000 + i, "Ann")
+      clinic.give(2000000 + i, "V{i}")
+    }
+
+    tab = open_tab("/waiting-room")
+    for (width, height) in [(1920, 1080), (1280, 720)] {
+      tab.resize(width, height)
+      for (column, first) in [
+        ("waiting", 1000000), ("preparing", 2000000), ("reviewing", 3000000),
+      ] {
+        check_column(tab, ".phase-{column}", List.filled_by(40, i => first + i))
+      }
+
+      expect is_inside(tab.bounding_box(css(".room")), window(width, height))
+    }
+  })
+}
+
+test "a few tickets are large enough to read from across the room" with test_tabs {
+  play(() => {
+    clinic = open_clinic()
+    (first, count) = each((10, 15), (8888001, 5))
+    for i in 0..count { clinic.check_in(first + i, ["Wages"]) }
+    tab = open_tab("/waiting-room")
+    for (width, height) in [(1920, 1080), (1280, 720)] {
+      tab.resize(width, height)
+      expect tab.bounding_boxes(css("li")).all(it => it.height > 0.11 * F64(height))
+    }
+  })
+}
+
+// ## What's kept from visitors
 
 test "a visitor can't tell what a return is about, or who has it" {
   set_time_limit(5m)
