@@ -60,6 +60,7 @@ There are none.
 - Someone on a break isn't suggested, but still counts as a possible reviewer.
 - Going off duty, leaving the clinic, having one's account disabled and ending the day all put unfinished returns back in the queue.
 - Nobody goes off duty by the clock. The board points out anyone who came on duty over 12 hours ago.
+- On a screen of at least 900 by 500 pixels, the waiting room doesn't scroll. Each column's type shrinks as it fills, and it shows at least 30 tickets. If some don't fit, it shows the earliest in the queue, and says how many more there are. A smaller screen, such as a phone's, lists them all.
 - A volunteer needs no account. An invitation in a name that's on the roster goes to that volunteer's place, and otherwise a name that's already there is refused.
 - Marking someone as having left disables their account, or ends their invitation's link, and the screen says so first. They may be on duty at the time. It's refused, and nothing changes, if whoever does it may not disable that account, as with their own.
 - An account can't be enabled while its volunteer is marked as having left. "Has come back" doesn't enable it, which is done under Accounts. An invitation's link stays ended, so enable it and then invite them again.

@@ -5,8 +5,21 @@ h1 { margin: 0 0 .2em; font-size: 2.2em }
 h2 { margin: 0 0 .6em; font-size: 1.3em }
 p { margin: 0; color: var(--muted-foreground) }
 section { padding: .9em; border-top: .25em solid var(--phase); border-radius: .4em; background: color-mix(in oklab, var(--phase) 10%, var(--background)) }
+
+/* wall_layout.stet has these sizes too. */
 ul { display: flex; flex-wrap: wrap; gap: .5em; margin: 0; padding: 0; list-style: none }
 li { min-width: 1.8em; margin: 0; padding: .1em .3em; border-radius: .15em; background: var(--card); box-shadow: 0 1px 3px #0002; font-size: 2.6em; font-weight: 700; line-height: 1.3; text-align: center; font-variant-numeric: tabular-nums }
+.more { display: none; color: inherit; font-weight: 700 }
+
+/* Nobody can scroll a screen on the wall, so each list shrinks to fit. A phone is smaller than this, whichever way it's held. */
+@media (min-width: 900px) and (min-height: 500px) {
+  .room { grid-template-rows: auto minmax(0, 1fr); height: 100dvh }
+  section { display: flex; flex-direction: column }
+  .space { flex: 1; container-type: size }
+  ul { font-size: min(1em, 99cqw / var(--list-width), 99cqh / var(--list-height)) }
+  .left-out { display: none }
+  .more { display: block }
+}
 
 @media (max-width: 40rem) {
   .room { grid-template: none / minmax(0, 1fr); align-content: start }

@@ -1,6 +1,7 @@
 // Ticket numbers in large type, for a screen on the wall or a client's own phone.
 import ../../src/waiting_room { Called }
 import ./layout { Layout }
+import ./wall_layout { WallLayout }
 
 view WaitingRoom() at "/waiting-room" in Layout {
   live tickets = await Server.waiting_room.tickets()
@@ -33,12 +34,18 @@ view WaitingRoom() at "/waiting-room" in Layout {
   </main>
 }
 
+// Every ticket is drawn, for a phone. On a wall, the style sheet hides those that don't fit.
 view Numbers(heading: Str, called: [Called], ...section) {
+  live wall = WallLayout(called.map(it => it.ticket))
+
   <section ...>
     <h2>{heading}</h2>
-    <ul>
-      for one in called { <li>"{one.ticket}"</li> }
-    </ul>
-    if called.is_empty() { <p>"No tickets"</p> }
+    <div class="space">
+      <ul style.--list-width={@wall.width} style.--list-height={@wall.height}>
+        for i, one in called { <li class.left-out={i >= @wall.shown}>"{one.ticket}"</li> }
+      </ul>
+      if called.is_empty() { <p>"No tickets"</p> }
+    </div>
+    if called.size > @wall.shown { <p class="more">"and {called.size - @wall.shown} more"</p> }
   </section>
 }
