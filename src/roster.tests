@@ -68,6 +68,38 @@ test "a stray space in an invitation doesn't let someone review their own work" 
   })
 }
 
+test "a curly apostrophe in an invitation doesn't let someone review their own work" {
+  play(() => {
+    (clinic, straight, curly) = (open_clinic(), Text("Pat O'Neil"), Text("Pat O’Neil"))
+    wages = clinic.topic_ids(["Wages"])
+    clinic.admin.send(Server.roster.add(Profile { name: straight, training: wages }))
+    clinic.set_duty(straight, :working)
+    clinic.check_in(1, ["Wages"])
+    clinic.prepare(1, straight)
+    (place, places) = (clinic.id(straight), names(clinic.admin).size)
+
+    expect clinic.admin.send(Server.roster.add(Profile { name: curly })) fails e
+      and e.message.starts_with("Pat O'Neil is already on the roster.")
+    clinic.admin.send(Server.people.invite(curly, "pat@example.com", :volunteer))
+    row = clinic.row(curly)
+    expect row.id == place and row.has_account and row.profile.training == wages
+    expect names(clinic.admin).size == places
+    expect clinic.give(1, curly) fails e and e.message.ends_with("They helped prepare it.")
+  })
+}
+
+test "a name can't have a line break, and names with their spaces in other places are different" {
+  play(() => {
+    admin = signed_in("admin")
+    for name in ["Dana", "Dan A", "JoAnn", "Jo Ann"] {
+      admin.send(Server.roster.add(Profile { name }))
+    }
+
+    expect admin.send(Server.roster.add(Profile { name: "Ed\nLee" })) fails e
+      and e.message == "A name can't have a line break in it."
+  })
+}
+
 test "an invitation to the wrong address can be withdrawn and sent again" {
   play(() => {
     admin = signed_in("admin")
