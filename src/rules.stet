@@ -46,13 +46,27 @@ fn is_enabled(tx: saved_state.Tx, account: Str) -> Bool {
   tx.members.get(account) is some(member) and not member.disabled
 }
 
-// The board and the history tell people apart only by name.
+// The board and the history tell people and topics apart only by name. Those that are already saved
+// aren't tested, since an earlier release let more through.
 fn names_are_new(before: State, after: State) -> Bool {
   after.volunteers.all_new_values(
     before.volunteers,
-    row => spelling.key(row.name),
-    key => after.volunteers.all().values().count(it => spelling.key(it.name) == key) == 1,
+    row => row.name,
+    name => is_fit_name(name, after.volunteers.all().map(row => Text(row.value().name))),
   )
+}
+
+fn topic_names_are_new(before: State, after: State) -> Bool {
+  after.topics.all_new_values(
+    before.topics,
+    row => row.name,
+    name => is_fit_name(name, after.topics.all().map(row => Text(row.value().name))),
+  )
+}
+
+fn is_fit_name(name: Str, all_names: [Text]) -> Bool {
+  key = spelling.key(name)
+  not spelling.has_line_break(name) and all_names.count(it => spelling.key(it) == key) == 1
 }
 
 // If a preparer could be forgotten, they could review their own work.

@@ -11,3 +11,12 @@ pub fn key(name: Str) -> Text {
 
   unicode.name_key(unicode.words(drawn).join(" "))
 }
+
+// This isn't part of a name's type, since some that are already saved have one.
+pub fn has_line_break(name: Str) -> Bool {
+  for letter in name.chars {
+    if letter is '\n'..='\r' | '\u{85}' | '\u{2028}' | '\u{2029}' { return true }
+  }
+
+  false
+}

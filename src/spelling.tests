@@ -13,24 +13,31 @@ with scenarios
 const spaces: List<Text> = [" ", "  ", "\t", "\u{a0}", " \u{202f}", " \u{200b}"]
 const unseen: List<Text> = ["", "\u{ad}", "\u{200b}", "\u{200e}", "\u{feff}"]
 
-// Ways that "Zoë Lee" arrives when it's typed, or pasted from a mail or a spreadsheet.
+// A phone or a word processor puts in one of the last three for the first.
+const apostrophes: List<Text> = ["'", "\u{2019}", "\u{2018}", "\u{2bc}"]
+
+// Ways that "Zoë O'Lee" arrives when it's typed, or pasted from a mail or a spreadsheet.
 fn lookalikes() -> List<Text> {
-  var found: List<Text> = ["ZOË LEE", "Zoe\u{308} Lee"]
+  var found: List<Text> = ["ZOË O’LEE", "Zoe\u{308} O'Lee"]
   for space in spaces {
     for mark in unseen {
-      found.extend(["Zoë{space}L{mark}ee", "{mark}{space}Zoë{space}Lee{space}{mark}"])
+      found.extend(["Zoë{space}O'L{mark}ee", "{mark}{space}Zoë{space}O'Lee{space}{mark}"])
     }
+
+    for apostrophe in apostrophes { found.push("Zoë{space}O{apostrophe}Lee") }
   }
 
   found
 }
 
-const other_names: List<Text> = ["Zoe Lee", "ZoëLee", "Zoë Lee B", "Zoë Le e", "Lee Zoë"]
+const other_names: List<Text> = [
+  "Zoe O'Lee", "ZoëO'Lee", "Zoë O'Lee B", "Zoë O'Le e", "O'Lee Zoë", "Zoë OLee",
+]
 
 test "names that look the same are one volunteer, however they're entered" {
   play(() => {
     admin = signed_in("admin")
-    admin.send(Server.roster.add(Profile { name: "Zoë Lee" }))
+    admin.send(Server.roster.add(Profile { name: "Zoë O'Lee" }))
     own = copy admin.send(Server.roster.list())[0]
     for name in lookalikes() {
       expect admin.send(Server.roster.add(Profile { name })) fails e and e.kind is :invalid
@@ -47,7 +54,7 @@ test "names that look the same are one volunteer, however they're entered" {
 test "names that look the same are one topic, however they're entered" {
   play(() => {
     admin = signed_in("admin")
-    for name in ["Wages", "Zoë Lee"] { admin.send(Server.topics.add(name)) }
+    for name in ["Wages", "Zoë O'Lee"] { admin.send(Server.topics.add(name)) }
     id = copy admin.send(Server.topics.list())[0].id
     for name in lookalikes() {
       expect admin.send(Server.topics.add(name)) fails e and e.kind is :invalid
@@ -56,5 +63,38 @@ test "names that look the same are one topic, however they're entered" {
     }
 
     for name in other_names { admin.send(Server.topics.add(name)) }
+  })
+}
+
+const line_breaks: List<Text> = [
+  "\n",
+  "\r",
+  "\r\n",
+  "\u{b}",
+  "\u{c}",
+  "\u{85}",
+  "\u{2028}",
+  "\u{2029}",
+]
+
+test "no volunteer or topic is given a name with a line break, however it's entered" {
+  play(() => {
+    admin = signed_in("admin")
+    admin.send(Server.roster.add(Profile { name: "Ed Lee" }))
+    admin.send(Server.topics.add("Ed Lee"))
+    (ed, topic) =
+      (copy admin.send(Server.roster.list())[1], copy admin.send(Server.topics.list())[0])
+    for mark in line_breaks {
+      for name in ["Ed{mark}Lee", "Al{mark}Lee", "{mark}Al", "Al{mark}"] {
+        replies = [
+          admin.post_call(Server.roster.add(Profile { name })),
+          admin.post_call(renaming(ed, name)),
+          admin.post_call(Server.people.invite(name, "ed@example.com", :volunteer)),
+          admin.post_call(Server.topics.add(name)),
+          admin.post_call(Server.topics.rename(topic.id, Edit.of(topic.name, name))),
+        ]
+        expect replies.all(it => it.status() == 400 and it.contains("line break"))
+      }
+    }
   })
 }

@@ -129,8 +129,13 @@ pub State is saved_state.Stored {
     )
 
     tx.guard_rule(
-      "nobody is given a name that's already on the roster",
+      "nobody is given a name that's already on the roster, or has a line break",
       names_are_new(before, after),
+    )
+
+    tx.guard_rule(
+      "no topic is given a name that's already on the list, or has a line break",
+      topic_names_are_new(before, after),
     )
 
     kept_topics = tx.keeps_rule(

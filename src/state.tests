@@ -114,15 +114,22 @@ test "an account that's been replaced stays disabled" {
   expect tx.broken_rule is some(rule) and "{rule.text()}".contains("stays disabled")
 }
 
-test "nobody is given a name that's already on the roster" {
+test "nobody is given a name that's already on the roster, or has a line break" {
   newcomer = Volunteer { id: "ed", name: "Ed" }
   expect broken_by_edit(at(:waiting), db => db.save_volunteer(newcomer)) == ""
-  namesake = Volunteer { ..newcomer, name: each("Someone", " SOMEONE") }
+  namesake = Volunteer { ..newcomer, name: each("Someone", " SOMEONE", "Ed\nLee") }
   expect broken_by_edit(at(:waiting), db => db.save_volunteer(namesake))
     .contains("already on the roster")
 
   // Namesakes that are already saved, as the sample's are, can still be changed.
   expect broken_by_edit(at(:waiting), db => db.save_volunteer(volunteer("ann", []))) == ""
+}
+
+test "no topic is given a name that's already on the list, or has a line break" {
+  (name, is_fair) = each(("Rentals", true), ("wages ", false), ("Rental\nincome", false))
+  added = Topic { id: each("rentals", "farming"), name }
+  broken = broken_by_edit(at(:waiting), db => db.save_topic(added))
+  expect if is_fair { broken == "" } else { broken.contains("already on the list") }
 }
 
 test "nobody off duty has a leaving time" {
