@@ -70,7 +70,9 @@ There are none.
 - The old account stays disabled for good, and Accounts shows that it was replaced. Its address can't be invited again, unless it was only an invitation and is deleted.
 - If the invitation to a new address is deleted, it still takes an admin to send another.
 - An admin who is let back in by a new ADMIN_EMAIL gets a new place with no training, which knows nothing of what they prepared. To get the old one back, they disable its account and invite a further address in its name.
-- Names that differ only in case, spacing or invisible characters are the same name, for volunteers and for topics.
+- Names that differ only in case, extra spaces, invisible characters, or straight and curly apostrophes are the same name, for volunteers and for topics. Where the spaces fall still counts, so "JoAnn" and "Jo Ann" are different names, as "Dana" and "Dan A" must be.
+- A new name can't have a line break. Names that are already saved keep working, even if they have one, or if two now match.
+- If two on the roster match, an invitation goes to the one that's spelled exactly as it is, and is refused if neither is.
 - An address can be invited again only in the same name. To give it to someone else, delete its invitation first.
 - A topic can't be retired while an open return has it. A retired one can't be ticked, and doesn't count toward how broad someone's training is. It keeps its box in a form that already has it, including a volunteer's training.
 

@@ -82,7 +82,7 @@ The proofs stop at the cards. These are only tested:
 - which buttons a card offers, such as "Put it back". It's proved that the permission check behind them refuses a volunteer every step on someone else's return, and refuses anyone the review of their own work.
 
 ### Checked as changes are saved
-These aren't proved: no two open returns share a ticket, nobody has two returns, nobody goes off duty with one, nobody is given a name that's already on the roster, no account has two places, a replaced account stays disabled, and marking someone as having left disables their account. Nor is it proved that each row is saved under its own id, which is checked when a volunteer or a return is looked up.
+These aren't proved: no two open returns share a ticket, nobody has two returns, nobody goes off duty with one, no volunteer or topic is given a name that's taken or has a line break, no account has two places, a replaced account stays disabled, and marking someone as having left disables their account. Nor is it proved that each row is saved under its own id, which is checked when a volunteer or a return is looked up.
 
 ### Only tested
 `stet test --thorough --scripts` tests the rest, including the rules on retired topics, what's kept from visitors and volunteers, turning a time of day into a moment, that an open board follows the clock, that the clock takes nobody off duty and no return from them, and races, lost replies and crashes.
@@ -91,12 +91,13 @@ In src/random_day.tests, seven people with overlapping training work, and try wh
 
 In src/enrolling.tests, people are invited, change address, leave and come back, in any order. After each step, the accounts have to match a plain ledger, and whoever can sign in has to arrive at a place of their own. src/access.tests tries the routes as someone who has just left.
 
-test/long_queue.py, which needs Python 3.9 or later, runs the built server with 20,000 open returns and 40 volunteers on duty. Each call has to answer within 10 seconds, even with everyone short of time. It doesn't time the page. test/old_data.py starts it on data that was saved before there were leaving times, and combines two of its returns.
+test/long_queue.py, which needs Python 3.9 or later, runs the built server with 20,000 open returns and 40 volunteers on duty. Each call has to answer within 10 seconds, even with everyone short of time. It doesn't time the page. test/old_data.py starts it on data that was saved before there were leaving times, and combines two of its returns. test/old_names.py does so on names that would now be refused.
 
 ### What it can't know
 - Check-in asks about a client who comes back in less than 12 hours with their return's number, or that of a ticket that was combined into it. A client with another number, or who comes back later, isn't recognized, and nor is one whose number has since been closed by someone else. So reopen their return under **Returns**. Correcting a ticket's number doesn't ask either.
 - The clinic has no time zone of its own. A leaving time is entered and shown in each device's, and judged by the server's clock.
-- It can't know that two names on the roster are one person. That includes an admin who is let back in by a new ADMIN_EMAIL, whose new place knows nothing of what they prepared. To work on returns, they should get their old place back, as NOTES.md says.
+- It can't know that two names on the roster are one person. Case, extra spaces and the shape of an apostrophe don't count, but "JoAnn" and "Jo Ann" are different names, as "Dana" and "Dan A" must be. Two places that were already saved with matching names stay separate.
+- An admin who is let back in by a new ADMIN_EMAIL gets a new place, which knows nothing of what they prepared. To work on returns, they should get their old place back, as NOTES.md says.
 
 ## The code
 - src/tax_return.stet, volunteer.stet and topic.stet are the saved rows, and state.stet and rules.stet have the rules for changing them.

@@ -82,8 +82,9 @@ pub fn State.has_changed_address(self, id: Str) -> Bool {
   @replaced_accounts.all().values().any(place => place == id)
 }
 
-pub fn State.volunteer_named(self, name: Str) -> Volunteer? {
-  @volunteers.all().values().first_where(it => spelling.key(it.name) == spelling.key(name))
+// An earlier release may have saved more than one.
+pub fn State.volunteers_named(self, name: Str) -> List<Volunteer> {
+  @volunteers.all().values().filter(it => spelling.key(it.name) == spelling.key(name))
 }
 
 // ## Returns

@@ -2,11 +2,13 @@
 // work, so a name that's already there is refused.
 import calls
 import server/backend { Tx }
+import ./spelling
 import ./state { State }
-import ./volunteer { Volunteer, VolunteerName }
+import ./volunteer { Volunteer, VolunteerId, VolunteerName }
 
-pub fn check_name_is_free(db: State, id: Str, name: Str) {
-  if db.volunteer_named(name) is some(other) and other.id != id {
+pub fn check_new_name(db: State, id: Str, name: Str) {
+  spelling.check_is_one_line(name)
+  if db.volunteers_named(name).first_where(it => it.id != id) is some(other) {
     fail calls.invalid(name_is_taken(other))
   }
 }
@@ -19,7 +21,7 @@ fn name_is_taken(by: Volunteer) -> Text {
 pub fn add_admin(edit db: State, edit tx: Tx, account: Str) {
   if db.volunteer_with_account(account) is not none { panic("a new account has no place yet") }
   var name: VolunteerName = "Admin", number = 1
-  while db.volunteer_named(name) is not none {
+  while not db.volunteers_named(name).is_empty() {
     number += 1
     name = "Admin {number}"
   }
@@ -29,7 +31,7 @@ pub fn add_admin(edit db: State, edit tx: Tx, account: Str) {
 
 // Someone who is on the roster under this name keeps their place, with its training and its past.
 pub fn place_to_invite(db: State, tx: Tx, name: Str) -> Volunteer? {
-  place = db.volunteer(db.actor(tx), (try db.volunteer_named(name)).id)
+  place = db.volunteer(db.actor(tx), try id_to_invite(db, name))
   if place.duty is :former {
     advice = "If this is the same person, first mark them as having come back."
     fail calls.invalid(
@@ -38,6 +40,20 @@ pub fn place_to_invite(db: State, tx: Tx, name: Str) -> Volunteer? {
   }
 
   place
+}
+
+// The place is given the invitation's spelling, so any but its own is a new name.
+fn id_to_invite(db: State, name: Str) -> VolunteerId? {
+  namesakes = db.volunteers_named(name)
+  if namesakes.first_where(it => it.name == name) is some(exact) { return exact.id }
+  spelling.check_is_one_line(name)
+  if namesakes.size > 1 {
+    fail calls.invalid(
+      "More than one volunteer has that name. Choose Invite to sign in, beside theirs under Volunteers."
+    )
+  }
+
+  namesakes.first()?.id
 }
 
 pub fn add_invited(

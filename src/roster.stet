@@ -35,7 +35,7 @@ export query list(user: User, db: State, now: Now) -> List<RosterRow> {
 
 export mutation add(_: Staff, edit db: State, edit tx: Tx, profile: Profile) {
   id = tx.new_id()
-  enrolling.check_name_is_free(db, id, profile.name)
+  enrolling.check_new_name(db, id, profile.name)
   db.save_volunteer(Volunteer {
     id,
     name: profile.name,
@@ -59,7 +59,7 @@ export mutation update(
 
   saved = db.volunteer(db.actor(tx), id)
   name = renaming.over(saved.name)
-  if name != saved.name { enrolling.check_name_is_free(db, id, name) }
+  if name != saved.name { enrolling.check_new_name(db, id, name) }
   training = db.known_topics(ticks.over(saved.training))
   db.save_volunteer(Volunteer { ..saved, name, training })
   name

@@ -1,12 +1,18 @@
 // Telling whether two names that people typed are the same.
+import calls
 import unicode
 
-// Names that differ only in case, in their spaces or in characters that aren't drawn have the same
-// key, since nobody could tell them apart on the board.
+// Names have the same key if they differ only in case, in how wide their spaces are, in the shape
+// of an apostrophe or in characters that aren't drawn, since nobody could tell them apart on the
+// board.
 pub fn key(name: Str) -> Text {
   var drawn = ""
   for letter in name.chars {
-    if not unicode.is_default_ignorable(letter) { drawn.push_char(letter) }
+    if letter is '\u{2018}' | '\u{2019}' | '\u{2bc}' {
+      drawn.add("'")
+    } else if not unicode.is_default_ignorable(letter) {
+      drawn.push_char(letter)
+    }
   }
 
   unicode.name_key(unicode.words(drawn).join(" "))
@@ -19,4 +25,8 @@ pub fn has_line_break(name: Str) -> Bool {
   }
 
   false
+}
+
+pub fn check_is_one_line(name: Str) {
+  if has_line_break(name) { fail calls.invalid("A name can't have a line break in it.") }
 }

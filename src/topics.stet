@@ -35,7 +35,7 @@ export query list(user: User, db: State) -> List<ListedTopic> {
 
 export mutation add(_: Staff, edit db: State, edit tx: Tx, name: TopicName) {
   id = tx.new_id()
-  check_name_is_free(db.all_topics(db.actor(tx)), id, name)
+  check_new_name(db.all_topics(db.actor(tx)), id, name)
   db.save_topic(Topic { id, name })
 }
 
@@ -62,7 +62,7 @@ export mutation rename(
   actor = db.actor(tx)
   saved = db.topic(actor, id)
   new_name = name.over(saved.name)
-  check_name_is_free(db.all_topics(actor), id, new_name)
+  if new_name != saved.name { check_new_name(db.all_topics(actor), id, new_name) }
   db.save_topic(Topic { ..saved, name: new_name })
   new_name
 }
@@ -81,8 +81,9 @@ fn named(existing: [Topic], name: Str) -> Topic? {
   existing.first_where(it => spelling.key(it.name) == spelling.key(name))
 }
 
-fn check_name_is_free(existing: [Topic], id: Str, name: Str) {
-  if named(existing, name) is some(other) and other.id != id {
+fn check_new_name(existing: [Topic], id: Str, name: Str) {
+  spelling.check_is_one_line(name)
+  if named(existing.filter(it => it.id != id), name) is some(other) {
     fail calls.invalid("There's already a topic called {other.name}.")
   }
 }

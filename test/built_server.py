@@ -15,11 +15,22 @@ def connection():
     return this_thread.connection
 
 
-def call(route, **arguments):
-    began = time.monotonic()
+def post(route, arguments):
     connection().request("POST", f"/_calls/{route}", json.dumps(arguments), headers)
     reply = connection().getresponse()
-    body = reply.read()
+    return reply, reply.read()
+
+
+def refusal(route, **arguments):
+    reply, body = post(route, arguments)
+    if reply.status != 400:
+        sys.exit(f"{route} should have been refused, and got {reply.status}: {body.decode()}")
+    return body.decode()
+
+
+def call(route, **arguments):
+    began = time.monotonic()
+    reply, body = post(route, arguments)
     if reply.status != 200:
         sys.exit(f"{route} got {reply.status}: {body.decode()}")
     if (seconds := time.monotonic() - began) > PATIENCE_SECONDS:

@@ -144,9 +144,9 @@ view RowMenu(person: RosterRow, on.edit, on.set_leaving) {
       <menus.MenuItem on.click={on.set_leaving()}>"Set leaving time"</menus.MenuItem>
     }
     if not person.has_account {
-      <menus.MenuLink href="/people?invite={person.profile.name}">
-        "Invite to sign in"
-      </menus.MenuLink>
+      // A field would drop an old name's line break, and the invitation would add a second place.
+      name = person.profile.name.replace("\n", " ").replace("\r", " ")
+      <menus.MenuLink href="/people?invite={name}">"Invite to sign in"</menus.MenuLink>
     }
     if person.duty == :former {
       <menus.MenuItem on.click={Server.shifts.set_duty(person.id, :off)}>
