@@ -1,7 +1,7 @@
 # Notes
 
 ## Open questions
-There are none.
+- **Should check-in still ask about a couple, if another client has used their number since?** A combined ticket's number is free at once. If someone else then has it, or was the last to close it, the couple aren't recognized by it, since check-in looks only at the last return closed with a number. Rule 1 then depends on the desk's using their other number, or reopening their return under Returns.
 
 ## Rules that always hold
 1. Nobody reviews a return they helped prepare, even after it changes hands, is reopened or is combined, its client comes back with any of its combined tickets, or their own address changes.

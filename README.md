@@ -1,6 +1,6 @@
 # The Right Volunteer Next
 
-A work board for a library's tax clinic, written in Stet. A return is just a ticket number and some topics. For each one, the board suggests the free volunteer with the narrowest training that's enough, as long as someone else on duty could review it, and both stay long enough. If another topic turns up midway, it says whether the return must change hands. NOTES.md has the rules.
+A work board for a library's tax clinic, written in Stet. A return is just a ticket number and some topics. For each one, the board suggests the free volunteer with the narrowest training that's enough, as long as someone else on duty could review it, and both stay long enough. If another topic turns up midway, it says whether the return must change hands. NOTES.md has the rules, and the open questions.
 
 ## Starting it
 It needs Node 22.15 or later.
@@ -85,7 +85,7 @@ The proofs stop at the cards. These are only tested:
 These aren't proved: no two open returns share a ticket, nobody has two returns, nobody goes off duty with one, no volunteer or topic is given a name that's taken or has a line break, no account has two places, a replaced account stays disabled, and marking someone as having left disables their account. Nor is it proved that each row is saved under its own id, which is checked when a volunteer or a return is looked up.
 
 ### Only tested
-`stet test --thorough --scripts` tests the rest, including the rules on retired topics, what's kept from visitors and volunteers, turning a time of day into a moment, that an open board follows the clock, that the clock takes nobody off duty and no return from them, and races, lost replies and crashes.
+`stet test --thorough --scripts` tests the rest, including the rules on retired topics, what's kept from visitors and volunteers, which spellings are the same name, that the waiting room fits a wall screen, turning a time of day into a moment, that an open board follows the clock, that the clock takes nobody off duty and no return from them, and races, lost replies and crashes. The tests of layout and of touch need Chromium.
 
 In src/random_day.tests, seven people with overlapping training work, and try what they shouldn't, for thousands of turns, while tickets are combined, leaving times and lengths change, and the clock moves on. After each, the server's answer, the board and the ranking of volunteers have to match src/notepad.tests, a plain model of NOTES.md. To try more days, run `stet test src/random_day.tests --for 5m`.
 

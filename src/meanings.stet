@@ -1,6 +1,5 @@
-// What the claims about the board and the dialogs mean, worded from SPEC.md and NOTES.md. These
-// read only fields. If one called the code that it judges, a slip there would change the claim with
-// it.
+// What the claims about the board and its dialogs mean, worded from SPEC.md and NOTES.md. These
+// read only fields. If one called the code that it judges, a slip there would change the claim too.
 import ./matching { Floor }
 import ./tax_return { Return }
 import ./topic { TopicId }
