@@ -1,10 +1,7 @@
 # Notes
 
-## Open questions
-- **Should check-in still ask about a couple, if another client has used their number since?** A combined ticket's number is free at once. If someone else then has it, or was the last to close it, the couple aren't recognized by it, since check-in looks only at the last return closed with a number. Rule 1 then depends on the desk's using their other number, or reopening their return under Returns.
-
 ## Rules that always hold
-1. Nobody reviews a return they helped prepare, even after it changes hands, is reopened or is combined, its client comes back with any of its combined tickets, or their own address changes.
+1. Nobody reviews a return they helped prepare, even after it changes hands, is reopened or is combined, or their own address changes. A client who comes back keeps their return only if check-in recognizes them, as below, or someone reopens it.
 2. Anyone who was ever given a return to prepare counts as having helped, for good. They also count as having helped with any return that it's combined into.
 3. A preparer is suggested, or given a return, only if both they and a different volunteer on duty are trained in every topic on it. That other volunteer hasn't helped prepare it, and may be busy or on a break. Not even a coordinator can start a return without one.
 4. The suggested preparer is free, and of those who have time, has the narrowest training that's enough. That's the fewest topics, with each counting the same.

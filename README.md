@@ -1,6 +1,6 @@
 # The Right Volunteer Next
 
-A work board for a library's tax clinic, written in Stet. A return is just a ticket number and some topics. For each one, the board suggests the free volunteer with the narrowest training that's enough, as long as someone else on duty could review it, and both stay long enough. If another topic turns up midway, it says whether the return must change hands. NOTES.md has the rules, and the open questions.
+A work board for a library's tax clinic, written in Stet. A return is just a ticket number and some topics. For each one, the board suggests the free volunteer with the narrowest training that's enough, as long as someone else on duty could review it, and both stay long enough. If another topic turns up midway, it says whether the return must change hands. NOTES.md has the rules.
 
 ## Starting it
 It needs Node 22.15 or later.
