@@ -105,7 +105,7 @@ test/long_queue.py, which needs Python 3.9 or later, runs the built server with 
 - src/combining.stet makes one return of two.
 - src/enrolling.stet ties each account to its place on the roster.
 - src/matching.stet chooses the next volunteer, timing.stet says who has time, and hold_ups.stet says why there's none. The files that routes.stet lists export what the page calls.
-- site/src/ is the page, and share/ is for both sides. Most scenes start from the clinic in src/clinic.tests.
+- site/src/ is the page, and share/ is for both sides. Most scenes start from the clinic in src/helpers/clinic.tests.
 
 The page uses Stet's look, data_table, combobox, dialog, menus, toasts, avatar and icons. It leaves out these parts:
 - **sortable,** since the order of the cards is the order of arrival, and a move between lanes has to name a volunteer.

@@ -2,15 +2,15 @@ import calls { Seen }
 import server/access_test { Customer }
 import server/scenarios { anonymous }
 import server/two_worlds
-import ./account { joined, signed_in }
 import ./cards { Version }
-import ./clinic { Clinic, open_clinic }
+import ./helpers/accounts { account_id, joined, signed_in }
+import ./helpers/clinic { Clinic, open_clinic }
 import ./intake { Slip }
 import ./main { play }
-import ./people { invited }
+import ./people
 import ./roster { Profile }
-import ./topics
 import ./shifts
+import ./topics
 import ./work
 
 // This fails if a volunteer can use what's only for coordinators. It finds each export by itself.
@@ -81,9 +81,8 @@ const only_for_admins = """
 fn set_up_users(name: Str) -> Customer {
   (user, signed_out, admin) = (joined(name), joined("old-{name}"), signed_in("admin"))
   expect signed_out.post("/_calls/sign_out", "").status() == 204
-  ((clerk, _), (leaver, leaver_id)) =
-    (invited("clerk-{name}", :coordinator), invited("left-{name}", :coordinator))
-  (former, _) = invited("former-{name}", :coordinator)
+  (clerk, leaver) = (joined("clerk-{name}", :coordinator), joined("left-{name}", :coordinator))
+  former = joined("former-{name}", :coordinator)
   clinic = Clinic { admin }
   admin.send(Server.topics.add(name))
   clinic.train(name, [name])
@@ -109,7 +108,7 @@ fn set_up_users(name: Str) -> Customer {
     ],
     refused: [(signed_out, "/_calls/account/my_name"), (clerk, only_for_admins)],
     leavers: [
-      (leaver, admin.new_call(Server.people.set_disabled(leaver_id, true))),
+      (leaver, admin.new_call(Server.people.set_disabled(account_id(admin, "left-{name}"), true))),
       (former, admin.new_call(Server.shifts.set_duty(clinic.id("former-{name}"), :former))),
     ],
   }

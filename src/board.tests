@@ -1,8 +1,8 @@
 // These scenes read the board as people see it.
 import test_tabs { BrowserTab, css, open_blank_tab }
 import server/scenarios { becomes_true, wait }
-import ./account { joined, sign_in_by_form, signed_in }
-import ./clinic { open_clinic }
+import ./helpers/accounts { joined, sign_in_by_form, signed_in }
+import ./helpers/clinic { open_clinic }
 import ./main { play }
 import ./work
 

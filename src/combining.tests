@@ -2,13 +2,12 @@
 import calls { Seen }
 import tasks
 import server/scenarios { anonymous, kill, start }
-import ./account { joined }
 import ./board
-import ./clinic { Clinic, open_clinic, open_clinic_at_ten, set_clock }
 import ./details { Details }
+import ./helpers/accounts { joined }
+import ./helpers/clinic { Clinic, open_clinic, open_clinic_at_ten, set_clock }
 import ./intake { Slip }
 import ./main { play }
-import ./people { invited }
 import ./topics
 import ./waiting_room
 import ./work
@@ -211,7 +210,7 @@ test "a refusal changes neither return" {
 
 test "a coordinator can't send their own work back by combining, unless it gains a topic" {
   play(() => {
-    (clinic, (fay, _)) = (open_clinic_at_ten(), invited("Fay", :coordinator))
+    (clinic, fay) = (open_clinic_at_ten(), joined("Fay", :coordinator))
     clinic.train("Admin", ["Wages"])
     clinic.set_duty("Admin", :working)
     for ticket in [1, 2] { clinic.check_in(ticket, ["Wages"]) }
@@ -232,7 +231,7 @@ test "a coordinator can't send their own work back by combining, unless it gains
 
 test "of two coordinators who combine with one ticket at once, one is refused" {
   play(() => {
-    (clinic, (fay, _)) = (open_clinic_at_ten(), invited("Fay", :coordinator))
+    (clinic, fay) = (open_clinic_at_ten(), joined("Fay", :coordinator))
     for (ticket, topic) in [(1, "Wages"), (2, "Pension"), (3, "Rental")] {
       clinic.check_in(ticket, [topic])
     }

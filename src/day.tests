@@ -3,17 +3,17 @@
 import calls { CallError, Edit, Seen }
 import server/scenarios { TestClient, anonymous, main_host, move_clock, wait }
 import ../share/ticks { Ticks }
-import ./account { signed_in }
 import ./board
 import ./cards { Card }
-import ./clinic { Clinic, server_time, ticks_between }
 import ./combining
 import ./details
+import ./helpers/accounts { account_id, joined, signed_in }
+import ./helpers/clinic { Clinic, server_time, ticks_between }
 import ./intake { Slip }
 import ./lengths { Lengths }
 import ./main { play }
 import ./notepad { Action, Line, Move, Notepad, Person, Refusal, all_topics }
-import ./people { invited }
+import ./people
 import ./roster
 import ./shifts
 import ./timing { Leaver }
@@ -47,9 +47,7 @@ pub fn open_day() -> Day {
   for name in all_topics { clinic.admin.send(Server.topics.add(name)) }
   var clients: List<TestClient> = [copy clinic.admin]
   for person in cast[1..] {
-    clients.push(
-      invited(person.name, if person.is_coordinator { :coordinator } else { :volunteer }).0
-    )
+    clients.push(joined(person.name, if person.is_coordinator { :coordinator } else { :volunteer }))
   }
 
   for person in cast {
@@ -114,9 +112,9 @@ fn Day.send(edit self, client: TestClient, action: Action) {
     :combine(kept, other) => combine_as_shown(client, @return_ids[kept], @return_ids[other])
     :set_duty(name, duty) => client.send(Server.shifts.set_duty(@clinic.id(name), duty))
     :set_break(name, is_on) => client.send(Server.shifts.set_break(@clinic.id(name), is_on))
-    :disable(name) => client.send(Server.people.set_disabled(@account_id(name), true))
+    :disable(name) => client.send(Server.people.set_disabled(account_id(@clinic.admin, name), true))
     :enable(name) => {
-      client.send(Server.people.set_disabled(@account_id(name), false))
+      client.send(Server.people.set_disabled(account_id(@clinic.admin, name), false))
       @clients[@notepad.place(name)] = signed_in(name)
     }
     :train(name, names) => _ = client.send(@clinic.training(name, names))
@@ -131,10 +129,6 @@ fn Day.send(edit self, client: TestClient, action: Action) {
       _ = client.send(@clinic.allowing(Lengths { preparing, reviewing }))
     :pass_minutes(minutes) => move_clock(1m * minutes)
   }
-}
-
-fn Day.account_id(self, name: Str) -> Text {
-  @clinic.admin.send(Server.people.list()).first_where(it => it.name == name)?.id else never
 }
 
 fn Day.send_move(self, client: TestClient, id: Text, move: Move) {

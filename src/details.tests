@@ -1,11 +1,11 @@
 import calls { Seen }
 import test_tabs { css }
 import server/scenarios
-import ./account { joined }
-import ./clinic { open_clinic }
+import ./board
+import ./helpers/accounts { joined }
+import ./helpers/clinic { open_clinic }
 import ./main { play }
 import ./work
-import ./board
 
 with scenarios
 

@@ -2,8 +2,8 @@
 // Add each new dialog to `Form`.
 import test_tabs { BrowserTab, css }
 import server/scenarios { wait }
-import ./account { joined }
-import ./clinic { Clinic, open_clinic }
+import ./helpers/accounts { joined }
+import ./helpers/clinic { Clinic, open_clinic }
 import ./main { play }
 import ./topics
 import ./work

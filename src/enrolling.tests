@@ -1,11 +1,12 @@
 // Whatever is done to accounts is done in a ledger too, which is written from NOTES.md.
 import random
 import server/scenarios { TestClient, anonymous, checkpoint, wait }
-import ./account { mailed_code, signed_in }
+import ./account
 import ./board
-import ./clinic { Clinic, open_clinic }
+import ./helpers/accounts { find_account, joined, mailed_code, signed_in }
+import ./helpers/clinic { Clinic, open_clinic }
 import ./main { play }
-import ./people { invited }
+import ./people
 import ./reset
 import ./roster
 import ./shifts
@@ -137,7 +138,7 @@ fn Ledger.write(edit self, errand: Errand) {
 data Office { clinic: Clinic, coordinator: TestClient, codes: Map<Address, Text> = Map() }
 
 fn run_all(errands: [Errand]) -> Ledger {
-  var office = Office { clinic: open_clinic(), coordinator: invited("Fay", :coordinator).0 }
+  var office = Office { clinic: open_clinic(), coordinator: joined("Fay", :coordinator) }
   var ledger = Ledger {}
   for errand in errands {
     wait(1h)
@@ -162,9 +163,14 @@ fn Office.run(edit self, errand: Errand) -> Bool {
     }
     :accept(address) =>
       anonymous().post_call(Server.reset.set_password(@codes.get(address) else "", "a-password"))
-    :delete(address) => admin.post_call(Server.people.withdraw(@account_id(address)))
-    :disable(address) => admin.post_call(Server.people.set_disabled(@account_id(address), true))
-    :enable(address) => admin.post_call(Server.people.set_disabled(@account_id(address), false))
+    :delete(address) | :disable(address) | :enable(address) => {
+      id = find_account(admin, address.name)?.id else "nobody"
+      if errand is :delete(_) {
+        admin.post_call(Server.people.withdraw(id))
+      } else {
+        admin.post_call(Server.people.set_disabled(id, errand is :disable(_)))
+      }
+    }
     :leave(name) => admin.post_call(Server.shifts.set_duty(@place_id(name), :former))
     :come_back(name) => admin.post_call(Server.shifts.set_duty(@place_id(name), :off))
   }
@@ -173,11 +179,6 @@ fn Office.run(edit self, errand: Errand) -> Bool {
   if reply.status() >= 400 { return false }
   if errand is :invite(_, _, address) { @codes[address] = mailed_code(address.name, since) }
   true
-}
-
-fn Office.account_id(self, address: Address) -> Text {
-  listed = @clinic.admin.send(Server.people.list())
-  listed.first_where(it => it.email == address.email())?.id else "nobody"
 }
 
 fn Office.place_id(self, name: Name) -> Text {

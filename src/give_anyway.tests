@@ -2,8 +2,8 @@
 import tasks
 import test_tabs { css }
 import server/scenarios { main_host, wait }
-import ./account { joined }
-import ./clinic { Clinic, open_clinic, open_clinic_at_ten, today_at }
+import ./helpers/accounts { joined }
+import ./helpers/clinic { Clinic, open_clinic, open_clinic_at_ten, today_at }
 import ./main { play }
 
 with scenarios

@@ -1,9 +1,9 @@
 import test_tabs { css }
 import server/saved_state
 import server/scenarios { wait }
-import ./account { joined }
 import ./board { headline, on_card, press_yours }
-import ./clinic { open_clinic }
+import ./helpers/accounts { joined }
+import ./helpers/clinic { open_clinic }
 import ./main { play }
 import ./state
 import ./topics

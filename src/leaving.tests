@@ -2,11 +2,12 @@
 import tasks
 import test_tabs { css }
 import server/scenarios { anonymous, becomes_true, checkpoint, wait }
-import ./account { joined, mailed_code }
+import ./account
 import ./board
-import ./clinic { open_small_clinic }
+import ./helpers/accounts { account_id, joined, mailed_code }
+import ./helpers/clinic { open_small_clinic }
 import ./main { play }
-import ./people { invited }
+import ./people
 import ./reset
 import ./shifts
 import ./work
@@ -19,8 +20,7 @@ fn can_sign_in(name: Str) -> Bool {
 
 test "someone who has left is shut out until they've come back and are enabled" {
   play(() => {
-    (clinic, (ann, account_id), (fay, _)) =
-      (open_small_clinic(), invited("Ann"), invited("Fay", :coordinator))
+    (clinic, ann, fay) = (open_small_clinic(), joined("Ann"), joined("Fay", :coordinator))
     clinic.check_in(7, ["Wages"])
     clinic.give(7, "Ann")
 
@@ -30,7 +30,7 @@ test "someone who has left is shut out until they've come back and are enabled" 
     expect ann.send(Server.board.show()) fails e and e.kind is :signed_out
     expect not can_sign_in("Ann")
 
-    enabling = Server.people.set_disabled(account_id, false)
+    enabling = Server.people.set_disabled(account_id(fay, "Ann"), false)
     expect fay.send(enabling) fails e and e.message.contains("come back")
     fay.send(Server.shifts.set_duty(clinic.id("Ann"), :off))
     expect not can_sign_in("Ann")
@@ -42,7 +42,7 @@ test "someone who has left is shut out until they've come back and are enabled" 
 test "the roster says first what leaving will do, and the leaver's screen then signs them out"
     with test_tabs {
   play(() => {
-    (clinic, (fay, _)) = (open_small_clinic(), invited("Fay", :coordinator))
+    (clinic, fay) = (open_small_clinic(), joined("Fay", :coordinator))
     clinic.check_in(7, ["Wages"])
     clinic.give(7, "Ann")
     (office, own) = (fay.open_tab("/volunteers"), joined("Ann").open_tab("/"))
@@ -105,8 +105,8 @@ test "someone who has left isn't mailed a way back in" {
 
 test "a coordinator can't say that an admin, an equal or they themselves have left" {
   play(() => {
-    (clinic, (fay, _), _) =
-      (open_small_clinic(), invited("Fay", :coordinator), invited("Gil", :coordinator))
+    (clinic, fay, _) =
+      (open_small_clinic(), joined("Fay", :coordinator), joined("Gil", :coordinator))
     for name in ["Admin", "Fay", "Gil"] {
       clinic.set_duty(name, :working)
       expect fay.send(Server.shifts.set_duty(clinic.id(name), :former)) fails e
@@ -123,11 +123,12 @@ test "a coordinator can't say that an admin, an equal or they themselves have le
 
 test "someone who is enabled just as they're marked as having left ends up shut out" {
   play(() => {
-    (clinic, (_, account_id)) = (open_small_clinic(), invited("Ann"))
-    clinic.admin.send(Server.people.set_disabled(account_id, true))
+    (clinic, _) = (open_small_clinic(), joined("Ann"))
+    id = account_id(clinic.admin, "Ann")
+    clinic.admin.send(Server.people.set_disabled(id, true))
     tries = [
       Server.shifts.set_duty(clinic.id("Ann"), :former),
-      Server.people.set_disabled(account_id, false),
+      Server.people.set_disabled(id, false),
     ]
     simulate(only: [], () => {
       replies = tasks.map_index(tries.size, i => clinic.admin.post_call(tries[i]))

@@ -4,11 +4,11 @@ import test_tabs { BrowserTab, css, open_blank_tab }
 import time
 import server/scenarios { anonymous, becomes_true, kill, move_clock, start, wait }
 import server/two_worlds
-import ./account { joined, sign_in_by_form, signed_in }
 import ./board
-import ./clinic { open_clinic, open_clinic_at_ten, server_time, set_clock, today_at }
+import ./helpers/accounts { account_id, joined, sign_in_by_form, signed_in }
+import ./helpers/clinic { open_clinic, open_clinic_at_ten, server_time, set_clock, today_at }
 import ./main { play }
-import ./people { invited }
+import ./people
 import ./roster
 import ./shifts
 
@@ -61,12 +61,13 @@ type WayOff = goes_home | has_left | is_disabled | day_ends
 
 test "every way of going off duty clears a leaving time" {
   play(() => {
-    (clinic, (_, account_id)) = (open_clinic_at_ten(), invited("Ann"))
+    (clinic, _) = (open_clinic_at_ten(), joined("Ann"))
     clinic.leaves("Ann", "22:00")
     match WayOff.all[each(0..WayOff.all.size)] {
       :goes_home => clinic.set_duty("Ann", :off)
       :has_left => clinic.set_duty("Ann", :former)
-      :is_disabled => clinic.admin.send(Server.people.set_disabled(account_id, true))
+      :is_disabled =>
+        clinic.admin.send(Server.people.set_disabled(account_id(clinic.admin, "Ann"), true))
       :day_ends => clinic.end_day()
     }
 
@@ -107,7 +108,7 @@ test "a visitor can't tell when anyone leaves" {
 
 test "of two coordinators who set one leaving time at once, one is told to look again" {
   play(() => {
-    (clinic, (fay, _)) = (open_clinic(), invited("Fay", :coordinator))
+    (clinic, fay) = (open_clinic(), joined("Fay", :coordinator))
     (clients, times) = ([copy clinic.admin, fay], [today_at("11:00"), today_at("12:00")])
     tries = times.map(at => clinic.leaving("Ann", at))
     simulate(only: [], () => {

@@ -1,7 +1,7 @@
 import test_tabs { css }
 import server/scenarios { kill, start }
-import ./account { joined }
-import ./clinic { open_clinic }
+import ./helpers/accounts { joined }
+import ./helpers/clinic { open_clinic }
 import ./main { play }
 
 with scenarios

@@ -1,6 +1,6 @@
 import test_tabs { css }
 import server/scenarios { wait }
-import ./clinic { open_clinic }
+import ./helpers/clinic { open_clinic }
 import ./main { play }
 
 with scenarios

@@ -2,10 +2,10 @@
 import tasks
 import test_tabs { css }
 import server/scenarios { anonymous, checkpoint, kill, start }
-import ./account { mailed_code, signed_in }
-import ./clinic { open_small_clinic }
+import ./helpers/accounts { account_id, joined, mailed_code, signed_in }
+import ./helpers/clinic { open_small_clinic }
 import ./main { play }
-import ./people { invited }
+import ./people
 import ./reset
 import ./roster
 
@@ -13,8 +13,8 @@ with scenarios
 
 test "a volunteer with a new address keeps her place, and can't review her own work" {
   play(() => {
-    (clinic, (_, old_id), (fay, _)) =
-      (open_small_clinic(), invited("Ann"), invited("Fay", :coordinator))
+    (clinic, _, fay) = (open_small_clinic(), joined("Ann"), joined("Fay", :coordinator))
+    old_id = account_id(clinic.admin, "Ann")
     clinic.check_in(7, ["Wages"])
     clinic.prepare(7, "Ann")
 
@@ -41,7 +41,7 @@ test "a volunteer with a new address keeps her place, and can't review her own w
 test "Accounts shows that the old account was replaced, and the new one has the invitation's role"
     with test_tabs {
   play(() => {
-    _ = invited("Ann", :admin)
+    _ = joined("Ann", :admin)
     tab = signed_in("admin").open_tab("/people")
     tab.click("Disable Ann@example.com")
     tab.type("Their name", "Ann")
@@ -60,8 +60,8 @@ test "Accounts shows that the old account was replaced, and the new one has the 
 
 test "the server's settings don't bring back a first admin's old account" {
   play(() => {
-    (fay, _) = invited("Fay", :admin)
-    old_id = copy fay.send(Server.people.list())[0].id
+    fay = joined("Fay", :admin)
+    old_id = account_id(fay, "admin")
     fay.send(Server.people.set_disabled(old_id, true))
     fay.send(Server.people.invite("Admin", "new@example.com", :admin))
     kill()
@@ -74,7 +74,8 @@ test "the server's settings don't bring back a first admin's old account" {
 
 test "of two new addresses and the old one, all let in at once, just one gets the place" {
   play(() => {
-    ((_, old_id), admin) = (invited("Ann"), signed_in("admin"))
+    (_, admin) = (joined("Ann"), signed_in("admin"))
+    old_id = account_id(admin, "Ann")
     admin.send(Server.people.set_disabled(old_id, true))
     tries = [
       Server.people.set_disabled(old_id, false),

@@ -1,11 +1,11 @@
 // A button that gives or takes a return changes whom it's for, just as it's pressed.
 import test_tabs { BrowserTab, css }
 import server/scenarios { becomes_true, wait }
-import ./clinic { Clinic, open_clinic_at_ten }
-import ./main { play }
-import ./people { invited }
-import ./work
 import ./board
+import ./helpers/accounts { joined }
+import ./helpers/clinic { Clinic, open_clinic_at_ten }
+import ./main { play }
+import ./work
 
 with scenarios
 
@@ -50,7 +50,7 @@ fn open_with(clinic: Clinic, button: Button) -> BrowserTab {
   clinic.check_in(1, ["Wages"])
   match button {
     :on_card => clinic.admin.open_tab("/")
-    :take => invited("Bo", :coordinator).0.open_tab("/")
+    :take => joined("Bo", :coordinator).open_tab("/")
     :in_banner => {
       clinic.train("Admin", ["Wages"])
       clinic.set_duty("Admin", :working)

@@ -1,9 +1,9 @@
 // A return must change hands, and nobody can take it yet.
 import test_tabs { css }
 import server/scenarios { becomes_true }
-import ./account { joined }
 import ./board { headline, on_card, press_yours }
-import ./clinic { Clinic, open_small_clinic }
+import ./helpers/accounts { joined }
+import ./helpers/clinic { Clinic, open_small_clinic }
 import ./main { play }
 import ./roster { Profile }
 

@@ -3,9 +3,9 @@ import calls { Seen }
 import tasks
 import test_tabs { BrowserTab, css }
 import server/scenarios { checkpoint, kill, start, wait }
-import ./account { joined }
 import ./board { on_card }
-import ./clinic { Clinic, open_small_clinic }
+import ./helpers/accounts { joined }
+import ./helpers/clinic { Clinic, open_small_clinic }
 import ./intake { Client, Earlier, Slip }
 import ./main { play }
 import ./work

@@ -3,7 +3,7 @@ import calls { Seen }
 import test_tabs { css }
 import server/scenarios { kill, start }
 import ./board
-import ./clinic { Clinic, open_clinic_at_ten, set_clock }
+import ./helpers/clinic { Clinic, open_clinic_at_ten, set_clock }
 import ./intake { Client, Earlier, Slip }
 import ./main { play }
 

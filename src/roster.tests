@@ -1,9 +1,9 @@
 import test_tabs { css }
 import server/scenarios { TestClient, checkpoint, kill, start, wait }
-import ./account { joined, signed_in }
-import ./clinic { open_clinic, open_small_clinic, renaming }
+import ./helpers/accounts { joined, signed_in }
+import ./helpers/clinic { open_clinic, open_small_clinic, renaming }
 import ./main { play }
-import ./people { invited }
+import ./people
 import ./topics
 
 with scenarios
@@ -17,7 +17,7 @@ test "someone on the roster keeps their place when they're invited" {
     admin = signed_in("admin")
     admin.send(Server.roster.add(Profile { name: "Ann" }))
     place = copy admin.send(Server.roster.list())[1].id
-    _ = (invited("ann"), invited("bo"))
+    _ = (joined("ann"), joined("bo"))
     expect names(admin) == ["Admin", "ann", "bo"]
     row = copy admin.send(Server.roster.list())[1]
     expect row.id == place and row.has_account
@@ -26,7 +26,7 @@ test "someone on the roster keeps their place when they're invited" {
 
 test "nobody is on the roster twice, or is given someone else's place" {
   play(() => {
-    (admin, _) = (signed_in("admin"), invited("ann"))
+    (admin, _) = (signed_in("admin"), joined("ann"))
     refusal = "ann is already on the roster. If this is someone else, add an initial."
     expect admin.send(Server.roster.add(Profile { name: " ANN" })) fails e and e.message == refusal
     expect admin.send(Server.people.invite("Ann", "other@example.com", :volunteer)) fails e
@@ -106,7 +106,7 @@ test "an invitation to the wrong address can be withdrawn and sent again" {
     admin.send(Server.people.invite("ann", "typo@example.com", :volunteer))
     mistake = admin.send(Server.people.list()).first_where(it => it.is_invited) else never
     admin.send(Server.people.withdraw(mistake.id))
-    expect names(invited("ann").0) == ["Admin", "ann"]
+    expect names(joined("ann")) == ["Admin", "ann"]
   })
 }
 
@@ -114,7 +114,7 @@ test "someone who is invited a second time still has one place" {
   play(() => {
     signed_in("admin").send(Server.people.invite("ann", "ann@example.com", :volunteer))
     wait(1h)
-    expect names(invited("ann").0) == ["Admin", "ann"]
+    expect names(joined("ann")) == ["Admin", "ann"]
   })
 }
 

@@ -1,9 +1,9 @@
 import test_tabs { css }
 import server/scenarios { wait }
-import ./account { joined }
-import ./clinic { open_clinic }
+import ./helpers/accounts { account_id, joined }
+import ./helpers/clinic { open_clinic }
 import ./main { play }
-import ./people { invited }
+import ./people
 
 with scenarios
 
@@ -95,10 +95,10 @@ test "the day isn't ended by a volunteer, or from a screen that's out of date" {
 
 test "someone whose account is disabled goes off duty, and gives up their return" {
   play(() => {
-    (clinic, (_, account_id)) = (open_clinic(), invited("Ann"))
+    (clinic, _) = (open_clinic(), joined("Ann"))
     clinic.check_in(1, ["Wages"])
     clinic.give(1, "Ann")
-    clinic.admin.send(Server.people.set_disabled(account_id, true))
+    clinic.admin.send(Server.people.set_disabled(account_id(clinic.admin, "Ann"), true))
     expect clinic.row("Ann").duty is :off and clinic.card(1).suggestion?.name == "Bo"
   })
 }

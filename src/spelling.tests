@@ -1,7 +1,7 @@
 import calls { Edit }
 import server/scenarios
-import ./account { signed_in }
-import ./clinic { renaming }
+import ./helpers/accounts { signed_in }
+import ./helpers/clinic { renaming }
 import ./main { play }
 import ./people
 import ./roster { Profile }

@@ -3,8 +3,8 @@ import calls { Edit }
 import test_tabs { BrowserTab, css }
 import server/scenarios { wait }
 import ../share/ticks { Ticks }
-import ./account { joined }
-import ./clinic { Clinic, open_clinic, open_clinic_at_ten, renaming }
+import ./helpers/accounts { joined }
+import ./helpers/clinic { Clinic, open_clinic, open_clinic_at_ten, renaming }
 import ./intake
 import ./main { play }
 import ./topics

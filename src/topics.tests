@@ -1,7 +1,7 @@
 import test_tabs { css }
 import server/scenarios { anonymous }
-import ./account { joined, signed_in }
-import ./clinic { open_clinic }
+import ./helpers/accounts { joined, signed_in }
+import ./helpers/clinic { open_clinic }
 import ./main { play }
 
 with scenarios

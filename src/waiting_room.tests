@@ -1,8 +1,8 @@
 import test_tabs { BoundingBox, BrowserTab, css, open_tab }
 import server/scenarios { anonymous, becomes_true }
 import server/two_worlds
-import ./account { joined }
-import ./clinic { open_clinic }
+import ./helpers/accounts { joined }
+import ./helpers/clinic { open_clinic }
 import ./intake { Slip }
 import ./main { play }
 import ./roster { Profile }

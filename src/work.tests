@@ -1,10 +1,10 @@
 import tasks
 import server/scenarios { anonymous, kill, start, wait }
-import ./account { joined }
-import ./clinic { Clinic, open_clinic }
-import ./main { play }
 import ./board
-import ./people { invited }
+import ./helpers/accounts { account_id, joined }
+import ./helpers/clinic { Clinic, open_clinic }
+import ./main { play }
+import ./people
 
 with scenarios
 
@@ -162,7 +162,10 @@ fn part_ann_from_ticket_1(clinic: Clinic, parting: Parting, is_review: Bool) {
     }
     :client_leaves => admin.send(Server.work.withdraw(seen))
     :goes_home => clinic.set_duty("Ann", :off)
-    :is_disabled => admin.send(Server.people.set_disabled(invited("Ann").1, true))
+    :is_disabled => {
+      _ = joined("Ann")
+      admin.send(Server.people.set_disabled(account_id(admin, "Ann"), true))
+    }
     :day_ends => clinic.end_day()
     :is_sent_back => admin.send(Server.work.send_back(seen))
     :gains_a_topic => _ = admin.send(clinic.amending(1, ["Wages", "Pension"]))

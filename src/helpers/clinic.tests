@@ -3,21 +3,21 @@ import calls { Edit, ExportCall, Seen }
 import time
 import time { TimeOfDay }
 import server/scenarios { TestClient, checkpoint, main_host, move_clock }
-import ../share/duty { Duty }
-import ../share/ticks { Ticks }
-import ./account { signed_in }
-import ./board
-import ./cards { Card, Version }
-import ./combining
-import ./details
-import ./intake { Slip }
-import ./lengths { Lengths }
-import ./roster { Profile, RosterRow }
-import ./shifts
-import ./tax_return { Ticket }
-import ./topics
-import ./volunteer { VolunteerName }
-import ./work
+import ../../share/duty { Duty }
+import ../../share/ticks { Ticks }
+import ../board
+import ../cards { Card, Version }
+import ../combining
+import ../details
+import ../intake { Slip }
+import ../lengths { Lengths }
+import ../roster { Profile, RosterRow }
+import ../shifts
+import ../tax_return { Ticket }
+import ../topics
+import ../volunteer { VolunteerName }
+import ../work
+import ./accounts { signed_in }
 
 pub data Clinic { admin: TestClient }
 
