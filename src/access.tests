@@ -8,7 +8,6 @@ import ./helpers/clinic { Clinic, open_clinic }
 import ./intake { Slip }
 import ./main { play }
 import ./people
-import ./roster { Profile }
 import ./shifts
 import ./topics
 import ./work
@@ -46,7 +45,7 @@ test "only a coordinator can tell what a volunteer's email address is" with scen
     )
 
     // The test can't work out the arguments for these writes by itself.
-    id = bo.send(Server.intake.check_in(Slip { ticket: 1, topics: clinic.topic_ids(["Wages"]) }))
+    id = bo.send(Server.intake.check_in(clinic.slip(1, ["Wages"])))
     bo.send(Server.work.withdraw(Seen.of(Version { id, revision: 1 })))
     bo.send(Server.work.reopen(Seen.of(Version { id, revision: 2 }), 1))
     _ = bo.send(clinic.amending(1, ["Pension"]))
@@ -87,12 +86,7 @@ fn set_up_users(name: Str) -> Customer {
   admin.send(Server.topics.add(name))
   clinic.train(name, [name])
   clinic.set_duty(name, :working)
-  admin.send(Server.roster.add(Profile {
-    name: "helper-{name}",
-    training: clinic.topic_ids([name]),
-  }))
-
-  clinic.set_duty("helper-{name}", :working)
+  clinic.add_volunteer("helper-{name}", [name])
   clinic.check_in(name.size, [name])
   user.send(Server.shifts.set_break(clinic.id(name), true))
   clinic.end_day()

@@ -1,18 +1,12 @@
 // These scenes read the board as people see it.
-import test_tabs { BrowserTab, css, open_blank_tab }
+import test_tabs { css, open_blank_tab }
 import server/scenarios { becomes_true, wait }
 import ./helpers/accounts { joined, sign_in_by_form, signed_in }
 import ./helpers/clinic { open_clinic }
+import ./helpers/screens { headline, lane, on_card, press_yours }
 import ./main { play }
-import ./work
 
 with scenarios
-
-fn lane(tab: BrowserTab, phase: Str) -> List<Text> { tab.texts(css(".phase-{phase} h3")) }
-
-pub fn on_card(tab: BrowserTab, ticket: Int, part: Str) -> List<Text> {
-  tab.texts(css("#ticket-{ticket} {part}"))
-}
 
 test "a new clinic's board says how to begin" with test_tabs {
   play(() => {
@@ -102,7 +96,7 @@ test "today's count leaves out clients who left, and starts again at the reader'
     for ticket in [1, 2] { clinic.check_in(ticket, ["Wages"]) }
     clinic.prepare(1, "Ann")
     clinic.review(1, "Bo")
-    clinic.admin.send(Server.work.withdraw(clinic.seen(2)))
+    clinic.withdraw(2)
     wait(16h)  // It's now 01:00 in London, and still the evening before in Chicago.
 
     (zone, done) = each(("America/Chicago", "1"), ("Europe/London", "0"))
@@ -115,9 +109,6 @@ test "today's count leaves out clients who left, and starts again at the reader'
 }
 
 // ## Its buttons
-
-pub fn headline(tab: BrowserTab) -> Text { tab.texts(css(".your-turn h2")).join("") }
-pub fn press_yours(tab: BrowserTab, label: Str) { tab.click(css(".your-turn button", text: label)) }
 
 test "each volunteer is told what to do next, until the return is done" with test_tabs {
   play(() => {

@@ -2,23 +2,15 @@
 import calls { Seen }
 import tasks
 import server/scenarios { anonymous, kill, start }
-import ./board
-import ./details { Details }
 import ./helpers/accounts { joined }
-import ./helpers/clinic { Clinic, open_clinic, open_clinic_at_ten, set_clock }
-import ./intake { Slip }
+import ./helpers/clinic { open_clinic, open_clinic_at_ten, set_clock }
+import ./intake
 import ./main { play }
 import ./topics
 import ./waiting_room
 import ./work
 
 with scenarios
-
-fn queue(clinic: Clinic) -> List<Int> {
-  clinic.admin.send(Server.board.show()).cards.map(it => Int(it.ticket))
-}
-
-fn shown(clinic: Clinic, id: Text) -> Details { clinic.admin.send(Server.details.show(id)) }
 
 // ## The kept return
 
@@ -38,7 +30,7 @@ test "the kept return gains the other's topics and the earlier place, even after
       start([])
     }
 
-    expect queue(clinic) == [3, 2] and clinic.card(3).topics == ["Wages", "Pension"]
+    expect clinic.queue() == [3, 2] and clinic.card(3).topics == ["Wages", "Pension"]
     expect clinic.card(3).suggestion?.name == "Bo" and clinic.card(2).suggestion?.name == "Ann"
     expect anonymous().send(Server.waiting_room.tickets()).map(it => it.ticket) == [3, 2]
     expect clinic.history(3)[1..] == ["Combined with ticket 1", "Added Wages"]
@@ -50,15 +42,15 @@ test "a place is kept if it's the earlier, is passed on, and is lost by reopenin
     clinic = open_clinic_at_ten()
     for ticket in 1..=5 { clinic.check_in(ticket, ["Wages"]) }
     clinic.combine(1, 3)
-    expect queue(clinic) == [1, 2, 4, 5]
+    expect clinic.queue() == [1, 2, 4, 5]
     clinic.combine(4, 1)
     clinic.combine(5, 4)
-    expect queue(clinic) == [5, 2]
+    expect clinic.queue() == [5, 2]
 
     id = clinic.card(5).version.id
     clinic.withdraw(5)
-    clinic.admin.send(Server.work.reopen(Seen.of(shown(clinic, id).card.version), 5))
-    expect queue(clinic) == [2, 5]
+    clinic.admin.send(Server.work.reopen(Seen.of(clinic.details(id).card.version), 5))
+    expect clinic.queue() == [2, 5]
   })
 }
 
@@ -137,7 +129,7 @@ test "a topic that's been retired isn't lost" {
     id = clinic.card(1).version.id
     clinic.withdraw(1)
     clinic.admin.send(Server.topics.set_retired(clinic.topic_ids(["Rental"])[0], true))
-    clinic.admin.send(Server.work.reopen(Seen.of(shown(clinic, id).card.version), 1))
+    clinic.admin.send(Server.work.reopen(Seen.of(clinic.details(id).card.version), 1))
     clinic.check_in(2, ["Wages"])
     clinic.combine(2, 1)
     expect clinic.card(2).topics == ["Wages", "Rental"]
@@ -149,7 +141,7 @@ test "a topic that's been retired isn't lost" {
 test "the other is closed for good, isn't done, and its number is free with no question" {
   play(() => {
     (clinic, wages) = (open_clinic_at_ten(), Text("Wages"))
-    slip = Slip { ticket: 1, topics: clinic.topic_ids([wages]) }
+    slip = clinic.slip(1, [wages])
 
     // The desk would ask about this earlier ticket 1, if it were still the last to be closed.
     clinic.check_in(1, [wages])
@@ -161,9 +153,9 @@ test "the other is closed for good, isn't done, and its number is free with no q
     clinic.prepare(1, "Ann")
     clinic.check_in(3, [wages])
     clinic.combine(3, 1)
-    other = shown(clinic, id)
+    other = clinic.details(id)
     expect other.card.phase is :combined and other.history.last()?.text == "Combined into ticket 3"
-    expect clinic.admin.send(Server.board.show()).lately_done.is_empty()
+    expect clinic.board().lately_done.is_empty()
 
     (seen, reason) = (Seen.of(other.card.version), "That return was combined into ticket 3.")
     expect clinic.admin.send(Server.work.reopen(seen, 9)) fails e and e.message == reason
@@ -171,7 +163,7 @@ test "the other is closed for good, isn't done, and its number is free with no q
       and e.message == reason
 
     expect clinic.admin.send(Server.intake.check_in(slip)) != id
-    expect clinic.card(1).preparers.is_empty() and shown(clinic, id) == other
+    expect clinic.card(1).preparers.is_empty() and clinic.details(id) == other
   })
 }
 
@@ -188,7 +180,7 @@ test "a refusal changes neither return" {
     clinic.prepare(4, "Ann")
     clinic.review(4, "Bo")
     clinic.combine(2, 5)
-    before = ids.map(id => shown(clinic, id))
+    before = ids.map(id => clinic.details(id))
 
     expect ann.send(clinic.combining(1, 2)) fails e and e.kind is :forbidden
     (one, closed) = (clinic.seen(1), Text("That return is already closed."))
@@ -204,7 +196,7 @@ test "a refusal changes neither return" {
       }
     }
 
-    expect ids.map(id => shown(clinic, id)) == before
+    expect ids.map(id => clinic.details(id)) == before
   })
 }
 
@@ -218,7 +210,7 @@ test "a coordinator can't send their own work back by combining, unless it gains
     clinic.prepare(1, "Admin")
     if each(true, false) { clinic.give(1, "Bo") }
     expect clinic.combine(1, 2) fails e and e.message.starts_with("You helped prepare ticket 1")
-    expect queue(clinic) == [1, 2, 3] and clinic.card(1).phase.is_prepared
+    expect clinic.queue() == [1, 2, 3] and clinic.card(1).phase.is_prepared
 
     (client, kept, other) =
       each((copy clinic.admin, 1, 3), (copy clinic.admin, 2, 1), (copy fay, 1, 2))
@@ -244,7 +236,7 @@ test "of two coordinators who combine with one ticket at once, one is refused" {
       expect replies.count(reply => reply.contains("Someone has just changed ticket")) == 1
     })
 
-    expect queue(clinic).size == 2 and queue(clinic).sum(it => clinic.card(it).topics.size) == 3
+    expect clinic.queue().size == 2 and clinic.queue().sum(it => clinic.card(it).topics.size) == 3
   })
 }
 
@@ -256,8 +248,8 @@ test "a crash leaves both returns changed or neither, and the call can be sent a
     (same_caller, call) =
       (clinic.admin.with_header("idempotency-key", "once"), clinic.combining(1, 2))
     _ = simulate(() => same_caller.post_call(call))
-    expect (queue(clinic) == [1]) == (clinic.card(1).topics == ["Wages", "Pension"])
+    expect (clinic.queue() == [1]) == (clinic.card(1).topics == ["Wages", "Pension"])
     same_caller.send(call)
-    expect queue(clinic) == [1] and clinic.history(1).size == 3
+    expect clinic.queue() == [1] and clinic.history(1).size == 3
   })
 }

@@ -1,9 +1,9 @@
 // Combining two tickets, as people see it.
 import test_tabs { BrowserTab, css }
 import server/scenarios { wait }
-import ./board { on_card }
 import ./helpers/accounts { joined }
 import ./helpers/clinic { open_clinic_at_ten }
+import ./helpers/screens { on_card }
 import ./main { play }
 
 with scenarios, test_tabs

@@ -3,13 +3,12 @@
 import calls { CallError, Edit, Seen }
 import server/scenarios { TestClient, anonymous, main_host, move_clock, wait }
 import ../share/ticks { Ticks }
-import ./board
 import ./cards { Card }
 import ./combining
 import ./details
 import ./helpers/accounts { account_id, joined, signed_in }
-import ./helpers/clinic { Clinic, server_time, ticks_between }
-import ./intake { Slip }
+import ./helpers/clinic { Clinic, board_for, server_time, ticks_between }
+import ./intake
 import ./lengths { Lengths }
 import ./main { play }
 import ./notepad { Action, Line, Move, Notepad, Person, Refusal, all_topics }
@@ -93,7 +92,7 @@ fn Day.moment(self, seconds: Int) -> Moment { @opened + 1s * seconds }
 fn Day.send(edit self, client: TestClient, action: Action) {
   match action {
     :check_in(ticket, names) => {
-      slip = Slip { ticket, topics: @clinic.topic_ids(names) }
+      slip = @clinic.slip(ticket, names)
       @return_ids.push(
         save_as_previewed(client, none, ticket, Ticks { ticked: slip.topics }, () => {
           client.send(Server.intake.check_in(slip))
@@ -102,7 +101,7 @@ fn Day.send(edit self, client: TestClient, action: Action) {
     }
     :check_in_again(ticket, names, is_same) => {
       asked = client.send(Server.intake.earlier(ticket)) else panic("the desk isn't asked")
-      (seen, slip) = (Seen.of(asked.version), Slip { ticket, topics: @clinic.topic_ids(names) })
+      (seen, slip) = (Seen.of(asked.version), @clinic.slip(ticket, names))
       id = client.send(
         Server.intake.check_in_again(seen, if is_same { :same } else { :different }, slip)
       )
@@ -121,7 +120,7 @@ fn Day.send(edit self, client: TestClient, action: Action) {
     :set_retired(name, is_retired) =>
       client.send(Server.topics.set_retired(@clinic.topic_ids([name])[0], is_retired))
     :end_day => {
-      on_duty = client.send(Server.board.show()).on_duty.map(it => copy it.id)
+      on_duty = board_for(client).on_duty.map(it => copy it.id)
       client.send(Server.shifts.end_day(Seen.of(on_duty)))
     }
     :set_leaving(name, leaves) => client.send(@clinic.leaving(name, leaves.map(at => @moment(at))))
@@ -186,7 +185,7 @@ fn combine_as_shown(client: TestClient, kept: Text, other: Text) {
 
 fn Day.compare_screens(self, viewer: Str) {
   (client, lines) = (@clients[@notepad.place(viewer)], @notepad.board(viewer))
-  expect client.send(Server.board.show()).cards.map(line_of) == lines
+  expect board_for(client).cards.map(line_of) == lines
   expect client.send(Server.roster.list()).map(it => (it.duty, it.leaving?.at))
     == @notepad.people.map(it => (it.duty, it.leaves.map(at => @moment(at))))
   expect anonymous().send(Server.waiting_room.tickets()).map(it => (it.ticket, it.phase))

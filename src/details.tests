@@ -1,7 +1,6 @@
 import calls { Seen }
 import test_tabs { css }
 import server/scenarios
-import ./board
 import ./helpers/accounts { joined }
 import ./helpers/clinic { open_clinic }
 import ./main { play }
@@ -37,7 +36,7 @@ test "a client who comes back keeps their history, and their preparer still can'
     clinic.give(7, "Bo")
     _ = clinic.admin.send(clinic.amending(7, ["Pension"]))
     id = clinic.card(7).version.id
-    clinic.admin.send(Server.work.withdraw(clinic.seen(7)))
+    clinic.withdraw(7)
 
     tab = joined("Ann").open_tab("/returns/{id}")
     tab.type("Today's ticket number", "8")
@@ -46,7 +45,7 @@ test "a client who comes back keeps their history, and their preparer still can'
     tab.type("Today's ticket number", "9")
     tab.click("Reopen")
 
-    expect clinic.admin.send(Server.board.show()).cards.map(it => Int(it.ticket)) == [8, 9]
+    expect clinic.queue() == [8, 9]
     clinic.set_duty("Di", :working)
     clinic.prepare(9, "Cy")
     expect clinic.give(9, "Bo") fails e and e.message.ends_with("They helped prepare it.")
@@ -97,7 +96,7 @@ test "the history says who had a return, even if a coordinator pressed the butto
     clinic.admin.send(Server.work.send_back(clinic.seen(7)))
     clinic.end_day()
 
-    history = copy clinic.admin.send(Server.details.show(clinic.card(7).version.id)).history
+    history = copy clinic.details(clinic.card(7).version.id).history
     expect history.all(entry => entry.recorded_by == "Admin")
     expect history[3..].map(entry => copy entry.text) == [
       "Bo began reviewing",

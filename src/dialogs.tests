@@ -1,28 +1,14 @@
 // Several people work on the same rows at once, so any dialog may be open when its row changes.
-// Add each new dialog to `Form`.
-import test_tabs { BrowserTab, css }
+// Add each new dialog to `Dialog`, in helpers/screens.tests.
+import test_tabs { css }
 import server/scenarios { wait }
 import ./helpers/accounts { joined }
 import ./helpers/clinic { Clinic, open_clinic }
+import ./helpers/screens { Dialog, open_dialog }
 import ./main { play }
 import ./topics
-import ./work
 
 with scenarios
-
-table Form       | field: Str                  | typed: Str | has_topics: Bool {
-  check_in       | "Ticket number"             | "12"       | true
-  amend_card     | "Ticket number"             | "12"       | true
-  amend_screen   | "Ticket number"             | "12"       | true
-  add_person     | "Their name"                | "12"       | true
-  edit_person    | "Their name"                | "12"       | true
-  rename_topic   | "Name"                      | "12"       | false
-  set_lengths    | "Minutes to prepare"        | "12"       | false
-  leave_board    | "Leaves at"                 | "12:00"    | false
-  leave_roster   | "Leaves at"                 | "12:00"    | false
-  combine_card   | "The other ticket's number" | "12"       | false
-  combine_screen | "The other ticket's number" | "12"       | false
-}
 
 type Interruption =
   | review_begins
@@ -36,10 +22,10 @@ type Interruption =
 test "a dialog keeps what was entered in it, whatever someone else does meanwhile" with test_tabs {
   set_time_limit(3m)
   play(() => {
-    (clinic, form) = (open_clinic(), Form.all[each(0..Form.all.size)])
+    (clinic, form) = (open_clinic(), Dialog.all[each(0..Dialog.all.size)])
     clinic.check_in(7, ["Wages"])
     clinic.prepare(7, "Ann")
-    tab = open_form(clinic, form)
+    tab = open_dialog(clinic, form, 7, "Ann")
     tab.type(form.field, form.typed)
     if form.has_topics { tab.click("Military") }
     ticks = tab.count(css("dialog input:checked"))
@@ -74,33 +60,11 @@ test "an open dialog's preview says so as soon as its topics can't be saved" wit
   })
 }
 
-fn open_form(clinic: Clinic, form: Form) -> BrowserTab {
-  (address, controls): (Text, List<Text>) = match form {
-    :check_in => ("/", ["Check in a ticket"])
-    :amend_card => ("/", ["More for ticket 7", "Change its topics"])
-    :amend_screen =>
-      ("/returns/{clinic.card(7).version.id}", ["More for ticket 7", "Change its topics"])
-    :combine_card => ("/", ["More for ticket 7", "Combine with another ticket"])
-    :combine_screen =>
-      ("/returns/{clinic.card(7).version.id}", ["More for ticket 7", "Combine with another ticket"])
-    :add_person => ("/volunteers", ["Add a volunteer"])
-    :edit_person => ("/volunteers", ["Change Ann", "Edit name and training"])
-    :rename_topic => ("/topics", ["Rename Military"])
-    :set_lengths => ("/volunteers", ["Change lengths"])
-    :leave_board => ("/", ["Ann's duty", "Set leaving time"])
-    :leave_roster => ("/volunteers", ["Change Ann", "Set leaving time"])
-  }
-
-  tab = clinic.admin.open_tab(address)
-  for control in controls { tab.click(control) }
-  tab
-}
-
 fn interrupt(clinic: Clinic, interruption: Interruption) {
   match interruption {
     :review_begins => clinic.give(7, "Bo")
     :return_is_approved => clinic.review(7, "Bo")
-    :client_leaves => clinic.admin.send(Server.work.withdraw(clinic.seen(7)))
+    :client_leaves => clinic.withdraw(7)
     :return_is_combined => {
       clinic.check_in(8, ["Wages"])
       clinic.combine(8, 7)

@@ -2,9 +2,8 @@
 import random
 import server/scenarios { TestClient, anonymous, checkpoint, wait }
 import ./account
-import ./board
 import ./helpers/accounts { find_account, joined, mailed_code, signed_in }
-import ./helpers/clinic { Clinic, open_clinic }
+import ./helpers/clinic { Clinic, board_for, open_clinic }
 import ./main { play }
 import ./people
 import ./reset
@@ -207,7 +206,7 @@ fn compare_accounts(clinic: Clinic, ledger: Ledger) {
       expect anonymous().send(Server.account.sign_in(address.email(), "a-password")) fails e
         and e.kind is :forbidden
     } else {
-      place = signed_in(address.name).send(Server.board.show()).viewer_id
+      place = board_for(signed_in(address.name)).viewer_id
       expect place == clinic.id(had.owner.name) and taken.add(place)
     }
   }

@@ -1,9 +1,9 @@
 import test_tabs { css }
 import server/saved_state
 import server/scenarios { wait }
-import ./board { headline, on_card, press_yours }
 import ./helpers/accounts { joined }
 import ./helpers/clinic { open_clinic }
+import ./helpers/screens { headline, on_card, press_yours }
 import ./main { play }
 import ./state
 import ./topics

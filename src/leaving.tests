@@ -3,9 +3,8 @@ import tasks
 import test_tabs { css }
 import server/scenarios { anonymous, becomes_true, checkpoint, wait }
 import ./account
-import ./board
 import ./helpers/accounts { account_id, joined, mailed_code }
-import ./helpers/clinic { open_small_clinic }
+import ./helpers/clinic { board_for, open_small_clinic }
 import ./main { play }
 import ./people
 import ./reset
@@ -27,7 +26,7 @@ test "someone who has left is shut out until they've come back and are enabled" 
     fay.send(Server.shifts.set_duty(clinic.id("Ann"), :former))
     expect clinic.card(7).phase is :waiting
     expect ann.send(Server.work.withdraw(clinic.seen(7))) fails e and e.kind is :signed_out
-    expect ann.send(Server.board.show()) fails e and e.kind is :signed_out
+    expect board_for(ann) fails e and e.kind is :signed_out
     expect not can_sign_in("Ann")
 
     enabling = Server.people.set_disabled(account_id(fay, "Ann"), false)
@@ -84,7 +83,7 @@ test "leaving ends an invitation's link for good" with test_tabs {
     tab.visit("/people")
     tab.click("Enable Bo@example.com")
     expect anonymous().send(accepting) fails e and e.kind is :invalid
-    expect joined("Bo").send(Server.board.show()).viewer_id == clinic.id("Bo")
+    expect board_for(joined("Bo")).viewer_id == clinic.id("Bo")
   })
 }
 

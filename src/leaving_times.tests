@@ -4,9 +4,10 @@ import test_tabs { BrowserTab, css, open_blank_tab }
 import time
 import server/scenarios { anonymous, becomes_true, kill, move_clock, start, wait }
 import server/two_worlds
-import ./board
 import ./helpers/accounts { account_id, joined, sign_in_by_form, signed_in }
-import ./helpers/clinic { open_clinic, open_clinic_at_ten, server_time, set_clock, today_at }
+import ./helpers/clinic {
+  board_for, open_clinic, open_clinic_at_ten, server_time, set_clock, today_at,
+}
 import ./main { play }
 import ./people
 import ./roster
@@ -82,7 +83,7 @@ test "someone is due to leave from their leaving time on, and stays on duty" {
     clinic.leaves("Ann", "10:30")
     for (of_day, is_due) in [("10:29:59", false), ("10:30", true), ("21:00", true)] {
       set_clock(of_day)
-      ann = bo.send(Server.board.show()).on_duty.first_where(it => it.name == "Ann") else never
+      ann = board_for(bo).on_duty.first_where(it => it.name == "Ann") else never
       expect ann.duty is :working and ann.leaving?.is_due == is_due
       expect clinic.row("Ann").leaving == ann.leaving
     }

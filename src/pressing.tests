@@ -1,7 +1,6 @@
 // A button that gives or takes a return changes whom it's for, just as it's pressed.
 import test_tabs { BrowserTab, css }
 import server/scenarios { becomes_true, wait }
-import ./board
 import ./helpers/accounts { joined }
 import ./helpers/clinic { Clinic, open_clinic_at_ten }
 import ./main { play }
@@ -156,12 +155,10 @@ test "a tap doesn't count on a card that has just taken the place of one for som
       until_suggested(tab, ["Bo"])
     }
 
-    (first, before) =
-      (if is_put_back { 1 } else { 2 }, clinic.admin.send(Server.board.show()).cards)
+    (first, before) = (if is_put_back { 1 } else { 2 }, clinic.board().cards)
     wait(100ms)
     tab.tap(css("#ticket-{first} .primary"))
-    expect clinic.admin.send(Server.board.show()).cards == before
-      and tab.is_visible(nothing_was_done)
+    expect clinic.board().cards == before and tab.is_visible(nothing_was_done)
   })
 }
 

@@ -1,11 +1,10 @@
 // A return must change hands, and nobody can take it yet.
 import test_tabs { css }
 import server/scenarios { becomes_true }
-import ./board { headline, on_card, press_yours }
 import ./helpers/accounts { joined }
-import ./helpers/clinic { Clinic, open_small_clinic }
+import ./helpers/clinic { Clinic, board_for, open_small_clinic }
+import ./helpers/screens { headline, on_card, press_yours }
 import ./main { play }
-import ./roster { Profile }
 
 with scenarios
 
@@ -43,12 +42,7 @@ type Relief = not_needed | free | busy | on_break | wanted_for_an_earlier_return
 // Di prepared ticket 7 if Ann is reviewing it, and otherwise waits to review it.
 fn clinic_where(relief: Relief, is_review: Bool) -> Clinic {
   clinic = open_small_clinic()
-  clinic.admin.send(Server.roster.add(Profile {
-    name: "Di",
-    training: clinic.topic_ids(["Wages"]),
-  }))
-
-  clinic.set_duty("Di", :working)
+  clinic.add_volunteer("Di", ["Wages"])
   clinic.set_duty("Cy", :off)
   if relief is :busy | :wanted_for_an_earlier_return { clinic.check_in(6, ["Wages"]) }
   clinic.check_in(7, ["Wages"])
@@ -96,7 +90,7 @@ test "whoever is held up by a return is told that it can go back, wherever it's 
     expect clinic.card(7).holder?.name == "Ann"
     if is_held_up {
       press_yours(tab, "Put it back")
-      queue = ann.send(Server.board.show()).cards.map(it => Int(it.ticket))
+      queue = board_for(ann).cards.map(it => Int(it.ticket))
       expect clinic.card(7).holder is none and queue.ends_with([7, 8])
     }
   })

@@ -3,10 +3,10 @@ import calls { Seen }
 import tasks
 import test_tabs { BrowserTab, css }
 import server/scenarios { checkpoint, kill, start, wait }
-import ./board { on_card }
 import ./helpers/accounts { joined }
 import ./helpers/clinic { Clinic, open_small_clinic }
-import ./intake { Client, Earlier, Slip }
+import ./helpers/screens { on_card }
+import ./intake { Client, Earlier }
 import ./main { play }
 import ./work
 
@@ -34,7 +34,7 @@ test "a returning client's first preparer doesn't review their return" with test
     clinic = after_a_client_left()
     wait(1h)
     tab = desk_checking_in(clinic, "Wages")
-    expect clinic.admin.send(Server.board.show()).cards.is_empty()
+    expect clinic.board().cards.is_empty()
     expect tab.texts(css(".question .badge")) == ["Wages"]
     expect tab.has_text(css(".question"), "taken off the board on Mar 1, 2027, 9:00")
 
@@ -95,11 +95,11 @@ test "neither choice is saved if the return was reopened meanwhile" with test_ta
     tab = desk_checking_in(clinic, "Pension")
     joined("Bo").send(Server.work.reopen(Seen.of(clinic.earlier().version), 8))
     wait(15s)
-    cards = clinic.admin.send(Server.board.show()).cards
+    cards = clinic.board().cards
 
     tab.click(each("Same client", "Different client"))
     expect tab.has_text(css("dialog"), "That return is already back on the board, as ticket 8.")
-    expect clinic.admin.send(Server.board.show()).cards == cards
+    expect clinic.board().cards == cards
   })
 }
 
@@ -107,7 +107,7 @@ test "the desk is asked again if the number has come and gone meanwhile" with te
   play(() => {
     clinic = after_a_client_left()
     tab = desk_checking_in(clinic, "Wages")
-    slip = Slip { ticket: 7, topics: clinic.topic_ids(["Wages", "Rental"]) }
+    slip = clinic.slip(7, ["Wages", "Rental"])
     seen = Seen.of(clinic.earlier().version)
     _ = clinic.admin.send(Server.intake.check_in_again(seen, each(Client.same, :different), slip))
     clinic.train("Bo", ["Wages", "Rental"])
@@ -145,7 +145,7 @@ test "the desk is asked for less than 12 hours, even after a restart" {
 test "the desk isn't asked if the number's last return was never started, or was approved" {
   play(() => {
     clinic = after_a_client_left()
-    slip = Slip { ticket: 7, topics: clinic.topic_ids(["Wages"]) }
+    slip = clinic.slip(7, ["Wages"])
     seen = Seen.of(clinic.earlier().version)
     _ = clinic.admin.send(Server.intake.check_in_again(seen, :different, slip))
     if each(false, true) {
@@ -163,7 +163,7 @@ test "the desk isn't asked if the number's last return was never started, or was
 test "of two desks that answer at once, one is refused" {
   play(() => {
     clinic = after_a_client_left()
-    slip = Slip { ticket: 7, topics: clinic.topic_ids(["Wages"]) }
+    slip = clinic.slip(7, ["Wages"])
     seen = Seen.of(clinic.earlier().version)
     tries = [(joined("Bo"), Client.same), (copy clinic.admin, each(Client.same, :different))]
     simulate(only: [], () => {
@@ -178,6 +178,6 @@ test "of two desks that answer at once, one is refused" {
       ) == 1
     })
 
-    expect clinic.admin.send(Server.board.show()).cards.size == 1
+    expect clinic.board().cards.size == 1
   })
 }

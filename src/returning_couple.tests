@@ -2,7 +2,6 @@
 import calls { Seen }
 import test_tabs { css }
 import server/scenarios { kill, start }
-import ./board
 import ./helpers/clinic { Clinic, open_clinic_at_ten, set_clock }
 import ./intake { Client, Earlier, Slip }
 import ./main { play }
@@ -77,7 +76,7 @@ test "a return is found through further combinings, and takes the typed number i
     clinic.answer(asked, :same)
     card = clinic.card(if is_in_use { 3 } else { 1 })
     expect card.version.id == id and card.preparers == ["Ann"]
-    expect clinic.admin.send(Server.board.show()).cards.size == (if is_in_use { 2 } else { 1 })
+    expect clinic.board().cards.size == (if is_in_use { 2 } else { 1 })
   })
 }
 
@@ -138,13 +137,13 @@ test "however tickets were combined, and whichever comes back, their preparer ca
 
     for shown in shown_at_the_desk {
       clinic.withdraw(open[0])
-      slip = Slip { ticket: 1 + shown % 4, topics: clinic.topic_ids(["Wages"]) }
+      slip = clinic.slip(1 + shown % 4, ["Wages"])
       _ = clinic.admin.send(Server.intake.check_in(slip)) catch e {
         asked = clinic.admin.send(Server.intake.earlier(slip.ticket)) else fail e
         _ = clinic.admin.send(Server.intake.check_in_again(Seen.of(asked.version), :same, slip))
       }
 
-      open = clinic.admin.send(Server.board.show()).cards.map(it => Int(it.ticket))
+      open = clinic.queue()
       clinic.prepare(open[0], "Bo")
       expect clinic.give(open[0], "Ann") fails e and e.message.ends_with("They helped prepare it.")
     }

@@ -52,12 +52,7 @@ test "each admin who is added by the server's settings has a name of their own" 
 test "a stray space in an invitation doesn't let someone review their own work" {
   play(() => {
     clinic = open_clinic()
-    clinic.admin.send(Server.roster.add(Profile {
-      name: "Ed Lee",
-      training: clinic.topic_ids(["Wages"]),
-    }))
-
-    clinic.set_duty("Ed Lee", :working)
+    clinic.add_volunteer("Ed Lee", ["Wages"])
     clinic.check_in(1, ["Wages"])
     clinic.prepare(1, "Ed Lee")
     place = clinic.id("Ed Lee")

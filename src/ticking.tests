@@ -5,6 +5,7 @@ import server/scenarios { wait }
 import ../share/ticks { Ticks }
 import ./helpers/accounts { joined }
 import ./helpers/clinic { Clinic, open_clinic, open_clinic_at_ten, renaming }
+import ./helpers/screens { Dialog, open_dialog }
 import ./intake
 import ./main { play }
 import ./topics
@@ -53,7 +54,7 @@ test "the preview and the refusals are about what would be saved" with test_tabs
   play(() => {
     clinic = open_clinic_at_ten()
     clinic.check_in(1, ["Wages", "Pension"])
-    tab = clinic.open_dialog(:topics)
+    tab = open_dialog(clinic, :amend_card, 1, "Bo")
     tab.click("Pension")
     expect tab.texts(css(".preview .next b")) == ["Ann"]
 
@@ -88,7 +89,7 @@ test "a box that someone else has ticked can be unticked" with test_tabs {
   play(() => {
     (clinic, form) = (open_clinic_at_ten(), each(Form.topics, :training))
     clinic.check_in(1, ["Wages", "Pension"])
-    tab = clinic.open_dialog(form)
+    tab = open_dialog(clinic, form.dialog, 1, "Bo")
     if each(false, true) { tab.click("Rental") }
     clinic.switch(form, ["Rental"])
     wait(3s)
@@ -102,10 +103,9 @@ test "someone else's new name or number stops a save only if the person typed on
   play(() => {
     (clinic, form) = (open_clinic_at_ten(), each(Form.topics, :training))
     clinic.check_in(1, ["Wages", "Pension"])
-    (tab, has_typed) = (clinic.open_dialog(form), each(false, true))
-    field = if form is :topics { "Ticket number" } else { "Their name" }
+    (tab, has_typed) = (open_dialog(clinic, form.dialog, 1, "Bo"), each(false, true))
     tab.click("Rental")
-    if has_typed { tab.type(field, "8") }
+    if has_typed { tab.type(form.dialog.field, "8") }
     _ = clinic.admin.send(Server.intake.amend(clinic.card(1).version.id, Ticks {}, Edit.of(1, 7)))
     _ = clinic.admin.send(renaming(clinic.row("Bo"), "7"))
     wait(3s)
@@ -130,7 +130,10 @@ test "someone else's new name or number stops a save only if the person typed on
 // ## Any boxes, at any time
 
 // Add any new dialog whose boxes stand for something that's saved.
-type Form = topics | training
+table Form | dialog: Dialog {
+  topics   | :amend_card
+  training | :edit_person
+}
 
 // What happens to one topic. Someone else may switch it before the person clicks its box, after
 // they have, and while their save is on its way.
@@ -149,7 +152,7 @@ test "a box that was changed is saved as it was left, and any other stays as it'
     clinic.check_in(1, ["Wages"])
     clinic.train("Bo", ["Wages"])
     clinic.switch(form, those(fates, it => it.is_there))
-    tab = clinic.open_dialog(form)
+    tab = open_dialog(clinic, form.dialog, 1, "Bo")
     clinic.switch(form, those(fates, it => it.before))
     wait(3s)
 
@@ -181,17 +184,6 @@ fn merged(saved: [Text], changed: [Text], wanted: [Text]) -> List<Text> {
 
 fn ticked(tab: BrowserTab) -> List<Text> {
   (["Wages"] + drawn_topics).filter(it => tab.is_checked(it))
-}
-
-fn Clinic.open_dialog(self, form: Form) -> BrowserTab {
-  (address, menu, item) = match form {
-    :topics => ("/", "More for ticket 1", "Change its topics")
-    :training => ("/volunteers", "Change Bo", "Edit name and training")
-  }
-
-  tab = @admin.open_tab(address)
-  for control in [menu, item] { tab.click(control) }
-  tab
 }
 
 fn Clinic.saved(self, form: Form) -> List<Text> {

@@ -1,9 +1,9 @@
 // What the board says once people have leaving times.
 import test_tabs { BrowserTab, css }
 import server/scenarios { becomes_true, main_host, wait }
-import ./board { on_card, press_yours }
 import ./helpers/accounts { joined }
 import ./helpers/clinic { open_clinic_at_ten, set_clock, today_at }
+import ./helpers/screens { on_card, press_yours }
 import ./lengths { Lengths }
 import ./main { play }
 import ./work

@@ -5,7 +5,6 @@ import ./helpers/accounts { joined }
 import ./helpers/clinic { open_clinic }
 import ./intake { Slip }
 import ./main { play }
-import ./roster { Profile }
 
 with scenarios
 
@@ -101,12 +100,7 @@ test "all three columns can be full at once" with test_tabs {
   play(() => {
     clinic = open_clinic()
     for i in 0..40 {
-      clinic.admin.send(Server.roster.add(Profile {
-        name: "V{i}",
-        training: clinic.topic_ids(["Wages"]),
-      }))
-
-      clinic.set_duty("V{i}", :working)
+      clinic.add_volunteer("V{i}", ["Wages"])
       for ticket in [1000000 + i, 2000000 + i, 3000000 + i] { clinic.check_in(ticket, ["Wages"]) }
       clinic.prepare(3000000 + i, "Ann")
       clinic.give(2000000 + i, "V{i}")

@@ -1,8 +1,7 @@
 import tasks
 import server/scenarios { anonymous, kill, start, wait }
-import ./board
 import ./helpers/accounts { account_id, joined }
-import ./helpers/clinic { Clinic, open_clinic }
+import ./helpers/clinic { Clinic, board_for, open_clinic }
 import ./main { play }
 import ./people
 
@@ -17,7 +16,7 @@ test "two volunteers prepare and review a return between them" {
     expect clinic.card(1).suggestion?.name == "Bo"
     bo.send(clinic.giving(1, "Bo"))
     bo.send(Server.work.approve(clinic.seen(1)))
-    shown = ann.send(Server.board.show())
+    shown = board_for(ann)
     expect shown.cards.is_empty() and shown.lately_done.size == 1
   })
 }
@@ -194,7 +193,7 @@ test "a volunteer can't touch someone else's return or give one out, and nor can
     clinic.check_in(1, ["Wages"])
     expect bo.send(clinic.giving(1, "Ann")) fails e and e.kind is :forbidden
     clinic.give(1, "Ann")
-    expect bo.send(Server.board.show()).cards[0].may.is_empty()
+    expect board_for(bo).cards[0].may.is_empty()
     seen = clinic.seen(1)
     for call in [
       clinic.giving(1, "Bo"),

@@ -5,10 +5,10 @@ import time { TimeOfDay }
 import server/scenarios { TestClient, checkpoint, main_host, move_clock }
 import ../../share/duty { Duty }
 import ../../share/ticks { Ticks }
-import ../board
+import ../board { Board }
 import ../cards { Card, Version }
 import ../combining
-import ../details
+import ../details { Details }
 import ../intake { Slip }
 import ../lengths { Lengths }
 import ../roster { Profile, RosterRow }
@@ -21,38 +21,35 @@ import ./accounts { signed_in }
 
 pub data Clinic { admin: TestClient }
 
-// Each volunteer has one more topic than the last, and all but Di are on duty. They have no
-// accounts until a scene calls `joined`.
-pub fn open_clinic() -> Clinic {
+// ## Opening it
+
+// Each volunteer is trained in that many of the topics, from the first. They have no accounts until
+// a scene calls `joined`.
+fn clinic_of(topic_names: [Text], volunteers: [(Text, Int, Duty)]) -> Clinic {
   clinic = Clinic { admin: signed_in("admin") }
-  names: List<Text> = ["Wages", "Pension", "Business", "Military"]
-  for name in names { clinic.admin.send(Server.topics.add(name)) }
-
-  // They're added out of order, so that taking the first on the roster gives the wrong answer.
-  for (name, breadth) in [("Cy", 3), ("Ann", 1), ("Di", 4), ("Bo", 2)] {
-    clinic.admin.send(Server.roster.add(Profile {
-      name,
-      training: clinic.topic_ids(names[..breadth]),
-    }))
-
-    if name != "Di" { clinic.set_duty(name, :working) }
+  for name in topic_names { clinic.admin.send(Server.topics.add(name)) }
+  for (name, breadth, duty) in volunteers {
+    clinic.add_volunteer(name, topic_names[..breadth], duty)
   }
 
   clinic
 }
 
-// Ann and Bo are equals, Cy is trained in everything, and all three are on duty.
-pub fn open_small_clinic() -> Clinic {
-  clinic = Clinic { admin: signed_in("admin") }
-  names: List<Text> = ["Wages", "Pension", "Rental"]
-  for name in names { clinic.admin.send(Server.topics.add(name)) }
-  for (name, breadth) in [("Ann", 1), ("Bo", 1), ("Cy", 3)] {
-    training = clinic.topic_ids(names[..breadth])
-    clinic.admin.send(Server.roster.add(Profile { name, training }))
-    clinic.set_duty(name, :working)
-  }
+// Ann, Bo, Cy and Di each have one more topic than the last. They're added out of order, so that
+// taking the first on the roster gives the wrong answer.
+pub fn open_clinic() -> Clinic {
+  clinic_of(
+    ["Wages", "Pension", "Business", "Military"],
+    [("Cy", 3, :working), ("Ann", 1, :working), ("Di", 4, :off), ("Bo", 2, :working)],
+  )
+}
 
-  clinic
+// Ann and Bo are equals, and Cy is trained in everything.
+pub fn open_small_clinic() -> Clinic {
+  clinic_of(
+    ["Wages", "Pension", "Rental"],
+    [("Ann", 1, :working), ("Bo", 1, :working), ("Cy", 3, :working)],
+  )
 }
 
 // Ann knows Wages, Bo also Pension, and Cy also Rental. All three are on duty, and the server's
@@ -65,6 +62,8 @@ pub fn open_clinic_at_ten() -> Clinic {
   clinic
 }
 
+// ## Its clock
+
 pub fn server_time() -> Moment { Moment.from_ms(checkpoint().at) }
 
 pub fn today_at(of_day: Str) -> Moment {
@@ -73,8 +72,15 @@ pub fn today_at(of_day: Str) -> Moment {
 
 pub fn set_clock(of_day: Str) { move_clock(today_at(of_day) - server_time()) }
 
+// ## Its topics and volunteers
+
 pub fn Clinic.topic_ids(self, names: [Text]) -> List<Text> {
   @admin.send(Server.topics.list()).filter(it => names.has(it.name)).map(it => copy it.id)
+}
+
+pub fn Clinic.add_volunteer(self, name: Str, topic_names: [Text], duty: Duty = :working) {
+  @admin.send(Server.roster.add(Profile { name, training: @topic_ids(topic_names) }))
+  if duty is not :off { @set_duty(name, duty) }
 }
 
 pub fn Clinic.row(self, name: Str) -> RosterRow {
@@ -120,13 +126,27 @@ pub fn renaming(row: RosterRow, name: VolunteerName) -> ExportCall<VolunteerName
   Server.roster.update(row.id, Ticks {}, Edit.of(row.profile.name, name))
 }
 
-pub fn Clinic.check_in(self, ticket: Int, topic_names: [Text]) {
-  _ = @admin.send(Server.intake.check_in(Slip { ticket, topics: @topic_ids(topic_names) }))
-}
+// ## Its returns
+
+pub fn board_for(client: TestClient) -> Board { client.send(Server.board.show()) }
+
+pub fn Clinic.board(self) -> Board { board_for(@admin) }
+
+// The open tickets, in the board's order.
+pub fn Clinic.queue(self) -> List<Int> { @board().cards.map(it => Int(it.ticket)) }
 
 pub fn Clinic.card(self, ticket: Int) -> Card {
-  shown = @admin.send(Server.board.show())
-  copy (shown.cards.first_where(it => it.ticket == ticket) else panic("not on the board"))
+  copy (@board().cards.first_where(it => it.ticket == ticket) else panic("not on the board"))
+}
+
+pub fn Clinic.details(self, id: Text) -> Details { @admin.send(Server.details.show(id)) }
+
+pub fn Clinic.slip(self, ticket: Int, topic_names: [Text]) -> Slip {
+  Slip { ticket, topics: @topic_ids(topic_names) }
+}
+
+pub fn Clinic.check_in(self, ticket: Int, topic_names: [Text]) {
+  _ = @admin.send(Server.intake.check_in(@slip(ticket, topic_names)))
 }
 
 pub fn Clinic.seen(self, ticket: Int) -> Seen<Version> { Seen.of(@card(ticket).version) }
@@ -140,7 +160,7 @@ pub fn Clinic.giving_anyway(self, ticket: Int, name: Str) -> ExportCall<()> {
 }
 
 pub fn Clinic.history(self, ticket: Int) -> List<Text> {
-  @admin.send(Server.details.show(@card(ticket).version.id)).history.map(it => copy it.text)
+  @details(@card(ticket).version.id).history.map(it => copy it.text)
 }
 
 pub fn Clinic.amending(self, ticket: Int, topic_names: [Text]) -> ExportCall<Ticket> {
@@ -170,6 +190,6 @@ pub fn Clinic.combining(self, kept: Int, other: Int) -> ExportCall<()> {
 pub fn Clinic.combine(self, kept: Int, other: Int) { @admin.send(@combining(kept, other)) }
 
 pub fn Clinic.end_day(self) {
-  on_duty = @admin.send(Server.board.show()).on_duty.map(it => copy it.id)
+  on_duty = @board().on_duty.map(it => copy it.id)
   @admin.send(Server.shifts.end_day(Seen.of(on_duty)))
 }
