@@ -147,8 +147,7 @@ test "the other is closed for good, isn't done, and its number is free with no q
     clinic.check_in(1, [wages])
     clinic.give(1, "Ann")
     clinic.withdraw(1)
-    earlier = clinic.admin.send(Server.intake.earlier(1)) else never
-    id = clinic.admin.send(Server.intake.check_in_again(Seen.of(earlier.version), :different, slip))
+    id = clinic.admin.send(clinic.answering(clinic.question(1), :different))
 
     clinic.prepare(1, "Ann")
     clinic.check_in(3, [wages])

@@ -4,9 +4,9 @@ import tasks
 import test_tabs { BrowserTab, css }
 import server/scenarios { checkpoint, kill, start, wait }
 import ./helpers/accounts { joined }
-import ./helpers/clinic { Clinic, open_small_clinic }
+import ./helpers/clinic { Clinic, open_clinic_at_ten, open_small_clinic, set_clock }
 import ./helpers/screens { on_card }
-import ./intake { Client, Earlier }
+import ./intake { Client }
 import ./main { play }
 import ./work
 
@@ -21,10 +21,10 @@ fn after_a_client_left() -> Clinic {
   clinic
 }
 
-fn desk_checking_in(clinic: Clinic, topic: Str) -> BrowserTab {
+fn desk_checking_in(clinic: Clinic, ticket: Int, topic: Str) -> BrowserTab {
   tab = clinic.admin.open_tab("/")
   tab.click("Check in a ticket")
-  tab.type("Ticket number", "7")
+  tab.type("Ticket number", "{ticket}")
   for control in [topic, "Check in"] { tab.click(control) }
   tab
 }
@@ -33,7 +33,7 @@ test "a returning client's first preparer doesn't review their return" with test
   play(() => {
     clinic = after_a_client_left()
     wait(1h)
-    tab = desk_checking_in(clinic, "Wages")
+    tab = desk_checking_in(clinic, 7, "Wages")
     expect clinic.board().cards.is_empty()
     expect tab.texts(css(".question .badge")) == ["Wages"]
     expect tab.has_text(css(".question"), "taken off the board on Mar 1, 2027, 9:00")
@@ -59,7 +59,7 @@ test "the same client keeps their topics and gains those ticked, and a different
       ("Same client", ["Wages", "Pension"], ["Ann"], 2),
       ("Different client", ["Pension"], [], 3),
     )
-    tab = desk_checking_in(clinic, "Pension")
+    tab = desk_checking_in(clinic, 7, "Pension")
     tab.click(choice)
     expect tab.texts(css(".phase-waiting h3")) == ["Ticket 3", "Ticket 7"]
     expect clinic.card(7).topics == topics and clinic.card(7).preparers == preparers
@@ -74,7 +74,7 @@ test "the same client keeps their topics and gains those ticked, and a different
 test "Enter doesn't choose for the desk, and another number isn't asked about" with test_tabs {
   play(() => {
     clinic = after_a_client_left()
-    tab = desk_checking_in(clinic, "Wages")
+    tab = desk_checking_in(clinic, 7, "Wages")
     tab.press_in("Ticket number", "enter")
     expect tab.is_visible("Same client") and tab.count(css(".ticket")) == 0
 
@@ -85,15 +85,11 @@ test "Enter doesn't choose for the desk, and another number isn't asked about" w
   })
 }
 
-fn Clinic.earlier(self) -> Earlier {
-  @admin.send(Server.intake.earlier(7)) else panic("not asked")
-}
-
 test "neither choice is saved if the return was reopened meanwhile" with test_tabs {
   play(() => {
     clinic = after_a_client_left()
-    tab = desk_checking_in(clinic, "Pension")
-    joined("Bo").send(Server.work.reopen(Seen.of(clinic.earlier().version), 8))
+    tab = desk_checking_in(clinic, 7, "Pension")
+    joined("Bo").send(Server.work.reopen(Seen.of(clinic.question(7).version), 8))
     wait(15s)
     cards = clinic.board().cards
 
@@ -106,10 +102,9 @@ test "neither choice is saved if the return was reopened meanwhile" with test_ta
 test "the desk is asked again if the number has come and gone meanwhile" with test_tabs {
   play(() => {
     clinic = after_a_client_left()
-    tab = desk_checking_in(clinic, "Wages")
-    slip = clinic.slip(7, ["Wages", "Rental"])
-    seen = Seen.of(clinic.earlier().version)
-    _ = clinic.admin.send(Server.intake.check_in_again(seen, each(Client.same, :different), slip))
+    tab = desk_checking_in(clinic, 7, "Wages")
+    client = each(Client.same, :different)
+    _ = clinic.admin.send(clinic.answering(clinic.question(7), client, ["Wages", "Rental"]))
     clinic.train("Bo", ["Wages", "Rental"])
     clinic.give(7, "Bo")
     clinic.withdraw(7)
@@ -128,7 +123,7 @@ fn wait_until(time: Moment) { wait(Duration.from_ms(time.ms() - checkpoint().at)
 test "the desk is asked for less than 12 hours, even after a restart" {
   play(() => {
     clinic = after_a_client_left()
-    left_at = clinic.earlier().taken_off
+    left_at = clinic.question(7).taken_off
     if each(false, true) {
       kill()
       start([])
@@ -145,9 +140,7 @@ test "the desk is asked for less than 12 hours, even after a restart" {
 test "the desk isn't asked if the number's last return was never started, or was approved" {
   play(() => {
     clinic = after_a_client_left()
-    slip = clinic.slip(7, ["Wages"])
-    seen = Seen.of(clinic.earlier().version)
-    _ = clinic.admin.send(Server.intake.check_in_again(seen, :different, slip))
+    clinic.answer(clinic.question(7), :different)
     if each(false, true) {
       clinic.withdraw(7)
     } else {
@@ -163,14 +156,13 @@ test "the desk isn't asked if the number's last return was never started, or was
 test "of two desks that answer at once, one is refused" {
   play(() => {
     clinic = after_a_client_left()
-    slip = clinic.slip(7, ["Wages"])
-    seen = Seen.of(clinic.earlier().version)
-    tries = [(joined("Bo"), Client.same), (copy clinic.admin, each(Client.same, :different))]
+    asked = clinic.question(7)
+    tries = [
+      (joined("Bo"), clinic.answering(asked, :same)),
+      (copy clinic.admin, clinic.answering(asked, each(Client.same, :different))),
+    ]
     simulate(only: [], () => {
-      replies = tasks.map_index(tries.size, i => {
-        tries[i].0.post_call(Server.intake.check_in_again(seen, tries[i].1, slip))
-      })
-
+      replies = tasks.map_index(tries.size, i => tries[i].0.post_call(tries[i].1))
       expect replies.count(reply => reply.status() == 200) == 1
       expect replies.count(
         reply => reply.contains("That return is already back")
@@ -179,5 +171,137 @@ test "of two desks that answer at once, one is refused" {
     })
 
     expect clinic.board().cards.size == 1
+  })
+}
+
+// ## A couple whose tickets were combined
+// They leave, and come back with any one of their numbers.
+
+test "a couple who come back with the other ticket aren't reviewed by their first preparer"
+    with test_tabs {
+  play(() => {
+    clinic = open_clinic_at_ten()
+    for ticket in [1, 2] { clinic.check_in(ticket, ["Wages"]) }
+    clinic.give(1, "Ann")
+    clinic.combine(1, 2)
+    clinic.withdraw(1)
+
+    tab = desk_checking_in(clinic, 2, "Wages")
+    expect tab.texts(css(".ticket h3")) == []
+    expect tab.has_text(css(".question"), "Is the client who had ticket 2 back?")
+    expect tab.has_text(css(".question"), "It was combined into ticket 1.")
+
+    if each(true, false) {
+      tab.click("Same client")
+      expect tab.texts(css(".phase-waiting h3")) == ["Ticket 1"]
+      clinic.prepare(1, "Bo")
+      expect clinic.card(1).suggestion?.name == "Cy"
+      expect clinic.give(1, "Ann") fails e and e.message.ends_with("They helped prepare it.")
+    } else {
+      tab.click("Different client")
+      expect tab.texts(css(".ticket h3")) == ["Ticket 2"] and clinic.card(2).preparers.is_empty()
+    }
+  })
+}
+
+// Ticket 3 is combined into 2, and 2 into 1.
+fn after_two_combinings(is_started: Bool = true) -> Clinic {
+  clinic = open_clinic_at_ten()
+  for ticket in [1, 2, 3] { clinic.check_in(ticket, ["Wages"]) }
+  if is_started { clinic.give(3, "Ann") }
+  clinic.combine(2, 3)
+  clinic.combine(1, 2)
+  clinic
+}
+
+test "a return is found through further combinings, and takes the typed number if its own is in use" {
+  play(() => {
+    clinic = after_two_combinings()
+    id = copy clinic.card(1).version.id
+    clinic.withdraw(1)
+    if each(false, true) {
+      kill()
+      start([])
+    }
+
+    is_in_use = each(false, true)
+    if is_in_use { clinic.answer(clinic.question(1), :different) }
+    asked = clinic.question(3)
+    expect asked.typed == 3 and asked.ticket == 1
+
+    clinic.answer(asked, :same)
+    card = clinic.card(if is_in_use { 3 } else { 1 })
+    expect card.version.id == id and card.preparers == ["Ann"]
+    expect clinic.board().cards.size == (if is_in_use { 2 } else { 1 })
+  })
+}
+
+type Unasked = left_long_ago | has_not_left | was_not_started | was_approved
+
+test "a combined ticket isn't asked about unless its return was started, and has just been left" {
+  play(() => {
+    reason = Unasked.all[each(0..Unasked.all.size)]
+    clinic = after_two_combinings(is_started: reason is not :was_not_started)
+    match reason {
+      :left_long_ago => {
+        clinic.withdraw(1)
+        set_clock("21:59")
+        expect clinic.question(3).ticket == 1
+        set_clock("22:00")
+      }
+      :has_not_left => {}
+      :was_not_started => clinic.withdraw(1)
+      :was_approved => {
+        clinic.prepare(1, "Bo")
+        clinic.review(1, "Cy")
+      }
+    }
+
+    clinic.check_in(3, ["Wages"])
+    expect clinic.card(3).preparers.is_empty()
+  })
+}
+
+test "a couple who are asked about at two desks get their return back once" {
+  play(() => {
+    clinic = after_two_combinings()
+    clinic.withdraw(1)
+    (first, second) = (clinic.question(2), clinic.question(3))
+    clinic.answer(first, :same)
+    expect clinic.answer(second, each(Client.same, :different)) fails e
+      and e.message == "That return is already back on the board, as ticket 1."
+  })
+}
+
+// This doesn't go by the rule for when the desk is asked. The desk just answers truthfully if it
+// is.
+test "however tickets were combined, and whichever comes back, their preparer can't review" (
+  combinings: [(u8, u8); 3],
+  started: u8,
+  shown_at_the_desk: [u8; 2],
+) {
+  set_time_limit(2m)
+  play(() => {
+    clinic = open_clinic_at_ten()
+    var open: List<Int> = [1, 2, 3, 4]
+    for ticket in open { clinic.check_in(ticket, ["Wages"]) }
+    clinic.give(1 + started % 4, "Ann")
+    for (kept, other) in combinings {
+      closed = open.remove(other % open.size)
+      clinic.combine(open[kept % open.size], closed)
+    }
+
+    for shown in shown_at_the_desk {
+      clinic.withdraw(open[0])
+      slip = clinic.slip(1 + shown % 4, ["Wages"])
+      _ = clinic.admin.send(Server.intake.check_in(slip)) catch e {
+        asked = clinic.admin.send(Server.intake.earlier(slip.ticket)) else fail e
+        clinic.answer(asked, :same)
+      }
+
+      open = clinic.queue()
+      clinic.prepare(open[0], "Bo")
+      expect clinic.give(open[0], "Ann") fails e and e.message.ends_with("They helped prepare it.")
+    }
   })
 }

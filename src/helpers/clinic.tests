@@ -9,11 +9,11 @@ import ../board { Board }
 import ../cards { Card, Version }
 import ../combining
 import ../details { Details }
-import ../intake { Slip }
+import ../intake { Client, Earlier, Slip }
 import ../lengths { Lengths }
 import ../roster { Profile, RosterRow }
 import ../shifts
-import ../tax_return { Ticket }
+import ../tax_return { ReturnId, Ticket }
 import ../topics
 import ../volunteer { VolunteerName }
 import ../work
@@ -147,6 +147,20 @@ pub fn Clinic.slip(self, ticket: Int, topic_names: [Text]) -> Slip {
 
 pub fn Clinic.check_in(self, ticket: Int, topic_names: [Text]) {
   _ = @admin.send(Server.intake.check_in(@slip(ticket, topic_names)))
+}
+
+// A check-in with this number is refused, and this is what the desk is then asked.
+pub fn Clinic.question(self, ticket: Int) -> Earlier {
+  expect @check_in(ticket, ["Wages"]) fails e and e.code == "may_be_back"
+  @admin.send(Server.intake.earlier(ticket)) else panic("not asked")
+}
+
+pub fn Clinic.answering(self, asked: Earlier, client: Client, topic_names: [Text] = ["Wages"]) -> ExportCall<ReturnId> {
+  Server.intake.check_in_again(Seen.of(asked.version), client, @slip(asked.typed, topic_names))
+}
+
+pub fn Clinic.answer(self, asked: Earlier, client: Client) {
+  _ = @admin.send(@answering(asked, client))
 }
 
 pub fn Clinic.seen(self, ticket: Int) -> Seen<Version> { Seen.of(@card(ticket).version) }

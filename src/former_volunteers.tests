@@ -1,4 +1,4 @@
-// A volunteer leaves the clinic.
+// A volunteer leaves the clinic for good, or comes back to it.
 import tasks
 import test_tabs { css }
 import server/scenarios { anonymous, becomes_true, checkpoint, wait }
