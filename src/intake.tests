@@ -2,8 +2,8 @@ import test_tabs { css }
 import server/saved_state
 import server/scenarios { wait }
 import ./helpers/accounts { joined }
-import ./helpers/clinic { open_clinic }
-import ./helpers/screens { headline, on_card, press_yours }
+import ./helpers/clinic { open_clinic, open_clinic_at_ten }
+import ./helpers/screens { headline, lane, on_card, open_dialog, press_yours }
 import ./main { play }
 import ./state
 import ./topics
@@ -20,6 +20,19 @@ test "a return needs a ticket of its own, and a real topic" {
     personal = Slip { ticket: 2, topics: ["Jane Doe"] }
     expect clinic.admin.send(Server.intake.check_in(personal)) fails e
       and e.message == "There's no such topic."
+  })
+}
+
+test "a number's leading zeros don't count" with test_tabs {
+  play(() => {
+    tab = open_clinic_at_ten().admin.open_tab("/")
+    for typed in ["007", "7"] {
+      tab.click("Check in a ticket")
+      tab.type("Ticket number", typed)
+      for control in ["Wages", "Check in"] { tab.click(control) }
+      expect lane(tab, "waiting") == ["Ticket 7"]
+      expect tab.is_visible("Ticket 7 is already on the board.") == (typed == "7")
+    }
   })
 }
 
@@ -86,6 +99,43 @@ test "a mistyped number can be corrected, but not to one that's in use" with tes
     tab.type("Ticket number", "2")
     tab.click("Save")
     expect tab.texts(css(".ticket h3")) == ["Ticket 1", "Ticket 2"]
+  })
+}
+
+test "a new number and new topics are saved together, or not at all" with test_tabs {
+  play(() => {
+    clinic = open_clinic_at_ten()
+    for ticket in [1, 2] { clinic.check_in(ticket, ["Wages"]) }
+    tab = open_dialog(clinic, :amend_card, 1)
+    for topic in ["Wages", "Pension"] { tab.click(topic) }
+    tab.type("Ticket number", "2")
+    tab.click("Save")
+    expect tab.is_visible("Ticket 2 is already on the board.")
+      and clinic.card(1).topics == ["Wages"]
+
+    tab.type("Ticket number", "3")
+    tab.click("Save")
+    expect clinic.history(3)
+      == ["Checked in with Wages", "Renumbered from ticket 1", "Took off Wages", "Added Pension"]
+  })
+}
+
+test "a save that changes nothing, or just the number, leaves a review as it is" with test_tabs {
+  play(() => {
+    clinic = open_clinic_at_ten()
+    clinic.check_in(1, ["Wages"])
+    clinic.prepare(1, "Ann")
+    clinic.give(1, "Bo")
+    before = clinic.history(1)
+    tab = open_dialog(clinic, :amend_card, 1)
+    tab.click("Save")
+    expect tab.count(css("dialog")) == 0 and clinic.history(1) == before
+
+    for control in ["More for ticket 1", "Change its topics"] { tab.click(control) }
+    tab.type("Ticket number", "4")
+    tab.click("Save")
+    expect clinic.card(4).phase is :reviewing and clinic.card(4).holder?.name == "Bo"
+    expect clinic.history(4) == before + ["Renumbered from ticket 1"]
   })
 }
 

@@ -177,13 +177,19 @@ test "of two desks that answer at once, one is refused" {
 // ## A couple whose tickets were combined
 // They leave, and come back with any one of their numbers.
 
+// Ann is preparing ticket 1, which is kept and combined with 2.
+fn after_one_combining() -> Clinic {
+  clinic = open_clinic_at_ten()
+  for ticket in [1, 2] { clinic.check_in(ticket, ["Wages"]) }
+  clinic.give(1, "Ann")
+  clinic.combine(1, 2)
+  clinic
+}
+
 test "a couple who come back with the other ticket aren't reviewed by their first preparer"
     with test_tabs {
   play(() => {
-    clinic = open_clinic_at_ten()
-    for ticket in [1, 2] { clinic.check_in(ticket, ["Wages"]) }
-    clinic.give(1, "Ann")
-    clinic.combine(1, 2)
+    clinic = after_one_combining()
     clinic.withdraw(1)
 
     tab = desk_checking_in(clinic, 2, "Wages")
@@ -270,6 +276,38 @@ test "a couple who are asked about at two desks get their return back once" {
     clinic.answer(first, :same)
     expect clinic.answer(second, each(Client.same, :different)) fails e
       and e.message == "That return is already back on the board, as ticket 1."
+  })
+}
+
+test "a couple aren't recognized by a number that another client has closed since" {
+  play(() => {
+    clinic = after_one_combining()
+    clinic.check_in(2, ["Wages"])
+    clinic.withdraw(2)
+    clinic.withdraw(1)
+    clinic.check_in(2, ["Wages"])
+    expect clinic.card(2).preparers.is_empty() and clinic.question(1).ticket == 1
+  })
+}
+
+test "a couple whose return was renumbered are recognized by the combined number, not the old one"
+    with test_tabs {
+  play(() => {
+    clinic = after_one_combining()
+    _ = clinic.admin.send(clinic.renumbering(1, 5))
+    clinic.withdraw(5)
+    expect clinic.admin.send(Server.intake.earlier(1)) is none
+
+    tab = desk_checking_in(clinic, 2, "Wages")
+    expect tab.has_text(css(".question"), "Is the client who had ticket 2 back?")
+    expect tab.has_text(css(".question"), "It was combined into ticket 5.")
+    tab.click("Same client")
+    expect clinic.queue() == [5] and clinic.card(5).preparers == ["Ann"]
+    tab.visit("/returns?filter=phase:combined")
+    expect tab.texts(css("tbody a")) == ["Ticket 2", "Combined into ticket 1"]
+
+    clinic.check_in(1, ["Wages"])
+    expect clinic.card(1).preparers.is_empty()
   })
 }
 

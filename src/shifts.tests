@@ -1,7 +1,7 @@
 import test_tabs { css }
 import server/scenarios { wait }
 import ./helpers/accounts { account_id, joined }
-import ./helpers/clinic { open_clinic }
+import ./helpers/clinic { open_clinic, open_clinic_at_ten }
 import ./main { play }
 import ./people
 
@@ -48,6 +48,19 @@ test "a coordinator is warned before a volunteer who is needed goes home" with t
     clinic.set_duty("Bo", :off)
     expect clinic.card(1).shortage
       == "Ann could prepare it, but nobody else on duty could review it. Trained but off duty: Bo, Di."
+  })
+}
+
+test "the warning lists every return that those who are left couldn't finish" with test_tabs {
+  play(() => {
+    clinic = open_clinic_at_ten()
+    for ticket in [1, 2, 3] { clinic.check_in(ticket, ["Pension"]) }
+    clinic.give(2, "Bo")
+    tab = clinic.admin.open_tab("/")
+    for control in ["Bo's duty", "Is going home"] { tab.click(control) }
+    expect tab.is_visible(
+      "Ticket 2 will go back in the queue. Those who are left won't be able to finish tickets 1, 2 and 3."
+    )
   })
 }
 

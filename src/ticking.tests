@@ -2,11 +2,9 @@
 import calls { Edit }
 import test_tabs { BrowserTab, css }
 import server/scenarios { wait }
-import ../share/ticks { Ticks }
 import ./helpers/accounts { joined }
 import ./helpers/clinic { Clinic, open_clinic, open_clinic_at_ten, renaming }
 import ./helpers/screens { Dialog, open_dialog }
-import ./intake
 import ./main { play }
 import ./topics
 
@@ -54,7 +52,7 @@ test "the preview and the refusals are about what would be saved" with test_tabs
   play(() => {
     clinic = open_clinic_at_ten()
     clinic.check_in(1, ["Wages", "Pension"])
-    tab = open_dialog(clinic, :amend_card, 1, "Bo")
+    tab = open_dialog(clinic, :amend_card, 1)
     tab.click("Pension")
     expect tab.texts(css(".preview .next b")) == ["Ann"]
 
@@ -89,7 +87,7 @@ test "a box that someone else has ticked can be unticked" with test_tabs {
   play(() => {
     (clinic, form) = (open_clinic_at_ten(), each(Form.topics, :training))
     clinic.check_in(1, ["Wages", "Pension"])
-    tab = open_dialog(clinic, form.dialog, 1, "Bo")
+    tab = open_dialog(clinic, form.dialog, 1)
     if each(false, true) { tab.click("Rental") }
     clinic.switch(form, ["Rental"])
     wait(3s)
@@ -103,10 +101,10 @@ test "someone else's new name or number stops a save only if the person typed on
   play(() => {
     (clinic, form) = (open_clinic_at_ten(), each(Form.topics, :training))
     clinic.check_in(1, ["Wages", "Pension"])
-    (tab, has_typed) = (open_dialog(clinic, form.dialog, 1, "Bo"), each(false, true))
+    (tab, has_typed) = (open_dialog(clinic, form.dialog, 1), each(false, true))
     tab.click("Rental")
     if has_typed { tab.type(form.dialog.field, "8") }
-    _ = clinic.admin.send(Server.intake.amend(clinic.card(1).version.id, Ticks {}, Edit.of(1, 7)))
+    _ = clinic.admin.send(clinic.renumbering(1, 7))
     _ = clinic.admin.send(renaming(clinic.row("Bo"), "7"))
     wait(3s)
 
@@ -152,7 +150,7 @@ test "a box that was changed is saved as it was left, and any other stays as it'
     clinic.check_in(1, ["Wages"])
     clinic.train("Bo", ["Wages"])
     clinic.switch(form, those(fates, it => it.is_there))
-    tab = open_dialog(clinic, form.dialog, 1, "Bo")
+    tab = open_dialog(clinic, form.dialog, 1)
     clinic.switch(form, those(fates, it => it.before))
     wait(3s)
 

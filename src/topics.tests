@@ -53,6 +53,18 @@ test "the usual topics are added once, and only by a coordinator" {
   })
 }
 
+test "the usual topics leave one that's already there as it is, even if it's retired" {
+  play(() => {
+    admin = signed_in("admin")
+    admin.send(Server.topics.add("wages"))
+    admin.send(Server.topics.set_retired(admin.send(Server.topics.list())[0].id, true))
+    admin.send(Server.topics.add_usual())
+    listed = admin.send(Server.topics.list())
+    expect listed.size == 10 and listed[0].name == "wages" and listed[0].is_retired
+    expect not listed.any(it => it.name == "Wages")
+  })
+}
+
 test "each topic shows whether those on duty can cover it" with test_tabs {
   play(() => {
     clinic = open_clinic()

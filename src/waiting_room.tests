@@ -2,7 +2,7 @@ import test_tabs { BoundingBox, BrowserTab, css, open_tab }
 import server/scenarios { anonymous, becomes_true }
 import server/two_worlds
 import ./helpers/accounts { joined }
-import ./helpers/clinic { open_clinic }
+import ./helpers/clinic { open_clinic, open_clinic_at_ten }
 import ./intake { Slip }
 import ./main { play }
 
@@ -91,6 +91,21 @@ test "however many tickets there are, of whatever lengths, none runs off a wall 
       tab.scroll_by(css("h1"), 0.0, 100000.0)
       expect tab.bounding_box(css("li:last-child")).y < F64(height)
       expect tab.bounding_boxes(css("li")).all(it => it.x + it.width <= F64(width))
+    }
+  })
+}
+
+test "a screen counts as a wall from 900 by 500 pixels" with test_tabs {
+  play(() => {
+    (clinic, tickets) = (open_clinic_at_ten(), List.filled_by(40, i => 4820101 + i))
+    for ticket in tickets { clinic.check_in(ticket, ["Wages"]) }
+    tab = open_tab("/waiting-room")
+    tab.resize(900, 500)
+    check_column(tab, ".phase-waiting", tickets)
+    expect tab.texts(css("li")).size == 36 and tab.texts(css(".more")) == ["and 4 more"]
+    for (width, height) in [(899, 500), (900, 499)] {
+      tab.resize(width, height)
+      expect tab.texts(css("li")).size == 40 and tab.texts(css(".more")) == []
     }
   })
 }

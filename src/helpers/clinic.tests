@@ -183,6 +183,10 @@ pub fn Clinic.amending(self, ticket: Int, topic_names: [Text]) -> ExportCall<Tic
   Server.intake.amend(card.version.id, ticks, Edit.of(card.ticket, card.ticket))
 }
 
+pub fn Clinic.renumbering(self, ticket: Int, to: Int) -> ExportCall<Ticket> {
+  Server.intake.amend(@card(ticket).version.id, Ticks {}, Edit.of(ticket, to))
+}
+
 pub fn Clinic.give(self, ticket: Int, name: Str) { @admin.send(@giving(ticket, name)) }
 
 pub fn Clinic.prepare(self, ticket: Int, name: Str) {

@@ -33,7 +33,7 @@ pub table Dialog | field: Str                  | typed: Str | has_topics: Bool {
 }
 
 // The admin opens it. If it's about a return or a volunteer, that's this `ticket` or `name`.
-pub fn open_dialog(clinic: Clinic, dialog: Dialog, ticket: Int, name: Str) -> BrowserTab {
+pub fn open_dialog(clinic: Clinic, dialog: Dialog, ticket: Int, name: Str = "Bo") -> BrowserTab {
   (address, controls): (Text, List<Text>) = match dialog {
     :check_in => ("/", ["Check in a ticket"])
     :amend_card => ("/", ["More for ticket {ticket}", "Change its topics"])
