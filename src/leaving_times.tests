@@ -5,7 +5,9 @@ import time
 import server/scenarios { anonymous, becomes_true, kill, move_clock, start, wait }
 import server/two_worlds
 import ./helpers/accounts { account_id, joined, sign_in_by_form, signed_in }
-import ./helpers/clinic { board_for, open_clinic, open_clinic_at_ten, server_time, set_clock, today_at }
+import ./helpers/clinic {
+  board_for, open_clinic, open_clinic_at_ten, server_time, set_clock, today_at,
+}
 import ./main { play }
 import ./people
 import ./roster

@@ -1,6 +1,8 @@
 // What the claims about the board and its dialogs mean, worded from SPEC.md and NOTES.md. These
-// read only fields. If one called the code that it judges, a slip there would change the claim too.
+// read only fields and saved rows. If one called the code that it judges, a slip there would change
+// the claim too.
 import ./matching { Floor }
+import ./state { State }
 import ./tax_return { Return }
 import ./topic { TopicId }
 import ./volunteer { Volunteer }
@@ -223,6 +225,33 @@ pub spec fn is_right(
       choice is some(person) and not goes_before(floor, work, other, person)
     }
   }
+}
+
+// ## A client who may be back
+
+// The last return that was closed with this number, or one that it went into by any number of
+// combinings, had been started, and its client has just left.
+pub spec fn may_be_back(db: State, ticket: Int, now: Moment) -> Bool {
+  any last: Return {
+    is_last_closed(db, ticket, last) and any combinings: Int {
+      after_combinings(db, last, combinings) is some(left)
+        and left.stage is :withdrawn
+        and left.preparers.size > 0
+        and now - left.since < 12h
+    }
+  }
+}
+
+spec fn is_last_closed(db: State, ticket: Int, work: Return) -> Bool {
+  db.was_closed_as(ticket, work) and every other: Return {
+    if db.was_closed_as(ticket, other) { other == work or other.since < work.since }
+  }
+}
+
+pub spec fn after_combinings(db: State, work: Return, count: Int) -> Return? {
+  if count <= 0 { return work }
+  :combined(into, _) = work.stage else return none
+  after_combinings(db, try db.saved_return(into), count - 1)
 }
 
 // ## Saving a dialog

@@ -1,14 +1,12 @@
 // A client leaves before their return is done, and their number is checked in again.
-import calls { Seen }
 import tasks
 import test_tabs { BrowserTab, css }
+import server/saved_state
 import server/scenarios { checkpoint, kill, start, wait }
 import ./helpers/accounts { joined }
 import ./helpers/clinic { Clinic, open_clinic_at_ten, open_small_clinic, set_clock }
 import ./helpers/screens { on_card }
-import ./intake { Client }
 import ./main { play }
-import ./work
 
 with scenarios
 
@@ -135,6 +133,18 @@ test "the desk is asked for less than 12 hours, even after a restart" {
     clinic.check_in(7, ["Wages"])
     expect clinic.card(7).preparers.is_empty()
   })
+}
+
+// A scene's requests take time, so it can't hit the very moment.
+test "a client who left exactly 12 hours ago isn't asked about" {
+  var db = state.sample_state()
+  stamp = Stamp { at: Moment.epoch(), by: "ann" }
+  started = Return("1", 7, ["wages"], stamp).given_to("ann", stamp)
+  db.save_return(started.moved(:withdrawn, :withdrawn, stamp))
+
+  viewer = db.actor(saved_state.fake_tx("ann", stamp.at))
+  expect return_to_ask_about(db, viewer, 7, stamp.at + 12h - 1ms) is not none
+  expect return_to_ask_about(db, viewer, 7, stamp.at + 12h) is none
 }
 
 test "the desk isn't asked if the number's last return was never started, or was approved" {

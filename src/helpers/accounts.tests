@@ -1,7 +1,9 @@
 // Where scenes get their users. Each has the address NAME@example.com and the password
 // "a-password".
 import test_tabs { BrowserTab }
-import server/scenarios { Checkpoint, TestClient, anonymous, as_user, becomes_true, checkpoint, last_as_reply }
+import server/scenarios {
+  Checkpoint, TestClient, anonymous, as_user, becomes_true, checkpoint, last_as_reply,
+}
 import ../account
 import ../people { Person }
 import ../reset

@@ -155,7 +155,12 @@ pub fn Clinic.question(self, ticket: Int) -> Earlier {
   @admin.send(Server.intake.earlier(ticket)) else panic("not asked")
 }
 
-pub fn Clinic.answering(self, asked: Earlier, client: Client, topic_names: [Text] = ["Wages"]) -> ExportCall<ReturnId> {
+pub fn Clinic.answering(
+  self,
+  asked: Earlier,
+  client: Client,
+  topic_names: [Text] = ["Wages"],
+) -> ExportCall<ReturnId> {
   Server.intake.check_in_again(Seen.of(asked.version), client, @slip(asked.typed, topic_names))
 }
 
