@@ -7,28 +7,41 @@ pub type Preview = saved_as(Card) | refused(reason: Text)
 // What would come of saving these ticks. With no `id`, that's for a new return.
 export query preview(user: User, db: State, now: Now, id: ReturnId?, ticks: Ticks) -> Preview {
   desk = Desk(db, db.viewer(user))
-  card = card_after(db, desk, to_the_ms(now), id, ticks) catch e { return :refused(e.message) }
+  card = match id {
+    none => card_of_new(db, desk, to_the_ms(now), ticks)
+    some(saved_id) => card_of_amended(db, desk, to_the_ms(now), saved_id, ticks)
+  } catch e {
+    return :refused(e.message)
+  }
+
   :saved_as(card)
 }
 
-fn card_after(db: State, take desk: Desk, now: Moment, id: ReturnId?, ticks: Ticks) -> Card {
-  stamp = Stamp { at: now, by: desk.viewer.id }
-  saved_id = id else {
-    added = Return("", 1, checked_topics(db, desk.viewer, ticks.ticked, []), stamp)
-    desk.floor.returns.push(added)
-    return desk.card_for(added, now)
-  }
+// A return needs an id and a number, and this one has neither yet. No saved return has this id, so
+// it's not mistaken for one. The number changes no answer, and the dialog doesn't show it.
+const unsaved_id = ""
+const unsaved_ticket = 1
 
-  saved = return_to_amend(db, desk.viewer, saved_id)
+// It joins the back of the queue, so those ahead of it get their volunteers first.
+fn card_of_new(db: State, take desk: Desk, now: Moment, ticks: Ticks) -> Card {
+  topics = checked_topics(db, desk.viewer, ticks.ticked, [])
+  added = Return(unsaved_id, unsaved_ticket, topics, Stamp { at: now, by: desk.viewer.id })
+  desk.floor.returns.push(added)
+  desk.card_for(added, now)
+}
+
+fn card_of_amended(db: State, take desk: Desk, now: Moment, id: Str, ticks: Ticks) -> Card {
+  saved = return_to_amend(db, desk.viewer, id)
+  stamp = Stamp { at: now, by: desk.viewer.id }
   changed = with_topics(db, desk.viewer, saved, ticks.over(saved.topics), stamp)
 
   // A reviewer who would lose the return would then be the last to have worked.
   if saved.stage.holder() is some(holder) and changed.stage.holder() != holder {
-    desk.floor.last_worked[holder] = stamp.at
+    desk.floor.last_worked[holder] = now
   }
 
-  position = desk.floor.returns.find_where(it => it.id == saved_id)
-    else panic("every open return is on the floor")
+  position =
+    desk.floor.returns.find_where(it => it.id == id) else panic("every open return is on the floor")
   desk.floor.returns[position] = changed
   desk.card_for(changed, now)
 }

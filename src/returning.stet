@@ -1,6 +1,8 @@
 // Recognizing a client who has come back, and acting on the desk's answer about them.
 part of intake
 
+// ## Asking the desk
+
 const time_to_come_back = 12h
 
 // If its client is back, a new return would forget who mustn't review it.
@@ -50,6 +52,8 @@ export query earlier(user: User, db: State, now: Now, ticket: Ticket) -> Earlier
   }
 }
 
+// ## Its answer
+
 pub type Client = same | different
 
 // A check-in with the desk's answer about the earlier return that it has `seen`.
@@ -61,26 +65,12 @@ export mutation check_in_again(
   slip: Slip,
 ) -> ReturnId {
   actor = db.actor(tx)
-  saved = db.tax_return(actor, seen.value.id)
-  message: Text = if saved.stage.is_open() {
-    "That return is already back on the board, as ticket {saved.ticket}."
-  } else {
-    "Someone has just changed that return. Press Check in to take another look."
-  }
-
-  seen.check_unchanged(Version(saved), message: message)
-  check_is_not_combined(saved)
-  if return_left_behind(db, actor, slip.ticket)?.id != saved.id {
-    fail calls.invalid("There's a later ticket {slip.ticket}. Press Check in to take another look.")
-  }
-
+  left = return_asked_about(db, actor, seen, slip.ticket)
   stamp = Stamp { at: tx.now, by: actor.id }
   match client {
     :same => {
-      ticket = if db.is_ticket_free(saved.id, saved.ticket) { saved.ticket } else { slip.ticket }
-      queued = reopened(db, actor, saved, ticket, stamp)
-      db.save_return(with_topics(db, actor, queued, saved.topics + slip.topics, stamp))
-      saved.id
+      db.save_return(resumed(db, actor, left, slip, stamp))
+      left.id
     }
     :different => {
       id = tx.new_id()
@@ -88,4 +78,33 @@ export mutation check_in_again(
       id
     }
   }
+}
+
+// An answer counts only while the question stands. That's so even if the 12 hours have run out.
+fn return_asked_about(db: State, actor: Viewer, seen: Seen<Version>, typed: Ticket) -> Return {
+  saved = db.tax_return(actor, seen.value.id)
+  seen.check_unchanged(Version(saved), message: how_it_changed(saved))
+  check_is_not_combined(saved)
+  if return_left_behind(db, actor, typed)?.id != saved.id {
+    fail calls.invalid("There's a later ticket {typed}. {ask_again}")
+  }
+
+  saved
+}
+
+const ask_again = "Press Check in to take another look."
+
+fn how_it_changed(saved: Return) -> Text {
+  if saved.stage.is_open() {
+    "That return is already back on the board, as ticket {saved.ticket}."
+  } else {
+    "Someone has just changed that return. {ask_again}"
+  }
+}
+
+// It gets its own number back if that's free, and gains any further topics that were ticked.
+fn resumed(db: State, actor: Viewer, left: Return, slip: Slip, stamp: Stamp) -> Return {
+  ticket = if db.is_ticket_free(left.id, left.ticket) { left.ticket } else { slip.ticket }
+  queued = reopened(db, actor, left, ticket, stamp)
+  with_topics(db, actor, queued, left.topics + slip.topics, stamp)
 }
