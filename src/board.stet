@@ -1,7 +1,7 @@
 // The work board: every open return, and everyone on duty.
 import server/backend { Now, User }
 import ../share/duty { Duty }
-import ./cards { Card, Desk }
+import ./cards { Card, Snapshot }
 import ./state { State }
 import ./timing { to_the_ms }
 import ./volunteer { Leaving, VolunteerId }
@@ -20,8 +20,8 @@ pub data Board {
 const longest_day = 25h
 
 export query show(user: User, db: State, now: Now) -> Board {
-  desk = Desk(db, db.viewer(user))
-  on_duty = desk.floor.volunteers.filter(it => it.duty.is_on).map(it => OnDuty {
+  snapshot = Snapshot(db, db.viewer(user))
+  on_duty = snapshot.floor.volunteers.filter(it => it.duty.is_on).map(it => OnDuty {
     id: it.id,
     name: it.name,
     duty: it.duty,
@@ -30,10 +30,10 @@ export query show(user: User, db: State, now: Now) -> Board {
   })
 
   Board {
-    viewer_id: desk.viewer.id,
-    is_coordinator: desk.viewer.is_coordinator,
-    cards: desk.cards(to_the_ms(now)),
+    viewer_id: snapshot.viewer.id,
+    is_coordinator: snapshot.viewer.is_coordinator,
+    cards: snapshot.cards(to_the_ms(now)),
     on_duty,
-    lately_done: db.times_done(desk.viewer, now - longest_day),
+    lately_done: db.times_done(snapshot.viewer, now - longest_day),
   }
 }

@@ -75,6 +75,14 @@ test "the board shows each return in its lane, in the order that they arrived" w
   })
 }
 
+test "a stuck card's reason is sent by the name that earlier pages know" {
+  play(() => {
+    clinic = open_clinic()
+    clinic.check_in(1, ["Military"])
+    expect clinic.admin.post("/_calls/board/show", "\{}").contains(`"shortage":"Nobody on duty`)
+  })
+}
+
 test "the longest wait counts a wait for review, but not time spent with a volunteer"
     with test_tabs {
   play(() => {

@@ -1,4 +1,5 @@
 // A return as the page shows it.
+import json { Json }
 import ../share/phase { Phase }
 import ./hold_ups
 import ./matching { Floor, could_review }
@@ -44,21 +45,24 @@ pub data Card {
   suggestion: Named?,
   waits_for: List<Text>,  // who has time to take it, if none of them can be suggested yet
   reviewers: List<Text>,  // who could review it, apart from the suggestion
-  shortage: Text?,
+  why_stuck: Text?,  // if nobody on duty may take it, even once they're free
   too_soon: List<Leaver>,        // who leaves too soon, if it's short of time
   cut_off_at: Moment?,           // when its holder leaves, if that's before it's expected to end
   lost_reviewers: List<Leaver>,  // who could review it, if none of them stays long enough
   may: List<Step>,
 }
 
-// What the board is drawn from.
-pub data Desk { viewer: Viewer, floor: Floor, topics: List<Topic> }
+// A page that's already open knows the field by its old name.
+Card is Json { why_stuck as "shortage" }
 
-pub fn Desk.new(db: State, take viewer: Viewer) -> Desk {
-  Desk { floor: db.floor(viewer), topics: db.all_topics(viewer), viewer }
+// What cards are drawn from: the clinic at one moment, and who is looking.
+pub data Snapshot { viewer: Viewer, floor: Floor, topics: List<Topic> }
+
+pub fn Snapshot.new(db: State, take viewer: Viewer) -> Snapshot {
+  Snapshot { floor: db.floor(viewer), topics: db.all_topics(viewer), viewer }
 }
 
-pub fn Desk.cards(self, now: Moment) -> List<Card> {
+pub fn Snapshot.cards(self, now: Moment) -> List<Card> {
   claim result.size == @floor.returns.size
   claim every i, card in result { @is_truthful(@floor.returns[i], now, card) }
   claim every i, card in result { card.suggestion?.id == @floor.suggestions(now)[i]?.id }
@@ -89,7 +93,7 @@ pub fn Desk.cards(self, now: Moment) -> List<Card> {
   cards
 }
 
-pub fn Desk.card_for(self, work: Return, now: Moment) -> Card {
+pub fn Snapshot.card_for(self, work: Return, now: Moment) -> Card {
   claim @is_truthful(work, now, result)
 
   // A return's own screen suggests whom the board does.
@@ -102,7 +106,7 @@ pub fn Desk.card_for(self, work: Return, now: Moment) -> Card {
   @card(work, now, @floor.suggestions(now)[position])
 }
 
-fn Desk.card(self, work: Return, now: Moment, choice: Volunteer?) -> Card {
+fn Snapshot.card(self, work: Return, now: Moment, choice: Volunteer?) -> Card {
   claim @is_truthful(work, now, result)
   claim result.suggestion?.id == choice?.id
   claim if choice is some(person) and work.stage is :waiting | :preparing(_) {
@@ -116,8 +120,8 @@ fn Desk.card(self, work: Return, now: Moment, choice: Volunteer?) -> Card {
 
   is_passed_over = choice is none and @floor.needs_someone(work)
   waits_for = if is_passed_over { hold_ups.takers(@floor, work, now) } else { [] }
-  shortage = if work.stage.is_open() { hold_ups.shortage(@floor, work) } else { none }
-  is_short = is_passed_over and waits_for.is_empty() and shortage is none
+  why_stuck = if work.stage.is_open() { hold_ups.why_stuck(@floor, work) } else { none }
+  lacks_time = is_passed_over and waits_for.is_empty() and why_stuck is none
   Card {
     version: Version(work),
     ticket: work.ticket,
@@ -132,15 +136,15 @@ fn Desk.card(self, work: Return, now: Moment, choice: Volunteer?) -> Card {
     suggestion: choice.map(person => Named { id: person.id, name: person.name }),
     waits_for,
     reviewers: @reviewers(work, now, choice),
-    shortage,
-    too_soon: if is_short { timing.too_soon_for(@floor, work, now) } else { [] },
+    why_stuck,
+    too_soon: if lacks_time { timing.too_soon_to_take_or_review(@floor, work, now) } else { [] },
     cut_off_at: timing.cut_off_at(@floor, work, now),
     lost_reviewers: timing.lost_reviewers(@floor, work, now),
     may: Step.all.filter(step => @viewer.refusal(step, work) is none),
   }
 }
 
-fn Desk.reviewers(self, work: Return, now: Moment, choice: Volunteer?) -> List<Text> {
+fn Snapshot.reviewers(self, work: Return, now: Moment, choice: Volunteer?) -> List<Text> {
   must_stay = choice is not none and not work.stage.is_prepared()
   is_under_way =
     choice is none and work.stage is :preparing(_) and not @floor.must_change_hands(work)
@@ -152,26 +156,26 @@ fn Desk.reviewers(self, work: Return, now: Moment, choice: Volunteer?) -> List<T
   })
 }
 
-fn Desk.untrained_topics(self, work: Return) -> List<Text> {
+fn Snapshot.untrained_topics(self, work: Return) -> List<Text> {
   claim @are_its_untrained_topics(work, result)
 
   holders = @floor.volunteers.filter(it => work.stage.holder() == it.id)
   @topic_names(work.topics.filter(id => holders.any(holder => not holder.training.has(id))))
 }
 
-pub fn Desk.topic_names(self, ids: [TopicId]) -> List<Text> {
+pub fn Snapshot.topic_names(self, ids: [TopicId]) -> List<Text> {
   @topics.filter(it => ids.has(it.id)).map(it => Text(it.name))
 }
 
 // ## What the claims mean
 
-spec fn Desk.is_truthful(self, work: Return, now: Moment, card: Card) -> Bool {
+spec fn Snapshot.is_truthful(self, work: Return, now: Moment, card: Card) -> Bool {
   is_open = work.stage is not :done(_) | :withdrawn | :combined(_, _)
   card.version.id == work.id
     and card.ticket == work.ticket
     and card.must_change_hands == is_beyond_its_holder(@floor, work)
     and @are_its_untrained_topics(work, card.untrained_topics)
-    and (card.shortage is not none) == (is_open and is_stuck(@floor, work))
+    and (card.why_stuck is not none) == (is_open and is_stuck(@floor, work))
     and (card.suggestion is not none
       or card.too_soon.is_empty() != is_short_of_time(@floor, work, now))
     and card.waits_for.all(name => any person in @floor.volunteers {
@@ -189,7 +193,7 @@ spec fn Desk.is_truthful(self, work: Return, now: Moment, card: Card) -> Bool {
     }
 }
 
-spec fn Desk.will_all_be_there(self, work: Return, now: Moment, names: [Text]) -> Bool {
+spec fn Snapshot.will_all_be_there(self, work: Return, now: Moment, names: [Text]) -> Bool {
   every name in names {
     any person in @floor.volunteers {
       person.name == name and will_be_there_to_review(@floor, person, work, now)
@@ -197,7 +201,7 @@ spec fn Desk.will_all_be_there(self, work: Return, now: Moment, names: [Text]) -
   }
 }
 
-spec fn Desk.names_lasting_reviewers(self, work: Return, now: Moment, card: Card) -> Bool {
+spec fn Snapshot.names_lasting_reviewers(self, work: Return, now: Moment, card: Card) -> Bool {
   every name in card.reviewers {
     any person in @floor.volunteers {
       person.name == name
@@ -207,7 +211,7 @@ spec fn Desk.names_lasting_reviewers(self, work: Return, now: Moment, card: Card
   }
 }
 
-spec fn Desk.are_its_untrained_topics(self, work: Return, names: [Text]) -> Bool {
+spec fn Snapshot.are_its_untrained_topics(self, work: Return, names: [Text]) -> Bool {
   has_all = every topic in @topics {
     if is_new_to_its_holder(@floor, work, topic.id) { names.has(topic.name) }
   }
@@ -223,6 +227,6 @@ spec fn gives_one_answer(card: Card) -> Bool {
   Int(card.suggestion is not none)
       + Int(not card.waits_for.is_empty())
       + Int(not card.too_soon.is_empty())
-      + Int(card.shortage is not none)
+      + Int(card.why_stuck is not none)
     == 1
 }

@@ -2,7 +2,7 @@
 import calls { Seen }
 import server/backend { Staff, Tx, User }
 import ../share/phase { Phase }
-import ./cards { Desk, Version }
+import ./cards { Snapshot, Version }
 import ./state { State, Viewer }
 import ./tax_return { Return, ReturnId, Stamp }
 import ./topic { TopicId }
@@ -18,25 +18,25 @@ const most_offered = 100
 
 // The open returns that this one could be combined with, whose numbers begin with `typed`.
 export query pairings(staff: Staff, db: State, id: ReturnId, typed: Text) -> List<Pairing> {
-  desk = Desk(db, db.viewer(User.of_staff(staff)))
-  kept = db.tax_return(desk.viewer, id)
+  snapshot = Snapshot(db, db.viewer(User.of_staff(staff)))
+  kept = db.tax_return(snapshot.viewer, id)
   var others =
-    desk.floor.returns.filter(it => it.id != id and "{it.ticket}".starts_with(typed.trim()))
+    snapshot.floor.returns.filter(it => it.id != id and "{it.ticket}".starts_with(typed.trim()))
   others.sort_by(it => it.ticket)
   others.truncate(most_offered)
   others.map(other => Pairing {
-    kept: Half(desk, kept),
-    other: Half(desk, other),
-    topics: desk.topic_names(joint_topics(db, kept, other)),
+    kept: Half(snapshot, kept),
+    other: Half(snapshot, other),
+    topics: snapshot.topic_names(joint_topics(db, kept, other)),
   })
 }
 
-fn Half.new(desk: Desk, work: Return) -> Half {
+fn Half.new(snapshot: Snapshot, work: Return) -> Half {
   Half {
     version: Version(work),
     ticket: work.ticket,
     phase: work.stage.phase(),
-    topics: desk.topic_names(work.topics),
+    topics: snapshot.topic_names(work.topics),
   }
 }
 

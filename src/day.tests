@@ -216,7 +216,7 @@ fn line_of(card: Card) -> Line {
     next: card.suggestion?.name,
     waits_for: card.waits_for,
     reviewers: card.reviewers,
-    is_stuck: card.shortage is not none,
+    is_stuck: card.why_stuck is not none,
     too_soon: names_of(card.too_soon),
     is_cut_off: card.cut_off_at is not none,
     lost_reviewers: names_of(card.lost_reviewers),

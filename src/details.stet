@@ -1,11 +1,11 @@
 // One return in full: who could take it, why the others can't, and all that has happened to it.
 import server/backend { Now, User }
 import ../share/names { all_of }
-import ./cards { Card, Desk, Kept, combined_into }
+import ./cards { Card, Kept, Snapshot, combined_into }
 import ./hold_ups
 import ./state { State }
 import ./tax_return { Happening, Return, ReturnId }
-import ./timing { Leaver, has_time, to_the_ms, too_soon_with }
+import ./timing { Leaver, has_time, to_the_ms, too_soon_if_given_to }
 import ./volunteer { Leaving, VolunteerId }
 
 pub data Candidate {
@@ -29,25 +29,25 @@ pub data Details {
 }
 
 export query show(user: User, db: State, now: Now, id: ReturnId) -> Details {
-  desk = Desk(db, db.viewer(user))
-  work = db.tax_return(desk.viewer, id)
+  snapshot = Snapshot(db, db.viewer(user))
+  work = db.tax_return(snapshot.viewer, id)
   Details {
-    viewer_id: desk.viewer.id,
-    card: desk.card_for(work, to_the_ms(now)),
+    viewer_id: snapshot.viewer.id,
+    card: snapshot.card_for(work, to_the_ms(now)),
     combined_into: combined_into(work),
-    candidates: if work.stage.is_open() { candidates(desk, work, to_the_ms(now)) } else { [] },
+    candidates: if work.stage.is_open() { candidates(snapshot, work, to_the_ms(now)) } else { [] },
     history: work.history.map(event => Entry {
       at: event.at,
-      text: describe(desk, event.what),
-      recorded_by: desk.floor.name_of(event.recorded_by),
+      text: describe(snapshot, event.what),
+      recorded_by: snapshot.floor.name_of(event.recorded_by),
     }),
   }
 }
 
 // Everyone else on duty, with the best choice first.
-fn candidates(desk: Desk, work: Return, now: Moment) -> List<Candidate> {
-  floor = desk.floor
-  cards = desk.cards(now)
+fn candidates(snapshot: Snapshot, work: Return, now: Moment) -> List<Candidate> {
+  floor = snapshot.floor
+  cards = snapshot.cards(now)
   floor.volunteers
     .filter(it => it.duty.is_on and work.stage.holder() != it.id)
     .sorted_by(it => {
@@ -62,23 +62,23 @@ fn candidates(desk: Desk, work: Return, now: Moment) -> List<Candidate> {
       name: it.name,
       breadth: floor.breadth(it),
       leaving: it.leaving(now),
-      too_soon: too_soon_with(floor, it, work, now),
+      too_soon: too_soon_if_given_to(floor, it, work, now),
       suggested_for: cards.first_where(card => card.suggestion?.id == it.id)?.ticket,
       obstacle: floor.obstacle(it, work).map(obstacle => Text(hold_ups.reason(obstacle))),
     })
 }
 
-fn describe(desk: Desk, what: Happening) -> Text {
+fn describe(snapshot: Snapshot, what: Happening) -> Text {
   match what {
-    :checked_in(ids) => "Checked in with {all_of(desk.topic_names(ids))}"
-    :started(id) => "{desk.floor.name_of(id)} began preparing"
-    :finished(id) => "{desk.floor.name_of(id)} sent it for review"
-    :review_started(id) => "{desk.floor.name_of(id)} began reviewing"
-    :approved(id) => "{desk.floor.name_of(id)} approved it"
+    :checked_in(ids) => "Checked in with {all_of(snapshot.topic_names(ids))}"
+    :started(id) => "{snapshot.floor.name_of(id)} began preparing"
+    :finished(id) => "{snapshot.floor.name_of(id)} sent it for review"
+    :review_started(id) => "{snapshot.floor.name_of(id)} began reviewing"
+    :approved(id) => "{snapshot.floor.name_of(id)} approved it"
     :sent_back => "Sent back for more work"
-    :put_back(id) => "Went from {desk.floor.name_of(id)} back to the queue"
-    :topics_added(ids) => "Added {all_of(desk.topic_names(ids))}"
-    :topics_removed(ids) => "Took off {all_of(desk.topic_names(ids))}"
+    :put_back(id) => "Went from {snapshot.floor.name_of(id)} back to the queue"
+    :topics_added(ids) => "Added {all_of(snapshot.topic_names(ids))}"
+    :topics_removed(ids) => "Took off {all_of(snapshot.topic_names(ids))}"
     :renumbered(from) => "Renumbered from ticket {from}"
     :withdrawn => "The client left"
     :reopened => "Reopened"

@@ -6,7 +6,7 @@ import ./tax_return { Return }
 import ./timing { has_time }
 
 // Returns why those on duty can't see this return through, however long it waits, or else none.
-pub fn shortage(floor: Floor, work: Return) -> Text? {
+pub fn why_stuck(floor: Floor, work: Return) -> Text? {
   claim (result is not none) == is_stuck(floor, work)
 
   problem = try lack(floor, work)

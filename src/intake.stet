@@ -6,7 +6,7 @@ part returning
 import calls { Edit, Seen }
 import server/backend { Now, Tx, User }
 import ../share/ticks { Ticks }
-import ./cards { Card, Desk, Version }
+import ./cards { Card, Snapshot, Version }
 import ./meanings { after_combinings, changes_just, may_be_back }
 import ./state { State, Viewer }
 import ./tax_return { Return, ReturnId, Stamp, Ticket }

@@ -41,13 +41,13 @@ test "a new return gets a suggestion, or the reason why it has none" {
     clinic.check_in(5, ["Military"])
     expect clinic.card(1).suggestion?.name == "Bo" and clinic.card(1).reviewers == ["Cy"]
     expect clinic.card(2).suggestion?.name == "Cy" and clinic.card(2).reviewers == ["Bo"]
-    expect clinic.card(3).waits_for == ["Bo", "Cy"] and clinic.card(3).shortage is none
-    expect clinic.card(4).shortage
+    expect clinic.card(3).waits_for == ["Bo", "Cy"] and clinic.card(3).why_stuck is none
+    expect clinic.card(4).why_stuck
       == "Cy could prepare it, but nobody else on duty could review it. Trained but off duty: Di."
-    expect clinic.card(5).shortage
+    expect clinic.card(5).why_stuck
       == "Nobody on duty is trained in all of its topics. Trained but off duty: Di."
     clinic.set_duty("Di", :former)
-    expect clinic.card(5).shortage == "Nobody on duty is trained in all of its topics."
+    expect clinic.card(5).why_stuck == "Nobody on duty is trained in all of its topics."
   })
 }
 

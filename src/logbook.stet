@@ -4,7 +4,7 @@ import text_search
 import extra/data_table { Query, ServerPage }
 import server/backend { User }
 import ../share/phase { Phase }
-import ./cards { Desk, Kept, combined_into }
+import ./cards { Kept, Snapshot, combined_into }
 import ./state { State }
 import ./tax_return { Return, ReturnId }
 
@@ -21,16 +21,16 @@ pub data Logged {
 
 pub Logged is fields.Fields
 
-fn Logged.new(desk: Desk, work: Return) -> Logged {
+fn Logged.new(snapshot: Snapshot, work: Return) -> Logged {
   Logged {
     id: work.id,
     ticket: work.ticket,
     arrived: work.arrived,
     phase: work.stage.phase(),
     combined_into: combined_into(work),
-    topics: desk.topic_names(work.topics),
-    preparers: work.preparers.map(id => desk.floor.name_of(id)).join(", "),
-    reviewer: work.stage.reviewer().map(id => desk.floor.name_of(id)) else "",
+    topics: snapshot.topic_names(work.topics),
+    preparers: work.preparers.map(id => snapshot.floor.name_of(id)).join(", "),
+    reviewer: work.stage.reviewer().map(id => snapshot.floor.name_of(id)) else "",
   }
 }
 
@@ -41,9 +41,9 @@ fn Logged.mentions(self, word: Str) -> Bool {
 }
 
 export query list(user: User, db: State, query: Query) -> ServerPage<Logged> {
-  desk = Desk(db, db.viewer(user))
+  snapshot = Snapshot(db, db.viewer(user))
   (words, phases) = (query.search_words(), query.filter_values("phase"))
-  var found = db.all_returns(desk.viewer).map(work => Logged(desk, work))
+  var found = db.all_returns(snapshot.viewer).map(work => Logged(snapshot, work))
   found.retain(row => phases.is_empty() or phases.has(row.phase.name))
   found.retain(row => words.all(word => row.mentions(word)))
 

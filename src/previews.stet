@@ -6,10 +6,10 @@ pub type Preview = saved_as(Card) | refused(reason: Text)
 
 // What would come of saving these ticks. With no `id`, that's for a new return.
 export query preview(user: User, db: State, now: Now, id: ReturnId?, ticks: Ticks) -> Preview {
-  desk = Desk(db, db.viewer(user))
+  snapshot = Snapshot(db, db.viewer(user))
   card = match id {
-    none => card_of_new(db, desk, to_the_ms(now), ticks)
-    some(saved_id) => card_of_amended(db, desk, to_the_ms(now), saved_id, ticks)
+    none => card_of_new(db, snapshot, to_the_ms(now), ticks)
+    some(saved_id) => card_of_amended(db, snapshot, to_the_ms(now), saved_id, ticks)
   } catch e {
     return :refused(e.message)
   }
@@ -23,25 +23,25 @@ const unsaved_id = ""
 const unsaved_ticket = 1
 
 // It joins the back of the queue, so those ahead of it get their volunteers first.
-fn card_of_new(db: State, take desk: Desk, now: Moment, ticks: Ticks) -> Card {
-  topics = checked_topics(db, desk.viewer, ticks.ticked, [])
-  added = Return(unsaved_id, unsaved_ticket, topics, Stamp { at: now, by: desk.viewer.id })
-  desk.floor.returns.push(added)
-  desk.card_for(added, now)
+fn card_of_new(db: State, take snapshot: Snapshot, now: Moment, ticks: Ticks) -> Card {
+  topics = checked_topics(db, snapshot.viewer, ticks.ticked, [])
+  added = Return(unsaved_id, unsaved_ticket, topics, Stamp { at: now, by: snapshot.viewer.id })
+  snapshot.floor.returns.push(added)
+  snapshot.card_for(added, now)
 }
 
-fn card_of_amended(db: State, take desk: Desk, now: Moment, id: Str, ticks: Ticks) -> Card {
-  saved = return_to_amend(db, desk.viewer, id)
-  stamp = Stamp { at: now, by: desk.viewer.id }
-  changed = with_topics(db, desk.viewer, saved, ticks.over(saved.topics), stamp)
+fn card_of_amended(db: State, take snapshot: Snapshot, now: Moment, id: Str, ticks: Ticks) -> Card {
+  saved = return_to_amend(db, snapshot.viewer, id)
+  stamp = Stamp { at: now, by: snapshot.viewer.id }
+  changed = with_topics(db, snapshot.viewer, saved, ticks.over(saved.topics), stamp)
 
   // A reviewer who would lose the return would then be the last to have worked.
   if saved.stage.holder() is some(holder) and changed.stage.holder() != holder {
-    desk.floor.last_worked[holder] = now
+    snapshot.floor.last_worked[holder] = now
   }
 
-  position =
-    desk.floor.returns.find_where(it => it.id == id) else panic("every open return is on the floor")
-  desk.floor.returns[position] = changed
-  desk.card_for(changed, now)
+  position = snapshot.floor.returns.find_where(it => it.id == id)
+    else panic("every open return is on the floor")
+  snapshot.floor.returns[position] = changed
+  snapshot.card_for(changed, now)
 }

@@ -40,9 +40,9 @@ pub data Earlier {
 }
 
 export query earlier(user: User, db: State, now: Now, ticket: Ticket) -> Earlier? {
-  desk = Desk(db, db.viewer(user))
-  left = try return_to_ask_about(db, desk.viewer, ticket, now)
-  topics = desk.topic_names(left.topics)
+  snapshot = Snapshot(db, db.viewer(user))
+  left = try return_to_ask_about(db, snapshot.viewer, ticket, now)
+  topics = snapshot.topic_names(left.topics)
   Earlier {
     version: Version(left),
     typed: ticket,

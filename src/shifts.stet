@@ -4,7 +4,7 @@ import server/backend { Staff, Tx, User }
 import server/members
 import ../share/duty { Duty }
 import ../share/names { all_of }
-import ./hold_ups { shortage }
+import ./hold_ups { why_stuck }
 import ./lengths { Lengths }
 import ./matching { Floor }
 import ./state { State, Viewer, database }
@@ -90,7 +90,7 @@ export query warnings(staff: Staff, db: State, id: VolunteerId) -> List<Text> {
   floor = db.floor(db.viewer(User.of_staff(staff)))
   without = Floor { ..floor, volunteers: floor.volunteers.filter(it => it.id != id) }
   stranded =
-    floor.returns.filter(it => shortage(floor, it) is none and shortage(without, it) is not none)
+    floor.returns.filter(it => why_stuck(floor, it) is none and why_stuck(without, it) is not none)
 
   var found = List<Text>()
   if floor.held_by(id) is some(work) {

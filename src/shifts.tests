@@ -42,11 +42,11 @@ test "a coordinator is warned before a volunteer who is needed goes home" with t
     for control in ["Cy is on duty", "Take off duty"] { tab.click(control) }
     expect not tab.is_checked("Cy is on duty")
     expect clinic.card(1).phase is :waiting and clinic.card(1).preparers == ["Cy"]
-    expect clinic.card(2).shortage is not none
+    expect clinic.card(2).why_stuck is not none
 
     // Cy helped prepare ticket 1, so the board doesn't offer them as its reviewer.
     clinic.set_duty("Bo", :off)
-    expect clinic.card(1).shortage
+    expect clinic.card(1).why_stuck
       == "Ann could prepare it, but nobody else on duty could review it. Trained but off duty: Bo, Di."
   })
 }

@@ -35,7 +35,12 @@ pub fn stays_for_both(floor: Floor, person: Volunteer, now: Moment) -> Bool {
 }
 
 // Who leaves too soon if this return is given to `taker`: they, its possible reviewers, or both.
-pub fn too_soon_with(floor: Floor, taker: Volunteer, work: Return, now: Moment) -> List<Leaver> {
+pub fn too_soon_if_given_to(
+  floor: Floor,
+  taker: Volunteer,
+  work: Return,
+  now: Moment,
+) -> List<Leaver> {
   lacks_reviewer = not work.stage.is_prepared() and not keeps_a_reviewer(floor, taker, work, now)
   leavers(floor, it => {
     if it.id == taker.id { return not stays_for_stage(floor, it, work, now) }
@@ -44,7 +49,7 @@ pub fn too_soon_with(floor: Floor, taker: Volunteer, work: Return, now: Moment) 
 }
 
 // Who leaves too soon to take this return, or to review it afterward.
-pub fn too_soon_for(floor: Floor, work: Return, now: Moment) -> List<Leaver> {
+pub fn too_soon_to_take_or_review(floor: Floor, work: Return, now: Moment) -> List<Leaver> {
   claim if is_short_of_time(floor, work, now) { not result.is_empty() }
 
   leavers(floor, it => {

@@ -39,7 +39,7 @@ test "a preparer needs a reviewer who stays for both lengths" {
     clinic.leaves("Bo", "11:04")
     tab = clinic.admin.open_tab("/")
     short: List<Text> = ["Short of time. Bo and Cy leave at 11:04 AM."]
-    expect on_card(tab, 2, "p") == short and clinic.card(2).shortage is none
+    expect on_card(tab, 2, "p") == short and clinic.card(2).why_stuck is none
 
     tab.click("Check in a ticket")
     tab.type("Ticket number", "3")

@@ -2,7 +2,7 @@
 import calls { Edit }
 import fields
 import server/backend { Staff, Tx, User }
-import ./cards { Desk }
+import ./cards { Snapshot }
 import ./spelling
 import ./state { State }
 import ./topic { Topic, TopicId, TopicName }
@@ -19,7 +19,7 @@ pub data ListedTopic {
 pub ListedTopic is fields.Fields
 
 export query list(user: User, db: State) -> List<ListedTopic> {
-  Desk { floor, topics, .. } = Desk(db, db.viewer(user))
+  Snapshot { floor, topics, .. } = Snapshot(db, db.viewer(user))
   topics.map(topic => {
     trained = floor.volunteers.filter(it => it.duty != :former and it.training.has(topic.id))
     ListedTopic {

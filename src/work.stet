@@ -51,7 +51,7 @@ fn hand_out(edit db: State, tx: Tx, seen: Seen<Version>, to: VolunteerId, is_con
 
   is_short = not timing.has_time(floor, person, work, tx.now)
   if is_short and not is_confirmed {
-    names = timing.too_soon_with(floor, person, work, tx.now).map(it => copy it.name)
+    names = timing.too_soon_if_given_to(floor, person, work, tx.now).map(it => copy it.name)
     verb = if names.size == 1 { "leaves" } else { "leave" }
     fail calls.invalid("{all_of(names)} {verb} too soon for ticket {work.ticket}.")
       .with_code("short_of_time")

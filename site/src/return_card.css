@@ -20,4 +20,4 @@ h3 small, .age { font-size: .78rem; font-weight: 400; color: var(--muted-foregro
 
 .problem { padding: .45rem .6rem; border-radius: var(--radius); font-size: .8rem }
 .handover { background: color-mix(in oklab, var(--destructive) 12%, transparent) }
-.shortage, .short-of-time { background: color-mix(in oklab, #e0a010 20%, transparent) }
+.stuck, .short-of-time { background: color-mix(in oklab, #e0a010 20%, transparent) }

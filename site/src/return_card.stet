@@ -61,8 +61,8 @@ pub view Outlook(card: Card, viewer_id: Str = "") {
     <p class="note"><Icon name={icons.hourglass}/>"Waiting for {one_of(card.waits_for)}"</p>
   }
   <TimeWarnings card={card}/>
-  if card.shortage is some(shortage) {
-    <p class="problem shortage">{shortage}</p>
+  if card.why_stuck is some(reason) {
+    <p class="problem stuck">{reason}</p>
   } else if not card.too_soon.is_empty() {
     <p class="problem short-of-time"><b>"Short of time. "</b>{who_leaves(card.too_soon)}</p>
   } else if not card.phase.is_prepared
