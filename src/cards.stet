@@ -3,12 +3,12 @@ import json { Json }
 import ../share/phase { Phase }
 import ./hold_ups
 import ./matching { Floor, could_review }
-import ./meanings {
-  has_time_for, is_beyond_its_holder, is_in_good_hands, is_lasting_reviewer, is_new_to_its_holder,
-  is_qualified_reviewer, is_short_of_time, is_stuck, is_unattended, is_worth_waiting_for,
-  loses_its_holder, loses_its_reviewers, will_be_there_to_review,
-}
+import ./meanings { has_time_for, is_stuck, is_unattended }
 import ./permissions { Step }
+import ./promises {
+  are_its_untrained_topics, counts_on_no_leaver, gives_one_answer, is_truthful,
+  names_lasting_reviewers,
+}
 import ./state { State, Viewer }
 import ./tax_return { Return, ReturnId, Stage, Ticket }
 import ./timing
@@ -43,9 +43,9 @@ pub data Card {
   must_change_hands: Bool,
   untrained_topics: List<Text>,  // those that its holder isn't trained in
   suggestion: Named?,
-  waits_for: List<Text>,  // who has time to take it, if none of them can be suggested yet
-  reviewers: List<Text>,  // who could review it, apart from the suggestion
-  why_stuck: Text?,  // if nobody on duty may take it, even once they're free
+  waits_for: List<Text>,         // who has time to take it, if none of them can be suggested yet
+  reviewers: List<Text>,         // who could review it, apart from the suggestion
+  why_stuck: Text?,              // if nobody on duty may take it, even once they're free
   too_soon: List<Leaver>,        // who leaves too soon, if it's short of time
   cut_off_at: Moment?,           // when its holder leaves, if that's before it's expected to end
   lost_reviewers: List<Leaver>,  // who could review it, if none of them stays long enough
@@ -64,12 +64,10 @@ pub fn Snapshot.new(db: State, take viewer: Viewer) -> Snapshot {
 
 pub fn Snapshot.cards(self, now: Moment) -> List<Card> {
   claim result.size == @floor.returns.size
-  claim every i, card in result { @is_truthful(@floor.returns[i], now, card) }
+  claim every i, card in result { is_truthful(self, @floor.returns[i], now, card) }
   claim every i, card in result { card.suggestion?.id == @floor.suggestions(now)[i]?.id }
 
-  // A return that needs someone says just one thing: who is next, whom it waits for, that it's
-  // short of time, or that it's stuck. So no client waits unexplained, and nobody is sent to start
-  // what can't be finished.
+  // No client waits unexplained, and nobody is sent to start what can't be finished.
   claim every i, card in result {
     if is_unattended(@floor, @floor.returns[i]) { gives_one_answer(card) }
   }
@@ -77,16 +75,12 @@ pub fn Snapshot.cards(self, now: Moment) -> List<Card> {
   // Nobody is sent to prepare a return that nobody will be left to review.
   claim every i, card in result {
     if card.suggestion is not none and @floor.returns[i].stage is :waiting | :preparing(_) {
-      not card.reviewers.is_empty() and @names_lasting_reviewers(@floor.returns[i], now, card)
+      not card.reviewers.is_empty()
+        and names_lasting_reviewers(@floor, @floor.returns[i], now, card)
     }
   }
 
-  // Nobody who is preparing a return is told to count on a reviewer who will be gone.
-  claim every i, card in result {
-    if is_in_good_hands(@floor, @floor.returns[i]) {
-      @will_all_be_there(@floor.returns[i], now, card.reviewers)
-    }
-  }
+  claim every i, card in result { counts_on_no_leaver(@floor, @floor.returns[i], now, card) }
 
   var cards = List<Card>()
   for i, choice in @floor.suggestions(now) { cards.push(@card(@floor.returns[i], now, choice)) }
@@ -94,7 +88,8 @@ pub fn Snapshot.cards(self, now: Moment) -> List<Card> {
 }
 
 pub fn Snapshot.card_for(self, work: Return, now: Moment) -> Card {
-  claim @is_truthful(work, now, result)
+  claim is_truthful(self, work, now, result)
+  claim result.suggestion is not none or counts_on_no_leaver(@floor, work, now, result)
 
   // A return's own screen suggests whom the board does.
   claim match @floor.returns.find_where(it => it.id == work.id) {
@@ -106,11 +101,13 @@ pub fn Snapshot.card_for(self, work: Return, now: Moment) -> Card {
   @card(work, now, @floor.suggestions(now)[position])
 }
 
+// This takes `choice` on trust, so its claims allow for a bad one. `cards` then rules that out.
 fn Snapshot.card(self, work: Return, now: Moment, choice: Volunteer?) -> Card {
-  claim @is_truthful(work, now, result)
+  claim is_truthful(self, work, now, result)
+  claim result.suggestion is not none or counts_on_no_leaver(@floor, work, now, result)
   claim result.suggestion?.id == choice?.id
   claim if choice is some(person) and work.stage is :waiting | :preparing(_) {
-    @names_lasting_reviewers(work, now, result)
+    names_lasting_reviewers(@floor, work, now, result)
       and (not result.reviewers.is_empty() or not has_time_for(@floor, person, work, now))
   }
 
@@ -144,20 +141,28 @@ fn Snapshot.card(self, work: Return, now: Moment, choice: Volunteer?) -> Card {
   }
 }
 
+// Whom a card says "can review". How long they have to stay depends on when the review would be.
 fn Snapshot.reviewers(self, work: Return, now: Moment, choice: Volunteer?) -> List<Text> {
-  must_stay = choice is not none and not work.stage.is_prepared()
-  is_under_way =
-    choice is none and work.stage is :preparing(_) and not @floor.must_change_hands(work)
-  @floor.names(it => {
-    could_review(it, work)
-      and choice?.id != it.id
-      and (not must_stay or timing.stays_for_both(@floor, it, now))
-      and (not is_under_way or timing.stays_to_review(@floor, it, work, now))
-  })
+  // A preparer is suggested, so all of the preparation comes first.
+  if choice is some(preparer) and not work.stage.is_prepared() {
+    return @floor.names(it => {
+      could_review(it, work) and it.id != preparer.id and timing.stays_for_both(@floor, it, now)
+    })
+  }
+
+  // Its preparer can finish it, so the review follows its expected end.
+  if work.stage is :preparing(_) and not @floor.must_change_hands(work) {
+    return @floor.names(it => {
+      could_review(it, work) and timing.stays_to_review(@floor, it, work, now)
+    })
+  }
+
+  // It's been prepared, or has nobody to prepare it. Leaving times aren't looked at then.
+  @floor.names(it => could_review(it, work) and choice?.id != it.id)
 }
 
 fn Snapshot.untrained_topics(self, work: Return) -> List<Text> {
-  claim @are_its_untrained_topics(work, result)
+  claim are_its_untrained_topics(self, work, result)
 
   holders = @floor.volunteers.filter(it => work.stage.holder() == it.id)
   @topic_names(work.topics.filter(id => holders.any(holder => not holder.training.has(id))))
@@ -165,68 +170,4 @@ fn Snapshot.untrained_topics(self, work: Return) -> List<Text> {
 
 pub fn Snapshot.topic_names(self, ids: [TopicId]) -> List<Text> {
   @topics.filter(it => ids.has(it.id)).map(it => Text(it.name))
-}
-
-// ## What the claims mean
-
-spec fn Snapshot.is_truthful(self, work: Return, now: Moment, card: Card) -> Bool {
-  is_open = work.stage is not :done(_) | :withdrawn | :combined(_, _)
-  card.version.id == work.id
-    and card.ticket == work.ticket
-    and card.must_change_hands == is_beyond_its_holder(@floor, work)
-    and @are_its_untrained_topics(work, card.untrained_topics)
-    and (card.why_stuck is not none) == (is_open and is_stuck(@floor, work))
-    and (card.suggestion is not none
-      or card.too_soon.is_empty() != is_short_of_time(@floor, work, now))
-    and card.waits_for.all(name => any person in @floor.volunteers {
-      person.name == name and is_worth_waiting_for(@floor, person, work, now)
-    })
-    and (card.cut_off_at is not none) == loses_its_holder(@floor, work, now)
-    and card.lost_reviewers.is_empty() != loses_its_reviewers(@floor, work, now)
-    and (card.suggestion is not none
-      or not is_in_good_hands(@floor, work)
-      or @will_all_be_there(work, now, card.reviewers))
-    and every name in card.reviewers {
-      any person in @floor.volunteers {
-        person.name == name and is_qualified_reviewer(person, work)
-      }
-    }
-}
-
-spec fn Snapshot.will_all_be_there(self, work: Return, now: Moment, names: [Text]) -> Bool {
-  every name in names {
-    any person in @floor.volunteers {
-      person.name == name and will_be_there_to_review(@floor, person, work, now)
-    }
-  }
-}
-
-spec fn Snapshot.names_lasting_reviewers(self, work: Return, now: Moment, card: Card) -> Bool {
-  every name in card.reviewers {
-    any person in @floor.volunteers {
-      person.name == name
-        and card.suggestion?.id != person.id
-        and is_lasting_reviewer(@floor, person, work, now)
-    }
-  }
-}
-
-spec fn Snapshot.are_its_untrained_topics(self, work: Return, names: [Text]) -> Bool {
-  has_all = every topic in @topics {
-    if is_new_to_its_holder(@floor, work, topic.id) { names.has(topic.name) }
-  }
-
-  has_all and every name in names {
-    any topic in @topics {
-      topic.name == name and is_new_to_its_holder(@floor, work, topic.id)
-    }
-  }
-}
-
-spec fn gives_one_answer(card: Card) -> Bool {
-  Int(card.suggestion is not none)
-      + Int(not card.waits_for.is_empty())
-      + Int(not card.too_soon.is_empty())
-      + Int(card.why_stuck is not none)
-    == 1
 }
