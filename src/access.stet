@@ -25,6 +25,10 @@ fn State.viewer_for(self, account: Str, role: Int) -> Viewer {
 // In the order that they were added, including those that are retired.
 pub fn State.all_topics(self, _viewer: Viewer) -> List<Topic> { @topics.all().values() }
 
+pub fn State.topic_names_except(self, viewer: Viewer, id: Str) -> List<Text> {
+  @all_topics(viewer).filter(it => it.id != id).map(it => Text(it.name))
+}
+
 pub fn State.topic(self, _viewer: Viewer, id: Str) -> Topic {
   @topics.get(id) else fail calls.not_found("There's no such topic.")
 }
@@ -84,7 +88,11 @@ pub fn State.has_changed_address(self, id: Str) -> Bool {
 
 // An earlier release may have saved more than one.
 pub fn State.volunteers_named(self, name: Str) -> List<Volunteer> {
-  @volunteers.all().values().filter(it => spelling.key(it.name) == spelling.key(name))
+  @volunteers.all().values().filter(it => spelling.are_same(it.name, name))
+}
+
+pub fn State.volunteer_names_except(self, id: Str) -> List<Text> {
+  @volunteers.all().values().filter(it => it.id != id).map(it => Text(it.name))
 }
 
 // ## Returns

@@ -6,15 +6,8 @@ import ./spelling
 import ./state { State }
 import ./volunteer { Volunteer, VolunteerId, VolunteerName }
 
-pub fn check_new_name(db: State, id: Str, name: Str) {
-  spelling.check_is_one_line(name)
-  if db.volunteers_named(name).first_where(it => it.id != id) is some(other) {
-    fail calls.invalid(name_is_taken(other))
-  }
-}
-
-fn name_is_taken(by: Volunteer) -> Text {
-  "{by.name} is already on the roster. If this is someone else, add an initial."
+pub fn name_is_taken(name: Str) -> Text {
+  "{name} is already on the roster. If this is someone else, add an initial."
 }
 
 // An admin from the server's settings has no name, until they change this one on the roster.
@@ -42,19 +35,20 @@ pub fn place_to_invite(db: State, tx: Tx, name: Str) -> Volunteer? {
   place
 }
 
-// The place is given the invitation's spelling, so any but its own is a new name.
 fn id_to_invite(db: State, name: Str) -> VolunteerId? {
   namesakes = db.volunteers_named(name)
   if namesakes.first_where(it => it.name == name) is some(exact) { return exact.id }
-  spelling.check_is_one_line(name)
-  if namesakes.size > 1 {
-    fail calls.invalid(
-      "More than one volunteer has that name. Choose Invite to sign in, beside theirs under Volunteers."
-    )
-  }
 
-  namesakes.first()?.id
+  // The place is given the invitation's spelling, which is a new name for it. An earlier release
+  // may have saved a second namesake, who then has that name too.
+  id = namesakes.first()?.id
+  others = namesakes.filter(it => it.id != id).map(it => Text(it.name))
+  spelling.check_new_name(name, others, _ => which_namesake)
+  id
 }
+
+const which_namesake =
+  "More than one volunteer has that name. Choose Invite to sign in, beside theirs under Volunteers."
 
 pub fn add_invited(
   edit db: State,
@@ -84,7 +78,7 @@ fn give_up_old_address(edit db: State, tx: Tx, place: Volunteer) {
   is_in_use = place.account is some(account) and tx.members.get(account)?.disabled == false
   if is_in_use or not db.actor(tx).is_admin {
     how = "To change their address, disable their account, and have an admin invite the new one."
-    fail calls.invalid("{name_is_taken(place)} {how}")
+    fail calls.invalid("{name_is_taken(place.name)} {how}")
   }
 
   if place.account is some(account) { db.mark_replaced(account, place.id) }

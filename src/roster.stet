@@ -3,8 +3,9 @@ import calls { Edit }
 import server/backend { Now, Staff, Tx, User }
 import ../share/duty { Duty }
 import ../share/ticks { Ticks }
-import ./enrolling
+import ./enrolling { name_is_taken }
 import ./meanings { changes_just }
+import ./spelling { check_new_name }
 import ./state { State }
 import ./topic { TopicId }
 import ./volunteer { Leaving, Volunteer, VolunteerId, VolunteerName }
@@ -35,7 +36,7 @@ export query list(user: User, db: State, now: Now) -> List<RosterRow> {
 
 export mutation add(_: Staff, edit db: State, edit tx: Tx, profile: Profile) {
   id = tx.new_id()
-  enrolling.check_new_name(db, id, profile.name)
+  check_new_name(profile.name, db.volunteer_names_except(id), name_is_taken)
   db.save_volunteer(Volunteer {
     id,
     name: profile.name,
@@ -59,7 +60,10 @@ export mutation update(
 
   saved = db.volunteer(db.actor(tx), id)
   name = renaming.over(saved.name)
-  if name != saved.name { enrolling.check_new_name(db, id, name) }
+  if name != saved.name {
+    check_new_name(name, db.volunteer_names_except(id), name_is_taken)
+  }
+
   training = db.known_topics(ticks.over(saved.training))
   db.save_volunteer(Volunteer { ..saved, name, training })
   name

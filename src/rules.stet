@@ -48,25 +48,16 @@ fn is_enabled(tx: saved_state.Tx, account: Str) -> Bool {
 
 // The board and the history tell people and topics apart only by name. Those that are already saved
 // aren't tested, since an earlier release let more through.
-fn names_are_new(before: State, after: State) -> Bool {
-  after.volunteers.all_new_values(
-    before.volunteers,
-    row => row.name,
-    name => is_fit_name(name, after.volunteers.all().map(row => Text(row.value().name))),
-  )
-}
-
-fn topic_names_are_new(before: State, after: State) -> Bool {
-  after.topics.all_new_values(
-    before.topics,
-    row => row.name,
-    name => is_fit_name(name, after.topics.all().map(row => Text(row.value().name))),
-  )
-}
-
-fn is_fit_name(name: Str, all_names: [Text]) -> Bool {
-  key = spelling.key(name)
-  not spelling.has_line_break(name) and all_names.count(it => spelling.key(it) == key) == 1
+fn new_names_are_distinct_and_one_line<Row: Copy + Owned + Equal, By: store.Indexes<Text, Row>>(
+  before: store.Table<Text, Row, store.InMemory, By>,
+  after: store.Table<Text, Row, store.InMemory, By>,
+  name_of: readonly fn(Row) -> Text,
+) -> Bool {
+  after.all_new_values(before, name_of, name => {
+    key = spelling.key(name)
+    keys = after.all().map(row => spelling.key(name_of(row.value())))
+    not has_line_break(name) and keys.count(it => it == key) == 1
+  })
 }
 
 // If a preparer could be forgotten, they could review their own work.

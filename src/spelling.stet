@@ -1,6 +1,7 @@
-// Telling whether two names that people typed are the same.
+// Telling whether two names that people typed are the same, and whether a new one will do.
 import calls
 import unicode
+import ../share/line_breaks { has_line_break }
 
 // Names have the same key if they differ only in case, in how wide their spaces are, in the shape
 // of an apostrophe or in characters that aren't drawn, since nobody could tell them apart on the
@@ -18,15 +19,14 @@ pub fn key(name: Str) -> Text {
   unicode.name_key(unicode.words(drawn).join(" "))
 }
 
-// This isn't part of a name's type, since some that are already saved have one.
-pub fn has_line_break(name: Str) -> Bool {
-  for letter in name.chars {
-    if letter is '\n'..='\r' | '\u{85}' | '\u{2028}' | '\u{2029}' { return true }
-  }
+pub fn are_same(first: Str, second: Str) -> Bool { key(first) == key(second) }
 
-  false
-}
-
-pub fn check_is_one_line(name: Str) {
+// Every name that's typed for a volunteer or a topic comes through here. If it's the same as one of
+// the `others`, `refusal` is passed that one. This isn't part of a name's type, since some that are
+// already saved would fail it.
+pub fn check_new_name(name: Str, others: [Text], refusal: fn(Str) -> Text) {
   if has_line_break(name) { fail calls.invalid("A name can't have a line break in it.") }
+  if others.first_where(it => are_same(it, name)) is some(taken) {
+    fail calls.invalid(refusal(taken))
+  }
 }

@@ -66,7 +66,7 @@ test "names that look the same are one topic, however they're entered" {
   })
 }
 
-const line_breaks: List<Text> = [
+const new_line_marks: List<Text> = [
   "\n",
   "\r",
   "\r\n",
@@ -84,7 +84,7 @@ test "no volunteer or topic is given a name with a line break, however it's ente
     admin.send(Server.topics.add("Ed Lee"))
     (ed, topic) =
       (copy admin.send(Server.roster.list())[1], copy admin.send(Server.topics.list())[0])
-    for mark in line_breaks {
+    for mark in new_line_marks {
       for name in ["Ed{mark}Lee", "Al{mark}Lee", "{mark}Al", "Al{mark}"] {
         replies = [
           admin.post_call(Server.roster.add(Profile { name })),

@@ -8,6 +8,7 @@ import server/backend { User }
 import server/members
 import server/saved_state
 import server/store
+import ../share/line_breaks { has_line_break }
 import ../share/phase { Phase }
 import ./lengths { Lengths }
 import ./matching { Floor }
@@ -130,12 +131,12 @@ pub State is saved_state.Stored {
 
     tx.guard_rule(
       "nobody is given a name that's already on the roster, or has a line break",
-      names_are_new(before, after),
+      new_names_are_distinct_and_one_line(before.volunteers, after.volunteers, row => row.name),
     )
 
     tx.guard_rule(
       "no topic is given a name that's already on the list, or has a line break",
-      topic_names_are_new(before, after),
+      new_names_are_distinct_and_one_line(before.topics, after.topics, row => row.name),
     )
 
     kept_topics = tx.keeps_rule(

@@ -3,7 +3,7 @@ import calls { Edit }
 import fields
 import server/backend { Staff, Tx, User }
 import ./cards { Snapshot }
-import ./spelling
+import ./spelling { are_same, check_new_name }
 import ./state { State }
 import ./topic { Topic, TopicId, TopicName }
 
@@ -35,7 +35,7 @@ export query list(user: User, db: State) -> List<ListedTopic> {
 
 export mutation add(_: Staff, edit db: State, edit tx: Tx, name: TopicName) {
   id = tx.new_id()
-  check_new_name(db.all_topics(db.actor(tx)), id, name)
+  check_new_name(name, db.topic_names_except(db.actor(tx), id), name_is_taken)
   db.save_topic(Topic { id, name })
 }
 
@@ -48,7 +48,9 @@ const usual_names: List<TopicName> = [
 export mutation add_usual(_: Staff, edit db: State, edit tx: Tx) {
   existing = db.all_topics(db.actor(tx))
   for name in usual_names {
-    if named(existing, name) is none { db.save_topic(Topic { id: tx.new_id(), name }) }
+    if not existing.any(it => are_same(it.name, name)) {
+      db.save_topic(Topic { id: tx.new_id(), name })
+    }
   }
 }
 
@@ -62,7 +64,10 @@ export mutation rename(
   actor = db.actor(tx)
   saved = db.topic(actor, id)
   new_name = name.over(saved.name)
-  if new_name != saved.name { check_new_name(db.all_topics(actor), id, new_name) }
+  if new_name != saved.name {
+    check_new_name(new_name, db.topic_names_except(actor, id), name_is_taken)
+  }
+
   db.save_topic(Topic { ..saved, name: new_name })
   new_name
 }
@@ -77,13 +82,4 @@ export mutation set_retired(_: Staff, edit db: State, edit tx: Tx, id: TopicId, 
   db.save_topic(Topic { ..saved, is_retired })
 }
 
-fn named(existing: [Topic], name: Str) -> Topic? {
-  existing.first_where(it => spelling.key(it.name) == spelling.key(name))
-}
-
-fn check_new_name(existing: [Topic], id: Str, name: Str) {
-  spelling.check_is_one_line(name)
-  if named(existing.filter(it => it.id != id), name) is some(other) {
-    fail calls.invalid("There's already a topic called {other.name}.")
-  }
-}
+fn name_is_taken(name: Str) -> Text { "There's already a topic called {name}." }

@@ -5,6 +5,7 @@ import icons { Icon }
 import extra/data_table { DataTable }
 import widgets/dialog
 import widgets/menus
+import ../../share/line_breaks
 import ../../src/account
 import ../../src/roster { RosterRow }
 import ../../src/shifts
@@ -144,8 +145,7 @@ view RowMenu(person: RosterRow, on.edit, on.set_leaving) {
       <menus.MenuItem on.click={on.set_leaving()}>"Set leaving time"</menus.MenuItem>
     }
     if not person.has_account {
-      // A field would drop an old name's line break, and the invitation would add a second place.
-      name = person.profile.name.replace("\n", " ").replace("\r", " ")
+      name = line_breaks.for_a_field(person.profile.name)
       <menus.MenuLink href="/people?invite={name}">"Invite to sign in"</menus.MenuLink>
     }
     if person.duty == :former {
