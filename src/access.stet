@@ -15,6 +15,9 @@ pub fn State.viewer(self, user: User) -> Viewer { @viewer_for(user.id, user.role
 // A mutation's caller comes from its Tx, since that's who the rules are about.
 pub fn State.actor(self, tx: saved_state.Tx) -> Viewer { @viewer_for(tx.user_id, tx.role) }
 
+// A change that they make is recorded in their name.
+pub fn Viewer.stamp(self, at: Moment) -> Stamp { Stamp { at, by: @id } }
+
 fn State.viewer_for(self, account: Str, role: Int) -> Viewer {
   own = @volunteer_with_account(account) else fail calls.forbidden("You aren't on the roster.")
   Viewer { id: own.id, is_coordinator: is_coordinator(role), is_admin: is_admin(role), account }

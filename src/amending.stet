@@ -19,7 +19,7 @@ export mutation amend(
   saved = return_to_amend(db, actor, id)
   ticket = number.over(saved.ticket)
   db.check_ticket_is_free(id, ticket)
-  stamp = Stamp { at: tx.now, by: actor.id }
+  stamp = actor.stamp(tx.now)
   topics = ticks.over(saved.topics)
   db.save_return(with_topics(db, actor, saved.renumbered(ticket, stamp), topics, stamp))
   ticket

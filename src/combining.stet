@@ -6,7 +6,7 @@ import ./cards { Snapshot, Version }
 import ./state { State, Viewer }
 import ./tax_return { Return, ReturnId, Stamp }
 import ./topic { TopicId }
-import ./work { begin, check_is_open, sent_back }
+import ./work { check_is_open, return_for_step, sent_back }
 
 pub data Half { version: Version, ticket: Int, phase: Phase, topics: List<Text> }
 
@@ -58,8 +58,8 @@ export mutation combine(
   }
 
   actor = db.actor(tx)
-  (kept, stamp) = begin(db, tx, seen_kept, :combine)
-  (other, _) = begin(db, tx, seen_other, :combine)
+  kept = return_for_step(db, actor, seen_kept, :combine)
+  other = return_for_step(db, actor, seen_other, :combine)
   if kept.id == other.id {
     fail calls.invalid("A ticket can't be combined with itself.")
   }
@@ -70,6 +70,8 @@ export mutation combine(
   if kept.stage.holder() is some(id) and other.stage.holder() == id {
     panic("nobody has two returns")
   }
+
+  stamp = actor.stamp(tx.now)
 
   // The other is saved first, since it may free the preparer whom the kept one goes back to.
   db.save_return(other.moved(:combined(kept.id, kept.ticket), :combined_into(kept.ticket), stamp))

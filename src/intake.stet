@@ -21,7 +21,7 @@ export mutation check_in(edit db: State, edit tx: Tx, slip: Slip) -> ReturnId {
   claim if succeeds { not may_be_back(old db, slip.ticket, old tx.now) }
 
   (actor, id) = (db.actor(tx), tx.new_id())
-  added = new_return(db, actor, id, slip, Stamp { at: tx.now, by: actor.id })
+  added = new_return(db, actor, id, slip, actor.stamp(tx.now))
   if return_to_ask_about(db, actor, slip.ticket, tx.now) is not none {
     fail calls.invalid("Say whether this is the same client.").with_code("may_be_back")
   }

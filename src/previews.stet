@@ -25,14 +25,14 @@ const unsaved_ticket = 1
 // It joins the back of the queue, so those ahead of it get their volunteers first.
 fn card_of_new(db: State, take snapshot: Snapshot, now: Moment, ticks: Ticks) -> Card {
   topics = checked_topics(db, snapshot.viewer, ticks.ticked, [])
-  added = Return(unsaved_id, unsaved_ticket, topics, Stamp { at: now, by: snapshot.viewer.id })
+  added = Return(unsaved_id, unsaved_ticket, topics, snapshot.viewer.stamp(now))
   snapshot.floor.returns.push(added)
   snapshot.card_for(added, now)
 }
 
 fn card_of_amended(db: State, take snapshot: Snapshot, now: Moment, id: Str, ticks: Ticks) -> Card {
   saved = return_to_amend(db, snapshot.viewer, id)
-  stamp = Stamp { at: now, by: snapshot.viewer.id }
+  stamp = snapshot.viewer.stamp(now)
   changed = with_topics(db, snapshot.viewer, saved, ticks.over(saved.topics), stamp)
 
   // A reviewer who would lose the return would then be the last to have worked.

@@ -66,7 +66,7 @@ export mutation check_in_again(
 ) -> ReturnId {
   actor = db.actor(tx)
   left = return_asked_about(db, actor, seen, slip.ticket)
-  stamp = Stamp { at: tx.now, by: actor.id }
+  stamp = actor.stamp(tx.now)
   match client {
     :same => {
       db.save_return(resumed(db, actor, left, slip, stamp))

@@ -8,7 +8,6 @@ import ./hold_ups { why_stuck }
 import ./lengths { Lengths }
 import ./matching { Floor }
 import ./state { State, Viewer, database }
-import ./tax_return { Stamp }
 import ./volunteer { Volunteer, VolunteerId }
 
 export mutation set_duty(staff: Staff, edit db: State, edit tx: Tx, id: VolunteerId, duty: Duty) {
@@ -68,7 +67,7 @@ export mutation end_day(_: Staff, edit db: State, edit tx: Tx, on_duty: Seen<Lis
   ids = db.roster(actor).filter(it => it.duty.is_on).map(it => copy it.id)
   on_duty.check_unchanged(ids, message: "Someone has just come or gone. Take another look.")
 
-  db.send_everyone_home(Stamp { at: tx.now, by: actor.id })
+  db.send_everyone_home(actor.stamp(tx.now))
 }
 
 // Any return that they have goes back in the queue.
@@ -80,9 +79,7 @@ pub fn send_home(edit db: State, actor: Viewer, now: Moment, id: Str, has_left: 
     leaves_at: none,
   })
 
-  if db.return_held_by(actor, id) is some(work) {
-    db.save_return(work.put_back(Stamp { at: now, by: actor.id }))
-  }
+  if db.return_held_by(actor, id) is some(work) { db.save_return(work.put_back(actor.stamp(now))) }
 }
 
 // What a coordinator should know before this volunteer goes home, or leaves the clinic.

@@ -10,16 +10,15 @@ import ./tax_return { Return, Stamp, Ticket }
 import ./timing
 import ./volunteer { VolunteerId }
 
-// Returns the return that the caller saw, if it's still as they saw it and they may take this step.
-pub fn begin(db: State, tx: Tx, seen: Seen<Version>, step: Step) -> (Return, Stamp) {
-  actor = db.actor(tx)
+// The return that the caller saw, if it's still as they saw it and they may take this step.
+pub fn return_for_step(db: State, actor: Viewer, seen: Seen<Version>, step: Step) -> Return {
   work = db.tax_return(actor, seen.value.id)
   seen.check_unchanged(
     Version(work),
     message: "Someone has just changed ticket {work.ticket}. Take another look.",
   )
   actor.check_may(step, work)
-  (work, Stamp { at: tx.now, by: actor.id })
+  work
 }
 
 // Gives a return to someone to prepare or to review, whichever it needs.
@@ -42,7 +41,7 @@ export mutation give_anyway(edit db: State, edit tx: Tx, seen: Seen<Version>, to
 
 fn hand_out(edit db: State, tx: Tx, seen: Seen<Version>, to: VolunteerId, is_confirmed: Bool) {
   actor = db.actor(tx)
-  (work, stamp) = begin(db, tx, seen, if to == actor.id { :pick_up } else { :hand_over })
+  work = return_for_step(db, actor, seen, if to == actor.id { :pick_up } else { :hand_over })
   check_is_open(work)
   (floor, person) = (db.floor(actor), db.volunteer(actor, to))
   if floor.obstacle(person, work) is some(obstacle) {
@@ -57,29 +56,33 @@ fn hand_out(edit db: State, tx: Tx, seen: Seen<Version>, to: VolunteerId, is_con
       .with_code("short_of_time")
   }
 
+  stamp = actor.stamp(tx.now)
   var given = work.given_to(to, stamp)
   if is_short { given.record(:given_short_of_time, stamp) }
   db.save_return(given)
 }
 
 export mutation finish(edit db: State, edit tx: Tx, seen: Seen<Version>) {
-  (work, stamp) = begin(db, tx, seen, :move_on)
+  actor = db.actor(tx)
+  work = return_for_step(db, actor, seen, :move_on)
   :preparing(id) = work.stage else fail calls.invalid("Nobody is preparing that return.")
-  check_is_trained(db, db.actor(tx), id, work)
-  db.save_return(work.moved(:prepared, :finished(id), stamp))
+  check_is_trained(db, actor, id, work)
+  db.save_return(work.moved(:prepared, :finished(id), actor.stamp(tx.now)))
 }
 
 export mutation approve(edit db: State, edit tx: Tx, seen: Seen<Version>) {
-  (work, stamp) = begin(db, tx, seen, :judge)
+  actor = db.actor(tx)
+  work = return_for_step(db, actor, seen, :judge)
   :reviewing(id) = work.stage else fail calls.invalid("Nobody is reviewing that return.")
-  check_is_trained(db, db.actor(tx), id, work)
-  db.save_return(work.moved(:done(id), :approved(id), stamp))
+  check_is_trained(db, actor, id, work)
+  db.save_return(work.moved(:done(id), :approved(id), actor.stamp(tx.now)))
 }
 
 export mutation send_back(edit db: State, edit tx: Tx, seen: Seen<Version>) {
-  (work, stamp) = begin(db, tx, seen, :judge)
+  actor = db.actor(tx)
+  work = return_for_step(db, actor, seen, :judge)
   if work.stage is not :reviewing(_) { fail calls.invalid("Nobody is reviewing that return.") }
-  db.save_return(sent_back(db, db.actor(tx), work, stamp))
+  db.save_return(sent_back(db, actor, work, actor.stamp(tx.now)))
 }
 
 // A return that needs more work goes to its last preparer if they may take it, or else to the
@@ -94,19 +97,22 @@ pub fn sent_back(db: State, viewer: Viewer, work: Return, stamp: Stamp) -> Retur
 }
 
 export mutation put_back(edit db: State, edit tx: Tx, seen: Seen<Version>) {
-  (work, stamp) = begin(db, tx, seen, :move_on)
-  db.save_return(work.put_back(stamp))
+  actor = db.actor(tx)
+  work = return_for_step(db, actor, seen, :move_on)
+  db.save_return(work.put_back(actor.stamp(tx.now)))
 }
 
 export mutation withdraw(edit db: State, edit tx: Tx, seen: Seen<Version>) {
-  (work, stamp) = begin(db, tx, seen, :amend)
+  actor = db.actor(tx)
+  work = return_for_step(db, actor, seen, :amend)
   check_is_open(work)
-  db.save_return(work.moved(:withdrawn, :withdrawn, stamp))
+  db.save_return(work.moved(:withdrawn, :withdrawn, actor.stamp(tx.now)))
 }
 
 export mutation reopen(edit db: State, edit tx: Tx, seen: Seen<Version>, ticket: Ticket) {
-  (work, stamp) = begin(db, tx, seen, :amend)
-  db.save_return(reopened(db, db.actor(tx), work, ticket, stamp))
+  actor = db.actor(tx)
+  work = return_for_step(db, actor, seen, :amend)
+  db.save_return(reopened(db, actor, work, ticket, actor.stamp(tx.now)))
 }
 
 // It goes to the back of the queue, under the ticket that its client has now.
