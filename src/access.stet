@@ -55,7 +55,13 @@ pub fn State.stage_lengths(self, _viewer: Viewer) -> Lengths { @lengths }
 pub fn State.roster(self, _viewer: Viewer) -> List<Volunteer> { @volunteers.all().values() }
 
 pub fn State.volunteer(self, _viewer: Viewer, id: Str) -> Volunteer {
-  found = @volunteers.get(id) else fail calls.not_found("There's no such volunteer.")
+  @find_volunteer(id) else fail calls.not_found("There's no such volunteer.")
+}
+
+// A row is only ever saved under its own id, so this never panics. But the rules' proofs start from
+// any rows at all, and have to know that saving a changed row replaces the one that was read.
+fn State.find_volunteer(self, id: Str) -> Volunteer? {
+  found = try @volunteers.get(id)
   if found.id != id { panic("a volunteer is saved under their id") }
   found
 }
@@ -75,9 +81,8 @@ pub fn State.volunteer_to_speak_for(self, viewer: Viewer, id: Str) -> Volunteer 
 
 // These take no Viewer, since they're also needed while an account is being made or changed.
 pub fn State.volunteer_with_account(self, account: Str) -> Volunteer? {
-  (id, found) = try @volunteers.find(it => it.account, account)
-  if found.id != id { panic("a volunteer is saved under their id") }
-  found
+  (id, _) = try @volunteers.find(it => it.account, account)
+  @find_volunteer(id)
 }
 
 // Whoever had this account, until they changed their address.
@@ -132,6 +137,7 @@ pub fn Viewer.check_may(self, step: Step, work: Return) {
   if @refusal(step, work) is some(reason) { fail calls.forbidden(reason) }
 }
 
+// The panic is there for the proofs, as in `find_volunteer`.
 pub fn State.tax_return(self, _viewer: Viewer, id: Str) -> Return {
   found = @returns.get(id) else fail calls.not_found("There's no such return.")
   if found.id != id { panic("a return is saved under its id") }

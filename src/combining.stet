@@ -67,6 +67,9 @@ export mutation combine(
   check_is_open(kept)
   check_is_open(other)
   check_is_no_verdict(actor, kept, other)
+
+  // The store's index already rules this out, but a proof can't see that. The one that a rest
+  // begins when a return leaves someone's hands needs it, since each save below can start one.
   if kept.stage.holder() is some(id) and other.stage.holder() == id {
     panic("nobody has two returns")
   }

@@ -12,7 +12,9 @@ pub fn name_is_taken(name: Str) -> Text {
 
 // An admin from the server's settings has no name, until they change this one on the roster.
 pub fn add_admin(edit db: State, edit tx: Tx, account: Str) {
+  // The account has just been made, but the proof that none moves to another place can't see that.
   if db.volunteer_with_account(account) is not none { panic("a new account has no place yet") }
+
   var name: VolunteerName = "Admin", number = 1
   while not db.volunteers_named(name).is_empty() {
     number += 1

@@ -37,7 +37,7 @@ export query list(user: User, db: State, now: Now) -> List<RosterRow> {
 export mutation add(_: Staff, edit db: State, edit tx: Tx, profile: Profile) {
   id = tx.new_id()
   check_new_name(profile.name, db.volunteer_names_except(id), name_is_taken)
-  db.save_volunteer(Volunteer {
+  db.add_volunteer(Volunteer {
     id,
     name: profile.name,
     training: db.known_topics(profile.training),

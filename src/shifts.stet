@@ -67,7 +67,7 @@ export mutation end_day(_: Staff, edit db: State, edit tx: Tx, on_duty: Seen<Lis
   ids = db.roster(actor).filter(it => it.duty.is_on).map(it => copy it.id)
   on_duty.check_unchanged(ids, message: "Someone has just come or gone. Take another look.")
 
-  db.send_everyone_home(actor.stamp(tx.now))
+  for id in ids { send_home(edit db, actor, tx.now, id) }
 }
 
 // Any return that they have goes back in the queue.

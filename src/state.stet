@@ -295,6 +295,8 @@ pub fn State.add_volunteer(edit self, added: Volunteer) { @volunteers.insert(add
 pub fn State.save_volunteer(edit self, changed: Volunteer) { @volunteers.put(changed.id, changed) }
 
 pub fn State.mark_replaced(edit self, account: Str, place: Str) {
+  // A replaced account has no place, so it can't be replaced again. The proof that this table is
+  // only added to doesn't know that, since it starts from any rows at all.
   if @replaced_accounts.has(account) { panic("an account is only replaced once") }
   @replaced_accounts.put(account, place)
 }
@@ -308,19 +310,4 @@ pub fn State.save_return(edit self, changed: Return) {
   }
 
   @returns.put(changed.id, changed)
-}
-
-pub fn State.send_everyone_home(edit self, stamp: Stamp) {
-  for id in @volunteers.all().keys() {
-    saved = @volunteers.get(id) else continue
-    if saved.duty.is_on {
-      @volunteers.put(id, Volunteer { ..saved, duty: :off, leaves_at: none })
-    }
-  }
-
-  for id in @returns.all().keys() {
-    saved = @returns.get(id) else continue
-    if saved.id != id { panic("a return is saved under its id") }
-    if saved.stage.holder() is not none { @save_return(saved.put_back(stamp)) }
-  }
 }

@@ -4,6 +4,7 @@ import server/backend { Tx }
 import ../share/names { all_of }
 import ./cards { Version }
 import ./hold_ups
+import ./meanings { is_qualified_reviewer }
 import ./permissions { Step }
 import ./state { State, Viewer }
 import ./tax_return { Return, Stamp, Ticket }
@@ -88,6 +89,14 @@ export mutation send_back(edit db: State, edit tx: Tx, seen: Seen<Version>) {
 // A return that needs more work goes to its last preparer if they may take it, or else to the
 // queue. Most fixes are short, so they needn't have time, unless their leaving time has come.
 pub fn sent_back(db: State, viewer: Viewer, work: Return, stamp: Stamp) -> Return {
+  // It still has a reviewer. The store's rules say so too, but their proof for `amend` needs it
+  // here.
+  claim if succeeds and result.stage is :preparing(id) {
+    result.preparers.has(id) and any other: VolunteerId {
+      db.saved_volunteer(other) is some(reviewer) and is_qualified_reviewer(reviewer, result)
+    }
+  }
+
   queued = work.moved(:waiting, :sent_back, stamp)
   last = work.preparers.last() else return queued
   preparer = db.volunteer(viewer, last)
