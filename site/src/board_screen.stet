@@ -43,18 +43,15 @@ view BoardScreen() at "/" in Shell {
     </div>
     if @is_checking_in { <CheckIn on.close={@is_checking_in = false}/> }
 
-    // This is drawn here, and not in its card, so that it stays open if the card changes lanes or
+    // These are drawn here, and not in a card or a chip, so that they stay open if that moves or
     // leaves the board.
-    if @amended is some(opened) {
-      card = @shown.cards.first_where(it => it.version.id == opened.version.id) else opened
+    if latest(@amended, @shown.cards, it => it.version.id) is some(card) {
       <ChangeTopics card={card} on.close={@amended = none}/>
     }
-    if @kept is some(opened) {
-      card = @shown.cards.first_where(it => it.version.id == opened.version.id) else opened
+    if latest(@kept, @shown.cards, it => it.version.id) is some(card) {
       <CombineTickets card={card} on.close={@kept = none}/>
     }
-    if @leaver is some(opened) {
-      person = @shown.on_duty.first_where(it => it.id == opened.id) else opened
+    if latest(@leaver, @shown.on_duty, it => it.id) is some(person) {
       <LeavingForm
         id={person.id}
         name={person.name}
@@ -63,6 +60,12 @@ view BoardScreen() at "/" in Shell {
       />
     }
   </main>
+}
+
+// The row that a dialog was opened on, as it is now, or as it was then if it has left the board.
+fn latest<Row: Copy>(opened: Row?, rows: [Row], id_of: fn(Row) -> Text) -> Row? {
+  id = id_of(try opened)
+  rows.first_where(it => id_of(it) == id) else opened
 }
 
 view Figures(shown: Board) {

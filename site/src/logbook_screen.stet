@@ -14,22 +14,9 @@ view LogbookScreen(
   edit page: Int = 1,
   edit page_size: Int = 25,
 ) at "/returns" in Shell {
-  live found = await Server.logbook.list(Query {
-    search: @search,
-    filter: @filter,
-    sort: @sort,
-    page: @page,
-    page_size: @page_size,
-  })
-
-  live query = Query {
-    search: @search,
-    filter: @filter,
-    sort: @sort,
-    page: @page,
-    page_size: @page_size,
-  }
-
+  // An awaited query is run before the screen is drawn, so it can't be passed `@query`.
+  live found = await Server.logbook.list(query_of(@search, @filter, @sort, @page, @page_size))
+  live query = query_of(@search, @filter, @sort, @page, @page_size)
   live phases = Phase.all.map(it => FilterOption { value: it.name, label: it.label })
   live columns = [
     data_table.column("ticket", "Ticket"),
@@ -72,4 +59,8 @@ view LogbookScreen(
       }
     </DataTable>
   </main>
+}
+
+fn query_of(search: Str, filter: Str, sort: Str, page: Int, page_size: Int) -> Query {
+  Query { search, filter, sort, page, page_size }
 }

@@ -9,6 +9,7 @@ import ../../src/intake { Client, Earlier, Slip }
 import ../../src/tax_return { Ticket }
 import ../../src/topics
 import ./layout { Field, FormButtons }
+import ./left_alone { if_left_alone }
 import ./return_card { Outlook }
 import ./topic_parts { TopicBoxes, TopicTags }
 
@@ -72,16 +73,16 @@ pub view ChangeTopics(card: Card, on.close) {
   var draft = Draft.of(card.ticket)
   var ticks = Ticks {}
 
+  fn save(number: Edit<Ticket>) { _ = await Server.intake.amend(card.version.id, @ticks, number) }
+
   <dialog.Dialog aria-label="Change a return's topics" on.close={on.close()}>
     <form
       edits={edit @draft}
       key={card.version.id}
       on.submit={
-        // A number that's left alone isn't read from the form, which would stop at a renumbering.
-        if @draft.value() == card.ticket {
-          _ = await Server.intake.amend(card.version.id, @ticks, Edit.of(card.ticket, card.ticket))
-        } else {
-          await Server.intake.amend(card.version.id, @ticks, form)
+        match if_left_alone(@draft.value(), card.ticket) {
+          some(unchanged) => await save(unchanged)
+          none => await save(form)
         }
         on.close()
       }

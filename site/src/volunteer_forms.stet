@@ -7,6 +7,7 @@ import ../../src/roster { Profile, RosterRow }
 import ../../src/topics { ListedTopic }
 import ../../src/volunteer { VolunteerName }
 import ./layout { Field, FormButtons }
+import ./left_alone { if_left_alone }
 import ./topic_parts { TopicBoxes }
 
 pub view NewVolunteer(all_topics: [ListedTopic], on.close) {
@@ -32,17 +33,16 @@ pub view EditVolunteer(person: RosterRow, all_topics: [ListedTopic], on.close) {
   var draft = Draft.of(person.profile.name)
   var ticks = Ticks {}
 
+  fn save(name: Edit<VolunteerName>) { _ = await Server.roster.update(person.id, @ticks, name) }
+
   <dialog.Dialog aria-label="Edit a volunteer" on.close={on.close()}>
     <form
       edits={edit @draft}
       key={person.id}
       on.submit={
-        // A name that's left alone isn't read from the form, which would stop at a renaming.
-        name = person.profile.name
-        if @draft.value() == name {
-          _ = await Server.roster.update(person.id, @ticks, Edit.of(name, name))
-        } else {
-          await Server.roster.update(person.id, @ticks, form)
+        match if_left_alone(@draft.value(), person.profile.name) {
+          some(unchanged) => await save(unchanged)
+          none => await save(form)
         }
         on.close()
       }
