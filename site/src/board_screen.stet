@@ -100,7 +100,7 @@ view Lane(phase: Phase, shown: Board, on.amend: Card, on.combine: Card) {
       <ReturnCard
         card={card}
         viewer_id={shown.viewer_id}
-        spot="{phase.name} {i}"
+        spot={:in_lane(phase, i)}
         on.amend={on.amend(card)}
         on.combine={on.combine(card)}
       />

@@ -6,13 +6,13 @@ import widgets/menus
 import widgets/toasts
 import ../../src/cards { Card }
 import ../../src/work
-import ./give_button { GiveButton }
+import ./give_button { GiveButton, Spot }
 
 // With `is_roomy`, a topic that's found midway gets a button, as well as its place in the menu.
 pub view CardButtons(
   card: Card,
   viewer_id: Str,
-  spot: Str,
+  spot: Spot,
   is_roomy: Bool = false,
   on.amend,
   on.combine,

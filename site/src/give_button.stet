@@ -2,6 +2,7 @@
 // since they then count as having helped, so a press counts only if it was meant for that person.
 import calls { Seen }
 import widgets/dialog
+import ../../share/phase { Phase }
 import ../../src/cards { Version }
 import ../../src/details
 import ../../src/work
@@ -10,15 +11,23 @@ import ./leaving_parts { who_leaves }
 // Nobody can stop a press for a change that's newer than this.
 const reaction_ms = 250.0
 
+// Where a button is on the screen. If two buttons had the same spot, each would seem to have just
+// replaced the other, and would ignore presses. So give any new place a case of its own.
+pub type Spot =
+  | in_lane(phase: Phase, position: Int)
+  | in_banner
+  | on_own_screen(return_id: Text)
+  | among_candidates(return_id: Text, position: Int)
+
 // Whom the button in each spot was last for.
-var last_in_spot = Map<Text, Text>()
+var last_in_spot = Map<Spot, Text>()
 
 // When a press last began on any of these buttons, until its click comes.
 var pressed_at: F64? = none
 
-// `spot` names where it is on the screen, such as a place in a list. It has changed whom it's for
-// if `to` has, and also if it has taken the spot of a button for someone else.
-pub view GiveButton(seen: Seen<Version>, to: Text, spot: Text, children: view(), ...button) {
+// It has changed whom it's for if `to` has, and also if it has taken the spot of a button for
+// someone else.
+pub view GiveButton(seen: Seen<Version>, to: Text, spot: Spot, children: view(), ...button) {
   var last_to = to
   var changed_at: F64? = none
 

@@ -5,10 +5,11 @@ import ../../share/names { all_of, one_of }
 import ../../src/cards { Card }
 import ./card_buttons { CardButtons, WayOut, is_held_up }
 import ./clock
+import ./give_button { Spot }
 import ./leaving_parts { TimeWarnings, who_leaves }
 import ./topic_parts { TopicTags }
 
-pub view ReturnCard(card: Card, viewer_id: Str, spot: Str, on.amend, on.combine) {
+pub view ReturnCard(card: Card, viewer_id: Str, spot: Spot, on.amend, on.combine) {
   live helpers = card.preparers.filter(name => card.holder?.name != name)
 
   <article id="ticket-{card.ticket}" class="ticket" class.urgent={card.must_change_hands}>

@@ -37,7 +37,7 @@ view ReturnScreen(id: Text) at "/returns/{id}" in Shell {
         <ReturnCard
           card={@card}
           viewer_id={@shown.viewer_id}
-          spot={id}
+          spot={:on_own_screen(id)}
           on.amend={@is_amending = true}
           on.combine={@is_combining = true}
         />
@@ -94,7 +94,7 @@ view Candidates(shown: Details) {
             aria-label="Choose {person.name}"
             seen={@decision.seen}
             to={person.id}
-            spot="{shown.card.version.id} {i}"
+            spot={:among_candidates(shown.card.version.id, i)}
           >
             "Choose"
           </GiveButton>

@@ -40,7 +40,7 @@ view OnDutyBanner(you: OnDuty, cards: [Card], on.amend: Card, on.combine: Card) 
         key={"{card.version.id} {card.phase.name}"}
         card={card}
         viewer_id={you.id}
-        spot="banner"
+        spot={:in_banner}
         is_roomy={true}
         on.amend={on.amend(card)}
         on.combine={on.combine(card)}
