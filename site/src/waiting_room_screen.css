@@ -6,9 +6,9 @@ h2 { margin: 0 0 .6em; font-size: 1.3em }
 p { margin: 0; color: var(--muted-foreground) }
 section { padding: .9em; border-top: .25em solid var(--phase); border-radius: .4em; background: color-mix(in oklab, var(--phase) 10%, var(--background)) }
 
-/* wall_layout.stet has these sizes too. */
-ul { display: flex; flex-wrap: wrap; gap: .5em; margin: 0; padding: 0; list-style: none }
-li { min-width: 1.8em; margin: 0; padding: .1em .3em; border-radius: .15em; background: var(--card); box-shadow: 0 1px 3px #0002; font-size: 2.6em; font-weight: 700; line-height: 1.3; text-align: center; font-variant-numeric: tabular-nums }
+/* These sizes come from wall_layout.stet, which works out how many tickets fit. */
+ul { display: flex; flex-wrap: wrap; gap: var(--list-gap); margin: 0; padding: 0; list-style: none }
+li { min-width: var(--least-width); margin: 0; padding: var(--padding-above) var(--padding-beside); border-radius: .15em; background: var(--card); box-shadow: 0 1px 3px #0002; font-size: var(--ticket-type); font-weight: 700; line-height: var(--line-height); text-align: center; font-variant-numeric: tabular-nums }
 .more { display: none; color: inherit; font-weight: 700 }
 
 /* Nobody can scroll a screen on the wall, so each list shrinks to fit. A phone is smaller than this, whichever way it's held. */

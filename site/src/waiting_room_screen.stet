@@ -41,7 +41,16 @@ view Numbers(heading: Str, called: [Called], ...section) {
   <section ...>
     <h2>{heading}</h2>
     <div class="space">
-      <ul style.--list-width={@wall.width} style.--list-height={@wall.height}>
+      <ul
+        style.--list-width={@wall.width}
+        style.--list-height={@wall.height}
+        style.--list-gap="{wall_layout.gap}em"
+        style.--ticket-type="{wall_layout.ticket_type}em"
+        style.--line-height={wall_layout.line_height}
+        style.--padding-above="{wall_layout.padding_above}em"
+        style.--padding-beside="{wall_layout.padding_beside}em"
+        style.--least-width="{wall_layout.least_width}em"
+      >
         for i, one in called { <li class.left-out={i >= @wall.shown}>"{one.ticket}"</li> }
       </ul>
       if called.is_empty() { <p>"No tickets"</p> }

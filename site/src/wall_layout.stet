@@ -1,11 +1,21 @@
 // Fitting tickets into one column of the waiting room's wall screen. Lengths are in ems of the
-// list's type, as waiting_room_screen.css has them.
+// list's type. The `pub` sizes are passed to waiting_room_screen.css, which draws by them.
 
-const gap = 0.5
-const ticket_height = 3.9
+pub const gap = 0.5
+pub const ticket_type = 2.6
 
-// A digit is given room for the widest of the usual fonts.
-fn ticket_width(digits: Int) -> F64 { 2.6 * max(1.8, 0.72 * F64(digits) + 0.6) }
+// These are in ems of a ticket's own type.
+pub const line_height = 1.3
+pub const padding_above = 0.1   // and below
+pub const padding_beside = 0.3  // on each side
+pub const least_width = 1.8
+const digit_width = 0.72  // in the widest of the usual fonts
+
+const ticket_height = ticket_type * (line_height + 2.0 * padding_above)
+
+fn ticket_width(digits: Int) -> F64 {
+  ticket_type * max(least_width, digit_width * F64(digits) + 2.0 * padding_beside)
+}
 
 // A column on a 16:9 screen, above the line that says how many more there are. The style sheet
 // scales the list to the room that it really has, so these only choose the list's shape.
