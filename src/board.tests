@@ -16,6 +16,32 @@ test "a new clinic's board says how to begin" with test_tabs {
   })
 }
 
+test "the example in README.md goes as it says" with test_tabs {
+  play(() => {
+    tab = signed_in("admin").open_tab("/")
+    for control in ["Topics", "Start with the usual ten", "Volunteers"] { tab.click(control) }
+    for name in ["Ann", "Bo"] {
+      tab.click("Add a volunteer")
+      tab.type("Their name", name)
+      if name == "Bo" { tab.click("Retirement") }
+      for control in ["Wages", "Add to the roster", "{name} is on duty"] { tab.click(control) }
+    }
+
+    for control in ["Board", "Check in a ticket", "Wages"] { tab.click(control) }
+    tab.type("Ticket number", "7")
+    tab.click("Check in")
+    expect on_card(tab, 7, ".next b") == ["Ann"] and on_card(tab, 7, ".note") == ["Bo can review"]
+    for control in ["Give to Ann", "Send for review", "Give to Bo", "Approve", "Yes, it's done"] {
+      wait(1s)
+      tab.click(control)
+    }
+
+    tab.click("Returns")
+    expect tab.texts(css(".phase-badge")) == ["Done"]
+    expect tab.texts(css("tbody td"))[4..] == ["Ann", "Bo"]
+  })
+}
+
 test "a volunteer checks a ticket in, after their mistakes are explained" with test_tabs {
   play(() => {
     (desk, tab) = (open_clinic().admin.open_tab("/"), joined("Ann").open_tab("/"))
