@@ -73,7 +73,9 @@ pub view ChangeTopics(card: Card, on.close) {
   var draft = Draft.of(card.ticket)
   var ticks = Ticks {}
 
-  fn save(number: Edit<Ticket>) { _ = await Server.intake.amend(card.version.id, @ticks, number) }
+  fn save(number: Edit<Ticket>) {
+    _ = await Server.intake.amend(card.version.id, @ticks, number)
+  }
 
   <dialog.Dialog aria-label="Change a return's topics" on.close={on.close()}>
     <form
