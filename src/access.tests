@@ -81,6 +81,7 @@ fn set_up_users(name: Str) -> Customer {
   (user, signed_out, admin) = (joined(name), joined("old-{name}"), signed_in("admin"))
   expect signed_out.post("/_calls/sign_out", "").status() == 204
   (clerk, leaver) = (joined("clerk-{name}", :coordinator), joined("left-{name}", :coordinator))
+  leaver_id = account_id(admin, "left-{name}")
   former = joined("former-{name}", :coordinator)
   clinic = Clinic { admin }
   admin.send(Server.topics.add(name))
@@ -102,7 +103,7 @@ fn set_up_users(name: Str) -> Customer {
     ],
     refused: [(signed_out, "/_calls/account/my_name"), (clerk, only_for_admins)],
     leavers: [
-      (leaver, admin.new_call(Server.people.set_disabled(account_id(admin, "left-{name}"), true))),
+      (leaver, admin.new_call(Server.people.set_disabled(leaver_id, true))),
       (former, admin.new_call(Server.shifts.set_duty(clinic.id("former-{name}"), :former))),
     ],
   }
